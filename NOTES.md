@@ -1,0 +1,57 @@
+# Notes
+
+## Open questions about the spec
+Each has the answer that the app gives today.
+
+1. **Is a rank the number that a side gave, or is it counted again once the other side's strikes are taken out?** It's the number that they gave. A side's first choice is 1, and its own strikes take no number.
+2. **Must a side strike two?** No. It may strike none, one or two, and ranks everyone else, with no ties.
+3. **What is "no preference"?** A missing list strikes nobody and adds nothing to anyone's total. If both are missing, the order of the offer decides.
+4. **May the officer read the lists?** The case's own officer may, once the lists have closed. Until then nobody but its author can read one, so the officer can't tip off a side.
+5. **Does a side ever see the other's list, or the totals?** Never, even after the case is closed. Nor is it told who was passed over for a conflict, since that would give away the order. It does learn who is appointed, and whether a new five are offered, and may guess something from those.
+6. **What if everyone who is left has a conflict or withdraws?** A struck candidate is never brought back. The officer offers five new people, and both sides rank again.
+7. **Can a list be sent after the deadline?** No, even if it's that side's first.
+
+## Rules that must always hold
+
+### Who may see and do what
+- **Anyone who has joined** can file a complaint, and is then its *complainant*. They see no case that they aren't part of.
+- **The complainant and the holder** see their case, its five candidates, their own list, whether the other side has sent one, and who has been appointed. Each can send and change its own list, and the holder can respond.
+- **A case officer** sees every case, keeps the roster of panelists, and can take a case. Only the officer who has a case can serve it, offer candidates, move the deadline, appoint, record a conflict or a withdrawal, and close it.
+- **An admin** is a case officer who also gives out roles.
+- **An officer or an admin who is a party to a case** is only a party there.
+- **Panelists** are entries on the roster, and don't sign in.
+
+### The case
+- Nobody files a complaint in someone else's name, and a complaint is never changed or removed.
+- Nobody is on both sides of a case, or is the officer of their own.
+- Only the holder can respond, and a response is never changed.
+- The holder can't be swapped for someone else once they've responded or been offered candidates.
+- A closed case never changes.
+- Nothing in a case's history is changed or removed.
+
+### The lists
+- Both sides are offered the same five different people, in the same order, and the offer never changes.
+- A list strikes at most two, and ranks each of the rest once.
+- Only a side itself can send or change its list.
+- Neither side can read the other's list.
+- Lists can't change once both are in, or once the deadline has passed.
+- A deadline can only be moved later, and only while the lists are open.
+
+### The choice
+- Nobody is named until both lists are in or the deadline has passed.
+- The person who is named is the unstruck candidate with the lowest combined rank. A tie goes to whoever was offered first, and a missing list counts as no preference.
+- The officer can appoint only that person, or record a conflict for only that person.
+- Nobody who was struck by either side is appointed.
+- Someone who has had a conflict or has withdrawn is never named again in that case.
+- An appointed panelist stays until they withdraw, and the replacement comes from the same lists.
+- A new five are offered only when the lists have nobody left.
+
+## Other rules that a user would notice
+- The officer, and not the complainant, says who the holder is, by serving the complaint on an email address. Whoever has confirmed that address is the holder, whether they join before or after.
+- Candidates can be offered once the holder has responded or the time to respond is over. A holder who hasn't responded can still rank.
+- A late response is accepted while the case is open, and is marked as late.
+- A deadline has to be in the future, and within 90 days.
+- Any officer who isn't a party can take over a case. Both sides see that in its history.
+- A panelist who stops taking cases isn't offered again, but stays in the offers that they're already in.
+- A case can be closed as settled or dismissed at any time, but as decided only while it has a panelist.
+- References are numbered across the whole desk, so one shows how many complaints came before it.
