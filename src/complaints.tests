@@ -1,0 +1,46 @@
+import test_tabs { css }
+import server/scenarios { anonymous, kill, start }
+import ./account { joined }
+import ./main { play }
+import ./docket
+
+with scenarios
+
+pub fn complaint_about(domain: Str) -> NewComplaint {
+  NewComplaint {
+    domain,
+    trademark: "LARKSPUR",
+    owner: "Larkspur Tea Ltd",
+    remedy: :transfer,
+    grounds: "The site sells copies of our tea.",
+  }
+}
+
+test "a trademark owner files a complaint, and is told of a mistake in it" with test_tabs {
+  play(() => {
+    tab = joined("cora").open_tab("/")
+    tab.click("File a complaint")
+    tab.type("Domain name", "larkspur tea")
+    tab.type("Trademark", "LARKSPUR")
+    tab.type("Grounds", "The site sells copies of our tea.")
+    tab.click("File the complaint")
+    expect tab.is_visible("Enter one domain name, such as example.com.")
+    tab.type("Domain name", "https://www.Larkspur-Tea.shop/")
+    tab.click("File the complaint")
+    expect tab.texts(css("li")) == ["larkspur-tea.shop (D2027-0001)"]
+  })
+}
+
+test "a complaint is filed once, even if it's sent again after the server is killed" {
+  play(() => {
+    cora = joined("cora")
+    same_call = cora.with_header("idempotency-key", "k1")
+    id = same_call.send(Server.complaints.file(complaint_about("tea.example")))
+    kill()
+    start([])
+    expect same_call.send(Server.complaints.file(complaint_about("tea.example"))) == id
+    expect cora.send(Server.docket.mine()).size == 1
+    expect joined("sam").send(Server.docket.mine()).is_empty()
+    expect anonymous().send(Server.docket.mine()) fails e and e.kind is :signed_out
+  })
+}

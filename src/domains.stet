@@ -1,0 +1,35 @@
+// Reads a domain name as someone would type or paste it.
+import unicode
+
+// Returns the name in lower case, without the rest of a web address, or none if it isn't one.
+pub fn parse(typed: Str) -> Text? {
+  address = unicode.lower(unicode.trim(typed))
+  host = address.trim_prefix("https://").trim_prefix("http://").cut('/').0.trim_suffix(".")
+  name = if host.count(".") > 1 { host.trim_prefix("www.") } else { host }
+  labels = name.split('.').list()
+  ending = try labels.last()
+  is_domain = labels.size >= 2
+    and labels.all(is_label)
+    and name.char_count() <= 253
+    and ending.to_int() is none
+  if is_domain { name } else { none }
+}
+
+// Any script is allowed, since look-alike letters are what many complaints are about.
+fn is_label(label: Str) -> Bool {
+  1 <= label.char_count() <= 63
+    and not label.starts_with("-")
+    and not label.ends_with("-")
+    and label.char_list().all(c => c == '-' or (c != '_' and unicode.is_word_char(c)))
+}
+
+expect parse(" HTTPS://www.Larkspur-Tea.shop/sale?a=1 ") == "larkspur-tea.shop"
+expect parse("www.com") == "www.com"
+expect parse("shop.example.co.uk.") == "shop.example.co.uk"
+expect parse("MÜLLER.de") == "müller.de"
+
+test "what isn't a domain name is refused" {
+  expect parse(each("", "tea", "a..com", "-a.com", "a b.com", "a_b.com", "a@b.com", "10.0.0.1"))
+    is none
+  expect parse("{"a".repeat(64)}.com") is none
+}

@@ -1,0 +1,40 @@
+// How the saved rows may change. Each rule compares the State before a change with the State after
+// it. They don't call the mutations' helpers, so that one slip can't change both.
+import server/saved_state { Tx }
+import ./roles { Role }
+import ./state { State }
+
+// Who is making a change, and when. A job and someone who is still joining have no address.
+pub data Author { id: Text, email: Text?, is_officer: Bool, now: Moment }
+
+pub fn author_of(before: State, tx: Tx) -> Author {
+  Author {
+    id: tx.user_id,
+    email: before.people.get(tx.user_id)?.email,
+    is_officer: tx.role >= Role.officer.rank(),
+    now: tx.now,
+  }
+}
+
+pub fn people_are_genuine(before: State, after: State, author: Author) -> Bool {
+  after.people.all_changes(before.people, (id, was, now) => {
+    keeps_address = was is none or now is none or was?.email == now?.email
+    keeps_address and (id == author.id or author.is_officer)
+  })
+}
+
+// ## The case
+
+pub fn filed_in_own_name(before: State, after: State, author: Author) -> Bool {
+  after.cases.all_new_values(
+    before.cases,
+    case => case.complaint.complainant.email,
+    email => author.email == email,
+  )
+}
+
+pub fn complaint_is_fixed(before: State, after: State) -> Bool {
+  after.cases.all_changes(before.cases, (_, was, now) => {
+    was is none or was?.complaint == now?.complaint
+  }) and after.grounds.all_old_rows(before.grounds, _ => false)
+}
