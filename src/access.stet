@@ -2,11 +2,14 @@
 // test the user themselves.
 import server/backend { User }
 import ./records { Case, Person }
+import ./roles { Role }
 import ./state { State }
 
 pub fn person(db: State, user: User) -> Person {
   db.people.get(user.id) else panic("every account is saved with a name and an address")
 }
+
+pub fn is_officer(user: User) -> Bool { user.role >= Role.officer.rank() }
 
 // The cases in which the user is a party, by id, oldest first.
 pub fn own_cases(db: State, user: User) -> List<(Text, Case)> {

@@ -2,6 +2,7 @@
 import calls
 import server/backend { Password, Session, User }
 import ../share/joining { anyone_may_join }
+import ./access
 import ./account_mail
 import ./records { Name, Person }
 import ./roles { Role }
@@ -9,13 +10,15 @@ import ./state { database, State }
 
 pub fn name_of(db: State, user_id: Str) -> Text { db.people.get(user_id)?.name else "" }
 
-export query my_name(user: User, db: State) -> Text { name_of(db, user.id) }
+pub data Me { name: Text, email: Text, is_officer: Bool, is_admin: Bool }
 
-export query is_staff(user: User) -> Bool { user.role >= Role.officer.rank() }
-export query is_admin(user: User) -> Bool { user.role >= Role.admin.rank() }
+export query me(user: User, db: State) -> Me {
+  Person { name, email } = access.person(db, user)
+  Me { name, email, is_officer: access.is_officer(user), is_admin: user.role >= Role.admin.rank() }
+}
 
 // The page calls this twice: the first call mails a code, and the second brings it. Without that, a
-// stranger could take someone's address, and be given their records by staff who go by it. The
+// stranger could take someone's address, and with it a complaint that's served there. The
 // function that's passed last runs in the transaction that adds the user. It can refuse them or
 // save rows.
 export mutation join(

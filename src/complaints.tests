@@ -27,7 +27,7 @@ test "a trademark owner files a complaint, and is told of a mistake in it" with 
     expect tab.is_visible("Enter one domain name, such as example.com.")
     tab.type("Domain name", "https://www.Larkspur-Tea.shop/")
     tab.click("File the complaint")
-    expect tab.texts(css("li")) == ["larkspur-tea.shop (D2027-0001)"]
+    expect tab.texts(css("main li")) == ["larkspur-tea.shop (D2027-0001)"]
   })
 }
 

@@ -1,16 +1,18 @@
 // The first screen lists the user's cases.
 import ../../src/docket
-import ./layout { Layout }
+import ./layout { Shell }
 
-view HomeScreen() at "/" in Layout {
+view HomeScreen() at "/" in Shell {
   live cases = await Server.docket.mine()
 
-  <header>
-    <h1>"Your cases"</h1>
-    <a class="button primary" href="/file">"File a complaint"</a>
-    <button on.click={Server.sign_out("/")}>"Sign out"</button>
-  </header>
-  <ul class="list">
-    for case in @cases { <li>"{case.domain} ({case.reference})"</li> }
-  </ul>
+  <title>"Cases"</title>
+  <main class="flow">
+    <header>
+      <h1>"Your cases"</h1>
+      <a class="button primary" href="/file">"File a complaint"</a>
+    </header>
+    <ul class="list">
+      for case in @cases { <li>"{case.domain} ({case.reference})"</li> }
+    </ul>
+  </main>
 }

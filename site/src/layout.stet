@@ -1,18 +1,84 @@
 // What the screens share.
+import avatar { Avatar }
+import icons { Icon }
+import router
+import widgets/dialog
+import widgets/menus
+import widgets/toasts
+import ../../src/account
 import ./sign_in { SignInAgain }
 
-// Goes around every screen.
+pub const desk_name = "Domain Disputes Desk"
+
+// Goes around every screen, including the sign-in form.
 pub view Layout(children: view()) {
-  <title>"Domain Disputes Desk"</title>
+  <title>{desk_name}</title>
   if Server.session_ended { <SignInAgain/> }
 
-  // Put any header in here too. An invisible screen keeps its typing and its scroll position.
+  // An invisible screen keeps its typing and its scroll position.
   <div class.signed-out={Server.session_ended}>
-    <main class="flow narrow">children()</main>
+    children()
+    <dialog.ConfirmDialog/>
+    <toasts.ToastList/>
   </div>
 
   // The last title wins, and the screen's may be private.
   if Server.session_ended { <title>"Sign in again"</title> }
+}
+
+// Goes around the screens that a visitor can open.
+pub view Lobby(children: view()) in Layout {
+  <main class="flow narrow">
+    <Brand/>
+    children()
+  </main>
+}
+
+// Goes around the screens that need an account.
+pub view Shell(children: view()) in Layout {
+  live me = await Server.account.me()
+  live section = router.segments().first() else "cases"
+
+  // Shows what the others in a case have done meanwhile.
+  task live { await Server.follow_changes() }
+
+  <div class="shell">
+    <header>
+      <Brand/>
+      <nav>
+        <a href="/" aria-current={if @section == "cases" { "page" }}>
+          <Icon name={icons.folder_open}/>
+          "Cases"
+        </a>
+        if @me.is_officer {
+          <a href="/people" aria-current={if @section == "people" { "page" }}>
+            <Icon name={icons.users}/>
+            "People"
+          </a>
+        }
+      </nav>
+      <AccountMenu name={@me.name}/>
+    </header>
+    children()
+  </div>
+}
+
+pub view Brand() {
+  <a class="brand" href="/"><Icon name={icons.scale}/>{desk_name}</a>
+}
+
+view AccountMenu(name: Str) {
+  <div class="row">
+    <menus.Menu class="ghost" aria-label="Account menu">
+      view label() {
+        <Avatar name={name}/>
+        <span class="wide-only">{name}</span>
+      }
+      <menus.MenuLink href="/account">"Your account"</menus.MenuLink>
+      // This waits for unfinished saves itself, and holds even if the tab is closed meanwhile.
+      <menus.MenuItem on.click={Server.sign_out("/")}>"Sign out"</menus.MenuItem>
+    </menus.Menu>
+  </div>
 }
 
 // An input and its label. If what's typed is refused, Stet puts the reason after the label, inside
