@@ -9,6 +9,7 @@
 form.full { max-width: none }
 form > footer > small { margin-inline-end: auto; align-self: center }
 textarea.long { min-height: 11rem }
+.written { max-width: 68ch; line-height: 1.65; white-space: pre-wrap; overflow-wrap: anywhere }
 
 .sign-in { width: 100%; max-width: 24rem; margin-inline: auto }
 .signed-out { visibility: hidden }

@@ -1,6 +1,8 @@
 // Who may see and do what. Queries and mutations get their rows from these functions, and don't
 // test the user themselves.
+import calls
 import server/backend { User }
+import ../share/places { Place }
 import ./records { Case, Person }
 import ./roles { Role }
 import ./state { State }
@@ -11,7 +13,39 @@ pub fn person(db: State, user: User) -> Person {
 
 pub fn is_officer(user: User) -> Bool { user.role >= Role.officer.rank() }
 
+pub fn check_is_officer(user: User) {
+  if not is_officer(user) { fail calls.forbidden("Only a case officer can do that.") }
+}
+
+// Returns none for a stranger. Being a party comes first, so that no role is of use in one's own
+// case.
+pub fn place_in(case: Case, email: Str, has_officers_role: Bool) -> Place? {
+  if case.complaint.complainant.email == email { return :complainant }
+  if not has_officers_role { return none }
+  if case.officer?.email == email { :officer } else { :colleague }
+}
+
+// ## Cases
+
+// A stranger can't tell a case that exists from one that doesn't.
+pub fn case(db: State, user: User, id: Str) -> (Case, Place) {
+  missing = calls.not_found("There's no such case, or you aren't part of it.")
+  found = db.cases.get(id) else fail missing
+  place = place_in(found, person(db, user).email, is_officer(user)) else fail missing
+  (found, place)
+}
+
 // The cases in which the user is a party, by id, oldest first.
 pub fn own_cases(db: State, user: User) -> List<(Text, Case)> {
   db.cases.all_with_key(it => it.party, person(db, user).email).to_list()
+}
+
+pub fn case_to_take(db: State, user: User, id: Str) -> Case {
+  check_is_officer(user)
+  (found, place) = case(db, user, id)
+  if place.is_party() {
+    fail calls.forbidden("You're a party to this case, so you can't run it.")
+  }
+
+  found
 }

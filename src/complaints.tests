@@ -27,6 +27,9 @@ test "a trademark owner files a complaint, and is told of a mistake in it" with 
     expect tab.is_visible("Enter one domain name, such as example.com.")
     tab.type("Domain name", "https://www.Larkspur-Tea.shop/")
     tab.click("File the complaint")
+    expect tab.texts(css("h1")) == ["larkspur-tea.shop"]
+    expect tab.is_visible("The site sells copies of our tea.")
+    tab.click("Cases")
     expect tab.texts(css("main li")) == ["larkspur-tea.shop (D2027-0001)"]
   })
 }

@@ -32,4 +32,5 @@ pub data Complaint {
   filed_at: Moment,
 }
 
-pub data Case { complaint: Complaint }
+pub data Case { complaint: Complaint, officer: Person? = none }
+  where officer?.email != complaint.complainant.email, "Nobody is the officer of their own case."

@@ -1,6 +1,7 @@
 // How the saved rows may change. Each rule compares the State before a change with the State after
 // it. They don't call the mutations' helpers, so that one slip can't change both.
 import server/saved_state { Tx }
+import ./records { Case }
 import ./roles { Role }
 import ./state { State }
 
@@ -37,4 +38,13 @@ pub fn complaint_is_fixed(before: State, after: State) -> Bool {
   after.cases.all_changes(before.cases, (_, was, now) => {
     was is none or was?.complaint == now?.complaint
   }) and after.grounds.all_old_rows(before.grounds, _ => false)
+}
+
+// Taking a case is such a change, so an officer can only give one to themselves.
+pub fn changed_by_its_officer(before: State, after: State, author: Author) -> Bool {
+  after.cases.all_changes(before.cases, (_, was, now) => {
+    case = now else return true
+    if was is none { return case == Case { complaint: case.complaint } }
+    author.is_officer and case.officer is some(officer) and author.email == officer.email
+  })
 }

@@ -62,5 +62,11 @@ pub State is saved_state.Stored {
       rules.complaint_is_fixed(before, after),
     )
     proved require complaint_is_fixed
+
+    by_its_officer = tx.keeps_rule(
+      "only the officer who has a case can change it",
+      rules.changed_by_its_officer(before, after, author),
+    )
+    proved require by_its_officer
   }
 }

@@ -67,3 +67,17 @@ test "a complaint is never changed or removed" {
   expect broken_by(who, filed(), db => change_case(edit db, case => case.complaint.domain = "a.b"))
     == rule
 }
+
+fn give_case(edit db: State, name: Str) {
+  change_case(edit db, case => case.officer = person(name))
+}
+
+test "only the officer who has a case can change it" {
+  rule = "only the officer who has a case can change it"
+  expect broken_by("olive", filed(), db => give_case(edit db, "olive")) == ""
+  expect broken_by("omar", filed(), db => give_case(edit db, "olive")) == rule
+  expect broken_by("sam", filed(), db => give_case(edit db, "sam")) == rule
+
+  with_officer = Case { ..complaint_by("sam"), officer: person("olive") }
+  expect broken_by("sam", filed(), db => db.cases.insert("new", with_officer)) == rule
+}

@@ -20,8 +20,8 @@ view ComplaintScreen() at "/file" in Shell {
       class="card full"
       key={1}
       on.submit={
-        _ = await Server.complaints.file(form)
-        router.push("/")
+        id = await Server.complaints.file(form)
+        router.push("/cases/{id}")
       }
     >
       <Field label="Domain name" name="domain" placeholder="example.com" required autofocus/>

@@ -12,7 +12,9 @@ view HomeScreen() at "/" in Shell {
       <a class="button primary" href="/file">"File a complaint"</a>
     </header>
     <ul class="list">
-      for case in @cases { <li>"{case.domain} ({case.reference})"</li> }
+      for case in @cases {
+        <li><a href="/cases/{case.id}">"{case.domain} ({case.reference})"</a></li>
+      }
     </ul>
   </main>
 }

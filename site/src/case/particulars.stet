@@ -1,0 +1,60 @@
+// The column beside a case, which says who is in it and what it's about.
+import calls
+import widgets/dialog
+import /src/cases { CaseFile, Contact }
+import /src/handling
+
+pub view Particulars(case: CaseFile) {
+  <aside class="stack" aria-label="Particulars">
+    <dl>
+      <Someone title="Complainant" person={case.complainant} is_you={case.place is :complainant}/>
+      <Someone title="Case officer" person={case.officer} is_you={case.place is :officer}/>
+      <div><dt>"Trademark"</dt><dd>{case.trademark}</dd></div>
+      <div>
+        <dt>"Remedy asked for"</dt>
+        <dd>
+          match case.remedy {
+            :transfer => "Transfer of the name"
+            :cancellation => "Cancellation of the name"
+          }
+        </dd>
+      </div>
+    </dl>
+    if case.place is :colleague { <TakeButton case={case}/> }
+  </aside>
+}
+
+view Someone(title: Str, person: Contact?, is_you: Bool) {
+  <div>
+    <dt>{title}</dt>
+    if person is some(known) {
+      <dd>
+        {known.name}
+        if is_you { " " <span class="badge primary">"you"</span> }
+      </dd>
+      <dd class="muted">{known.email}</dd>
+    } else {
+      <dd class="muted">"Not yet known"</dd>
+    }
+  </div>
+}
+
+view TakeButton(case: CaseFile) {
+  live decision = calls.deciding_on(case.officer?.email)
+
+  <button
+    class.primary={case.officer is none}
+    on.click={
+      if case.officer is some(officer) {
+        question = "Take this case from {officer.name}?"
+        if not await dialog.confirm(question, "Both sides will see that.", accept: "Take it") {
+          return
+        }
+      }
+
+      await Server.handling.take_case(case.id, @decision.seen)
+    }
+  >
+    "Take this case"
+  </button>
+}

@@ -1,0 +1,25 @@
+// One case. What's asked of the user comes first, and the papers and the particulars follow.
+import /src/cases
+import ../layout { Shell }
+import ./papers { Papers }
+import ./particulars { Particulars }
+
+view CaseScreen(id: Text) at "/cases/{id}" in Shell {
+  live case = await Server.cases.get(id)
+
+  <title>"{@case.domain}, {@case.reference}"</title>
+  <main class="flow">
+    <header>
+      <hgroup>
+        <h1>{@case.domain}</h1>
+        <p>"Case {@case.reference}"</p>
+      </hgroup>
+    </header>
+    <div class="case">
+      <div class="stack">
+        <Papers case={@case}/>
+      </div>
+      <Particulars case={@case}/>
+    </div>
+  </main>
+}
