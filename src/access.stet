@@ -21,6 +21,7 @@ pub fn check_is_officer(user: User) {
 // case.
 pub fn place_in(case: Case, email: Str, has_officers_role: Bool) -> Place? {
   if case.complaint.complainant.email == email { return :complainant }
+  if case.service?.holder.email == email { return :holder }
   if not has_officers_role { return none }
   if case.officer?.email == email { :officer } else { :colleague }
 }
@@ -48,4 +49,20 @@ pub fn case_to_take(db: State, user: User, id: Str) -> Case {
   }
 
   found
+}
+
+pub fn case_to_handle(db: State, user: User, id: Str) -> Case {
+  found = case_to_take(db, user, id)
+  if found.officer?.email != person(db, user).email {
+    fail calls.forbidden("Only the officer who has this case can do that.")
+  }
+
+  found
+}
+
+pub fn check_may_respond(db: State, user: User, id: Str) {
+  (_, place) = case(db, user, id)
+  if place is not :holder {
+    fail calls.forbidden("Only the domain name's holder can respond.")
+  }
 }

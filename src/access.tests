@@ -1,9 +1,13 @@
+import calls { Seen }
 import server/access_test { Customer }
-import server/scenarios { anonymous }
+import server/scenarios { TestClient, anonymous }
 import server/two_worlds
 import ./account { joined, signed_in }
+import ./cast { noon_on_march }
+import ./complaints { complaint_about }
 import ./main { play }
 import ./people { invited }
+import ./handling
 
 // This fails if a user can see or change what's another's, or use what's only for staff. It finds
 // each export by itself.
@@ -44,11 +48,22 @@ fn set_up_users(name: Str) -> Customer {
   expect signed_out.post("/_calls/sign_out", "").status() == 204
   ((clerk, _), (leaver, leaver_id)) =
     (invited("clerk-{name}", :officer), invited("left-{name}", :officer))
+  holder = joined("holder-{name}")
+  take_through_a_case(name, user, holder, clerk)
   Customer {
-    people: [user],
+    people: [user, holder],
     staff: [copy admin, copy clerk],  // They may see every user's data.
     staff_only: ["/_calls/people/*", "/_calls/handling/*"],
     refused: [(signed_out, "/_calls/account/me"), (clerk, only_for_admins)],
     leavers: [(leaver, admin.new_call(Server.people.set_disabled(leaver_id, true)))],
   }
+}
+
+// Sends each route one request that works, for the test to copy.
+fn take_through_a_case(name: Str, owner: TestClient, holder: TestClient, clerk: TestClient) {
+  id = owner.send(Server.complaints.file(complaint_about("{name}.example")))
+  clerk.send(Server.handling.take_case(id, Seen.of(none)))
+  address = "holder-{name}@example.com"
+  clerk.send(Server.handling.serve(id, Seen.of(none), "holder-{name}", address, noon_on_march(3)))
+  holder.send(Server.complaints.respond(id, "The name {name} is mine."))
 }

@@ -1,42 +1,63 @@
 // One case, as someone who is part of it may see it.
-import server/backend { User }
+import server/backend { Now, User }
 import ../share/places { Place }
+import ../share/stages { Stage }
 import ./access
-import ./records { Person, Remedy }
+import ./handling
+import ./progress
+import ./records { Case, Person, Remedy }
 import ./state { State }
 
 pub data Contact { name: Text, email: Text }
 
 // A complaint or a response.
-pub data Paper { text: Text, sent_at: Moment }
+pub data Paper { text: Text, sent_at: Moment, is_late: Bool = false }
 
 pub data CaseFile {
   id: Text,
   place: Place,
+  stage: Stage,
   reference: Text,
   domain: Text,
   trademark: Text,
   remedy: Remedy,
   complainant: Contact,
+  holder: Contact?,
   officer: Contact?,
   complaint: Paper,
+  response_due: Moment?,
+  response: Paper?,
+  may_correct_holder: Bool,
 }
 
-export query get(user: User, db: State, id: Text) -> CaseFile {
+export query get(user: User, db: State, now: Now, id: Text) -> CaseFile {
   (case, place) = access.case(db, user, id)
   complaint = case.complaint
   grounds = db.grounds.get(id) else panic("a complaint is saved with its grounds")
   CaseFile {
     id,
     place,
+    stage: progress.stage_of(db, id, case, now),
     reference: complaint.reference,
     domain: complaint.domain,
     trademark: complaint.trademark,
     remedy: complaint.remedy,
     complainant: contact(complaint.complainant),
+    holder: case.service.map(service => contact(service.holder)),
     officer: case.officer.map(contact),
     complaint: Paper { text: grounds, sent_at: complaint.filed_at },
+    response_due: case.service?.response_due,
+    response: response_to(db, id, case),
+    may_correct_holder: place is :officer
+      and case.service is not none
+      and handling.may_serve(db, id),
   }
 }
 
 fn contact(person: Person) -> Contact { Contact { name: person.name, email: person.email } }
+
+fn response_to(db: State, id: Str, case: Case) -> Paper? {
+  (response, service) = (try db.responses.get(id), try case.service)
+  is_late = response.sent_at >= service.response_due
+  Paper { text: response.text, sent_at: response.sent_at, is_late }
+}

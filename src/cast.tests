@@ -1,5 +1,6 @@
 // The people whom most scenes are about, and the steps that take their case forward.
-import calls { Seen }
+import calls { ExportCall, Seen }
+import time
 import server/scenarios { TestClient }
 import ./account { joined }
 import ./cases { CaseFile }
@@ -18,10 +19,33 @@ pub fn filed() -> Dispute {
   Dispute { id, cora, hal: joined("hal"), olive: officer("olive") }
 }
 
+pub fn served() -> Dispute {
+  case = filed()
+  case.give_to(case.olive)
+  case.olive.send(case.serving("hal@example.com"))
+  case
+}
+
+pub fn responded() -> Dispute {
+  case = served()
+  case.hal.send(Server.complaints.respond(case.id, "Larkspur is my cat's name."))
+  case
+}
+
+// A scene starts on March 1, just after 09:00 UTC.
+pub fn noon_on_march(day: Int) -> Moment {
+  time.parse("2027-03-{day.zero_pad(2)}T12:00:00Z") else panic("there's no such day")
+}
+
 pub fn Dispute.seen_by(self, client: TestClient) -> CaseFile { client.send(Server.cases.get(@id)) }
 
 pub fn Dispute.path(self) -> Text { "/cases/{@id}" }
 
 pub fn Dispute.give_to(self, client: TestClient) {
   client.send(Server.handling.take_case(@id, Seen.of(@seen_by(client).officer?.email)))
+}
+
+pub fn Dispute.serving(self, email: Str, due: Moment = noon_on_march(3)) -> ExportCall<()> {
+  seen = Seen.of(@seen_by(@cora).holder?.email)
+  Server.handling.serve(@id, seen, "Hal Marsh", email, due)
 }

@@ -1,10 +1,10 @@
 // What the two sides write to the desk.
 import calls
 import time
-import server/backend { Tx, User }
+import server/backend { Now, Tx, User }
 import ./access
 import ./domains
-import ./records { Case, Complaint, Name, Person, Remedy, Statement, Trademark }
+import ./records { Case, Complaint, Name, Person, Remedy, Response, Statement, Trademark }
 import ./state { State }
 
 // `owner` is the trademark's owner, which may be a company that the user acts for.
@@ -34,4 +34,14 @@ export mutation file(user: User, edit db: State, edit tx: Tx, complaint: NewComp
   db.cases.insert(id, Case { complaint: filed })
   db.grounds.insert(id, complaint.grounds)
   id
+}
+
+// A late response is accepted too, and the panelist can decide what to make of it.
+export mutation respond(user: User, edit db: State, now: Now, id: Text, text: Statement) {
+  access.check_may_respond(db, user, id)
+  if db.responses.has(id) {
+    fail calls.invalid("You've already responded, and that can't be changed.")
+  }
+
+  db.responses.insert(id, Response { text, sent_at: now })
 }

@@ -1,6 +1,7 @@
 import test_tabs { css }
-import server/scenarios { anonymous, kill, start }
+import server/scenarios { anonymous, kill, start, wait }
 import ./account { joined }
+import ./cast { responded, served }
 import ./main { play }
 import ./docket
 
@@ -45,5 +46,44 @@ test "a complaint is filed once, even if it's sent again after the server is kil
     expect cora.send(Server.docket.mine()).size == 1
     expect joined("sam").send(Server.docket.mine()).is_empty()
     expect anonymous().send(Server.docket.mine()) fails e and e.kind is :signed_out
+  })
+}
+
+test "the holder responds, and the complainant reads it" with test_tabs {
+  play(() => {
+    case = served()
+    hal = case.hal.open_tab(case.path())
+    expect hal.texts(css("[aria-current=step]")) == ["Response"]
+    hal.type("Your response", "Larkspur is my cat's name.")
+    hal.click("Send the response")
+    hal.click("Send it")
+    expect hal.texts(css("[aria-current=step]")) == ["Offer"]
+
+    cora = case.cora.open_tab(case.path())
+    expect cora.texts(css(".written"))
+      == ["The site sells copies of our tea.", "Larkspur is my cat's name."]
+    expect not cora.is_visible("late")
+  })
+}
+
+test "the case goes on without a response, and a late one is marked" with test_tabs {
+  play(() => {
+    case = served()
+    wait(50h)
+    expect case.seen_by(case.cora).stage is :responding
+    wait(1h)
+    expect case.seen_by(case.cora).stage is :offering
+    case.hal.send(Server.complaints.respond(case.id, "I was away."))
+    expect case.cora.open_tab(case.path()).is_visible("late")
+  })
+}
+
+test "only the holder responds, and only once" {
+  play(() => {
+    case = responded()
+    responding = Server.complaints.respond(case.id, "Take it.")
+    expect case.cora.send(responding) fails e and e.kind is :forbidden
+    expect case.olive.send(responding) fails e and e.kind is :forbidden
+    expect case.hal.send(responding) fails e and e.message.starts_with("You've already responded")
   })
 }

@@ -1,7 +1,10 @@
 // What an officer does to a case, apart from finding it a panelist.
 import calls { Seen }
-import server/backend { User }
+import server/account as accounts
+import server/backend { Now, User }
 import ./access
+import ./progress
+import ./records { Case, Name, Person, Service }
 import ./state { State }
 
 // `seen` is the address of the officer whom the page showed, so that nobody takes a colleague's
@@ -11,4 +14,47 @@ export mutation take_case(user: User, edit db: State, id: Text, seen: Seen<Text?
   seen.check_unchanged(case.officer?.email, "Another officer has just taken this case.")
   case.officer = access.person(db, user)
   db.cases.put(id, case)
+}
+
+// Names the holder. Serving again corrects a wrong address, and `seen` is the one that it replaces.
+export mutation serve(
+  user: User,
+  edit db: State,
+  now: Now,
+  id: Text,
+  seen: Seen<Text?>,
+  name: Name,
+  email: Text,
+  deadline: Moment,
+) {
+  var case = access.case_to_handle(db, user, id)
+  seen.check_unchanged(case.service?.holder.email)
+  if not may_serve(db, id) {
+    fail calls.invalid("It's too late to change the holder, who already has a part in the case.")
+  }
+
+  holder = Person(name, email)
+  check_holder(case, holder.email)
+  progress.check_deadline(deadline, now)
+  case.service = Service { holder, response_due: deadline }
+  db.cases.put(id, case)
+}
+
+pub fn may_serve(db: State, id: Str) -> Bool { not db.responses.has(id) }
+
+fn check_holder(case: Case, email: Str) {
+  if not accounts.is_email(email) {
+    fail calls.invalid("Enter an email address.", field: "email")
+  }
+
+  if email == case.complaint.complainant.email {
+    fail calls.invalid("That's the complainant's address.", field: "email")
+  }
+
+  if case.officer?.email == email {
+    fail calls.invalid(
+      "That's your address, so another officer must take this case.",
+      field: "email",
+    )
+  }
 }

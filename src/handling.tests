@@ -2,10 +2,11 @@ import tasks
 import test_tabs { css }
 import server/scenarios { becomes_true }
 import ./account { joined, signed_in }
-import ./cast { filed, officer }
+import ./cast { filed, noon_on_march, officer, served }
 import ./complaints { complaint_about }
 import ./main { play }
 import ./cases
+import ./docket
 
 with scenarios
 
@@ -24,6 +25,7 @@ test "an officer takes a case, and a colleague can take it over" with test_tabs 
     expect omar.texts(css("aside dd")) == [
       "Larkspur Tea Ltd",
       "cora@example.com",
+      "Not yet known",
       "omar you",
       "omar@example.com",
       "LARKSPUR",
@@ -62,5 +64,61 @@ test "a stranger can't see a case or take it" {
     expect case.seen_by(sam) fails e and e.kind is :not_found
     expect sam.send(Server.handling.take_case(case.id, Seen.of(none))) fails e
       and e.kind is :forbidden
+  })
+}
+
+test "the holder finds the case when they join, after it was served on their address"
+    with test_tabs {
+  play(() => {
+    case = filed()
+    olive = case.olive.open_tab(case.path())
+    olive.click("Take this case")
+    expect olive.value("Response due") == "2027-03-21T17:00"
+    olive.type("Holder's name", "Nina Voss")
+    olive.type("Holder's email", "Cora@example.com")
+    olive.click("Serve the complaint")
+    expect olive.is_visible("That's the complainant's address.")
+    olive.type("Holder's email", "Nina@Example.com")
+    olive.click("Serve the complaint")
+    expect olive.has_text(css(".step"), "It's due by Mar 21, 2027, 5:00")
+
+    nina = joined("nina")
+    expect nina.send(Server.docket.mine()).size == 1 and case.seen_by(nina).place is :holder
+  })
+}
+
+test "a wrong address can be corrected, until the holder has responded" with test_tabs {
+  play(() => {
+    (case, nina) = (served(), joined("nina"))
+    olive = case.olive.open_tab(case.path())
+    olive.click("Correct the holder")
+    olive.type("Holder's name", "Nina Voss")
+    olive.type("Holder's email", "nina@example.com")
+    olive.click("Serve the complaint")
+    expect case.seen_by(case.hal) fails e and e.kind is :not_found
+    expect case.hal.send(Server.docket.mine()).is_empty()
+
+    nina.send(Server.complaints.respond(case.id, "It's mine."))
+    expect becomes_true(15s, () => not olive.is_visible("Correct the holder"))
+    expect case.olive.send(case.serving("hal@example.com")) fails e
+      and e.message.starts_with("It's too late to change the holder")
+  })
+}
+
+test "only the case's officer serves it, on someone else, with a deadline that makes sense" {
+  play(() => {
+    case = served()
+    for other in [copy case.cora, copy case.hal, officer("omar")] {
+      expect other.send(case.serving("nina@example.com")) fails e and e.kind is :forbidden
+    }
+
+    for email in ["olive@example.com", "cora@example.com", "nina"] {
+      expect case.olive.send(case.serving(email)) fails e and e.kind is :invalid
+    }
+
+    for due in [noon_on_march(1) - 4h, noon_on_march(1) + 24h * 90] {
+      expect case.olive.send(case.serving("nina@example.com", due: due)) fails e
+        and e.message == "Choose a time in the next 90 days."
+    }
   })
 }

@@ -32,5 +32,18 @@ pub data Complaint {
   filed_at: Moment,
 }
 
-pub data Case { complaint: Complaint, officer: Person? = none }
-  where officer?.email != complaint.complainant.email, "Nobody is the officer of their own case."
+// Whom the complaint was served on.
+pub data Service { holder: Person, response_due: Moment }
+
+pub data Response { text: Statement, sent_at: Moment }
+
+// Once it's filed, only its officer changes a case. What the sides send is in other tables.
+pub data Case { complaint: Complaint, officer: Person? = none, service: Service? = none }
+  where are_different(complaint.complainant, service?.holder, officer),
+    "Nobody is on both sides of a case, or is the officer of their own."
+
+fn are_different(complainant: Person, holder: Person?, officer: Person?) -> Bool {
+  holder?.email != complainant.email
+    and officer?.email != complainant.email
+    and (holder is none or holder?.email != officer?.email)
+}

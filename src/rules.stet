@@ -48,3 +48,17 @@ pub fn changed_by_its_officer(before: State, after: State, author: Author) -> Bo
     author.is_officer and case.officer is some(officer) and author.email == officer.email
   })
 }
+
+pub fn holder_responds_once(before: State, after: State, author: Author) -> Bool {
+  after.responses.all_changes(before.responses, (id, was, _) => {
+    was is none
+      and before.cases.get(id)?.service is some(service)
+      and author.email == service.holder.email
+  })
+}
+
+pub fn holder_stays(before: State, after: State) -> Bool {
+  after.cases.all_changes(before.cases, (id, was, now) => {
+    was?.service == now?.service or not before.responses.has(id)
+  })
+}

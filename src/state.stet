@@ -3,7 +3,7 @@
 import server/members
 import server/saved_state
 import server/store
-import ./records { Case, Person, Statement }
+import ./records { Case, Person, Response, Statement }
 import ./roles { Role }
 import ./rules
 
@@ -13,6 +13,7 @@ pub type State {
 
   // The long texts are kept apart, by case id, so that a list of cases doesn't copy them.
   pub grounds: store.Table<Text, Statement> = store.Table(),
+  pub responses: store.Table<Text, Response> = store.Table(),
 }
 
 pub State is store.Tables
@@ -20,7 +21,10 @@ pub State is store.Tables
 pub data CaseIndexes { party: store.Index<Text> }
 
 pub CaseIndexes is store.Indexes<Text, Case> {
-  fn add_keys(edit self, _id: Text, case: Case) { @party.add(case.complaint.complainant.email) }
+  fn add_keys(edit self, _id: Text, case: Case) {
+    @party.add(case.complaint.complainant.email)
+    if case.service is some(service) { @party.add(service.holder.email) }
+  }
 }
 
 pub const database = saved_state.Database<State>.new()
@@ -43,7 +47,7 @@ pub State is saved_state.Stored {
   // nothing is saved. Each `proved require` also has `stet prove` show that no change can break it.
   fn rules(before: State, after: State, edit tx: saved_state.Tx) {
     // A new table won't compile until it's listed here, so that it doesn't go without a rule.
-    State { people: _, cases: _, grounds: _ } = after
+    State { people: _, cases: _, grounds: _, responses: _ } = after
     author = rules.author_of(before, tx)
 
     tx.guard_rule(
@@ -68,5 +72,17 @@ pub State is saved_state.Stored {
       rules.changed_by_its_officer(before, after, author),
     )
     proved require by_its_officer
+
+    by_the_holder = tx.keeps_rule(
+      "only the holder responds, and only once",
+      rules.holder_responds_once(before, after, author),
+    )
+    proved require by_the_holder
+
+    holder_stays = tx.keeps_rule(
+      "the holder isn't swapped once they have a say",
+      rules.holder_stays(before, after),
+    )
+    proved require holder_stays
   }
 }

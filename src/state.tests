@@ -1,6 +1,6 @@
 // These tests break each rule in `State.rules` on purpose. The mutations never do, so nothing else
 // would notice if a rule were weakened or removed.
-import ./records { Complaint }
+import ./records { Complaint, Service }
 
 // Cora has complained about a domain name that Hal holds. Olive and Omar are case officers, and Sam
 // has nothing to do with it. Each person's account id is their name.
@@ -80,4 +80,42 @@ test "only the officer who has a case can change it" {
 
   with_officer = Case { ..complaint_by("sam"), officer: person("olive") }
   expect broken_by("sam", filed(), db => db.cases.insert("new", with_officer)) == rule
+}
+
+fn serve(edit db: State, name: Str) {
+  change_case(edit db, case => case.service = Service {
+    holder: person(name),
+    response_due: day(1),
+  })
+}
+
+fn served() -> State {
+  var db = filed()
+  give_case(edit db, "olive")
+  serve(edit db, "hal")
+  db
+}
+
+fn respond(edit db: State, text: Str) {
+  db.responses.put("tea", Response { text, sent_at: day(0) })
+}
+
+fn responded() -> State {
+  var db = served()
+  respond(edit db, "It's mine.")
+  db
+}
+
+test "only the holder responds, and only once" {
+  rule = "only the holder responds, and only once"
+  expect broken_by("hal", served(), db => respond(edit db, "No.")) == ""
+  expect broken_by(each("cora", "olive", "sam"), served(), db => respond(edit db, "No.")) == rule
+  expect broken_by("hal", responded(), db => respond(edit db, "No.")) == rule
+  expect broken_by("hal", responded(), db => db.responses.remove("tea")) == rule
+}
+
+test "the holder isn't swapped once they have a say" {
+  rule = "the holder isn't swapped once they have a say"
+  expect broken_by("olive", served(), db => serve(edit db, "sam")) == ""
+  expect broken_by("olive", responded(), db => serve(edit db, "sam")) == rule
 }

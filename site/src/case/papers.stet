@@ -1,17 +1,51 @@
-// What the two sides have written.
+// What the two sides have written, and the form in which the holder responds.
 import locale
+import widgets/dialog
 import /src/cases { CaseFile, Paper }
+import /src/complaints
+import /src/records { Statement }
 
 pub view Papers(case: CaseFile) {
   <PaperText title="The complaint" author={case.complainant.name} paper={case.complaint}/>
+  if case.response is some(response) and case.holder is some(holder) {
+    <PaperText title="The response" author={holder.name} paper={response}/>
+  } else if case.place is :holder {
+    <ResponseForm case={case}/>
+  }
 }
 
 view PaperText(title: Str, author: Str, paper: Paper) {
   <article class="stack">
     <hgroup>
       <h2>{title}</h2>
-      <p>"{author}, {locale.date_time(paper.sent_at)}"</p>
+      <p>
+        "{author}, {locale.date_time(paper.sent_at)} "
+        if paper.is_late { <span class="badge warning">"late"</span> }
+      </p>
     </hgroup>
     <p class="written">{paper.text}</p>
   </article>
+}
+
+view ResponseForm(case: CaseFile) {
+  fn respond(text: Statement) {
+    detail = "The complainant will read it, and it can't be changed."
+    if await dialog.confirm("Send your response?", detail, accept: "Send it") {
+      await Server.complaints.respond(case.id, text)
+    }
+  }
+
+  <form class="card full" key={case.id} on.submit={await respond(form)}>
+    <div>
+      <label>"Your response" <textarea name="text" class="long" required></textarea></label>
+    </div>
+    <footer>
+      if case.stage is not :responding {
+        <small class="warning">
+          "The time to respond is over, so this will be marked as late."
+        </small>
+      }
+      <button class.primary={case.stage is :responding}>"Send the response"</button>
+    </footer>
+  </form>
 }

@@ -3,11 +3,13 @@ import calls
 import widgets/dialog
 import /src/cases { CaseFile, Contact }
 import /src/handling
+import ./service { ServeAgainButton }
 
 pub view Particulars(case: CaseFile) {
   <aside class="stack" aria-label="Particulars">
     <dl>
       <Someone title="Complainant" person={case.complainant} is_you={case.place is :complainant}/>
+      <Someone title="Holder" person={case.holder} is_you={case.place is :holder}/>
       <Someone title="Case officer" person={case.officer} is_you={case.place is :officer}/>
       <div><dt>"Trademark"</dt><dd>{case.trademark}</dd></div>
       <div>
@@ -21,6 +23,7 @@ pub view Particulars(case: CaseFile) {
       </div>
     </dl>
     if case.place is :colleague { <TakeButton case={case}/> }
+    if case.may_correct_holder { <ServeAgainButton case={case}/> }
   </aside>
 }
 

@@ -1,8 +1,10 @@
 // One case. What's asked of the user comes first, and the papers and the particulars follow.
 import /src/cases
 import ../layout { Shell }
+import ./next_step { NextStep }
 import ./papers { Papers }
 import ./particulars { Particulars }
+import ./stepper { Stepper }
 
 view CaseScreen(id: Text) at "/cases/{id}" in Shell {
   live case = await Server.cases.get(id)
@@ -12,11 +14,15 @@ view CaseScreen(id: Text) at "/cases/{id}" in Shell {
     <header>
       <hgroup>
         <h1>{@case.domain}</h1>
-        <p>"Case {@case.reference}"</p>
+        <p>
+          "Case {@case.reference}: {@case.complainant.name} v. {@case.holder?.name else "the holder"}"
+        </p>
       </hgroup>
     </header>
+    <Stepper stage={@case.stage}/>
     <div class="case">
       <div class="stack">
+        <NextStep case={@case}/>
         <Papers case={@case}/>
       </div>
       <Particulars case={@case}/>

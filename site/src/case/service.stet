@@ -1,0 +1,80 @@
+// Serving the complaint on the holder, and waiting for their response.
+import calls
+import widgets/dialog
+import /src/cases { CaseFile }
+import /src/handling
+import ../deadlines { Deadline, DeadlineField }
+import ../layout { Field }
+import ./step { Step }
+
+pub view Serving(case: CaseFile) {
+  if case.place is :officer {
+    <Step title="Serve the complaint" is_yours={true}>
+      <p>
+        "Ask the registrar who holds {case.domain}. Whoever has the address that you enter can read this case and answer for the holder."
+      </p>
+      <ServiceForm case={case}/>
+    </Step>
+  } else if case.officer is none {
+    <Step title="Waiting for a case officer" is_yours={case.place is :colleague}>
+      <p>"An officer will take the case, find out who holds the name, and serve the complaint."</p>
+    </Step>
+  } else {
+    <Step title="Waiting to be served">
+      <p>
+        "The case officer is finding out who holds the name, and will then serve the complaint."
+      </p>
+    </Step>
+  }
+}
+
+pub view Responding(case: CaseFile) {
+  due = case.response_due else return
+
+  if case.place is :holder {
+    <Step title="Respond to the complaint" is_yours={true}>
+      <p>"Read it below, and send your response by " <Deadline at={due}/> "."</p>
+      <p class="muted">"After that the case goes on, with or without it."</p>
+    </Step>
+  } else {
+    <Step title="Waiting for the holder's response">
+      <p>"It's due by " <Deadline at={due}/> "."</p>
+    </Step>
+  }
+}
+
+// For a complaint that went to the wrong address.
+pub view ServeAgainButton(case: CaseFile) {
+  var is_open = false
+
+  <button on.click={@is_open = true}>"Correct the holder"</button>
+  if @is_open {
+    <dialog.Dialog aria-label="Serving again" on.close={@is_open = false}>
+      <h2>"Correct the holder"</h2>
+      <p class="muted">
+        "This serves the complaint again. Only the new address can open the case."
+      </p>
+      <ServiceForm case={case} on.served={@is_open = false}/>
+    </dialog.Dialog>
+  }
+}
+
+view ServiceForm(case: CaseFile, on.served) {
+  live decision = calls.deciding_on(case.holder?.email)
+
+  <form
+    class="full"
+    key={case.id}
+    on.submit={
+      await Server.handling.serve(case.id, @decision.seen, form)
+      on.served()
+    }
+  >
+    <div class="columns">
+      <Field label="Holder's name" name="name" required autocomplete="off"/>
+      <Field label="Holder's email" name="email" type="email" required autocomplete="off"/>
+      <DeadlineField label="Response due" days={20}/>
+    </div>
+    <footer><button class="primary">"Serve the complaint"</button></footer>
+  </form>
+}

@@ -1,0 +1,12 @@
+// The card at the top of a case, which says what's happening and who has to act.
+import icons { Icon }
+
+pub view Step(title: Str, is_yours: Bool = false, children: view()) {
+  <section class="card stack step" class.yours={is_yours} aria-label="Next step">
+    <h2>
+      <Icon name={if is_yours { icons.circle_arrow_right } else { icons.hourglass }}/>
+      {title}
+    </h2>
+    children()
+  </section>
+}
