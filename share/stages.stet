@@ -1,6 +1,7 @@
-// How far a case has got. Everyone in a case sees the same stage.
-pub table Stage | step: Str  | status: Str {
-  filed         | "Service"  | "Waiting to be served"
-  responding    | "Response" | "Waiting for a response"
-  offering      | "Offer"    | "Waiting for five names"
+// How far a case has got. Everyone in a case sees the same stage. `task` is what's asked of whoever
+// has to act, and `status` is what the others are told.
+pub table Stage | step: Str  | task: Str               | status: Str {
+  filed         | "Service"  | "Serve the complaint"   | "Waiting to be served"
+  responding    | "Response" | "Respond"               | "Waiting for a response"
+  offering      | "Offer"    | "Offer five candidates" | "Waiting for five names"
 }

@@ -36,9 +36,25 @@ pub fn case(db: State, user: User, id: Str) -> (Case, Place) {
   (found, place)
 }
 
-// The cases in which the user is a party, by id, oldest first.
-pub fn own_cases(db: State, user: User) -> List<(Text, Case)> {
-  db.cases.all_with_key(it => it.party, person(db, user).email).to_list()
+pub data Involvement { id: Text, case: Case, place: Place }
+
+// The cases in which the user is a party, oldest first.
+pub fn own_cases(db: State, user: User) -> List<Involvement> {
+  email = person(db, user).email
+  involvements(db.cases.all_with_key(it => it.party, email).to_list(), email, is_officer(user))
+}
+
+// The cases that an officer may work on, oldest first.
+pub fn desk_cases(db: State, user: User) -> List<Involvement> {
+  check_is_officer(user)
+  everything = involvements(db.cases.all().to_list(), person(db, user).email, true)
+  everything.filter(found => not found.place.is_party())
+}
+
+fn involvements(cases: [(Text, Case)], email: Str, has_officers_role: Bool) -> List<Involvement> {
+  cases.filter_map(((id, found)) => {
+    Involvement { id, case: found, place: try place_in(found, email, has_officers_role) }
+  })
 }
 
 pub fn case_to_take(db: State, user: User, id: Str) -> Case {

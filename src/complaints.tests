@@ -31,7 +31,7 @@ test "a trademark owner files a complaint, and is told of a mistake in it" with 
     expect tab.texts(css("h1")) == ["larkspur-tea.shop"]
     expect tab.is_visible("The site sells copies of our tea.")
     tab.click("Cases")
-    expect tab.texts(css("main li")) == ["larkspur-tea.shop (D2027-0001)"]
+    expect tab.is_visible("D2027-0001: you're the complainant")
   })
 }
 

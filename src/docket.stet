@@ -1,15 +1,88 @@
-// The lists of cases.
-import server/backend { User }
-import ./access
+// The lists of cases: a party's own, and the whole desk's for an officer.
+import fields
+import text_search
+import extra/data_table { Query, ServerPage }
+import server/backend { Now, User }
+import ../share/places { Place }
+import ../share/stages { Stage }
+import ./access { Involvement }
+import ./progress
 import ./state { State }
 
-pub data OwnCase { key id: Text, reference: Text, domain: Text }
+pub data Summary {
+  key id: Text,
+  reference: Text,
+  domain: Text,
+  complainant: Text,
+  holder: Text?,
+  officer: Text?,
+  place: Place,
+  stage: Stage,
+  due: Moment?,
+  is_your_move: Bool,
+}
+
+pub Summary is fields.Fields
 
 // The cases in which the user is a party, newest first.
-export query mine(user: User, db: State) -> List<OwnCase> {
-  access.own_cases(db, user).reversed().map(((id, case)) => OwnCase {
+export query mine(user: User, db: State, now: Now) -> List<Summary> {
+  access.own_cases(db, user).reversed().map(found => summary(db, found, now))
+}
+
+pub type Shelf = to_do | yours | everything
+
+pub data ShelfSize { key shelf: Shelf, size: Int }
+pub data Docket { sizes: List<ShelfSize>, page: ServerPage<Summary> }
+
+export query desk(user: User, db: State, now: Now, shelf: Shelf, query: Query) -> Docket {
+  all = access.desk_cases(db, user).map(found => summary(db, found, now))
+  words = query.search_words()
+  var rows = all.filter(row => is_on(shelf, row) and words.all(word => mentions(row, word)))
+  order = query.order("reference")
+  sort(edit rows, order.field)
+  if order.is_descending { rows.reverse() }
+  Docket {
+    sizes: Shelf.all.map(it => ShelfSize { shelf: it, size: all.count(row => is_on(it, row)) }),
+    page: query.page_of(rows),
+  }
+}
+
+fn summary(db: State, found: Involvement, now: Moment) -> Summary {
+  Involvement { id, case, place } = found
+  stage = progress.stage_of(db, id, case, now)
+  Summary {
     id,
     reference: case.complaint.reference,
     domain: case.complaint.domain,
-  })
+    complainant: case.complaint.complainant.name,
+    holder: case.service?.holder.name,
+    officer: case.officer?.name,
+    place,
+    stage,
+    due: progress.deadline_of(case, stage),
+    is_your_move: progress.is_move_of(place, case, stage),
+  }
+}
+
+fn is_on(shelf: Shelf, row: Summary) -> Bool {
+  match shelf {
+    :to_do => row.is_your_move
+    :yours => row.place is :officer
+    :everything => true
+  }
+}
+
+fn mentions(row: Summary, word: Str) -> Bool {
+  names = "{row.complainant} {row.holder else ""} {row.officer else ""}"
+  text_search.contains("{row.reference} {row.domain} {names}", word)
+}
+
+// The rows come in the order of filing, which is that of their references.
+fn sort(edit rows: List<Summary>, field: Str) {
+  match field {
+    "domain" => rows.sort_by(row => row.domain[..])
+    "stage" => rows.sort_by(row => Int(row.stage))
+    "due" => rows.sort_by(row => (row.due is none, row.due else Moment.epoch()))
+    else => {}
+  }
 }

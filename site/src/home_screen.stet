@@ -1,20 +1,46 @@
-// The first screen lists the user's cases.
-import ../../src/docket
+// The first screen has the cases in which the user is a party, and for an officer, the docket.
+import icons { Icon }
+import ../../src/account
+import ../../src/docket { Summary }
+import ./deadlines { Deadline }
+import ./docket_table { DocketTable, StageBadge }
 import ./layout { Shell }
 
 view HomeScreen() at "/" in Shell {
-  live cases = await Server.docket.mine()
+  live me = await Server.account.me()
+  live own_cases = await Server.docket.mine()
 
   <title>"Cases"</title>
   <main class="flow">
     <header>
-      <h1>"Your cases"</h1>
-      <a class="button primary" href="/file">"File a complaint"</a>
+      <h1>
+        if @me.is_officer { "The docket" } else { "Your cases" }
+      </h1>
+      <a class="button" class.primary={not @me.is_officer} href="/file">"File a complaint"</a>
     </header>
-    <ul class="list">
-      for case in @cases {
-        <li><a href="/cases/{case.id}">"{case.domain} ({case.reference})"</a></li>
-      }
+    if @me.is_officer {
+      <DocketTable/>
+      if not @own_cases.is_empty() { <h2>"Cases in which you're a party"</h2> }
+    } else if @own_cases.is_empty() {
+      <div class="empty">
+        <Icon name={icons.folder_open}/>
+        <h2>"You have no cases"</h2>
+        <p>"If a domain name misuses your trademark, file a complaint."</p>
+        <p>"A complaint that's served on {@me.email} will appear here too."</p>
+      </div>
+    }
+    <ul class="cases">
+      for case in @own_cases { <CaseCard case={case}/> }
     </ul>
   </main>
+}
+
+view CaseCard(case: Summary) {
+  <li class="card" class.yours={case.is_your_move}>
+    <h2><a href="/cases/{case.id}">{case.domain}</a></h2>
+    <p class="muted">"{case.reference}: you're the {case.place.name}"</p>
+    <p>"{case.complainant} v. {case.holder else "the holder"}"</p>
+    <p><StageBadge case={case}/></p>
+    if case.due is some(due) { <p>"Due " <Deadline at={due}/></p> }
+  </li>
 }

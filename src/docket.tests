@@ -1,0 +1,59 @@
+import calls { Seen }
+import test_tabs { BrowserTab, css, role }
+import server/scenarios
+import ./cast { officer, served }
+import ./complaints { complaint_about }
+import ./main { play }
+import ./handling
+import ./account { joined }
+
+with scenarios
+
+fn domains_in(tab: BrowserTab) -> List<Text> { tab.texts(css("tbody a")) }
+
+test "the docket puts each case on the right shelves, and can be sorted and searched"
+    with test_tabs {
+  play(() => {
+    // One case waits for its holder, one for Olive, one for Omar and one for any officer.
+    case = served()
+    ids = ["oolong.example", "assam.example", "rooibos.example"].map(
+      domain => case.cora.send(Server.complaints.file(complaint_about(domain)))
+    )
+    case.olive.send(Server.handling.take_case(ids[0], Seen.of(none)))
+    officer("omar").send(Server.handling.take_case(ids[1], Seen.of(none)))
+
+    // Her own complaint isn't on her docket.
+    _ = case.olive.send(Server.complaints.file(complaint_about("olive.example")))
+
+    tab = case.olive.open_tab("/")
+    expect tab.texts(role(:tab)) == ["To do 2", "Your cases 2", "All cases 4"]
+    expect domains_in(tab) == ["oolong.example", "rooibos.example"]
+    expect tab.texts(css("tbody .badge")) == ["Serve the complaint", "Waiting to be served"]
+    expect tab.texts(css(".cases h2")) == ["olive.example"]
+
+    tab.click("Your cases 2")
+    expect domains_in(tab) == ["larkspur-tea.shop", "oolong.example"]
+    expect tab.has_text(css("tbody"), "Mar 3, 2027")
+
+    tab.click("All cases 4")
+    tab.click("Domain name")
+    expect domains_in(tab)
+      == ["assam.example", "larkspur-tea.shop", "oolong.example", "rooibos.example"]
+    tab.type("Search", "marsh")
+    test_tabs.wait(1s)
+    expect domains_in(tab) == ["larkspur-tea.shop"]
+  })
+}
+
+test "each side sees whose move it is, and not the docket" with test_tabs {
+  play(() => {
+    case = served()
+    (cora, hal) = (case.cora.open_tab("/"), case.hal.open_tab("/"))
+    expect cora.texts(css(".cases .badge")) == ["Waiting for a response"]
+    expect hal.texts(css(".cases .badge")) == ["Respond"]
+    expect hal.is_visible("D2027-0001: you're the holder")
+    expect hal.has_text(css(".cases"), "Due Mar 3, 2027, 12:00")
+    expect case.hal.send(Server.docket.desk(:everything, Query {})) fails e and e.kind is :forbidden
+    expect joined("sam").open_tab("/").is_visible("You have no cases")
+  })
+}
