@@ -9,6 +9,10 @@
 form.full { max-width: none }
 form > footer > small { margin-inline-end: auto; align-self: center }
 textarea.long { min-height: 11rem }
+
+/* A name, with a few lines about them beneath it. */
+.person { display: grid; flex: 1; gap: .1rem; min-width: 0; max-width: 38rem; overflow-wrap: anywhere }
+.person small { color: var(--muted-foreground) }
 .written { max-width: 68ch; line-height: 1.65; white-space: pre-wrap; overflow-wrap: anywhere }
 
 .sign-in { width: 100%; max-width: 24rem; margin-inline: auto }

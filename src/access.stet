@@ -3,7 +3,7 @@
 import calls
 import server/backend { User }
 import ../share/places { Place }
-import ./records { Case, Person }
+import ./records { Case, Panelist, Person }
 import ./roles { Role }
 import ./state { State }
 
@@ -24,6 +24,18 @@ pub fn place_in(case: Case, email: Str, has_officers_role: Bool) -> Place? {
   if case.service?.holder.email == email { return :holder }
   if not has_officers_role { return none }
   if case.officer?.email == email { :officer } else { :colleague }
+}
+
+// ## The roster
+
+pub fn roster(db: State, user: User) -> List<(Text, Panelist)> {
+  check_is_officer(user)
+  db.panelists.all().to_list()
+}
+
+pub fn panelist(db: State, user: User, id: Str) -> Panelist {
+  check_is_officer(user)
+  db.panelists.get(id) else fail calls.not_found("That panelist isn't on the roster.")
 }
 
 // ## Cases

@@ -53,7 +53,9 @@ fn set_up_users(name: Str) -> Customer {
   Customer {
     people: [user, holder],
     staff: [copy admin, copy clerk],  // They may see every user's data.
-    staff_only: ["/_calls/people/*", "/_calls/handling/*", "/_calls/docket/desk"],
+    staff_only: [
+      "/_calls/people/*", "/_calls/handling/*", "/_calls/roster/*", "/_calls/docket/desk",
+    ],
     refused: [(signed_out, "/_calls/account/me"), (clerk, only_for_admins)],
     leavers: [(leaver, admin.new_call(Server.people.set_disabled(leaver_id, true)))],
   }

@@ -1,5 +1,6 @@
 // The rows that the desk saves. state.stet puts them in tables, and rules.stet says how they may
 // change.
+import unicode
 
 // A form shows the message that follows each `where`.
 pub type Name = Text
@@ -13,6 +14,9 @@ pub type Statement = Text
   where not it.is_blank() and it.char_count() <= 40_000,
     "Set out your case, in up to 40,000 characters."
 
+pub type Particular = Text where it.char_count() <= 100, "Keep this to 100 characters."
+pub type Background = Text where it.char_count() <= 600, "Keep this to 600 characters."
+
 // A case knows people by their email address, since a holder is served before they have an account.
 // Every account has confirmed its address, and can't change it.
 pub data Person { name: Name, email: Text }
@@ -20,6 +24,17 @@ pub data Person { name: Name, email: Text }
 pub fn Person.new(name: Name, email: Str) -> Person {
   Person { name, email: email.trim().lower_ascii() }
 }
+
+pub data Panelist {
+  name: Name,
+  based_in: Particular,
+  languages: Particular,
+  background: Background,
+  is_available: Bool,
+}
+
+// Names that differ only in case or in spacing are the same name.
+pub fn roster_key(name: Str) -> Text { unicode.name_key(name.words().list().join(" ")) }
 
 pub type Remedy = transfer | cancellation
 

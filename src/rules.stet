@@ -24,6 +24,10 @@ pub fn people_are_genuine(before: State, after: State, author: Author) -> Bool {
   })
 }
 
+pub fn officers_keep_the_roster(before: State, after: State, author: Author) -> Bool {
+  after.panelists.all_changes(before.panelists, (_, _, _) => author.is_officer)
+}
+
 // ## The case
 
 pub fn filed_in_own_name(before: State, after: State, author: Author) -> Bool {

@@ -3,12 +3,13 @@
 import server/members
 import server/saved_state
 import server/store
-import ./records { Case, Person, Response, Statement }
+import ./records { Case, Panelist, Person, Response, Statement }
 import ./roles { Role }
 import ./rules
 
 pub type State {
   pub people: store.Table<Text, Person> = store.Table(),  // by account id
+  pub panelists: store.Table<Text, Panelist, store.InMemory, PanelistIndexes> = store.Table(),
   pub cases: store.Table<Text, Case, store.InMemory, CaseIndexes> = store.Table(),
 
   // The long texts are kept apart, by case id, so that a list of cases doesn't copy them.
@@ -17,6 +18,14 @@ pub type State {
 }
 
 pub State is store.Tables
+
+pub data PanelistIndexes { name: store.Index<Text> }
+
+pub PanelistIndexes is store.Indexes<Text, Panelist> {
+  fn add_keys(edit self, _id: Text, panelist: Panelist) {
+    @name.add_unique(records.roster_key(panelist.name))
+  }
+}
 
 pub data CaseIndexes { party: store.Index<Text> }
 
@@ -47,13 +56,19 @@ pub State is saved_state.Stored {
   // nothing is saved. Each `proved require` also has `stet prove` show that no change can break it.
   fn rules(before: State, after: State, edit tx: saved_state.Tx) {
     // A new table won't compile until it's listed here, so that it doesn't go without a rule.
-    State { people: _, cases: _, grounds: _, responses: _ } = after
+    State { people: _, panelists: _, cases: _, grounds: _, responses: _ } = after
     author = rules.author_of(before, tx)
 
     tx.guard_rule(
       "only an officer can add or remove someone else, and no address changes",
       rules.people_are_genuine(before, after, author),
     )
+
+    roster_is_kept = tx.keeps_rule(
+      "only an officer changes the roster",
+      rules.officers_keep_the_roster(before, after, author),
+    )
+    proved require roster_is_kept
 
     in_own_name = tx.keeps_rule(
       "nobody files a complaint in someone else's name",

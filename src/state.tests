@@ -51,6 +51,16 @@ test "only an officer can add or remove someone else, and no address changes" {
   expect broken_by(each("sam", "olive"), filed(), db => db.people.put("sam", person("hal"))) == rule
 }
 
+fn panelist(name: Str) -> Panelist {
+  Panelist { name, based_in: "", languages: "", background: "", is_available: true }
+}
+
+test "only an officer changes the roster" {
+  expect broken_by("olive", filed(), db => db.panelists.put("a", panelist("Amara"))) == ""
+  expect broken_by("cora", filed(), db => db.panelists.put("a", panelist("Amara")))
+    == "only an officer changes the roster"
+}
+
 test "nobody files a complaint in someone else's name" {
   expect broken_by("sam", filed(), db => db.cases.insert("new", complaint_by("sam"))) == ""
   expect broken_by(

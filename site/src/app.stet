@@ -9,6 +9,7 @@ import ./complaint_screen
 import ./home_screen
 import ./people_screen
 import ./reset_screens
+import ./roster_screen
 import ./welcome { Welcome }
 
 const config = site.Config {}

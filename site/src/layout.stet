@@ -51,6 +51,10 @@ pub view Shell(children: view()) in Layout {
           "Cases"
         </a>
         if @me.is_officer {
+          <a href="/panelists" aria-current={if @section == "panelists" { "page" }}>
+            <Icon name={icons.gavel}/>
+            "Panelists"
+          </a>
           <a href="/people" aria-current={if @section == "people" { "page" }}>
             <Icon name={icons.users}/>
             "People"
