@@ -4,4 +4,6 @@ pub table Stage | step: Str  | task: Str               | status: Str {
   filed         | "Service"  | "Serve the complaint"   | "Waiting to be served"
   responding    | "Response" | "Respond"               | "Waiting for a response"
   offering      | "Offer"    | "Offer five candidates" | "Waiting for five names"
+  ranking       | "Lists"    | "Rank the candidates"   | "Waiting for the lists"
+  choosing      | "Choice"   | "Confirm the choice"    | "Waiting for an appointment"
 }

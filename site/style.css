@@ -13,6 +13,9 @@ textarea.long { min-height: 11rem }
 /* A name, with a few lines about them beneath it. */
 .person { display: grid; flex: 1; gap: .1rem; min-width: 0; max-width: 38rem; overflow-wrap: anywhere }
 .person small { color: var(--muted-foreground) }
+.person > span { font-size: .9rem }
+.numeral { display: grid; flex: none; place-items: center; width: 2rem; height: 2rem; border-radius: 50%; background: var(--secondary); font-weight: 700 }
+
 .written { max-width: 68ch; line-height: 1.65; white-space: pre-wrap; overflow-wrap: anywhere }
 
 .sign-in { width: 100%; max-width: 24rem; margin-inline: auto }

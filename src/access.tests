@@ -3,11 +3,13 @@ import server/access_test { Customer }
 import server/scenarios { TestClient, anonymous }
 import server/two_worlds
 import ./account { joined, signed_in }
-import ./cast { noon_on_march }
+import ./cast { five, noon_on_march }
 import ./complaints { complaint_about }
 import ./main { play }
 import ./people { invited }
+import ./roster { add_panelist }
 import ./handling
+import ./offers
 
 // This fails if a user can see or change what's another's, or use what's only for staff. It finds
 // each export by itself.
@@ -54,7 +56,8 @@ fn set_up_users(name: Str) -> Customer {
     people: [user, holder],
     staff: [copy admin, copy clerk],  // They may see every user's data.
     staff_only: [
-      "/_calls/people/*", "/_calls/handling/*", "/_calls/roster/*", "/_calls/docket/desk",
+      "/_calls/people/*", "/_calls/handling/*", "/_calls/offers/*", "/_calls/roster/*",
+      "/_calls/docket/desk",
     ],
     refused: [(signed_out, "/_calls/account/me"), (clerk, only_for_admins)],
     leavers: [(leaver, admin.new_call(Server.people.set_disabled(leaver_id, true)))],
@@ -68,4 +71,7 @@ fn take_through_a_case(name: Str, owner: TestClient, holder: TestClient, clerk: 
   address = "holder-{name}@example.com"
   clerk.send(Server.handling.serve(id, Seen.of(none), "holder-{name}", address, noon_on_march(3)))
   holder.send(Server.complaints.respond(id, "The name {name} is mine."))
+  panelist_ids = five.map(panelist => add_panelist(clerk, "{panelist} {name}"))
+  clerk.send(Server.offers.make(id, panelist_ids, noon_on_march(4)))
+  clerk.send(Server.offers.extend(id, noon_on_march(5)))
 }

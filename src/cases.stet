@@ -6,6 +6,7 @@ import ./access
 import ./handling
 import ./progress
 import ./records { Case, Person, Remedy }
+import ./selection { Offer }
 import ./state { State }
 
 pub data Contact { name: Text, email: Text }
@@ -28,6 +29,7 @@ pub data CaseFile {
   response_due: Moment?,
   response: Paper?,
   may_correct_holder: Bool,
+  offer: Offer?,
 }
 
 export query get(user: User, db: State, now: Now, id: Text) -> CaseFile {
@@ -50,7 +52,8 @@ export query get(user: User, db: State, now: Now, id: Text) -> CaseFile {
     response: response_to(db, id, case),
     may_correct_holder: place is :officer
       and case.service is not none
-      and handling.may_serve(db, id),
+      and handling.may_serve(db, id, case),
+    offer: case.round.map(selection.offer_in),
   }
 }
 

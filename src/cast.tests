@@ -6,7 +6,9 @@ import ./account { joined }
 import ./cases { CaseFile }
 import ./complaints { complaint_about }
 import ./handling
+import ./offers
 import ./people { invited }
+import ./roster { add_panelist }
 
 // Cora has complained about a domain name that Hal holds, and Olive is a case officer.
 pub data Dispute { id: Text, cora: TestClient, hal: TestClient, olive: TestClient }
@@ -32,6 +34,15 @@ pub fn responded() -> Dispute {
   case
 }
 
+pub const five: List<Text> = ["Amara", "Ben", "Chen", "Dara", "Elif"]
+
+// The five are offered in that order, and the lists are due at noon on March 4.
+pub fn offered() -> Dispute {
+  case = responded()
+  case.olive.send(case.offering(five.map(name => add_panelist(case.olive, name))))
+  case
+}
+
 // A scene starts on March 1, just after 09:00 UTC.
 pub fn noon_on_march(day: Int) -> Moment {
   time.parse("2027-03-{day.zero_pad(2)}T12:00:00Z") else panic("there's no such day")
@@ -48,4 +59,8 @@ pub fn Dispute.give_to(self, client: TestClient) {
 pub fn Dispute.serving(self, email: Str, due: Moment = noon_on_march(3)) -> ExportCall<()> {
   seen = Seen.of(@seen_by(@cora).holder?.email)
   Server.handling.serve(@id, seen, "Hal Marsh", email, due)
+}
+
+pub fn Dispute.offering(self, panelist_ids: [Text]) -> ExportCall<()> {
+  Server.offers.make(@id, panelist_ids, noon_on_march(4))
 }

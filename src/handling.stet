@@ -29,7 +29,7 @@ export mutation serve(
 ) {
   var case = access.case_to_handle(db, user, id)
   seen.check_unchanged(case.service?.holder.email)
-  if not may_serve(db, id) {
+  if not may_serve(db, id, case) {
     fail calls.invalid("It's too late to change the holder, who already has a part in the case.")
   }
 
@@ -40,7 +40,9 @@ export mutation serve(
   db.cases.put(id, case)
 }
 
-pub fn may_serve(db: State, id: Str) -> Bool { not db.responses.has(id) }
+pub fn may_serve(db: State, id: Str, case: Case) -> Bool {
+  case.round is none and not db.responses.has(id)
+}
 
 fn check_holder(case: Case, email: Str) {
   if not accounts.is_email(email) {

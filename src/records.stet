@@ -1,6 +1,7 @@
 // The rows that the desk saves. state.stet puts them in tables, and rules.stet says how they may
 // change.
 import unicode
+import ../share/ranking { has_no_repeats, slate_size }
 
 // A form shows the message that follows each `where`.
 pub type Name = Text
@@ -52,8 +53,22 @@ pub data Service { holder: Person, response_due: Moment }
 
 pub data Response { text: Statement, sent_at: Moment }
 
+// A panelist as they were when they were offered, so that editing the roster can't change an offer.
+pub data Candidate { panelist_id: Text, panelist: Panelist }
+
+pub type Slate = List<Candidate>
+  where it.size == slate_size and has_no_repeats(it.map(candidate => candidate.panelist_id))
+
+// One offer of five candidates.
+pub data Round { number: Int, candidates: Slate, deadline: Moment }
+
 // Once it's filed, only its officer changes a case. What the sides send is in other tables.
-pub data Case { complaint: Complaint, officer: Person? = none, service: Service? = none }
+pub data Case {
+  complaint: Complaint,
+  officer: Person? = none,
+  service: Service? = none,
+  round: Round? = none,
+}
   where are_different(complaint.complainant, service?.holder, officer),
     "Nobody is on both sides of a case, or is the officer of their own."
 

@@ -63,6 +63,23 @@ pub fn holder_responds_once(before: State, after: State, author: Author) -> Bool
 
 pub fn holder_stays(before: State, after: State) -> Bool {
   after.cases.all_changes(before.cases, (id, was, now) => {
-    was?.service == now?.service or not before.responses.has(id)
+    was?.service == now?.service or (was?.round is none and not before.responses.has(id))
+  })
+}
+
+// ## The lists
+
+pub fn offer_is_fixed(before: State, after: State) -> Bool {
+  after.cases.all_changes(before.cases, (_, was, now) => {
+    earlier = was?.round else return true
+    later = now?.round else return false
+    later.number == earlier.number and later.candidates == earlier.candidates
+  })
+}
+
+pub fn deadline_only_moves_later(before: State, after: State, author: Author) -> Bool {
+  after.cases.all_changes(before.cases, (_, was, now) => {
+    (earlier, later) = (was?.round else return true, now?.round else return true)
+    later.deadline == earlier.deadline or author.now < earlier.deadline < later.deadline
   })
 }

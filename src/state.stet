@@ -99,5 +99,14 @@ pub State is saved_state.Stored {
       rules.holder_stays(before, after),
     )
     proved require holder_stays
+
+    offer_is_fixed = tx.keeps_rule("an offer never changes", rules.offer_is_fixed(before, after))
+    proved require offer_is_fixed
+
+    only_extended = tx.keeps_rule(
+      "a deadline only moves later, while the lists are open",
+      rules.deadline_only_moves_later(before, after, author),
+    )
+    proved require only_extended
   }
 }

@@ -1,6 +1,6 @@
 // These tests break each rule in `State.rules` on purpose. The mutations never do, so nothing else
 // would notice if a rule were weakened or removed.
-import ./records { Complaint, Service }
+import ./records { Candidate, Complaint, Round, Service }
 
 // Cora has complained about a domain name that Hal holds. Olive and Omar are case officers, and Sam
 // has nothing to do with it. Each person's account id is their name.
@@ -128,4 +128,41 @@ test "the holder isn't swapped once they have a say" {
   rule = "the holder isn't swapped once they have a say"
   expect broken_by("olive", served(), db => serve(edit db, "sam")) == ""
   expect broken_by("olive", responded(), db => serve(edit db, "sam")) == rule
+  expect broken_by("olive", offered(), db => serve(edit db, "sam")) == rule
+}
+
+// The lists are due on day 5.
+fn round_of(number: Int, names: [Str]) -> Round {
+  candidates = names.map(name => Candidate { panelist_id: name, panelist: panelist(name) })
+  Round { number, candidates, deadline: day(5) }
+}
+
+fn offered() -> State {
+  var db = served()
+  change_case(edit db, case => case.round = round_of(1, ["a", "b", "c", "d", "e"]))
+  db
+}
+
+fn change_round(edit db: State, make_edit: fn(edit Round)) {
+  change_case(edit db, case => {
+    if edit case.round is some(round) { make_edit(edit round) }
+  })
+}
+
+test "an offer never changes" {
+  for round in [none, some(round_of(1, ["b", "a", "c", "d", "e"]))] {
+    expect broken_by("olive", offered(), db => change_case(edit db, case => case.round = round))
+      == "an offer never changes"
+  }
+}
+
+fn move_deadline(edit db: State, to: Int) {
+  change_round(edit db, round => round.deadline = day(to))
+}
+
+test "a deadline only moves later, while the lists are open" {
+  rule = "a deadline only moves later, while the lists are open"
+  expect broken_by("olive", offered(), db => move_deadline(edit db, 6)) == ""
+  expect broken_by("olive", offered(), db => move_deadline(edit db, 4)) == rule
+  expect broken_by("olive", offered(), 5, db => move_deadline(edit db, 6)) == rule
 }

@@ -7,6 +7,7 @@ import ./account_screen
 import ./case/screen
 import ./complaint_screen
 import ./home_screen
+import ./offer_screen
 import ./people_screen
 import ./reset_screens
 import ./roster_screen

@@ -1,15 +1,18 @@
 // Chooses what to put at the top of a case, by its stage and by who is looking.
 import /src/cases { CaseFile }
+import ./offer { Offering, WaitingForLists }
 import ./service { Responding, Serving }
 import ./step { Step }
 
 pub view NextStep(case: CaseFile) {
-  match case.stage {
-    :filed => <Serving case={case}/>
-    :responding => <Responding case={case}/>
-    :offering => {
-      <Step title="The case officer is choosing five candidates">
-        <p>"Both sides will be offered the same five, to strike out and rank in private."</p>
+  match (case.stage, case.offer) {
+    (:filed, _) => <Serving case={case}/>
+    (:responding, _) => <Responding case={case}/>
+    (:offering, _) | (_, none) => <Offering case={case}/>
+    (:ranking, some(offer)) => <WaitingForLists case={case} offer={offer}/>
+    (:choosing, some(_)) => {
+      <Step title="The lists have closed">
+        <p>"The case officer is confirming the appointment."</p>
       </Step>
     }
   }

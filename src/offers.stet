@@ -1,0 +1,73 @@
+// The officer offers both sides five candidates, and a deadline for their lists.
+import calls
+import server/backend { Now, User }
+import ../share/ranking { slate_size }
+import ./access
+import ./progress
+import ./records { Candidate, Case, Round, Slate }
+import ./roster { Listed }
+import ./state { State }
+
+// Those who can be offered in one case.
+pub data Pool { domain: Text, panelists: List<Listed> }
+
+export query pool(user: User, db: State, id: Text) -> Pool {
+  case = access.case_to_handle(db, user, id)
+  Pool {
+    domain: case.complaint.domain,
+    panelists: roster.list(user, db).filter(panelist => panelist.is_available),
+  }
+}
+
+// The order of `panelist_ids` is the one that breaks ties.
+export mutation make(
+  user: User,
+  edit db: State,
+  now: Now,
+  id: Text,
+  panelist_ids: List<Text>,
+  deadline: Moment,
+) {
+  var case = access.case_to_handle(db, user, id)
+  check_ready(db, id, case, now)
+  candidates = slate_of(panelist_ids.map(panelist_id => candidate(db, user, panelist_id)))
+  progress.check_deadline(deadline, now)
+  case.round = Round { number: 1, candidates, deadline }
+  db.cases.put(id, case)
+}
+
+fn check_ready(db: State, id: Str, case: Case, now: Moment) {
+  match progress.stage_of(db, id, case, now) {
+    :filed => fail calls.invalid("Serve the complaint first.")
+    :responding => fail calls.invalid("The holder still has time to respond.")
+    :offering => {}
+    else => fail calls.invalid("Five candidates have already been offered.")
+  }
+}
+
+fn slate_of(take candidates: List<Candidate>) -> Slate {
+  Slate.of(candidates) else fail calls.invalid("Choose {slate_size} different panelists.")
+}
+
+fn candidate(db: State, user: User, panelist_id: Str) -> Candidate {
+  panelist = access.panelist(db, user, panelist_id)
+  if not panelist.is_available { fail calls.invalid("{panelist.name} isn't taking cases.") }
+  Candidate { panelist_id, panelist }
+}
+
+export mutation extend(user: User, edit db: State, now: Now, id: Text, deadline: Moment) {
+  var case = access.case_to_handle(db, user, id)
+  var round = case.round else fail calls.invalid("No candidates have been offered yet.")
+  if not progress.lists_are_open(round, now) {
+    fail calls.invalid("The lists have closed, and can't be reopened.")
+  }
+
+  progress.check_deadline(deadline, now)
+  if deadline <= round.deadline {
+    fail calls.invalid("A deadline can only be moved later.", field: "deadline")
+  }
+
+  round.deadline = deadline
+  case.round = round
+  db.cases.put(id, case)
+}

@@ -1,0 +1,105 @@
+import calls { Edit }
+import test_tabs { css }
+import server/scenarios { wait }
+import ./cast { five, noon_on_march, offered, officer, responded, served }
+import ./main { play }
+import ./roster { add_panelist }
+import ./complaints
+
+with scenarios
+
+test "an officer picks five and orders them, and both sides get the same offer" with test_tabs {
+  play(() => {
+    case = responded()
+    for name in five + ["Farah"] { _ = add_panelist(case.olive, name) }
+    tab = case.olive.open_tab(case.path())
+    tab.click("Choose the five")
+    for name in ["Elif", "Farah", "Amara", "Dara"] { tab.click("Add {name}") }
+    expect tab.is_disabled("Send the offer")
+    tab.click("Remove Farah")
+    for name in ["Chen", "Ben"] { tab.click("Add {name}") }
+    expect tab.is_disabled("Add Farah")
+
+    tab.click("Move Ben")
+    tab.click("Move Chen")
+    tab.click("Send the offer")
+    tab.click("Send it")
+    in_order: List<Text> = ["Elif", "Amara", "Dara", "Ben", "Chen"]
+    expect tab.texts(css(".person strong")) == in_order
+    for side in [case.cora, case.hal] {
+      offer = case.seen_by(side).offer else panic("there's no offer")
+      expect offer.candidates.map(it => it.name) == in_order
+      expect offer.deadline == noon_on_march(6) + 5h
+    }
+  })
+}
+
+test "a draw fills the empty seats with people who are taking cases" with test_tabs {
+  play(() => {
+    case = responded()
+    for name in five { _ = add_panelist(case.olive, name) }
+    case.olive.send(Server.roster.set_available(add_panelist(case.olive, "Farah"), false))
+    tab = case.olive.open_tab("{case.path()}/offer")
+    tab.click("Add Dara")
+    tab.click("Draw the rest at random")
+    picked = tab.texts(css(".picked"))
+    expect picked[0] == "Dara" and picked.sorted() == five and not tab.is_visible("Farah")
+  })
+}
+
+test "an offer is five different panelists, made once, after the holder has had their say" {
+  play(() => {
+    case = served()
+    ids = (five + ["Farah"]).map(name => add_panelist(case.olive, name))
+    expect case.olive.send(case.offering(ids[..5])) fails e
+      and e.message == "The holder still has time to respond."
+
+    case.hal.send(Server.complaints.respond(case.id, "It's mine."))
+    for wrong in [copy ids[..4], copy ids, ids[..4] + ids[..1]] {
+      expect case.olive.send(case.offering(wrong)) fails e
+        and e.message == "Choose 5 different panelists."
+    }
+
+    case.olive.send(Server.roster.set_available(ids[5], false))
+    expect case.olive.send(case.offering(ids[1..])) fails e
+      and e.message == "Farah isn't taking cases."
+    for other in [copy case.cora, officer("omar")] {
+      expect other.send(case.offering(ids[..5])) fails e and e.kind is :forbidden
+    }
+
+    case.olive.send(case.offering(ids[..5]))
+    expect case.olive.send(case.offering(ids[..5].reversed())) fails e
+      and e.message == "Five candidates have already been offered."
+  })
+}
+
+test "an edit to the roster doesn't change who was offered" {
+  play(() => {
+    case = offered()
+    amara = copy case.olive.send(Server.roster.list())[0]
+    renamed = roster.Details { ..amara.details, name: "Someone else" }
+    _ = case.olive.send(Server.roster.update(amara.id, Edit.of(amara.details, renamed)))
+    expect case.seen_by(case.hal).offer?.candidates.map(it => it.name) == five
+  })
+}
+
+test "a deadline moves only later, and not once it has passed" with test_tabs {
+  play(() => {
+    case = offered()
+    tab = case.olive.open_tab(case.path())
+    tab.click("Extend the deadline")
+    tab.type("New deadline", "2027-03-03T12:00")
+    tab.click("Extend")
+    expect tab.is_visible("A deadline can only be moved later.")
+    tab.type("New deadline", "2027-03-05T12:00")
+    tab.click("Extend")
+    expect tab.has_text(css(".step"), "or else at Mar 5, 2027, 12:00")
+    tab.close()
+
+    wait(98h)
+    expect case.seen_by(case.cora).stage is :ranking
+    wait(1h)
+    expect case.olive.send(Server.offers.extend(case.id, noon_on_march(9))) fails e
+      and e.message == "The lists have closed, and can't be reopened."
+  })
+}
