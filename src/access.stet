@@ -2,7 +2,9 @@
 // test the user themselves.
 import calls
 import server/backend { User }
+import server/private_rows
 import ../share/places { Place }
+import ../share/ranking { Ranking }
 import ./records { Case, Panelist, Person }
 import ./roles { Role }
 import ./state { State }
@@ -93,4 +95,21 @@ pub fn check_may_respond(db: State, user: User, id: Str) {
   if place is not :holder {
     fail calls.forbidden("Only the domain name's holder can respond.")
   }
+}
+
+pub fn case_as_party(db: State, user: User, id: Str) -> (Case, Place) {
+  (found, place) = case(db, user, id)
+  if not place.is_party() { fail calls.forbidden("Only the two sides send a list.") }
+  (found, place)
+}
+
+// ## Lists
+// main.stet claims that nothing else looks inside a list to show it.
+
+// The list that the user has sent in the case's current round. It's read as the user, so it can't
+// be anyone else's.
+pub fn own_list(db: State, user: User, id: Str) -> Ranking? {
+  lists = db.lists_for(id, try db.cases.get(id)?.round)
+  reader = private_rows.read_as(person(db, user).email)
+  lists.complainant?.read(reader) else lists.holder?.read(reader)
 }

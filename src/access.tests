@@ -10,6 +10,7 @@ import ./people { invited }
 import ./roster { add_panelist }
 import ./handling
 import ./offers
+import ./lists
 
 // This fails if a user can see or change what's another's, or use what's only for staff. It finds
 // each export by itself.
@@ -74,4 +75,7 @@ fn take_through_a_case(name: Str, owner: TestClient, holder: TestClient, clerk: 
   panelist_ids = five.map(panelist => add_panelist(clerk, "{panelist} {name}"))
   clerk.send(Server.offers.make(id, panelist_ids, noon_on_march(4)))
   clerk.send(Server.offers.extend(id, noon_on_march(5)))
+  for side in [copy owner, copy holder] {
+    side.send(Server.lists.send(id, Seen.of(lists.Ballot { round: 1, sent: none }), [0, 1, 2]))
+  }
 }

@@ -53,7 +53,7 @@ export query get(user: User, db: State, now: Now, id: Text) -> CaseFile {
     may_correct_holder: place is :officer
       and case.service is not none
       and handling.may_serve(db, id, case),
-    offer: case.round.map(selection.offer_in),
+    offer: case.round.map(round => selection.offer_in(db, user, id, round)),
   }
 }
 

@@ -2,10 +2,12 @@
 import calls { ExportCall, Seen }
 import time
 import server/scenarios { TestClient }
+import ../share/ranking { Ranking }
 import ./account { joined }
 import ./cases { CaseFile }
 import ./complaints { complaint_about }
 import ./handling
+import ./lists { Ballot }
 import ./offers
 import ./people { invited }
 import ./roster { add_panelist }
@@ -63,4 +65,14 @@ pub fn Dispute.serving(self, email: Str, due: Moment = noon_on_march(3)) -> Expo
 
 pub fn Dispute.offering(self, panelist_ids: [Text]) -> ExportCall<()> {
   Server.offers.make(@id, panelist_ids, noon_on_march(4))
+}
+
+// The call that this side's page would make, as it stands now.
+pub fn Dispute.listing(self, side: TestClient, seats: Ranking) -> ExportCall<()> {
+  offer = @seen_by(side).offer else panic("there's no offer")
+  Server.lists.send(@id, Seen.of(Ballot { round: offer.round, sent: offer.own_list }), seats)
+}
+
+pub fn Dispute.list_of(self, side: TestClient) -> List<Int> {
+  @seen_by(side).offer?.own_list else []
 }

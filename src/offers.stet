@@ -58,7 +58,7 @@ fn candidate(db: State, user: User, panelist_id: Str) -> Candidate {
 export mutation extend(user: User, edit db: State, now: Now, id: Text, deadline: Moment) {
   var case = access.case_to_handle(db, user, id)
   var round = case.round else fail calls.invalid("No candidates have been offered yet.")
-  if not progress.lists_are_open(round, now) {
+  if not progress.lists_are_open(db, id, round, now) {
     fail calls.invalid("The lists have closed, and can't be reopened.")
   }
 

@@ -2,19 +2,21 @@
 import calls
 import ../share/places { Place }
 import ../share/stages { Stage }
-import ./records { Case, Round }
+import ./records { Case, Round, SealedLists }
 import ./state { State }
 
 pub fn stage_of(db: State, id: Str, case: Case, now: Moment) -> Stage {
   if case.round is some(round) {
-    return if lists_are_open(round, now) { :ranking } else { :choosing }
+    return if lists_are_open(db, id, round, now) { :ranking } else { :choosing }
   }
 
   service = case.service else return :filed
   if db.responses.has(id) or now >= service.response_due { :offering } else { :responding }
 }
 
-pub fn lists_are_open(round: Round, now: Moment) -> Bool { now < round.deadline }
+pub fn lists_are_open(db: State, id: Str, round: Round, now: Moment) -> Bool {
+  now < round.deadline and not db.lists_for(id, round).are_both_in()
+}
 
 // The deadline that the case is waiting on, if there is one.
 pub fn deadline_of(case: Case, stage: Stage) -> Moment? {
@@ -26,13 +28,18 @@ pub fn deadline_of(case: Case, stage: Stage) -> Moment? {
 }
 
 // A case that has no officer is waiting for any of them.
-pub fn is_move_of(place: Place, case: Case, stage: Stage) -> Bool {
+pub fn is_move_of(place: Place, db: State, id: Str, case: Case, stage: Stage) -> Bool {
   match stage {
     :filed | :offering | :choosing =>
       place is :officer or (place is :colleague and case.officer is none)
     :responding => place is :holder
-    :ranking => place.is_party()
+    :ranking => case.round is some(round) and owes_a_list(place, db.lists_for(id, round))
   }
+}
+
+fn owes_a_list(place: Place, lists: SealedLists) -> Bool {
+  (place is :complainant and lists.complainant is none)
+    or (place is :holder and lists.holder is none)
 }
 
 // The upper limit catches a mistyped year, which would otherwise hold up the case for good.

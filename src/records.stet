@@ -1,7 +1,8 @@
 // The rows that the desk saves. state.stet puts them in tables, and rules.stet says how they may
 // change.
 import unicode
-import ../share/ranking { has_no_repeats, slate_size }
+import server/private_rows { Private }
+import ../share/ranking { has_no_repeats, Ranking, slate_size }
 
 // A form shows the message that follows each `where`.
 pub type Name = Text
@@ -61,6 +62,12 @@ pub type Slate = List<Candidate>
 
 // One offer of five candidates.
 pub data Round { number: Int, candidates: Slate, deadline: Moment }
+
+// The two lists for one round. Any code can tell whether one is there, but only access.stet can
+// read it. A list's owner is its author's address.
+pub data SealedLists { complainant: Private<Ranking>? = none, holder: Private<Ranking>? = none }
+
+pub fn SealedLists.are_both_in(self) -> Bool { @complainant is not none and @holder is not none }
 
 // Once it's filed, only its officer changes a case. What the sides send is in other tables.
 pub data Case {

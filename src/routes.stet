@@ -7,6 +7,7 @@ import ./cases
 import ./complaints
 import ./docket
 import ./handling
+import ./lists
 import ./offers
 import ./people
 import ./reset
@@ -27,6 +28,7 @@ pub fn add(edit router: backend.Router) {
   complaints.add_routes(edit router)
   docket.add_routes(edit router)
   handling.add_routes(edit router)
+  lists.add_routes(edit router)
   offers.add_routes(edit router)
   people.add_routes(edit router)
   reset.add_routes(edit router)

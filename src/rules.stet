@@ -1,7 +1,9 @@
 // How the saved rows may change. Each rule compares the State before a change with the State after
 // it. They don't call the mutations' helpers, so that one slip can't change both.
+import server/private_rows { Private }
 import server/saved_state { Tx }
-import ./records { Case }
+import ../share/ranking { Ranking }
+import ./records { Case, Person, Round }
 import ./roles { Role }
 import ./state { State }
 
@@ -69,6 +71,11 @@ pub fn holder_stays(before: State, after: State) -> Bool {
 
 // ## The lists
 
+fn has_closed(before: State, id: Str, round: Round, now: Moment) -> Bool {
+  lists = before.lists.get((id, round.number))
+  now >= round.deadline or (lists?.complainant is not none and lists?.holder is not none)
+}
+
 pub fn offer_is_fixed(before: State, after: State) -> Bool {
   after.cases.all_changes(before.cases, (_, was, now) => {
     earlier = was?.round else return true
@@ -78,8 +85,29 @@ pub fn offer_is_fixed(before: State, after: State) -> Bool {
 }
 
 pub fn deadline_only_moves_later(before: State, after: State, author: Author) -> Bool {
-  after.cases.all_changes(before.cases, (_, was, now) => {
+  after.cases.all_changes(before.cases, (id, was, now) => {
     (earlier, later) = (was?.round else return true, now?.round else return true)
-    later.deadline == earlier.deadline or author.now < earlier.deadline < later.deadline
+    later.deadline == earlier.deadline
+      or (later.deadline > earlier.deadline and not has_closed(before, id, earlier, author.now))
+  })
+}
+
+pub fn list_is_the_sides_own(before: State, after: State, author: Author) -> Bool {
+  after.lists.all_changes(before.lists, (key, was, now) => {
+    case = before.cases.get(key.0) else return false
+    (was?.complainant == now?.complainant
+        or is_sent_by(now?.complainant, case.complaint.complainant, author))
+      and (was?.holder == now?.holder or is_sent_by(now?.holder, case.service?.holder, author))
+  })
+}
+
+fn is_sent_by(list: Private<Ranking>?, side: Person?, author: Author) -> Bool {
+  side is some(person) and author.email == person.email and list?.owner == person.email
+}
+
+pub fn closed_lists_are_final(before: State, after: State, author: Author) -> Bool {
+  after.lists.all_changes(before.lists, (key, _, _) => {
+    round = before.cases.get(key.0)?.round else return false
+    round.number == key.1 and not has_closed(before, key.0, round, author.now)
   })
 }

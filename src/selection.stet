@@ -1,14 +1,30 @@
 // What's shown of the search for a panelist.
+import server/backend { User }
+import ../share/ranking { Ranking }
+import ./access
 import ./records { Round }
 import ./roster { Details }
+import ./state { State }
 
-// What everyone in the case may see. The candidates are in the order of their seats.
-pub data Offer { round: Int, candidates: List<Details>, deadline: Moment }
+// The candidates are in the order of their seats. Everyone in the case sees the same offer, apart
+// from `own_list`.
+pub data Offer {
+  round: Int,
+  candidates: List<Details>,
+  deadline: Moment,
+  complainant_has_sent: Bool,
+  holder_has_sent: Bool,
+  own_list: Ranking?,
+}
 
-pub fn offer_in(round: Round) -> Offer {
+pub fn offer_in(db: State, user: User, id: Str, round: Round) -> Offer {
+  lists = db.lists_for(id, round)
   Offer {
     round: round.number,
     candidates: round.candidates.map(candidate => Details(candidate.panelist)),
     deadline: round.deadline,
+    complainant_has_sent: lists.complainant is not none,
+    holder_has_sent: lists.holder is not none,
+    own_list: access.own_list(db, user, id),
   }
 }

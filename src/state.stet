@@ -3,7 +3,7 @@
 import server/members
 import server/saved_state
 import server/store
-import ./records { Case, Panelist, Person, Response, Statement }
+import ./records { Case, Panelist, Person, Response, Round, SealedLists, Statement }
 import ./roles { Role }
 import ./rules
 
@@ -15,9 +15,15 @@ pub type State {
   // The long texts are kept apart, by case id, so that a list of cases doesn't copy them.
   pub grounds: store.Table<Text, Statement> = store.Table(),
   pub responses: store.Table<Text, Response> = store.Table(),
+
+  pub lists: store.Table<(Text, Int), SealedLists> = store.Table(),  // by case id and round
 }
 
 pub State is store.Tables
+
+pub fn State.lists_for(self, case_id: Str, round: Round) -> SealedLists {
+  @lists.get((case_id, round.number)) else SealedLists {}
+}
 
 pub data PanelistIndexes { name: store.Index<Text> }
 
@@ -56,7 +62,7 @@ pub State is saved_state.Stored {
   // nothing is saved. Each `proved require` also has `stet prove` show that no change can break it.
   fn rules(before: State, after: State, edit tx: saved_state.Tx) {
     // A new table won't compile until it's listed here, so that it doesn't go without a rule.
-    State { people: _, panelists: _, cases: _, grounds: _, responses: _ } = after
+    State { people: _, panelists: _, cases: _, grounds: _, responses: _, lists: _ } = after
     author = rules.author_of(before, tx)
 
     tx.guard_rule(
@@ -108,5 +114,17 @@ pub State is saved_state.Stored {
       rules.deadline_only_moves_later(before, after, author),
     )
     proved require only_extended
+
+    by_its_side = tx.keeps_rule(
+      "only a side itself sends its list",
+      rules.list_is_the_sides_own(before, after, author),
+    )
+    proved require by_its_side
+
+    lists_are_final = tx.keeps_rule(
+      "lists don't change once both are in, or after the deadline",
+      rules.closed_lists_are_final(before, after, author),
+    )
+    proved require lists_are_final
   }
 }

@@ -1,5 +1,7 @@
 // These tests break each rule in `State.rules` on purpose. The mutations never do, so nothing else
 // would notice if a rule were weakened or removed.
+import server/private_rows { Private }
+import ../share/ranking { Ranking }
 import ./records { Candidate, Complaint, Round, Service }
 
 // Cora has complained about a domain name that Hal holds. Olive and Omar are case officers, and Sam
@@ -165,4 +167,34 @@ test "a deadline only moves later, while the lists are open" {
   expect broken_by("olive", offered(), db => move_deadline(edit db, 6)) == ""
   expect broken_by("olive", offered(), db => move_deadline(edit db, 4)) == rule
   expect broken_by("olive", offered(), 5, db => move_deadline(edit db, 6)) == rule
+  expect broken_by("olive", ranked(), db => move_deadline(edit db, 6)) == rule
+}
+
+// Saves a list as Cora's or Hal's, whoever is making the change.
+fn send_list(edit db: State, side: Str, seats: Ranking, round: Int = 1) {
+  var lists = db.lists.get(("tea", round)) else SealedLists {}
+  sealed = Private(person(side).email, seats)
+  if side == "cora" { lists.complainant = sealed } else { lists.holder = sealed }
+  db.lists.put(("tea", round), lists)
+}
+
+// Seat 2 has 1 + 2, seat 1 has 3 + 1, and the others are struck.
+fn ranked() -> State {
+  var db = offered()
+  send_list(edit db, "cora", [2, 0, 1])
+  send_list(edit db, "hal", [1, 2, 4])
+  db
+}
+
+test "only a side itself sends its list" {
+  (side, who) = (each("cora", "hal"), each("cora", "hal", "olive", "sam"))
+  expect broken_by(who, offered(), db => send_list(edit db, side, [0, 1, 2]))
+    == if who == side { "" } else { "only a side itself sends its list" }
+}
+
+test "lists don't change once both are in, or after the deadline" {
+  (side, rule) = (each("cora", "hal"), "lists don't change once both are in, or after the deadline")
+  expect broken_by(side, ranked(), db => send_list(edit db, side, [0, 1, 2])) == rule
+  expect broken_by(side, offered(), 5, db => send_list(edit db, side, [0, 1, 2])) == rule
+  expect broken_by(side, offered(), db => send_list(edit db, side, [0, 1, 2], round: 2)) == rule
 }

@@ -5,9 +5,8 @@ import widgets/relative_time { RelativeTime }
 
 pub view Deadline(at: Moment) {
   <strong>{locale.date_time(at)}</strong>
-  " ("
-  <RelativeTime at={at}/>
-  ")"
+  " "
+  <span style.white-space="nowrap">"(" <RelativeTime at={at}/> ")"</span>
 }
 
 // Suggests the end of the working day, some days after `from` or else after today.

@@ -27,7 +27,15 @@ pub view Offering(case: CaseFile) {
 
 pub view WaitingForLists(case: CaseFile, offer: Offer) {
   <Step title="Waiting for the lists">
-    <p>"They close when both are in, or else at " <Deadline at={offer.deadline}/> "."</p>
+    <p>
+      "They close when both are in, or else at "
+      <Deadline at={offer.deadline}/>
+      ". Until then, no officer can read them."
+    </p>
+    <div class="row">
+      <Receipt side="complainant" has_sent={offer.complainant_has_sent}/>
+      <Receipt side="holder" has_sent={offer.holder_has_sent}/>
+    </div>
     <ol class="list" aria-label="Candidates">
       for seat, details in offer.candidates key seat {
         <li><span class="numeral">"{seat + 1}"</span><Profile details={details}/></li>
@@ -35,6 +43,14 @@ pub view WaitingForLists(case: CaseFile, offer: Offer) {
     </ol>
     if case.place is :officer { <ExtendButton id={case.id} deadline={offer.deadline}/> }
   </Step>
+}
+
+view Receipt(side: Str, has_sent: Bool) {
+  if has_sent {
+    <span class="status success">"The {side}'s list is in"</span>
+  } else {
+    <span class="status warning">"The {side} hasn't sent a list"</span>
+  }
 }
 
 view ExtendButton(id: Str, deadline: Moment) {

@@ -1,0 +1,10 @@
+.candidate { display: flex; flex: 1; gap: .9rem; align-items: center; min-width: 0; padding-block: .3rem }
+.moves { display: flex; gap: .2rem; margin-inline-start: auto }
+del { color: var(--muted-foreground) }
+footer small { gap: .4rem }
+summary { font-size: .9rem }
+
+@media (width < 36rem) {
+  .candidate { display: grid; grid-template-columns: auto 1fr; gap: .3rem .6rem; align-items: start }
+  .moves { grid-column: 2 }
+}

@@ -1,0 +1,37 @@
+// A side sends its list, and may change it until the lists close.
+import calls { Seen }
+import server/backend { Now, User }
+import server/private_rows { Private }
+import ../share/ranking { Ranking }
+import ./access
+import ./progress
+import ./state { State }
+
+// What a side was looking at: which offer, and the list that it had sent for that. A list is only
+// seats, so one that arrived late could otherwise rank the wrong five, or undo a newer one.
+pub data Ballot { round: Int, sent: Ranking? }
+
+export mutation send(
+  user: User,
+  edit db: State,
+  now: Now,
+  id: Text,
+  seen: Seen<Ballot>,
+  ranking: Ranking,
+) {
+  (case, side) = access.case_as_party(db, user, id)
+  round = case.round else fail calls.invalid("No candidates have been offered yet.")
+  var lists = db.lists_for(id, round)
+  if lists.are_both_in() {
+    fail calls.invalid("Both lists are in, so neither can change.")
+  }
+
+  if not progress.lists_are_open(db, id, round, now) {
+    fail calls.invalid("The deadline has passed, so the lists have closed.")
+  }
+
+  seen.check_unchanged(Ballot { round: round.number, sent: access.own_list(db, user, id) })
+  sealed = Private(access.person(db, user).email, ranking)
+  if side is :complainant { lists.complainant = sealed } else { lists.holder = sealed }
+  db.lists.put((id, round.number), lists)
+}
