@@ -14,6 +14,9 @@ textarea.long { min-height: 11rem }
 .person { display: grid; flex: 1; gap: .1rem; min-width: 0; max-width: 38rem; overflow-wrap: anywhere }
 .person small { color: var(--muted-foreground) }
 .person > span { font-size: .9rem }
+.featured { display: flex; gap: 1rem; padding: 1rem; border-radius: var(--radius); background: var(--selected) }
+.featured .avatar { flex: none; width: 3.25rem; height: 3.25rem; font-size: 1.1rem; outline: 2px solid var(--card) }
+.featured strong { font: 600 1.4rem var(--font-heading) }
 .numeral { display: grid; flex: none; place-items: center; width: 2rem; height: 2rem; border-radius: 50%; background: var(--secondary); font-weight: 700 }
 
 .written { max-width: 68ch; line-height: 1.65; white-space: pre-wrap; overflow-wrap: anywhere }

@@ -2,9 +2,11 @@
 // test the user themselves.
 import calls
 import server/backend { User }
-import server/private_rows
+import server/private_rows { Private }
 import ../share/places { Place }
 import ../share/ranking { Ranking }
+import ./choice { Lists }
+import ./progress
 import ./records { Case, Panelist, Person }
 import ./roles { Role }
 import ./state { State }
@@ -112,4 +114,19 @@ pub fn own_list(db: State, user: User, id: Str) -> Ranking? {
   lists = db.lists_for(id, try db.cases.get(id)?.round)
   reader = private_rows.read_as(person(db, user).email)
   lists.complainant?.read(reader) else lists.holder?.read(reader)
+}
+
+// Both lists in the case's current round, which only its officer gets, once they've closed.
+pub fn both_lists(db: State, user: User, id: Str, now: Moment) -> Lists? {
+  found = try db.cases.get(id)
+  round = try found.round
+  if place_in(found, person(db, user).email, is_officer(user)) != :officer { return none }
+  if progress.lists_are_open(db, id, round, now) { return none }
+  sealed = db.lists_for(id, round)
+  Lists { complainant: unseal(sealed.complainant), holder: unseal(sealed.holder) }
+}
+
+fn unseal(sent: Private<Ranking>?) -> Ranking? {
+  list = try sent
+  list.read(private_rows.read_as(list.owner))
 }

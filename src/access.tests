@@ -3,7 +3,7 @@ import server/access_test { Customer }
 import server/scenarios { TestClient, anonymous }
 import server/two_worlds
 import ./account { joined, signed_in }
-import ./cast { five, noon_on_march }
+import ./cast { Dispute, five, noon_on_march }
 import ./complaints { complaint_about }
 import ./main { play }
 import ./people { invited }
@@ -57,8 +57,8 @@ fn set_up_users(name: Str) -> Customer {
     people: [user, holder],
     staff: [copy admin, copy clerk],  // They may see every user's data.
     staff_only: [
-      "/_calls/people/*", "/_calls/handling/*", "/_calls/offers/*", "/_calls/roster/*",
-      "/_calls/docket/desk",
+      "/_calls/people/*", "/_calls/handling/*", "/_calls/offers/*", "/_calls/appointments/*",
+      "/_calls/roster/*", "/_calls/docket/desk",
     ],
     refused: [(signed_out, "/_calls/account/me"), (clerk, only_for_admins)],
     leavers: [(leaver, admin.new_call(Server.people.set_disabled(leaver_id, true)))],
@@ -78,4 +78,7 @@ fn take_through_a_case(name: Str, owner: TestClient, holder: TestClient, clerk: 
   for side in [copy owner, copy holder] {
     side.send(Server.lists.send(id, Seen.of(lists.Ballot { round: 1, sent: none }), [0, 1, 2]))
   }
+
+  case = Dispute { id, cora: owner, hal: holder, olive: clerk }
+  for call in [case.passing_over(0), case.confirming(1), case.withdrawing(1)] { clerk.send(call) }
 }

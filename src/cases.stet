@@ -8,6 +8,7 @@ import ./progress
 import ./records { Case, Person, Remedy }
 import ./selection { Offer }
 import ./state { State }
+import ./tally { Line }
 
 pub data Contact { name: Text, email: Text }
 
@@ -30,6 +31,7 @@ pub data CaseFile {
   response: Paper?,
   may_correct_holder: Bool,
   offer: Offer?,
+  tally: List<Line>?,
 }
 
 export query get(user: User, db: State, now: Now, id: Text) -> CaseFile {
@@ -54,6 +56,7 @@ export query get(user: User, db: State, now: Now, id: Text) -> CaseFile {
       and case.service is not none
       and handling.may_serve(db, id, case),
     offer: case.round.map(round => selection.offer_in(db, user, id, round)),
+    tally: selection.tally_in(db, user, id, case, now),
   }
 }
 

@@ -2,8 +2,9 @@
 import calls { ExportCall, Seen }
 import time
 import server/scenarios { TestClient }
-import ../share/ranking { Ranking }
+import ../share/ranking { Ranking, Seat }
 import ./account { joined }
+import ./appointments { Nominee }
 import ./cases { CaseFile }
 import ./complaints { complaint_about }
 import ./handling
@@ -45,6 +46,14 @@ pub fn offered() -> Dispute {
   case
 }
 
+// Chen has 1 + 2, Ben has 3 + 1 and Elif has 4 + 3. Hal has struck Amara, and Cora has struck Dara.
+pub fn ranked() -> Dispute {
+  case = offered()
+  case.cora.send(case.listing(case.cora, [2, 0, 1, 4]))
+  case.hal.send(case.listing(case.hal, [1, 2, 4, 3]))
+  case
+}
+
 // A scene starts on March 1, just after 09:00 UTC.
 pub fn noon_on_march(day: Int) -> Moment {
   time.parse("2027-03-{day.zero_pad(2)}T12:00:00Z") else panic("there's no such day")
@@ -75,4 +84,20 @@ pub fn Dispute.listing(self, side: TestClient, seats: Ranking) -> ExportCall<()>
 
 pub fn Dispute.list_of(self, side: TestClient) -> List<Int> {
   @seen_by(side).offer?.own_list else []
+}
+
+pub fn Dispute.confirming(self, seat: Seat, round: Int = 1) -> ExportCall<()> {
+  Server.appointments.confirm(@id, Seen.of(Nominee { round, seat }))
+}
+
+pub fn Dispute.passing_over(self, seat: Seat) -> ExportCall<()> {
+  Server.appointments.record_conflict(
+    @id,
+    Seen.of(Nominee { round: 1, seat }),
+    "Acted for Larkspur.",
+  )
+}
+
+pub fn Dispute.withdrawing(self, seat: Seat) -> ExportCall<()> {
+  Server.appointments.record_withdrawal(@id, Seen.of(Nominee { round: 1, seat }), "Is unwell.")
 }

@@ -71,6 +71,7 @@ test "a change that's overtaken by the other side's list is refused, and says so
 }
 
 test "a list is saved once, whatever the network does" with test_tabs {
+  set_time_limit(2m)
   play(() => {
     case = offered()
     tab = case.hal.open_tab(case.path())

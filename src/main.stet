@@ -18,7 +18,7 @@ import ./routes
 import ./state { database }
 
 // Only these can look inside a saved list.
-claim never uses private_rows.read_as except [access.own_list]
+claim never uses private_rows.read_as except [access.own_list, access.both_lists, state.State.rules]
 
 fn main() {
   system.private_file_modes()  // so that this machine's other users can't read what it saves

@@ -7,6 +7,7 @@ import ./state { State }
 
 pub fn stage_of(db: State, id: Str, case: Case, now: Moment) -> Stage {
   if case.round is some(round) {
+    if round.appointed is not none { return :appointed }
     return if lists_are_open(db, id, round, now) { :ranking } else { :choosing }
   }
 
@@ -14,8 +15,12 @@ pub fn stage_of(db: State, id: Str, case: Case, now: Moment) -> Stage {
   if db.responses.has(id) or now >= service.response_due { :offering } else { :responding }
 }
 
+// Once the officer has acted on the lists, not even a clock that's set back reopens them.
 pub fn lists_are_open(db: State, id: Str, round: Round, now: Moment) -> Bool {
-  now < round.deadline and not db.lists_for(id, round).are_both_in()
+  now < round.deadline
+    and not db.lists_for(id, round).are_both_in()
+    and round.appointed is none
+    and round.exclusions.is_empty()
 }
 
 // The deadline that the case is waiting on, if there is one.
@@ -34,6 +39,7 @@ pub fn is_move_of(place: Place, db: State, id: Str, case: Case, stage: Stage) ->
       place is :officer or (place is :colleague and case.officer is none)
     :responding => place is :holder
     :ranking => case.round is some(round) and owes_a_list(place, db.lists_for(id, round))
+    :appointed => false
   }
 }
 

@@ -2,7 +2,7 @@
 // change.
 import unicode
 import server/private_rows { Private }
-import ../share/ranking { has_no_repeats, Ranking, slate_size }
+import ../share/ranking { has_no_repeats, Ranking, Seat, slate_size }
 
 // A form shows the message that follows each `where`.
 pub type Name = Text
@@ -15,6 +15,9 @@ pub type Trademark = Text
 pub type Statement = Text
   where not it.is_blank() and it.char_count() <= 40_000,
     "Set out your case, in up to 40,000 characters."
+
+pub type Reason = Text
+  where not it.is_blank() and it.char_count() <= 600, "Give a reason, in up to 600 characters."
 
 pub type Particular = Text where it.char_count() <= 100, "Keep this to 100 characters."
 pub type Background = Text where it.char_count() <= 600, "Keep this to 600 characters."
@@ -60,8 +63,23 @@ pub data Candidate { panelist_id: Text, panelist: Panelist }
 pub type Slate = List<Candidate>
   where it.size == slate_size and has_no_repeats(it.map(candidate => candidate.panelist_id))
 
-// One offer of five candidates.
-pub data Round { number: Int, candidates: Slate, deadline: Moment }
+pub type Cause = conflict | withdrawal
+
+// Why a candidate can't hear the case after all. Only officers see the reason.
+pub data Exclusion { seat: Seat, cause: Cause, reason: Reason }
+
+// One offer of five candidates, and what has come of it.
+pub data Round {
+  number: Int,
+  candidates: Slate,
+  deadline: Moment,
+  exclusions: List<Exclusion> = [],
+  appointed: Seat? = none,
+}
+
+pub fn Round.ruled_out(self) -> List<Seat> { @exclusions.map(exclusion => exclusion.seat) }
+
+pub fn Round.name_at(self, seat: Seat) -> Text { @candidates[seat].panelist.name }
 
 // The two lists for one round. Any code can tell whether one is there, but only access.stet can
 // read it. A list's owner is its author's address.

@@ -3,6 +3,7 @@ import server/backend
 import server/http
 import ./account
 import ./account_mail
+import ./appointments
 import ./cases
 import ./complaints
 import ./docket
@@ -24,6 +25,7 @@ pub fn config() -> http.Config {
 // A file's add_routes serves its queries and mutations.
 pub fn add(edit router: backend.Router) {
   account.add_routes(edit router)
+  appointments.add_routes(edit router)
   cases.add_routes(edit router)
   complaints.add_routes(edit router)
   docket.add_routes(edit router)

@@ -2,7 +2,8 @@
 // it. They don't call the mutations' helpers, so that one slip can't change both.
 import server/private_rows { Private }
 import server/saved_state { Tx }
-import ../share/ranking { Ranking }
+import ../share/ranking { Ranking, Seat }
+import ./choice { Lists }
 import ./records { Case, Person, Round }
 import ./roles { Role }
 import ./state { State }
@@ -73,7 +74,10 @@ pub fn holder_stays(before: State, after: State) -> Bool {
 
 fn has_closed(before: State, id: Str, round: Round, now: Moment) -> Bool {
   lists = before.lists.get((id, round.number))
-  now >= round.deadline or (lists?.complainant is not none and lists?.holder is not none)
+  now >= round.deadline
+    or (lists?.complainant is not none and lists?.holder is not none)
+    or round.appointed is not none
+    or not round.exclusions.is_empty()
 }
 
 pub fn offer_is_fixed(before: State, after: State) -> Bool {
@@ -109,5 +113,71 @@ pub fn closed_lists_are_final(before: State, after: State, author: Author) -> Bo
   after.lists.all_changes(before.lists, (key, _, _) => {
     round = before.cases.get(key.0)?.round else return false
     round.number == key.1 and not has_closed(before, key.0, round, author.now)
+  })
+}
+
+// ## The choice
+
+fn lists_in(before: State, id: Str, round: Round) -> Lists {
+  sealed = before.lists.get((id, round.number))
+  Lists { complainant: opened(sealed?.complainant), holder: opened(sealed?.holder) }
+}
+
+fn opened(sent: Private<Ranking>?) -> Ranking? {
+  list = try sent
+  list.read(private_rows.read_as(list.owner))
+}
+
+// Whom the lists name at this moment, if anyone.
+fn named(before: State, id: Str, round: Round, now: Moment) -> Seat? {
+  if not has_closed(before, id, round, now) or round.appointed is not none { return none }
+  choice.best(lists_in(before, id, round), round.ruled_out())
+}
+
+pub fn only_the_named_is_appointed(before: State, after: State, author: Author) -> Bool {
+  after.cases.all_changes(before.cases, (id, was, now) => {
+    later = now?.round else return true
+    if later.appointed is none { return true }
+    earlier = was?.round else return false
+    earlier.number == later.number
+      and (later.appointed == earlier.appointed
+        or later.appointed == named(before, id, earlier, author.now))
+  })
+}
+
+// This follows from the rule above, but doesn't rest on `choice.best` being right.
+pub fn nobody_struck_is_appointed(before: State, after: State) -> Bool {
+  after.cases.all_changes(before.cases, (id, was, now) => {
+    round = now?.round else return true
+    seat = round.appointed else return true
+    Lists { complainant, holder } = lists_in(before, id, round)
+    was?.round?.appointed == seat
+      or (complainant?.has(seat) != false
+        and holder?.has(seat) != false
+        and round.exclusions.all(it => it.seat != seat))
+  })
+}
+
+pub fn only_the_named_is_ruled_out(before: State, after: State, author: Author) -> Bool {
+  after.cases.all_changes(before.cases, (id, was, now) => {
+    later = now?.round else return true
+    if was?.round?.number != later.number { return later.exclusions.is_empty() }
+    earlier = was?.round else return false
+    if later.exclusions == earlier.exclusions { return true }
+    newest = later.exclusions.last() else return false
+    later.exclusions == earlier.exclusions + [newest]
+      and later.appointed is none
+      and (earlier.appointed else named(before, id, earlier, author.now)) == newest.seat
+  })
+}
+
+pub fn panelist_stays_until_they_withdraw(before: State, after: State) -> Bool {
+  after.cases.all_changes(before.cases, (_, was, now) => {
+    seat = was?.round?.appointed else return true
+    later = now?.round else return false
+    later.appointed == seat
+      or (later.exclusions.last() is some(newest)
+        and newest.seat == seat
+        and newest.cause is :withdrawal)
   })
 }

@@ -1,10 +1,11 @@
 // What's shown of the search for a panelist.
 import server/backend { User }
-import ../share/ranking { Ranking }
+import ../share/ranking { Ranking, Seat }
 import ./access
-import ./records { Round }
+import ./records { Case, Round }
 import ./roster { Details }
 import ./state { State }
+import ./tally { Line }
 
 // The candidates are in the order of their seats. Everyone in the case sees the same offer, apart
 // from `own_list`.
@@ -15,6 +16,7 @@ pub data Offer {
   complainant_has_sent: Bool,
   holder_has_sent: Bool,
   own_list: Ranking?,
+  appointed: Seat?,
 }
 
 pub fn offer_in(db: State, user: User, id: Str, round: Round) -> Offer {
@@ -26,5 +28,11 @@ pub fn offer_in(db: State, user: User, id: Str, round: Round) -> Offer {
     complainant_has_sent: lists.complainant is not none,
     holder_has_sent: lists.holder is not none,
     own_list: access.own_list(db, user, id),
+    appointed: round.appointed,
   }
+}
+
+// Returns none for all but the case's officer, and for them too while the lists are open.
+pub fn tally_in(db: State, user: User, id: Str, case: Case, now: Moment) -> List<Line>? {
+  tally.lines(try access.both_lists(db, user, id, now), try case.round)
 }

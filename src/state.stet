@@ -126,5 +126,29 @@ pub State is saved_state.Stored {
       rules.closed_lists_are_final(before, after, author),
     )
     proved require lists_are_final
+
+    nobody_struck = tx.keeps_rule(
+      "nobody who was struck or ruled out is appointed",
+      rules.nobody_struck_is_appointed(before, after),
+    )
+    proved require nobody_struck
+
+    appointed_as_named = tx.keeps_rule(
+      "only the person whom the closed lists name is appointed",
+      rules.only_the_named_is_appointed(before, after, author),
+    )
+    proved require appointed_as_named
+
+    ruled_out_in_turn = tx.keeps_rule(
+      "only the person who is named or appointed is ruled out, and for good",
+      rules.only_the_named_is_ruled_out(before, after, author),
+    )
+    proved require ruled_out_in_turn
+
+    panelist_stays = tx.keeps_rule(
+      "a panelist stays until they withdraw",
+      rules.panelist_stays_until_they_withdraw(before, after),
+    )
+    proved require panelist_stays
   }
 }

@@ -1,8 +1,8 @@
 // These tests break each rule in `State.rules` on purpose. The mutations never do, so nothing else
 // would notice if a rule were weakened or removed.
 import server/private_rows { Private }
-import ../share/ranking { Ranking }
-import ./records { Candidate, Complaint, Round, Service }
+import ../share/ranking { Ranking, Seat }
+import ./records { Candidate, Cause, Complaint, Exclusion, Round, Service }
 
 // Cora has complained about a domain name that Hal holds. Olive and Omar are case officers, and Sam
 // has nothing to do with it. Each person's account id is their name.
@@ -197,4 +197,56 @@ test "lists don't change once both are in, or after the deadline" {
   expect broken_by(side, ranked(), db => send_list(edit db, side, [0, 1, 2])) == rule
   expect broken_by(side, offered(), 5, db => send_list(edit db, side, [0, 1, 2])) == rule
   expect broken_by(side, offered(), db => send_list(edit db, side, [0, 1, 2], round: 2)) == rule
+}
+
+fn appoint(edit db: State, seat: Seat?) { change_round(edit db, round => round.appointed = seat) }
+
+fn rule_out(edit db: State, seat: Seat, cause: Cause = :conflict) {
+  change_round(edit db, round => {
+    round.exclusions.push(Exclusion { seat, cause, reason: "No." })
+    round.appointed = none
+  })
+}
+
+fn after_edit(take db: State, make_edit: fn(edit State)) -> State {
+  make_edit(edit db)
+  db
+}
+
+test "nobody who was struck or ruled out is appointed" {
+  rule = "nobody who was struck or ruled out is appointed"
+  expect broken_by("olive", ranked(), db => appoint(edit db, each(0, 3, 4))) == rule
+  passed_over = after_edit(ranked(), db => rule_out(edit db, 2))
+  expect broken_by("olive", passed_over, db => appoint(edit db, 2)) == rule
+}
+
+test "only the person whom the closed lists name is appointed" {
+  rule = "only the person whom the closed lists name is appointed"
+  expect broken_by("olive", ranked(), db => appoint(edit db, 2)) == ""
+  expect broken_by("olive", ranked(), db => appoint(edit db, 1)) == rule
+  expect broken_by("olive", offered(), 4, db => appoint(edit db, 0)) == rule
+  expect broken_by("olive", offered(), 5, db => appoint(edit db, 0)) == ""
+}
+
+test "only the person who is named or appointed is ruled out, and for good" {
+  rule = "only the person who is named or appointed is ruled out, and for good"
+  expect broken_by("olive", ranked(), db => rule_out(edit db, 2)) == ""
+  expect broken_by("olive", ranked(), db => rule_out(edit db, 1)) == rule
+  expect broken_by("olive", offered(), db => rule_out(edit db, 0)) == rule
+  passed_over = after_edit(ranked(), db => rule_out(edit db, 2))
+  expect broken_by("olive", passed_over, db => change_round(edit db, it => it.exclusions.clear()))
+    == rule
+}
+
+test "a panelist stays until they withdraw" {
+  (sitting, rule) =
+    (after_edit(ranked(), db => appoint(edit db, 2)), "a panelist stays until they withdraw")
+  expect broken_by("olive", sitting, db => rule_out(edit db, 2, cause: :withdrawal)) == ""
+  expect broken_by("olive", sitting, db => appoint(edit db, none)) == rule
+}
+
+test "a clock that's set back doesn't reopen lists that have been acted on" {
+  sitting = after_edit(offered(), db => appoint(edit db, 0))
+  expect broken_by("hal", sitting, 4, db => send_list(edit db, "hal", [1, 2, 3]))
+    == "lists don't change once both are in, or after the deadline"
 }

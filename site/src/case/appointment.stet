@@ -1,0 +1,125 @@
+// Once the lists have closed: who is named, and then who has been appointed.
+import calls
+import icons
+import widgets/dialog
+import /src/appointments { Nominee }
+import /src/cases { CaseFile }
+import /src/records { Reason }
+import /src/selection { Offer }
+import /src/tally { Line }
+import ../profile { FeaturedProfile }
+import ./step { Step }
+
+pub view Choosing(case: CaseFile, offer: Offer) {
+  if case.tally is none {
+    <Step title="The lists have closed">
+      <p>
+        "The case officer is checking for conflicts of interest, and will then confirm who hears the case."
+      </p>
+    </Step>
+  } else if case.tally?.first_where(line => line.standing is :named) is some(named) {
+    <Naming case={case} offer={offer} named={named}/>
+  } else {
+    <Step title="The lists have nobody left" is_yours={true}>
+      <p>"Everyone has been struck out, has a conflict or has withdrawn."</p>
+    </Step>
+  }
+}
+
+view Naming(case: CaseFile, offer: Offer, named: Line) {
+  live decision = calls.deciding_on(Nominee { round: offer.round, seat: named.seat })
+  live is_replacement = case.tally?.any(line => line.standing is :withdrew) else false
+  var is_recording = false
+
+  fn confirm() {
+    detail = "Both sides will be told."
+    if await dialog.confirm("Appoint {named.name}?", detail, accept: "Appoint") {
+      await Server.appointments.confirm(case.id, @decision.seen)
+    }
+  }
+
+  <Step
+    title={
+      if @is_replacement { "The lists name a replacement" } else { "The lists name a panelist" }
+    }
+    is_yours={true}
+  >
+    <FeaturedProfile details={offer.candidates[named.seat]}/>
+    <p>{why_named(named, case.tally else [])}</p>
+    <div class="row">
+      <button class="primary" on.click={await confirm()}>"Confirm the appointment"</button>
+      <button on.click={@is_recording = true}>"Record a conflict"</button>
+    </div>
+    if @is_recording {
+      <ReasonDialog
+        title="{named.name} has a conflict of interest"
+        detail="They can't be named again in this case. The sides aren't told."
+        on.close={@is_recording = false}
+        on.record={await Server.appointments.record_conflict(case.id, @decision.seen, value)}
+      />
+    }
+  </Step>
+}
+
+fn why_named(named: Line, lines: [Line]) -> Text {
+  if named.complainant is :no_preference and named.holder is :no_preference {
+    return "Neither side sent a list, so the order of the offer decides."
+  }
+
+  rank = named.combined else panic("whoever is named hasn't been struck")
+  if lines.any(line => line.standing is :in_reserve and line.combined == rank) {
+    "Tied on a combined rank of {rank}, and came earlier in the offer."
+  } else {
+    "A combined rank of {rank} is the lowest of those who are left."
+  }
+}
+
+pub view Appointed(case: CaseFile, offer: Offer) {
+  seat = offer.appointed else return
+
+  <Step title="The panelist" icon={icons.gavel}>
+    <FeaturedProfile details={offer.candidates[seat]}/>
+    if case.place is :officer {
+      <WithdrawalButton
+        id={case.id}
+        name={offer.candidates[seat].name}
+        panelist={Nominee { round: offer.round, seat }}
+      />
+    } else {
+      <p class="muted">"If they withdraw, a replacement comes from the same lists."</p>
+    }
+  </Step>
+}
+
+view WithdrawalButton(id: Str, name: Str, panelist: Nominee) {
+  live decision = calls.deciding_on(panelist)
+  var is_recording = false
+
+  <div class="row"><button on.click={@is_recording = true}>"Record a withdrawal"</button></div>
+  if @is_recording {
+    <ReasonDialog
+      title="{name} has withdrawn"
+      detail="Both sides will be told, but not why. The same lists name a replacement."
+      on.close={@is_recording = false}
+      on.record={await Server.appointments.record_withdrawal(id, @decision.seen, value)}
+    />
+  }
+}
+
+view ReasonDialog(title: Str, detail: Str, on.close, on.record: Reason) {
+  fn record(reason: Reason) {
+    await on.record(reason)
+    on.close()
+  }
+
+  <dialog.Dialog aria-label={title} on.close={on.close()}>
+    <form key={title} on.submit={await record(form)}>
+      <hgroup><h2>{title}</h2><p>{detail}</p></hgroup>
+      <div><label>"Reason" <textarea name="reason" required autofocus></textarea></label></div>
+      <footer>
+        <button type="button" on.click={on.close()}>"Cancel"</button>
+        <button class="primary">"Record it"</button>
+      </footer>
+    </form>
+  </dialog.Dialog>
+}

@@ -1,0 +1,145 @@
+import tasks
+import test_tabs { BrowserTab, css }
+import server/scenarios { becomes_true, kill, start, wait }
+import ./cast { offered, officer, ranked }
+import ./main { play }
+
+with scenarios
+
+fn tally_in(tab: BrowserTab) -> List<Text> {
+  tab.texts(css(".tally tbody td")).chunks(6).map(cells => cells.join(" | "))
+}
+
+fn featured_in(tab: BrowserTab) -> List<Text> { tab.texts(css(".step .person strong")) }
+
+test "a conflict, an appointment and a withdrawal all go by the same lists" with test_tabs {
+  play(() => {
+    case = ranked()
+    (olive, hal) = (case.olive.open_tab(case.path()), case.hal.open_tab(case.path()))
+    expect featured_in(olive) == ["Chen"] and featured_in(hal).is_empty()
+    expect olive.is_visible("A combined rank of 3 is the lowest of those who are left.")
+    expect tally_in(olive) == [
+      "Chen | 3rd | 1 | 2 | 3 | Named",
+      "Ben | 2nd | 3 | 1 | 4 | In reserve",
+      "Elif | 5th | 4 | 3 | 7 | In reserve",
+      "Amara | 1st | 2 | struck | – | Struck out",
+      "Dara | 4th | struck | 4 | – | Struck out",
+    ]
+
+    olive.click("Record a conflict")
+    olive.type("Reason", "Acted for Larkspur.")
+    olive.click("Record it")
+    expect featured_in(olive) == ["Ben"] and not olive.is_visible("Record it")
+    olive.click("Confirm the appointment")
+    olive.click("Appoint")
+    expect becomes_true(15s, () => featured_in(hal) == ["Ben"])
+    expect hal.count(css(".tally")) == 0 and not hal.is_visible("Record a withdrawal")
+
+    olive.click("Record a withdrawal")
+    olive.type("Reason", "Is unwell.")
+    olive.click("Record it")
+    expect olive.is_visible("The lists name a replacement") and featured_in(olive) == ["Elif"]
+    expect olive.texts(css(".tally .badge"))
+      == ["Conflict", "Withdrew", "Named", "Struck out", "Struck out"]
+    expect olive.texts(css(".tally small"))[..2] == ["Acted for Larkspur.", "Is unwell."]
+    expect becomes_true(15s, () => featured_in(hal).is_empty())
+  })
+}
+
+test "a tie is explained, and goes to whoever was offered first" with test_tabs {
+  play(() => {
+    case = offered()
+    case.cora.send(case.listing(case.cora, [3, 1, 0]))
+    case.hal.send(case.listing(case.hal, [1, 3, 0]))
+    tab = case.olive.open_tab(case.path())
+    expect featured_in(tab) == ["Ben"]
+    expect tab.is_visible("Tied on a combined rank of 3, and came earlier in the offer.")
+  })
+}
+
+test "at the deadline, a missing list is no preference" with test_tabs {
+  play(() => {
+    case = offered()
+    case.hal.send(case.listing(case.hal, [3, 1, 0, 2]))
+    expect case.seen_by(case.olive).tally is none
+    expect case.olive.send(case.confirming(3)) fails e
+      and e.message == "Nobody is named until both lists are in or the deadline has passed."
+
+    wait(75h)
+    expect tally_in(case.olive.open_tab(case.path()))[..2]
+      == ["Dara | 4th | no list | 1 | 1 | Named", "Ben | 2nd | no list | 2 | 2 | In reserve"]
+    expect case.cora.open_tab(case.path())
+      .is_visible("You didn't send one, which counts as having no preference.")
+  })
+}
+
+test "with no lists at all, the order of the offer decides" with test_tabs {
+  play(() => {
+    case = offered()
+    wait(75h)
+    tab = case.olive.open_tab(case.path())
+    expect featured_in(tab) == ["Amara"]
+    expect tab.is_visible("Neither side sent a list, so the order of the offer decides.")
+  })
+}
+
+test "only the case's officer decides, and only on the person who is named" {
+  play(() => {
+    case = ranked()
+    for other in [copy case.cora, copy case.hal, officer("omar")] {
+      expect case.seen_by(other).tally is none
+      for call in [case.confirming(2), case.passing_over(2), case.withdrawing(2)] {
+        expect other.send(call) fails e and e.kind is :forbidden
+      }
+    }
+
+    for seat in [0, 1, 3, 4] {
+      for call in [case.confirming(seat), case.passing_over(seat)] {
+        expect case.olive.send(call) fails e and e.message == "The lists now name someone else."
+      }
+    }
+
+    expect case.olive.send(case.withdrawing(2)) fails e
+      and e.message == "This case has no panelist at the moment."
+    case.olive.send(case.confirming(2))
+    expect case.olive.send(case.passing_over(2)) fails e
+      and e.message == "A panelist has already been appointed."
+  })
+}
+
+test "of a conflict and a confirmation that are sent at once, one is saved" {
+  play(() => {
+    case = ranked()
+    sending = [case.confirming(2), case.passing_over(2), case.passing_over(2)]
+    simulate(only: [], () => {
+      replies = tasks.map_index(3, i => case.olive.post_call(sending[i]))
+      expect replies.count(reply => reply.status() == 200) == 1
+      expected = if replies[0].status() == 200 { some(2) } else { none }
+      expect case.seen_by(case.cora).offer?.appointed == expected
+    })
+  })
+}
+
+test "a conflict passes over one person, even if the server crashes or its disk fails" {
+  play(() => {
+    case = ranked()
+    same_call = case.olive.with_header("idempotency-key", "the-conflict")
+    _ = simulate(() => same_call.post_call(case.passing_over(2)))
+    same_call.send(case.passing_over(2))
+    case.olive.send(case.confirming(1))
+  })
+}
+
+test "a withdrawal from an old screen doesn't remove the replacement" {
+  play(() => {
+    case = ranked()
+    for call in [case.confirming(2), case.withdrawing(2), case.confirming(1)] {
+      case.olive.send(call)
+    }
+
+    kill()
+    start([])
+    expect case.olive.send(case.withdrawing(2)) fails e and e.code == "changed_elsewhere"
+    expect case.seen_by(case.cora).offer?.appointed == 1
+  })
+}
