@@ -3,6 +3,7 @@ import calls
 import server/backend { Now, User }
 import ../share/ranking { slate_size }
 import ./access
+import ./choice
 import ./progress
 import ./records { Candidate, Case, Round, Slate }
 import ./roster { Listed }
@@ -15,11 +16,12 @@ export query pool(user: User, db: State, id: Text) -> Pool {
   case = access.case_to_handle(db, user, id)
   Pool {
     domain: case.complaint.domain,
-    panelists: roster.list(user, db).filter(panelist => panelist.is_available),
+    panelists: roster.list(user, db).filter(it => it.is_available and not case.has_offered(it.id)),
   }
 }
 
-// The order of `panelist_ids` is the one that breaks ties.
+// The order of `panelist_ids` is the one that breaks ties. A case gets another offer only when its
+// lists have nobody left, so an officer who dislikes the result can't start over.
 export mutation make(
   user: User,
   edit db: State,
@@ -29,20 +31,32 @@ export mutation make(
   deadline: Moment,
 ) {
   var case = access.case_to_handle(db, user, id)
-  check_ready(db, id, case, now)
+  check_ready(db, user, id, case, now)
   candidates = slate_of(panelist_ids.map(panelist_id => candidate(db, user, panelist_id)))
   progress.check_deadline(deadline, now)
-  case.round = Round { number: 1, candidates, deadline }
+  if candidates.first_where(it => case.has_offered(it.panelist_id)) is some(repeated) {
+    fail calls.invalid("{repeated.panelist.name} has already been offered in this case.")
+  }
+
+  if case.round is some(spent) { case.earlier_rounds.push(spent) }
+  case.round = Round { number: (case.round?.number else 0) + 1, candidates, deadline }
   db.cases.put(id, case)
 }
 
-fn check_ready(db: State, id: Str, case: Case, now: Moment) {
+fn check_ready(db: State, user: User, id: Str, case: Case, now: Moment) {
   match progress.stage_of(db, id, case, now) {
     :filed => fail calls.invalid("Serve the complaint first.")
     :responding => fail calls.invalid("The holder still has time to respond.")
     :offering => {}
+    :choosing if has_nobody_left(db, user, id, case, now) => {}
     else => fail calls.invalid("Five candidates have already been offered.")
   }
+}
+
+fn has_nobody_left(db: State, user: User, id: Str, case: Case, now: Moment) -> Bool {
+  access.both_lists(db, user, id, now) is some(lists)
+    and case.round is some(round)
+    and choice.best(lists, round.ruled_out()) is none
 }
 
 fn slate_of(take candidates: List<Candidate>) -> Slate {

@@ -1,7 +1,8 @@
-import calls { Edit }
+import calls { Edit, Seen }
 import test_tabs { css }
 import server/scenarios { wait }
-import ./cast { five, noon_on_march, offered, officer, responded, served }
+import ./cast { five, noon_on_march, offered, officer, ranked, responded, served }
+import ./lists
 import ./main { play }
 import ./roster { add_panelist }
 import ./complaints
@@ -101,5 +102,38 @@ test "a deadline moves only later, and not once it has passed" with test_tabs {
     wait(1h)
     expect case.olive.send(Server.offers.extend(case.id, noon_on_march(9))) fails e
       and e.message == "The lists have closed, and can't be reopened."
+  })
+}
+
+test "when the lists have nobody left, five new people are offered and ranked afresh"
+    with test_tabs {
+  play(() => {
+    case = ranked()
+    new_names: List<Text> = ["Farah", "Gus", "Hana", "Ivo", "Jun"]
+    new_ids = new_names.map(name => add_panelist(case.olive, name))
+    old_list = Server.lists.send(case.id, Seen.of(lists.Ballot { round: 1, sent: none }), [0, 1, 2])
+    for seat in [2, 1, 4] {
+      expect case.olive.send(case.offering(new_ids)) fails e
+        and e.message == "Five candidates have already been offered."
+      case.olive.send(case.passing_over(seat))
+    }
+
+    expect case.olive.send(case.confirming(0)) fails e
+      and e.message == "The lists have nobody left."
+    amara = case.olive.send(Server.roster.list())[0].id
+    expect case.olive.send(case.offering(new_ids[..4] + [amara])) fails e
+      and e.message == "Amara has already been offered in this case."
+
+    tab = case.olive.open_tab(case.path())
+    tab.click("Choose a new five")
+    expect tab.texts(css("tbody strong")) == new_names
+    case.olive.send(case.offering(new_ids))
+
+    hal = case.hal.open_tab(case.path())
+    expect hal.texts(css(".ranked strong")) == new_names and hal.is_enabled("Send my list")
+    expect case.cora.send(old_list) fails e and e.code == "changed_elsewhere"
+    for side in [copy case.cora, copy case.hal] { side.send(case.listing(side, [3, 1, 0])) }
+    case.olive.send(case.confirming(3, round: 2))
+    expect case.cora.open_tab(case.path()).texts(css(".featured strong")) == ["Ivo"]
   })
 }

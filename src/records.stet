@@ -93,6 +93,7 @@ pub data Case {
   officer: Person? = none,
   service: Service? = none,
   round: Round? = none,
+  earlier_rounds: List<Round> = [],
 }
   where are_different(complaint.complainant, service?.holder, officer),
     "Nobody is on both sides of a case, or is the officer of their own."
@@ -101,4 +102,12 @@ fn are_different(complainant: Person, holder: Person?, officer: Person?) -> Bool
   holder?.email != complainant.email
     and officer?.email != complainant.email
     and (holder is none or holder?.email != officer?.email)
+}
+
+pub fn Case.has_offered(self, panelist_id: Str) -> Bool {
+  @round?.offers(panelist_id) == true or @earlier_rounds.any(round => round.offers(panelist_id))
+}
+
+fn Round.offers(self, panelist_id: Str) -> Bool {
+  @candidates.any(candidate => candidate.panelist_id == panelist_id)
 }

@@ -84,14 +84,41 @@ pub fn offer_is_fixed(before: State, after: State) -> Bool {
   after.cases.all_changes(before.cases, (_, was, now) => {
     earlier = was?.round else return true
     later = now?.round else return false
-    later.number == earlier.number and later.candidates == earlier.candidates
+    if later.number == earlier.number {
+      later.candidates == earlier.candidates and now?.earlier_rounds == was?.earlier_rounds
+    } else {
+      later.number == earlier.number + 1
+        and now?.earlier_rounds == (was?.earlier_rounds else []) + [earlier]
+    }
+  })
+}
+
+pub fn new_offer_needs_spent_lists(before: State, after: State, author: Author) -> Bool {
+  after.cases.all_changes(before.cases, (id, was, now) => {
+    earlier = was?.round else return true
+    now?.round?.number == earlier.number
+      or (has_closed(before, id, earlier, author.now)
+        and earlier.appointed is none
+        and named(before, id, earlier, author.now) is none)
+  })
+}
+
+pub fn nobody_is_offered_twice(before: State, after: State) -> Bool {
+  after.cases.all_changes(before.cases, (_, was, now) => {
+    case = now else return true
+    round = case.round else return true
+    if was?.round is none or was?.round?.number == round.number { return true }
+    case.earlier_rounds.all(earlier => {
+      earlier.candidates.all(a => round.candidates.all(b => a.panelist_id != b.panelist_id))
+    })
   })
 }
 
 pub fn deadline_only_moves_later(before: State, after: State, author: Author) -> Bool {
   after.cases.all_changes(before.cases, (id, was, now) => {
     (earlier, later) = (was?.round else return true, now?.round else return true)
-    later.deadline == earlier.deadline
+    later.number != earlier.number
+      or later.deadline == earlier.deadline
       or (later.deadline > earlier.deadline and not has_closed(before, id, earlier, author.now))
   })
 }

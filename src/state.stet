@@ -109,6 +109,18 @@ pub State is saved_state.Stored {
     offer_is_fixed = tx.keeps_rule("an offer never changes", rules.offer_is_fixed(before, after))
     proved require offer_is_fixed
 
+    no_second_try = tx.keeps_rule(
+      "a new five are offered only when the lists have nobody left",
+      rules.new_offer_needs_spent_lists(before, after, author),
+    )
+    proved require no_second_try
+
+    all_are_new = tx.keeps_rule(
+      "nobody is offered twice in a case",
+      rules.nobody_is_offered_twice(before, after),
+    )
+    proved require all_are_new
+
     only_extended = tx.keeps_rule(
       "a deadline only moves later, while the lists are open",
       rules.deadline_only_moves_later(before, after, author),

@@ -250,3 +250,30 @@ test "a clock that's set back doesn't reopen lists that have been acted on" {
   expect broken_by("hal", sitting, 4, db => send_list(edit db, "hal", [1, 2, 3]))
     == "lists don't change once both are in, or after the deadline"
 }
+
+fn offer_again(edit db: State, names: [Str]) {
+  change_case(edit db, case => {
+    case.earlier_rounds.push(case.round else panic("there's no first round"))
+    case.round = round_of(2, names)
+  })
+}
+
+fn spent() -> State {
+  after_edit(ranked(), db => {
+    for seat in [2, 1] { rule_out(edit db, seat) }
+  })
+}
+
+test "a new five are offered only when the lists have nobody left" {
+  names = ["f", "g", "h", "i", "j"]
+  expect broken_by("olive", spent(), db => offer_again(edit db, names)) == ""
+  for too_soon in [offered(), ranked(), after_edit(ranked(), db => appoint(edit db, 2))] {
+    expect broken_by("olive", too_soon, db => offer_again(edit db, names))
+      == "a new five are offered only when the lists have nobody left"
+  }
+}
+
+test "nobody is offered twice in a case" {
+  expect broken_by("olive", spent(), db => offer_again(edit db, ["f", "g", "h", "i", "c"]))
+    == "nobody is offered twice in a case"
+}

@@ -21,7 +21,12 @@ pub view Choosing(case: CaseFile, offer: Offer) {
     <Naming case={case} offer={offer} named={named}/>
   } else {
     <Step title="The lists have nobody left" is_yours={true}>
-      <p>"Everyone has been struck out, has a conflict or has withdrawn."</p>
+      <p>
+        "Everyone has been struck out, has a conflict or has withdrawn. Offer five new people, and both sides will rank again."
+      </p>
+      <div class="row">
+        <a class="button primary" href="/cases/{case.id}/offer">"Choose a new five"</a>
+      </div>
     </Step>
   }
 }

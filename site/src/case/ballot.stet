@@ -48,6 +48,9 @@ pub view ListEditor(case: CaseFile, offer: Offer) {
     is_yours={not @is_sent}
   >
     <p>
+      if offer.round > 1 {
+        "Nobody from the last lists could hear the case, so these five are new. "
+      }
       if @is_sent {
         "You can change it until the other side's is in, or until "
       } else {
