@@ -55,3 +55,7 @@ Each has the answer that the app gives today.
 - A panelist who stops taking cases isn't offered again, but stays in the offers that they're already in.
 - A case can be closed as settled or dismissed at any time, but as decided only while it has a panelist.
 - References are numbered across the whole desk, so one shows how many complaints came before it.
+- Nobody has two open complaints about the same domain name, though two different people can each have one.
+- If a case is closed while its lists are open, no officer ever reads them.
+- An offer keeps each candidate's details as they were when it was made, and nobody is offered twice in a case.
+- No two panelists on the roster have the same name.

@@ -7,4 +7,5 @@ pub table Stage | step: Str  | task: Str               | status: Str {
   ranking       | "Lists"    | "Rank the candidates"   | "Waiting for the lists"
   choosing      | "Choice"   | "Confirm the choice"    | "Waiting for an appointment"
   appointed     | "Panelist" | ""                      | "With the panelist"
+  closed        | "Closed"   | ""                      | "Closed"
 }

@@ -73,9 +73,16 @@ fn involvements(cases: [(Text, Case)], email: Str, has_officers_role: Bool) -> L
   })
 }
 
+// Every change to a case starts here, so none reaches one that's closed.
+fn open_case(db: State, user: User, id: Str) -> (Case, Place) {
+  (found, place) = case(db, user, id)
+  if found.closing is not none { fail calls.invalid("This case has been closed.") }
+  (found, place)
+}
+
 pub fn case_to_take(db: State, user: User, id: Str) -> Case {
   check_is_officer(user)
-  (found, place) = case(db, user, id)
+  (found, place) = open_case(db, user, id)
   if place.is_party() {
     fail calls.forbidden("You're a party to this case, so you can't run it.")
   }
@@ -93,14 +100,14 @@ pub fn case_to_handle(db: State, user: User, id: Str) -> Case {
 }
 
 pub fn check_may_respond(db: State, user: User, id: Str) {
-  (_, place) = case(db, user, id)
+  (_, place) = open_case(db, user, id)
   if place is not :holder {
     fail calls.forbidden("Only the domain name's holder can respond.")
   }
 }
 
 pub fn case_as_party(db: State, user: User, id: Str) -> (Case, Place) {
-  (found, place) = case(db, user, id)
+  (found, place) = open_case(db, user, id)
   if not place.is_party() { fail calls.forbidden("Only the two sides send a list.") }
   (found, place)
 }
@@ -121,7 +128,9 @@ pub fn both_lists(db: State, user: User, id: Str, now: Moment) -> Lists? {
   found = try db.cases.get(id)
   round = try found.round
   if place_in(found, person(db, user).email, is_officer(user)) != :officer { return none }
-  if progress.lists_are_open(db, id, round, now) { return none }
+
+  // If a case ends while its lists are open, they stay sealed.
+  if progress.lists_are_open(db, id, round, found.closing?.closed_at else now) { return none }
   sealed = db.lists_for(id, round)
   Lists { complainant: unseal(sealed.complainant), holder: unseal(sealed.holder) }
 }

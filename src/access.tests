@@ -81,4 +81,9 @@ fn take_through_a_case(name: Str, owner: TestClient, holder: TestClient, clerk: 
 
   case = Dispute { id, cora: owner, hal: holder, olive: clerk }
   for call in [case.passing_over(0), case.confirming(1), case.withdrawing(1)] { clerk.send(call) }
+
+  // The first case stays open, for the others to try to change.
+  other_id = owner.send(Server.complaints.file(complaint_about("{name}.test")))
+  clerk.send(Server.handling.take_case(other_id, Seen.of(none)))
+  clerk.send(Server.handling.close(other_id, Seen.of(:filed), :settled, "Settled by {name}."))
 }

@@ -1,5 +1,6 @@
 // One case, as someone who is part of it may see it.
 import server/backend { Now, User }
+import ../share/outcomes { Outcome }
 import ../share/places { Place }
 import ../share/stages { Stage }
 import ./access
@@ -14,6 +15,8 @@ pub data Contact { name: Text, email: Text }
 
 // A complaint or a response.
 pub data Paper { text: Text, sent_at: Moment, is_late: Bool = false }
+
+pub data Ending { outcome: Outcome, note: Text, closed_at: Moment }
 
 pub data CaseFile {
   id: Text,
@@ -32,6 +35,7 @@ pub data CaseFile {
   may_correct_holder: Bool,
   offer: Offer?,
   tally: List<Line>?,
+  ending: Ending?,
 }
 
 export query get(user: User, db: State, now: Now, id: Text) -> CaseFile {
@@ -57,6 +61,11 @@ export query get(user: User, db: State, now: Now, id: Text) -> CaseFile {
       and handling.may_serve(db, id, case),
     offer: case.round.map(round => selection.offer_in(db, user, id, round)),
     tally: selection.tally_in(db, user, id, case, now),
+    ending: case.closing.map(it => Ending {
+      outcome: it.outcome,
+      note: it.note,
+      closed_at: it.closed_at,
+    }),
   }
 }
 

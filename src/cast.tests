@@ -2,6 +2,7 @@
 import calls { ExportCall, Seen }
 import time
 import server/scenarios { TestClient }
+import ../share/outcomes { Outcome }
 import ../share/ranking { Ranking, Seat }
 import ./account { joined }
 import ./appointments { Nominee }
@@ -100,4 +101,8 @@ pub fn Dispute.passing_over(self, seat: Seat) -> ExportCall<()> {
 
 pub fn Dispute.withdrawing(self, seat: Seat) -> ExportCall<()> {
   Server.appointments.record_withdrawal(@id, Seen.of(Nominee { round: 1, seat }), "Is unwell.")
+}
+
+pub fn Dispute.closing(self, outcome: Outcome) -> ExportCall<()> {
+  Server.handling.close(@id, Seen.of(@seen_by(@cora).stage), outcome, "")
 }

@@ -21,6 +21,7 @@ export mutation file(user: User, edit db: State, edit tx: Tx, complaint: NewComp
   domain = domains.parse(complaint.domain)
     else fail calls.invalid("Enter one domain name, such as example.com.", field: "domain")
 
+  check_is_new(db, user, domain)
   id = tx.new_id()
   filed = Complaint {
     reference: "D{time.date(tx.now).year}-{(db.cases.size() + 1).zero_pad(4)}",
@@ -34,6 +35,19 @@ export mutation file(user: User, edit db: State, edit tx: Tx, complaint: NewComp
   db.cases.insert(id, Case { complaint: filed })
   db.grounds.insert(id, complaint.grounds)
   id
+}
+
+// This looks only at the user's own complaints, so that it can't be used to find anyone else's.
+fn check_is_new(db: State, user: User, domain: Str) {
+  for found in access.own_cases(db, user) {
+    complaint = found.case.complaint
+    if found.place is :complainant and found.case.closing is none and complaint.domain == domain {
+      fail calls.invalid(
+        "You've already complained about this name, in {complaint.reference}.",
+        field: "domain",
+      )
+    }
+  }
 }
 
 // A late response is accepted too, and the panelist can decide what to make of it.

@@ -87,3 +87,15 @@ test "only the holder responds, and only once" {
     expect case.hal.send(responding) fails e and e.message.starts_with("You've already responded")
   })
 }
+
+test "an owner has one open complaint about a name, and can't find out about anyone else's" {
+  play(() => {
+    case = served()
+    again = Server.complaints.file(complaint_about("WWW.larkspur-tea.shop"))
+    expect case.cora.send(again) fails e
+      and e.message == "You've already complained about this name, in D2027-0001."
+    _ = joined("sam").send(again)
+    case.olive.send(case.closing(:dismissed))
+    _ = case.cora.send(again)
+  })
+}

@@ -29,7 +29,7 @@ export query mine(user: User, db: State, now: Now) -> List<Summary> {
   access.own_cases(db, user).reversed().map(found => summary(db, found, now))
 }
 
-pub type Shelf = to_do | yours | everything
+pub type Shelf = to_do | yours | open | closed
 
 pub data ShelfSize { key shelf: Shelf, size: Int }
 pub data Docket { sizes: List<ShelfSize>, page: ServerPage<Summary> }
@@ -67,8 +67,9 @@ fn summary(db: State, found: Involvement, now: Moment) -> Summary {
 fn is_on(shelf: Shelf, row: Summary) -> Bool {
   match shelf {
     :to_do => row.is_your_move
-    :yours => row.place is :officer
-    :everything => true
+    :yours => row.place is :officer and row.stage is not :closed
+    :open => row.stage is not :closed
+    :closed => row.stage is :closed
   }
 }
 

@@ -2,9 +2,11 @@
 import calls { Seen }
 import server/account as accounts
 import server/backend { Now, User }
+import ../share/outcomes { Outcome }
+import ../share/stages { Stage }
 import ./access
 import ./progress
-import ./records { Case, Name, Person, Service }
+import ./records { Case, Closing, Name, Note, Person, Service }
 import ./state { State }
 
 // `seen` is the address of the officer whom the page showed, so that nobody takes a colleague's
@@ -41,7 +43,7 @@ export mutation serve(
 }
 
 pub fn may_serve(db: State, id: Str, case: Case) -> Bool {
-  case.round is none and not db.responses.has(id)
+  case.closing is none and case.round is none and not db.responses.has(id)
 }
 
 fn check_holder(case: Case, email: Str) {
@@ -59,4 +61,26 @@ fn check_holder(case: Case, email: Str) {
       field: "email",
     )
   }
+}
+
+export mutation close(
+  user: User,
+  edit db: State,
+  now: Now,
+  id: Text,
+  seen: Seen<Stage>,
+  outcome: Outcome,
+  note: Note,
+) {
+  var case = access.case_to_handle(db, user, id)
+  seen.check_unchanged(
+    progress.stage_of(db, id, case, now),
+    "The case has moved on since you looked.",
+  )
+  if outcome.is_decision and case.round?.appointed is none {
+    fail calls.invalid("A case can't be decided while it has no panelist.")
+  }
+
+  case.closing = Closing { outcome, note, closed_at: now }
+  db.cases.put(id, case)
 }

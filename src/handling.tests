@@ -1,8 +1,8 @@
 import tasks
 import test_tabs { css }
-import server/scenarios { becomes_true }
+import server/scenarios { becomes_true, wait }
 import ./account { joined, signed_in }
-import ./cast { filed, noon_on_march, officer, served }
+import ./cast { filed, noon_on_march, offered, officer, ranked, served }
 import ./complaints { complaint_about }
 import ./main { play }
 import ./cases
@@ -120,5 +120,48 @@ test "only the case's officer serves it, on someone else, with a deadline that m
       expect case.olive.send(case.serving("nina@example.com", due: due)) fails e
         and e.message == "Choose a time in the next 90 days."
     }
+  })
+}
+
+test "the officer records the decision, and the panelist is free again" with test_tabs {
+  play(() => {
+    case = ranked()
+    case.olive.send(case.confirming(2))
+    roster = case.olive.open_tab("/panelists")
+    expect roster.texts(css("tbody td:nth-child(4)")) == ["0", "0", "1", "0", "0"]
+
+    olive = case.olive.open_tab(case.path())
+    olive.click("Close the case")
+    olive.click("The name is to be transferred")
+    olive.type("Note to both sides", "The registrar has ten days.")
+    olive.click("Close it for good")
+    expect not olive.is_visible("Close the case") and not olive.is_visible("Record a withdrawal")
+
+    hal = case.hal.open_tab(case.path())
+    expect hal.texts(css(".step h2")) == ["The name is to be transferred"]
+    expect hal.is_visible("The registrar has ten days.")
+      and hal.texts(css(".featured strong")) == ["Chen"]
+    roster.reload()
+    expect roster.texts(css("tbody td:nth-child(4)")) == ["0", "0", "0", "0", "0"]
+    expect case.olive.open_tab("/").texts(test_tabs.role(:tab))
+      == ["To do 0", "Your cases 0", "All open 0", "Closed 1"]
+  })
+}
+
+test "a case that's settled early takes no more changes, and its lists stay sealed" {
+  play(() => {
+    case = offered()
+    case.cora.send(case.listing(case.cora, [4, 1, 2]))
+    expect case.olive.send(case.closing(:denied)) fails e
+      and e.message == "A case can't be decided while it has no panelist."
+    expect case.hal.send(case.closing(:dismissed)) fails e and e.kind is :forbidden
+
+    case.olive.send(case.closing(:settled))
+    closed = "This case has been closed."
+    expect case.hal.send(case.listing(case.hal, [0, 1, 2])) fails e and e.message == closed
+    expect case.give_to(officer("omar")) fails e and e.message == closed
+    wait(75h)
+    expect case.olive.send(case.confirming(4)) fails e and e.message == closed
+    expect case.seen_by(case.olive).tally is none
   })
 }

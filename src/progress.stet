@@ -6,6 +6,7 @@ import ./records { Case, Round, SealedLists }
 import ./state { State }
 
 pub fn stage_of(db: State, id: Str, case: Case, now: Moment) -> Stage {
+  if case.closing is not none { return :closed }
   if case.round is some(round) {
     if round.appointed is not none { return :appointed }
     return if lists_are_open(db, id, round, now) { :ranking } else { :choosing }
@@ -39,7 +40,7 @@ pub fn is_move_of(place: Place, db: State, id: Str, case: Case, stage: Stage) ->
       place is :officer or (place is :colleague and case.officer is none)
     :responding => place is :holder
     :ranking => case.round is some(round) and owes_a_list(place, db.lists_for(id, round))
-    :appointed => false
+    :appointed | :closed => false
   }
 }
 

@@ -2,6 +2,7 @@
 // change.
 import unicode
 import server/private_rows { Private }
+import ../share/outcomes { Outcome }
 import ../share/ranking { has_no_repeats, Ranking, Seat, slate_size }
 
 // A form shows the message that follows each `where`.
@@ -19,6 +20,7 @@ pub type Statement = Text
 pub type Reason = Text
   where not it.is_blank() and it.char_count() <= 600, "Give a reason, in up to 600 characters."
 
+pub type Note = Text where it.char_count() <= 2_000, "Keep this to 2,000 characters."
 pub type Particular = Text where it.char_count() <= 100, "Keep this to 100 characters."
 pub type Background = Text where it.char_count() <= 600, "Keep this to 600 characters."
 
@@ -87,6 +89,8 @@ pub data SealedLists { complainant: Private<Ranking>? = none, holder: Private<Ra
 
 pub fn SealedLists.are_both_in(self) -> Bool { @complainant is not none and @holder is not none }
 
+pub data Closing { outcome: Outcome, note: Note, closed_at: Moment }
+
 // Once it's filed, only its officer changes a case. What the sides send is in other tables.
 pub data Case {
   complaint: Complaint,
@@ -94,6 +98,7 @@ pub data Case {
   service: Service? = none,
   round: Round? = none,
   earlier_rounds: List<Round> = [],
+  closing: Closing? = none,
 }
   where are_different(complaint.complainant, service?.holder, officer),
     "Nobody is on both sides of a case, or is the officer of their own."
@@ -102,6 +107,13 @@ fn are_different(complainant: Person, holder: Person?, officer: Person?) -> Bool
   holder?.email != complainant.email
     and officer?.email != complainant.email
     and (holder is none or holder?.email != officer?.email)
+}
+
+// The id of the panelist who is hearing the case now.
+pub fn Case.sitting_panelist(self) -> Text? {
+  if @closing is not none { return none }
+  round = try @round
+  round.candidates[try round.appointed].panelist_id
 }
 
 pub fn Case.has_offered(self, panelist_id: Str) -> Bool {

@@ -13,7 +13,7 @@ pub fn Details.new(panelist: Panelist) -> Details {
   Details { name, based_in, languages, background }
 }
 
-pub data Listed { key id: Text, details: Details, is_available: Bool }
+pub data Listed { key id: Text, details: Details, is_available: Bool, open_cases: Int }
 
 pub Details is fields.Fields
 pub Listed is fields.Fields
@@ -23,6 +23,7 @@ export query list(user: User, db: State) -> List<Listed> {
     id,
     details: Details(panelist),
     is_available: panelist.is_available,
+    open_cases: db.cases.count_by(it => it.panelist, id),
   })
 }
 

@@ -70,6 +70,24 @@ pub fn holder_stays(before: State, after: State) -> Bool {
   })
 }
 
+pub fn closed_case_is_fixed(before: State, after: State) -> Bool {
+  after.cases.all_old_rows(before.cases, case => case.closing is none)
+    and after.responses.all_changes(
+      before.responses,
+      (id, _, _) => before.cases.get(id)?.closing is none,
+    )
+    and after.lists.all_changes(
+      before.lists,
+      (key, _, _) => before.cases.get(key.0)?.closing is none,
+    )
+}
+
+pub fn decision_needs_a_panelist(before: State, after: State) -> Bool {
+  after.cases.all_changes(before.cases, (_, _, now) => {
+    now?.closing?.outcome.is_decision != true or now?.round?.appointed is not none
+  })
+}
+
 // ## The lists
 
 fn has_closed(before: State, id: Str, round: Round, now: Moment) -> Bool {

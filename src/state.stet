@@ -33,12 +33,13 @@ pub PanelistIndexes is store.Indexes<Text, Panelist> {
   }
 }
 
-pub data CaseIndexes { party: store.Index<Text> }
+pub data CaseIndexes { party: store.Index<Text>, panelist: store.Index<Text> }
 
 pub CaseIndexes is store.Indexes<Text, Case> {
   fn add_keys(edit self, _id: Text, case: Case) {
     @party.add(case.complaint.complainant.email)
     if case.service is some(service) { @party.add(service.holder.email) }
+    if case.sitting_panelist() is some(panelist_id) { @panelist.add(panelist_id) }
   }
 }
 
@@ -105,6 +106,16 @@ pub State is saved_state.Stored {
       rules.holder_stays(before, after),
     )
     proved require holder_stays
+
+    stays_closed =
+      tx.keeps_rule("a closed case never changes", rules.closed_case_is_fixed(before, after))
+    proved require stays_closed
+
+    has_a_decider = tx.keeps_rule(
+      "a case isn't decided without a panelist",
+      rules.decision_needs_a_panelist(before, after),
+    )
+    proved require has_a_decider
 
     offer_is_fixed = tx.keeps_rule("an offer never changes", rules.offer_is_fixed(before, after))
     proved require offer_is_fixed

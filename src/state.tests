@@ -1,8 +1,9 @@
 // These tests break each rule in `State.rules` on purpose. The mutations never do, so nothing else
 // would notice if a rule were weakened or removed.
 import server/private_rows { Private }
+import ../share/outcomes { Outcome }
 import ../share/ranking { Ranking, Seat }
-import ./records { Candidate, Cause, Complaint, Exclusion, Round, Service }
+import ./records { Candidate, Cause, Closing, Complaint, Exclusion, Round, Service }
 
 // Cora has complained about a domain name that Hal holds. Olive and Omar are case officers, and Sam
 // has nothing to do with it. Each person's account id is their name.
@@ -276,4 +277,24 @@ test "a new five are offered only when the lists have nobody left" {
 test "nobody is offered twice in a case" {
   expect broken_by("olive", spent(), db => offer_again(edit db, ["f", "g", "h", "i", "c"]))
     == "nobody is offered twice in a case"
+}
+
+fn close(edit db: State, outcome: Outcome) {
+  change_case(edit db, case => case.closing = Closing { outcome, note: "", closed_at: day(0) })
+}
+
+test "a closed case never changes" {
+  (closed, rule) =
+    (after_edit(offered(), db => close(edit db, :settled)), "a closed case never changes")
+  expect broken_by("olive", closed, db => change_case(edit db, case => case.closing = none)) == rule
+  expect broken_by("hal", closed, db => respond(edit db, "No.")) == rule
+  expect broken_by("hal", closed, db => send_list(edit db, "hal", [0, 1, 2])) == rule
+}
+
+test "a case isn't decided without a panelist" {
+  sitting = after_edit(ranked(), db => appoint(edit db, 2))
+  expect broken_by("olive", sitting, db => close(edit db, :denied)) == ""
+  expect broken_by("olive", ranked(), db => close(edit db, :settled)) == ""
+  expect broken_by("olive", ranked(), db => close(edit db, each(:transferred, :cancelled, :denied)))
+    == "a case isn't decided without a panelist"
 }

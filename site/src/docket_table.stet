@@ -6,9 +6,10 @@ import widgets/tabs
 import ../../src/docket { Shelf, Summary }
 
 table title_of(shelf: Shelf) -> Str {
-  :to_do      => "To do"
-  :yours      => "Your cases"
-  :everything => "All cases"
+  :to_do  => "To do"
+  :yours  => "Your cases"
+  :open   => "All open"
+  :closed => "Closed"
 }
 
 const columns = [

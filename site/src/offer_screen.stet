@@ -88,6 +88,7 @@ const columns = [
   data_table.column("details.name", "Panelist", cell_class: "wrap", also_shows: [
     "details.based_in", "details.languages", "details.background",
   ]),
+  data_table.column("open_cases", "Open cases"),
   data_table.actions_column("Add", width: 80),
 ]
 
@@ -100,6 +101,7 @@ view PoolTable(panelists: List<Listed>, is_full: Bool, on.pick: Text) {
       view cell(panelist, field) {
         match field {
           "details.name" => <Profile details={panelist.details}/>
+          "open_cases" => "{panelist.open_cases}"
           else => {
             <button
               class="small"

@@ -12,6 +12,7 @@ const columns = [
   ]),
   data_table.column("details.based_in", "Based in"),
   data_table.column("details.languages", "Languages"),
+  data_table.column("open_cases", "Open cases"),
   data_table.column("is_available", "Taking cases"),
   data_table.actions_column("Edit"),
 ]

@@ -2,12 +2,14 @@
 import /src/cases { CaseFile }
 import ./appointment { Appointed, Choosing }
 import ./ballot { ListEditor, OwnList }
+import ./closing { Closed }
 import ./offer { Offering, WaitingForLists }
 import ./service { Responding, Serving }
 import ./tally_table { TallyTable }
 
 pub view NextStep(case: CaseFile) {
   match (case.stage, case.offer) {
+    (:closed, _) => if case.ending is some(ending) { <Closed case={case} ending={ending}/> }
     (:filed, _) => <Serving case={case}/>
     (:responding, _) => <Responding case={case}/>
     (:offering, _) | (_, none) => <Offering case={case}/>

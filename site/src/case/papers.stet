@@ -9,7 +9,7 @@ pub view Papers(case: CaseFile) {
   <PaperText title="The complaint" author={case.complainant.name} paper={case.complaint}/>
   if case.response is some(response) and case.holder is some(holder) {
     <PaperText title="The response" author={holder.name} paper={response}/>
-  } else if case.place is :holder {
+  } else if case.place is :holder and case.stage is not :closed {
     <ResponseForm case={case}/>
   }
 }

@@ -3,6 +3,7 @@ import calls
 import widgets/dialog
 import /src/cases { CaseFile, Contact }
 import /src/handling
+import ./closing { CloseButton }
 import ./service { ServeAgainButton }
 
 pub view Particulars(case: CaseFile) {
@@ -22,8 +23,11 @@ pub view Particulars(case: CaseFile) {
         </dd>
       </div>
     </dl>
-    if case.place is :colleague { <TakeButton case={case}/> }
-    if case.may_correct_holder { <ServeAgainButton case={case}/> }
+    if case.stage is not :closed {
+      if case.place is :colleague { <TakeButton case={case}/> }
+      if case.may_correct_holder { <ServeAgainButton case={case}/> }
+      if case.place is :officer { <CloseButton case={case}/> }
+    }
   </aside>
 }
 

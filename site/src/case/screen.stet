@@ -19,7 +19,7 @@ view CaseScreen(id: Text) at "/cases/{id}" in Shell {
         </p>
       </hgroup>
     </header>
-    <Stepper stage={@case.stage}/>
+    if @case.stage is not :closed { <Stepper stage={@case.stage}/> }
     <div class="case">
       <div class="stack">
         <NextStep case={@case}/>
