@@ -7,7 +7,7 @@ import ../share/places { Place }
 import ../share/ranking { Ranking }
 import ./choice { Lists }
 import ./progress
-import ./records { Case, Panelist, Person }
+import ./records { Case, Entry, Panelist, Person }
 import ./roles { Role }
 import ./state { State }
 
@@ -110,6 +110,11 @@ pub fn case_as_party(db: State, user: User, id: Str) -> (Case, Place) {
   (found, place) = open_case(db, user, id)
   if not place.is_party() { fail calls.forbidden("Only the two sides send a list.") }
   (found, place)
+}
+
+pub fn history(db: State, case_id: Str, place: Place) -> List<Entry> {
+  entries = db.history.all().under(case_id).values()
+  entries.filter(entry => place is :officer or not entry.event.is_confidential())
 }
 
 // ## Lists

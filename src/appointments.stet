@@ -1,9 +1,10 @@
 // The officer confirms whoever the lists name, or rules them out and gets the next name.
 import calls { Seen }
-import server/backend { Now, User }
+import server/backend { Tx, User }
 import ../share/ranking { Seat }
 import ./access
 import ./choice
+import ./history
 import ./records { Case, Exclusion, Reason, Round }
 import ./state { State }
 
@@ -11,31 +12,35 @@ import ./state { State }
 // compared, so that a second press or an old screen can't land on the next person.
 pub data Nominee { round: Int, seat: Seat }
 
-export mutation confirm(user: User, edit db: State, now: Now, id: Text, seen: Seen<Nominee>) {
+export mutation confirm(user: User, edit db: State, edit tx: Tx, id: Text, seen: Seen<Nominee>) {
   var (case, round) = case_and_round(db, user, id)
-  round.appointed = check_is_named(db, user, now, id, round, seen)
+  seat = check_is_named(db, user, tx.now, id, round, seen)
+  round.appointed = seat
   case.round = round
   db.cases.put(id, case)
+  history.record(edit db, edit tx, id, :appointed(round.name_at(seat)))
 }
 
 export mutation record_conflict(
   user: User,
   edit db: State,
-  now: Now,
+  edit tx: Tx,
   id: Text,
   seen: Seen<Nominee>,
   reason: Reason,
 ) {
   var (case, round) = case_and_round(db, user, id)
-  seat = check_is_named(db, user, now, id, round, seen)
+  seat = check_is_named(db, user, tx.now, id, round, seen)
   round.exclusions.push(Exclusion { seat, cause: :conflict, reason })
   case.round = round
   db.cases.put(id, case)
+  history.record(edit db, edit tx, id, :conflict(round.name_at(seat)))
 }
 
 export mutation record_withdrawal(
   user: User,
   edit db: State,
+  edit tx: Tx,
   id: Text,
   seen: Seen<Nominee>,
   reason: Reason,
@@ -47,6 +52,7 @@ export mutation record_withdrawal(
   round.appointed = none
   case.round = round
   db.cases.put(id, case)
+  history.record(edit db, edit tx, id, :withdrew(round.name_at(seat)))
 }
 
 fn case_and_round(db: State, user: User, id: Str) -> (Case, Round) {

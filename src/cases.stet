@@ -5,6 +5,7 @@ import ../share/places { Place }
 import ../share/stages { Stage }
 import ./access
 import ./handling
+import ./history { Happening }
 import ./progress
 import ./records { Case, Person, Remedy }
 import ./selection { Offer }
@@ -36,6 +37,7 @@ pub data CaseFile {
   offer: Offer?,
   tally: List<Line>?,
   ending: Ending?,
+  history: List<Happening>,
 }
 
 export query get(user: User, db: State, now: Now, id: Text) -> CaseFile {
@@ -61,6 +63,7 @@ export query get(user: User, db: State, now: Now, id: Text) -> CaseFile {
       and handling.may_serve(db, id, case),
     offer: case.round.map(round => selection.offer_in(db, user, id, round)),
     tally: selection.tally_in(db, user, id, case, now),
+    history: history.shown_to(place, db, id),
     ending: case.closing.map(it => Ending {
       outcome: it.outcome,
       note: it.note,

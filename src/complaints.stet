@@ -1,9 +1,10 @@
 // What the two sides write to the desk.
 import calls
 import time
-import server/backend { Now, Tx, User }
+import server/backend { Tx, User }
 import ./access
 import ./domains
+import ./history
 import ./records { Case, Complaint, Name, Person, Remedy, Response, Statement, Trademark }
 import ./state { State }
 
@@ -34,6 +35,7 @@ export mutation file(user: User, edit db: State, edit tx: Tx, complaint: NewComp
 
   db.cases.insert(id, Case { complaint: filed })
   db.grounds.insert(id, complaint.grounds)
+  history.record(edit db, edit tx, id, :filed)
   id
 }
 
@@ -51,11 +53,12 @@ fn check_is_new(db: State, user: User, domain: Str) {
 }
 
 // A late response is accepted too, and the panelist can decide what to make of it.
-export mutation respond(user: User, edit db: State, now: Now, id: Text, text: Statement) {
+export mutation respond(user: User, edit db: State, edit tx: Tx, id: Text, text: Statement) {
   access.check_may_respond(db, user, id)
   if db.responses.has(id) {
     fail calls.invalid("You've already responded, and that can't be changed.")
   }
 
-  db.responses.insert(id, Response { text, sent_at: now })
+  db.responses.insert(id, Response { text, sent_at: tx.now })
+  history.record(edit db, edit tx, id, :responded)
 }

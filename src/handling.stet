@@ -1,28 +1,32 @@
 // What an officer does to a case, apart from finding it a panelist.
 import calls { Seen }
 import server/account as accounts
-import server/backend { Now, User }
+import server/backend { Tx, User }
 import ../share/outcomes { Outcome }
 import ../share/stages { Stage }
 import ./access
+import ./history
 import ./progress
 import ./records { Case, Closing, Name, Note, Person, Service }
 import ./state { State }
 
 // `seen` is the address of the officer whom the page showed, so that nobody takes a colleague's
 // case unawares.
-export mutation take_case(user: User, edit db: State, id: Text, seen: Seen<Text?>) {
+export mutation take_case(user: User, edit db: State, edit tx: Tx, id: Text, seen: Seen<Text?>) {
   var case = access.case_to_take(db, user, id)
   seen.check_unchanged(case.officer?.email, "Another officer has just taken this case.")
-  case.officer = access.person(db, user)
+  officer = access.person(db, user)
+  if case.officer?.email == officer.email { return }
+  case.officer = officer
   db.cases.put(id, case)
+  history.record(edit db, edit tx, id, :taken(officer.name))
 }
 
 // Names the holder. Serving again corrects a wrong address, and `seen` is the one that it replaces.
 export mutation serve(
   user: User,
   edit db: State,
-  now: Now,
+  edit tx: Tx,
   id: Text,
   seen: Seen<Text?>,
   name: Name,
@@ -37,9 +41,10 @@ export mutation serve(
 
   holder = Person(name, email)
   check_holder(case, holder.email)
-  progress.check_deadline(deadline, now)
+  progress.check_deadline(deadline, tx.now)
   case.service = Service { holder, response_due: deadline }
   db.cases.put(id, case)
+  history.record(edit db, edit tx, id, :served(deadline))
 }
 
 pub fn may_serve(db: State, id: Str, case: Case) -> Bool {
@@ -66,7 +71,7 @@ fn check_holder(case: Case, email: Str) {
 export mutation close(
   user: User,
   edit db: State,
-  now: Now,
+  edit tx: Tx,
   id: Text,
   seen: Seen<Stage>,
   outcome: Outcome,
@@ -74,13 +79,14 @@ export mutation close(
 ) {
   var case = access.case_to_handle(db, user, id)
   seen.check_unchanged(
-    progress.stage_of(db, id, case, now),
+    progress.stage_of(db, id, case, tx.now),
     "The case has moved on since you looked.",
   )
   if outcome.is_decision and case.round?.appointed is none {
     fail calls.invalid("A case can't be decided while it has no panelist.")
   }
 
-  case.closing = Closing { outcome, note, closed_at: now }
+  case.closing = Closing { outcome, note, closed_at: tx.now }
   db.cases.put(id, case)
+  history.record(edit db, edit tx, id, :closed(outcome))
 }

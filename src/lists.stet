@@ -1,9 +1,11 @@
 // A side sends its list, and may change it until the lists close.
 import calls { Seen }
-import server/backend { Now, User }
+import server/backend { Tx, User }
 import server/private_rows { Private }
 import ../share/ranking { Ranking }
 import ./access
+import ./events { Event }
+import ./history
 import ./progress
 import ./state { State }
 
@@ -14,7 +16,7 @@ pub data Ballot { round: Int, sent: Ranking? }
 export mutation send(
   user: User,
   edit db: State,
-  now: Now,
+  edit tx: Tx,
   id: Text,
   seen: Seen<Ballot>,
   ranking: Ranking,
@@ -26,12 +28,19 @@ export mutation send(
     fail calls.invalid("Both lists are in, so neither can change.")
   }
 
-  if not progress.lists_are_open(db, id, round, now) {
+  if not progress.lists_are_open(db, id, round, tx.now) {
     fail calls.invalid("The deadline has passed, so the lists have closed.")
   }
 
-  seen.check_unchanged(Ballot { round: round.number, sent: access.own_list(db, user, id) })
+  sent = access.own_list(db, user, id)
+  seen.check_unchanged(Ballot { round: round.number, sent })
   sealed = Private(access.person(db, user).email, ranking)
   if side is :complainant { lists.complainant = sealed } else { lists.holder = sealed }
   db.lists.put((id, round.number), lists)
+
+  // That a side has changed its mind is its own business.
+  if sent is not none { return }
+  event: Event = if side is :complainant { :complainant_sent_list } else { :holder_sent_list }
+  history.record(edit db, edit tx, id, event)
+  if lists.are_both_in() { history.record(edit db, edit tx, id, :both_lists_in) }
 }

@@ -1,9 +1,10 @@
 // The officer offers both sides five candidates, and a deadline for their lists.
 import calls
-import server/backend { Now, User }
+import server/backend { Tx, User }
 import ../share/ranking { slate_size }
 import ./access
 import ./choice
+import ./history
 import ./progress
 import ./records { Candidate, Case, Round, Slate }
 import ./roster { Listed }
@@ -25,15 +26,15 @@ export query pool(user: User, db: State, id: Text) -> Pool {
 export mutation make(
   user: User,
   edit db: State,
-  now: Now,
+  edit tx: Tx,
   id: Text,
   panelist_ids: List<Text>,
   deadline: Moment,
 ) {
   var case = access.case_to_handle(db, user, id)
-  check_ready(db, user, id, case, now)
+  check_ready(db, user, id, case, tx.now)
   candidates = slate_of(panelist_ids.map(panelist_id => candidate(db, user, panelist_id)))
-  progress.check_deadline(deadline, now)
+  progress.check_deadline(deadline, tx.now)
   if candidates.first_where(it => case.has_offered(it.panelist_id)) is some(repeated) {
     fail calls.invalid("{repeated.panelist.name} has already been offered in this case.")
   }
@@ -41,6 +42,7 @@ export mutation make(
   if case.round is some(spent) { case.earlier_rounds.push(spent) }
   case.round = Round { number: (case.round?.number else 0) + 1, candidates, deadline }
   db.cases.put(id, case)
+  history.record(edit db, edit tx, id, :offered(deadline))
 }
 
 fn check_ready(db: State, user: User, id: Str, case: Case, now: Moment) {
@@ -69,14 +71,14 @@ fn candidate(db: State, user: User, panelist_id: Str) -> Candidate {
   Candidate { panelist_id, panelist }
 }
 
-export mutation extend(user: User, edit db: State, now: Now, id: Text, deadline: Moment) {
+export mutation extend(user: User, edit db: State, edit tx: Tx, id: Text, deadline: Moment) {
   var case = access.case_to_handle(db, user, id)
   var round = case.round else fail calls.invalid("No candidates have been offered yet.")
-  if not progress.lists_are_open(db, id, round, now) {
+  if not progress.lists_are_open(db, id, round, tx.now) {
     fail calls.invalid("The lists have closed, and can't be reopened.")
   }
 
-  progress.check_deadline(deadline, now)
+  progress.check_deadline(deadline, tx.now)
   if deadline <= round.deadline {
     fail calls.invalid("A deadline can only be moved later.", field: "deadline")
   }
@@ -84,4 +86,5 @@ export mutation extend(user: User, edit db: State, now: Now, id: Text, deadline:
   round.deadline = deadline
   case.round = round
   db.cases.put(id, case)
+  history.record(edit db, edit tx, id, :extended(deadline))
 }

@@ -4,6 +4,7 @@ import unicode
 import server/private_rows { Private }
 import ../share/outcomes { Outcome }
 import ../share/ranking { has_no_repeats, Ranking, Seat, slate_size }
+import ./events { Event }
 
 // A form shows the message that follows each `where`.
 pub type Name = Text
@@ -123,3 +124,5 @@ pub fn Case.has_offered(self, panelist_id: Str) -> Bool {
 fn Round.offers(self, panelist_id: Str) -> Bool {
   @candidates.any(candidate => candidate.panelist_id == panelist_id)
 }
+
+pub data Entry { event: Event, at: Moment }

@@ -3,7 +3,7 @@
 import server/members
 import server/saved_state
 import server/store
-import ./records { Case, Panelist, Person, Response, Round, SealedLists, Statement }
+import ./records { Case, Entry, Panelist, Person, Response, Round, SealedLists, Statement }
 import ./roles { Role }
 import ./rules
 
@@ -17,6 +17,7 @@ pub type State {
   pub responses: store.Table<Text, Response> = store.Table(),
 
   pub lists: store.Table<(Text, Int), SealedLists> = store.Table(),  // by case id and round
+  pub history: store.Table<(Text, Text), Entry> = store.Table(),  // by case id, and then in order
 }
 
 pub State is store.Tables
@@ -63,7 +64,8 @@ pub State is saved_state.Stored {
   // nothing is saved. Each `proved require` also has `stet prove` show that no change can break it.
   fn rules(before: State, after: State, edit tx: saved_state.Tx) {
     // A new table won't compile until it's listed here, so that it doesn't go without a rule.
-    State { people: _, panelists: _, cases: _, grounds: _, responses: _, lists: _ } = after
+    State { people: _, panelists: _, cases: _, grounds: _, responses: _, lists: _, history: _ } =
+      after
     author = rules.author_of(before, tx)
 
     tx.guard_rule(
@@ -116,6 +118,12 @@ pub State is saved_state.Stored {
       rules.decision_needs_a_panelist(before, after),
     )
     proved require has_a_decider
+
+    history_is_fixed = tx.keeps_rule(
+      "nothing in a history is changed or removed",
+      after.history.all_old_rows(before.history, _ => false),
+    )
+    proved require history_is_fixed
 
     offer_is_fixed = tx.keeps_rule("an offer never changes", rules.offer_is_fixed(before, after))
     proved require offer_is_fixed

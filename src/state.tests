@@ -3,6 +3,7 @@
 import server/private_rows { Private }
 import ../share/outcomes { Outcome }
 import ../share/ranking { Ranking, Seat }
+import ./events
 import ./records { Candidate, Cause, Closing, Complaint, Exclusion, Round, Service }
 
 // Cora has complained about a domain name that Hal holds. Olive and Omar are case officers, and Sam
@@ -297,4 +298,16 @@ test "a case isn't decided without a panelist" {
   expect broken_by("olive", ranked(), db => close(edit db, :settled)) == ""
   expect broken_by("olive", ranked(), db => close(edit db, each(:transferred, :cancelled, :denied)))
     == "a case isn't decided without a panelist"
+}
+
+fn write_history(edit db: State, entry_id: Str, event: events.Event) {
+  db.history.put(("tea", entry_id), Entry { event, at: day(0) })
+}
+
+test "nothing in a history is changed or removed" {
+  begun = after_edit(filed(), db => write_history(edit db, "1", :filed))
+  rule = "nothing in a history is changed or removed"
+  expect broken_by("olive", begun, db => write_history(edit db, "2", :taken("Olive"))) == ""
+  expect broken_by("olive", begun, db => write_history(edit db, "1", :responded)) == rule
+  expect broken_by("olive", begun, db => db.history.remove(("tea", "1"))) == rule
 }

@@ -1,10 +1,12 @@
 // One case. What's asked of the user comes first, and the papers and the particulars follow.
-import /src/cases
+import widgets/tabs
+import /src/cases { CaseFile }
 import ../layout { Shell }
 import ./next_step { NextStep }
 import ./papers { Papers }
 import ./particulars { Particulars }
 import ./stepper { Stepper }
+import ./timeline { Timeline }
 
 view CaseScreen(id: Text) at "/cases/{id}" in Shell {
   live case = await Server.cases.get(id)
@@ -23,9 +25,33 @@ view CaseScreen(id: Text) at "/cases/{id}" in Shell {
     <div class="case">
       <div class="stack">
         <NextStep case={@case}/>
-        <Papers case={@case}/>
+        <Record case={@case}/>
       </div>
       <Particulars case={@case}/>
     </div>
   </main>
+}
+
+table Part | title: Str {
+  papers   | "Complaint and response"
+  history  | "History"
+}
+
+view Record(case: CaseFile) {
+  var shown = Part.papers
+
+  <tabs.Tabs
+    id="record"
+    aria-label="The record"
+    items={Part.all}
+    selected={@shown}
+    on.select={@shown = value}
+  >
+    view label(tab) { {tab.title} }
+  </tabs.Tabs>
+  <tabs.Panel id="record">
+    // The papers stay drawn, so that a look at the history doesn't lose a half-written response.
+    <div class="papers" hidden={@shown is not :papers}><Papers case={case}/></div>
+    if @shown is :history { <Timeline happenings={case.history}/> }
+  </tabs.Panel>
 }

@@ -1,0 +1,43 @@
+// What can happen in a case, and how that's put into words.
+import ../share/outcomes { Outcome }
+
+pub type Event =
+  | filed
+  | taken(officer: Text)
+  | served(due: Moment)
+  | responded
+  | offered(due: Moment)
+  | extended(due: Moment)
+  | complainant_sent_list
+  | holder_sent_list
+  | both_lists_in
+  | conflict(candidate: Text)
+  | appointed(panelist: Text)
+  | withdrew(panelist: Text)
+  | closed(Outcome)
+
+pub fn Event.sentence(self) -> Text {
+  match self {
+    :filed => "The complaint was filed."
+    :taken(officer) => "{officer} became the case officer."
+    :served(_) => "The complaint was served on the holder."
+    :responded => "The holder responded."
+    :offered(_) => "Five candidates were offered for both sides to rank."
+    :extended(_) => "The deadline for the lists was extended."
+    :complainant_sent_list => "The complainant sent a list."
+    :holder_sent_list => "The holder sent a list."
+    :both_lists_in => "Both lists are in, and can't be changed."
+    :conflict(candidate) => "{candidate} was passed over for a conflict of interest."
+    :appointed(panelist) => "{panelist} was appointed to hear the case."
+    :withdrew(panelist) => "{panelist} withdrew from the case."
+    :closed(outcome) => "The case was closed. {outcome.title}."
+  }
+}
+
+// The deadline that this event set.
+pub fn Event.deadline(self) -> Moment? {
+  if self is :served(due) | :offered(due) | :extended(due) { due } else { none }
+}
+
+// Who was passed over, and in what order, would tell each side how the other had ranked them.
+pub fn Event.is_confidential(self) -> Bool { self is :conflict(_) }

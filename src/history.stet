@@ -1,0 +1,24 @@
+// Each case's record of what has happened in it.
+import server/backend { Tx }
+import ../share/places { Place }
+import ./access
+import ./events { Event }
+import ./records { Entry }
+import ./state { State }
+
+// Call this after saving the change that it describes.
+pub fn record(edit db: State, edit tx: Tx, case_id: Str, event: Event) {
+  db.history.insert((case_id, tx.new_id()), Entry { event, at: tx.now })
+}
+
+pub data Happening { text: Text, at: Moment, deadline: Moment?, is_confidential: Bool }
+
+// Oldest first.
+pub fn shown_to(place: Place, db: State, case_id: Str) -> List<Happening> {
+  access.history(db, case_id, place).map(entry => Happening {
+    text: entry.event.sentence(),
+    at: entry.at,
+    deadline: entry.event.deadline(),
+    is_confidential: entry.event.is_confidential(),
+  })
+}

@@ -1,0 +1,49 @@
+import test_tabs { css }
+import server/scenarios
+import ./cast { noon_on_march, offered, officer }
+import ./main { play }
+import ./offers
+
+with scenarios
+
+test "the history has each step, but only the case's officer sees a conflict" with test_tabs {
+  play(() => {
+    case = offered()
+    case.olive.send(Server.offers.extend(case.id, noon_on_march(8)))
+
+    // That a side has changed its mind isn't recorded.
+    case.cora.send(case.listing(case.cora, [0, 1, 2]))
+    case.cora.send(case.listing(case.cora, [2, 0, 1, 4]))
+    case.hal.send(case.listing(case.hal, [1, 2, 4, 3]))
+    for call in [
+      case.passing_over(2), case.confirming(1), case.withdrawing(1), case.confirming(4),
+    ] {
+      case.olive.send(call)
+    }
+
+    case.olive.send(case.closing(:denied))
+    hal = case.hal.open_tab(case.path())
+    hal.click("History")
+    expect hal.texts(css(".timeline p")).map(line => line.replace("\u{202f}", " ")) == [
+      "The case was closed. The complaint is denied.",
+      "Elif was appointed to hear the case.",
+      "Ben withdrew from the case.",
+      "Ben was appointed to hear the case.",
+      "Both lists are in, and can't be changed.",
+      "The holder sent a list.",
+      "The complainant sent a list.",
+      "The deadline for the lists was extended. Due by Mar 8, 2027, 12:00 PM.",
+      "Five candidates were offered for both sides to rank. Due by Mar 4, 2027, 12:00 PM.",
+      "The holder responded.",
+      "The complaint was served on the holder. Due by Mar 3, 2027, 12:00 PM.",
+      "olive became the case officer.",
+      "The complaint was filed.",
+    ]
+
+    expect not hal.received_text().contains("Acted for")
+      and not hal.received_text().contains("unwell")
+    expect case.seen_by(officer("omar")).history.size == 13
+    expect case.seen_by(case.olive).history[9].text
+      == "Chen was passed over for a conflict of interest."
+  })
+}
