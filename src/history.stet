@@ -3,12 +3,15 @@ import server/backend { Tx }
 import ../share/places { Place }
 import ./access
 import ./events { Event }
+import ./notices
 import ./records { Entry }
 import ./state { State }
 
-// Call this after saving the change that it describes.
+// Also mails whoever should know. Call this after saving the change that it describes.
 pub fn record(edit db: State, edit tx: Tx, case_id: Str, event: Event) {
   db.history.insert((case_id, tx.new_id()), Entry { event, at: tx.now })
+  case = db.cases.get(case_id) else panic("only a saved case has a history")
+  notices.announce(edit tx, case_id, case, event)
 }
 
 pub data Happening { text: Text, at: Moment, deadline: Moment?, is_confidential: Bool }

@@ -9,6 +9,7 @@ import ./complaints
 import ./docket
 import ./handling
 import ./lists
+import ./notices
 import ./offers
 import ./people
 import ./reset
@@ -38,6 +39,7 @@ pub fn add(edit router: backend.Router) {
   backend.add_sign_out(edit router, database)
   router.background(() => account_mail.send_codes(database))
   router.background(() => account_mail.send_links(database))
+  router.background(() => notices.send_queued())
 }
 
 // Says who sent each request.

@@ -1,0 +1,86 @@
+// The mail that tells people what has happened in their case. None of it says anything about what's
+// in a list.
+import error
+import json { Json }
+import smtp
+import time
+import server/backend { Tx }
+import server/jobs
+import server/mail
+import ../share/places { Place }
+import ./events { Event }
+import ./mail_settings
+import ./records { Case }
+import ./state { database }
+
+data Notice { to: Text, case_id: Text, subject: Text, text: Text }
+Notice is Json { is_saved = true }
+
+data Notices {}
+
+Notices is jobs.Queue {
+  name = "notices"
+  Value = Notice
+}
+
+fn audience(event: Event) -> List<Place> {
+  claim if event.is_confidential() { result.is_empty() }
+
+  match event {
+    :filed => [:complainant]
+    :responded => [:complainant, :officer]
+    :both_lists_in => [:officer]
+    :served(_) | :offered(_) | :extended(_) => [:complainant, :holder]
+    :appointed(_) | :withdrew(_) | :closed(_) => [:complainant, :holder]
+    :taken(_) | :complainant_sent_list | :holder_sent_list | :conflict(_) => []
+  }
+}
+
+pub fn announce(edit tx: Tx, case_id: Str, case: Case, event: Event) {
+  for place in audience(event) {
+    notify(edit tx, case_id, case, place, event.sentence(), event.deadline())
+  }
+}
+
+// The mail is saved with the change, and sent once that has been.
+pub fn notify(edit tx: Tx, case_id: Str, case: Case, place: Place, news: Str, deadline: Moment?) {
+  to = address_of(case, place) else return
+  subject = "{case.complaint.domain} ({case.complaint.reference})"
+  text = if deadline is some(due) { "{news}\nThe deadline is {in_utc(due)}." } else { news }
+  Notices {}.add(edit tx, case_id, Notice { to, case_id, subject, text })
+}
+
+fn address_of(case: Case, place: Place) -> Text? {
+  match place {
+    :complainant => case.complaint.complainant.email
+    :holder => case.service?.holder.email
+    :officer => case.officer?.email
+    :colleague => none
+  }
+}
+
+fn in_utc(moment: Moment) -> Text {
+  clock = time.time_of_day(moment)
+  "{time.date(moment)} at {clock.hour.zero_pad(2)}:{clock.minute.zero_pad(2)} UTC"
+}
+
+// Sends the notices until the server stops. If mail isn't set up, they wait, and
+// `account_mail.send_links` logs why.
+pub fn send_queued() {
+  (mailer, site_url) = (mail_settings.mailer(), mail_settings.site_url()) catch _ { return }
+  Notices {}.run_calls(database, :one_peer, job => send(mailer, site_url, job))
+}
+
+fn send(mailer: mail_settings.Mailer, site_url: Href, job: jobs.Job<Notice>) {
+  Notice { to, case_id, subject, text } = job.value
+  address = smtp.Address.parse_international(to) else fail jobs.give_up(error.other("bad address"))
+  link: Href = "{site_url}/cases/{case_id}"
+  message = smtp.Mail {
+    sender: smtp.Mailbox { name: "Domain Disputes Desk", address: mailer.sender },
+    to: [smtp.Mailbox { name: "", address }],
+    subject,
+    text: "{text}\n\nTo open the case, sign in or create an account as {to}:\n{link}\n",
+  }
+
+  jobs.require_sent(mail.try_send_smtp(mailer.relay, job.idempotency_key, message))
+}

@@ -1,0 +1,46 @@
+import server/scenarios { Checkpoint, checkpoint, last_as_reply, wait }
+import ./cast { filed, ranked }
+import ./main { play }
+
+with scenarios
+
+// The first line of each mail that someone has been sent, once the queue has had time to empty.
+pub fn news_for(name: Str, since: Checkpoint) -> List<Text> {
+  wait(10s)
+  since.outgoing_calls("MAIL {name}@example.com").map(call => Text(call.body.lines()[0]))
+}
+
+test "a holder with no account is told of the complaint, its deadline and how to get in" {
+  play(() => {
+    case = filed()
+    case.give_to(case.olive)
+    since = checkpoint()
+    case.olive.send(case.serving("nina@example.com"))
+    wait(10s)
+    expect last_as_reply(since.outgoing_calls("MAIL nina@example.com")).body.lines() == [
+      "The complaint was served on the holder.",
+      "The deadline is 2027-03-03 at 12:00 UTC.",
+      "",
+      "To open the case, sign in or create an account as nina@example.com:",
+      "https://app.example/cases/{case.id}",
+    ]
+  })
+}
+
+test "both sides are told of an appointment and a withdrawal, and not of a conflict" {
+  play(() => {
+    case = ranked()
+    wait(10s)
+    since = checkpoint()
+    for call in [case.passing_over(2), case.confirming(1), case.withdrawing(1)] {
+      case.olive.send(call)
+    }
+
+    for side in ["cora", "hal"] {
+      expect news_for(side, since).sorted()
+        == ["Ben was appointed to hear the case.", "Ben withdrew from the case."]
+    }
+
+    expect news_for("olive", since).is_empty()
+  })
+}
