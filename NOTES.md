@@ -59,3 +59,5 @@ Each has the answer that the app gives today.
 - If a case is closed while its lists are open, no officer ever reads them.
 - An offer keeps each candidate's details as they were when it was made, and nobody is offered twice in a case.
 - No two panelists on the roster have the same name.
+- Both sides are mailed when the complaint is served, candidates are offered, the deadline for the lists moves or passes, a panelist is appointed or withdraws, and the case is closed. The officer is mailed when it's their turn. A side that hasn't sent a list is reminded a day before it's due.
+- Only the case's officer sees the reason for a conflict or a withdrawal.

@@ -6,11 +6,13 @@ pub type Event =
   | taken(officer: Text)
   | served(due: Moment)
   | responded
+  | response_overdue
   | offered(due: Moment)
   | extended(due: Moment)
   | complainant_sent_list
   | holder_sent_list
   | both_lists_in
+  | lists_overdue
   | conflict(candidate: Text)
   | appointed(panelist: Text)
   | withdrew(panelist: Text)
@@ -22,11 +24,13 @@ pub fn Event.sentence(self) -> Text {
     :taken(officer) => "{officer} became the case officer."
     :served(_) => "The complaint was served on the holder."
     :responded => "The holder responded."
+    :response_overdue => "The time to respond ran out."
     :offered(_) => "Five candidates were offered for both sides to rank."
     :extended(_) => "The deadline for the lists was extended."
     :complainant_sent_list => "The complainant sent a list."
     :holder_sent_list => "The holder sent a list."
     :both_lists_in => "Both lists are in, and can't be changed."
+    :lists_overdue => "The deadline passed, and the lists have closed."
     :conflict(candidate) => "{candidate} was passed over for a conflict of interest."
     :appointed(panelist) => "{panelist} was appointed to hear the case."
     :withdrew(panelist) => "{panelist} withdrew from the case."

@@ -5,6 +5,7 @@ import server/backend { Tx, User }
 import ../share/outcomes { Outcome }
 import ../share/stages { Stage }
 import ./access
+import ./alarms
 import ./history
 import ./progress
 import ./records { Case, Closing, Name, Note, Person, Service }
@@ -45,6 +46,7 @@ export mutation serve(
   case.service = Service { holder, response_due: deadline }
   db.cases.put(id, case)
   history.record(edit db, edit tx, id, :served(deadline))
+  alarms.set_for_response(edit db, id, deadline)
 }
 
 pub fn may_serve(db: State, id: Str, case: Case) -> Bool {

@@ -29,7 +29,8 @@ fn audience(event: Event) -> List<Place> {
   match event {
     :filed => [:complainant]
     :responded => [:complainant, :officer]
-    :both_lists_in => [:officer]
+    :response_overdue | :both_lists_in => [:officer]
+    :lists_overdue => [:complainant, :holder, :officer]
     :served(_) | :offered(_) | :extended(_) => [:complainant, :holder]
     :appointed(_) | :withdrew(_) | :closed(_) => [:complainant, :holder]
     :taken(_) | :complainant_sent_list | :holder_sent_list | :conflict(_) => []

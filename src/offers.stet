@@ -3,6 +3,7 @@ import calls
 import server/backend { Tx, User }
 import ../share/ranking { slate_size }
 import ./access
+import ./alarms
 import ./choice
 import ./history
 import ./progress
@@ -43,6 +44,7 @@ export mutation make(
   case.round = Round { number: (case.round?.number else 0) + 1, candidates, deadline }
   db.cases.put(id, case)
   history.record(edit db, edit tx, id, :offered(deadline))
+  alarms.set_for_lists(edit db, id, deadline, tx.now)
 }
 
 fn check_ready(db: State, user: User, id: Str, case: Case, now: Moment) {
@@ -87,4 +89,5 @@ export mutation extend(user: User, edit db: State, edit tx: Tx, id: Text, deadli
   case.round = round
   db.cases.put(id, case)
   history.record(edit db, edit tx, id, :extended(deadline))
+  alarms.set_for_lists(edit db, id, deadline, tx.now)
 }

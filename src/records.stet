@@ -126,3 +126,6 @@ fn Round.offers(self, panelist_id: Str) -> Bool {
 }
 
 pub data Entry { event: Event, at: Moment }
+
+pub type Purpose = response_due | reminder | lists_due
+pub data Alarm { at: Moment, purpose: Purpose }

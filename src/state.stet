@@ -3,7 +3,7 @@
 import server/members
 import server/saved_state
 import server/store
-import ./records { Case, Entry, Panelist, Person, Response, Round, SealedLists, Statement }
+import ./records { Alarm, Case, Entry, Panelist, Person, Response, Round, SealedLists, Statement }
 import ./roles { Role }
 import ./rules
 
@@ -18,6 +18,7 @@ pub type State {
 
   pub lists: store.Table<(Text, Int), SealedLists> = store.Table(),  // by case id and round
   pub history: store.Table<(Text, Text), Entry> = store.Table(),  // by case id, and then in order
+  pub alarms: store.Table<Text, Alarm, store.InMemory, AlarmIndexes> = store.Table(),  // by case id
 }
 
 pub State is store.Tables
@@ -44,6 +45,12 @@ pub CaseIndexes is store.Indexes<Text, Case> {
   }
 }
 
+pub data AlarmIndexes { due: store.Due }
+
+pub AlarmIndexes is store.Indexes<Text, Alarm> {
+  fn add_keys(edit self, _id: Text, alarm: Alarm) { @due.add(alarm.at) }
+}
+
 pub const database = saved_state.Database<State>.new()
 
 // Users sign in with an email address that they've shown is theirs. Their session is in a cookie.
@@ -64,8 +71,17 @@ pub State is saved_state.Stored {
   // nothing is saved. Each `proved require` also has `stet prove` show that no change can break it.
   fn rules(before: State, after: State, edit tx: saved_state.Tx) {
     // A new table won't compile until it's listed here, so that it doesn't go without a rule.
-    State { people: _, panelists: _, cases: _, grounds: _, responses: _, lists: _, history: _ } =
-      after
+    State {
+      people: _,
+      panelists: _,
+      cases: _,
+      grounds: _,
+      responses: _,
+      lists: _,
+      history: _,
+      alarms: _,
+    } = after
+
     author = rules.author_of(before, tx)
 
     tx.guard_rule(

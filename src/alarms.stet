@@ -1,0 +1,62 @@
+// Tells people when a deadline is near or has passed. No rule depends on an alarm, since every
+// request looks at the clock itself.
+import server/backend { Tx }
+import server/jobs
+import ../share/places { Place }
+import ./history
+import ./notices
+import ./progress
+import ./records { Alarm, Case }
+import ./state { database, State }
+
+const notice_period = 24h
+
+// A case has one alarm, so each of these replaces the last.
+pub fn set_for_response(edit db: State, case_id: Str, deadline: Moment) {
+  db.alarms.put(case_id, Alarm { at: deadline, purpose: :response_due })
+}
+
+pub fn set_for_lists(edit db: State, case_id: Str, deadline: Moment, now: Moment) {
+  if deadline - notice_period > now {
+    db.alarms.put(case_id, Alarm { at: deadline - notice_period, purpose: :reminder })
+  } else {
+    db.alarms.put(case_id, Alarm { at: deadline, purpose: :lists_due })
+  }
+}
+
+// This goes on until the server stops.
+pub fn ring_when_due() {
+  jobs.when_due(database, db => db.alarms.times(it => it.due), ring)
+}
+
+// An alarm isn't taken back when people answer in time, so this looks at whether it's still needed.
+fn ring(edit db: State, edit tx: Tx, id: Str) {
+  alarm = db.alarms.get(id) else panic("an alarm that's due is there")
+  case = db.cases.get(id) else panic("a case is never removed")
+  db.alarms.remove(id)
+  if case.closing is not none { return }
+  match alarm.purpose {
+    :response_due => if not db.responses.has(id) {
+      history.record(edit db, edit tx, id, :response_overdue)
+    }
+    :reminder => remind(edit db, edit tx, id, case)
+    :lists_due => {
+      round = case.round else panic("lists are only due after an offer")
+      if not db.lists_for(id, round).are_both_in() {
+        history.record(edit db, edit tx, id, :lists_overdue)
+      }
+    }
+  }
+}
+
+fn remind(edit db: State, edit tx: Tx, id: Str, case: Case) {
+  round = case.round else panic("lists are only due after an offer")
+  db.alarms.put(id, Alarm { at: round.deadline, purpose: :lists_due })
+  stage = progress.stage_of(db, id, case, tx.now)
+  for side in [Place.complainant, Place.holder] {
+    if progress.is_move_of(side, db, id, case, stage) {
+      news = "You haven't sent your list. Without one, you'll be taken to have no preference."
+      notices.notify(edit tx, id, case, side, news, round.deadline)
+    }
+  }
+}
