@@ -1,6 +1,7 @@
 import test_tabs { open_tab }
 import server/scenarios { TestClient, anonymous, checkpoint }
 import ./account { mailed_code, signed_in }
+import ./cast { served }
 import ./main { play }
 import ./people
 import ./reset
@@ -59,5 +60,21 @@ test "an admin can disable another, even the first, but not themselves" with sce
     ann.send(Server.people.set_disabled(id_of(ann, "admin"), true))
     expect first.send(Server.people.list()) fails e and e.kind is :signed_out
     expect ann.send(Server.people.set_disabled(ann_id, true)) fails e and e.kind is :forbidden
+  })
+}
+
+test "a party who is an admin can't shut out the other side or the officer, until the case is closed"
+    with scenarios {
+  play(() => {
+    (case, admin) = (served(), signed_in("admin"))
+    (hal, olive) = (id_of(admin, "hal"), id_of(admin, "olive"))
+    admin.send(Server.people.set_role(id_of(admin, "cora"), :admin))
+    for call in [Server.people.set_disabled(hal, true), Server.people.set_role(olive, :party)] {
+      expect case.cora.send(call) fails e and e.message.starts_with("They're in a case")
+    }
+
+    case.cora.send(Server.people.set_disabled(invited("sam").1, true))
+    case.olive.send(case.closing(:settled))
+    case.cora.send(Server.people.set_disabled(hal, true))
   })
 }
