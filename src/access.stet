@@ -36,7 +36,9 @@ pub fn check_may_change_account(db: State, user: User, account_id: Str) {
   if account_id == user.id { return }
   for found in own_cases(db, user) {
     if found.case.closing is none and place_in(found.case, email, true) != :colleague {
-      fail calls.forbidden("They're in a case in which you're a party, so you can't change their account.")
+      fail calls.forbidden(
+        "They're in a case in which you're a party, so you can't change their account."
+      )
     }
   }
 }
@@ -125,7 +127,8 @@ pub fn case_as_party(db: State, user: User, id: Str) -> (Case, Place) {
 
 pub fn history(db: State, case_id: Str, place: Place) -> List<Entry> {
   entries = db.history.all().under(case_id).values()
-  entries.filter(entry => place is :officer or not entry.event.is_confidential())
+  if place is :officer { return entries }
+  entries.filter(it => not it.event.is_confidential()).map(it => Entry { ..it, reason: "" })
 }
 
 // ## Lists

@@ -34,7 +34,7 @@ export mutation record_conflict(
   round.exclusions.push(Exclusion { seat, cause: :conflict, reason })
   case.round = round
   db.cases.put(id, case)
-  history.record(edit db, edit tx, id, :conflict(round.name_at(seat)))
+  history.record(edit db, edit tx, id, :conflict(round.name_at(seat)), reason: reason)
 }
 
 export mutation record_withdrawal(
@@ -52,7 +52,7 @@ export mutation record_withdrawal(
   round.appointed = none
   case.round = round
   db.cases.put(id, case)
-  history.record(edit db, edit tx, id, :withdrew(round.name_at(seat)))
+  history.record(edit db, edit tx, id, :withdrew(round.name_at(seat)), reason: reason)
 }
 
 fn case_and_round(db: State, user: User, id: Str) -> (Case, Round) {

@@ -42,7 +42,8 @@ test "a conflict, an appointment and a withdrawal all go by the same lists" with
     expect olive.texts(css(".tally .badge"))
       == ["Conflict", "Withdrew", "Named", "Struck out", "Struck out"]
     expect olive.texts(css(".tally small"))[..2] == ["Acted for Larkspur.", "Is unwell."]
-    expect becomes_true(15s, () => featured_in(hal).is_empty())
+    expect becomes_true(15s, () => hal.is_visible("Ben has withdrawn"))
+    expect featured_in(hal).is_empty()
   })
 }
 

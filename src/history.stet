@@ -8,13 +8,19 @@ import ./records { Entry }
 import ./state { State }
 
 // Also mails whoever should know. Call this after saving the change that it describes.
-pub fn record(edit db: State, edit tx: Tx, case_id: Str, event: Event) {
-  db.history.insert((case_id, tx.new_id()), Entry { event, at: tx.now })
+pub fn record(edit db: State, edit tx: Tx, case_id: Str, event: Event, reason: Str = "") {
+  db.history.insert((case_id, tx.new_id()), Entry { event, at: tx.now, reason })
   case = db.cases.get(case_id) else panic("only a saved case has a history")
   notices.announce(edit tx, case_id, case, event)
 }
 
-pub data Happening { text: Text, at: Moment, deadline: Moment?, is_confidential: Bool }
+pub data Happening {
+  text: Text,
+  at: Moment,
+  deadline: Moment?,
+  reason: Text,
+  is_confidential: Bool,
+}
 
 // Oldest first.
 pub fn shown_to(place: Place, db: State, case_id: Str) -> List<Happening> {
@@ -22,6 +28,7 @@ pub fn shown_to(place: Place, db: State, case_id: Str) -> List<Happening> {
     text: entry.event.sentence(),
     at: entry.at,
     deadline: entry.event.deadline(),
+    reason: entry.reason,
     is_confidential: entry.event.is_confidential(),
   })
 }

@@ -42,6 +42,9 @@ test "the history has each step, but only the case's officer sees a conflict" wi
 
     expect not hal.received_text().contains("Acted for")
       and not hal.received_text().contains("unwell")
+    olive = case.olive.open_tab(case.path())
+    olive.click("History")
+    expect olive.texts(css(".timeline q")) == ["Is unwell.", "Acted for Larkspur."]
     expect case.seen_by(officer("omar")).history.size == 13
     expect case.seen_by(case.olive).history[9].text
       == "Chen was passed over for a conflict of interest."

@@ -68,7 +68,7 @@ pub type Slate = List<Candidate>
 
 pub type Cause = conflict | withdrawal
 
-// Why a candidate can't hear the case after all. Only officers see the reason.
+// Why a candidate can't hear the case after all. Only the case's officer sees this.
 pub data Exclusion { seat: Seat, cause: Cause, reason: Reason }
 
 // One offer of five candidates, and what has come of it.
@@ -125,7 +125,8 @@ fn Round.offers(self, panelist_id: Str) -> Bool {
   @candidates.any(candidate => candidate.panelist_id == panelist_id)
 }
 
-pub data Entry { event: Event, at: Moment }
+// Only the case's officer sees `reason`.
+pub data Entry { event: Event, at: Moment, reason: Text }
 
 pub type Purpose = response_due | reminder | lists_due
 pub data Alarm { at: Moment, purpose: Purpose }

@@ -17,10 +17,12 @@ pub data Offer {
   holder_has_sent: Bool,
   own_list: Ranking?,
   appointed: Seat?,
+  last_to_withdraw: Text?,
 }
 
 pub fn offer_in(db: State, user: User, id: Str, round: Round) -> Offer {
   lists = db.lists_for(id, round)
+  withdrawal = round.exclusions.last_where(it => it.cause is :withdrawal)
   Offer {
     round: round.number,
     candidates: round.candidates.map(candidate => Details(candidate.panelist)),
@@ -29,6 +31,7 @@ pub fn offer_in(db: State, user: User, id: Str, round: Round) -> Offer {
     holder_has_sent: lists.holder is not none,
     own_list: access.own_list(db, user, id),
     appointed: round.appointed,
+    last_to_withdraw: withdrawal.map(it => round.name_at(it.seat)),
   }
 }
 

@@ -301,7 +301,7 @@ test "a case isn't decided without a panelist" {
 }
 
 fn write_history(edit db: State, entry_id: Str, event: events.Event) {
-  db.history.put(("tea", entry_id), Entry { event, at: day(0) })
+  db.history.put(("tea", entry_id), Entry { event, at: day(0), reason: "" })
 }
 
 test "nothing in a history is changed or removed" {

@@ -11,7 +11,11 @@ import ../profile { FeaturedProfile }
 import ./step { Step }
 
 pub view Choosing(case: CaseFile, offer: Offer) {
-  if case.tally is none {
+  if case.tally is none and offer.last_to_withdraw is some(name) {
+    <Step title="{name} has withdrawn">
+      <p>"The case officer is finding a replacement from the same lists."</p>
+    </Step>
+  } else if case.tally is none {
     <Step title="The lists have closed">
       <p>
         "The case officer is checking for conflicts of interest, and will then confirm who hears the case."
@@ -33,7 +37,7 @@ pub view Choosing(case: CaseFile, offer: Offer) {
 
 view Naming(case: CaseFile, offer: Offer, named: Line) {
   live decision = calls.deciding_on(Nominee { round: offer.round, seat: named.seat })
-  live is_replacement = case.tally?.any(line => line.standing is :withdrew) else false
+  live is_replacement = offer.last_to_withdraw is not none
   var is_recording = false
 
   fn confirm() {

@@ -13,6 +13,7 @@ pub view Timeline(happenings: List<Happening>) {
             " " <span class="badge warning">"only you see this"</span>
           }
         </p>
+        if not happening.reason.is_empty() { <q>{happening.reason}</q> }
         <small class="muted">{locale.date_time(happening.at)}</small>
       </li>
     }
