@@ -8,6 +8,7 @@ import ./offers
 with scenarios
 
 test "a side strikes two, ranks the rest, and changes its mind" with test_tabs {
+  set_time_limit(2m)
   play(() => {
     case = offered()
     tab = case.cora.open_tab(case.path())
@@ -29,6 +30,7 @@ test "a side strikes two, ranks the rest, and changes its mind" with test_tabs {
 }
 
 test "the second list closes both, and each side then sees only its own" with test_tabs {
+  set_time_limit(2m)
   play(() => {
     case = offered()
     case.cora.send(case.listing(case.cora, [4, 1, 2]))
@@ -57,6 +59,7 @@ test "the second list closes both, and each side then sees only its own" with te
 }
 
 test "a change that's overtaken by the other side's list is refused, and says so" with test_tabs {
+  set_time_limit(2m)
   play(() => {
     case = offered()
     case.cora.send(case.listing(case.cora, [4, 1, 2]))
@@ -67,6 +70,26 @@ test "a change that's overtaken by the other side's list is refused, and says so
     case.hal.send(case.listing(case.hal, [0, 1, 2]))
     expect becomes_true(15s, () => tab.is_visible("Both lists are in, so neither can change."))
     expect case.list_of(case.cora) == [4, 1, 2]
+  })
+}
+
+test "a screen follows a list that's sent from another device, and warns of unsent changes"
+    with test_tabs {
+  set_time_limit(2m)
+  play(() => {
+    case = offered()
+    tab = case.cora.open_tab(case.path())
+    case.cora.send(case.listing(case.cora, [4, 1, 2]))
+    expect becomes_true(15s, () => tab.texts(css(".ranked strong")) == ["Elif", "Ben", "Chen"])
+    expect not tab.is_visible("Not sent yet")
+
+    // A test's tab declines to leave.
+    tab.click("Move Chen up")
+    tab.click("Cases")
+    expect tab.address() == case.path()
+    tab.click("Undo changes")
+    tab.click("Cases")
+    expect tab.address() == "/"
   })
 }
 

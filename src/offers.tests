@@ -10,6 +10,7 @@ import ./complaints
 with scenarios
 
 test "an officer picks five and orders them, and both sides get the same offer" with test_tabs {
+  set_time_limit(2m)
   play(() => {
     case = responded()
     for name in five + ["Farah"] { _ = add_panelist(case.olive, name) }

@@ -1,6 +1,7 @@
 .candidate { display: flex; flex: 1; gap: .9rem; align-items: center; min-width: 0; padding-block: .3rem }
 .moves { display: flex; gap: .2rem; margin-inline-start: auto }
 del { color: var(--muted-foreground) }
+.own-list li, .struck li { align-items: center; padding-block: .35rem }
 footer small { gap: .4rem }
 summary { font-size: .9rem }
 

@@ -26,6 +26,13 @@ pub view ListEditor(case: CaseFile, offer: Offer) {
 
   live decision = calls.deciding_on(Ballot { round: offer.round, sent: offer.own_list })
 
+  // The list may have been sent from another device.
+  task follow_the_saved_list {
+    restart on @saved
+
+    @order = @saved
+  }
+
   task warn_of_unsent_changes {
     run while @is_edited
 
