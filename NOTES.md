@@ -15,7 +15,7 @@ Each has the answer that the app gives today.
 
 ### Who may see and do what
 - **Anyone who has joined** can file a complaint, and is then its *complainant*. They see no case that they aren't part of.
-- **The complainant and the holder** see their case, its five candidates, their own list, whether the other side has sent one, and who has been appointed. Each can send and change its own list, and the holder can respond.
+- **The complainant and the holder** see their case, its five candidates, their own list, whether the other side has sent one, and who has been appointed. Each can send and change its own list, and add evidence, and the holder can respond.
 - **A case officer** sees every case, keeps the roster of panelists, and can take a case. Only the officer who has a case can serve it, offer candidates, move the deadline, appoint, record a conflict or a withdrawal, and close it.
 - **An admin** is a case officer who also gives out roles.
 - **An officer or an admin who is a party to a case** is only a party there. While it's open, they can't disable the other side or its officer, or change their roles.
@@ -26,6 +26,7 @@ Each has the answer that the app gives today.
 - Nobody is on both sides of a case, or is the officer of their own.
 - Only the holder can respond, and a response is never changed.
 - The holder can't be swapped for someone else once they've responded or been offered candidates.
+- Only a side adds its own evidence, which is never changed or removed.
 - A closed case never changes.
 - Nothing in a case's history is changed or removed.
 
@@ -61,3 +62,4 @@ Each has the answer that the app gives today.
 - No two panelists on the roster have the same name.
 - Both sides are mailed when the complaint is served, candidates are offered, the deadline for the lists moves or passes, a panelist is appointed or withdraws, and the case is closed. The officer is mailed when it's their turn. A side that hasn't sent a list is reminded a day before it's due.
 - Only the case's officer sees the reason for a conflict or a withdrawal.
+- Everyone in a case can open its evidence. The holder can add some only after responding. A file may have 10 MB, and an account may add 2,000 files and 1 GB in all.

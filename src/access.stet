@@ -7,7 +7,7 @@ import ../share/places { Place }
 import ../share/ranking { Ranking }
 import ./choice { Lists }
 import ./progress
-import ./records { Case, Entry, Panelist, Person }
+import ./records { Case, Entry, Exhibit, Panelist, Person }
 import ./roles { Role }
 import ./state { State }
 
@@ -121,8 +121,18 @@ pub fn check_may_respond(db: State, user: User, id: Str) {
 
 pub fn case_as_party(db: State, user: User, id: Str) -> (Case, Place) {
   (found, place) = open_case(db, user, id)
-  if not place.is_party() { fail calls.forbidden("Only the two sides send a list.") }
+  if not place.is_party() { fail calls.forbidden("Only the two sides can do that.") }
   (found, place)
+}
+
+pub fn exhibits(db: State, user: User, case_id: Str) -> List<((Text, Text), Exhibit)> {
+  _ = case(db, user, case_id)
+  db.exhibits.all().under(case_id).to_list()
+}
+
+pub fn exhibit(db: State, user: User, case_id: Str, id: Str) -> Exhibit {
+  _ = case(db, user, case_id)
+  db.exhibits.get((case_id, id)) else fail calls.not_found()
 }
 
 pub fn history(db: State, case_id: Str, place: Place) -> List<Entry> {

@@ -6,6 +6,7 @@ import server/two_worlds
 import ./account { joined, signed_in }
 import ./cast { Dispute, five, noon_on_march }
 import ./complaints { complaint_about }
+import ./exhibits { adding_exhibit }
 import ./main { play }
 import ./people { invited }
 import ./roster { add_panelist }
@@ -87,6 +88,7 @@ fn take_through_a_case(name: Str, owner: TestClient, holder: TestClient, clerk: 
   }
 
   case = Dispute { id, cora: owner, hal: holder, olive: clerk }
+  owner.send(adding_exhibit(case, "A letter to {name}"))
   for call in [case.passing_over(0), case.confirming(1), case.withdrawing(1)] { clerk.send(call) }
 
   // The first case stays open, for the others to try to change.

@@ -7,6 +7,7 @@ pub type Event =
   | served(due: Moment)
   | responded
   | response_overdue
+  | exhibit_added(file_name: Text)
   | offered(due: Moment)
   | extended(due: Moment)
   | complainant_sent_list
@@ -25,6 +26,7 @@ pub fn Event.sentence(self) -> Text {
     :served(_) => "The complaint was served on the holder."
     :responded => "The holder responded."
     :response_overdue => "The time to respond ran out."
+    :exhibit_added(file_name) => "“{file_name}” was added to the evidence."
     :offered(_) => "Five candidates were offered for both sides to rank."
     :extended(_) => "The deadline for the lists was extended."
     :complainant_sent_list => "The complainant sent a list."

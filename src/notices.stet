@@ -33,7 +33,7 @@ fn audience(event: Event) -> List<Place> {
     :lists_overdue => [:complainant, :holder, :officer]
     :served(_) | :offered(_) | :extended(_) => [:complainant, :holder]
     :appointed(_) | :withdrew(_) | :closed(_) => [:complainant, :holder]
-    :taken(_) | :complainant_sent_list | :holder_sent_list | :conflict(_) => []
+    :taken(_) | :exhibit_added(_) | :complainant_sent_list | :holder_sent_list | :conflict(_) => []
   }
 }
 

@@ -1,8 +1,10 @@
 // The rows that the desk saves. state.stet puts them in tables, and rules.stet says how they may
 // change.
 import unicode
+import server/backend_uploads { SavedFile }
 import server/private_rows { Private }
 import ../share/outcomes { Outcome }
+import ../share/places { Place }
 import ../share/ranking { has_no_repeats, Ranking, Seat, slate_size }
 import ./events { Event }
 
@@ -59,6 +61,8 @@ pub data Complaint {
 pub data Service { holder: Person, response_due: Moment }
 
 pub data Response { text: Statement, sent_at: Moment }
+
+pub data Exhibit { file: SavedFile, side: Place, added_at: Moment }
 
 // A panelist as they were when they were offered, so that editing the roster can't change an offer.
 pub data Candidate { panelist_id: Text, panelist: Panelist }

@@ -1,6 +1,7 @@
 // The server's routes.
 import server/backend
 import server/http
+import server/verbs { Verbs }
 import ./account
 import ./account_mail
 import ./alarms
@@ -8,6 +9,7 @@ import ./appointments
 import ./cases
 import ./complaints
 import ./docket
+import ./exhibits
 import ./handling
 import ./lists
 import ./notices
@@ -31,12 +33,14 @@ pub fn add(edit router: backend.Router) {
   cases.add_routes(edit router)
   complaints.add_routes(edit router)
   docket.add_routes(edit router)
+  exhibits.add_routes(edit router)
   handling.add_routes(edit router)
   lists.add_routes(edit router)
   offers.add_routes(edit router)
   people.add_routes(edit router)
   reset.add_routes(edit router)
   roster.add_routes(edit router)
+  router.stream("GET /exhibits/:id/:exhibit_id", exhibits.send)
   backend.add_sign_out(edit router, database)
   router.background(() => account_mail.send_codes(database))
   router.background(() => account_mail.send_links(database))

@@ -64,6 +64,19 @@ pub fn holder_responds_once(before: State, after: State, author: Author) -> Bool
   })
 }
 
+pub fn evidence_is_the_sides_own(before: State, after: State, author: Author) -> Bool {
+  after.exhibits.all_changes(before.exhibits, (key, was, now) => {
+    case = before.cases.get(key.0) else return false
+    side = match now?.side {
+      some(:complainant) => case.complaint.complainant
+      some(:holder) => case.service?.holder else return false
+      else => return false
+    }
+
+    was is none and case.closing is none and author.email == side.email
+  })
+}
+
 pub fn holder_stays(before: State, after: State) -> Bool {
   after.cases.all_changes(before.cases, (id, was, now) => {
     was?.service == now?.service or (was?.round is none and not before.responses.has(id))

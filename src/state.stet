@@ -1,9 +1,12 @@
 // What the server saves. Rows are held in memory, and each change is synced to a log on disk before
 // the reply is sent. Every change has to pass the rules below, which rules.stet spells out.
+import server/attachments
 import server/members
 import server/saved_state
 import server/store
-import ./records { Alarm, Case, Entry, Panelist, Person, Response, Round, SealedLists, Statement }
+import ./records {
+  Alarm, Case, Entry, Exhibit, Panelist, Person, Response, Round, SealedLists, Statement,
+}
 import ./roles { Role }
 import ./rules
 
@@ -15,6 +18,7 @@ pub type State {
   // The long texts are kept apart, by case id, so that a list of cases doesn't copy them.
   pub grounds: store.Table<Text, Statement> = store.Table(),
   pub responses: store.Table<Text, Response> = store.Table(),
+  pub exhibits: store.Table<(Text, Text), Exhibit> = store.Table(),
 
   pub lists: store.Table<(Text, Int), SealedLists> = store.Table(),  // by case id and round
   pub history: store.Table<(Text, Text), Entry> = store.Table(),  // by case id, and then in order
@@ -60,11 +64,15 @@ pub const store_options: saved_state.Options = saved_state.Options {
     names: :confirmed_emails,
     top_role: Role.admin.rank(),  // so that an admin who leaves can be removed by another
   },
+
+  // Anyone can join and file a complaint, so without these one stranger could fill the disk.
+  files: attachments.Options { max_bytes_per_owner: 1_000_000_000, max_files_per_owner: 2_000 },
 }
 
 pub State is saved_state.Stored {
   keeps_members = true
   keeps_jobs = true
+  keeps_files = true
   staff_role = Role.officer.rank()  // The lowest rank for an export that takes `Staff`.
 
   // This runs after every change, whichever mutation, job or sign-up made it. If a rule is broken,
@@ -77,6 +85,7 @@ pub State is saved_state.Stored {
       cases: _,
       grounds: _,
       responses: _,
+      exhibits: _,
       lists: _,
       history: _,
       alarms: _,
@@ -118,6 +127,12 @@ pub State is saved_state.Stored {
       rules.holder_responds_once(before, after, author),
     )
     proved require by_the_holder
+
+    evidence_is_genuine = tx.keeps_rule(
+      "only a side adds its evidence, which then stays",
+      rules.evidence_is_the_sides_own(before, after, author),
+    )
+    proved require evidence_is_genuine
 
     holder_stays = tx.keeps_rule(
       "the holder isn't swapped once they have a say",

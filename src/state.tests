@@ -1,7 +1,9 @@
 // These tests break each rule in `State.rules` on purpose. The mutations never do, so nothing else
 // would notice if a rule were weakened or removed.
+import server/backend_uploads { SavedFile }
 import server/private_rows { Private }
 import ../share/outcomes { Outcome }
+import ../share/places { Place }
 import ../share/ranking { Ranking, Seat }
 import ./events
 import ./records { Candidate, Cause, Closing, Complaint, Exclusion, Round, Service }
@@ -126,6 +128,19 @@ test "only the holder responds, and only once" {
   expect broken_by(each("cora", "olive", "sam"), served(), db => respond(edit db, "No.")) == rule
   expect broken_by("hal", responded(), db => respond(edit db, "No.")) == rule
   expect broken_by("hal", responded(), db => db.responses.remove("tea")) == rule
+}
+
+fn add_exhibit(edit db: State, side: Place) {
+  file = SavedFile { file: attachments.fake_file(), name: "letter.txt", media_type: "text/plain" }
+  db.exhibits.put(("tea", "1"), Exhibit { file, side, added_at: day(0) })
+}
+
+test "only a side adds its evidence, which then stays" {
+  rule = "only a side adds its evidence, which then stays"
+  expect broken_by("hal", responded(), db => add_exhibit(edit db, :holder)) == ""
+  expect broken_by(each("cora", "olive"), responded(), db => add_exhibit(edit db, :holder)) == rule
+  added = after_edit(responded(), db => add_exhibit(edit db, :holder))
+  expect broken_by("hal", added, db => db.exhibits.remove(("tea", "1"))) == rule
 }
 
 test "the holder isn't swapped once they have a say" {

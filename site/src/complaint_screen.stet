@@ -43,7 +43,9 @@ view ComplaintScreen() at "/file" in Shell {
         </small>
       </div>
       <footer>
-        <small class="muted">"It can't be changed once it's filed."</small>
+        <small class="muted">
+          "It can't be changed once it's filed. You can add evidence afterward."
+        </small>
         <button type="button" on.click={router.push("/")}>"Cancel"</button>
         <button class="primary">"File the complaint"</button>
       </footer>

@@ -2,6 +2,7 @@
 import widgets/tabs
 import /src/cases { CaseFile }
 import ../layout { Shell }
+import ./evidence { Evidence }
 import ./next_step { NextStep }
 import ./papers { Papers }
 import ./particulars { Particulars }
@@ -33,7 +34,8 @@ view CaseScreen(id: Text) at "/cases/{id}" in Shell {
 }
 
 table Part | title: Str {
-  papers   | "Complaint and response"
+  papers   | "Statements"
+  evidence | "Evidence"
   history  | "History"
 }
 
@@ -52,6 +54,7 @@ view Record(case: CaseFile) {
   <tabs.Panel id="record">
     // The papers stay drawn, so that a look at the history doesn't lose a half-written response.
     <div class="papers" hidden={@shown is not :papers}><Papers case={case}/></div>
+    if @shown is :evidence { <Evidence case={case}/> }
     if @shown is :history { <Timeline happenings={case.history}/> }
   </tabs.Panel>
 }

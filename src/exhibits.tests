@@ -1,0 +1,49 @@
+import calls { ExportCall }
+import test_tabs { css }
+import server/scenarios { anonymous, becomes_true }
+import ./account { joined }
+import ./cast { Dispute, responded, served }
+import ./main { play }
+
+with scenarios
+
+pub fn adding_exhibit(case: Dispute, text: Str) -> ExportCall<()> {
+  file: Upload<10_000_000> = Upload {
+    client_file_name: "letter.txt",
+    client_content_type: "text/plain",
+    bytes: text.bytes,
+  }
+
+  Server.exhibits.add(case.id, file)
+}
+
+test "a side adds evidence, which only those in the case can open" with test_tabs {
+  play(() => {
+    case = responded()
+    case.hal.send(adding_exhibit(case, "Our lease, 1998"))
+    tab = case.cora.open_tab(case.path())
+    tab.click("Evidence")
+    tab.add_file("mark.txt", "text/plain", "Registered in 2020")
+    tab.drop_files(css(".drop-zone"), ["mark.txt"])
+    tab.click("Add")
+    expect becomes_true(5s, () => tab.texts(css(".evidence a")) == ["letter.txt", "mark.txt"])
+    expect tab.texts(css(".evidence small"))
+      == ["From the holder, Mar 1, 2027", "From the complainant, Mar 1, 2027"]
+
+    link = tab.attribute("mark.txt", "href") else panic("it's a link")
+    for client in [case.hal, case.olive] { expect client.get(link).body == "Registered in 2020" }
+    expect joined("sam").get(link).status() == 404 and anonymous().get(link).status() == 401
+  })
+}
+
+test "evidence isn't taken from an officer, from a holder who hasn't responded, or after closing" {
+  play(() => {
+    case = served()
+    adding = adding_exhibit(case, "A letter")
+    expect case.olive.send(adding) fails e and e.kind is :forbidden
+    expect case.hal.send(adding) fails e
+      and e.message == "Send your response before you add evidence."
+    case.olive.send(case.closing(:settled))
+    expect case.cora.send(adding) fails e and e.message == "This case has been closed."
+  })
+}
