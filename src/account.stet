@@ -1,5 +1,5 @@
 // Joining, signing in, and a user's own account.
-import calls
+import calls { Edit }
 import server/backend { Password, Session, User }
 import ../share/joining { anyone_may_join }
 import ./access
@@ -10,11 +10,19 @@ import ./state { database, State }
 
 pub fn name_of(db: State, user_id: Str) -> Text { db.people.get(user_id)?.name else "" }
 
-pub data Me { name: Text, email: Text, is_officer: Bool, is_admin: Bool }
+pub data Me { name: Name, email: Text, is_officer: Bool, is_admin: Bool }
 
 export query me(user: User, db: State) -> Me {
   Person { name, email } = access.person(db, user)
   Me { name, email, is_officer: access.is_officer(user), is_admin: user.role >= Role.admin.rank() }
+}
+
+// A case keeps the name that its officer had when they took it.
+export mutation rename(user: User, edit db: State, change: Edit<Name>) -> Name {
+  person = access.person(db, user)
+  name = change.over(person.name)
+  db.people.put(user.id, Person { ..person, name })
+  name
 }
 
 // The page calls this twice: the first call mails a code, and the second brings it. Without that, a

@@ -92,3 +92,13 @@ test "signing out clears every tab" with scenarios, test_tabs {
     expect tab.is_visible("Sign in") and not tab.is_visible("Your cases")
   })
 }
+
+test "the first admin can give the name that parties will see" with scenarios, test_tabs {
+  play(() => {
+    admin = signed_in("admin")
+    tab = admin.open_tab("/account")
+    tab.type("Your name", "Ada Lind")
+    tab.click("Save your name")
+    expect admin.send(Server.account.me()).name == "Ada Lind"
+  })
+}

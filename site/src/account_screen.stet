@@ -1,5 +1,8 @@
 // A user's own account.
+import editing { Draft }
+import widgets/toasts
 import ../../src/account
+import ../../src/records { Name }
 import ./layout { Field, Shell }
 
 view AccountScreen() at "/account" in Shell {
@@ -8,7 +11,8 @@ view AccountScreen() at "/account" in Shell {
 
   <title>"Your account"</title>
   <main class="flow narrow">
-    <hgroup><h1>"Your account"</h1><p>"{@me.name}, {@me.email}"</p></hgroup>
+    <hgroup><h1>"Your account"</h1><p>{@me.email}</p></hgroup>
+    <NameForm name={@me.name}/>
     <form
       class="card"
       on.submit={
@@ -38,4 +42,21 @@ view AccountScreen() at "/account" in Shell {
       </p>
     </form>
   </main>
+}
+
+view NameForm(name: Name) {
+  var draft = Draft.of(name)
+
+  <form
+    class="card"
+    edits={edit @draft}
+    key={1}
+    on.submit={
+      await Server.account.rename(form)
+      toasts.show("Your name has been saved.", kind: :success)
+    }
+  >
+    <Field label="Your name" value={edit @draft} required autocomplete="name"/>
+    <button>"Save your name"</button>
+  </form>
 }
