@@ -48,7 +48,7 @@ Each has the answer that the app gives today.
 - A new five are offered only when the lists have nobody left.
 
 ## Other rules that a user would notice
-- The officer, and not the complainant, says who the holder is, by serving the complaint on an email address. Whoever has confirmed that address is the holder, whether they join before or after.
+- The officer, and not the complainant, says who the holder is, by serving the complaint on an email address. Whoever has confirmed that address is the holder, whether they join before or after. Serving again corrects the address, or sets a new time to respond.
 - Candidates can be offered once the holder has responded or the time to respond is over. A holder who hasn't responded can still rank.
 - A late response is accepted while the case is open, and is marked as late.
 - A deadline has to be in the future, and within 90 days.

@@ -33,7 +33,7 @@ pub data CaseFile {
   complaint: Paper,
   response_due: Moment?,
   response: Paper?,
-  may_correct_holder: Bool,
+  may_serve_again: Bool,
   offer: Offer?,
   tally: List<Line>?,
   ending: Ending?,
@@ -58,7 +58,7 @@ export query get(user: User, db: State, now: Now, id: Text) -> CaseFile {
     complaint: Paper { text: grounds, sent_at: complaint.filed_at },
     response_due: case.service?.response_due,
     response: response_to(db, id, case),
-    may_correct_holder: place is :officer
+    may_serve_again: place is :officer
       and case.service is not none
       and handling.may_serve(db, id, case),
     offer: case.round.map(round => selection.offer_in(db, user, id, round)),

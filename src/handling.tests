@@ -91,7 +91,8 @@ test "a wrong address can be corrected, until the holder has responded" with tes
   play(() => {
     (case, nina) = (served(), joined("nina"))
     olive = case.olive.open_tab(case.path())
-    olive.click("Correct the holder")
+    olive.click("Serve again")
+    expect olive.value("Holder's email") == "hal@example.com"
     olive.type("Holder's name", "Nina Voss")
     olive.type("Holder's email", "nina@example.com")
     olive.click("Serve the complaint")
@@ -99,7 +100,7 @@ test "a wrong address can be corrected, until the holder has responded" with tes
     expect case.hal.send(Server.docket.mine()).is_empty()
 
     nina.send(Server.complaints.respond(case.id, "It's mine."))
-    expect becomes_true(15s, () => not olive.is_visible("Correct the holder"))
+    expect becomes_true(15s, () => not olive.is_visible("Serve again"))
     expect case.olive.send(case.serving("hal@example.com")) fails e
       and e.message.starts_with("It's too late to change the holder")
   })

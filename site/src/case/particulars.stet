@@ -25,7 +25,7 @@ pub view Particulars(case: CaseFile) {
     </dl>
     if case.stage is not :closed {
       if case.place is :colleague { <TakeButton case={case}/> }
-      if case.may_correct_holder { <ServeAgainButton case={case}/> }
+      if case.may_serve_again { <ServeAgainButton case={case}/> }
       if case.place is :officer { <CloseButton case={case}/> }
     }
   </aside>

@@ -43,25 +43,28 @@ pub view Responding(case: CaseFile) {
   }
 }
 
-// For a complaint that went to the wrong address.
+// For a complaint that went to the wrong address, or a holder who needs more time.
 pub view ServeAgainButton(case: CaseFile) {
   var is_open = false
 
-  <button on.click={@is_open = true}>"Correct the holder"</button>
+  <button on.click={@is_open = true}>"Serve again"</button>
   if @is_open {
     <dialog.Dialog aria-label="Serving again" on.close={@is_open = false}>
-      <h2>"Correct the holder"</h2>
+      <h2>"Serve again"</h2>
       <p class="muted">
-        "This serves the complaint again. Only the new address can open the case."
+        "Correct the holder, or give them more time. An address that you replace can no longer open the case."
       </p>
-      <ServiceForm case={case} on.served={@is_open = false}/>
+      <ServiceForm case={case} on.served={@is_open = false}>
+        <button type="button" on.click={@is_open = false}>"Cancel"</button>
+      </ServiceForm>
     </dialog.Dialog>
   }
 }
 
-view ServiceForm(case: CaseFile, on.served) {
+view ServiceForm(case: CaseFile, on.served, children: view()) {
   live decision = calls.deciding_on(case.holder?.email)
 
+  // allow(unchecked-edit): the server refuses this if the address has changed since it was shown.
   <form
     class="full"
     key={case.id}
@@ -71,10 +74,10 @@ view ServiceForm(case: CaseFile, on.served) {
     }
   >
     <div class="columns">
-      <Field label="Holder's name" name="name" required autocomplete="off"/>
-      <Field label="Holder's email" name="email" type="email" required autocomplete="off"/>
+      <Field label="Holder's name" name="name" value={case.holder?.name else ""} required autocomplete="off"/>
+      <Field label="Holder's email" name="email" type="email" value={case.holder?.email else ""} required autocomplete="off"/>
       <DeadlineField label="Response due" days={20}/>
     </div>
-    <footer><button class="primary">"Serve the complaint"</button></footer>
+    <footer>children() <button class="primary">"Serve the complaint"</button></footer>
   </form>
 }
