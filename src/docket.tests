@@ -26,16 +26,16 @@ test "the docket puts each case on the right shelves, and can be sorted and sear
     _ = case.olive.send(Server.complaints.file(complaint_about("olive.example")))
 
     tab = case.olive.open_tab("/")
-    expect tab.texts(role(:tab)) == ["To do 2", "Your cases 2", "All open 4", "Closed 0"]
+    expect tab.texts(role(:tab)) == ["To do 2", "Yours 2", "Open 4", "Closed 0"]
     expect domains_in(tab) == ["oolong.example", "rooibos.example"]
-    expect tab.texts(css("tbody .badge")) == ["Serve the complaint", "Waiting to be served"]
+    expect tab.texts(css("tbody .badge")) == ["Serve the complaint", "Needs an officer"]
     expect tab.texts(css(".cases h2")) == ["olive.example"]
 
-    tab.click("Your cases 2")
+    tab.click("Yours 2")
     expect domains_in(tab) == ["larkspur-tea.shop", "oolong.example"]
     expect tab.has_text(css("tbody"), "Mar 3, 2027")
 
-    tab.click("All open 4")
+    tab.click("Open 4")
     tab.click("Domain name")
     expect domains_in(tab)
       == ["assam.example", "larkspur-tea.shop", "oolong.example", "rooibos.example"]
@@ -54,6 +54,11 @@ test "each side sees whose move it is, and not the docket" with test_tabs {
     expect hal.is_visible("D2027-0001: you're the holder")
     expect hal.has_text(css(".cases"), "Due Mar 3, 2027, 12:00")
     expect case.hal.send(Server.docket.desk(:open, Query {})) fails e and e.kind is :forbidden
+
+    // A case that's waiting for Hal comes before a newer one that isn't.
+    _ = case.hal.send(Server.complaints.file(complaint_about("marsh.example")))
+    hal.reload()
+    expect hal.texts(css(".cases h2")) == ["larkspur-tea.shop", "marsh.example"]
     expect joined("sam").open_tab("/").is_visible("You have no cases")
   })
 }

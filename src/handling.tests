@@ -145,7 +145,7 @@ test "the officer records the decision, and the panelist is free again" with tes
     roster.reload()
     expect roster.texts(css("tbody td:nth-child(4)")) == ["0", "0", "0", "0", "0"]
     expect case.olive.open_tab("/").texts(test_tabs.role(:tab))
-      == ["To do 0", "Your cases 0", "All open 0", "Closed 1"]
+      == ["To do 0", "Yours 0", "Open 0", "Closed 1"]
   })
 }
 

@@ -2,7 +2,7 @@
 // import that file here.
 import calls { CallError }
 import site
-import ./layout { Brand, Layout }
+import ./layout { Layout }
 import ./account_screen
 import ./case/screen
 import ./complaint_screen
@@ -23,7 +23,6 @@ view ErrorPage(error: CallError) at else in Layout {
     <Welcome/>
   } else {
     <main class="flow narrow">
-      <Brand/>
       <h1>{error.message}</h1>
       <a href="/">"Go to your cases"</a>
     </main>

@@ -7,8 +7,8 @@ import ../../src/docket { Shelf, Summary }
 
 table title_of(shelf: Shelf) -> Str {
   :to_do  => "To do"
-  :yours  => "Your cases"
-  :open   => "All open"
+  :yours  => "Yours"
+  :open   => "Open"
   :closed => "Closed"
 }
 
@@ -76,13 +76,15 @@ view CaseCell(case: Summary, field: Str) {
     else => if case.officer is some(name) {
       {name}
     } else {
-      <span class="warning">"Nobody yet"</span>
+      <span class="muted">"Nobody yet"</span>
     }
   }
 }
 
 pub view StageBadge(case: Summary) {
-  if case.is_your_move and (case.place is not :colleague) {
+  if case.is_your_move and case.place is :colleague {
+    <span class="badge warning">"Needs an officer"</span>
+  } else if case.is_your_move {
     <span class="badge primary">{case.stage.task}</span>
   } else {
     <span class="badge">{case.stage.status}</span>

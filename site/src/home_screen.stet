@@ -9,6 +9,7 @@ import ./layout { Shell }
 view HomeScreen() at "/" in Shell {
   live me = await Server.account.me()
   live own_cases = await Server.docket.mine()
+  live in_order = @own_cases.sorted_by(case => (not case.is_your_move, case.stage is :closed))
 
   <title>"Cases"</title>
   <main class="flow">
@@ -30,7 +31,7 @@ view HomeScreen() at "/" in Shell {
       </div>
     }
     <ul class="cases">
-      for case in @own_cases { <CaseCard case={case}/> }
+      for case in @in_order { <CaseCard case={case}/> }
     </ul>
   </main>
 }

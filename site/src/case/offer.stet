@@ -32,7 +32,7 @@ pub view WaitingForLists(case: CaseFile, offer: Offer) {
       <Deadline at={offer.deadline}/>
       ". Until then, no officer can read them."
     </p>
-    <div class="row">
+    <div class="row" style.column-gap="1.5rem">
       <Receipt side="complainant" has_sent={offer.complainant_has_sent}/>
       <Receipt side="holder" has_sent={offer.holder_has_sent}/>
     </div>

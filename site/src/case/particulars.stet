@@ -1,10 +1,7 @@
 // The column beside a case, which says who is in it and what it's about.
-import calls
-import widgets/dialog
 import /src/cases { CaseFile, Contact }
-import /src/handling
 import ./closing { CloseButton }
-import ./service { ServeAgainButton }
+import ./service { ServeAgainButton, TakeButton }
 
 pub view Particulars(case: CaseFile) {
   <aside class="stack" aria-label="Particulars">
@@ -24,7 +21,7 @@ pub view Particulars(case: CaseFile) {
       </div>
     </dl>
     if case.stage is not :closed {
-      if case.place is :colleague { <TakeButton case={case}/> }
+      if case.place is :colleague and case.officer is not none { <TakeButton case={case}/> }
       if case.may_serve_again { <ServeAgainButton case={case}/> }
       if case.place is :officer { <CloseButton case={case}/> }
     }
@@ -44,24 +41,4 @@ view Someone(title: Str, person: Contact?, is_you: Bool) {
       <dd class="muted">"Not yet known"</dd>
     }
   </div>
-}
-
-view TakeButton(case: CaseFile) {
-  live decision = calls.deciding_on(case.officer?.email)
-
-  <button
-    class.primary={case.officer is none}
-    on.click={
-      if case.officer is some(officer) {
-        question = "Take this case from {officer.name}?"
-        if not await dialog.confirm(question, "Both sides will see that.", accept: "Take it") {
-          return
-        }
-      }
-
-      await Server.handling.take_case(case.id, @decision.seen)
-    }
-  >
-    "Take this case"
-  </button>
 }

@@ -1,4 +1,4 @@
-// Serving the complaint on the holder, and waiting for their response.
+// Taking a case, serving the complaint on the holder, and waiting for their response.
 import calls
 import widgets/dialog
 import /src/cases { CaseFile }
@@ -18,6 +18,7 @@ pub view Serving(case: CaseFile) {
   } else if case.officer is none {
     <Step title="Waiting for a case officer" is_yours={case.place is :colleague}>
       <p>"An officer will take the case, find out who holds the name, and serve the complaint."</p>
+      if case.place is :colleague { <div class="row"><TakeButton case={case}/></div> }
     </Step>
   } else {
     <Step title="Waiting to be served">
@@ -26,6 +27,26 @@ pub view Serving(case: CaseFile) {
       </p>
     </Step>
   }
+}
+
+pub view TakeButton(case: CaseFile) {
+  live decision = calls.deciding_on(case.officer?.email)
+
+  <button
+    class.primary={case.officer is none}
+    on.click={
+      if case.officer is some(officer) {
+        question = "Take this case from {officer.name}?"
+        if not await dialog.confirm(question, "Both sides will see that.", accept: "Take it") {
+          return
+        }
+      }
+
+      await Server.handling.take_case(case.id, @decision.seen)
+    }
+  >
+    "Take this case"
+  </button>
 }
 
 pub view Responding(case: CaseFile) {
