@@ -84,7 +84,11 @@ pub data Round {
   appointed: Seat? = none,
 }
 
-pub fn Round.ruled_out(self) -> List<Seat> { @exclusions.map(exclusion => exclusion.seat) }
+pub fn Round.ruled_out(self) -> List<Seat> {
+  claim every seat: Seat { result.has(seat) == @exclusions.any(it => it.seat == seat) }
+
+  @exclusions.map(exclusion => exclusion.seat)
+}
 
 pub fn Round.name_at(self, seat: Seat) -> Text { @candidates[seat].panelist.name }
 

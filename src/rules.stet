@@ -1,5 +1,8 @@
 // How the saved rows may change. Each rule compares the State before a change with the State after
-// it. They don't call the mutations' helpers, so that one slip can't change both.
+// it. They don't call the mutations' helpers, so that one slip can't change both. They do share
+// `choice.best` and `Round.ruled_out`, which have claims of their own.
+//
+// A closure is given a row as it `was` and as it will be `next`, and either may be none.
 import server/private_rows { Private }
 import server/saved_state { Tx }
 import ../share/ranking { Ranking, Seat }
@@ -21,8 +24,8 @@ pub fn author_of(before: State, tx: Tx) -> Author {
 }
 
 pub fn people_are_genuine(before: State, after: State, author: Author) -> Bool {
-  after.people.all_changes(before.people, (id, was, now) => {
-    keeps_address = was is none or now is none or was?.email == now?.email
+  after.people.all_changes(before.people, (id, was, next) => {
+    keeps_address = was is none or next is none or was?.email == next?.email
     keeps_address and (id == author.id or author.is_officer)
   })
 }
@@ -42,15 +45,15 @@ pub fn filed_in_own_name(before: State, after: State, author: Author) -> Bool {
 }
 
 pub fn complaint_is_fixed(before: State, after: State) -> Bool {
-  after.cases.all_changes(before.cases, (_, was, now) => {
-    was is none or was?.complaint == now?.complaint
+  after.cases.all_changes(before.cases, (_, was, next) => {
+    was is none or was?.complaint == next?.complaint
   }) and after.grounds.all_old_rows(before.grounds, _ => false)
 }
 
 // Taking a case is such a change, so an officer can only give one to themselves.
 pub fn changed_by_its_officer(before: State, after: State, author: Author) -> Bool {
-  after.cases.all_changes(before.cases, (_, was, now) => {
-    case = now else return true
+  after.cases.all_changes(before.cases, (_, was, next) => {
+    case = next else return true
     if was is none { return case == Case { complaint: case.complaint } }
     author.is_officer and case.officer is some(officer) and author.email == officer.email
   })
@@ -65,9 +68,9 @@ pub fn holder_responds_once(before: State, after: State, author: Author) -> Bool
 }
 
 pub fn evidence_is_the_sides_own(before: State, after: State, author: Author) -> Bool {
-  after.exhibits.all_changes(before.exhibits, (key, was, now) => {
+  after.exhibits.all_changes(before.exhibits, (key, was, next) => {
     case = before.cases.get(key.0) else return false
-    side = match now?.side {
+    side = match next?.side {
       some(:complainant) => case.complaint.complainant
       some(:holder) => case.service?.holder else return false
       else => return false
@@ -78,8 +81,8 @@ pub fn evidence_is_the_sides_own(before: State, after: State, author: Author) ->
 }
 
 pub fn holder_stays(before: State, after: State) -> Bool {
-  after.cases.all_changes(before.cases, (id, was, now) => {
-    was?.service == now?.service or (was?.round is none and not before.responses.has(id))
+  after.cases.all_changes(before.cases, (id, was, next) => {
+    was?.service == next?.service or (was?.round is none and not before.responses.has(id))
   })
 }
 
@@ -96,8 +99,8 @@ pub fn closed_case_is_fixed(before: State, after: State) -> Bool {
 }
 
 pub fn decision_needs_a_panelist(before: State, after: State) -> Bool {
-  after.cases.all_changes(before.cases, (_, _, now) => {
-    now?.closing?.outcome.is_decision != true or now?.round?.appointed is not none
+  after.cases.all_changes(before.cases, (_, _, next) => {
+    next?.closing?.outcome.is_decision != true or next?.round?.appointed is not none
   })
 }
 
@@ -112,22 +115,22 @@ fn has_closed(before: State, id: Str, round: Round, now: Moment) -> Bool {
 }
 
 pub fn offer_is_fixed(before: State, after: State) -> Bool {
-  after.cases.all_changes(before.cases, (_, was, now) => {
+  after.cases.all_changes(before.cases, (_, was, next) => {
     earlier = was?.round else return true
-    later = now?.round else return false
+    later = next?.round else return false
     if later.number == earlier.number {
-      later.candidates == earlier.candidates and now?.earlier_rounds == was?.earlier_rounds
+      later.candidates == earlier.candidates and next?.earlier_rounds == was?.earlier_rounds
     } else {
       later.number == earlier.number + 1
-        and now?.earlier_rounds == (was?.earlier_rounds else []) + [earlier]
+        and next?.earlier_rounds == (was?.earlier_rounds else []) + [earlier]
     }
   })
 }
 
 pub fn new_offer_needs_spent_lists(before: State, after: State, author: Author) -> Bool {
-  after.cases.all_changes(before.cases, (id, was, now) => {
+  after.cases.all_changes(before.cases, (id, was, next) => {
     earlier = was?.round else return true
-    now?.round?.number == earlier.number
+    next?.round?.number == earlier.number
       or (has_closed(before, id, earlier, author.now)
         and earlier.appointed is none
         and named(before, id, earlier, author.now) is none)
@@ -135,8 +138,8 @@ pub fn new_offer_needs_spent_lists(before: State, after: State, author: Author) 
 }
 
 pub fn nobody_is_offered_twice(before: State, after: State) -> Bool {
-  after.cases.all_changes(before.cases, (_, was, now) => {
-    case = now else return true
+  after.cases.all_changes(before.cases, (_, was, next) => {
+    case = next else return true
     round = case.round else return true
     if was?.round is none or was?.round?.number == round.number { return true }
     case.earlier_rounds.all(earlier => {
@@ -146,8 +149,8 @@ pub fn nobody_is_offered_twice(before: State, after: State) -> Bool {
 }
 
 pub fn deadline_only_moves_later(before: State, after: State, author: Author) -> Bool {
-  after.cases.all_changes(before.cases, (id, was, now) => {
-    (earlier, later) = (was?.round else return true, now?.round else return true)
+  after.cases.all_changes(before.cases, (id, was, next) => {
+    (earlier, later) = (was?.round else return true, next?.round else return true)
     later.number != earlier.number
       or later.deadline == earlier.deadline
       or (later.deadline > earlier.deadline and not has_closed(before, id, earlier, author.now))
@@ -155,11 +158,11 @@ pub fn deadline_only_moves_later(before: State, after: State, author: Author) ->
 }
 
 pub fn list_is_the_sides_own(before: State, after: State, author: Author) -> Bool {
-  after.lists.all_changes(before.lists, (key, was, now) => {
+  after.lists.all_changes(before.lists, (key, was, next) => {
     case = before.cases.get(key.0) else return false
-    (was?.complainant == now?.complainant
-        or is_sent_by(now?.complainant, case.complaint.complainant, author))
-      and (was?.holder == now?.holder or is_sent_by(now?.holder, case.service?.holder, author))
+    (was?.complainant == next?.complainant
+        or is_sent_by(next?.complainant, case.complaint.complainant, author))
+      and (was?.holder == next?.holder or is_sent_by(next?.holder, case.service?.holder, author))
   })
 }
 
@@ -193,8 +196,8 @@ fn named(before: State, id: Str, round: Round, now: Moment) -> Seat? {
 }
 
 pub fn only_the_named_is_appointed(before: State, after: State, author: Author) -> Bool {
-  after.cases.all_changes(before.cases, (id, was, now) => {
-    later = now?.round else return true
+  after.cases.all_changes(before.cases, (id, was, next) => {
+    later = next?.round else return true
     if later.appointed is none { return true }
     earlier = was?.round else return false
     earlier.number == later.number
@@ -205,8 +208,8 @@ pub fn only_the_named_is_appointed(before: State, after: State, author: Author) 
 
 // This follows from the rule above, but doesn't rest on `choice.best` being right.
 pub fn nobody_struck_is_appointed(before: State, after: State) -> Bool {
-  after.cases.all_changes(before.cases, (id, was, now) => {
-    round = now?.round else return true
+  after.cases.all_changes(before.cases, (id, was, next) => {
+    round = next?.round else return true
     seat = round.appointed else return true
     Lists { complainant, holder } = lists_in(before, id, round)
     was?.round?.appointed == seat
@@ -217,8 +220,8 @@ pub fn nobody_struck_is_appointed(before: State, after: State) -> Bool {
 }
 
 pub fn only_the_named_is_ruled_out(before: State, after: State, author: Author) -> Bool {
-  after.cases.all_changes(before.cases, (id, was, now) => {
-    later = now?.round else return true
+  after.cases.all_changes(before.cases, (id, was, next) => {
+    later = next?.round else return true
     if was?.round?.number != later.number { return later.exclusions.is_empty() }
     earlier = was?.round else return false
     if later.exclusions == earlier.exclusions { return true }
@@ -230,9 +233,9 @@ pub fn only_the_named_is_ruled_out(before: State, after: State, author: Author) 
 }
 
 pub fn panelist_stays_until_they_withdraw(before: State, after: State) -> Bool {
-  after.cases.all_changes(before.cases, (_, was, now) => {
+  after.cases.all_changes(before.cases, (_, was, next) => {
     seat = was?.round?.appointed else return true
-    later = now?.round else return false
+    later = next?.round else return false
     later.appointed == seat
       or (later.exclusions.last() is some(newest)
         and newest.seat == seat

@@ -78,7 +78,8 @@ pub State is saved_state.Stored {
   // This runs after every change, whichever mutation, job or sign-up made it. If a rule is broken,
   // nothing is saved. Each `proved require` also has `stet prove` show that no change can break it.
   fn rules(before: State, after: State, edit tx: saved_state.Tx) {
-    // A new table won't compile until it's listed here, so that it doesn't go without a rule.
+    // A new table won't compile until it's listed here, so that it doesn't go without a rule. Only
+    // the alarms have none, since they decide nothing.
     State {
       people: _,
       panelists: _,

@@ -95,8 +95,21 @@ view ServiceForm(case: CaseFile, on.served, children: view()) {
     }
   >
     <div class="columns">
-      <Field label="Holder's name" name="name" value={case.holder?.name else ""} required autocomplete="off"/>
-      <Field label="Holder's email" name="email" type="email" value={case.holder?.email else ""} required autocomplete="off"/>
+      <Field
+        label="Holder's name"
+        name="name"
+        value={case.holder?.name else ""}
+        required
+        autocomplete="off"
+      />
+      <Field
+        label="Holder's email"
+        name="email"
+        type="email"
+        value={case.holder?.email else ""}
+        required
+        autocomplete="off"
+      />
       <DeadlineField label="Response due" days={20}/>
     </div>
     <footer>children() <button class="primary">"Serve the complaint"</button></footer>
