@@ -1,7 +1,7 @@
 import calls { Seen }
 import test_tabs { BrowserTab, css, role }
 import server/scenarios
-import ./cast { officer, served }
+import ./cast { offered, officer, served }
 import ./complaints { complaint_about }
 import ./main { play }
 import ./handling
@@ -60,5 +60,23 @@ test "each side sees whose move it is, and not the docket" with test_tabs {
     hal.reload()
     expect hal.texts(css(".cases h2")) == ["larkspur-tea.shop", "marsh.example"]
     expect joined("sam").open_tab("/").is_visible("You have no cases")
+  })
+}
+
+test "the docket shows when the lists are due, and then asks the officer to choose" with test_tabs {
+  play(() => {
+    case = offered()
+    _ = case.cora.send(Server.complaints.file(complaint_about("assam.example")))
+    tab = case.olive.open_tab("/")
+    tab.click("Open 2")
+    expect tab.texts(css("tbody td:nth-child(5)")) == ["Mar 4, 2027", ""]
+    tab.click("Reference")
+    expect domains_in(tab) == ["assam.example", "larkspur-tea.shop"]
+    tab.click("Due")
+    expect domains_in(tab) == ["larkspur-tea.shop", "assam.example"]
+
+    for side in [copy case.cora, copy case.hal] { side.send(case.listing(side, [0, 1, 2])) }
+    tab.reload()
+    expect tab.texts(css("tbody .badge")) == ["Confirm the choice", "Needs an officer"]
   })
 }

@@ -27,6 +27,24 @@ test "a holder with no account is told of the complaint, its deadline and how to
   })
 }
 
+test "each person is told of the steps up to the choice that concern them" {
+  play(() => {
+    since = checkpoint()
+    _ = ranked()
+    (served, offered) = (
+      "The complaint was served on the holder.",
+      "Five candidates were offered for both sides to rank.",
+    )
+
+    // The first mail to each was about their account.
+    expect news_for("cora", since)[1..].sorted()
+      == [offered, "The complaint was filed.", served, "The holder responded."]
+    expect news_for("hal", since)[1..].sorted() == [offered, served]
+    expect news_for("olive", since)[1..].sorted()
+      == ["Both lists are in, and can't be changed.", "The holder responded."]
+  })
+}
+
 test "both sides are told of an appointment and a withdrawal, and not of a conflict" {
   play(() => {
     case = ranked()

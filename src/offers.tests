@@ -138,3 +138,15 @@ test "when the lists have nobody left, five new people are offered and ranked af
     expect case.cora.open_tab(case.path()).texts(css(".featured strong")) == ["Ivo"]
   })
 }
+
+test "an officer who is making an offer sees how busy each panelist is" with test_tabs {
+  play(() => {
+    case = ranked()
+    case.olive.send(case.confirming(2))
+    id = case.cora.send(Server.complaints.file(complaints.complaint_about("assam.example")))
+    second = cast.Dispute { ..case, id }
+    second.give_to(case.olive)
+    tab = case.olive.open_tab("{second.path()}/offer")
+    expect tab.texts(css("tbody td:nth-child(2)")) == ["0", "0", "1", "0", "0"]
+  })
+}
