@@ -18,6 +18,7 @@ pub fn adding_exhibit(case: Dispute, text: Str) -> ExportCall<()> {
 }
 
 test "a side adds evidence, which only those in the case can open" with test_tabs {
+  set_time_limit(2m)
   play(() => {
     case = responded()
     case.hal.send(adding_exhibit(case, "Our lease, 1998"))

@@ -4,7 +4,7 @@ import time
 import widgets/relative_time { RelativeTime }
 
 pub view Deadline(at: Moment) {
-  <strong>{locale.date_time(at)}</strong>
+  <strong style.white-space="nowrap">{locale.date_time(at)}</strong>
   " "
   <span style.white-space="nowrap">"(" <RelativeTime at={at}/> ")"</span>
 }

@@ -2,7 +2,8 @@
 .moves { display: flex; gap: .2rem; margin-inline-start: auto }
 del { color: var(--muted-foreground) }
 .own-list li, .struck li { align-items: center; padding-block: .35rem }
-footer small { gap: .4rem }
+footer small { display: flex; gap: .4rem; align-items: center }
+.alert { max-width: none }
 summary { font-size: .9rem }
 
 @media (width < 36rem) {

@@ -73,7 +73,7 @@ pub view ListEditor(case: CaseFile, offer: Offer) {
       <p class="alert warning">"The other side's list is in, so yours will be final."</p>
     }
     <footer class="row">
-      <small class="muted row">
+      <small class="muted">
         <Icon name={icons.lock}/>"The other side never sees your list."
       </small>
       <div class="row end">
@@ -166,7 +166,7 @@ view Explanation(offer: Offer) {
       <li>"A tie follows the order of the offer: {in_order}."</li>
       <li>"A side that sends no list is taken to have no preference."</li>
       <li>
-        "If that person has a conflict of interest or withdraws, the same lists name the next."
+        "If the person who is named has a conflict of interest or withdraws, the same lists name the next."
       </li>
     </ul>
   </details>
