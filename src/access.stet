@@ -30,16 +30,18 @@ pub fn place_in(case: Case, email: Str, has_officers_role: Bool) -> Place? {
   if case.officer?.email == email { :officer } else { :colleague }
 }
 
-// An officer who is a party could otherwise shut out the other side until its deadline had passed.
 pub fn check_may_change_account(db: State, user: User, account_id: Str) {
-  email = db.people.get(account_id)?.email else return
-  if account_id == user.id { return }
-  for found in own_cases(db, user) {
-    if found.case.closing is none and place_in(found.case, email, true) != :colleague {
-      fail calls.forbidden(
-        "They're in a case in which you're a party, so you can't change their account."
-      )
-    }
+  check_may_change_address(db, user, db.people.get(account_id)?.email else return)
+}
+
+// An officer who is a party could otherwise shut out the other side until its deadline had passed.
+// An invitation does that too, since nobody can join at an address that has one.
+pub fn check_may_change_address(db: State, user: User, email: Str) {
+  if records.is_same_address(email, person(db, user).email) { return }
+  if own_cases(db, user).any(found => found.case.closing is none and found.case.involves(email)) {
+    fail calls.forbidden(
+      "They're in a case in which you're a party, so you can't change their account."
+    )
   }
 }
 

@@ -1,7 +1,7 @@
 import test_tabs { open_tab }
 import server/scenarios { TestClient, anonymous, checkpoint }
-import ./account { mailed_code, signed_in }
-import ./cast { served }
+import ./account { joined, mailed_code, signed_in }
+import ./cast { filed, served }
 import ./main { play }
 import ./people
 import ./reset
@@ -76,5 +76,48 @@ test "a party who is an admin can't shut out the other side or the officer, unti
     case.cora.send(Server.people.set_disabled(invited("sam").1, true))
     case.olive.send(case.closing(:settled))
     case.cora.send(Server.people.set_disabled(hal, true))
+  })
+}
+
+test "a party who is an admin can't invite the holder's address, however it's spelled"
+    with scenarios {
+  play(() => {
+    (case, admin) = (filed(), signed_in("admin"))
+    admin.send(Server.people.set_role(id_of(admin, "cora"), :admin))
+    case.give_to(case.olive)
+    for (address, spellings) in [
+      ("éva@example.com", ["éva@example.com", "Éva@example.com"]),
+      ("nina@example.com", ["nina@example.com", "NINA@Example.com"]),
+    ] {
+      case.olive.send(case.serving(address))
+      for spelling in spellings {
+        for role in Role.all {
+          expect case.cora.send(Server.people.invite("Nina", spelling, role)) fails e
+            and e.message.starts_with("They're in a case")
+        }
+      }
+    }
+
+    expect case.seen_by(joined("nina")).place is :holder
+    case.cora.send(Server.people.invite("Sam", "sam@example.com", :officer))
+  })
+}
+
+test "a party who is an officer can't replace or withdraw the invitation of the other side"
+    with scenarios {
+  play(() => {
+    (case, admin) = (filed(), signed_in("admin"))
+    admin.send(Server.people.set_role(id_of(admin, "cora"), :officer))
+    case.give_to(case.olive)
+    case.olive.send(case.serving("nina@example.com"))
+    inviting = Server.people.invite("Nina", "nina@example.com", :party)
+    case.olive.send(inviting)
+    withdrawing = Server.people.withdraw(id_of(admin, "nina"))
+    for call in [inviting, copy withdrawing] {
+      expect case.cora.send(call) fails e and e.message.starts_with("They're in a case")
+    }
+
+    case.olive.send(withdrawing)
+    expect case.seen_by(joined("nina")).place is :holder
   })
 }

@@ -35,6 +35,9 @@ pub fn Person.new(name: Name, email: Str) -> Person {
   Person { name, email: email.trim().lower_ascii() }
 }
 
+// Only one account can have an address, whatever its case, in any script.
+pub fn is_same_address(a: Str, b: Str) -> Bool { unicode.fold_simple(a) == unicode.fold_simple(b) }
+
 pub data Panelist {
   name: Name,
   based_in: Particular,
@@ -116,6 +119,13 @@ fn are_different(complainant: Person, holder: Person?, officer: Person?) -> Bool
   holder?.email != complainant.email
     and officer?.email != complainant.email
     and (holder is none or holder?.email != officer?.email)
+}
+
+// Whether this is the address of a side or of the officer.
+pub fn Case.involves(self, email: Str) -> Bool {
+  is_same_address(@complaint.complainant.email, email)
+    or (@service is some(service) and is_same_address(service.holder.email, email))
+    or (@officer is some(officer) and is_same_address(officer.email, email))
 }
 
 // The id of the panelist who is hearing the case now.
