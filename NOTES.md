@@ -24,6 +24,7 @@ Each has the answer that the app gives today.
 ### The case
 - Nobody files a complaint in someone else's name, and a complaint is never changed or removed.
 - Nobody is on both sides of a case, or is the officer of their own.
+- A complaint isn't served while either side's account is disabled, or an invitation is holding the holder's address. The officer is told which.
 - Only the holder can respond, and a response is never changed.
 - The holder can't be swapped for someone else once they've responded or been offered candidates.
 - Only a side adds its own evidence, which is never changed or removed.

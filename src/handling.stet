@@ -40,8 +40,11 @@ export mutation serve(
     fail calls.invalid("It's too late to change the holder, who already has a part in the case.")
   }
 
-  holder = Person(name, email)
+  // If the address has an account, the case has to spell it as that does.
+  holder = Person(name, tx.members.by_name(email.trim())?.name else email)
   check_holder(case, holder.email)
+  check_can_get_in(tx, holder.email)
+  check_can_get_in(tx, case.complaint.complainant.email)
   progress.check_deadline(deadline, tx.now)
   case.service = Service { holder, response_due: deadline }
   db.cases.put(id, case)
@@ -66,6 +69,23 @@ fn check_holder(case: Case, email: Str) {
     fail calls.invalid(
       "That's your address, so another officer must take this case.",
       field: "email",
+    )
+  }
+}
+
+// Until now the desk didn't know that these two were opponents, so one who is an officer may have
+// shut the other out.
+fn check_can_get_in(tx: Tx, email: Str) {
+  account = tx.members.by_name(email) else return
+  if account.disabled {
+    fail calls.invalid(
+      "{email} can't sign in. Have their account enabled, under People, and then serve."
+    )
+  }
+
+  if account.invited {
+    fail calls.invalid(
+      "{email} can't create an account while they have an invitation. Have it withdrawn, under People, and then serve."
     )
   }
 }

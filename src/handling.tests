@@ -5,6 +5,7 @@ import ./account { joined, signed_in }
 import ./cast { filed, noon_on_march, offered, officer, ranked, served }
 import ./complaints { complaint_about }
 import ./main { play }
+import ./people { id_of }
 import ./cases
 import ./docket
 
@@ -121,6 +122,65 @@ test "only the case's officer serves it, on someone else, with a deadline that m
       expect case.olive.send(case.serving("nina@example.com", due: due)) fails e
         and e.message == "Choose a time in the next 90 days."
     }
+  })
+}
+
+test "a complaint isn't served on a holder who was disabled after it was filed" with test_tabs {
+  play(() => {
+    (case, admin) = (filed(), signed_in("admin"))
+    hal = id_of(admin, "hal")
+    admin.send(Server.people.set_role(id_of(admin, "cora"), :officer))
+    case.cora.send(Server.people.set_disabled(hal, true))
+
+    olive = case.olive.open_tab(case.path())
+    olive.click("Take this case")
+    olive.type("Holder's name", "Hal Marsh")
+    olive.type("Holder's email", "Hal@example.com")
+    olive.click("Serve the complaint")
+    expect olive.is_visible(
+      "hal@example.com can't sign in. Have their account enabled, under People, and then serve."
+    )
+    expect case.seen_by(case.olive).stage is :filed
+
+    case.olive.send(Server.people.set_disabled(hal, false))
+    olive.click("Serve the complaint")
+    expect case.seen_by(signed_in("hal")).place is :holder
+  })
+}
+
+test "nor is it served once a holder who is an officer has disabled the complainant" {
+  play(() => {
+    (case, admin) = (filed(), signed_in("admin"))
+    admin.send(Server.people.set_role(id_of(admin, "hal"), :officer))
+    case.give_to(case.olive)
+    serving = case.serving("hal@example.com")
+    case.hal.send(Server.people.set_disabled(id_of(admin, "cora"), true))
+    expect case.olive.send(serving) fails e
+      and e.message.starts_with("cora@example.com can't sign in.")
+  })
+}
+
+test "nor is it served on an address that an invitation is holding" {
+  play(() => {
+    (case, admin) = (filed(), signed_in("admin"))
+    admin.send(Server.people.set_role(id_of(admin, "cora"), :officer))
+    case.cora.send(Server.people.invite("Nina", "nina@example.com", :party))
+    case.give_to(case.olive)
+    expect case.olive.send(case.serving("nina@example.com")) fails e
+      and e.message.starts_with("nina@example.com can't create an account")
+
+    case.olive.send(Server.people.withdraw(id_of(admin, "nina")))
+    case.olive.send(case.serving("nina@example.com"))
+    expect case.seen_by(joined("nina")).place is :holder
+  })
+}
+
+test "a holder gets the case, though their account has their address in another case" {
+  play(() => {
+    (case, eva) = (filed(), joined("éva"))
+    case.give_to(case.olive)
+    case.olive.send(case.serving("ÉVA@example.com"))
+    expect case.seen_by(eva).place is :holder
   })
 }
 

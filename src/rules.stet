@@ -3,6 +3,7 @@
 // `choice.best` and `Round.ruled_out`, which have claims of their own.
 //
 // A closure is given a row as it `was` and as it will be `next`, and either may be none.
+import server/members { Member, Members }
 import server/private_rows { Private }
 import server/saved_state { Tx }
 import ../share/ranking { Ranking, Seat }
@@ -84,6 +85,26 @@ pub fn holder_stays(before: State, after: State) -> Bool {
   after.cases.all_changes(before.cases, (id, was, next) => {
     was?.service == next?.service or (was?.round is none and not before.responses.has(id))
   })
+}
+
+// An address with no account is free for its owner to join at, and one with an invitation isn't.
+pub fn served_sides_can_get_in(before: State, after: State, accounts: Members) -> Bool {
+  after.cases.all_changes(before.cases, (_, was, next) => {
+    case = next else return true
+    service = case.service else return true
+    was?.service == service
+      or (can_get_in(accounts.by_name(service.holder.email))
+        and can_get_in(accounts.by_name(case.complaint.complainant.email)))
+  })
+}
+
+fn can_get_in(account: Member?) -> Bool { account?.disabled != true and account?.invited != true }
+
+test "a disabled account shuts its owner out, and so does an invitation" {
+  hal = Member { id: "hal", name: "hal@example.com", role: 0 }
+  expect can_get_in(none) and can_get_in(hal)
+  expect not can_get_in(Member { ..hal, disabled: true })
+  expect not can_get_in(Member { ..hal, invited: true })
 }
 
 pub fn closed_case_is_fixed(before: State, after: State) -> Bool {

@@ -141,6 +141,12 @@ pub State is saved_state.Stored {
     )
     proved require holder_stays
 
+    sides_can_get_in = tx.keeps_rule(
+      "a complaint isn't served while a side is shut out",
+      rules.served_sides_can_get_in(before, after, tx.members),
+    )
+    proved require sides_can_get_in
+
     stays_closed =
       tx.keeps_rule("a closed case never changes", rules.closed_case_is_fixed(before, after))
     proved require stays_closed

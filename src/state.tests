@@ -150,6 +150,17 @@ test "the holder isn't swapped once they have a say" {
   expect broken_by("olive", offered(), db => serve(edit db, "sam")) == rule
 }
 
+test "a complaint isn't served while a side is shut out" {
+  name = each("cora", "hal", "sam")
+  var tx = saved_state.fake_tx("olive", day(0), Role.officer.rank())
+  _ = members.add_account(edit tx, person(name).email, members.no_password(), database)
+  before = after_edit(filed(), db => give_case(edit db, "olive"))
+  after = after_edit(copy before, db => serve(edit db, "hal"))
+  saved_state.run_rules(before, after, edit tx)
+  expect tx.broken_rule.map(rule => "{rule.text()}")
+    == if name == "sam" { none } else { "a complaint isn't served while a side is shut out" }
+}
+
 // The lists are due on day 5.
 fn round_of(number: Int, names: [Str]) -> Round {
   candidates = names.map(name => Candidate { panelist_id: name, panelist: panelist(name) })
