@@ -31,18 +31,36 @@ pub fn place_in(case: Case, email: Str, has_officers_role: Bool) -> Place? {
 }
 
 pub fn check_may_change_account(db: State, user: User, account_id: Str) {
+  claim if succeeds and db.people.row(account_id) is some(account) {
+    not is_in_case_with(db, user, account.email)
+  }
+
   check_may_change_address(db, user, db.people.get(account_id)?.email else return)
 }
 
 // An officer who is a party could otherwise shut out the other side until its deadline had passed.
 // An invitation does that too, since nobody can join at an address that has one.
 pub fn check_may_change_address(db: State, user: User, email: Str) {
-  if records.is_same_address(email, person(db, user).email) { return }
+  claim if succeeds { not is_in_case_with(db, user, email) }
+
+  if email == person(db, user).email { return }
   if own_cases(db, user).any(found => found.case.closing is none and found.case.involves(email)) {
     fail calls.forbidden(
       "They're in a case in which you're a party, so you can't change their account."
     )
   }
+}
+
+// Whether this address is someone else's in an open case in which the user is a party.
+spec fn is_in_case_with(db: State, user: User, email: Str) -> Bool {
+  db.people.row(user.id) is some(me)
+    and email != me.email
+    and any id: Text {
+      db.cases.row(id) is some(case)
+        and case.closing is none
+        and (case.complaint.complainant.email == me.email or case.service?.holder.email == me.email)
+        and case.involves(email)
+    }
 }
 
 // ## The roster

@@ -10,6 +10,8 @@ import server/compression
 import server/config
 import server/earlier_pages
 import server/http
+import server/members
+import server/password_reset
 import server/private_rows
 import server/saved_state
 import ./access
@@ -20,6 +22,20 @@ import ./state { database }
 
 // Only these can look inside a saved list.
 claim never uses private_rows.read_as except [access.own_list, access.both_lists, state.State.rules]
+
+// Nobody is disabled, given a role, invited or uninvited unless access.stet has allowed it.
+claim before members.disable(_, id, _, _) inside people.set_disabled { may_change(id) }
+claim before members.withdraw_invitation(_, id, _, _) inside people.withdraw { may_change(id) }
+
+claim before members.set_role(_, id, _, _, _) inside people.set_role, people.Invitation.save {
+  may_change(id) or any password_reset.invite returned invitee { invitee.id == id }
+}
+
+claim before password_reset.invite(_, address, _, _) inside people.Invitation.save {
+  access.check_may_change_address(email: address) returned _
+}
+
+spec fn may_change(id: Str) -> Bool { access.check_may_change_account(account_id: id) returned _ }
 
 fn main() {
   system.private_file_modes()  // so that this machine's other users can't read what it saves

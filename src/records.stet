@@ -36,7 +36,11 @@ pub fn Person.new(name: Name, email: Str) -> Person {
 }
 
 // Only one account can have an address, whatever its case, in any script.
-pub fn is_same_address(a: Str, b: Str) -> Bool { unicode.fold_simple(a) == unicode.fold_simple(b) }
+fn is_same_address(a: Str, b: Str) -> Bool {
+  claim if a == b { result }
+
+  unicode.fold_simple(a) == unicode.fold_simple(b)
+}
 
 pub data Panelist {
   name: Name,
@@ -123,6 +127,10 @@ fn are_different(complainant: Person, holder: Person?, officer: Person?) -> Bool
 
 // Whether this is the address of a side or of the officer.
 pub fn Case.involves(self, email: Str) -> Bool {
+  claim result == [some(@complaint.complainant), @service?.holder, @officer].any(
+    it => it is some(person) and is_same_address(person.email, email)
+  )
+
   is_same_address(@complaint.complainant.email, email)
     or (@service is some(service) and is_same_address(service.holder.email, email))
     or (@officer is some(officer) and is_same_address(officer.email, email))
