@@ -10,6 +10,7 @@ Each has the answer that the app gives today.
 5. **Does a side ever see the other's list, or the totals?** Never, even after the case is closed. Nor is it told who was passed over for a conflict, since that would give away the order. It does learn who is appointed, and whether a new five are offered, and may guess something from those.
 6. **What if everyone who is left has a conflict or withdraws?** A struck candidate is never brought back. The officer offers five new people, and both sides rank again.
 7. **Can a list be sent after the deadline?** No, even if it's that side's first.
+8. **How little time may an officer give a side?** Any time in the future will do, even a minute, and serving again may shorten the time to respond. The history shows each deadline.
 
 ## Rules that must always hold
 
@@ -32,6 +33,8 @@ Each has the answer that the app gives today.
 - Nothing in a case's history is changed or removed.
 
 ### The lists
+- The first five are offered only after service, once the holder has responded or the time to respond is over.
+- A new deadline, for a response or for the lists, is in the future and within 90 days.
 - Both sides are offered the same five different people, in the same order, and the offer never changes.
 - A list strikes at most two, and ranks each of the rest once.
 - Only a side itself can send or change its list.
@@ -50,9 +53,8 @@ Each has the answer that the app gives today.
 
 ## Other rules that a user would notice
 - The officer, and not the complainant, says who the holder is, by serving the complaint on an email address. Whoever has confirmed that address is the holder, whether they join before or after. Serving again corrects the address, or sets a new time to respond.
-- Candidates can be offered once the holder has responded or the time to respond is over. A holder who hasn't responded can still rank.
+- A holder who hasn't responded can still rank.
 - A late response is accepted while the case is open, and is marked as late.
-- A deadline has to be in the future, and within 90 days.
 - Any officer who isn't a party can take over a case. Both sides see that in its history.
 - A panelist who stops taking cases isn't offered again, but stays in the offers that they're already in.
 - A case can be closed as settled or dismissed at any time, but as decided only while it has a panelist.

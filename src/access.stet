@@ -53,14 +53,13 @@ pub fn check_may_change_address(db: State, user: User, email: Str) {
 
 // Whether this address is someone else's in an open case in which the user is a party.
 spec fn is_in_case_with(db: State, user: User, email: Str) -> Bool {
-  db.people.row(user.id) is some(me)
-    and email != me.email
-    and any id: Text {
-      db.cases.row(id) is some(case)
-        and case.closing is none
-        and (case.complaint.complainant.email == me.email or case.service?.holder.email == me.email)
-        and case.involves(email)
-    }
+  me = db.people.row(user.id)?.email else return false
+  email != me and any id: Text {
+    db.cases.row(id) is some(case)
+      and case.closing is none
+      and (case.complaint.complainant.email == me or case.service?.holder.email == me)
+      and case.involves(email)
+  }
 }
 
 // ## The roster

@@ -34,7 +34,7 @@ export mutation make(
 ) {
   var case = access.case_to_handle(db, user, id)
   check_ready(db, user, id, case, tx.now)
-  candidates = slate_of(panelist_ids.map(panelist_id => candidate(db, user, panelist_id)))
+  candidates = slate_of(db, user, panelist_ids)
   progress.check_deadline(deadline, tx.now)
   if candidates.first_where(it => case.has_offered(it.panelist_id)) is some(repeated) {
     fail calls.invalid("{repeated.panelist.name} has already been offered in this case.")
@@ -63,7 +63,13 @@ fn has_nobody_left(db: State, user: User, id: Str, case: Case, now: Moment) -> B
     and choice.best(lists, round.ruled_out()) is none
 }
 
-fn slate_of(take candidates: List<Candidate>) -> Slate {
+fn slate_of(db: State, user: User, panelist_ids: [Text]) -> Slate {
+  claim if succeeds {
+    result.all(it => db.panelists.row(it.panelist_id) == it.panelist and it.panelist.is_available)
+  }
+
+  var candidates = List<Candidate>()
+  for panelist_id in panelist_ids { candidates.push(candidate(db, user, panelist_id)) }
   Slate.of(candidates) else fail calls.invalid("Choose {slate_size} different panelists.")
 }
 

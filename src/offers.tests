@@ -1,7 +1,7 @@
 import calls { Edit, Seen }
 import test_tabs { css }
 import server/scenarios { wait }
-import ./cast { five, noon_on_march, offered, officer, ranked, responded, served }
+import ./cast { filed, five, noon_on_march, offered, officer, ranked, responded, served }
 import ./lists
 import ./main { play }
 import ./roster { add_panelist }
@@ -72,6 +72,29 @@ test "an offer is five different panelists, made once, after the holder has had 
     case.olive.send(case.offering(ids[..5]))
     expect case.olive.send(case.offering(ids[..5].reversed())) fails e
       and e.message == "Five candidates have already been offered."
+  })
+}
+
+test "an offer needs service, time to rank, and either a response or the time for one" {
+  play(() => {
+    case = filed()
+    case.give_to(case.olive)
+    ids = five.map(name => add_panelist(case.olive, name))
+    expect case.olive.send(case.offering(ids)) fails e and e.message == "Serve the complaint first."
+
+    case.olive.send(case.serving("hal@example.com"))
+    wait(50h)
+    expect case.olive.send(case.offering(ids)) fails e
+      and e.message == "The holder still has time to respond."
+
+    wait(1h)
+    for due in [noon_on_march(3), noon_on_march(4) + 24h * 90] {
+      expect case.olive.send(Server.offers.make(case.id, ids, due)) fails e
+        and e.message == "Choose a time in the next 90 days."
+    }
+
+    case.olive.send(case.offering(ids))
+    case.hal.send(case.listing(case.hal, [0, 1, 2]))
   })
 }
 

@@ -148,6 +148,24 @@ pub fn offer_is_fixed(before: State, after: State) -> Bool {
   })
 }
 
+pub fn first_offer_waits_for_the_holder(before: State, after: State, author: Author) -> Bool {
+  after.cases.all_changes(before.cases, (id, was, next) => {
+    if was?.round is not none or next?.round is none { return true }
+    service = was?.service else return false
+    next?.service == service and (before.responses.has(id) or author.now >= service.response_due)
+  })
+}
+
+// An offer holds its five as the roster had them, and none of them had stopped taking cases.
+pub fn offer_comes_from_the_roster(before: State, after: State) -> Bool {
+  after.cases.all_changes(before.cases, (_, was, next) => {
+    round = next?.round else return true
+    was?.round?.number == round.number or round.candidates.all(it => {
+      before.panelists.get(it.panelist_id) == it.panelist and it.panelist.is_available
+    })
+  })
+}
+
 pub fn new_offer_needs_spent_lists(before: State, after: State, author: Author) -> Bool {
   after.cases.all_changes(before.cases, (id, was, next) => {
     earlier = was?.round else return true
@@ -167,6 +185,20 @@ pub fn nobody_is_offered_twice(before: State, after: State) -> Bool {
       earlier.candidates.all(a => round.candidates.all(b => a.panelist_id != b.panelist_id))
     })
   })
+}
+
+pub fn new_deadline_is_ahead(before: State, after: State, author: Author) -> Bool {
+  after.cases.all_changes(before.cases, (_, was, next) => {
+    case = next else return true
+    is_same_round = was?.round?.number == case.round?.number
+    (was?.service == case.service or is_ahead(case.service?.response_due, author.now))
+      and ((is_same_round and was?.round?.deadline == case.round?.deadline)
+        or is_ahead(case.round?.deadline, author.now))
+  })
+}
+
+fn is_ahead(deadline: Moment?, now: Moment) -> Bool {
+  deadline is some(due) and now < due <= now + 24h * 90
 }
 
 pub fn deadline_only_moves_later(before: State, after: State, author: Author) -> Bool {

@@ -166,6 +166,18 @@ pub State is saved_state.Stored {
     offer_is_fixed = tx.keeps_rule("an offer never changes", rules.offer_is_fixed(before, after))
     proved require offer_is_fixed
 
+    holder_had_a_say = tx.keeps_rule(
+      "the first offer waits for a response, or for the time for one to pass",
+      rules.first_offer_waits_for_the_holder(before, after, author),
+    )
+    proved require holder_had_a_say
+
+    from_the_roster = tx.keeps_rule(
+      "an offer is of people on the roster who are taking cases",
+      rules.offer_comes_from_the_roster(before, after),
+    )
+    proved require from_the_roster
+
     no_second_try = tx.keeps_rule(
       "a new five are offered only when the lists have nobody left",
       rules.new_offer_needs_spent_lists(before, after, author),
@@ -183,6 +195,12 @@ pub State is saved_state.Stored {
       rules.deadline_only_moves_later(before, after, author),
     )
     proved require only_extended
+
+    deadline_is_ahead = tx.keeps_rule(
+      "a new deadline is in the next 90 days",
+      rules.new_deadline_is_ahead(before, after, author),
+    )
+    proved require deadline_is_ahead
 
     by_its_side = tx.keeps_rule(
       "only a side itself sends its list",

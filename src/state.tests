@@ -8,11 +8,15 @@ import ../share/ranking { Ranking, Seat }
 import ./events
 import ./records { Candidate, Cause, Closing, Complaint, Exclusion, Round, Service }
 
+const first_five: List<Text> = ["a", "b", "c", "d", "e"]
+const second_five: List<Text> = ["f", "g", "h", "i", "j"]
+
 // Cora has complained about a domain name that Hal holds. Olive and Omar are case officers, and Sam
 // has nothing to do with it. Each person's account id is their name.
 fn filed() -> State {
   var db = State {}
   for name in ["cora", "hal", "olive", "omar", "sam"] { db.people.insert(name, person(name)) }
+  for name in first_five + second_five { db.panelists.insert(name, panelist(name)) }
   db.cases.insert("tea", complaint_by("cora"))
   db.grounds.insert("tea", "It's ours.")
   db
@@ -98,10 +102,10 @@ test "only the officer who has a case can change it" {
   expect broken_by("sam", filed(), db => db.cases.insert("new", with_officer)) == rule
 }
 
-fn serve(edit db: State, name: Str) {
+fn serve(edit db: State, name: Str, due: Int = 1) {
   change_case(edit db, case => case.service = Service {
     holder: person(name),
-    response_due: day(1),
+    response_due: day(due),
   })
 }
 
@@ -161,16 +165,43 @@ test "a complaint isn't served while a side is shut out" {
     == if name == "sam" { none } else { "a complaint isn't served while a side is shut out" }
 }
 
-// The lists are due on day 5.
-fn round_of(number: Int, names: [Str]) -> Round {
+fn round_of(number: Int, names: [Text], due: Int = 5) -> Round {
   candidates = names.map(name => Candidate { panelist_id: name, panelist: panelist(name) })
-  Round { number, candidates, deadline: day(5) }
+  Round { number, candidates, deadline: day(due) }
 }
 
-fn offered() -> State {
-  var db = served()
-  change_case(edit db, case => case.round = round_of(1, ["a", "b", "c", "d", "e"]))
-  db
+fn offer(edit db: State, due: Int = 5) {
+  change_case(edit db, case => case.round = round_of(1, first_five, due: due))
+}
+
+// The lists are due on day 5.
+fn offered() -> State { after_edit(served(), db => offer(edit db)) }
+
+test "the first offer waits for a response, or for the time for one to pass" {
+  rule = "the first offer waits for a response, or for the time for one to pass"
+  expect broken_by("olive", responded(), db => offer(edit db)) == ""
+  expect broken_by("olive", served(), 1, db => offer(edit db)) == ""
+  expect broken_by("olive", served(), db => offer(edit db)) == rule
+  unserved = after_edit(filed(), db => give_case(edit db, "olive"))
+  expect broken_by("olive", unserved, 1, db => offer(edit db)) == rule
+  expect broken_by("olive", served(), 1, db => {
+    serve(edit db, "sam", due: 2)
+    offer(edit db)
+  }) == rule
+}
+
+test "an offer is of people on the roster who are taking cases" {
+  rule = "an offer is of people on the roster who are taking cases"
+  unlisted = after_edit(responded(), db => db.panelists.remove("e"))
+  expect broken_by("olive", unlisted, db => offer(edit db)) == rule
+
+  away = Panelist { ..panelist("e"), is_available: false }
+  before = after_edit(responded(), db => db.panelists.put("e", away))
+  expect broken_by("olive", before, db => offer(edit db)) == rule
+  expect broken_by("olive", before, db => {
+    offer(edit db)
+    change_round(edit db, round => round.candidates[4].panelist = away)
+  }) == rule
 }
 
 fn change_round(edit db: State, make_edit: fn(edit Round)) {
@@ -279,10 +310,10 @@ test "a clock that's set back doesn't reopen lists that have been acted on" {
     == "lists don't change once both are in, or after the deadline"
 }
 
-fn offer_again(edit db: State, names: [Str]) {
+fn offer_again(edit db: State, names: [Text], due: Int = 5) {
   change_case(edit db, case => {
     case.earlier_rounds.push(case.round else panic("there's no first round"))
-    case.round = round_of(2, names)
+    case.round = round_of(2, names, due: due)
   })
 }
 
@@ -293,10 +324,9 @@ fn spent() -> State {
 }
 
 test "a new five are offered only when the lists have nobody left" {
-  names = ["f", "g", "h", "i", "j"]
-  expect broken_by("olive", spent(), db => offer_again(edit db, names)) == ""
+  expect broken_by("olive", spent(), db => offer_again(edit db, second_five)) == ""
   for too_soon in [offered(), ranked(), after_edit(ranked(), db => appoint(edit db, 2))] {
-    expect broken_by("olive", too_soon, db => offer_again(edit db, names))
+    expect broken_by("olive", too_soon, db => offer_again(edit db, second_five))
       == "a new five are offered only when the lists have nobody left"
   }
 }
@@ -304,6 +334,16 @@ test "a new five are offered only when the lists have nobody left" {
 test "nobody is offered twice in a case" {
   expect broken_by("olive", spent(), db => offer_again(edit db, ["f", "g", "h", "i", "c"]))
     == "nobody is offered twice in a case"
+}
+
+test "a new deadline is in the next 90 days" {
+  rule = "a new deadline is in the next 90 days"
+  (due, expected) = each((4, rule), (5, rule), (6, ""), (95, ""), (96, rule))
+  expect broken_by("olive", served(), 5, db => serve(edit db, "sam", due: due)) == expected
+  expect broken_by("olive", responded(), 5, db => offer(edit db, due: due)) == expected
+  expect broken_by("olive", spent(), 5, db => offer_again(edit db, second_five, due: due))
+    == expected
+  expect broken_by("olive", offered(), db => move_deadline(edit db, 91)) == rule
 }
 
 fn close(edit db: State, outcome: Outcome) {
