@@ -35,6 +35,7 @@ Each has the answer that the app gives today.
 ### The lists
 - The first five are offered only after service, once the holder has responded or the time to respond is over.
 - A new deadline, for a response or for the lists, is in the future and within 90 days.
+- A new offer starts with its lists open, and with neither sent.
 - Both sides are offered the same five different people, in the same order, and the offer never changes.
 - A list strikes at most two, and ranks each of the rest once.
 - Only a side itself can send or change its list.

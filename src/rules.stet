@@ -127,8 +127,8 @@ pub fn decision_needs_a_panelist(before: State, after: State) -> Bool {
 
 // ## The lists
 
-fn has_closed(before: State, id: Str, round: Round, now: Moment) -> Bool {
-  lists = before.lists.get((id, round.number))
+fn has_closed(db: State, id: Str, round: Round, now: Moment) -> Bool {
+  lists = db.lists.get((id, round.number))
   now >= round.deadline
     or (lists?.complainant is not none and lists?.holder is not none)
     or round.appointed is not none
@@ -163,6 +163,15 @@ pub fn offer_comes_from_the_roster(before: State, after: State) -> Bool {
     was?.round?.number == round.number or round.candidates.all(it => {
       before.panelists.get(it.panelist_id) == it.panelist and it.panelist.is_available
     })
+  })
+}
+
+// Whatever else is allowed, neither side finds the lists closed before it could send one.
+pub fn new_offer_is_open_to_both(before: State, after: State, author: Author) -> Bool {
+  after.cases.all_changes(before.cases, (id, was, next) => {
+    round = next?.round else return true
+    was?.round?.number == round.number
+      or (not after.lists.has((id, round.number)) and not has_closed(after, id, round, author.now))
   })
 }
 
@@ -295,3 +304,24 @@ pub fn panelist_stays_until_they_withdraw(before: State, after: State) -> Bool {
         and newest.cause is :withdrawal)
   })
 }
+
+// ## What's true of all the rows
+
+// There's no list for an offer that hasn't been made yet.
+pub spec fn no_list_is_early(db: State) -> Bool {
+  every key, _ in db.lists.contents() {
+    db.cases.row(key.0)?.round is some(current) and key.1 <= current.number
+  }
+}
+
+fn has_been_offered(db: State, key: (Text, Int)) -> Bool {
+  db.cases.get(key.0)?.round is some(current) and key.1 <= current.number
+}
+
+pub fn every_list_has_its_offer(db: State) -> Bool {
+  claim if result { no_list_is_early(db) }
+
+  db.lists.all().keys().all(key => has_been_offered(db, key))
+}
+
+pub proof fn no_list_is_early_at_first() { claim no_list_is_early(State {}) }

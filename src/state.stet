@@ -237,5 +237,20 @@ pub State is saved_state.Stored {
       rules.panelist_stays_until_they_withdraw(before, after),
     )
     proved require panelist_stays
+
+    starts_open = rules.new_offer_is_open_to_both(before, after, author)
+    tx.guard_rule("a new offer is open to both sides", starts_open)
+    if not tx.skips_proof {
+      proved require if rules.no_list_is_early(before) { starts_open }
+    }
+  }
+
+  // A start, whose `before` is empty, tests every list. From then on it's proved of each change.
+  fn invariants(before: State, after: State, edit checks: saved_state.Checks) {
+    has_offers = before.lists.size() > 0 or rules.every_list_has_its_offer(after)
+    checks.guard_rule("there's no list for an offer that hasn't been made", has_offers)
+    proved require if rules.no_list_is_early(before) and checks.have_passed() and has_offers {
+      rules.no_list_is_early(after)
+    }
   }
 }

@@ -346,6 +346,13 @@ test "a new deadline is in the next 90 days" {
   expect broken_by("olive", offered(), db => move_deadline(edit db, 91)) == rule
 }
 
+test "a new offer is open to both sides" {
+  early = after_edit(spent(), db => send_list(edit db, each("cora", "hal"), [0, 1, 2], round: 2))
+  expect rules.every_list_has_its_offer(spent()) and not rules.every_list_has_its_offer(early)
+  expect broken_by("olive", early, db => offer_again(edit db, second_five))
+    == "a new offer is open to both sides"
+}
+
 fn close(edit db: State, outcome: Outcome) {
   change_case(edit db, case => case.closing = Closing { outcome, note: "", closed_at: day(0) })
 }
