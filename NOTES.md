@@ -56,7 +56,7 @@ Each has the answer that the app gives today.
 - The officer, and not the complainant, says who the holder is, by serving the complaint on an email address. Whoever has confirmed that address is the holder, whether they join before or after. Serving again corrects the address, or sets a new time to respond.
 - A holder who hasn't responded can still rank.
 - A late response is accepted while the case is open, and is marked as late.
-- Any officer who isn't a party can take over a case. Both sides see that in its history.
+- Any officer who isn't a party can take over a case. Both sides see that in its history, with the officer's name and address.
 - A panelist who stops taking cases isn't offered again, but stays in the offers that they're already in.
 - A case can be closed as settled or dismissed at any time, but as decided only while it has a panelist.
 - References are numbered across the whole desk, so one shows how many complaints came before it.

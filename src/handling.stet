@@ -20,7 +20,9 @@ export mutation take_case(user: User, edit db: State, edit tx: Tx, id: Text, see
   if case.officer?.email == officer.email { return }
   case.officer = officer
   db.cases.put(id, case)
-  history.record(edit db, edit tx, id, :taken(officer.name))
+
+  // An officer can change their name to a colleague's, but not their address.
+  history.record(edit db, edit tx, id, :taken("{officer.name} ({officer.email})"))
 }
 
 // Names the holder. Serving again corrects a wrong address, and `seen` is the one that it replaces.

@@ -1,7 +1,9 @@
+import calls { Edit }
 import test_tabs { css }
 import server/scenarios
-import ./cast { noon_on_march, offered, officer }
+import ./cast { noon_on_march, offered, officer, ranked }
 import ./main { play }
+import ./account
 import ./offers
 
 with scenarios
@@ -36,7 +38,7 @@ test "the history has each step, but only the case's officer sees a conflict" wi
       "Five candidates were offered for both sides to rank. Due by Mar 4, 2027, 12:00 PM.",
       "The holder responded.",
       "The complaint was served on the holder. Due by Mar 3, 2027, 12:00 PM.",
-      "olive became the case officer.",
+      "olive (olive@example.com) became the case officer.",
       "The complaint was filed.",
     ]
 
@@ -48,5 +50,22 @@ test "the history has each step, but only the case's officer sees a conflict" wi
     expect case.seen_by(officer("omar")).history.size == 13
     expect case.seen_by(case.olive).history[9].text
       == "Chen was passed over for a conflict of interest."
+  })
+}
+
+test "an officer who takes a case to read its lists can't hide behind a colleague's name" {
+  play(() => {
+    (case, omar) = (ranked(), officer("omar"))
+    _ = omar.send(Server.account.rename(Edit.of("omar", "olive")))
+    case.give_to(omar)
+    expect case.seen_by(omar).tally is not none
+    case.give_to(case.olive)
+    for side in [copy case.cora, copy case.hal] {
+      expect case.seen_by(side).history.map(it => it.text).filter(it => it.contains("officer")) == [
+        "olive (olive@example.com) became the case officer.",
+        "olive (omar@example.com) became the case officer.",
+        "olive (olive@example.com) became the case officer.",
+      ]
+    }
   })
 }
