@@ -31,6 +31,7 @@ Each has the answer that the app gives today.
 - Only a side adds its own evidence, which is never changed or removed.
 - A closed case never changes.
 - Nothing in a case's history is changed or removed.
+- Every change of officer, appointment, conflict and withdrawal goes in the history as it happens, and none goes in that didn't happen.
 
 ### The lists
 - The first five are offered only after service, once the holder has responded or the time to respond is over.

@@ -8,6 +8,7 @@ import server/private_rows { Private }
 import server/saved_state { Tx }
 import ../share/ranking { Ranking, Seat }
 import ./choice { Lists }
+import ./events { Event }
 import ./records { Case, Person, Round }
 import ./roles { Role }
 import ./state { State }
@@ -303,6 +304,60 @@ pub fn panelist_stays_until_they_withdraw(before: State, after: State) -> Bool {
         and newest.seat == seat
         and newest.cause is :withdrawal)
   })
+}
+
+// ## The history
+
+pub fn steps_are_recorded(before: State, after: State) -> Bool {
+  after.cases.all_changes(before.cases, (id, was, next) => {
+    case = next else return true
+    [takeover(was, case), appointment(was, case), exclusion(was, case)].all(step => {
+      has_new_entry(before, after, id, step else return true)
+    })
+  })
+}
+
+fn has_new_entry(before: State, after: State, id: Str, event: Event) -> Bool {
+  entries = after.history.all().under(id).to_list()
+  entries.any(((key, entry)) => entry.event == event and not before.history.has(key))
+}
+
+pub fn recorded_steps_happened(before: State, after: State, author: Author) -> Bool {
+  after.history.all_changes(before.history, (key, _, next) => {
+    entry = next else return true
+    (was, case) = (before.cases.get(key.0), after.cases.get(key.0) else return false)
+    entry.at == author.now and match entry.event {
+      :taken(_) => takeover(was, case) == entry.event
+      :appointed(_) => appointment(was, case) == entry.event
+      :conflict(_) | :withdrew(_) => exclusion(was, case) == entry.event
+      else => true
+    }
+  })
+}
+
+// Each of these gives the event that a change to a case amounts to, if it's of that kind.
+
+fn takeover(was: Case?, next: Case) -> Event? {
+  officer = try next.officer
+  if was?.officer == officer { none } else { :taken("{officer.name} ({officer.email})") }
+}
+
+fn appointment(was: Case?, next: Case) -> Event? {
+  round = try next.round
+  seat = try round.appointed
+  if was?.round?.appointed == seat {
+    none
+  } else {
+    :appointed(round.candidates[seat].panelist.name)
+  }
+}
+
+fn exclusion(was: Case?, next: Case) -> Event? {
+  round = try next.round
+  newest = try round.exclusions.last()
+  if was?.round?.exclusions == round.exclusions { return none }
+  name = round.candidates[newest.seat].panelist.name
+  if newest.cause is :conflict { :conflict(name) } else { :withdrew(name) }
 }
 
 // ## What's true of all the rows

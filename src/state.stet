@@ -238,6 +238,18 @@ pub State is saved_state.Stored {
     )
     proved require panelist_stays
 
+    all_are_recorded = tx.keeps_rule(
+      "a takeover, an appointment, a conflict or a withdrawal goes in the history",
+      rules.steps_are_recorded(before, after),
+    )
+    proved require all_are_recorded
+
+    history_is_true = tx.keeps_rule(
+      "the history has none of those that didn't happen, and no false time",
+      rules.recorded_steps_happened(before, after, author),
+    )
+    proved require history_is_true
+
     starts_open = rules.new_offer_is_open_to_both(before, after, author)
     tx.guard_rule("a new offer is open to both sides", starts_open)
     if not tx.skips_proof {

@@ -5,7 +5,7 @@ import server/private_rows { Private }
 import ../share/outcomes { Outcome }
 import ../share/places { Place }
 import ../share/ranking { Ranking, Seat }
-import ./events
+import ./events { Event }
 import ./records { Candidate, Cause, Closing, Complaint, Exclusion, Round, Service }
 
 const first_five: List<Text> = ["a", "b", "c", "d", "e"]
@@ -90,6 +90,11 @@ test "a complaint is never changed or removed" {
 
 fn give_case(edit db: State, name: Str) {
   change_case(edit db, case => case.officer = person(name))
+  record(edit db, :taken("{name} ({name}@example.com)"))
+}
+
+fn record(edit db: State, event: Event, on_day: Int = 0) {
+  db.history.insert(("tea", "{db.history.size()}"), Entry { event, at: day(on_day), reason: "" })
 }
 
 test "only the officer who has a case can change it" {
@@ -258,13 +263,21 @@ test "lists don't change once both are in, or after the deadline" {
   expect broken_by(side, offered(), db => send_list(edit db, side, [0, 1, 2], round: 2)) == rule
 }
 
-fn appoint(edit db: State, seat: Seat?) { change_round(edit db, round => round.appointed = seat) }
+fn appoint(edit db: State, seat: Seat?, on_day: Int = 0) {
+  change_round(edit db, round => round.appointed = seat)
+  if seat is some(taken) {
+    record(edit db, :appointed(first_five[taken]), on_day: on_day)
+  }
+}
 
 fn rule_out(edit db: State, seat: Seat, cause: Cause = :conflict) {
   change_round(edit db, round => {
     round.exclusions.push(Exclusion { seat, cause, reason: "No." })
     round.appointed = none
   })
+
+  name = first_five[seat]
+  record(edit db, if cause is :conflict { :conflict(name) } else { :withdrew(name) })
 }
 
 fn after_edit(take db: State, make_edit: fn(edit State)) -> State {
@@ -284,7 +297,7 @@ test "only the person whom the closed lists name is appointed" {
   expect broken_by("olive", ranked(), db => appoint(edit db, 2)) == ""
   expect broken_by("olive", ranked(), db => appoint(edit db, 1)) == rule
   expect broken_by("olive", offered(), 4, db => appoint(edit db, 0)) == rule
-  expect broken_by("olive", offered(), 5, db => appoint(edit db, 0)) == ""
+  expect broken_by("olive", offered(), 5, db => appoint(edit db, 0, on_day: 5)) == ""
 }
 
 test "only the person who is named or appointed is ruled out, and for good" {
@@ -373,14 +386,61 @@ test "a case isn't decided without a panelist" {
     == "a case isn't decided without a panelist"
 }
 
-fn write_history(edit db: State, entry_id: Str, event: events.Event) {
-  db.history.put(("tea", entry_id), Entry { event, at: day(0), reason: "" })
+fn rewrite_history(edit db: State, entry: Int, event: Event) {
+  expect db.history.update(("tea", "{entry}"), it => it.event = event)
 }
 
 test "nothing in a history is changed or removed" {
-  begun = after_edit(filed(), db => write_history(edit db, "1", :filed))
+  begun = after_edit(filed(), db => record(edit db, :filed))
   rule = "nothing in a history is changed or removed"
-  expect broken_by("olive", begun, db => write_history(edit db, "2", :taken("Olive"))) == ""
-  expect broken_by("olive", begun, db => write_history(edit db, "1", :responded)) == rule
-  expect broken_by("olive", begun, db => db.history.remove(("tea", "1"))) == rule
+  expect broken_by("olive", begun, db => give_case(edit db, "olive")) == ""
+  expect broken_by("olive", begun, db => rewrite_history(edit db, 0, :responded)) == rule
+  expect broken_by("olive", begun, db => db.history.remove(("tea", "0"))) == rule
+}
+
+type Step = takeover | appointment | conflict | withdrawal
+
+// Olive has had the case before, so the entry that she needs is in the history already.
+fn ready_for(step: Step) -> State {
+  after_edit(ranked(), db => match step {
+    :takeover => give_case(edit db, "omar")
+    :withdrawal => appoint(edit db, 2)
+    :appointment | :conflict => {}
+  })
+}
+
+fn take_step(edit db: State, step: Step) {
+  match step {
+    :takeover => give_case(edit db, "olive")
+    :appointment => appoint(edit db, 2)
+    :conflict => rule_out(edit db, 2)
+    :withdrawal => rule_out(edit db, 2, cause: :withdrawal)
+  }
+}
+
+const false_events: List<Event> = [:taken("olive"), :appointed("b"), :conflict("b"), :withdrew("b")]
+
+test "a takeover, an appointment, a conflict or a withdrawal goes in the history" {
+  rule = "a takeover, an appointment, a conflict or a withdrawal goes in the history"
+  step = each(Step.all)
+  before = ready_for(step)
+  newest = before.history.size()
+  expect broken_by("olive", before, db => take_step(edit db, step)) == ""
+  expect broken_by("olive", before, db => {
+    take_step(edit db, step)
+    db.history.remove(("tea", "{newest}"))
+  }) == rule
+
+  for event in false_events {
+    expect broken_by("olive", before, db => {
+      take_step(edit db, step)
+      rewrite_history(edit db, newest, event)
+    }) == rule
+  }
+}
+
+test "the history has none of those that didn't happen, and no false time" {
+  rule = "the history has none of those that didn't happen, and no false time"
+  expect broken_by("olive", ranked(), db => record(edit db, each(false_events))) == rule
+  expect broken_by("olive", ranked(), db => appoint(edit db, 2, on_day: 1)) == rule
 }
