@@ -120,6 +120,12 @@ pub fn closed_case_is_fixed(before: State, after: State) -> Bool {
     )
 }
 
+// The first decides whether a response is late, and the second whether the lists stay sealed.
+pub fn dates_are_true(before: State, after: State, author: Author) -> Bool {
+  after.responses.all_new_values(before.responses, it => it.sent_at, at => at == author.now)
+    and after.cases.all_new_values(before.cases, it => it.closing?.closed_at, at => at is none or at == author.now)
+}
+
 pub fn decision_needs_a_panelist(before: State, after: State) -> Bool {
   after.cases.all_changes(before.cases, (_, _, next) => {
     next?.closing?.outcome.is_decision != true or next?.round?.appointed is not none
@@ -282,6 +288,7 @@ pub fn nobody_struck_is_appointed(before: State, after: State) -> Bool {
   })
 }
 
+// The sides are told who withdrew, so that's never said of someone who was only named.
 pub fn only_the_named_is_ruled_out(before: State, after: State, author: Author) -> Bool {
   after.cases.all_changes(before.cases, (id, was, next) => {
     later = next?.round else return true
@@ -292,6 +299,7 @@ pub fn only_the_named_is_ruled_out(before: State, after: State, author: Author) 
     later.exclusions == earlier.exclusions + [newest]
       and later.appointed is none
       and (earlier.appointed else named(before, id, earlier, author.now)) == newest.seat
+      and (newest.cause is :conflict or earlier.appointed is not none)
   })
 }
 

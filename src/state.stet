@@ -151,6 +151,12 @@ pub State is saved_state.Stored {
       tx.keeps_rule("a closed case never changes", rules.closed_case_is_fixed(before, after))
     proved require stays_closed
 
+    dates_are_true = tx.keeps_rule(
+      "a response and a closing are dated as they happen",
+      rules.dates_are_true(before, after, author),
+    )
+    proved require dates_are_true
+
     has_a_decider = tx.keeps_rule(
       "a case isn't decided without a panelist",
       rules.decision_needs_a_panelist(before, after),

@@ -304,6 +304,7 @@ test "only the person who is named or appointed is ruled out, and for good" {
   rule = "only the person who is named or appointed is ruled out, and for good"
   expect broken_by("olive", ranked(), db => rule_out(edit db, 2)) == ""
   expect broken_by("olive", ranked(), db => rule_out(edit db, 1)) == rule
+  expect broken_by("olive", ranked(), db => rule_out(edit db, 2, cause: :withdrawal)) == rule
   expect broken_by("olive", offered(), db => rule_out(edit db, 0)) == rule
   passed_over = after_edit(ranked(), db => rule_out(edit db, 2))
   expect broken_by("olive", passed_over, db => change_round(edit db, it => it.exclusions.clear()))
@@ -376,6 +377,12 @@ test "a closed case never changes" {
   expect broken_by("olive", closed, db => change_case(edit db, case => case.closing = none)) == rule
   expect broken_by("hal", closed, db => respond(edit db, "No.")) == rule
   expect broken_by("hal", closed, db => send_list(edit db, "hal", [0, 1, 2])) == rule
+}
+
+test "a response and a closing are dated as they happen" {
+  (today, expected) = each((0, ""), (1, "a response and a closing are dated as they happen"))
+  expect broken_by("hal", served(), today, db => respond(edit db, "No.")) == expected
+  expect broken_by("olive", offered(), today, db => close(edit db, :settled)) == expected
 }
 
 test "a case isn't decided without a panelist" {
