@@ -8,6 +8,12 @@ pub data Lists { complainant: Ranking?, holder: Ranking? }
 pub type Mark = ranked(Int) | struck | no_preference
 
 pub fn mark(list: Ranking?, seat: Seat) -> Mark {
+  claim match result {
+    :ranked(rank) => list is some(ranking) and ranking.get(rank - 1) == seat
+    :struck => strikes(list, seat)
+    :no_preference => list is none
+  }
+
   ranking = list else return :no_preference
   position = ranking.find(seat) else return :struck
   :ranked(position + 1)

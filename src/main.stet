@@ -15,6 +15,7 @@ import server/password_reset
 import server/private_rows
 import server/saved_state
 import ./access
+import ./fairness
 import ./people
 import ./privacy
 import ./routes

@@ -123,7 +123,11 @@ pub fn closed_case_is_fixed(before: State, after: State) -> Bool {
 // The first decides whether a response is late, and the second whether the lists stay sealed.
 pub fn dates_are_true(before: State, after: State, author: Author) -> Bool {
   after.responses.all_new_values(before.responses, it => it.sent_at, at => at == author.now)
-    and after.cases.all_new_values(before.cases, it => it.closing?.closed_at, at => at is none or at == author.now)
+    and after.cases.all_new_values(
+      before.cases,
+      it => it.closing?.closed_at,
+      at => at is none or at == author.now,
+    )
 }
 
 pub fn decision_needs_a_panelist(before: State, after: State) -> Bool {

@@ -20,6 +20,10 @@ pub Line is fields.Fields
 
 // The best come first, and those who were struck last.
 pub fn lines(lists: Lists, round: Round) -> List<Line> {
+  claim every seat: Seat { result.count(it => it.seat == seat) == 1 }
+  claim every shown in result { is_true_of(shown, lists, round) }
+  claim every i in 1..result.size { may_precede(result[i - 1], result[i]) }
+
   all_seats
     .map(seat => line(lists, round, seat))
     .sorted_by(it => (it.combined is none, it.combined else 0))
@@ -49,4 +53,29 @@ fn standing(lists: Lists, round: Round, seat: Seat) -> Standing {
   } else {
     :in_reserve
   }
+}
+
+// ## What the table has to say
+
+spec fn is_true_of(shown: Line, lists: Lists, round: Round) -> Bool {
+  seat = shown.seat
+  is_named = round.appointed is none and choice.best(lists, round.ruled_out()) == seat
+  shown.name == round.candidates[seat].panelist.name
+    and shown.complainant == choice.mark(lists.complainant, seat)
+    and shown.holder == choice.mark(lists.holder, seat)
+    and shown.combined == choice.combined_rank(lists, seat)
+    and (shown.standing is :named) == is_named
+    and (shown.standing is :appointed) == (round.appointed == seat)
+    and match shown.standing {
+      :conflict => round.exclusions.any(it => it.seat == seat and it.cause is :conflict)
+      :withdrew => round.exclusions.any(it => it.seat == seat and it.cause is :withdrawal)
+      :struck => choice.is_struck(lists, seat)
+      :in_reserve => not choice.is_struck(lists, seat) and not round.ruled_out().has(seat)
+      :named | :appointed => true
+    }
+}
+
+spec fn may_precede(upper: Line, lower: Line) -> Bool {
+  below = lower.combined else return true
+  upper.combined is some(above) and (above < below or (above == below and upper.seat < lower.seat))
 }
