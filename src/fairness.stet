@@ -7,6 +7,7 @@ import ../share/ranking { Ranking }
 import ./appointments { Nominee }
 import ./cases
 import ./choice { Lists }
+import ./lists { Ballot }
 import ./records { Exclusion, Reason }
 import ./state { State }
 import ./tally
@@ -24,14 +25,7 @@ pub fn officer_is_shown_the_saved_lists(
   lines =
     file.tally else return proof_only(file.place is not :officer or file.stage is not :choosing)
   round = db.cases.get(id)?.round else return proof_only(false)
-  sealed = db.lists.get((id, round.number))
-  saved = Lists { complainant: opened(sealed?.complainant), holder: opened(sealed?.holder) }
-  proof_only(lines == tally.lines(saved, round))
-}
-
-fn opened(sent: Private<Ranking>?) -> Ranking? {
-  list = try sent
-  list.read(private_rows.read_as(list.owner))
+  proof_only(lines == tally.lines(saved_lists(db, id, round.number), round))
 }
 
 // The page takes the seat from the line that's marked as named, and the profile from the offer.
@@ -65,4 +59,66 @@ pub fn officer_acts_on_whoever_is_shown(
   proof_only(
     db.cases.get(id)?.round == expected and offer.candidates[named.seat].name == named.name
   )
+}
+
+// The other side's list is left as it was, by a rule in rules.stet.
+pub fn a_list_counts_as_it_was_sent(
+  edit db: State,
+  edit tx: Tx,
+  user: User,
+  now: Now,
+  id: Text,
+  ranking: Ranking,
+) -> ProofOnly<Bool> fails nothing {
+  claim result
+
+  file = cases.get(user, db, now, id) catch _ { return proof_only(true) }
+  if now != tx.now or file.stage is not :ranking or not file.place.is_party() {
+    return proof_only(true)
+  }
+
+  offer = file.offer else return proof_only(false)
+  seen = Seen.of(Ballot { round: offer.round, sent: offer.own_list })
+  lists.send(user, edit db, edit tx, id, seen, ranking) catch _ { return proof_only(false) }
+  saved = saved_lists(db, id, offer.round)
+  proof_only((if file.place is :complainant { saved.complainant } else { saved.holder }) == ranking)
+}
+
+pub fn a_withdrawal_goes_back_to_the_lists(
+  edit db: State,
+  edit tx: Tx,
+  user: User,
+  now: Now,
+  id: Text,
+  reason: Reason,
+) -> ProofOnly<Bool> fails nothing {
+  claim result
+
+  file = cases.get(user, db, now, id) catch _ { return proof_only(true) }
+  if file.stage is not :appointed or file.place is not :officer { return proof_only(true) }
+  offer = file.offer else return proof_only(false)
+  seat = offer.appointed else return proof_only(false)
+  earlier = saved_lists(db, id, offer.round)
+  seen = Seen.of(Nominee { round: offer.round, seat })
+  appointments.record_withdrawal(user, edit db, edit tx, id, seen, reason) catch _ {
+    return proof_only(false)
+  }
+
+  later = cases.get(user, db, now, id) catch _ { return proof_only(false) }
+  round = db.cases.get(id)?.round else return proof_only(false)
+  proof_only(
+    later.stage is :choosing
+      and round.ruled_out().has(seat)
+      and later.tally == tally.lines(earlier, round)
+  )
+}
+
+fn saved_lists(db: State, id: Str, round: Int) -> Lists {
+  sealed = db.lists.get((id, round))
+  Lists { complainant: opened(sealed?.complainant), holder: opened(sealed?.holder) }
+}
+
+fn opened(sent: Private<Ranking>?) -> Ranking? {
+  list = try sent
+  list.read(private_rows.read_as(list.owner))
 }
