@@ -20,6 +20,7 @@ import ./people
 import ./privacy
 import ./routes
 import ./state { database }
+import ./strangers
 
 // Only these can look inside a saved list.
 claim never uses private_rows.read_as except [access.own_list, access.both_lists, state.State.rules]
