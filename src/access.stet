@@ -6,6 +6,7 @@ import server/private_rows { Private }
 import ../share/places { Place }
 import ../share/ranking { Ranking }
 import ./choice { Lists }
+import ./open_history
 import ./progress
 import ./records { Case, Entry, Exhibit, Panelist, Person }
 import ./roles { Role }
@@ -155,9 +156,8 @@ pub fn exhibit(db: State, user: User, case_id: Str, id: Str) -> Exhibit {
 }
 
 pub fn history(db: State, case_id: Str, place: Place) -> List<Entry> {
-  entries = db.history.all().under(case_id).values()
-  if place is :officer { return entries }
-  entries.filter(it => not it.event.is_confidential()).map(it => Entry { ..it, reason: "" })
+  if place is :officer { return db.history.all().under(case_id).values() }
+  open_history.rows_of(db, case_id).map(((_, entry)) => Entry { ..entry, reason: "" })
 }
 
 // ## Lists

@@ -47,7 +47,7 @@ export query desk(user: User, db: State, now: Now, shelf: Shelf, query: Query) -
   }
 }
 
-fn summary(db: State, found: Involvement, now: Moment) -> Summary {
+pub fn summary(db: State, found: Involvement, now: Moment) -> Summary {
   Involvement { id, case, place } = found
   stage = progress.stage_of(db, id, case, now)
   Summary {

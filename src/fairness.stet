@@ -122,3 +122,22 @@ fn opened(sent: Private<Ranking>?) -> Ranking? {
   list = try sent
   list.read(private_rows.read_as(list.owner))
 }
+
+// The history is all that tells the sides of an officer who took their case to read its lists.
+pub fn the_sides_are_shown_who_has_come_and_gone(
+  db: State,
+  user: User,
+  now: Now,
+  id: Text,
+  entry_id: Text,
+) -> ProofOnly<Bool> fails nothing {
+  claim result
+
+  file = cases.get(user, db, now, id) catch _ { return proof_only(true) }
+  entry = db.history.get((id, entry_id)) else return proof_only(true)
+  (:taken(who) | :appointed(who) | :withdrew(who)) = entry.event else return proof_only(true)
+  proof_only(
+    not file.place.is_party()
+      or file.history.any(it => it.text.starts_with(who) and it.at == entry.at)
+  )
+}

@@ -1,22 +1,27 @@
-// Proves that what's in a list makes no difference to what anyone else is shown. Nothing calls this
-// code. Each proof asks a query, rewrites one list, asks again and compares the answers.
+// Proves that a list or a conflict makes no difference to what's shown to those who may not see it.
+// Nothing calls this code. Each proof asks a query, changes the secret, asks again and compares the
+// answers.
 import extra/data_table { Query }
 import server/backend { Now, User }
 import server/private_rows { Private }
-import ../share/ranking { Ranking }
+import ../share/ranking { Ranking, Seat }
+import ./access { Involvement }
 import ./cases
-import ./docket { Shelf }
+import ./docket { Shelf, Summary }
+import ./records { Entry, Exclusion, Reason, Round }
 import ./roles { Role }
 import ./state { State }
-
-// One list that has been sent, and something else that it could have said.
-pub data Rewrite { case_id: Text, round: Int, is_holders: Bool, instead: Ranking }
 
 type Answer<T, E> = replied(T) | refused(E)
 
 fn answer<T, E>(query: fn() -> T fails E) -> Answer<T, E> {
   :replied(query() catch refusal { return :refused(refusal) })
 }
+
+// ## Lists
+
+// One list that has been sent, and something else that it could have said.
+pub data Rewrite { case_id: Text, round: Int, is_holders: Bool, instead: Ranking }
 
 // Returns false, and changes nothing, if there's no such list or if the user may read it.
 fn rewrite_hidden_list(edit db: State, user: User, now: Moment, rewrite: Rewrite) -> Bool {
@@ -40,12 +45,17 @@ fn rewrite_hidden_list(edit db: State, user: User, now: Moment, rewrite: Rewrite
 fn is_officer_after_closing(db: State, user: User, email: Str, now: Moment, id: Str) -> Bool {
   case = db.cases.get(id) else return false
   round = case.round else return false
+  has_closed(db, id, round, case.closing?.closed_at else now)
+    and case.officer?.email == email
+    and user.role >= Role.officer.rank()
+}
+
+fn has_closed(db: State, id: Str, round: Round, now: Moment) -> Bool {
   lists = db.lists.get((id, round.number))
-  has_closed = (case.closing?.closed_at else now) >= round.deadline
+  now >= round.deadline
     or (lists?.complainant is not none and lists?.holder is not none)
     or round.appointed is not none
     or not round.exclusions.is_empty()
-  has_closed and case.officer?.email == email and user.role >= Role.officer.rank()
 }
 
 pub fn no_case_shows_a_hidden_list(
@@ -91,4 +101,91 @@ pub fn docket_shows_no_hidden_list(
   if not rewrite_hidden_list(edit db, user, now, rewrite) { return proof_only(true) }
   after = answer(() => docket.desk(user, db, now, shelf, query))
   proof_only(identical(before, after))
+}
+
+// ## Conflicts
+
+// A conflict that could have been recorded: where it would come among the round's exclusions, and
+// the id of its entry in the history.
+pub data Conflict {
+  case_id: Text,
+  seat: Seat,
+  reason: Reason,
+  position: Size,
+  entry_id: Text,
+  at: Moment,
+}
+
+// Returns false, and changes nothing, if the lists haven't closed or the user is the case's
+// officer.
+fn add_hidden_conflict(edit db: State, user: User, now: Moment, conflict: Conflict) -> Bool {
+  Conflict { case_id, seat, reason, position, entry_id, at } = conflict
+  var case = db.cases.get(case_id) else return false
+  var round = case.round else return false
+  if not has_closed(db, case_id, round, now)
+      or case.officer?.email == db.people.get(user.id)?.email {
+    return false
+  }
+
+  if position > round.exclusions.size or db.history.has((case_id, entry_id)) { return false }
+
+  db.history.insert((case_id, entry_id), Entry {
+    event: :conflict(round.name_at(seat)),
+    at,
+    reason,
+  })
+
+  round.exclusions.insert(position, Exclusion { seat, cause: :conflict, reason })
+  case.round = round
+  db.cases.put(case_id, case)
+  true
+}
+
+pub fn no_case_shows_a_conflict(
+  edit db: State,
+  user: User,
+  now: Now,
+  conflict: Conflict,
+) -> ProofOnly<Bool> fails nothing {
+  claim result
+
+  before = answer(() => cases.get(user, db, now, conflict.case_id))
+  if not add_hidden_conflict(edit db, user, now, conflict) { return proof_only(true) }
+  after = answer(() => cases.get(user, db, now, conflict.case_id))
+  proof_only(identical(before, after))
+}
+
+// The table of the lists and the history are the two parts of a reply that have room for one.
+pub fn only_its_officer_is_shown_a_reason(
+  db: State,
+  user: User,
+  now: Now,
+  id: Text,
+) -> ProofOnly<Bool> fails nothing {
+  claim result
+
+  file = cases.get(user, db, now, id) catch _ { return proof_only(true) }
+  if db.cases.get(id)?.officer?.email == db.people.get(user.id)?.email { return proof_only(true) }
+  proof_only(file.tally is none and file.history.all(it => it.reason.is_empty()))
+}
+
+// A proof can't tell that an index finds the same cases once one has changed. So this is about the
+// row that both lists of cases show, and privacy.tests covers the lists themselves.
+pub fn no_row_shows_a_conflict(
+  edit db: State,
+  user: User,
+  now: Now,
+  conflict: Conflict,
+) -> ProofOnly<Bool> fails nothing {
+  claim result
+
+  before = answer(() => row_for(db, user, now, conflict.case_id))
+  if not add_hidden_conflict(edit db, user, now, conflict) { return proof_only(true) }
+  after = answer(() => row_for(db, user, now, conflict.case_id))
+  proof_only(identical(before, after))
+}
+
+fn row_for(db: State, user: User, now: Moment, id: Str) -> Summary {
+  (case, place) = access.case(db, user, id)
+  docket.summary(db, Involvement { id, case, place }, now)
 }
