@@ -39,6 +39,7 @@ pub fn responded() -> Dispute {
 }
 
 pub const five: List<Text> = ["Amara", "Ben", "Chen", "Dara", "Elif"]
+pub const new_five: List<Text> = ["Farah", "Gus", "Hana", "Ivo", "Jun"]
 
 // The five are offered in that order, and the lists are due at noon on March 4.
 pub fn offered() -> Dispute {
@@ -87,20 +88,21 @@ pub fn Dispute.list_of(self, side: TestClient) -> List<Int> {
   @seen_by(side).offer?.own_list else []
 }
 
+// Whom the officer's table marks as named.
+pub fn Dispute.named(self) -> Seat? {
+  @seen_by(@olive).tally?.first_where(line => line.standing is :named)?.seat
+}
+
 pub fn Dispute.confirming(self, seat: Seat, round: Int = 1) -> ExportCall<()> {
   Server.appointments.confirm(@id, Seen.of(Nominee { round, seat }))
 }
 
-pub fn Dispute.passing_over(self, seat: Seat) -> ExportCall<()> {
-  Server.appointments.record_conflict(
-    @id,
-    Seen.of(Nominee { round: 1, seat }),
-    "Acted for Larkspur.",
-  )
+pub fn Dispute.passing_over(self, seat: Seat, round: Int = 1) -> ExportCall<()> {
+  Server.appointments.record_conflict(@id, Seen.of(Nominee { round, seat }), "Acted for Larkspur.")
 }
 
-pub fn Dispute.withdrawing(self, seat: Seat) -> ExportCall<()> {
-  Server.appointments.record_withdrawal(@id, Seen.of(Nominee { round: 1, seat }), "Is unwell.")
+pub fn Dispute.withdrawing(self, seat: Seat, round: Int = 1) -> ExportCall<()> {
+  Server.appointments.record_withdrawal(@id, Seen.of(Nominee { round, seat }), "Is unwell.")
 }
 
 pub fn Dispute.closing(self, outcome: Outcome) -> ExportCall<()> {

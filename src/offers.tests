@@ -1,7 +1,7 @@
 import calls { Edit, Seen }
 import test_tabs { css }
 import server/scenarios { wait }
-import ./cast { filed, five, noon_on_march, offered, officer, ranked, responded, served }
+import ./cast { filed, five, new_five, noon_on_march, offered, officer, ranked, responded, served }
 import ./lists
 import ./main { play }
 import ./roster { add_panelist }
@@ -133,8 +133,7 @@ test "when the lists have nobody left, five new people are offered and ranked af
     with test_tabs {
   play(() => {
     case = ranked()
-    new_names: List<Text> = ["Farah", "Gus", "Hana", "Ivo", "Jun"]
-    new_ids = new_names.map(name => add_panelist(case.olive, name))
+    new_ids = new_five.map(name => add_panelist(case.olive, name))
     old_list = Server.lists.send(case.id, Seen.of(lists.Ballot { round: 1, sent: none }), [0, 1, 2])
     for seat in [2, 1, 4] {
       expect case.olive.send(case.offering(new_ids)) fails e
@@ -150,11 +149,11 @@ test "when the lists have nobody left, five new people are offered and ranked af
 
     tab = case.olive.open_tab(case.path())
     tab.click("Choose a new five")
-    expect tab.texts(css("tbody strong")) == new_names
+    expect tab.texts(css("tbody strong")) == new_five
     case.olive.send(case.offering(new_ids))
 
     hal = case.hal.open_tab(case.path())
-    expect hal.texts(css(".ranked strong")) == new_names and hal.is_enabled("Send my list")
+    expect hal.texts(css(".ranked strong")) == new_five and hal.is_enabled("Send my list")
     expect case.cora.send(old_list) fails e and e.code == "changed_elsewhere"
     for side in [copy case.cora, copy case.hal] { side.send(case.listing(side, [3, 1, 0])) }
     case.olive.send(case.confirming(3, round: 2))

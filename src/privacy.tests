@@ -1,24 +1,34 @@
 // These play a scene twice, changing only a secret, and fail if any route then sends an outsider
 // something different. So they cover the mutations and the refusals too, which the proofs don't.
-import server/scenarios { TestClient, anonymous }
+import extra/data_table { Query }
+import server/scenarios { TestClient, anonymous, checkpoint, wait }
 import server/two_worlds
-import ../share/ranking { all_seats }
+import ../share/ranking { all_seats, Seat }
 import ./account { signed_in }
-import ./cast { Dispute, noon_on_march, offered, officer, ranked }
+import ./cast { Dispute, new_five, noon_on_march, offered, officer, ranked }
+import ./exhibits { adding_exhibit }
 import ./main { play }
+import ./notices { news_for }
 import ./offers
 import ./people { id_of }
+import ./roster { add_panelist }
+import ./docket
 
 with scenarios
 
 // A refusal that depended on the seat would give away whom the lists name.
-fn try_to_decide(case: Dispute, outsider: TestClient) {
+fn try_to_decide(case: Dispute, outsider: TestClient, round: Int = 1) {
   for seat in all_seats {
-    for call in [case.confirming(seat), case.passing_over(seat), case.withdrawing(seat)] {
+    for call in [
+      case.confirming(seat, round),
+      case.passing_over(seat, round),
+      case.withdrawing(seat, round),
+    ] {
       _ = outsider.post_call(call)
     }
   }
 
+  _ = outsider.post_call(adding_exhibit(case, "A letter"))
   _ = outsider.post_call(case.closing(:denied))
   _ = outsider.post_call(Server.offers.extend(case.id, noon_on_march(9)))
 }
@@ -51,6 +61,116 @@ test "after an appointment, a side still can't tell how the other ranked the res
     )
     case.hal.send(case.listing(case.hal, [2, 1, 0, 3, 4]))
     case.olive.send(case.confirming(2))
+  })
+}
+
+// The officer records conflicts until the lists name this seat, or nobody.
+fn pass_over_until(case: Dispute, wanted: Seat?, round: Int = 1) {
+  while case.named() is some(seat) and seat != wanted {
+    case.olive.send(case.passing_over(seat, round))
+  }
+}
+
+// Every route is tried once a scene is over. This looks at the stages on the way there.
+fn pry(case: Dispute, outsiders: [TestClient], round: Int = 1) {
+  for outsider in outsiders {
+    _ = case.seen_by(outsider)
+    _ = outsider.send(Server.docket.mine())
+    _ = outsider.post_call(Server.docket.desk(:open, Query {}))
+    try_to_decide(case, outsider, round)
+  }
+}
+
+// After Chen, one list names Amara and Ben, and the other names Ben, Dara and Elif. So the officer
+// passes over different people, at different times, for the same two to be appointed.
+test "withdrawals, a second five and the close of the case give away nothing about a list" {
+  set_time_limit(10m)
+  two_worlds.run(play, worlds => {
+    case = offered()
+    outsiders = [copy case.hal, officer("omar")]
+    new_ids = new_five.map(name => add_panelist(case.olive, name))
+    (one, another) = (case.listing(case.cora, [2, 0, 1]), case.listing(case.cora, [2, 4, 3, 1]))
+    _ = worlds.secretly_either(
+      owner: case.cora,
+      outsiders: outsiders,
+      () => case.cora.post_call(one),
+      () => case.cora.post_call(another),
+    )
+    case.hal.send(case.listing(case.hal, [2, 1, 0, 3, 4]))
+    _ = case.seen_by(case.cora)
+    wait(10s)
+    since = checkpoint()
+
+    for seat in [2, 1] {
+      pass_over_until(case, seat)
+      case.olive.send(case.confirming(seat))
+      case.olive.send(case.withdrawing(seat))
+      pry(case, outsiders)
+    }
+
+    pass_over_until(case, none)
+    pry(case, outsiders)
+    case.olive.send(case.offering(new_ids))
+    pry(case, outsiders, round: 2)
+
+    for side in [copy case.cora, copy case.hal] { side.send(case.listing(side, [3, 1, 0])) }
+    case.olive.send(case.confirming(3, round: 2))
+    case.olive.send(case.closing(:denied))
+    pry(case, outsiders, round: 2)
+
+    // The worlds' mail isn't compared, so both have to send just this.
+    expect news_for("hal", since).sorted() == [
+      "Ben was appointed to hear the case.",
+      "Ben withdrew from the case.",
+      "Chen was appointed to hear the case.",
+      "Chen withdrew from the case.",
+      "Five candidates were offered for both sides to rank.",
+      "Ivo was appointed to hear the case.",
+      "The case was closed. The complaint is denied.",
+    ]
+  })
+}
+
+test "a list for a second five is as private as the first, even once the case is decided" {
+  set_time_limit(5m)
+  two_worlds.run(play, worlds => {
+    case = ranked()
+    outsiders = [copy case.cora, officer("omar")]
+    pass_over_until(case, none)
+    case.olive.send(case.offering(new_five.map(name => add_panelist(case.olive, name))))
+    (one, another) = (case.listing(case.hal, [0, 1, 3]), case.listing(case.hal, [3, 4, 2, 1]))
+    _ = worlds.secretly_either(
+      owner: case.hal,
+      outsiders: outsiders,
+      () => case.hal.post_call(one),
+      () => case.hal.post_call(another),
+    )
+    pry(case, outsiders, round: 2)
+
+    // Cora sends no list, so Hal's alone decides.
+    wait(75h)
+    pass_over_until(case, 3, round: 2)
+    case.olive.send(case.confirming(3, round: 2))
+    case.olive.send(case.closing(:transferred))
+    pry(case, outsiders, round: 2)
+  })
+}
+
+test "if a case is settled while its lists are open, not even its officer learns what was in one" {
+  set_time_limit(5m)
+  two_worlds.run(play, worlds => {
+    case = offered()
+    outsiders = [copy case.cora, copy case.olive]
+    (one, another) = (case.listing(case.hal, [0, 1, 2]), case.listing(case.hal, [4, 3, 2, 1]))
+    _ = worlds.secretly_either(
+      owner: case.hal,
+      outsiders: outsiders,
+      () => case.hal.post_call(one),
+      () => case.hal.post_call(another),
+    )
+    case.olive.send(case.closing(:settled))
+    wait(75h)
+    pry(case, outsiders)
   })
 }
 
