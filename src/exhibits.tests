@@ -48,3 +48,20 @@ test "evidence isn't taken from an officer, from a holder who hasn't responded, 
     expect case.cora.send(adding) fails e and e.message == "This case has been closed."
   })
 }
+
+test "a stranger who adds or opens evidence can't tell the case from one that doesn't exist" {
+  play(() => {
+    (case, sam) = (responded(), joined("sam"))
+    case.cora.send(adding_exhibit(case, "A letter"))
+    exhibit_id = case.cora.send(Server.exhibits.list(case.id))[0].id
+    ids = [copy case.id, "0123456789abcdef0123456789abcdef"]
+    for id in ids {
+      expect sam.send(adding_exhibit(Dispute { ..case, id }, "A forgery")) fails e
+        and e.kind is :not_found
+        and e.message == "There's no such case, or you aren't part of it."
+    }
+
+    replies = ids.map(id => sam.get("/exhibits/{id}/{exhibit_id}"))
+    expect replies.all(it => it.status() == 404) and replies[0].body == replies[1].body
+  })
+}

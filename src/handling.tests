@@ -175,6 +175,26 @@ test "nor is it served on an address that an invitation is holding" {
   })
 }
 
+test "if service and an attempt to shut out the holder come at once, just one is saved" {
+  play(() => {
+    (case, admin) = (filed(), signed_in("admin"))
+    admin.send(Server.people.set_role(id_of(admin, "cora"), :officer))
+    case.give_to(case.olive)
+    (address, shutting_out) = each(
+      ("hal@example.com", Server.people.set_disabled(id_of(admin, "hal"), true)),
+      ("nina@example.com", Server.people.invite("Nina", "nina@example.com", :party)),
+    )
+    sending = [(copy case.olive, case.serving(address)), (copy case.cora, shutting_out)]
+    simulate(only: [], () => {
+      replies = tasks.map_index(2, i => sending[i].0.post_call(sending[i].1))
+      is_served = case.seen_by(case.olive).holder is not none
+      expect replies.map(it => it.status() == 200) == [is_served, not is_served]
+      expect admin.send(Server.people.list()).any(it => it.is_disabled or it.is_invited)
+        != is_served
+    })
+  })
+}
+
 test "a holder gets the case, though their account has their address in another case" {
   play(() => {
     (case, eva) = (filed(), joined("éva"))
