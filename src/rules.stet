@@ -32,6 +32,10 @@ pub fn people_are_genuine(before: State, after: State, author: Author) -> Bool {
   })
 }
 
+pub fn admins_give_out_roles(tx: Tx) -> Bool {
+  tx.role >= Role.admin.rank() or tx.members.new_roles().all(it => it.role < Role.officer.rank())
+}
+
 pub fn officers_keep_the_roster(before: State, after: State, author: Author) -> Bool {
   after.panelists.all_changes(before.panelists, (_, _, _) => author.is_officer)
 }

@@ -99,6 +99,11 @@ pub State is saved_state.Stored {
       rules.people_are_genuine(before, after, author),
     )
 
+    tx.guard_rule(
+      "only an admin makes someone an officer or an admin",
+      rules.admins_give_out_roles(tx),
+    )
+
     roster_is_kept = tx.keeps_rule(
       "only an officer changes the roster",
       rules.officers_keep_the_roster(before, after, author),

@@ -61,6 +61,18 @@ test "only an officer can add or remove someone else, and no address changes" {
   expect broken_by(each("sam", "olive"), filed(), db => db.people.put("sam", person("hal"))) == rule
 }
 
+test "only an admin makes someone an officer or an admin" {
+  (giver, given) = (each(Role.officer, :admin), each(Role.all))
+  var tx = saved_state.fake_tx("olive", day(0), giver.rank())
+  sam = members.add_account(edit tx, person("sam").email, members.no_password(), database)
+  members.set_role(edit tx, sam.id, given.rank(), members.allowed_by_app(), database)
+  before = filed()
+  saved_state.run_rules(before, before, edit tx)
+  is_fair = giver is :admin or given is :party
+  expect tx.broken_rule.map(rule => "{rule.text()}")
+    == if is_fair { none } else { "only an admin makes someone an officer or an admin" }
+}
+
 fn panelist(name: Str) -> Panelist {
   Panelist { name, based_in: "", languages: "", background: "", is_available: true }
 }
