@@ -11,6 +11,7 @@ Each has the answer that the app gives today.
 6. **What if everyone who is left has a conflict or withdraws?** A struck candidate is never brought back. The officer offers five new people, and both sides rank again.
 7. **Can a list be sent after the deadline?** No, even if it's that side's first.
 8. **How little time may an officer give a side?** Any time in the future will do, even a minute, and serving again may shorten the time to respond. The history shows each deadline.
+9. **Should a case wait for a side whose account is disabled after service?** It doesn't. An officer who isn't a party may disable one, as for abuse, and the deadlines go on.
 
 ## Rules that must always hold
 
@@ -19,14 +20,15 @@ Each has the answer that the app gives today.
 - **The complainant and the holder** see their case, its five candidates, their own list, whether the other side has sent one, and who has been appointed. Each can send and change its own list, and add evidence, and the holder can respond.
 - **A case officer** sees every case, keeps the roster of panelists, and can take a case. Only the officer who has a case can serve it, offer candidates, move the deadline, appoint, record a conflict or a withdrawal, and close it.
 - **An admin** is a case officer who also gives out roles.
-- **An officer or an admin who is a party to a case** is only a party there. While it's open, they can't disable the other side or its officer, change their roles, or send or withdraw an invitation to their address.
+- **An officer or an admin who is a party to a case** is only a party there. While it's open, they can't disable the other side or its officer, change their roles, or send or withdraw an invitation to their address. The holder is a party from when the complaint is served.
 - **Panelists** are entries on the roster, and don't sign in.
 
 ### The case
 - Nobody files a complaint in someone else's name, and a complaint is never changed or removed.
 - Nobody is on both sides of a case, or is the officer of their own.
-- A complaint isn't served while either side's account is disabled, or an invitation is holding the holder's address. The officer is told which.
+- A complaint isn't served while either side's account is disabled, or an invitation is holding the holder's address. The officer is told which, and has it put right first.
 - Only the holder can respond, and a response is never changed.
+- A response and a closing are dated as they happen.
 - The holder can't be swapped for someone else once they've responded or been offered candidates.
 - Only a side adds its own evidence, which is never changed or removed.
 - A closed case never changes.
@@ -40,14 +42,14 @@ Each has the answer that the app gives today.
 - Both sides are offered the same five different people, in the same order, and the offer never changes.
 - A list strikes at most two, and ranks each of the rest once.
 - Only a side itself can send or change its list.
-- Neither side can read the other's list.
+- Neither side can read the other's list, and only the case's officer learns of a conflict.
 - Lists can't change once both are in, or once the deadline has passed.
 - A deadline can only be moved later, and only while the lists are open.
 
 ### The choice
 - Nobody is named until both lists are in or the deadline has passed.
 - The person who is named is the unstruck candidate with the lowest combined rank. A tie goes to whoever was offered first, and a missing list counts as no preference.
-- The officer can appoint only that person, or record a conflict for only that person.
+- The officer's table marks that person as named. The officer can appoint only them, or record a conflict for only them.
 - Nobody who was struck by either side is appointed.
 - Someone who has had a conflict or has withdrawn is never named again in that case.
 - An appointed panelist stays until they withdraw, and the replacement comes from the same lists.

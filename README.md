@@ -23,30 +23,46 @@ Open http://127.0.0.1:8081, sign in as that admin, who is also a case officer, a
 - Strikes alone can't leave nobody. Nobody is named while there's someone left whom both sides put higher. The two sides count equally, and if one is silent, the other's first choice is named first.
 
 **Every change that the server can save** (src/rules.stet). These are also checked as it runs.
+- A complaint isn't served while a side's account is disabled, or an invitation is holding their address.
+- The first offer comes after service, and after a response or the time for one. A new deadline is in the next 90 days, though it may be only a minute away.
+- An offer is of people on the roster who are taking cases, starts with its lists open and empty, and never changes. A new one needs the lists to have nobody left, and repeats nobody.
 - Only a side itself changes its list, and not once both are in or the deadline has passed. That deadline only moves later, and only while the lists are open.
-- An offer never changes. A new one needs the lists to have nobody left, and repeats nobody.
 - Only the person whom the closed lists name is appointed, and never someone who was struck or ruled out. Only the person who is named or appointed can be ruled out, and that's for good. A panelist stays until they withdraw.
-- A complaint is filed under its author's own address, only the holder responds, and each side adds only its own evidence. None of those, and no entry in a history, is changed or removed.
+- Each change of officer, appointment, conflict and withdrawal adds its entry to the history, with the true time, and no such entry is added without it. An officer's entry has their address.
+- A complaint is filed under its author's own address, only the holder responds, and each side adds only its own evidence. None of those, and no entry in a history, is changed or removed. A response and a closing have the true time.
 - Only officers change the roster, and an officer has to have a case to change it. The holder isn't swapped after a response or an offer. A case isn't decided without a panelist, and once it's closed, neither it nor its lists, response or evidence change.
 
-**The lists are private** (src/privacy.stet). What's in a list makes no difference to the reply for a case or for a list of cases, unless it's for that list's author, or for the case's officer once the lists have closed. The sides do see who is then appointed, and can guess something from that.
+**A party can't use a role against the others in an open case** (src/main.stet, src/access.stet). No route lets them disable, invite or uninvite the other side or the officer, or change their role. The holder counts from when the complaint is served.
 
-The proofs rely on Stet's store and sign-in. They say what can't happen, and not that a fair request is accepted.
+**What people are shown is what happens** (src/tally.stet, src/fairness.stet). These stop at the server's reply, and the page that draws it is only tested.
+- When it's time to choose, the officer gets a table of the saved lists, with each of the five once and the best first. It marks as named the person whom the choice names, and nobody else.
+- Confirming that person, or recording their conflict, is accepted and saves just that. A withdrawal is accepted too, and the table is then of the same lists, with that person ruled out.
+- While its case shows the lists as open, a side's list is accepted and saved as it was sent.
+- Both sides are shown every change of officer, appointment and withdrawal in the history.
+
+**What's private stays so** (src/privacy.stet, src/strangers.stet):
+- What's in a list makes no difference to the reply for a case or for a list of cases, unless it's for that list's author, or for the case's officer once the lists have closed.
+- A conflict makes no difference to the reply for its case, or to that case's row in a list, for anyone but the case's officer. Nobody else gets the table, or a reason in the history. The sides do see who is appointed, when, and whether a new five are offered, and can guess something from those.
+- Each side can open its case. Someone who is neither a side nor an officer gets the same refusal as if there were no such case, from each of the 14 calls that src/strangers.stet lists. Their own list has only their cases, and they can't get the docket.
+
+The proofs rely on Stet's store and sign-in, and on the server's clock. "Accepted" means that the desk's own code doesn't refuse, so a full disk still could. The proofs about replies name today's calls, and a new one has to be added to them. None covers how long a reply takes.
 
 ## What's checked or only tested
 
-Each save is checked for these: a list strikes at most two and ranks the rest once, an offer is five different people, nobody has two places in a case, and no account changes its address.
+Each save is checked for these: a list strikes at most two and ranks the rest once, an offer is five different people, nobody has two places in a case, no account changes its address, and only an admin makes an officer or an admin. A new release also checks, as it starts, that there's no list for an offer that hasn't been made.
 
 The rest is only tested:
-- That fair requests are accepted, and save what was sent. That includes races, lost replies, restarts and a failing disk.
-- That a stranger can't see a case, that the sides don't learn of a conflict, and that the other replies and refusals give away nothing about a list.
-- The officer's table of the two lists, the docket, the history, the mail, the reminders and all of the page.
+- That the other fair requests are accepted and save what was sent, including the order of an offer. So are races, lost replies, restarts and a failing disk.
+- That no other reply or refusal gives away a list or a conflict. src/privacy.tests plays scenes with two different lists, through withdrawals, a second five and a closed case.
+- That a stranger is refused the upload and the download of evidence. The download's check of who is asking is proved, but not the route that calls it.
+- That an address is the same in capitals, the docket's order and counts, the history's other entries, the mail, the reminders and all of the page.
 
-Officers are trusted. One could record a conflict that isn't real, or take over a case to read its closed lists, and an admin who is a party could make a friend an officer. The history shows both sides who has had the case. Whoever runs the server can read its files.
+Officers are trusted. One could record a conflict that isn't real, set a deadline that's too short to meet, disable a side in a case in which they aren't a party, or take over a case to read its closed lists. An admin who is a party could make a friend an officer, and a holder who is an officer can work on the case until it's served on them. The history shows both sides each deadline and who has had the case. Whoever runs the server can read its files.
 
 ## Finding your way
 
 - src/records.stet and src/state.stet are what's saved, and src/access.stet says who may see and do what. Most other files in src/ export one feature's queries and mutations, and src/cast.tests has the people whom the tests are about.
+- src/privacy.stet, src/strangers.stet and src/fairness.stet hold only proofs.
 - site/ is the page. Its main screen is site/src/case/screen.stet.
 - share/ is what both use, and package.stet limits what they can reach.
 
