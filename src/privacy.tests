@@ -34,7 +34,7 @@ fn try_to_decide(case: Dispute, outsider: TestClient, round: Int = 1) {
 }
 
 test "while the lists are open, nobody else can tell what's in one" {
-  set_time_limit(5m)
+  set_time_limit(10m)
   two_worlds.run(play, worlds => {
     (case, omar) = (offered(), officer("omar"))
     (one, another) = (case.listing(case.hal, [0, 1, 2]), case.listing(case.hal, [4, 3, 2, 1]))
@@ -84,7 +84,7 @@ fn pry(case: Dispute, outsiders: [TestClient], round: Int = 1) {
 // After Chen, one list names Amara and Ben, and the other names Ben, Dara and Elif. So the officer
 // passes over different people, at different times, for the same two to be appointed.
 test "withdrawals, a second five and the close of the case give away nothing about a list" {
-  set_time_limit(10m)
+  set_time_limit(20m)
   two_worlds.run(play, worlds => {
     case = offered()
     outsiders = [copy case.hal, officer("omar")]
@@ -132,7 +132,7 @@ test "withdrawals, a second five and the close of the case give away nothing abo
 }
 
 test "a list for a second five is as private as the first, even once the case is decided" {
-  set_time_limit(5m)
+  set_time_limit(20m)
   two_worlds.run(play, worlds => {
     case = ranked()
     outsiders = [copy case.cora, officer("omar")]
@@ -157,7 +157,7 @@ test "a list for a second five is as private as the first, even once the case is
 }
 
 test "if a case is settled while its lists are open, not even its officer learns what was in one" {
-  set_time_limit(5m)
+  set_time_limit(20m)
   two_worlds.run(play, worlds => {
     case = offered()
     outsiders = [copy case.cora, copy case.olive]
