@@ -45,7 +45,7 @@ Open http://127.0.0.1:8081, sign in as that admin, who is also a case officer, a
 - A conflict makes no difference to the reply for its case, or to that case's row in a list, for anyone but the case's officer. Nobody else gets the table, or a reason in the history. The sides do see who is appointed, when, and whether a new five are offered, and can guess something from those.
 - Each side can open its case. Someone who is neither a side nor an officer gets the same refusal as if there were no such case, from each of the 14 calls that src/strangers.stet lists. Their own list has only their cases, and they can't get the docket.
 
-The proofs rely on Stet's store and sign-in, and on the server's clock. "Accepted" means that the desk's own code doesn't refuse, so a full disk still could. The proofs about replies name today's calls, and a new one has to be added to them. None covers how long a reply takes.
+The proofs rely on Stet's store and sign-in, and on the server's clock. "Accepted" means that the desk's own code doesn't refuse, so a full disk still could. The proofs about replies name today's calls, and a new one has to be added to them. None covers a panic, or how long a reply takes.
 
 ## What's checked or only tested
 
