@@ -86,7 +86,7 @@ test "a party who is an admin can't invite the holder's address, however it's sp
     admin.send(Server.people.set_role(id_of(admin, "cora"), :admin))
     case.give_to(case.olive)
     for (address, spellings) in [
-      ("éva@example.com", ["éva@example.com", "Éva@example.com"]),
+      ("éva@example.com", ["éva@example.com", "Éva@example.com", "e\u{301}va@example.com"]),
       ("nina@example.com", ["nina@example.com", "NINA@Example.com"]),
     ] {
       case.olive.send(case.serving(address))
