@@ -35,11 +35,20 @@ pub fn Person.new(name: Name, email: Str) -> Person {
   Person { name, email: email.trim().lower_ascii() }
 }
 
-// Only one account can have an address, whatever its case, in any script.
+// Only one account can have an address, whatever its capitals, and whether an accented letter is
+// typed as one character or two. This has to agree with server/members, as records.tests checks.
+fn address_key(email: Str) -> Text {
+  // Folding would let a character such as the kelvin sign pass for a plain k.
+  has_lookalike = email.char_list().any(c => c.utf8_size() > 1 and folded("{c}").size == 1)
+  if has_lookalike { email.lower_ascii() } else { folded(email) }
+}
+
+fn folded(text: Str) -> Text { unicode.nfc(unicode.fold_simple(unicode.nfc(text))) }
+
 fn is_same_address(a: Str, b: Str) -> Bool {
   claim if a == b { result }
 
-  unicode.fold_simple(a) == unicode.fold_simple(b)
+  address_key(a) == address_key(b)
 }
 
 pub data Panelist {

@@ -1,3 +1,4 @@
+import server/account
 import server/members
 import server/saved_state
 import ./state { database }
@@ -9,8 +10,8 @@ fn are_one_account(first: Str, second: Str) -> Bool {
   tx.members.any_by_name(second) is not none
 }
 
-fn spellings_of(letter: Str) -> List<Text> {
-  cased: List<Text> = [Text(letter), unicode.upper(letter), unicode.lower(letter)]
+fn spellings_of(letters: Str) -> List<Text> {
+  cased: List<Text> = [Text(letters), unicode.upper(letters), unicode.lower(letters)]
   cased + cased.map(unicode.nfc) + cased.map(unicode.nfd) + cased.map(unicode.nfkc)
 }
 
@@ -22,10 +23,10 @@ test "a case takes two addresses for one exactly when the accounts do" {
   // Latin, Greek and Cyrillic, and then the signs and ligatures that look like their letters.
   (from, to) = each((0x41, 0x530), (0x1e00, 0x2000), (0x2126, 0x212c), (0xfb00, 0xfb07))
   for code in from..to {
-    letter = Char(u32(code))
-    if not unicode.is_word_char(letter) { continue }
-    first = "{letter}@example.com"
-    others = spellings_of("{letter}").map(spelling => "{spelling}@example.com")
+    letters = "{Char(u32(code))}é"
+    first = "{letters}@example.com"
+    if not account.is_email(first) { continue }
+    others = spellings_of(letters).map(spelling => "{spelling}@example.com")
     expect others.filter(it => is_same_address(first, it))
       == others.filter(it => are_one_account(first, it))
   }
