@@ -204,6 +204,15 @@ test "a holder gets the case, though their account has their address in another 
   })
 }
 
+test "a holder gets the case, though they join afterward with their address in another case" {
+  play(() => {
+    case = filed()
+    case.give_to(case.olive)
+    case.olive.send(case.serving("Éva@example.com"))
+    expect case.seen_by(joined("éva")).place is :holder
+  })
+}
+
 test "the officer records the decision, and the panelist is free again" with test_tabs {
   play(() => {
     case = ranked()
