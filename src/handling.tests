@@ -2,10 +2,10 @@ import tasks
 import test_tabs { css }
 import server/scenarios { becomes_true, wait }
 import ./account { joined, signed_in }
-import ./cast { filed, noon_on_march, offered, officer, ranked, served }
+import ./cast { Dispute, filed, noon_on_march, offered, officer, ranked, served }
 import ./complaints { complaint_about }
 import ./main { play }
-import ./people { id_of }
+import ./people { id_of, invited }
 import ./cases
 import ./docket
 
@@ -210,6 +210,28 @@ test "a holder gets the case, though they join afterward with their address in a
     case.give_to(case.olive)
     case.olive.send(case.serving("Éva@example.com"))
     expect case.seen_by(joined("éva")).place is :holder
+  })
+}
+
+const spellings: List<Text> = ["éva", "ÉVA", "e\u{301}va"]
+
+test "a holder has every case that's served on them, whenever and however they get an account" {
+  play(() => {
+    first = filed()
+    second_id = first.cora.send(Server.complaints.file(complaint_about("assam.example")))
+    disputes = [copy first, Dispute { ..first, id: second_id }]
+    for case in disputes { case.give_to(case.olive) }
+
+    // The two services and the account each spell the address in their own way.
+    (turn, served_before, is_invited) = (each(0..3), each(0..=2), each(false, true))
+    serve = [0, 1].map(i => disputes[i].serving("{spellings[(turn + i) % 3]}@example.com"))
+    name = spellings[(turn + 2) % 3]
+    for call in serve[..served_before] { first.olive.send(call) }
+    eva = if is_invited { invited(name).0 } else { joined(name) }
+    for call in serve[served_before..] { first.olive.send(call) }
+
+    expect eva.send(Server.docket.mine()).size == 2
+    for case in disputes { eva.send(Server.complaints.respond(case.id, "It's mine.")) }
   })
 }
 
