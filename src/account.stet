@@ -41,7 +41,8 @@ export mutation join(
   if not anyone_may_join { fail calls.forbidden("You need an invitation to join.") }
   account_mail.check_can_send()
   backend.sign_up_with_code(edit session, email, password, code, database, (draft, user) => {
-    draft.state.people.insert(user.id, Person(name, user.name))
+    address = draft.state.spelling_of(user.name, draft.tx.members)
+    draft.state.people.insert(user.id, Person(name, address))
   })
 }
 

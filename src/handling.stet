@@ -42,8 +42,7 @@ export mutation serve(
     fail calls.invalid("It's too late to change the holder, who already has a part in the case.")
   }
 
-  // If the address has an account, the case has to spell it as that does.
-  holder = Person(name, tx.members.by_name(email.trim())?.name else email)
+  holder = Person(name, db.spelling_of(email.trim(), tx.members, but_case: id))
   check_holder(case, holder.email)
   check_can_get_in(tx, holder.email)
   check_can_get_in(tx, case.complaint.complainant.email)

@@ -213,7 +213,7 @@ test "a holder gets the case, though they join afterward with their address in a
   })
 }
 
-const spellings: List<Text> = ["éva", "ÉVA", "e\u{301}va"]
+const spellings: List<Text> = ["éva", "Éva", "e\u{301}va"]
 
 test "a holder has every case that's served on them, whenever and however they get an account" {
   play(() => {
@@ -224,7 +224,7 @@ test "a holder has every case that's served on them, whenever and however they g
 
     // The two services and the account each spell the address in their own way.
     (turn, served_before, is_invited) = (each(0..3), each(0..=2), each(false, true))
-    serve = [0, 1].map(i => disputes[i].serving("{spellings[(turn + i) % 3]}@example.com"))
+    serve = [0, 1].map(i => disputes[i].serving("{spellings[(turn + i) % 3]}@Example.COM"))
     name = spellings[(turn + 2) % 3]
     for call in serve[..served_before] { first.olive.send(call) }
     eva = if is_invited { invited(name).0 } else { joined(name) }
@@ -232,6 +232,17 @@ test "a holder has every case that's served on them, whenever and however they g
 
     expect eva.send(Server.docket.mine()).size == 2
     for case in disputes { eva.send(Server.complaints.respond(case.id, "It's mine.")) }
+  })
+}
+
+test "serving again corrects how an address is spelled" {
+  play(() => {
+    case = filed()
+    case.give_to(case.olive)
+    for email in ["nikos@νίκοσ.gr", "nikos@νίκος.gr"] {
+      case.olive.send(case.serving(email))
+      expect case.seen_by(case.olive).holder?.email == email
+    }
   })
 }
 

@@ -25,7 +25,8 @@ pub fn add_first_admin() {
     database,
     Role.admin.rank(),
     (draft, admin) => {
-      draft.state.people.insert(admin.id, Person("Admin", admin.name))
+      address = draft.state.spelling_of(admin.name, draft.tx.members)
+      draft.state.people.insert(admin.id, Person("Admin", address))
     },
   )
 }
@@ -71,7 +72,7 @@ Invitation is backend.Change {
     access.check_may_change_address(db, User.of_staff(staff), @email)
     member = password_reset.invite(edit tx, @email, members.as_staff(staff), database)
     members.set_role(edit tx, member.id, @role.rank(), members.as_staff(staff), database)
-    db.people.put(member.id, Person(@name, member.name))
+    db.people.put(member.id, Person(@name, db.spelling_of(member.name, tx.members)))
   }
 }
 

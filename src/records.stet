@@ -37,7 +37,7 @@ pub fn Person.new(name: Name, email: Str) -> Person {
 
 // Only one account can have an address, whatever its capitals, and whether an accented letter is
 // typed as one character or two. This has to agree with server/members, as records.tests checks.
-fn address_key(email: Str) -> Text {
+pub fn address_key(email: Str) -> Text {
   // Folding would let a character such as the kelvin sign pass for a plain k.
   has_lookalike = email.char_list().any(c => c.utf8_size() > 1 and folded("{c}").size == 1)
   if has_lookalike { email.lower_ascii() } else { folded(email) }

@@ -31,6 +31,18 @@ pub fn State.lists_for(self, case_id: Str, round: Round) -> SealedLists {
   @lists.get((case_id, round.number)) else SealedLists {}
 }
 
+// Saved addresses are compared exactly, so each keeps the spelling that the desk first had for it,
+// whether that came with an account or with a service. Serving a case again may still correct one
+// that only that case has.
+pub fn State.spelling_of(self, email: Str, accounts: members.Members, but_case: Str = "") -> Text {
+  if accounts.by_name(email) is some(account) and @people.get(account.id) is some(person) {
+    return person.email
+  }
+
+  served = @cases.all_with_key(it => it.holder, records.address_key(email)).limit(2).to_list()
+  served.first_where(((id, _)) => id != but_case)?.1.service?.holder.email else email
+}
+
 pub data PanelistIndexes { name: store.Index<Text> }
 
 pub PanelistIndexes is store.Indexes<Text, Panelist> {
@@ -39,12 +51,16 @@ pub PanelistIndexes is store.Indexes<Text, Panelist> {
   }
 }
 
-pub data CaseIndexes { party: store.Index<Text>, panelist: store.Index<Text> }
+pub data CaseIndexes { party: store.Index<Text>, holder: store.Index<Text>, panelist: store.Index<Text> }
 
 pub CaseIndexes is store.Indexes<Text, Case> {
   fn add_keys(edit self, _id: Text, case: Case) {
     @party.add(case.complaint.complainant.email)
-    if case.service is some(service) { @party.add(service.holder.email) }
+    if case.service is some(service) {
+      @party.add(service.holder.email)
+      @holder.add(records.address_key(service.holder.email))
+    }
+
     if case.sitting_panelist() is some(panelist_id) { @panelist.add(panelist_id) }
   }
 }
