@@ -125,6 +125,16 @@ test "only the case's officer serves it, on someone else, with a deadline that m
   })
 }
 
+test "a complaint isn't served on an address that can't be mailed" {
+  play(() => {
+    case = filed()
+    case.give_to(case.olive)
+    for email in ["nina@-example.com", "nina%voss@example.com", "nina!@example.com"] {
+      expect case.olive.send(case.serving(email)) fails e and e.field == "email"
+    }
+  })
+}
+
 test "a complaint isn't served on a holder who was disabled after it was filed" with test_tabs {
   play(() => {
     (case, admin) = (filed(), signed_in("admin"))
