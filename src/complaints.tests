@@ -1,7 +1,7 @@
 import test_tabs { css }
 import server/scenarios { anonymous, kill, start, wait }
 import ./account { joined }
-import ./cast { responded, served }
+import ./cast { Dispute, responded, served }
 import ./main { play }
 import ./docket
 
@@ -97,5 +97,27 @@ test "an owner has one open complaint about a name, and can't find out about any
     _ = joined("sam").send(again)
     case.olive.send(case.closing(:dismissed))
     _ = case.cora.send(again)
+  })
+}
+
+test "an account has at most 50 complaints waiting to be served" {
+  set_time_limit(2m)
+  play(() => {
+    // A complaint that has been served doesn't count.
+    case = served()
+    ids = List.filled_by(50, i => {
+      case.cora.send(Server.complaints.file(complaint_about("tea-{i}.example")))
+    })
+
+    another = Server.complaints.file(complaint_about("oolong.example"))
+    expect case.cora.send(another) fails e and e.message.starts_with("You have 50 complaints")
+    _ = case.hal.send(another)
+
+    // There's room for one more when an officer has dealt with one, either way.
+    oldest = Dispute { ..case, id: ids[0] }
+    oldest.give_to(case.olive)
+    expect case.cora.send(another) fails e and e.message.starts_with("You have 50 complaints")
+    case.olive.send(each(oldest.serving("hal@example.com"), oldest.closing(:dismissed)))
+    _ = case.cora.send(another)
   })
 }
