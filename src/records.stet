@@ -145,6 +145,10 @@ pub fn Case.involves(self, email: Str) -> Bool {
     or (@officer is some(officer) and is_same_address(officer.email, email))
 }
 
+// Anyone can join and file, and a complaint is kept in memory for good. So each account may have
+// only this many that no officer has served or closed yet.
+pub const max_unserved = 50
+
 // The id of the panelist who is hearing the case now.
 pub fn Case.sitting_panelist(self) -> Text? {
   if @closing is not none { return none }

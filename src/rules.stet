@@ -9,7 +9,7 @@ import server/saved_state { Tx }
 import ../share/ranking { Ranking, Seat }
 import ./choice { Lists }
 import ./events { Event }
-import ./records { Case, Person, Round }
+import ./records { Case, max_unserved, Person, Round }
 import ./roles { Role }
 import ./state { State }
 
@@ -47,6 +47,14 @@ pub fn filed_in_own_name(before: State, after: State, author: Author) -> Bool {
     before.cases,
     case => case.complaint.complainant.email,
     email => author.email == email,
+  )
+}
+
+pub fn unserved_are_within_quota(before: State, after: State) -> Bool {
+  after.cases.all_new_values(
+    before.cases,
+    case => case.complaint.complainant.email,
+    email => after.cases.count_by(it => it.unserved, email) <= max_unserved,
   )
 }
 

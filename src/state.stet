@@ -51,7 +51,12 @@ pub PanelistIndexes is store.Indexes<Text, Panelist> {
   }
 }
 
-pub data CaseIndexes { party: store.Index<Text>, holder: store.Index<Text>, panelist: store.Index<Text> }
+pub data CaseIndexes {
+  party: store.Index<Text>,
+  holder: store.Index<Text>,    // by `address_key`
+  unserved: store.Index<Text>,  // by complainant
+  panelist: store.Index<Text>,
+}
 
 pub CaseIndexes is store.Indexes<Text, Case> {
   fn add_keys(edit self, _id: Text, case: Case) {
@@ -59,6 +64,8 @@ pub CaseIndexes is store.Indexes<Text, Case> {
     if case.service is some(service) {
       @party.add(service.holder.email)
       @holder.add(records.address_key(service.holder.email))
+    } else if case.closing is none {
+      @unserved.add(case.complaint.complainant.email)
     }
 
     if case.sitting_panelist() is some(panelist_id) { @panelist.add(panelist_id) }
@@ -131,6 +138,12 @@ pub State is saved_state.Stored {
       rules.filed_in_own_name(before, after, author),
     )
     proved require in_own_name
+
+    within_quota = tx.keeps_rule(
+      "nobody has too many complaints waiting to be served",
+      rules.unserved_are_within_quota(before, after),
+    )
+    proved require within_quota
 
     complaint_is_fixed = tx.keeps_rule(
       "a complaint is never changed or removed",

@@ -92,6 +92,20 @@ test "nobody files a complaint in someone else's name" {
   ) == "nobody files a complaint in someone else's name"
 }
 
+test "nobody has too many complaints waiting to be served" {
+  var db = filed()
+  for i in 2..50 { db.cases.insert("tea-{i}", complaint_by("cora")) }
+  expect broken_by("cora", db, it => it.cases.insert("new", complaint_by("cora"))) == ""
+  db.cases.insert("tea-50", complaint_by("cora"))
+  expect broken_by("cora", db, it => it.cases.insert("new", complaint_by("cora")))
+    == "nobody has too many complaints waiting to be served"
+  expect broken_by("sam", db, it => it.cases.insert("new", complaint_by("sam"))) == ""
+
+  // An earlier release may have saved more, and an officer can still work on those.
+  db.cases.insert("tea-51", complaint_by("cora"))
+  expect broken_by("olive", db, it => give_case(edit it, "olive")) == ""
+}
+
 test "a complaint is never changed or removed" {
   (who, rule) = (each("cora", "olive"), "a complaint is never changed or removed")
   expect broken_by(who, filed(), db => db.cases.remove("tea")) == rule
