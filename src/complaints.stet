@@ -5,7 +5,9 @@ import server/backend { Tx, User }
 import ./access
 import ./domains
 import ./history
-import ./records { Case, Complaint, Name, Person, Remedy, Response, Statement, Trademark }
+import ./records {
+  Case, Complaint, max_unserved, Name, Person, Remedy, Response, Statement, Trademark,
+}
 import ./state { State }
 
 // `owner` is the trademark's owner, which may be a company that the user acts for.
@@ -22,14 +24,16 @@ export mutation file(user: User, edit db: State, edit tx: Tx, complaint: NewComp
   domain = domains.parse(complaint.domain)
     else fail calls.invalid("Enter one domain name, such as example.com.", field: "domain")
 
+  complainant = Person { name: complaint.owner, email: access.person(db, user).email }
   check_is_new(db, user, domain)
+  check_has_room(db, complainant)
   id = tx.new_id()
   filed = Complaint {
     reference: "D{time.date(tx.now).year}-{(db.cases.size() + 1).zero_pad(4)}",
     domain,
     trademark: complaint.trademark,
     remedy: complaint.remedy,
-    complainant: Person { name: complaint.owner, email: access.person(db, user).email },
+    complainant,
     filed_at: tx.now,
   }
 
@@ -49,6 +53,14 @@ fn check_is_new(db: State, user: User, domain: Str) {
         field: "domain",
       )
     }
+  }
+}
+
+fn check_has_room(db: State, complainant: Person) {
+  if db.cases.count_by(it => it.unserved, complainant.email) >= max_unserved {
+    fail calls.invalid(
+      "You have {max_unserved} complaints waiting to be served. You can file another once a case officer has dealt with one."
+    )
   }
 }
 
