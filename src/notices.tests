@@ -1,4 +1,4 @@
-import server/scenarios { Checkpoint, checkpoint, last_as_reply, wait }
+import server/scenarios { Checkpoint, checkpoint, last_as_reply, set_peer, wait }
 import ./cast { filed, ranked }
 import ./main { play }
 
@@ -60,5 +60,19 @@ test "both sides are told of an appointment and a withdrawal, and not of a confl
     }
 
     expect news_for("olive", since).is_empty()
+  })
+}
+
+test "the holder is told of the complaint, though the relay refuses the mail at first" {
+  play(() => {
+    case = filed()
+    case.give_to(case.olive)
+    set_peer("smtp", :status(550))
+    case.olive.send(case.serving("nina@example.com"))
+    wait(1m)
+    since = checkpoint()
+    set_peer("smtp", :ok)
+    wait(2h)
+    expect news_for("nina", since) == ["The complaint was served on the holder."]
   })
 }
