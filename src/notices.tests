@@ -1,4 +1,4 @@
-import server/scenarios { Checkpoint, checkpoint, last_as_reply, set_peer, wait }
+import server/scenarios { Checkpoint, PeerResponse, checkpoint, last_as_reply, set_peer, wait }
 import ./cast { filed, ranked }
 import ./main { play }
 
@@ -74,5 +74,23 @@ test "the holder is told of the complaint, though the relay refuses the mail at 
     set_peer("smtp", :ok)
     wait(2h)
     expect news_for("nina", since) == ["The complaint was served on the holder."]
+  })
+}
+
+test "each side gets all of its mail once, however the relay has failed meanwhile" {
+  set_time_limit(2m)
+  play(() => {
+    case = ranked()
+    wait(10s)
+    set_peer("smtp", each<PeerResponse>(:down, :drop, :status(451), :status(550), :status(554)))
+    for call in [case.confirming(2), case.withdrawing(2)] { case.olive.send(call) }
+    wait(each(1m, 24h * 20))
+    since = checkpoint()
+    set_peer("smtp", :ok)
+    wait(2h)
+    for side in ["cora", "hal"] {
+      expect news_for(side, since).sorted()
+        == ["Chen was appointed to hear the case.", "Chen withdrew from the case."]
+    }
   })
 }
