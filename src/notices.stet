@@ -69,8 +69,12 @@ fn in_utc(moment: Moment) -> Text {
 // `account_mail.send_links` logs why.
 pub fn send_queued() {
   (mailer, site_url) = (mail_settings.mailer(), mail_settings.site_url()) catch _ { return }
-  Notices {}.run_calls(database, :one_peer, job => send(mailer, site_url, job))
+  Notices {}.run_calls(database, :one_peer, job => send(mailer, site_url, job), options: retries)
 }
+
+// A holder hears of a complaint in no other way, and a relay may refuse a mail only because a
+// mailbox is full. So each is tried hourly for 90 days, which is the longest deadline.
+const retries = jobs.Options { waits: [5s, 1m, 10m, 1h], give_up: :after_tries(24 * 90) }
 
 fn send(mailer: mail_settings.Mailer, site_url: Href, job: jobs.Job<Notice>) {
   Notice { to, case_id, subject, text } = job.value
