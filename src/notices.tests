@@ -1,6 +1,8 @@
 import server/scenarios { Checkpoint, PeerResponse, checkpoint, last_as_reply, set_peer, wait }
-import ./cast { filed, ranked }
+import ./account { signed_in }
+import ./cast { filed, offered, ranked }
 import ./main { play }
+import ./people { id_of }
 
 with scenarios
 
@@ -31,15 +33,15 @@ test "each person is told of the steps up to the choice that concern them" {
   play(() => {
     since = checkpoint()
     _ = ranked()
-    (served, offered) = (
+    (served, offer) = (
       "The complaint was served on the holder.",
       "Five candidates were offered for both sides to rank.",
     )
 
     // The first mail to each was about their account.
     expect news_for("cora", since)[1..].sorted()
-      == [offered, "The complaint was filed.", served, "The holder responded."]
-    expect news_for("hal", since)[1..].sorted() == [offered, served]
+      == [offer, "The complaint was filed.", served, "The holder responded."]
+    expect news_for("hal", since)[1..].sorted() == [offer, served]
     expect news_for("olive", since)[1..].sorted()
       == ["Both lists are in, and can't be changed.", "The holder responded."]
   })
@@ -92,5 +94,16 @@ test "each side gets all of its mail once, however the relay has failed meanwhil
       expect news_for(side, since).sorted()
         == ["Chen was appointed to hear the case.", "Chen withdrew from the case."]
     }
+  })
+}
+
+test "an officer who has left isn't mailed about their case" {
+  play(() => {
+    (case, admin) = (offered(), signed_in("admin"))
+    admin.send(Server.people.set_disabled(id_of(admin, "olive"), true))
+    wait(10s)
+    since = checkpoint()
+    for side in [copy case.cora, copy case.hal] { side.send(case.listing(side, [0, 1, 2])) }
+    expect news_for("olive", since) == []
   })
 }
