@@ -1,6 +1,6 @@
 import server/scenarios { Checkpoint, PeerResponse, checkpoint, last_as_reply, set_peer, wait }
 import ./account { signed_in }
-import ./cast { filed, offered, ranked }
+import ./cast { filed, noon_on_march, offered, ranked }
 import ./main { play }
 import ./people { id_of }
 
@@ -105,5 +105,31 @@ test "an officer who has left isn't mailed about their case" {
     since = checkpoint()
     for side in [copy case.cora, copy case.hal] { side.send(case.listing(side, [0, 1, 2])) }
     expect news_for("olive", since) == []
+  })
+}
+
+test "mail that has been waiting goes only to those who are still in the case" {
+  play(() => {
+    (case, admin) = (filed(), signed_in("admin"))
+    case.give_to(case.olive)
+    olive = id_of(admin, "olive")
+    wait(10s)
+    set_peer("smtp", :down)
+    case.olive.send(case.serving("hal@example.com"))
+    wait(52h)
+
+    // By now there's mail waiting for all three.
+    (leaver, leaving) = each(
+      ("hal", case.serving("nina@example.com", due: noon_on_march(9))),
+      ("olive", Server.people.set_disabled(olive, true)),
+      ("olive", Server.people.set_role(olive, :party)),
+    )
+    (if leaver == "hal" { copy case.olive } else { admin }).send(leaving)
+    since = checkpoint()
+    set_peer("smtp", :ok)
+    wait(2h)
+    for name in ["cora", "hal", "olive"] {
+      expect news_for(name, since).is_empty() == (name == leaver)
+    }
   })
 }
