@@ -2,6 +2,7 @@
 // test the user themselves.
 import calls
 import server/backend { User }
+import server/members { Members }
 import server/private_rows { Private }
 import ../share/places { Place }
 import ../share/ranking { Ranking }
@@ -83,6 +84,15 @@ pub fn case(db: State, user: User, id: Str) -> (Case, Place) {
   found = db.cases.get(id) else fail missing
   place = place_in(found, person(db, user).email, is_officer(user)) else fail missing
   (found, place)
+}
+
+// A side is told of its case even if it has no account, or can't sign in.
+pub fn may_be_mailed(db: State, accounts: Members, id: Str, email: Str) -> Bool {
+  found = db.cases.get(id) else panic("a case is never removed")
+  has_officers_role = accounts.by_name(email) is some(account)
+    and account.role >= Role.officer.rank()
+    and not account.disabled
+  place_in(found, email, has_officers_role) is not none
 }
 
 pub data Involvement { id: Text, case: Case, place: Place }

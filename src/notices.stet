@@ -8,6 +8,7 @@ import server/backend { Tx }
 import server/jobs
 import server/mail
 import ../share/places { Place }
+import ./access
 import ./events { Event }
 import ./mail_settings
 import ./records { Case }
@@ -78,6 +79,9 @@ const retries = jobs.Options { waits: [5s, 1m, 10m, 1h], give_up: :after_tries(2
 
 fn send(mailer: mail_settings.Mailer, site_url: Href, job: jobs.Job<Notice>) {
   Notice { to, case_id, subject, text } = job.value
+
+  // They may have lost their place in the case, even since this was queued.
+  if not access.may_be_mailed(database.state(), database.members(), case_id, to) { return }
   address = smtp.Address.parse_international(to) else fail jobs.give_up(error.other("bad address"))
   link: Href = "{site_url}/cases/{case_id}"
   message = smtp.Mail {
