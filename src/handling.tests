@@ -281,6 +281,16 @@ test "the officer records the decision, and the panelist is free again" with tes
   })
 }
 
+test "a decision from a screen that's out of date isn't credited to the next panelist" {
+  play(() => {
+    case = ranked()
+    case.olive.send(case.confirming(2))
+    from_old_screen = case.closing(:transferred)
+    for call in [case.withdrawing(2), case.confirming(1)] { case.olive.send(call) }
+    expect case.olive.send(from_old_screen) fails e and e.code == "changed_elsewhere"
+  })
+}
+
 test "a case that's settled early takes no more changes, and its lists stay sealed" {
   play(() => {
     case = offered()
