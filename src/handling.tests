@@ -1,11 +1,14 @@
+import calls { ExportCall }
 import tasks
 import test_tabs { css }
 import server/scenarios { becomes_true, wait }
 import ./account { joined, signed_in }
-import ./cast { Dispute, filed, noon_on_march, offered, officer, ranked, served }
+import ./cast { Dispute, filed, new_five, noon_on_march, offered, officer, ranked, served }
 import ./complaints { complaint_about }
 import ./main { play }
 import ./people { id_of, invited }
+import ./lists { Ballot }
+import ./roster { add_panelist }
 import ./cases
 import ./docket
 
@@ -288,6 +291,49 @@ test "a decision from a screen that's out of date isn't credited to the next pan
     from_old_screen = case.closing(:transferred)
     for call in [case.withdrawing(2), case.confirming(1)] { case.olive.send(call) }
     expect case.olive.send(from_old_screen) fails e and e.code == "changed_elsewhere"
+  })
+}
+
+test "a closing is saved only if the case stands as the officer saw it" {
+  set_time_limit(2m)
+  play(() => {
+    case = ranked()
+    second_five = new_five.map(name => add_panelist(case.olive, name))
+
+    // The third seat is appointed in both offers, and each stage comes round more than once.
+    ranking = Server.lists.send(case.id, Seen.of(Ballot { round: 2, sent: none }), [2, 0, 1])
+    steps = [
+      (copy case.olive, case.confirming(2)),
+      (copy case.olive, case.withdrawing(2)),
+      (copy case.olive, case.confirming(1)),
+      (copy case.olive, case.withdrawing(1)),
+      (copy case.olive, case.passing_over(4)),
+      (copy case.olive, case.offering(second_five)),
+      (copy case.cora, copy ranking),
+      (copy case.hal, copy ranking),
+      (copy case.olive, case.confirming(2, round: 2)),
+    ]
+
+    // Each earlier screen's closing is sent again after every step.
+    var old_screens = List<(Text, ExportCall<()>)>()
+    for (client, step) in steps {
+      client.send(step)
+      file = case.seen_by(case.olive)
+      shown = if file.offer is some(offer) and offer.appointed is some(seat) {
+        copy offer.candidates[seat].name
+      } else {
+        "{file.stage.name} in round {file.offer?.round else 0}"
+      }
+
+      for (was_shown, closing) in old_screens {
+        if was_shown == shown { continue }
+        expect case.olive.send(closing) fails e and e.code == "changed_elsewhere"
+      }
+
+      old_screens.push((shown, case.closing(:settled)))
+    }
+
+    case.olive.send(case.closing(:denied))
   })
 }
 
