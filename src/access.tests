@@ -10,7 +10,7 @@ import ./exhibits { adding_exhibit }
 import ./main { play }
 import ./people { invited }
 import ./roster { add_panelist }
-import ./handling
+import ./handling { Juncture }
 import ./offers
 import ./lists
 
@@ -94,5 +94,6 @@ fn take_through_a_case(name: Str, owner: TestClient, holder: TestClient, clerk: 
   // The first case stays open, for the others to try to change.
   other_id = owner.send(Server.complaints.file(complaint_about("{name}.test")))
   clerk.send(Server.handling.take_case(other_id, Seen.of(none)))
-  clerk.send(Server.handling.close(other_id, Seen.of(:filed), :settled, "Settled by {name}."))
+  unserved = Juncture { stage: :filed, round: none, appointed: none }
+  clerk.send(Server.handling.close(other_id, Seen.of(unserved), :settled, "Settled by {name}."))
 }

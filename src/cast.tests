@@ -8,7 +8,7 @@ import ./account { joined }
 import ./appointments { Nominee }
 import ./cases { CaseFile }
 import ./complaints { complaint_about }
-import ./handling
+import ./handling { Juncture }
 import ./lists { Ballot }
 import ./offers
 import ./people { invited }
@@ -106,5 +106,7 @@ pub fn Dispute.withdrawing(self, seat: Seat, round: Int = 1) -> ExportCall<()> {
 }
 
 pub fn Dispute.closing(self, outcome: Outcome) -> ExportCall<()> {
-  Server.handling.close(@id, Seen.of(@seen_by(@cora).stage), outcome, "")
+  CaseFile { stage, offer, .. } = @seen_by(@cora)
+  seen = Seen.of(Juncture { stage, round: offer?.round, appointed: offer?.appointed })
+  Server.handling.close(@id, seen, outcome, "")
 }

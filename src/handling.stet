@@ -4,6 +4,7 @@ import smtp
 import server/account as accounts
 import server/backend { Tx, User }
 import ../share/outcomes { Outcome }
+import ../share/ranking { Seat }
 import ../share/stages { Stage }
 import ./access
 import ./alarms
@@ -92,18 +93,23 @@ fn check_can_get_in(tx: Tx, email: Str) {
   }
 }
 
+// Where the officer saw that a case stood. A decision is credited to whoever is appointed, so one
+// from an old screen mustn't land on their replacement.
+pub data Juncture { stage: Stage, round: Int?, appointed: Seat? }
+
 export mutation close(
   user: User,
   edit db: State,
   edit tx: Tx,
   id: Text,
-  seen: Seen<Stage>,
+  seen: Seen<Juncture>,
   outcome: Outcome,
   note: Note,
 ) {
   var case = access.case_to_handle(db, user, id)
+  stage = progress.stage_of(db, id, case, tx.now)
   seen.check_unchanged(
-    progress.stage_of(db, id, case, tx.now),
+    Juncture { stage, round: case.round?.number, appointed: case.round?.appointed },
     "The case has moved on since you looked.",
   )
   if outcome.is_decision and case.round?.appointed is none {

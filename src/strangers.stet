@@ -5,14 +5,13 @@ import extra/data_table { Query }
 import server/backend { Now, Tx, User }
 import ../share/outcomes { Outcome }
 import ../share/ranking { Ranking }
-import ../share/stages { Stage }
 import ./access
 import ./appointments { Nominee }
 import ./cases
 import ./complaints
 import ./docket { Shelf }
 import ./exhibits
-import ./handling
+import ./handling { Juncture }
 import ./lists { Ballot }
 import ./offers
 import ./records { Name, Note, Reason, Statement }
@@ -44,7 +43,7 @@ pub type OfficersCall =
   | confirm(Seen<Nominee>)
   | conflict(Seen<Nominee>, Reason)
   | withdrawal(Seen<Nominee>, Reason)
-  | close(Seen<Stage>, Outcome, Note)
+  | close(Seen<Juncture>, Outcome, Note)
 
 fn make(user: User, edit db: State, edit tx: Tx, now: Now, id: Text, call: Call) {
   match call {

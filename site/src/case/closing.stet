@@ -5,7 +5,7 @@ import locale
 import widgets/dialog
 import /share/outcomes { Outcome }
 import /src/cases { CaseFile, Ending }
-import /src/handling
+import /src/handling { Juncture }
 import ../profile { FeaturedProfile }
 import ./step { Step }
 
@@ -21,7 +21,12 @@ pub view Closed(case: CaseFile, ending: Ending) {
 }
 
 pub view CloseButton(case: CaseFile) {
-  live decision = calls.deciding_on(case.stage)
+  live decision = calls.deciding_on(Juncture {
+    stage: case.stage,
+    round: case.offer?.round,
+    appointed: case.offer?.appointed,
+  })
+
   var is_open = false
 
   <button on.click={@is_open = true}>"Close the case"</button>
