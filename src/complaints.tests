@@ -100,6 +100,21 @@ test "an owner has one open complaint about a name, and can't find out about any
   })
 }
 
+test "a name is the same however it's spelled, and one that only looks like it is another" {
+  play(() => {
+    cora = joined("cora")
+    _ = cora.send(Server.complaints.file(complaint_about("müller.de")))
+    for domain in ["xn--mller-kva.de", "mu\u{308}ller.de", "\u{ff4d}üller.de"] {
+      expect cora.send(Server.complaints.file(complaint_about(domain))) fails e
+        and e.message == "You've already complained about this name, in D2027-0001."
+    }
+
+    for domain in ["muller.de", "müll\u{435}r.de", "faß.de", "fass.de"] {
+      _ = cora.send(Server.complaints.file(complaint_about(domain)))
+    }
+  })
+}
+
 test "an account has at most 50 complaints waiting to be served" {
   set_time_limit(2m)
   play(() => {
