@@ -47,7 +47,9 @@ export mutation file(user: User, edit db: State, edit tx: Tx, complaint: NewComp
 fn check_is_new(db: State, user: User, domain: Str) {
   for found in access.own_cases(db, user) {
     complaint = found.case.complaint
-    if found.place is :complainant and found.case.closing is none and complaint.domain == domain {
+    if found.place is :complainant
+        and found.case.closing is none
+        and domains.are_same(complaint.domain, domain) {
       fail calls.invalid(
         "You've already complained about this name, in {complaint.reference}.",
         field: "domain",

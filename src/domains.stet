@@ -1,4 +1,5 @@
 // Reads a domain name as someone would type or paste it.
+import smtp
 import unicode
 
 // Returns the name in lower case, without the rest of a web address, or none if it isn't one.
@@ -21,6 +22,16 @@ fn is_label(label: Str) -> Bool {
     and not label.starts_with("-")
     and not label.ends_with("-")
     and label.char_list().all(c => c == '-' or (c != '_' and unicode.is_word_char(c)))
+}
+
+// A name in another script has several spellings, which all have one form in ASCII.
+pub fn are_same(a: Str, b: Str) -> Bool { in_ascii(a) == in_ascii(b) }
+
+// This borrows the conversion that mail uses.
+fn in_ascii(name: Str) -> Text {
+  plain = unicode.nfkc(name)
+  address = smtp.Address.parse_international("a@{plain}") else return plain
+  address.with_ascii_domain().as_str().trim_prefix("a@")
 }
 
 expect parse(" HTTPS://www.Larkspur-Tea.shop/sale?a=1 ") == "larkspur-tea.shop"
