@@ -10,8 +10,14 @@ Each has the answer that the app gives today.
 5. **Does a side ever see the other's list, or the totals?** Never, even after the case is closed. Nor is it told who was passed over for a conflict, since that would give away the order. It does learn who is appointed, and whether a new five are offered, and may guess something from those.
 6. **What if everyone who is left has a conflict or withdraws?** A struck candidate is never brought back. The officer offers five new people, and both sides rank again.
 7. **Can a list be sent after the deadline?** No, even if it's that side's first.
-8. **How little time may an officer give a side?** Any time in the future will do, even a minute, and serving again may shorten the time to respond. The history shows each deadline.
-9. **Should a case wait for a side whose account is disabled after service?** It doesn't. An officer who isn't a party may disable one, as for abuse, and the deadlines go on.
+8. **How little time may an officer give a side?** Any time in the future will do, even a minute, and serving again may shorten the time to respond. The history shows each deadline. With a minute for the lists, neither side sends one, and the officer's own order picks the panelist. The alternative is a minimum, such as two days.
+9. **Should a case wait for a side whose account is disabled after service?** It doesn't. An officer who isn't a party may disable one, as for abuse, and the deadlines go on. So they do if an officer invites a holder who hasn't joined, and the invitation expires. The alternative is to stop the case's clock.
+10. **May an admin be a party?** Yes, and that's a way around the spec's rule that neither side reads the other's list. They can invite a second address of their own as an officer, take over their case from it, read the closed lists and run the case. The history shows only that address. The desk can't tell that two addresses are one person, so the alternative is a rule that admins aren't parties, or a second admin's approval of each officer.
+11. **May an officer be a party?** Yes. They can still add panelists and mark others as not taking cases, which shapes their own five. One who holds the domain name can take the case before it's served, and dismiss it. The alternatives are to freeze the roster for them, and to have a second officer confirm a dismissal before service.
+12. **Should anyone check an officer?** Nobody does. Any officer can take over a case and read its closed lists, and can record conflicts until the lists name someone whom they prefer. The sides see the takeover, but not the conflicts. The alternative is an admin's approval of both.
+13. **What happens to the cases of an officer who leaves?** They stay in that officer's name, on the Open shelf, until a colleague takes them over. They're on nobody's To do, and nobody is mailed. The alternative is to hand them back to the desk.
+14. **Should a case wait until the holder's mail has arrived?** It doesn't, and the officer isn't told of a mail that's refused or bounces. The alternative is to show that on the case.
+15. **How much may a stranger file?** An account may have 50 complaints waiting to be served, which is at most 8 MB of memory. Someone who makes dozens of accounts could still fill a small server, and responses and lists would then be refused while deadlines run. The alternative is a fee, or an officer's approval of each new complainant.
 
 ## Rules that must always hold
 
@@ -22,16 +28,18 @@ Each has the answer that the app gives today.
 - **An admin** is a case officer who also gives out roles.
 - **An officer or an admin who is a party to a case** is only a party there. While it's open, they can't disable the other side or its officer, change their roles, or send or withdraw an invitation to their address. The holder is a party from when the complaint is served.
 - **Panelists** are entries on the roster, and don't sign in.
+- **Mail about a case** goes only to those who are still in it. A side gets it even while its account is disabled.
 
 ### The case
 - Nobody files a complaint in someone else's name, and a complaint is never changed or removed.
+- Nobody files a complaint while they have 50 that no officer has served or closed.
 - Nobody is on both sides of a case, or is the officer of their own.
 - A complaint isn't served while either side's account is disabled, or an invitation is holding the holder's address. The officer is told which, and has it put right first.
 - Only the holder can respond, and a response is never changed.
 - A response and a closing are dated as they happen.
 - The holder can't be swapped for someone else once they've responded or been offered candidates.
 - Only a side adds its own evidence, which is never changed or removed.
-- A closed case never changes.
+- A closed case never changes, and its decision is credited to the panelist whom the officer saw.
 - Nothing in a case's history is changed or removed.
 - Every change of officer, appointment, conflict and withdrawal goes in the history as it happens, and none goes in that didn't happen.
 
@@ -56,17 +64,19 @@ Each has the answer that the app gives today.
 - A new five are offered only when the lists have nobody left.
 
 ## Other rules that a user would notice
-- The officer, and not the complainant, says who the holder is, by serving the complaint on an email address. Whoever has confirmed that address is the holder, whether they join before or after. Serving again corrects the address, or sets a new time to respond.
+- The officer, and not the complainant, says who the holder is, by serving the complaint on an email address. Whoever has confirmed that address is the holder, whether they join before or after. Serving again corrects the address, or sets a new time to respond. An address that can't be mailed is refused.
+- An address is the same whatever its capitals, and however an accent is typed. The desk shows the spelling that it had first. But ann@müller.de and ann@xn--mller-kva.de are two addresses, so a holder joins with the one that their mail names.
+- A complaint's domain name loses a leading "www.", even if that's the name itself, as in www.co.uk.
 - A holder who hasn't responded can still rank.
 - A late response is accepted while the case is open, and is marked as late.
 - Any officer who isn't a party can take over a case. Both sides see that in its history, with the officer's name and address.
 - A panelist who stops taking cases isn't offered again, but stays in the offers that they're already in.
 - A case can be closed as settled or dismissed at any time, but as decided only while it has a panelist.
 - References are numbered across the whole desk, so one shows how many complaints came before it.
-- Nobody has two open complaints about the same domain name, though two different people can each have one.
+- Nobody has two open complaints about the same domain name, however it's spelled, though two different people can each have one.
 - If a case is closed while its lists are open, no officer ever reads them.
 - An offer keeps each candidate's details as they were when it was made, and nobody is offered twice in a case.
 - No two panelists on the roster have the same name.
-- Both sides are mailed when the complaint is served, candidates are offered, the deadline for the lists moves or passes, a panelist is appointed or withdraws, and the case is closed. The officer is mailed when it's their turn. A side that hasn't sent a list is reminded a day before it's due.
+- Both sides are mailed when the complaint is served, candidates are offered, the deadline for the lists moves or passes, a panelist is appointed or withdraws, and the case is closed. The officer is mailed when it's their turn. A side that hasn't sent a list is reminded a day before it's due. A mail that can't be sent is tried again for about 90 days, so mails may arrive out of order.
 - Only the case's officer sees the reason for a conflict or a withdrawal.
 - Everyone in a case can open its evidence. The holder can add some only after responding. A file may have 10 MB, and an account may add 2,000 files and 1 GB in all.

@@ -23,6 +23,7 @@ Open http://127.0.0.1:8081, sign in as that admin, who is also a case officer, a
 - Strikes alone can't leave nobody. Nobody is named while there's someone left whom both sides put higher. The two sides count equally, and if one is silent, the other's first choice is named first.
 
 **Every change that the server can save** (src/rules.stet). These are also checked as it runs.
+- Nobody files a complaint while they have 50 waiting to be served.
 - A complaint isn't served while a side's account is disabled, or an invitation is holding their address.
 - The first offer comes after service, and after a response or the time for one. A new deadline is in the next 90 days, though it may be only a minute away.
 - An offer is of people on the roster who are taking cases, starts with its lists open and empty, and never changes. A new one needs the lists to have nobody left, and repeats nobody.
@@ -32,7 +33,7 @@ Open http://127.0.0.1:8081, sign in as that admin, who is also a case officer, a
 - A complaint is filed under its author's own address, only the holder responds, and each side adds only its own evidence. None of those, and no entry in a history, is changed or removed. A response and a closing have the true time.
 - Only officers change the roster, and an officer has to have a case to change it. The holder isn't swapped after a response or an offer. A case isn't decided without a panelist, and once it's closed, neither it nor its lists, response or evidence change.
 
-**A party can't use a role against the others in an open case** (src/main.stet, src/access.stet). No route lets them disable, invite or uninvite the other side or the officer, or change their role. The holder counts from when the complaint is served.
+**A party can't change the accounts of the others in an open case** (src/main.stet, src/access.stet). No route lets them disable, invite or uninvite the other side or the officer, or change their role. The holder counts from when the complaint is served. Telling that two spellings are one address is only tested.
 
 **What people are shown is what happens** (src/tally.stet, src/fairness.stet). These stop at the server's reply, and the page that draws it is only tested.
 - When it's time to choose, the officer gets a table of the saved lists, with each of the five once and the best first. It marks as named the person whom the choice names, and nobody else.
@@ -55,9 +56,10 @@ The rest is only tested:
 - That the other fair requests are accepted and save what was sent, including the order of an offer. So are races, lost replies, restarts and a failing disk.
 - That no other reply or refusal gives away a list or a conflict. src/privacy.tests plays scenes with two different lists, through withdrawals, a second five and a closed case.
 - That a stranger is refused the upload and the download of evidence. The download's check of who is asking is proved, but not the route that calls it.
-- That an address is the same in capitals, the docket's order and counts, the history's other entries, the mail, the reminders and all of the page.
+- That a holder gets their cases however their address is spelled, and that a closing from an old screen is refused.
+- The docket's order and counts, the history's other entries, the mail and who gets it, the reminders and all of the page.
 
-Officers are trusted. One could record a conflict that isn't real, set a deadline that's too short to meet, disable a side in a case in which they aren't a party, or take over a case to read its closed lists. An admin who is a party could make a friend an officer, and a holder who is an officer can work on the case until it's served on them. The history shows both sides each deadline and who has had the case. Whoever runs the server can read its files.
+Officers and admins are trusted, and the proofs are about accounts, not people. So an admin who is a party could make a second account of their own an officer, take over their case, and read the other side's closed list. An officer could record a conflict that isn't real, set a deadline that's too short to meet, or take over a case to read its closed lists. The history shows both sides each deadline and who has had the case. Questions 8 to 12 in NOTES.md have these and the rest. Whoever runs the server can read its files.
 
 ## Finding your way
 
