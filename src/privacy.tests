@@ -10,7 +10,7 @@ import ./exhibits { adding_exhibit }
 import ./main { play }
 import ./notices { news_for }
 import ./offers
-import ./people { id_of }
+import ./people { id_of, invited }
 import ./roster { add_panelist }
 import ./docket
 
@@ -208,5 +208,17 @@ test "an officer loses the lists with the case, or with the role" {
     expect case.seen_by(case.olive).tally is none and case.seen_by(omar).tally is not none
     admin.send(Server.people.set_role(id_of(admin, "omar"), :party))
     expect case.seen_by(omar) fails e and e.kind is :not_found
+  })
+}
+
+test "a side that takes over its case from a second address is sent no rank or strike" {
+  play(() => {
+    (case, admin) = (ranked(), signed_in("admin"))
+    admin.send(Server.people.set_role(id_of(admin, "cora"), :admin))
+    (second_address, _) = invited("cora.at.home", :officer)
+    case.give_to(second_address)
+    reply = second_address.post_call(Server.cases.get(case.id))
+    expect reply.text_at("place") == "officer"
+    for word in ["ranked", "struck", "combined", "reserve"] { expect not reply.contains(word) }
   })
 }
