@@ -113,7 +113,7 @@ pub fn a_withdrawal_goes_back_to_the_lists(
   )
 }
 
-fn saved_lists(db: State, id: Str, round: Int) -> Lists {
+pub fn saved_lists(db: State, id: Str, round: Int) -> Lists {
   sealed = db.lists.get((id, round))
   Lists { complainant: opened(sealed?.complainant), holder: opened(sealed?.holder) }
 }

@@ -7,7 +7,9 @@ import server/private_rows { Private }
 import ../share/ranking { Ranking, Seat }
 import ./access { Involvement }
 import ./cases
+import ./choice
 import ./docket { Shelf, Summary }
+import ./fairness
 import ./records { Entry, Exclusion, Reason, Round }
 import ./roles { Role }
 import ./state { State }
@@ -23,16 +25,14 @@ fn answer<T, E>(query: fn() -> T fails E) -> Answer<T, E> {
 // One list that has been sent, and something else that it could have said.
 pub data Rewrite { case_id: Text, round: Int, is_holders: Bool, instead: Ranking }
 
-// Returns false, and changes nothing, if there's no such list or if the user may read it.
-fn rewrite_hidden_list(edit db: State, user: User, now: Moment, rewrite: Rewrite) -> Bool {
+// Returns false, and changes nothing, if there's no such list or if the user wrote it.
+fn rewrite_hidden_list(edit db: State, user: User, rewrite: Rewrite) -> Bool {
   key = (rewrite.case_id, rewrite.round)
   var lists = db.lists.get(key) else return false
   author = (if rewrite.is_holders { lists.holder?.owner } else { lists.complainant?.owner })
     else return false
   email = db.people.get(user.id)?.email else return false
-  if email == author or is_officer_after_closing(db, user, email, now, rewrite.case_id) {
-    return false
-  }
+  if email == author { return false }
 
   other = Private(author, rewrite.instead)
   if rewrite.is_holders { lists.holder = other } else { lists.complainant = other }
@@ -40,14 +40,20 @@ fn rewrite_hidden_list(edit db: State, user: User, now: Moment, rewrite: Rewrite
   true
 }
 
+// All that the user may learn from a case's lists: whom they name. That's none if they name nobody,
+// if a panelist is sitting, or if the user isn't the case's officer.
+//
 // This doesn't call access.stet, or a mistake there would change the claim along with the code. By
 // a Case's `where`, its officer is neither of its sides.
-fn is_officer_after_closing(db: State, user: User, email: Str, now: Moment, id: Str) -> Bool {
-  case = db.cases.get(id) else return false
-  round = case.round else return false
-  has_closed(db, id, round, case.closing?.closed_at else now)
-    and case.officer?.email == email
+fn name_for(db: State, user: User, now: Moment, id: Str) -> Seat? {
+  case = try db.cases.get(id)
+  round = try case.round
+  may_know = has_closed(db, id, round, case.closing?.closed_at else now)
+    and round.appointed is none
+    and case.officer?.email == db.people.get(user.id)?.email
     and user.role >= Role.officer.rank()
+  if not may_know { return none }
+  choice.best(fairness.saved_lists(db, id, round.number), round.ruled_out())
 }
 
 fn has_closed(db: State, id: Str, round: Round, now: Moment) -> Bool {
@@ -68,9 +74,10 @@ pub fn no_case_shows_a_hidden_list(
   claim result
 
   before = answer(() => cases.get(user, db, now, id))
-  if not rewrite_hidden_list(edit db, user, now, rewrite) { return proof_only(true) }
+  named = name_for(db, user, now, id)
+  if not rewrite_hidden_list(edit db, user, rewrite) { return proof_only(true) }
   after = answer(() => cases.get(user, db, now, id))
-  proof_only(identical(before, after))
+  proof_only(identical(before, after) or name_for(db, user, now, id) != named)
 }
 
 pub fn own_cases_show_no_hidden_list(
@@ -82,7 +89,7 @@ pub fn own_cases_show_no_hidden_list(
   claim result
 
   before = answer(() => docket.mine(user, db, now))
-  if not rewrite_hidden_list(edit db, user, now, rewrite) { return proof_only(true) }
+  if not rewrite_hidden_list(edit db, user, rewrite) { return proof_only(true) }
   after = answer(() => docket.mine(user, db, now))
   proof_only(identical(before, after))
 }
@@ -98,7 +105,7 @@ pub fn docket_shows_no_hidden_list(
   claim result
 
   before = answer(() => docket.desk(user, db, now, shelf, query))
-  if not rewrite_hidden_list(edit db, user, now, rewrite) { return proof_only(true) }
+  if not rewrite_hidden_list(edit db, user, rewrite) { return proof_only(true) }
   after = answer(() => docket.desk(user, db, now, shelf, query))
   proof_only(identical(before, after))
 }

@@ -1,9 +1,9 @@
 // These play a scene twice, changing only a secret, and fail if any route then sends an outsider
 // something different. So they cover the mutations and the refusals too, which the proofs don't.
 import extra/data_table { Query }
-import server/scenarios { TestClient, anonymous, checkpoint, wait }
+import server/scenarios { Reply, TestClient, anonymous, checkpoint, wait }
 import server/two_worlds
-import ../share/ranking { all_seats, Seat }
+import ../share/ranking { all_seats, Ranking, Seat }
 import ./account { signed_in }
 import ./cast { Dispute, new_five, noon_on_march, offered, officer, ranked }
 import ./exhibits { adding_exhibit }
@@ -171,6 +171,62 @@ test "if a case is settled while its lists are open, not even its officer learns
     case.olive.send(case.closing(:settled))
     wait(75h)
     pry(case, outsiders)
+  })
+}
+
+// Both pairs of lists name Chen, Ben and Elif, from different ranks, totals and strikes.
+test "an officer is sent the same for any lists that name the same people" {
+  set_time_limit(20m)
+  two_worlds.run(play, worlds => {
+    (case, omar) = (offered(), officer("omar"))
+    officers = [copy case.olive, copy omar]
+    _ = worlds.secretly_either(
+      owner: case.cora,
+      outsiders: officers,
+      () => send_both(case, [2, 0, 1, 4], [1, 2, 4, 3]),
+      () => send_both(case, [2, 1, 4], [2, 1, 4]),
+    )
+    for step in [
+      case.passing_over(2), case.confirming(1), case.withdrawing(1), case.passing_over(4),
+    ] {
+      _ = case.seen_by(case.olive)
+      _ = case.olive.send(Server.docket.desk(:to_do, Query {}))
+      _ = case.olive.post_call(case.confirming(0))
+      _ = case.olive.post_call(case.offering([]))
+      case.olive.send(step)
+    }
+
+    _ = case.seen_by(case.olive)
+    case.give_to(omar)
+    _ = case.seen_by(omar)
+    omar.send(case.closing(:settled))
+  })
+}
+
+fn send_both(case: Dispute, coras: Ranking, hals: Ranking) -> Reply {
+  case.hal.send(case.listing(case.hal, hals))
+  case.cora.post_call(case.listing(case.cora, coras))
+}
+
+// After Chen, one pair of lists names Amara and two more, and the other has nobody left.
+test "an officer can't tell who comes next, or how many are left" {
+  set_time_limit(20m)
+  two_worlds.run(play, worlds => {
+    case = offered()
+    _ = worlds.secretly_either(
+      owner: case.cora,
+      outsiders: [copy case.olive],
+      () => send_both(case, [2, 0, 1, 3], [2, 0, 1, 3]),
+      () => send_both(case, [2, 0, 1], [2, 3, 4]),
+    )
+    _ = case.seen_by(case.olive)
+    case.olive.send(case.confirming(2))
+    _ = case.seen_by(case.olive)
+    for call in [case.confirming(0), case.passing_over(0), case.offering([])] {
+      _ = case.olive.post_call(call)
+    }
+
+    case.olive.send(case.closing(:denied))
   })
 }
 
