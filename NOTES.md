@@ -6,7 +6,6 @@ Each has the answer that the app gives today.
 1. **Is a rank the number that a side gave, or is it counted again once the other side's strikes are taken out?** It's the number that they gave. A side's first choice is 1, and its own strikes take no number.
 2. **Must a side strike two?** No. It may strike none, one or two, and ranks everyone else, with no ties.
 3. **What is "no preference"?** A missing list strikes nobody and adds nothing to anyone's total. If both are missing, the order of the offer decides.
-4. **May the officer read the lists?** The case's own officer may, once the lists have closed. Until then nobody but its author can read one, so the officer can't tip off a side.
 5. **Does a side ever see the other's list, or the totals?** Never, even after the case is closed. Nor is it told who was passed over for a conflict, since that would give away the order. It does learn who is appointed, and whether a new five are offered, and may guess something from those.
 6. **What if everyone who is left has a conflict or withdraws?** A struck candidate is never brought back. The officer offers five new people, and both sides rank again.
 7. **Can a list be sent after the deadline?** No, even if it's that side's first.
@@ -50,14 +49,15 @@ Each has the answer that the app gives today.
 - Both sides are offered the same five different people, in the same order, and the offer never changes.
 - A list strikes at most two, and ranks each of the rest once.
 - Only a side itself can send or change its list.
-- Neither side can read the other's list, and only the case's officer learns of a conflict.
+- Nobody but its author can read a list, in any case, open or closed. What's in it changes nothing that anyone else is told, except who is named, or that nobody is left. So no rank, total, strike or tie is given out, nor who comes next or how many are left.
+- Once the lists close, the case's officer sees who is named or appointed, or that nobody is left, and who had a conflict or withdrew, with the reason. Nobody else learns of a conflict.
 - Lists can't change once both are in, or once the deadline has passed.
 - A deadline can only be moved later, and only while the lists are open.
 
 ### The choice
 - Nobody is named until both lists are in or the deadline has passed.
 - The person who is named is the unstruck candidate with the lowest combined rank. A tie goes to whoever was offered first, and a missing list counts as no preference.
-- The officer's table marks that person as named. The officer can appoint only them, or record a conflict for only them.
+- The person shown to the officer as named is exactly that one. The officer can appoint only them, or record a conflict for only them.
 - Nobody who was struck by either side is appointed.
 - Someone who has had a conflict or has withdrawn is never named again in that case.
 - An appointed panelist stays until they withdraw, and the replacement comes from the same lists.
@@ -74,7 +74,7 @@ Each has the answer that the app gives today.
 - A case can be closed as settled or dismissed at any time, but as decided only while it has a panelist.
 - References are numbered across the whole desk, so one shows how many complaints came before it.
 - Nobody has two open complaints about the same domain name, however it's spelled, though two different people can each have one.
-- If a case is closed while its lists are open, no officer ever reads them.
+- If a case is closed while its lists are open, they never name anyone.
 - An offer keeps each candidate's details as they were when it was made, and nobody is offered twice in a case.
 - No two panelists on the roster have the same name.
 - Both sides are mailed when the complaint is served, candidates are offered, the deadline for the lists moves or passes, a panelist is appointed or withdraws, and the case is closed. The officer is mailed when it's their turn. A side that hasn't sent a list is reminded a day before it's due. A mail that can't be sent is tried again for about 90 days, so mails may arrive out of order.

@@ -8,7 +8,7 @@ import ../share/places { Place }
 import ../share/ranking { Ranking }
 import ./choice { Lists }
 import ./open_history
-import ./progress
+import ./progress { Pick }
 import ./records { Case, Entry, Exhibit, Panelist, Person }
 import ./roles { Role }
 import ./state { State }
@@ -181,16 +181,19 @@ pub fn own_list(db: State, user: User, id: Str) -> Ranking? {
   lists.complainant?.read(reader) else lists.holder?.read(reader)
 }
 
-// Both lists in the case's current round, which only its officer gets, once they've closed.
-pub fn both_lists(db: State, user: User, id: Str, now: Moment) -> Lists? {
+// All that anyone but their authors learns from the lists in a case's current round. Only its
+// officer gets this, once they've closed.
+pub fn pick(db: State, user: User, id: Str, now: Moment) -> Pick? {
   found = try db.cases.get(id)
   round = try found.round
   if place_in(found, person(db, user).email, is_officer(user)) != :officer { return none }
 
-  // If a case ends while its lists are open, they stay sealed.
+  // If a case ends while its lists are open, they never name anyone.
   if progress.lists_are_open(db, id, round, found.closing?.closed_at else now) { return none }
+  if round.appointed is some(seat) { return :appointed(seat) }
   sealed = db.lists_for(id, round)
-  Lists { complainant: unseal(sealed.complainant), holder: unseal(sealed.holder) }
+  lists = Lists { complainant: unseal(sealed.complainant), holder: unseal(sealed.holder) }
+  :named(choice.best(lists, round.ruled_out()) else return :nobody_left)
 }
 
 fn unseal(sent: Private<Ranking>?) -> Ranking? {

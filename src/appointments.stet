@@ -3,7 +3,6 @@ import calls { Seen }
 import server/backend { Tx, User }
 import ../share/ranking { Seat }
 import ./access
-import ./choice
 import ./history
 import ./records { Case, Exclusion, Reason, Round }
 import ./state { State }
@@ -70,11 +69,14 @@ fn check_is_named(
   round: Round,
   seen: Seen<Nominee>,
 ) -> Seat {
-  lists = access.both_lists(db, user, id, now)
+  pick = access.pick(db, user, id, now)
     else fail calls.invalid("Nobody is named until both lists are in or the deadline has passed.")
-  if round.appointed is not none { fail calls.invalid("A panelist has already been appointed.") }
-  seat =
-    choice.best(lists, round.ruled_out()) else fail calls.invalid("The lists have nobody left.")
+  seat = match pick {
+    :named(named) => named
+    :appointed(_) => fail calls.invalid("A panelist has already been appointed.")
+    :nobody_left => fail calls.invalid("The lists have nobody left.")
+  }
+
   seen.check_unchanged(Nominee { round: round.number, seat }, "The lists now name someone else.")
   seat
 }

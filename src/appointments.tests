@@ -6,8 +6,8 @@ import ./main { play }
 
 with scenarios
 
-fn tally_in(tab: BrowserTab) -> List<Text> {
-  tab.texts(css(".tally tbody td")).chunks(6).map(cells => cells.join(" | "))
+fn named_so_far(tab: BrowserTab) -> List<Text> {
+  tab.texts(css(".closed-lists li :is(strong, small, .badge)"))
 }
 
 fn featured_in(tab: BrowserTab) -> List<Text> { tab.texts(css(".step .person strong")) }
@@ -17,14 +17,8 @@ test "a conflict, an appointment and a withdrawal all go by the same lists" with
     case = ranked()
     (olive, hal) = (case.olive.open_tab(case.path()), case.hal.open_tab(case.path()))
     expect featured_in(olive) == ["Chen"] and featured_in(hal).is_empty()
-    expect olive.is_visible("A combined rank of 3 is the lowest of those who are left.")
-    expect tally_in(olive) == [
-      "Chen | 3rd | 1 | 2 | 3 | Named",
-      "Ben | 2nd | 3 | 1 | 4 | In reserve",
-      "Elif | 5th | 4 | 3 | 7 | In reserve",
-      "Amara | 1st | 2 | struck | – | Struck out",
-      "Dara | 4th | struck | 4 | – | Struck out",
-    ]
+    expect named_so_far(olive) == ["Chen", "Named"]
+    for other in ["Amara", "Ben", "Dara", "Elif"] { expect not olive.screen().contains(other) }
 
     olive.click("Record a conflict")
     olive.type("Reason", "Acted for Larkspur.")
@@ -33,28 +27,48 @@ test "a conflict, an appointment and a withdrawal all go by the same lists" with
     olive.click("Confirm the appointment")
     olive.click("Appoint")
     expect becomes_true(15s, () => featured_in(hal) == ["Ben"])
-    expect hal.count(css(".tally")) == 0 and not hal.is_visible("Record a withdrawal")
+    expect named_so_far(olive) == ["Chen", "Acted for Larkspur.", "Conflict", "Ben", "Appointed"]
+    expect named_so_far(hal).is_empty() and not hal.is_visible("Record a withdrawal")
 
     olive.click("Record a withdrawal")
     olive.type("Reason", "Is unwell.")
     olive.click("Record it")
     expect olive.is_visible("The lists name a replacement") and featured_in(olive) == ["Elif"]
-    expect olive.texts(css(".tally .badge"))
-      == ["Conflict", "Withdrew", "Named", "Struck out", "Struck out"]
-    expect olive.texts(css(".tally small"))[..2] == ["Acted for Larkspur.", "Is unwell."]
+    expect named_so_far(olive) == [
+      "Chen",
+      "Acted for Larkspur.",
+      "Conflict",
+      "Ben",
+      "Is unwell.",
+      "Withdrew",
+      "Elif",
+      "Named",
+    ]
     expect becomes_true(15s, () => hal.is_visible("Ben has withdrawn"))
     expect featured_in(hal).is_empty()
+
+    olive.click("Record a conflict")
+    olive.type("Reason", "Knows the holder.")
+    olive.click("Record it")
+    expect olive.is_visible("The lists have nobody left") and olive.is_visible("Choose a new five")
+    expect olive.is_visible("Nobody is left.") and featured_in(olive).is_empty()
+    expect case.list_of(case.cora) == [2, 0, 1, 4] and case.list_of(case.hal) == [1, 2, 4, 3]
+    expect hal.is_visible("Only you can read this.")
   })
 }
 
-test "a tie is explained, and goes to whoever was offered first" with test_tabs {
+test "a tie goes to whoever was offered first" with test_tabs {
   play(() => {
     case = offered()
     case.cora.send(case.listing(case.cora, [3, 1, 0]))
     case.hal.send(case.listing(case.hal, [1, 3, 0]))
     tab = case.olive.open_tab(case.path())
     expect featured_in(tab) == ["Ben"]
-    expect tab.is_visible("Tied on a combined rank of 3, and came earlier in the offer.")
+
+    // That it was a tie would say something about the lists.
+    expect tab.is_visible(
+      "The desk has read the lists, and this is the best candidate who is left."
+    )
   })
 }
 
@@ -62,13 +76,17 @@ test "at the deadline, a missing list is no preference" with test_tabs {
   play(() => {
     case = offered()
     case.hal.send(case.listing(case.hal, [3, 1, 0, 2]))
-    expect case.seen_by(case.olive).tally is none
+    expect case.seen_by(case.olive).selection is none
     expect case.olive.send(case.confirming(3)) fails e
       and e.message == "Nobody is named until both lists are in or the deadline has passed."
 
     wait(75h)
-    expect tally_in(case.olive.open_tab(case.path()))[..2]
-      == ["Dara | 4th | no list | 1 | 1 | Named", "Ben | 2nd | no list | 2 | 2 | In reserve"]
+    tab = case.olive.open_tab(case.path())
+    expect featured_in(tab) == ["Dara"]
+    expect tab.texts(css(".closed-lists .status"))
+      == ["The complainant hasn't sent a list", "The holder's list is in"]
+    case.olive.send(case.passing_over(3))
+    expect case.named() == 1
     expect case.cora.open_tab(case.path())
       .is_visible("You didn't send one, which counts as having no preference.")
   })
@@ -88,7 +106,7 @@ test "only the case's officer decides, and only on the person who is named" {
   play(() => {
     case = ranked()
     for other in [copy case.cora, copy case.hal, officer("omar")] {
-      expect case.seen_by(other).tally is none
+      expect case.seen_by(other).selection is none
       for call in [case.confirming(2), case.passing_over(2), case.withdrawing(2)] {
         expect other.send(call) fails e and e.kind is :forbidden
       }

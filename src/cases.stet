@@ -8,9 +8,8 @@ import ./handling
 import ./history { Happening }
 import ./progress
 import ./records { Case, Person, Remedy }
-import ./selection { Offer }
+import ./selection { Offer, Selection }
 import ./state { State }
-import ./tally { Line }
 
 pub data Contact { name: Text, email: Text }
 
@@ -35,7 +34,7 @@ pub data CaseFile {
   response: Paper?,
   may_serve_again: Bool,
   offer: Offer?,
-  tally: List<Line>?,
+  selection: Selection?,
   ending: Ending?,
   history: List<Happening>,
 }
@@ -62,7 +61,7 @@ export query get(user: User, db: State, now: Now, id: Text) -> CaseFile {
       and case.service is not none
       and handling.may_serve(db, id, case),
     offer: case.round.map(round => selection.offer_in(db, user, id, round)),
-    tally: selection.tally_in(db, user, id, case, now),
+    selection: selection.selection_in(db, user, id, case, now),
     history: history.shown_to(place, db, id),
     ending: case.closing.map(it => Ending {
       outcome: it.outcome,

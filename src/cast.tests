@@ -88,9 +88,9 @@ pub fn Dispute.list_of(self, side: TestClient) -> List<Int> {
   @seen_by(side).offer?.own_list else []
 }
 
-// Whom the officer's table marks as named.
+// Whom the officer is shown as named.
 pub fn Dispute.named(self) -> Seat? {
-  @seen_by(@olive).tally?.first_where(line => line.standing is :named)?.seat
+  if @seen_by(@olive).selection?.pick is some(:named(seat)) { seat } else { none }
 }
 
 pub fn Dispute.confirming(self, seat: Seat, round: Int = 1) -> ExportCall<()> {

@@ -5,9 +5,9 @@ import ../share/ranking { Ranking, Seat, slate_size }
 pub data Lists { complainant: Ranking?, holder: Ranking? }
 
 // What one side has said about one candidate.
-pub type Mark = ranked(Int) | struck | no_preference
+type Mark = ranked(Int) | struck | no_preference
 
-pub fn mark(list: Ranking?, seat: Seat) -> Mark {
+fn mark(list: Ranking?, seat: Seat) -> Mark {
   claim match result {
     :ranked(rank) => list is some(ranking) and ranking.get(rank - 1) == seat
     :struck => strikes(list, seat)
@@ -20,7 +20,7 @@ pub fn mark(list: Ranking?, seat: Seat) -> Mark {
 }
 
 // Returns none if either side has struck the candidate.
-pub fn combined_rank(lists: Lists, seat: Seat) -> Int? {
+fn combined_rank(lists: Lists, seat: Seat) -> Int? {
   claim (result is none) == is_struck(lists, seat)
   claim if result is some(sum) { sum == total(lists, seat) }
 
@@ -65,7 +65,7 @@ spec fn strikes(list: Ranking?, seat: Seat) -> Bool {
   list is some(ranking) and not ranking.has(seat)
 }
 
-pub spec fn is_struck(lists: Lists, seat: Seat) -> Bool {
+spec fn is_struck(lists: Lists, seat: Seat) -> Bool {
   strikes(lists.complainant, seat) or strikes(lists.holder, seat)
 }
 

@@ -8,12 +8,12 @@ import ./appointments { Nominee }
 import ./cases
 import ./choice { Lists }
 import ./lists { Ballot }
-import ./records { Exclusion, Reason }
+import ./progress { Pick }
+import ./records { Exclusion, Reason, Round }
 import ./state { State }
-import ./tally
 
-// tally.stet's claims are about any two lists. This says that they're the ones that were saved.
-pub fn officer_is_shown_the_saved_lists(
+// choice.stet's claims are about any two lists. This says that they're the ones that were saved.
+pub fn officer_is_shown_whom_the_saved_lists_name(
   db: State,
   user: User,
   now: Now,
@@ -22,13 +22,27 @@ pub fn officer_is_shown_the_saved_lists(
   claim result
 
   file = cases.get(user, db, now, id) catch _ { return proof_only(true) }
-  lines =
-    file.tally else return proof_only(file.place is not :officer or file.stage is not :choosing)
+  is_owed = file.place is :officer and file.stage is :choosing | :appointed
+  shown = file.selection else return proof_only(not is_owed)
   round = db.cases.get(id)?.round else return proof_only(false)
-  proof_only(lines == tally.lines(saved_lists(db, id, round.number), round))
+  offer = file.offer else return proof_only(false)
+  proof_only(
+    is_true_of(shown.pick, saved_lists(db, id, round.number), round)
+      and shown.ruled_out.map(it => (it.seat, it.cause, it.reason))
+        == round.exclusions.map(it => (it.seat, it.cause, Text(it.reason)))
+      and offer.candidates.map(it => it.name) == round.candidates.map(it => it.panelist.name)
+  )
 }
 
-// The page takes the seat from the line that's marked as named, and the profile from the offer.
+fn is_true_of(pick: Pick, saved: Lists, round: Round) -> Bool {
+  match pick {
+    :named(seat) => round.appointed is none and choice.best(saved, round.ruled_out()) == seat
+    :appointed(seat) => round.appointed == seat
+    :nobody_left => round.appointed is none and choice.best(saved, round.ruled_out()) is none
+  }
+}
+
+// The page takes the seat from the selection, and the profile from the offer.
 pub fn officer_acts_on_whoever_is_shown(
   edit db: State,
   edit tx: Tx,
@@ -41,24 +55,22 @@ pub fn officer_acts_on_whoever_is_shown(
 
   file = cases.get(user, db, now, id) catch _ { return proof_only(true) }
   if now != tx.now or file.stage is not :choosing { return proof_only(true) }
-  named = file.tally?.first_where(line => line.standing is :named) else return proof_only(true)
+  some(:named(seat)) = file.selection?.pick else return proof_only(true)
   offer = file.offer else return proof_only(false)
-  seen = Seen.of(Nominee { round: offer.round, seat: named.seat })
+  seen = Seen.of(Nominee { round: offer.round, seat })
   var expected = db.cases.get(id)?.round else return proof_only(false)
   if conflict is some(reason) {
     appointments.record_conflict(user, edit db, edit tx, id, seen, reason) catch _ {
       return proof_only(false)
     }
 
-    expected.exclusions.push(Exclusion { seat: named.seat, cause: :conflict, reason })
+    expected.exclusions.push(Exclusion { seat, cause: :conflict, reason })
   } else {
     appointments.confirm(user, edit db, edit tx, id, seen) catch _ { return proof_only(false) }
-    expected.appointed = named.seat
+    expected.appointed = seat
   }
 
-  proof_only(
-    db.cases.get(id)?.round == expected and offer.candidates[named.seat].name == named.name
-  )
+  proof_only(db.cases.get(id)?.round == expected)
 }
 
 // The other side's list is left as it was, by a rule in rules.stet.
@@ -109,7 +121,8 @@ pub fn a_withdrawal_goes_back_to_the_lists(
   proof_only(
     later.stage is :choosing
       and round.ruled_out().has(seat)
-      and later.tally == tally.lines(earlier, round)
+      and later.selection is some(shown)
+      and is_true_of(shown.pick, earlier, round)
   )
 }
 
@@ -123,7 +136,7 @@ fn opened(sent: Private<Ranking>?) -> Ranking? {
   list.read(private_rows.read_as(list.owner))
 }
 
-// The history is all that tells the sides of an officer who took their case to read its lists.
+// The history is all that tells the sides of an officer who took over their case.
 pub fn the_sides_are_shown_who_has_come_and_gone(
   db: State,
   user: User,

@@ -351,6 +351,6 @@ test "a case that's settled early takes no more changes, and its lists stay seal
     expect case.give_to(officer("omar")) fails e and e.message == closed
     wait(75h)
     expect case.olive.send(case.confirming(4)) fails e and e.message == closed
-    expect case.seen_by(case.olive).tally is none
+    expect case.seen_by(case.olive).selection is none
   })
 }

@@ -53,12 +53,12 @@ test "the history has each step, but only the case's officer sees a conflict" wi
   })
 }
 
-test "an officer who takes a case to read its lists can't hide behind a colleague's name" {
+test "an officer who takes a case to see who is named can't hide behind a colleague's name" {
   play(() => {
     (case, omar) = (ranked(), officer("omar"))
     _ = omar.send(Server.account.rename(Edit.of("omar", "olive")))
     case.give_to(omar)
-    expect case.seen_by(omar).tally is not none
+    expect case.seen_by(omar).selection is not none
     case.give_to(case.olive)
     for side in [copy case.cora, copy case.hal] {
       expect case.seen_by(side).history.map(it => it.text).filter(it => it.contains("officer")) == [

@@ -23,7 +23,7 @@ import ./state { database }
 import ./strangers
 
 // Only these can look inside a saved list.
-claim never uses private_rows.read_as except [access.own_list, access.both_lists, state.State.rules]
+claim never uses private_rows.read_as except [access.own_list, access.pick, state.State.rules]
 
 // Nobody is disabled, given a role, invited or uninvited unless access.stet has allowed it.
 claim before members.disable(_, id, _, _) inside people.set_disabled { may_change(id) }

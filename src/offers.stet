@@ -4,7 +4,6 @@ import server/backend { Tx, User }
 import ../share/ranking { slate_size }
 import ./access
 import ./alarms
-import ./choice
 import ./history
 import ./progress
 import ./records { Candidate, Case, Round, Slate }
@@ -52,15 +51,9 @@ fn check_ready(db: State, user: User, id: Str, case: Case, now: Moment) {
     :filed => fail calls.invalid("Serve the complaint first.")
     :responding => fail calls.invalid("The holder still has time to respond.")
     :offering => {}
-    :choosing if has_nobody_left(db, user, id, case, now) => {}
+    :choosing if access.pick(db, user, id, now) == :nobody_left => {}
     else => fail calls.invalid("Five candidates have already been offered.")
   }
-}
-
-fn has_nobody_left(db: State, user: User, id: Str, case: Case, now: Moment) -> Bool {
-  access.both_lists(db, user, id, now) is some(lists)
-    and case.round is some(round)
-    and choice.best(lists, round.ruled_out()) is none
 }
 
 fn slate_of(db: State, user: User, panelist_ids: [Text]) -> Slate {

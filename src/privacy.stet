@@ -162,7 +162,7 @@ pub fn no_case_shows_a_conflict(
   proof_only(identical(before, after))
 }
 
-// The table of the lists and the history are the two parts of a reply that have room for one.
+// The selection and the history are the two parts of a reply that have room for one.
 pub fn only_its_officer_is_shown_a_reason(
   db: State,
   user: User,
@@ -173,7 +173,7 @@ pub fn only_its_officer_is_shown_a_reason(
 
   file = cases.get(user, db, now, id) catch _ { return proof_only(true) }
   if db.cases.get(id)?.officer?.email == db.people.get(user.id)?.email { return proof_only(true) }
-  proof_only(file.tally is none and file.history.all(it => it.reason.is_empty()))
+  proof_only(file.selection is none and file.history.all(it => it.reason.is_empty()))
 }
 
 // A proof can't tell that an index finds the same cases once one has changed. So this is about the

@@ -251,17 +251,17 @@ test "a holder who is made an admin still can't read the complainant's list" {
     (case, admin) = (ranked(), signed_in("admin"))
     admin.send(Server.people.set_role(id_of(admin, "hal"), :admin))
     seen = case.seen_by(case.hal)
-    expect seen.place is :holder and seen.tally is none and seen.offer?.own_list == [1, 2, 4, 3]
+    expect seen.place is :holder and seen.selection is none and seen.offer?.own_list == [1, 2, 4, 3]
     expect case.give_to(case.hal) fails e and e.kind is :forbidden
     expect case.hal.send(case.confirming(2)) fails e and e.kind is :forbidden
   })
 }
 
-test "an officer loses the lists with the case, or with the role" {
+test "an officer loses sight of who is named with the case, or with the role" {
   play(() => {
     (case, admin, omar) = (ranked(), signed_in("admin"), officer("omar"))
     case.give_to(omar)
-    expect case.seen_by(case.olive).tally is none and case.seen_by(omar).tally is not none
+    expect case.seen_by(case.olive).selection is none and case.seen_by(omar).selection is not none
     admin.send(Server.people.set_role(id_of(admin, "omar"), :party))
     expect case.seen_by(omar) fails e and e.kind is :not_found
   })

@@ -1,6 +1,7 @@
 // Works out where a case stands. That's never saved, so it's right as soon as a deadline passes.
 import calls
 import ../share/places { Place }
+import ../share/ranking { Seat }
 import ../share/stages { Stage }
 import ./records { Case, Round, SealedLists }
 import ./state { State }
@@ -23,6 +24,9 @@ pub fn lists_are_open(db: State, id: Str, round: Round, now: Moment) -> Bool {
     and round.appointed is none
     and round.exclusions.is_empty()
 }
+
+// What has come of a round's closed lists.
+pub type Pick = named(Seat) | appointed(Seat) | nobody_left
 
 // The deadline that the case is waiting on, if there is one.
 pub fn deadline_of(case: Case, stage: Stage) -> Moment? {

@@ -2,10 +2,10 @@
 import server/backend { User }
 import ../share/ranking { Ranking, Seat }
 import ./access
-import ./records { Case, Round }
+import ./progress { Pick }
+import ./records { Case, Cause, Round }
 import ./roster { Details }
 import ./state { State }
-import ./tally { Line }
 
 // The candidates are in the order of their seats. Everyone in the case sees the same offer, apart
 // from `own_list`.
@@ -35,7 +35,15 @@ pub fn offer_in(db: State, user: User, id: Str, round: Round) -> Offer {
   }
 }
 
+pub data RuledOut { key seat: Seat, cause: Cause, reason: Text }
+
+// `ruled_out` is in the order in which that happened.
+pub data Selection { pick: Pick, ruled_out: List<RuledOut> }
+
 // Returns none for all but the case's officer, and for them too while the lists are open.
-pub fn tally_in(db: State, user: User, id: Str, case: Case, now: Moment) -> List<Line>? {
-  tally.lines(try access.both_lists(db, user, id, now), try case.round)
+pub fn selection_in(db: State, user: User, id: Str, case: Case, now: Moment) -> Selection? {
+  (pick, round) = (try access.pick(db, user, id, now), try case.round)
+  ruled_out =
+    round.exclusions.map(it => RuledOut { seat: it.seat, cause: it.cause, reason: it.reason })
+  Selection { pick, ruled_out }
 }

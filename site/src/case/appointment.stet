@@ -2,27 +2,27 @@
 import calls
 import icons
 import widgets/dialog
+import /share/ranking { Seat }
 import /src/appointments { Nominee }
 import /src/cases { CaseFile }
 import /src/records { Reason }
 import /src/selection { Offer }
-import /src/tally { Line }
 import ../profile { FeaturedProfile }
 import ./step { Step }
 
 pub view Choosing(case: CaseFile, offer: Offer) {
-  if case.tally is none and offer.last_to_withdraw is some(name) {
+  if case.selection is none and offer.last_to_withdraw is some(name) {
     <Step title="{name} has withdrawn">
       <p>"The case officer is finding a replacement from the same lists."</p>
     </Step>
-  } else if case.tally is none {
+  } else if case.selection is none {
     <Step title="The lists have closed">
       <p>
         "The case officer is checking for conflicts of interest, and will then confirm who hears the case."
       </p>
     </Step>
-  } else if case.tally?.first_where(line => line.standing is :named) is some(named) {
-    <Naming case={case} offer={offer} named={named}/>
+  } else if case.selection?.pick is some(:named(seat)) {
+    <Naming case={case} offer={offer} seat={seat}/>
   } else {
     <Step title="The lists have nobody left" is_yours={true}>
       <p>
@@ -35,14 +35,15 @@ pub view Choosing(case: CaseFile, offer: Offer) {
   }
 }
 
-view Naming(case: CaseFile, offer: Offer, named: Line) {
-  live decision = calls.deciding_on(Nominee { round: offer.round, seat: named.seat })
+view Naming(case: CaseFile, offer: Offer, seat: Seat) {
+  live named = offer.candidates[seat]
+  live decision = calls.deciding_on(Nominee { round: offer.round, seat })
   live is_replacement = offer.last_to_withdraw is not none
   var is_recording = false
 
   fn confirm() {
     detail = "Both sides will be told."
-    if await dialog.confirm("Appoint {named.name}?", detail, accept: "Appoint") {
+    if await dialog.confirm("Appoint {@named.name}?", detail, accept: "Appoint") {
       await Server.appointments.confirm(case.id, @decision.seen)
     }
   }
@@ -53,15 +54,15 @@ view Naming(case: CaseFile, offer: Offer, named: Line) {
     }
     is_yours={true}
   >
-    <FeaturedProfile details={offer.candidates[named.seat]}/>
-    <p>{why_named(named, case.tally else [])}</p>
+    <FeaturedProfile details={@named}/>
+    <p>{why_named(offer)}</p>
     <div class="row">
       <button class="primary" on.click={await confirm()}>"Confirm the appointment"</button>
       <button on.click={@is_recording = true}>"Record a conflict"</button>
     </div>
     if @is_recording {
       <ReasonDialog
-        title="{named.name} has a conflict of interest"
+        title="{@named.name} has a conflict of interest"
         detail="They can't be named again in this case. The sides aren't told."
         on.close={@is_recording = false}
         on.record={await Server.appointments.record_conflict(case.id, @decision.seen, value)}
@@ -70,16 +71,11 @@ view Naming(case: CaseFile, offer: Offer, named: Line) {
   </Step>
 }
 
-fn why_named(named: Line, lines: [Line]) -> Text {
-  if named.complainant is :no_preference and named.holder is :no_preference {
-    return "Neither side sent a list, so the order of the offer decides."
-  }
-
-  rank = named.combined else panic("whoever is named hasn't been struck")
-  if lines.any(line => line.standing is :in_reserve and line.combined == rank) {
-    "Tied on a combined rank of {rank}, and came earlier in the offer."
+fn why_named(offer: Offer) -> Str {
+  if offer.complainant_has_sent or offer.holder_has_sent {
+    "The desk has read the lists, and this is the best candidate who is left."
   } else {
-    "A combined rank of {rank} is the lowest of those who are left."
+    "Neither side sent a list, so the order of the offer decides."
   }
 }
 

@@ -180,7 +180,7 @@ pub view OwnList(offer: Offer) {
       if offer.own_list is none {
         <p>"You didn't send one, which counts as having no preference."</p>
       } else {
-        <p>"Only you and the case officer can read this."</p>
+        <p>"Only you can read this."</p>
       }
     </hgroup>
     ranking = offer.own_list else return

@@ -2,10 +2,10 @@
 import /src/cases { CaseFile }
 import ./appointment { Appointed, Choosing }
 import ./ballot { ListEditor, OwnList }
+import ./closed_lists { ClosedLists }
 import ./closing { Closed }
 import ./offer { Offering, WaitingForLists }
 import ./service { Responding, Serving }
-import ./tally_table { TallyTable }
 
 pub view NextStep(case: CaseFile) {
   match (case.stage, case.offer) {
@@ -23,7 +23,9 @@ pub view NextStep(case: CaseFile) {
     (:choosing, some(offer)) => <Choosing case={case} offer={offer}/>
     (:appointed, some(offer)) => <Appointed case={case} offer={offer}/>
   }
-  if case.tally is some(lines) { <TallyTable lines={lines}/> }
+  if case.selection is some(selection) and case.offer is some(offer) {
+    <ClosedLists offer={offer} selection={selection}/>
+  }
   if case.place.is_party() and case.stage is not :ranking and case.offer is some(offer) {
     <OwnList offer={offer}/>
   }

@@ -30,12 +30,9 @@ pub view WaitingForLists(case: CaseFile, offer: Offer) {
     <p>
       "They close when both are in, or else at "
       <Deadline at={offer.deadline}/>
-      ". Until then, no officer can read them."
+      ". No officer can read them, even then."
     </p>
-    <div class="row" style.column-gap="1.5rem">
-      <Receipt side="complainant" has_sent={offer.complainant_has_sent}/>
-      <Receipt side="holder" has_sent={offer.holder_has_sent}/>
-    </div>
+    <Receipts offer={offer}/>
     <ol class="list" aria-label="Candidates">
       for seat, details in offer.candidates key seat {
         <li><span class="numeral">"{seat + 1}"</span><Profile details={details}/></li>
@@ -43,6 +40,13 @@ pub view WaitingForLists(case: CaseFile, offer: Offer) {
     </ol>
     if case.place is :officer { <ExtendButton id={case.id} deadline={offer.deadline}/> }
   </Step>
+}
+
+pub view Receipts(offer: Offer) {
+  <div class="row" style.column-gap="1.5rem">
+    <Receipt side="complainant" has_sent={offer.complainant_has_sent}/>
+    <Receipt side="holder" has_sent={offer.holder_has_sent}/>
+  </div>
 }
 
 view Receipt(side: Str, has_sent: Bool) {
