@@ -98,6 +98,18 @@ test "an offer needs service, time to rank, and either a response or the time fo
   })
 }
 
+test "an officer can't choose alone, by leaving the sides no time to answer" {
+  play(() => {
+    case = served()
+    ids = five.map(name => add_panelist(case.olive, name))
+    expect case.olive.send(case.serving("hal@example.com", due: Clock.now() + 1s)) fails e
+      and e.field == "deadline"
+    case.hal.send(Server.complaints.respond(case.id, "It's mine."))
+    expect case.olive.send(Server.offers.make(case.id, ids, Clock.now() + 1s)) fails e
+      and e.field == "deadline"
+  })
+}
+
 test "an edit to the roster doesn't change who was offered" {
   play(() => {
     case = offered()
