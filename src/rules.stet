@@ -233,6 +233,27 @@ fn is_ahead(deadline: Moment?, now: Moment) -> Bool {
   deadline is some(due) and now < due <= now + 24h * 90
 }
 
+// Moving the lists' deadline later is neither a service nor an offer, so it has no minimum.
+pub fn sides_get_a_day(before: State, after: State, author: Author) -> Bool {
+  after.cases.all_changes(before.cases, (_, was, next) => {
+    case = next else return true
+    (was?.service == case.service or is_a_day_away(case.service?.response_due, author.now))
+      and (was?.round?.number == case.round?.number
+        or is_a_day_away(case.round?.deadline, author.now))
+  })
+}
+
+fn is_a_day_away(deadline: Moment?, now: Moment) -> Bool {
+  deadline is some(due) and due >= now + 24h
+}
+
+pub fn time_to_respond_is_never_cut(before: State, after: State) -> Bool {
+  after.cases.all_changes(before.cases, (_, was, next) => {
+    earlier = was?.service else return true
+    next?.service is some(later) and later.response_due >= earlier.response_due
+  })
+}
+
 pub fn deadline_only_moves_later(before: State, after: State, author: Author) -> Bool {
   after.cases.all_changes(before.cases, (id, was, next) => {
     (earlier, later) = (was?.round else return true, next?.round else return true)

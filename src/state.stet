@@ -242,6 +242,18 @@ pub State is saved_state.Stored {
     )
     proved require deadline_is_ahead
 
+    has_a_day = tx.keeps_rule(
+      "a service or an offer gives at least 24 hours",
+      rules.sides_get_a_day(before, after, author),
+    )
+    proved require has_a_day
+
+    never_cut = tx.keeps_rule(
+      "the time to respond is never brought forward",
+      rules.time_to_respond_is_never_cut(before, after),
+    )
+    proved require never_cut
+
     by_its_side = tx.keeps_rule(
       "only a side itself sends its list",
       rules.list_is_the_sides_own(before, after, author),

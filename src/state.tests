@@ -386,6 +386,42 @@ test "a new deadline is in the next 90 days" {
   expect broken_by("olive", offered(), db => move_deadline(edit db, 91)) == rule
 }
 
+test "a service or an offer gives at least 24 hours" {
+  (due, expected) =
+    each((day(6) - 1ms, "a service or an offer gives at least 24 hours"), (day(6), ""))
+  unserved = after_edit(filed(), db => give_case(edit db, "olive"))
+  for before in [unserved, served()] {
+    expect broken_by("olive", before, 5, db => {
+      change_case(edit db, case => case.service = Service {
+        holder: person("hal"),
+        response_due: due,
+      })
+    }) == expected
+  }
+
+  expect broken_by("olive", responded(), 5, db => {
+    offer(edit db)
+    change_round(edit db, round => round.deadline = due)
+  }) == expected
+
+  expect broken_by("olive", spent(), 5, db => {
+    offer_again(edit db, second_five)
+    change_round(edit db, round => round.deadline = due)
+  }) == expected
+}
+
+test "a shorter deadline that's already saved stands, and can be moved a little later" {
+  before = after_edit(offered(), db => change_round(edit db, round => round.deadline = day(0) + 1m))
+  expect broken_by("omar", before, db => give_case(edit db, "omar")) == ""
+  expect broken_by("olive", before, db => change_round(edit db, it => it.deadline += 1m)) == ""
+}
+
+test "the time to respond is never brought forward" {
+  before = after_edit(served(), db => serve(edit db, "hal", due: 20))
+  (due, expected) = each((19, "the time to respond is never brought forward"), (20, ""), (21, ""))
+  expect broken_by("olive", before, db => serve(edit db, each("hal", "sam"), due: due)) == expected
+}
+
 test "a new offer is open to both sides" {
   early = after_edit(spent(), db => send_list(edit db, each("cora", "hal"), [0, 1, 2], round: 2))
   expect rules.every_list_has_its_offer(spent()) and not rules.every_list_has_its_offer(early)
