@@ -9,7 +9,6 @@ Each has the answer that the app gives today.
 5. **Does a side ever see the other's list, or the totals?** Never, even after the case is closed. Nor is it told who was passed over for a conflict, since that would give away the order. It does learn who is appointed, and whether a new five are offered, and may guess something from those.
 6. **What if everyone who is left has a conflict or withdraws?** A struck candidate is never brought back. The officer offers five new people, and both sides rank again.
 7. **Can a list be sent after the deadline?** No, even if it's that side's first.
-8. **How little time may an officer give a side?** Any time in the future will do, even a minute, and serving again may shorten the time to respond. The history shows each deadline. With a minute for the lists, neither side sends one, and the officer's own order picks the panelist. The alternative is a minimum, such as two days.
 9. **Should a case wait for a side whose account is disabled after service?** It doesn't. An officer who isn't a party may disable one, as for abuse, and the deadlines go on. So they do if an officer invites a holder who hasn't joined, and the invitation expires. The alternative is to stop the case's clock.
 10. **May an admin be a party?** Yes, and that's a way around the spec's rule that neither side reads the other's list. They can invite a second address of their own as an officer, take over their case from it, read the closed lists and run the case. The history shows only that address. The desk can't tell that two addresses are one person, so the alternative is a rule that admins aren't parties, or a second admin's approval of each officer.
 11. **May an officer be a party?** Yes. They can still add panelists and mark others as not taking cases, which shapes their own five. One who holds the domain name can take the case before it's served, and dismiss it. The alternatives are to freeze the roster for them, and to have a second officer confirm a dismissal before service.
@@ -45,6 +44,8 @@ Each has the answer that the app gives today.
 ### The lists
 - The first five are offered only after service, once the holder has responded or the time to respond is over.
 - A new deadline, for a response or for the lists, is in the future and within 90 days.
+- Every service and every offer gives at least 24 hours from that moment. Deadlines that are already saved stand.
+- Serving again, on any address, may keep the time to respond, but never brings it forward.
 - A new offer starts with its lists open, and with neither sent.
 - Both sides are offered the same five different people, in the same order, and the offer never changes.
 - A list strikes at most two, and ranks each of the rest once.
@@ -52,7 +53,7 @@ Each has the answer that the app gives today.
 - Nobody but its author can read a list, in any case, open or closed. What's in it changes nothing that anyone else is told, except who is named, or that nobody is left. So no rank, total, strike or tie is given out, nor who comes next or how many are left.
 - Once the lists close, the case's officer sees who is named or appointed, or that nobody is left, and who had a conflict or withdrew, with the reason. Nobody else learns of a conflict.
 - Lists can't change once both are in, or once the deadline has passed.
-- A deadline can only be moved later, and only while the lists are open.
+- The lists' deadline can only be moved later, by any amount, and only while they're open.
 
 ### The choice
 - Nobody is named until both lists are in or the deadline has passed.
@@ -67,6 +68,7 @@ Each has the answer that the app gives today.
 - The officer, and not the complainant, says who the holder is, by serving the complaint on an email address. Whoever has confirmed that address is the holder, whether they join before or after. Serving again corrects the address, or sets a new time to respond. An address that can't be mailed is refused.
 - An address is the same whatever its capitals, and however an accent is typed. The desk shows the spelling that it had first. But ann@müller.de and ann@xn--mller-kva.de are two addresses, so a holder joins with the one that their mail names.
 - A complaint's domain name loses a leading "www.", even if that's the name itself, as in www.co.uk.
+- The 24 hours are counted from the instant of sending, so at 09:00:30 a deadline of 09:00 the next day is refused. Serving again can't keep a deadline that's less than 24 hours away. A new five's deadline may be earlier than the spent five's was.
 - A holder who hasn't responded can still rank.
 - A late response is accepted while the case is open, and is marked as late.
 - Any officer who isn't a party can take over a case. Both sides see that in its history, with the officer's name and address.

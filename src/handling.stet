@@ -48,7 +48,11 @@ export mutation serve(
   check_holder(case, holder.email)
   check_can_get_in(tx, holder.email)
   check_can_get_in(tx, case.complaint.complainant.email)
-  progress.check_deadline(deadline, tx.now)
+  progress.check_gives_a_day(deadline, tx.now)
+  if case.service is some(earlier) and deadline < earlier.response_due {
+    fail calls.invalid("Serving again can't bring the time to respond forward.", field: "deadline")
+  }
+
   case.service = Service { holder, response_due: deadline }
   db.cases.put(id, case)
   history.record(edit db, edit tx, id, :served(deadline))

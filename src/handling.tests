@@ -121,10 +121,51 @@ test "only the case's officer serves it, on someone else, with a deadline that m
       expect case.olive.send(case.serving(email)) fails e and e.kind is :invalid
     }
 
-    for due in [noon_on_march(1) - 4h, noon_on_march(1) + 24h * 90] {
+    for (due, refusal) in [
+      (noon_on_march(1) - 4h, "Give at least 24 hours from now."),
+      (noon_on_march(1) + 24h * 90, "Choose a time in the next 90 days."),
+    ] {
       expect case.olive.send(case.serving("nina@example.com", due: due)) fails e
-        and e.message == "Choose a time in the next 90 days."
+        and e.message == refusal
     }
+  })
+}
+
+test "a service gives 24 hours, and serving again doesn't bring the time to respond forward" {
+  play(() => {
+    case = filed()
+    case.give_to(case.olive)
+    too_soon = "Give at least 24 hours from now."
+    expect case.olive.send(case.serving("hal@example.com", due: noon_on_march(2) - 3h - 1m)) fails e
+      and e.message == too_soon
+
+    // A scene is already a moment past 09:00. progress.tests has the exact limit.
+    case.olive.send(case.serving("hal@example.com", due: Clock.now() + 24h + 1s))
+    case.olive.send(case.serving("hal@example.com", due: noon_on_march(20)))
+    for email in ["hal@example.com", "nina@example.com"] {
+      expect case.olive.send(case.serving(email, due: noon_on_march(19))) fails e
+        and e.message == "Serving again can't bring the time to respond forward."
+    }
+
+    case.olive.send(case.serving("nina@example.com", due: noon_on_march(20)))
+
+    // On its last day the deadline can't be kept, since a new holder would have too little time.
+    wait(24h * 19)
+    expect case.olive.send(case.serving("hal@example.com", due: noon_on_march(20))) fails e
+      and e.message == too_soon
+  })
+}
+
+test "the form for serving again doesn't suggest a time that's too early" with test_tabs {
+  play(() => {
+    case = served()
+    case.olive.send(case.serving("hal@example.com", due: noon_on_march(30)))
+    olive = case.olive.open_tab(case.path())
+    olive.click("Serve again")
+    expect olive.value("Response due") == "2027-03-30T12:00"
+    olive.type("Response due", "2027-03-29T12:00")
+    olive.click("Serve the complaint")
+    expect olive.is_visible("Serving again can't bring the time to respond forward.")
   })
 }
 

@@ -34,7 +34,7 @@ export mutation make(
   var case = access.case_to_handle(db, user, id)
   check_ready(db, user, id, case, tx.now)
   candidates = slate_of(db, user, panelist_ids)
-  progress.check_deadline(deadline, tx.now)
+  progress.check_gives_a_day(deadline, tx.now)
   if candidates.first_where(it => case.has_offered(it.panelist_id)) is some(repeated) {
     fail calls.invalid("{repeated.panelist.name} has already been offered in this case.")
   }

@@ -88,12 +88,14 @@ test "an offer needs service, time to rank, and either a response or the time fo
       and e.message == "The holder still has time to respond."
 
     wait(1h)
-    for due in [noon_on_march(3), noon_on_march(4) + 24h * 90] {
-      expect case.olive.send(Server.offers.make(case.id, ids, due)) fails e
-        and e.message == "Choose a time in the next 90 days."
+    for (due, refusal) in [
+      (noon_on_march(3), "Give at least 24 hours from now."),
+      (noon_on_march(4) + 24h * 90, "Choose a time in the next 90 days."),
+    ] {
+      expect case.olive.send(Server.offers.make(case.id, ids, due)) fails e and e.message == refusal
     }
 
-    case.olive.send(case.offering(ids))
+    case.olive.send(Server.offers.make(case.id, ids, noon_on_march(5)))
     case.hal.send(case.listing(case.hal, [0, 1, 2]))
   })
 }
@@ -107,6 +109,21 @@ test "an officer can't choose alone, by leaving the sides no time to answer" {
     case.hal.send(Server.complaints.respond(case.id, "It's mine."))
     expect case.olive.send(Server.offers.make(case.id, ids, Clock.now() + 1s)) fails e
       and e.field == "deadline"
+  })
+}
+
+test "an offer gives 24 hours, but moving its deadline later has no minimum" {
+  play(() => {
+    case = responded()
+    ids = five.map(name => add_panelist(case.olive, name))
+    expect case.olive.send(Server.offers.make(case.id, ids, noon_on_march(2) - 3h - 1m)) fails e
+      and e.message == "Give at least 24 hours from now."
+    case.olive.send(Server.offers.make(case.id, ids, noon_on_march(2)))
+    case.cora.send(case.listing(case.cora, [0, 1, 2]))
+
+    wait(26h)
+    case.olive.send(Server.offers.extend(case.id, noon_on_march(2) + 3h))
+    expect case.seen_by(case.hal).offer?.deadline == noon_on_march(2) + 3h
   })
 }
 

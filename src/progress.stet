@@ -59,3 +59,13 @@ pub fn check_deadline(deadline: Moment, now: Moment) {
     fail calls.invalid("Choose a time in the next 90 days.", field: "deadline")
   }
 }
+
+// For a service or an offer. With no time to answer, the sides would leave the choice to the
+// officer.
+pub fn check_gives_a_day(deadline: Moment, now: Moment) {
+  if deadline < now + 24h {
+    fail calls.invalid("Give at least 24 hours from now.", field: "deadline")
+  }
+
+  check_deadline(deadline, now)
+}

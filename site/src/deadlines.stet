@@ -9,9 +9,11 @@ pub view Deadline(at: Moment) {
   <span style.white-space="nowrap">"(" <RelativeTime at={at}/> ")"</span>
 }
 
-// Suggests the end of the working day, some days after `from` or else after today.
-pub view DeadlineField(label: Str, days: Int, from: Moment? = none) {
-  var suggested = end_of_day((from else Clock.now()) + 24h * days)
+// Suggests the end of the working day, some days after `from` or else after today, or `earliest` if
+// that's later.
+pub view DeadlineField(label: Str, days: Int, from: Moment? = none, earliest: Moment? = none) {
+  var suggested =
+    max(end_of_day((from else Clock.now()) + 24h * days), earliest else Moment.epoch())
 
   <div>
     <label>

@@ -73,7 +73,7 @@ pub view ServeAgainButton(case: CaseFile) {
     <dialog.Dialog aria-label="Serving again" on.close={@is_open = false}>
       <h2>"Serve again"</h2>
       <p class="muted">
-        "Correct the holder, or give them more time. An address that you replace can no longer open the case."
+        "Correct the holder, or give them more time. They get at least 24 hours, and the time to respond can't be brought forward. An address that you replace can no longer open the case."
       </p>
       <ServiceForm case={case} on.served={@is_open = false}>
         <button type="button" on.click={@is_open = false}>"Cancel"</button>
@@ -110,7 +110,7 @@ view ServiceForm(case: CaseFile, on.served, children: view()) {
         required
         autocomplete="off"
       />
-      <DeadlineField label="Response due" days={20}/>
+      <DeadlineField label="Response due" days={20} earliest={case.response_due}/>
     </div>
     <footer>children() <button class="primary">"Serve the complaint"</button></footer>
   </form>
