@@ -1,0 +1,1 @@
+// What an officer needs to know about an open case, and wouldn't otherwise notice.
