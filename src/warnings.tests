@@ -1,7 +1,9 @@
+import calls { Seen }
 import test_tabs { BrowserTab, css }
-import server/scenarios { becomes_true, kill, set_peer, start }
+import server/scenarios { becomes_true, kill, set_peer, start, wait }
 import ./account { joined }
-import ./cast { filed, noon_on_march, officer }
+import ./cast { Dispute, filed, noon_on_march, officer }
+import ./handling
 import ./main { play }
 import ./people { id_of }
 
@@ -9,6 +11,7 @@ with scenarios
 
 const not_mailed = "The mail that serves the holder hasn't gone yet."
 const not_joined = "The holder hasn't joined yet."
+const complainant_disabled = "The complainant's account is disabled, so they can't sign in."
 const holder_disabled = "The holder's account is disabled, so they can't sign in."
 
 fn warnings_in(tab: BrowserTab) -> List<Text> { tab.texts(css(".warnings .alert")) }
@@ -35,5 +38,97 @@ test "the officer is warned for as long as the holder may be missing the case" w
     expect becomes_true(15s, () => warnings_in(olive) == [holder_disabled])
     expect warnings_in(cora).is_empty()
     expect case.seen_by(case.olive).response_due == noon_on_march(3)
+  })
+}
+
+type Someone = cora | hal | nina
+
+type Step =
+  | serve_hal
+  | serve_nina
+  | relay_fails(is_refusal: Bool)
+  | relay_recovers
+  | invite_nina
+  | nina_joins
+  | disable_or_enable(Someone)
+  | restart
+
+type Steps = List<Step> where 4 <= it.size <= 10
+
+data Model {
+  holder: Someone? = none,
+  is_relay_up: Bool = true,
+  is_mail_waiting: Bool = false,
+  is_nina_invited: Bool = false,
+  has_nina_joined: Bool = false,
+  disabled: List<Someone> = [],
+}
+
+fn Model.warnings(self) -> List<Text> {
+  var expected = List<Text>()
+  if @is_mail_waiting { expected.push(not_mailed) }
+  if @holder == :nina and not @has_nina_joined { expected.push(not_joined) }
+  if @disabled.has(:cora) { expected.push(complainant_disabled) }
+  if @holder is some(holder) and @disabled.has(holder) { expected.push(holder_disabled) }
+  expected
+}
+
+// Does nothing if the step isn't possible now.
+fn Model.take_step(edit self, case: Dispute, step: Step) {
+  olive = case.olive
+  match step {
+    :serve_hal | :serve_nina => {
+      holder: Someone = if step is :serve_hal { :hal } else { :nina }
+      if @disabled.has(holder) or @disabled.has(:cora) { return }
+      if holder is :nina and @is_nina_invited { return }
+      seen = Seen.of(case.seen_by(olive).holder?.email)
+      address = "{holder.name}@example.com"
+      olive.send(Server.handling.serve(case.id, seen, "Holder", address, noon_on_march(20)))
+      (@holder, @is_mail_waiting) = (holder, not @is_relay_up)
+    }
+    :relay_fails(is_refusal) => {
+      set_peer("smtp", if is_refusal { :status(550) } else { :down }, optional: true)
+      @is_relay_up = false
+    }
+    :relay_recovers => {
+      set_peer("smtp", :ok, optional: true)
+      wait(2h)
+      (@is_relay_up, @is_mail_waiting) = (true, false)
+    }
+    :invite_nina => if not @has_nina_joined and not @is_nina_invited {
+      olive.send(Server.people.invite("Nina", "nina@example.com", :party))
+      @is_nina_invited = true
+    }
+    :nina_joins => if @is_relay_up and not @has_nina_joined {
+      if @is_nina_invited { olive.send(Server.people.withdraw(id_of(olive, "nina"))) }
+      _ = joined("nina")
+      (@is_nina_invited, @has_nina_joined) = (false, true)
+    }
+    :disable_or_enable(who) => if who is not :nina or @has_nina_joined {
+      was_disabled = @disabled.has(who)
+      olive.send(Server.people.set_disabled(id_of(olive, who.name), not was_disabled))
+      if was_disabled { @disabled.retain(it => it != who) } else { @disabled.push(who) }
+    }
+    :restart => {
+      kill()
+      start([])
+    }
+  }
+}
+
+test "after any steps, the officer has just the warnings that are true" (steps: Steps)
+    with test_tabs {
+  set_time_limit(5m)
+  play(() => {
+    case = filed()
+    case.give_to(case.olive)
+    var model = Model {}
+    for step in steps {
+      model.take_step(case, step)
+      wait(10s)
+      tab = case.olive.open_tab(case.path())
+      expect warnings_in(tab) == model.warnings()
+      tab.close()
+    }
   })
 }
