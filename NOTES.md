@@ -14,7 +14,6 @@ Each has the answer that the app gives today.
 11. **May an officer be a party?** Yes. They can still add panelists and mark others as not taking cases, which shapes their own five. One who holds the domain name can take the case before it's served, and dismiss it. The alternatives are to freeze the roster for them, and to have a second officer confirm a dismissal before service.
 12. **Should anyone check an officer?** Nobody does. Any officer can take over a case and read its closed lists, and can record conflicts until the lists name someone whom they prefer. The sides see the takeover, but not the conflicts. The alternative is an admin's approval of both.
 13. **What happens to the cases of an officer who leaves?** They stay in that officer's name, on the Open shelf, until a colleague takes them over. They're on nobody's To do, and nobody is mailed. The alternative is to hand them back to the desk.
-14. **Should a case wait until the holder's mail has arrived?** It doesn't, and the officer isn't told of a mail that's refused or bounces. The alternative is to show that on the case.
 15. **How much may a stranger file?** An account may have 50 complaints waiting to be served, which is at most 8 MB of memory. Someone who makes dozens of accounts could still fill a small server, and responses and lists would then be refused while deadlines run. The alternative is a fee, or an officer's approval of each new complainant.
 
 ## Rules that must always hold
@@ -33,6 +32,7 @@ Each has the answer that the app gives today.
 - Nobody files a complaint while they have 50 that no officer has served or closed.
 - Nobody is on both sides of a case, or is the officer of their own.
 - A complaint isn't served while either side's account is disabled, or an invitation is holding the holder's address. The officer is told which, and has it put right first.
+- An open case warns its officer of each of these while it's true: the relay hasn't accepted the holder's mail for the latest service, the holder hasn't joined, or a side's account is disabled, saying which. The sides see none of them. Deadlines go on, and nothing is blocked.
 - Only the holder can respond, and a response is never changed.
 - A response and a closing are dated as they happen.
 - The holder can't be swapped for someone else once they've responded or been offered candidates.
@@ -69,6 +69,7 @@ Each has the answer that the app gives today.
 - An address is the same whatever its capitals, and however an accent is typed. The desk shows the spelling that it had first. But ann@müller.de and ann@xn--mller-kva.de are two addresses, so a holder joins with the one that their mail names.
 - A complaint's domain name loses a leading "www.", even if that's the name itself, as in www.co.uk.
 - The 24 hours are counted from the instant of sending, so at 09:00:30 a deadline of 09:00 the next day is refused. Serving again can't keep a deadline that's less than 24 hours away. A new five's deadline may be earlier than the spent five's was.
+- A holder who has an invitation and hasn't accepted it hasn't joined. A service that was saved before the desk tracked its mail gets no warning about that mail.
 - A holder who hasn't responded can still rank.
 - A late response is accepted while the case is open, and is marked as late.
 - Any officer who isn't a party can take over a case. Both sides see that in its history, with the officer's name and address.

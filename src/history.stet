@@ -9,9 +9,10 @@ import ./state { State }
 
 // Also mails whoever should know. Call this after saving the change that it describes.
 pub fn record(edit db: State, edit tx: Tx, case_id: Str, event: Event, reason: Str = "") {
-  db.history.insert((case_id, tx.new_id()), Entry { event, at: tx.now, reason })
+  entry_id = tx.new_id()
+  db.history.insert((case_id, entry_id), Entry { event, at: tx.now, reason })
   case = db.cases.get(case_id) else panic("only a saved case has a history")
-  notices.announce(edit tx, case_id, case, event)
+  notices.announce(edit db, edit tx, case_id, case, event, entry_id)
 }
 
 pub data Happening {

@@ -12,9 +12,10 @@ import ./access
 import ./events { Event }
 import ./mail_settings
 import ./records { Case }
-import ./state { database }
+import ./state { database, State }
 
-data Notice { to: Text, case_id: Text, subject: Text, text: Text }
+// Only the mail that serves a holder has a `service_id`, which is as in `State.unmailed`.
+data Notice { to: Text, case_id: Text, subject: Text, text: Text, service_id: Text? = none }
 Notice is Json { is_saved = true }
 
 data Notices {}
@@ -38,18 +39,43 @@ fn audience(event: Event) -> List<Place> {
   }
 }
 
-pub fn announce(edit tx: Tx, case_id: Str, case: Case, event: Event) {
+pub fn announce(
+  edit db: State,
+  edit tx: Tx,
+  case_id: Str,
+  case: Case,
+  event: Event,
+  entry_id: Str,
+) {
+  if event is :served(_) { db.unmailed.put(case_id, entry_id) }
   for place in audience(event) {
-    notify(edit tx, case_id, case, place, event.sentence(), event.deadline())
+    service_id: Text? = if event is :served(_) and place is :holder { entry_id } else { none }
+    notify(
+      edit tx,
+      case_id,
+      case,
+      place,
+      event.sentence(),
+      event.deadline(),
+      service_id: service_id,
+    )
   }
 }
 
 // The mail is saved with the change, and sent once that has been.
-pub fn notify(edit tx: Tx, case_id: Str, case: Case, place: Place, news: Str, deadline: Moment?) {
+pub fn notify(
+  edit tx: Tx,
+  case_id: Str,
+  case: Case,
+  place: Place,
+  news: Str,
+  deadline: Moment?,
+  service_id: Text? = none,
+) {
   to = address_of(case, place) else return
   subject = "{case.complaint.domain} ({case.complaint.reference})"
   text = if deadline is some(due) { "{news}\nThe deadline is {in_utc(due)}." } else { news }
-  Notices {}.add(edit tx, case_id, Notice { to, case_id, subject, text })
+  Notices {}.add(edit tx, case_id, Notice { to, case_id, subject, text, service_id })
 }
 
 fn address_of(case: Case, place: Place) -> Text? {
@@ -70,18 +96,25 @@ fn in_utc(moment: Moment) -> Text {
 // `account_mail.send_links` logs why.
 pub fn send_queued() {
   (mailer, site_url) = (mail_settings.mailer(), mail_settings.site_url()) catch _ { return }
-  Notices {}.run_calls(database, :one_peer, job => send(mailer, site_url, job), options: retries)
+  Notices {}.run(
+    database,
+    :one_peer,
+    job => send(mailer, site_url, job),
+    note_sent,
+    options: retries,
+  )
 }
 
 // A holder hears of a complaint in no other way, and a relay may refuse a mail only because a
 // mailbox is full. So each is tried hourly for 90 days, which is the longest deadline.
 const retries = jobs.Options { waits: [5s, 1m, 10m, 1h], give_up: :after_tries(24 * 90) }
 
-fn send(mailer: mail_settings.Mailer, site_url: Href, job: jobs.Job<Notice>) {
-  Notice { to, case_id, subject, text } = job.value
+// Returns true once the relay has accepted the mail, or false if it's no longer wanted.
+fn send(mailer: mail_settings.Mailer, site_url: Href, job: jobs.Job<Notice>) -> Bool {
+  Notice { to, case_id, subject, text, .. } = job.value
 
   // They may have lost their place in the case, even since this was queued.
-  if not access.may_be_mailed(database.state(), database.members(), case_id, to) { return }
+  if not access.may_be_mailed(database.state(), database.members(), case_id, to) { return false }
   address = smtp.Address.parse_international(to) else fail jobs.give_up(error.other("bad address"))
   link: Href = "{site_url}/cases/{case_id}"
   message = smtp.Mail {
@@ -92,4 +125,12 @@ fn send(mailer: mail_settings.Mailer, site_url: Href, job: jobs.Job<Notice>) {
   }
 
   jobs.require_sent(mail.try_send_smtp(mailer.relay, job.idempotency_key, message))
+  true
+}
+
+// The complaint may have been served again meanwhile, and that service has a mail of its own.
+fn note_sent(edit db: State, edit _tx: Tx, notice: Notice, is_sent: Bool) {
+  if is_sent and notice.service_id is some(id) and db.unmailed.get(notice.case_id) == id {
+    db.unmailed.remove(notice.case_id)
+  }
 }

@@ -3,6 +3,7 @@
 // answers.
 import extra/data_table { Query }
 import server/backend { Now, User }
+import server/members { Members }
 import server/private_rows { Private }
 import ../share/ranking { Ranking, Seat }
 import ./access { Involvement }
@@ -13,6 +14,8 @@ import ./fairness
 import ./records { Entry, Exclusion, Reason, Round }
 import ./roles { Role }
 import ./state { State }
+import ./strangers
+import ./warnings
 
 type Answer<T, E> = replied(T) | refused(E)
 
@@ -110,6 +113,21 @@ pub fn docket_shows_no_hidden_list(
   proof_only(identical(before, after))
 }
 
+pub fn warnings_show_no_hidden_list(
+  edit db: State,
+  accounts: Members,
+  user: User,
+  id: Text,
+  rewrite: Rewrite,
+) -> ProofOnly<Bool> fails nothing {
+  claim result
+
+  before = answer(() => warnings.shown_to(user, db, accounts, id))
+  if not rewrite_hidden_list(edit db, user, rewrite) { return proof_only(true) }
+  after = answer(() => warnings.shown_to(user, db, accounts, id))
+  proof_only(identical(before, after))
+}
+
 // ## Conflicts
 
 // A conflict that could have been recorded: where it would come among the round's exclusions, and
@@ -195,4 +213,13 @@ pub fn no_row_shows_a_conflict(
 fn row_for(db: State, user: User, now: Moment, id: Str) -> Summary {
   (case, place) = access.case(db, user, id)
   docket.summary(db, Involvement { id, case, place }, now)
+}
+
+// ## Warnings
+
+pub fn a_side_is_shown_no_warning(db: State, accounts: Members, user: User, id: Text) -> ProofOnly<Bool> fails nothing {
+  claim result
+
+  shown = warnings.shown_to(user, db, accounts, id) catch _ { return proof_only(true) }
+  proof_only(shown.is_empty() or not strangers.is_a_side(db, user, id))
 }

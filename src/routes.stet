@@ -18,6 +18,7 @@ import ./people
 import ./reset
 import ./roster
 import ./state { database }
+import ./warnings
 
 // To keep one user from filling the server, add `calls_per_tenant` (`stet doc OVERLOAD`).
 pub fn config() -> http.Config {
@@ -40,6 +41,7 @@ pub fn add(edit router: backend.Router) {
   people.add_routes(edit router)
   reset.add_routes(edit router)
   roster.add_routes(edit router)
+  warnings.add_routes(edit router)
   router.stream("GET /exhibits/:id/:exhibit_id", exhibits.send)
   backend.add_sign_out(edit router, database)
   router.background(() => account_mail.send_codes(database))

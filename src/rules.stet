@@ -120,6 +120,12 @@ test "a disabled account shuts its owner out, and so does an invitation" {
   expect not can_get_in(Member { ..hal, invited: true })
 }
 
+pub fn service_starts_unmailed(before: State, after: State) -> Bool {
+  after.cases.all_changes(before.cases, (id, was, next) => {
+    was?.service == next?.service or after.unmailed.has(id)
+  })
+}
+
 pub fn closed_case_is_fixed(before: State, after: State) -> Bool {
   after.cases.all_old_rows(before.cases, case => case.closing is none)
     and after.responses.all_changes(

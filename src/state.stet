@@ -23,6 +23,10 @@ pub type State {
   pub lists: store.Table<(Text, Int), SealedLists> = store.Table(),  // by case id and round
   pub history: store.Table<(Text, Text), Entry> = store.Table(),  // by case id, and then in order
   pub alarms: store.Table<Text, Alarm, store.InMemory, AlarmIndexes> = store.Table(),  // by case id
+
+  // The cases whose latest service the relay hasn't accepted for the holder, each with the id of
+  // that service's entry in the history.
+  pub unmailed: store.Table<Text, Text> = store.Table(),
 }
 
 pub State is store.Tables
@@ -113,6 +117,7 @@ pub State is saved_state.Stored {
       lists: _,
       history: _,
       alarms: _,
+      unmailed: _,
     } = after
 
     author = rules.author_of(before, tx)
@@ -180,6 +185,10 @@ pub State is saved_state.Stored {
       rules.served_sides_can_get_in(before, after, tx.members),
     )
     proved require sides_can_get_in
+
+    starts_unmailed =
+      tx.keeps_rule("a service starts as unmailed", rules.service_starts_unmailed(before, after))
+    proved require starts_unmailed
 
     stays_closed =
       tx.keeps_rule("a closed case never changes", rules.closed_case_is_fixed(before, after))

@@ -138,6 +138,8 @@ fn serve(edit db: State, name: Str, due: Int = 1) {
     holder: person(name),
     response_due: day(due),
   })
+
+  db.unmailed.put("tea", "the service")
 }
 
 fn served() -> State {
@@ -194,6 +196,14 @@ test "a complaint isn't served while a side is shut out" {
   saved_state.run_rules(before, after, edit tx)
   expect tx.broken_rule.map(rule => "{rule.text()}")
     == if name == "sam" { none } else { "a complaint isn't served while a side is shut out" }
+}
+
+test "a service starts as unmailed" {
+  expect broken_by("", served(), db => db.unmailed.remove("tea")) == ""
+  expect broken_by("olive", served(), db => {
+    serve(edit db, "sam")
+    db.unmailed.remove("tea")
+  }) == "a service starts as unmailed"
 }
 
 fn round_of(number: Int, names: [Text], due: Int = 5) -> Round {
@@ -392,6 +402,7 @@ test "a service or an offer gives at least 24 hours" {
   unserved = after_edit(filed(), db => give_case(edit db, "olive"))
   for before in [unserved, served()] {
     expect broken_by("olive", before, 5, db => {
+      serve(edit db, "hal")
       change_case(edit db, case => case.service = Service {
         holder: person("hal"),
         response_due: due,

@@ -3,6 +3,7 @@
 import calls { CallError, Seen }
 import extra/data_table { Query }
 import server/backend { Now, Tx, User }
+import server/members { Members }
 import ../share/outcomes { Outcome }
 import ../share/ranking { Ranking }
 import ./access
@@ -17,9 +18,10 @@ import ./offers
 import ./records { Name, Note, Reason, Statement }
 import ./roles { Role }
 import ./state { State }
+import ./warnings
 
 // This doesn't call access.stet, or a mistake there would change the claims along with the code.
-fn is_a_side(db: State, user: User, id: Str) -> Bool {
+pub fn is_a_side(db: State, user: User, id: Str) -> Bool {
   email = db.people.get(user.id)?.email else return false
   case = db.cases.get(id) else return false
   case.complaint.complainant.email == email or case.service?.holder.email == email
@@ -28,6 +30,7 @@ fn is_a_side(db: State, user: User, id: Str) -> Bool {
 // Each call that takes a case's id, with its other arguments.
 pub type Call =
   | open
+  | list_warnings(Members)
   | list_exhibits
   | open_exhibit(Text)
   | respond(Statement)
@@ -48,6 +51,7 @@ pub type OfficersCall =
 fn make(user: User, edit db: State, edit tx: Tx, now: Now, id: Text, call: Call) {
   match call {
     :open => _ = cases.get(user, db, now, id)
+    :list_warnings(accounts) => _ = warnings.shown_to(user, db, accounts, id)
     :list_exhibits => _ = exhibits.list(user, db, id)
     :open_exhibit(exhibit_id) => _ = access.exhibit(db, user, id, exhibit_id)
     :respond(text) => complaints.respond(user, edit db, edit tx, id, text)

@@ -1,1 +1,38 @@
-// What an officer needs to know about an open case, and wouldn't otherwise notice.
+// What an officer needs to know about an open case, and wouldn't otherwise notice. A warning blocks
+// nothing.
+import server/backend { User }
+import server/members { Members }
+import ./access
+import ./records { Case, Person }
+import ./state { database, State }
+
+pub type Warning = holder_not_mailed | holder_not_joined | complainant_disabled | holder_disabled
+
+// This isn't part of `cases.get`, since a query that takes `db` can't read the accounts.
+export query list(user: User, id: Text) -> List<Warning> {
+  shown_to(user, database.state(), database.members(), id)
+}
+
+pub fn shown_to(user: User, db: State, accounts: Members, id: Str) -> List<Warning> {
+  (case, place) = access.case(db, user, id)
+  if case.closing is not none or place is not :officer { return [] }
+  Warning.all.filter(warning => is_true(warning, db, accounts, id, case))
+}
+
+fn is_true(warning: Warning, db: State, accounts: Members, id: Str, case: Case) -> Bool {
+  holder = case.service?.holder
+  match warning {
+    :holder_not_mailed => db.unmailed.has(id)
+    :holder_not_joined => holder is some(person) and not has_joined(accounts, person)
+    :complainant_disabled => is_disabled(accounts, case.complaint.complainant)
+    :holder_disabled => holder is some(person) and is_disabled(accounts, person)
+  }
+}
+
+fn has_joined(accounts: Members, person: Person) -> Bool {
+  accounts.by_name(person.email) is some(account) and not account.invited
+}
+
+fn is_disabled(accounts: Members, person: Person) -> Bool {
+  accounts.by_name(person.email) is some(account) and account.disabled
+}

@@ -1,10 +1,13 @@
 import calls { Seen }
 import test_tabs { BrowserTab, css }
-import server/scenarios { becomes_true, kill, set_peer, start, wait }
+import server/scenarios {
+  Behavior, becomes_true, checkpoint, kill, set_peer, set_peer_behavior, start, wait,
+}
 import ./account { joined }
 import ./cast { Dispute, filed, noon_on_march, officer }
 import ./handling
 import ./main { play }
+import ./notices { news_for }
 import ./people { id_of }
 
 with scenarios
@@ -38,6 +41,52 @@ test "the officer is warned for as long as the holder may be missing the case" w
     expect becomes_true(15s, () => warnings_in(olive) == [holder_disabled])
     expect warnings_in(cora).is_empty()
     expect case.seen_by(case.olive).response_due == noon_on_march(3)
+  })
+}
+
+test "an earlier service's mail doesn't count for a later one, even to the same address" {
+  play(() => {
+    case = filed()
+    case.give_to(case.olive)
+    wait(10s)
+    since = checkpoint()
+    set_peer("smtp", :slow(10s))
+    case.olive.send(case.serving("hal@example.com"))
+    wait(1s)
+    set_peer("smtp", :status(550))
+    case.olive.send(case.serving("hal@example.com"))
+    wait(1m)
+    expect since.outgoing_calls("MAIL hal@example.com").size > 0
+    expect case.olive.send(Server.warnings.list(case.id)) == [:holder_not_mailed]
+  })
+}
+
+test "nor does the complainant's mail count for the holder's" {
+  play(() => {
+    case = filed()
+    case.give_to(case.olive)
+    since = checkpoint()
+    set_peer_behavior("smtp", Behavior { response: :status(550), path: "nina@example.com" })
+    case.olive.send(case.serving("nina@example.com"))
+    expect news_for("cora", since).has("The complaint was served on the holder.")
+    expect case.olive.send(Server.warnings.list(case.id))
+      == [:holder_not_mailed, :holder_not_joined]
+  })
+}
+
+test "only the case's officer is warned, and only while the case is open" {
+  play(() => {
+    (case, omar) = (filed(), officer("omar"))
+    case.give_to(case.olive)
+    set_peer("smtp", :down, optional: true)
+    case.olive.send(case.serving("hal@example.com"))
+    asking = Server.warnings.list(case.id)
+    expect case.olive.send(asking) == [:holder_not_mailed]
+    for other in [copy case.cora, copy case.hal, copy omar] { expect other.send(asking).is_empty() }
+    case.give_to(omar)
+    expect omar.send(asking) == [:holder_not_mailed]
+    omar.send(case.closing(:settled))
+    expect omar.send(asking).is_empty()
   })
 }
 

@@ -1,7 +1,9 @@
 // One case. What's asked of the user comes first, and the papers and the particulars follow.
 import widgets/tabs
 import /src/cases { CaseFile }
+import /src/warnings
 import ../layout { Shell }
+import ./alerts { Warnings }
 import ./evidence { Evidence }
 import ./next_step { NextStep }
 import ./papers { Papers }
@@ -11,6 +13,7 @@ import ./timeline { Timeline }
 
 view CaseScreen(id: Text) at "/cases/{id}" in Shell {
   live case = await Server.cases.get(id)
+  live warnings = await Server.warnings.list(id)
 
   <title>"{@case.domain}, {@case.reference}"</title>
   <main class="flow">
@@ -25,6 +28,7 @@ view CaseScreen(id: Text) at "/cases/{id}" in Shell {
     if @case.stage is not :closed { <Stepper stage={@case.stage}/> }
     <div class="case">
       <div class="stack">
+        <Warnings shown={@warnings}/>
         <NextStep case={@case}/>
         <Record case={@case}/>
       </div>

@@ -1,0 +1,16 @@
+// What stands in the way of a case, for its officer.
+import /src/warnings { Warning }
+
+table sentence(warning: Warning) -> Str {
+  :holder_not_mailed => "The mail that serves the holder hasn't gone yet."
+  :holder_not_joined => "The holder hasn't joined yet."
+  :complainant_disabled => "The complainant's account is disabled, so they can't sign in."
+  :holder_disabled => "The holder's account is disabled, so they can't sign in."
+}
+
+pub view Warnings(shown: List<Warning>) {
+  if shown.is_empty() { return }
+  <div class="stack warnings">
+    for warning in shown { <p class="alert warning">{sentence(warning)}</p> }
+  </div>
+}
