@@ -1,11 +1,12 @@
 import calls { Seen }
 import test_tabs { BrowserTab, css, role }
-import server/scenarios
-import ./cast { offered, officer, served }
+import server/scenarios { becomes_true }
+import ./cast { offered, officer, ranked, served }
 import ./complaints { complaint_about }
 import ./main { play }
 import ./handling
-import ./account { joined }
+import ./account { joined, signed_in }
+import ./people { id_of }
 
 with scenarios
 
@@ -78,5 +79,36 @@ test "the docket shows when the lists are due, and then asks the officer to choo
     for side in [copy case.cora, copy case.hal] { side.send(case.listing(side, [0, 1, 2])) }
     tab.reload()
     expect tab.texts(css("tbody .badge")) == ["Confirm the choice", "Needs an officer"]
+  })
+}
+
+test "a departed officer's case is on a colleague's To do, until it has an officer again"
+    with test_tabs {
+  play(() => {
+    (case, admin, omar) = (ranked(), signed_in("admin"), officer("omar"))
+    admin.send(Server.people.set_role(id_of(admin, "cora"), :officer))
+    case.olive.send(case.confirming(2))
+    olive = id_of(admin, "olive")
+    tab = omar.open_tab("/")
+    expect domains_in(tab).is_empty()
+
+    admin.send(Server.people.set_disabled(olive, true))
+    expect becomes_true(15s, () => domains_in(tab) == ["larkspur-tea.shop"])
+    expect tab.texts(css("tbody .badge")) == ["Needs a new officer"]
+    expect domains_in(case.cora.open_tab("/")).is_empty()
+    expect case.cora.open_tab(case.path()).count(css(".warnings")) == 0
+
+    admin.send(Server.people.set_disabled(olive, false))
+    expect becomes_true(15s, () => domains_in(tab).is_empty())
+    admin.send(Server.people.set_disabled(olive, true))
+    expect becomes_true(15s, () => not domains_in(tab).is_empty())
+    tab.click("larkspur-tea.shop")
+    expect tab.texts(css(".warnings .alert"))
+      == ["This case needs a new officer, since its own has left the desk."]
+    tab.click("Take this case")
+    tab.click("Take it")
+    expect tab.count(css(".warnings")) == 0
+    tab.click("Cases")
+    expect tab.texts(role(:tab)) == ["To do 0", "Yours 1", "Open 1", "Closed 0"]
   })
 }
