@@ -1,7 +1,7 @@
 import calls { Seen }
 import test_tabs { BrowserTab, css, role }
-import server/scenarios { becomes_true }
-import ./cast { offered, officer, ranked, served }
+import server/scenarios { TestClient, becomes_true }
+import ./cast { Dispute, filed, offered, officer, ranked, responded, served }
 import ./complaints { complaint_about }
 import ./main { play }
 import ./handling
@@ -110,5 +110,53 @@ test "a departed officer's case is on a colleague's To do, until it has an offic
     expect tab.count(css(".warnings")) == 0
     tab.click("Cases")
     expect tab.texts(role(:tab)) == ["To do 0", "Yours 1", "Open 1", "Closed 0"]
+  })
+}
+
+// Olive has the case.
+fn case_at(stage: Stage) -> Dispute {
+  case = match stage {
+    :filed => filed()
+    :responding => served()
+    :offering => responded()
+    :ranking => offered()
+    :choosing | :appointed | :closed => ranked()
+  }
+
+  case.give_to(case.olive)
+  if stage is :appointed { case.olive.send(case.confirming(2)) }
+  if stage is :closed { case.olive.send(case.closing(:settled)) }
+  case
+}
+
+fn to_do_count(client: TestClient) -> Int {
+  client.send(Server.docket.desk(:to_do, Query {})).page.total
+}
+
+test "at any stage, an open case whose officer has left in any way waits for each of the others" {
+  set_time_limit(2m)
+  play(() => {
+    stage = each(Stage.all)
+    (case, admin, omar) = (case_at(stage), signed_in("admin"), officer("omar"))
+    expect case.seen_by(omar).stage == stage
+    for side in ["cora", "hal"] {
+      admin.send(Server.people.set_role(id_of(admin, side), :officer))
+    }
+
+    olive = id_of(admin, "olive")
+    for (leaving, returning) in [
+      (Server.people.set_disabled(olive, true), Server.people.set_disabled(olive, false)),
+      (Server.people.set_role(olive, :party), Server.people.set_role(olive, :admin)),
+    ] {
+      admin.send(leaving)
+      waiting = if stage is :closed { 0 } else { 1 }
+      expect to_do_count(omar) == waiting and to_do_count(admin) == waiting
+
+      // Hal isn't a party until he's served.
+      expect to_do_count(case.cora) == 0
+      expect to_do_count(case.hal) == if stage is :filed { 1 } else { 0 }
+      admin.send(returning)
+      expect to_do_count(omar) == 0 and to_do_count(admin) == 0
+    }
   })
 }
