@@ -13,7 +13,6 @@ Each has the answer that the app gives today.
 10. **May an admin be a party?** Yes, and that's a way around the spec's rule that neither side reads the other's list. They can invite a second address of their own as an officer, take over their case from it, read the closed lists and run the case. The history shows only that address. The desk can't tell that two addresses are one person, so the alternative is a rule that admins aren't parties, or a second admin's approval of each officer.
 11. **May an officer be a party?** Yes. They can still add panelists and mark others as not taking cases, which shapes their own five. One who holds the domain name can take the case before it's served, and dismiss it. The alternatives are to freeze the roster for them, and to have a second officer confirm a dismissal before service.
 12. **Should anyone check an officer?** Nobody does. Any officer can take over a case and read its closed lists, and can record conflicts until the lists name someone whom they prefer. The sides see the takeover, but not the conflicts. The alternative is an admin's approval of both.
-13. **What happens to the cases of an officer who leaves?** They stay in that officer's name, on the Open shelf, until a colleague takes them over. They're on nobody's To do, and nobody is mailed. The alternative is to hand them back to the desk.
 15. **How much may a stranger file?** An account may have 50 complaints waiting to be served, which is at most 8 MB of memory. Someone who makes dozens of accounts could still fill a small server, and responses and lists would then be refused while deadlines run. The alternative is a fee, or an officer's approval of each new complainant.
 
 ## Rules that must always hold
@@ -33,6 +32,7 @@ Each has the answer that the app gives today.
 - Nobody is on both sides of a case, or is the officer of their own.
 - A complaint isn't served while either side's account is disabled, or an invitation is holding the holder's address. The officer is told which, and has it put right first.
 - An open case warns its officer of each of these while it's true: the relay hasn't accepted the holder's mail for the latest service, the holder hasn't joined, or a side's account is disabled, saying which. The sides see none of them. Deadlines go on, and nothing is blocked.
+- While its officer is disabled or no longer an officer, an open case at any stage is on the To do of every officer who isn't a party to it, and tells them that it needs a new officer. Nobody is mailed.
 - Only the holder can respond, and a response is never changed.
 - A response and a closing are dated as they happen.
 - The holder can't be swapped for someone else once they've responded or been offered candidates.

@@ -89,10 +89,19 @@ pub fn case(db: State, user: User, id: Str) -> (Case, Place) {
 // A side is told of its case even if it has no account, or can't sign in.
 pub fn may_be_mailed(db: State, accounts: Members, id: Str, email: Str) -> Bool {
   found = db.cases.get(id) else panic("a case is never removed")
-  has_officers_role = accounts.by_name(email) is some(account)
+  place_in(found, email, is_serving_officer(accounts, email)) is not none
+}
+
+fn is_serving_officer(accounts: Members, email: Str) -> Bool {
+  accounts.by_name(email) is some(account)
     and account.role >= Role.officer.rank()
     and not account.disabled
-  place_in(found, email, has_officers_role) is not none
+}
+
+pub fn needs_new_officer(accounts: Members, case: Case) -> Bool {
+  case.closing is none
+    and case.officer is some(officer)
+    and not is_serving_officer(accounts, officer.email)
 }
 
 pub data Involvement { id: Text, case: Case, place: Place }

@@ -2,12 +2,13 @@
 import fields
 import text_search
 import extra/data_table { Query, ServerPage }
-import server/backend { Now, User }
+import server/backend { Now, Request, User }
+import server/members { Members }
 import ../share/places { Place }
 import ../share/stages { Stage }
 import ./access { Involvement }
 import ./progress
-import ./state { State }
+import ./state { database, State }
 
 pub data Summary {
   key id: Text,
@@ -34,8 +35,21 @@ pub type Shelf = to_do | yours | open | closed
 pub data ShelfSize { key shelf: Shelf, size: Int }
 pub data Docket { sizes: List<ShelfSize>, page: ServerPage<Summary> }
 
-export query desk(user: User, db: State, now: Now, shelf: Shelf, query: Query) -> Docket {
-  all = access.desk_cases(db, user).map(found => summary(db, found, now))
+// A query that takes `db` can't read the accounts.
+export query desk(user: User, request: Request, now: Now, shelf: Shelf, query: Query) -> Docket {
+  accounts = database.members()
+  database.read(request, db => desk_of(user, db, accounts, now, shelf, query))
+}
+
+pub fn desk_of(
+  user: User,
+  db: State,
+  accounts: Members,
+  now: Moment,
+  shelf: Shelf,
+  query: Query,
+) -> Docket {
+  all = access.desk_cases(db, user).map(found => desk_row(db, accounts, found, now))
   words = query.search_words()
   var rows = all.filter(row => is_on(shelf, row) and words.all(word => mentions(row, word)))
   order = query.order("reference")
@@ -45,6 +59,16 @@ export query desk(user: User, db: State, now: Now, shelf: Shelf, query: Query) -
     sizes: Shelf.all.map(it => ShelfSize { shelf: it, size: all.count(row => is_on(it, row)) }),
     page: query.page_of(rows),
   }
+}
+
+// A case whose officer has left is waiting for any other, whatever its stage.
+pub fn desk_row(db: State, accounts: Members, found: Involvement, now: Moment) -> Summary {
+  var row = summary(db, found, now)
+  if found.place is :colleague and access.needs_new_officer(accounts, found.case) {
+    row.is_your_move = true
+  }
+
+  row
 }
 
 pub fn summary(db: State, found: Involvement, now: Moment) -> Summary {

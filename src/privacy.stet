@@ -99,6 +99,7 @@ pub fn own_cases_show_no_hidden_list(
 
 pub fn docket_shows_no_hidden_list(
   edit db: State,
+  accounts: Members,
   user: User,
   now: Now,
   shelf: Shelf,
@@ -107,9 +108,9 @@ pub fn docket_shows_no_hidden_list(
 ) -> ProofOnly<Bool> fails nothing {
   claim result
 
-  before = answer(() => docket.desk(user, db, now, shelf, query))
+  before = answer(() => docket.desk_of(user, db, accounts, now, shelf, query))
   if not rewrite_hidden_list(edit db, user, rewrite) { return proof_only(true) }
-  after = answer(() => docket.desk(user, db, now, shelf, query))
+  after = answer(() => docket.desk_of(user, db, accounts, now, shelf, query))
   proof_only(identical(before, after))
 }
 
@@ -195,29 +196,36 @@ pub fn only_its_officer_is_shown_a_reason(
 }
 
 // A proof can't tell that an index finds the same cases once one has changed. So this is about the
-// row that both lists of cases show, and privacy.tests covers the lists themselves.
+// row that each list of cases shows, and privacy.tests covers the lists themselves.
 pub fn no_row_shows_a_conflict(
   edit db: State,
+  accounts: Members,
   user: User,
   now: Now,
   conflict: Conflict,
 ) -> ProofOnly<Bool> fails nothing {
   claim result
 
-  before = answer(() => row_for(db, user, now, conflict.case_id))
+  before = answer(() => rows_for(db, accounts, user, now, conflict.case_id))
   if not add_hidden_conflict(edit db, user, now, conflict) { return proof_only(true) }
-  after = answer(() => row_for(db, user, now, conflict.case_id))
+  after = answer(() => rows_for(db, accounts, user, now, conflict.case_id))
   proof_only(identical(before, after))
 }
 
-fn row_for(db: State, user: User, now: Moment, id: Str) -> Summary {
+fn rows_for(db: State, accounts: Members, user: User, now: Moment, id: Str) -> (Summary, Summary) {
   (case, place) = access.case(db, user, id)
-  docket.summary(db, Involvement { id, case, place }, now)
+  found = Involvement { id, case, place }
+  (docket.summary(db, found, now), docket.desk_row(db, accounts, found, now))
 }
 
 // ## Warnings
 
-pub fn a_side_is_shown_no_warning(db: State, accounts: Members, user: User, id: Text) -> ProofOnly<Bool> fails nothing {
+pub fn a_side_is_shown_no_warning(
+  db: State,
+  accounts: Members,
+  user: User,
+  id: Text,
+) -> ProofOnly<Bool> fails nothing {
   claim result
 
   shown = warnings.shown_to(user, db, accounts, id) catch _ { return proof_only(true) }

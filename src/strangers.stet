@@ -110,6 +110,7 @@ pub fn own_cases_are_ones_own(db: State, user: User, now: Now) -> ProofOnly<Bool
 
 pub fn only_officers_get_the_docket(
   db: State,
+  accounts: Members,
   user: User,
   now: Now,
   shelf: Shelf,
@@ -117,7 +118,7 @@ pub fn only_officers_get_the_docket(
 ) -> ProofOnly<Bool> fails nothing {
   claim result
 
-  _ = docket.desk(user, db, now, shelf, query) catch _ { return proof_only(true) }
+  _ = docket.desk_of(user, db, accounts, now, shelf, query) catch _ { return proof_only(true) }
   proof_only(user.role >= Role.officer.rank())
 }
 

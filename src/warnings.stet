@@ -2,11 +2,17 @@
 // nothing.
 import server/backend { User }
 import server/members { Members }
+import ../share/places { Place }
 import ./access
 import ./records { Case, Person }
 import ./state { database, State }
 
-pub type Warning = holder_not_mailed | holder_not_joined | complainant_disabled | holder_disabled
+pub type Warning =
+  | needs_new_officer
+  | holder_not_mailed
+  | holder_not_joined
+  | complainant_disabled
+  | holder_disabled
 
 // This isn't part of `cases.get`, since a query that takes `db` can't read the accounts.
 export query list(user: User, id: Text) -> List<Warning> {
@@ -15,13 +21,20 @@ export query list(user: User, id: Text) -> List<Warning> {
 
 pub fn shown_to(user: User, db: State, accounts: Members, id: Str) -> List<Warning> {
   (case, place) = access.case(db, user, id)
-  if case.closing is not none or place is not :officer { return [] }
-  Warning.all.filter(warning => is_true(warning, db, accounts, id, case))
+  if case.closing is not none { return [] }
+  Warning.all.filter(
+    warning => audience(warning) == place and is_true(warning, db, accounts, id, case)
+  )
+}
+
+fn audience(warning: Warning) -> Place {
+  if warning is :needs_new_officer { :colleague } else { :officer }
 }
 
 fn is_true(warning: Warning, db: State, accounts: Members, id: Str, case: Case) -> Bool {
   holder = case.service?.holder
   match warning {
+    :needs_new_officer => access.needs_new_officer(accounts, case)
     :holder_not_mailed => db.unmailed.has(id)
     :holder_not_joined => holder is some(person) and not has_joined(accounts, person)
     :complainant_disabled => is_disabled(accounts, case.complaint.complainant)

@@ -83,7 +83,9 @@ view CaseCell(case: Summary, field: Str) {
 
 pub view StageBadge(case: Summary) {
   if case.is_your_move and case.place is :colleague {
-    <span class="badge warning">"Needs an officer"</span>
+    <span class="badge warning">
+      if case.officer is none { "Needs an officer" } else { "Needs a new officer" }
+    </span>
   } else if case.is_your_move {
     <span class="badge primary">{case.stage.task}</span>
   } else {
