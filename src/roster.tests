@@ -1,8 +1,9 @@
 import test_tabs { css }
 import server/scenarios { TestClient }
-import ./account { joined }
-import ./cast { officer }
+import ./account { joined, signed_in }
+import ./cast { filed, officer }
 import ./main { play }
+import ./people { id_of }
 
 with scenarios
 
@@ -53,5 +54,34 @@ test "a party can't see or change the roster" {
     expect cora.send(Server.roster.list()) fails e and e.kind is :forbidden
     expect add_panelist(cora, "My Friend") fails e and e.kind is :forbidden
     expect cora.send(Server.roster.set_available(id, false)) fails e and e.kind is :forbidden
+  })
+}
+
+const is_a_party = "You're a party to an open case, so you can't change the roster."
+
+// Whether each way to change the roster is accepted. Ben is as `described` gives him.
+fn changes_by(client: TestClient, ben: Str, new_name: Str) -> List<Bool> {
+  replies = [
+    client.post_call(Server.roster.add(described(new_name))),
+    client.post_call(Server.roster.update(ben, Edit.of(described("Ben"), described("Ben")))),
+    client.post_call(Server.roster.set_available(ben, false)),
+  ]
+
+  for reply in replies { expect reply.status() == 200 or reply.contains(is_a_party) }
+  replies.map(reply => reply.status() == 200)
+}
+
+test "an admin with an open complaint can read the roster, but not change it until that's closed" {
+  play(() => {
+    (case, admin) = (filed(), signed_in("admin"))
+    admin.send(Server.people.set_role(id_of(admin, "cora"), :admin))
+    ben = add_panelist(case.olive, "Ben")
+    expect changes_by(case.cora, ben, "Amara") == [false, false, false]
+    expect case.cora.send(Server.roster.list()).map(it => it.is_available) == [true]
+    expect changes_by(case.olive, ben, "Amara") == [true, true, true]
+
+    case.give_to(case.olive)
+    case.olive.send(case.closing(:dismissed))
+    expect changes_by(case.cora, ben, "Chen") == [true, true, true]
   })
 }
