@@ -40,6 +40,13 @@ pub fn officers_keep_the_roster(before: State, after: State, author: Author) -> 
   after.panelists.all_changes(before.panelists, (_, _, _) => author.is_officer)
 }
 
+pub fn parties_leave_the_roster_alone(before: State, after: State, author: Author) -> Bool {
+  after.panelists.all_changes(before.panelists, (_, _, _) => {
+    email = author.email else return true
+    before.cases.all_with_key(it => it.party, email).values().all(case => case.closing is not none)
+  })
+}
+
 // ## The case
 
 pub fn filed_in_own_name(before: State, after: State, author: Author) -> Bool {

@@ -138,6 +138,12 @@ pub State is saved_state.Stored {
     )
     proved require roster_is_kept
 
+    by_no_party = tx.keeps_rule(
+      "a party to an open case doesn't change the roster",
+      rules.parties_leave_the_roster_alone(before, after, author),
+    )
+    proved require by_no_party
+
     in_own_name = tx.keeps_rule(
       "nobody files a complaint in someone else's name",
       rules.filed_in_own_name(before, after, author),

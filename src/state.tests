@@ -83,6 +83,18 @@ test "only an officer changes the roster" {
     == "only an officer changes the roster"
 }
 
+test "a party to an open case doesn't change the roster" {
+  as_holder = after_edit(served(), db => serve(edit db, "omar"))
+  as_complainant = after_edit(filed(), db => db.cases.put("tea", complaint_by("omar")))
+  for open in [as_holder, as_complainant] {
+    expect broken_by("omar", open, db => db.panelists.put("a", panelist("Amara")))
+      == "a party to an open case doesn't change the roster"
+    expect broken_by("olive", open, db => db.panelists.put("a", panelist("Amara"))) == ""
+    closed = after_edit(copy open, db => close(edit db, :settled))
+    expect broken_by("omar", closed, db => db.panelists.put("a", panelist("Amara"))) == ""
+  }
+}
+
 test "nobody files a complaint in someone else's name" {
   expect broken_by("sam", filed(), db => db.cases.insert("new", complaint_by("sam"))) == ""
   expect broken_by(
