@@ -22,7 +22,7 @@ Each has the answer that the app gives today.
 - **The complainant and the holder** see their case, its five candidates, their own list, whether the other side has sent one, and who has been appointed. Each can send and change its own list, and add evidence, and the holder can respond.
 - **A case officer** sees every case, keeps the roster of panelists, and can take a case. Only the officer who has a case can serve it, offer candidates, move the deadline, appoint, record a conflict or a withdrawal, and close it.
 - **An admin** is a case officer who also gives out roles.
-- **An officer or an admin who is a party to a case** is only a party there. While it's open, they can't disable the other side or its officer, change their roles, or send or withdraw an invitation to their address. The holder is a party from when the complaint is served.
+- **An officer or an admin who is a party to a case** is only a party there. While it's open, they can't disable the other side or its officer, change their roles, or send or withdraw an invitation to their address. Nor can they change the roster. The holder is a party from when the complaint is served.
 - **Panelists** are entries on the roster, and don't sign in.
 - **Mail about a case** goes only to those who are still in it. A side gets it even while its account is disabled.
 

@@ -71,6 +71,15 @@ pub fn roster(db: State, user: User) -> List<(Text, Panelist)> {
   db.panelists.all().to_list()
 }
 
+// A party could otherwise shape the five that they'll be offered.
+pub fn check_may_change_roster(db: State, user: User) {
+  check_is_officer(user)
+  own = db.cases.all_with_key(it => it.party, person(db, user).email).values()
+  if own.any(found => found.closing is none) {
+    fail calls.forbidden("You're a party to an open case, so you can't change the roster.")
+  }
+}
+
 pub fn panelist(db: State, user: User, id: Str) -> Panelist {
   check_is_officer(user)
   db.panelists.get(id) else fail calls.not_found("That panelist isn't on the roster.")

@@ -29,13 +29,14 @@ export query list(user: User, db: State) -> List<Listed> {
 
 // Returns the new panelist's id.
 export mutation add(user: User, edit db: State, edit tx: Tx, details: Details) -> Text {
-  access.check_is_officer(user)
+  access.check_may_change_roster(db, user)
   id = tx.new_id()
   save(edit db, id, details, true)
   id
 }
 
 export mutation update(user: User, edit db: State, id: Text, change: Edit<Details>) -> Details {
+  access.check_may_change_roster(db, user)
   saved = access.panelist(db, user, id)
   details = change.over(Details(saved))
   save(edit db, id, details, saved.is_available)
@@ -43,6 +44,7 @@ export mutation update(user: User, edit db: State, id: Text, change: Edit<Detail
 }
 
 export mutation set_available(user: User, edit db: State, id: Text, is_available: Bool) {
+  access.check_may_change_roster(db, user)
   db.panelists.put(id, Panelist { ..access.panelist(db, user, id), is_available })
 }
 

@@ -85,3 +85,23 @@ test "an admin with an open complaint can read the roster, but not change it unt
     expect changes_by(case.cora, ben, "Chen") == [true, true, true]
   })
 }
+
+test "a holder can't change the roster from when they're served, and the page says why"
+    with test_tabs {
+  play(() => {
+    (case, admin) = (filed(), signed_in("admin"))
+    admin.send(Server.people.set_role(id_of(admin, "hal"), :officer))
+    ben = add_panelist(case.hal, "Ben")
+    case.give_to(case.olive)
+    case.olive.send(case.serving("hal@example.com"))
+    expect changes_by(case.hal, ben, "Amara") == [false, false, false]
+
+    tab = case.hal.open_tab("/panelists")
+    tab.click("Ben is taking cases")
+    expect tab.screen().contains(is_a_party) and tab.is_checked("Ben is taking cases")
+
+    // It turns out that he was the wrong person.
+    case.olive.send(case.serving("nina@example.com"))
+    expect changes_by(case.hal, ben, "Amara") == [true, true, true]
+  })
+}
