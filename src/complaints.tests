@@ -115,6 +115,18 @@ test "a name is the same however it's spelled, and one that only looks like it i
   })
 }
 
+test "a complaint is filed against the name that it's about, even if that name is www" {
+  play(() => {
+    cora = joined("cora")
+    for domain in ["www.co.uk", "www.com.au", "www.tea.co.uk", "www.tea.de"] {
+      _ = cora.send(Server.complaints.file(complaint_about(domain)))
+    }
+
+    expect cora.send(Server.docket.mine()).reversed().map(it => it.domain)
+      == ["www.co.uk", "www.com.au", "tea.co.uk", "tea.de"]
+  })
+}
+
 test "an account has at most 50 complaints waiting to be served" {
   set_time_limit(2m)
   play(() => {
