@@ -39,6 +39,22 @@ expect parse("www.com") == "www.com"
 expect parse("shop.example.co.uk.") == "shop.example.co.uk"
 expect parse("MÜLLER.de") == "müller.de"
 
+test "a registered name is read as itself, with or without a www in front" {
+  kind = each("co", "com", "net", "org", "gov", "edu", "ac")
+  for ending in ["com", "de", "{kind}.uk", "{kind}.au", "{kind}.рф"] {
+    for name in ["tea.{ending}", "www.{ending}"] {
+      for typed in [copy name, "www.{name}", "https://{name.upper_ascii()}./sale"] {
+        expect parse(typed) == name
+      }
+    }
+  }
+}
+
+test "a name that only resembles such an ending loses its www" {
+  name = each("co.com", "com.shop", "coo.uk", "me.uk", "co.u", "co.u2", "co.uk.com", "co.co.uk")
+  expect parse("www.{name}") == name
+}
+
 test "what isn't a domain name is refused" {
   expect parse(each("", "tea", "a..com", "-a.com", "a b.com", "a_b.com", "a@b.com", "10.0.0.1"))
     is none
