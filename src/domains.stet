@@ -6,7 +6,7 @@ import unicode
 pub fn parse(typed: Str) -> Text? {
   address = unicode.lower(unicode.trim(typed))
   host = address.trim_prefix("https://").trim_prefix("http://").cut('/').0.trim_suffix(".")
-  name = if host.count(".") > 1 { host.trim_prefix("www.") } else { host }
+  name = if host.strip_prefix("www.") is some(rest) and not is_ending(rest) { rest } else { host }
   labels = name.split('.').list()
   ending = try labels.last()
   is_domain = labels.size >= 2
@@ -14,6 +14,17 @@ pub fn parse(typed: Str) -> Text? {
     and name.char_count() <= 253
     and ending.to_int() is none
   if is_domain { name } else { none }
+}
+
+const second_levels: List<Text> = ["co", "com", "net", "org", "gov", "edu", "ac"]
+
+// Whether names are registered under this, as they are under com and co.uk. That's a guess, since
+// each registry has its own.
+fn is_ending(name: Str) -> Bool {
+  (first, some(country)) = name.cut('.') else return true
+  second_levels.has(first)
+    and country.char_count() == 2
+    and country.char_list().all(unicode.is_letter)
 }
 
 // Any script is allowed, since look-alike letters are what many complaints are about.
