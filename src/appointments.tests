@@ -66,9 +66,7 @@ test "a tie goes to whoever was offered first" with test_tabs {
     expect featured_in(tab) == ["Ben"]
 
     // That it was a tie would say something about the lists.
-    expect tab.is_visible(
-      "The desk has read the lists, and this is the best candidate who is left."
-    )
+    expect tab.is_visible("By the lists, this is the best candidate who is left.")
   })
 }
 

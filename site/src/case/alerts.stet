@@ -12,6 +12,6 @@ table sentence(warning: Warning) -> Str {
 pub view Warnings(shown: List<Warning>) {
   if shown.is_empty() { return }
   <div class="stack warnings">
-    for warning in shown { <p class="alert warning">{sentence(warning)}</p> }
+    for warning in shown { <div class="alert warning">{sentence(warning)}</div> }
   </div>
 }

@@ -73,7 +73,7 @@ view Naming(case: CaseFile, offer: Offer, seat: Seat) {
 
 fn why_named(offer: Offer) -> Str {
   if offer.complainant_has_sent or offer.holder_has_sent {
-    "The desk has read the lists, and this is the best candidate who is left."
+    "By the lists, this is the best candidate who is left."
   } else {
     "Neither side sent a list, so the order of the offer decides."
   }
