@@ -13,6 +13,7 @@ import ./roster { add_panelist }
 import ./handling { Juncture }
 import ./offers
 import ./lists
+import ./warnings
 
 // This fails if a user can see or change what's another's, or use what's only for staff. It finds
 // each export by itself.
@@ -79,6 +80,7 @@ fn take_through_a_case(name: Str, owner: TestClient, holder: TestClient, clerk: 
   clerk.send(Server.handling.take_case(id, Seen.of(none)))
   address = "holder-{name}@example.com"
   clerk.send(Server.handling.serve(id, Seen.of(none), "holder-{name}", address, noon_on_march(3)))
+  for client in [copy clerk, copy owner] { _ = client.send(Server.warnings.list(id)) }
   holder.send(Server.complaints.respond(id, "The name {name} is mine."))
   panelist_ids = five.map(panelist => add_panelist(clerk, "{panelist} {name}"))
   clerk.send(Server.offers.make(id, panelist_ids, noon_on_march(4)))

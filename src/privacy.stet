@@ -181,6 +181,21 @@ pub fn no_case_shows_a_conflict(
   proof_only(identical(before, after))
 }
 
+pub fn no_warning_shows_a_conflict(
+  edit db: State,
+  accounts: Members,
+  user: User,
+  now: Now,
+  conflict: Conflict,
+) -> ProofOnly<Bool> fails nothing {
+  claim result
+
+  before = answer(() => warnings.shown_to(user, db, accounts, conflict.case_id))
+  if not add_hidden_conflict(edit db, user, now, conflict) { return proof_only(true) }
+  after = answer(() => warnings.shown_to(user, db, accounts, conflict.case_id))
+  proof_only(identical(before, after))
+}
+
 // The selection and the history are the two parts of a reply that have room for one.
 pub fn only_its_officer_is_shown_a_reason(
   db: State,

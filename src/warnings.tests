@@ -76,13 +76,14 @@ test "nor does the complainant's mail count for the holder's" {
 
 test "only the case's officer is warned, and only while the case is open" {
   play(() => {
-    (case, omar) = (filed(), officer("omar"))
+    (case, omar, sam) = (filed(), officer("omar"), joined("sam"))
     case.give_to(case.olive)
     set_peer("smtp", :down, optional: true)
     case.olive.send(case.serving("hal@example.com"))
     asking = Server.warnings.list(case.id)
     expect case.olive.send(asking) == [:holder_not_mailed]
     for other in [copy case.cora, copy case.hal, copy omar] { expect other.send(asking).is_empty() }
+    expect sam.send(asking) fails e and e.kind is :not_found
     case.give_to(omar)
     expect omar.send(asking) == [:holder_not_mailed]
     omar.send(case.closing(:settled))
