@@ -1,19 +1,7 @@
 # Notes
 
 ## Open questions about the spec
-Each has the answer that the app gives today.
-
-1. **Is a rank the number that a side gave, or is it counted again once the other side's strikes are taken out?** It's the number that they gave. A side's first choice is 1, and its own strikes take no number.
-2. **Must a side strike two?** No. It may strike none, one or two, and ranks everyone else, with no ties.
-3. **What is "no preference"?** A missing list strikes nobody and adds nothing to anyone's total. If both are missing, the order of the offer decides.
-5. **Does a side ever see the other's list, or the totals?** Never, even after the case is closed. Nor is it told who was passed over for a conflict, since that would give away the order. It does learn who is appointed, and whether a new five are offered, and may guess something from those.
-6. **What if everyone who is left has a conflict or withdraws?** A struck candidate is never brought back. The officer offers five new people, and both sides rank again.
-7. **Can a list be sent after the deadline?** No, even if it's that side's first.
-9. **Should a case wait for a side whose account is disabled after service?** It doesn't. An officer who isn't a party may disable one, as for abuse, and the deadlines go on. So they do if an officer invites a holder who hasn't joined, and the invitation expires. The alternative is to stop the case's clock.
-10. **May an admin be a party?** Yes, and that's a way around the spec's rule that neither side reads the other's list. They can invite a second address of their own as an officer, take over their case from it, read the closed lists and run the case. The history shows only that address. The desk can't tell that two addresses are one person, so the alternative is a rule that admins aren't parties, or a second admin's approval of each officer.
-11. **May an officer be a party?** Yes. They can still add panelists and mark others as not taking cases, which shapes their own five. One who holds the domain name can take the case before it's served, and dismiss it. The alternatives are to freeze the roster for them, and to have a second officer confirm a dismissal before service.
-12. **Should anyone check an officer?** Nobody does. Any officer can take over a case and read its closed lists, and can record conflicts until the lists name someone whom they prefer. The sides see the takeover, but not the conflicts. The alternative is an admin's approval of both.
-15. **How much may a stranger file?** An account may have 50 complaints waiting to be served, which is at most 8 MB of memory. Someone who makes dozens of accounts could still fill a small server, and responses and lists would then be refused while deadlines run. The alternative is a fee, or an officer's approval of each new complainant.
+There are none.
 
 ## Rules that must always hold
 
@@ -22,7 +10,7 @@ Each has the answer that the app gives today.
 - **The complainant and the holder** see their case, its five candidates, their own list, whether the other side has sent one, and who has been appointed. Each can send and change its own list, and add evidence, and the holder can respond.
 - **A case officer** sees every case, keeps the roster of panelists, and can take a case. Only the officer who has a case can serve it, offer candidates, move the deadline, appoint, record a conflict or a withdrawal, and close it.
 - **An admin** is a case officer who also gives out roles.
-- **An officer or an admin who is a party to a case** is only a party there. While it's open, they can't disable the other side or its officer, change their roles, or send or withdraw an invitation to their address. Nor can they change the roster. The holder is a party from when the complaint is served.
+- **An officer or an admin may be a party to a case,** and is only a party there. While it's open, they can't disable the other side or its officer, change their roles, or send or withdraw an invitation to their address. Nor can they change the roster. The holder is a party from when the complaint is served.
 - **Panelists** are entries on the roster, and don't sign in.
 - **Mail about a case** goes only to those who are still in it. A side gets it even while its account is disabled.
 
@@ -48,21 +36,23 @@ Each has the answer that the app gives today.
 - Serving again, on any address, may keep the time to respond, but never brings it forward.
 - A new offer starts with its lists open, and with neither sent.
 - Both sides are offered the same five different people, in the same order, and the offer never changes.
-- A list strikes at most two, and ranks each of the rest once.
+- A list strikes none, one or two, and ranks each of the rest once, with no ties.
 - Only a side itself can send or change its list.
 - Nobody but its author can read a list, in any case, open or closed. What's in it changes nothing that anyone else is told, except who is named, or that nobody is left. So no rank, total, strike or tie is given out, nor who comes next or how many are left.
-- Once the lists close, the case's officer sees who is named or appointed, or that nobody is left, and who had a conflict or withdrew, with the reason. Nobody else learns of a conflict.
-- Lists can't change once both are in, or once the deadline has passed.
+- Once the lists close, the case's officer sees who is named or appointed, or that nobody is left, and who had a conflict or withdrew, with the reason. Nobody else learns of a conflict. The sides learn who is appointed or withdraws, and whether a new five are offered.
+- Lists can't change once both are in. None is sent or changed after the deadline, even a side's first.
 - The lists' deadline can only be moved later, by any amount, and only while they're open.
 
 ### The choice
 - Nobody is named until both lists are in or the deadline has passed.
-- The person who is named is the unstruck candidate with the lowest combined rank. A tie goes to whoever was offered first, and a missing list counts as no preference.
+- The person who is named is the unstruck candidate with the lowest combined rank. A tie goes to whoever was offered first.
+- A rank is the number that a side gave, and isn't counted again after the other side's strikes. A side's first choice is 1, and its own strikes take no number.
+- A missing list strikes nobody and adds nothing to any total. If both are missing, the order of the offer decides.
 - The person shown to the officer as named is exactly that one. The officer can appoint only them, or record a conflict for only them.
 - Nobody who was struck by either side is appointed.
 - Someone who has had a conflict or has withdrawn is never named again in that case.
 - An appointed panelist stays until they withdraw, and the replacement comes from the same lists.
-- A new five are offered only when the lists have nobody left.
+- A new five are offered only when the lists have nobody left, and both sides then rank again.
 
 ## Other rules that a user would notice
 - The officer, and not the complainant, says who the holder is, by serving the complaint on an email address. Whoever has confirmed that address is the holder, whether they join before or after. Serving again corrects the address, or sets a new time to respond. An address that can't be mailed is refused.
@@ -72,7 +62,10 @@ Each has the answer that the app gives today.
 - A holder who has an invitation and hasn't accepted it hasn't joined. A service that was saved before the desk tracked its mail gets no warning about that mail.
 - A holder who hasn't responded can still rank.
 - A late response is accepted while the case is open, and is marked as late.
-- Any officer who isn't a party can take over a case. Both sides see that in its history, with the officer's name and address.
+- Any officer who isn't a party can take over a case. Both sides see that in its history, with the officer's name and address. Nobody has to approve a takeover, a conflict or a dismissal.
+- A holder isn't a party until they're served. So until then, one who is an officer can change the roster, or take the case and dismiss it.
+- A case doesn't wait for a side that can't get in. An officer who isn't a party may disable a side, as for abuse, or invite a holder who hasn't joined, and the deadlines go on even if that invitation expires.
+- Filing needs no fee or approval, and its only limit is the 50 for each account.
 - A panelist who stops taking cases isn't offered again, but stays in the offers that they're already in.
 - A case can be closed as settled or dismissed at any time, but as decided only while it has a panelist.
 - References are numbered across the whole desk, so one shows how many complaints came before it.

@@ -2,9 +2,9 @@
 
 A complaints desk for domain names, where both sides have a say in who hears the case.
 
-A trademark owner files a complaint, a case officer serves it, and the domain's holder responds. The officer offers both sides the same five panelists, and each side strikes out up to two and ranks the rest in private. When both lists are in, or the deadline passes, the desk names the best candidate. The officer confirms them, or records a conflict of interest and gets the next name. If the panelist withdraws, the same lists name the replacement. The desk also keeps each case's evidence and history, and mails people when it's their turn.
+A trademark owner files a complaint, a case officer serves it, and the domain's holder responds. The officer offers both sides the same five panelists, and each side strikes out up to two and ranks the rest in private. When both lists are in, or the deadline passes, the desk names the best candidate. Nobody but its author reads a list, not even the officer. The officer confirms them, or records a conflict of interest and gets the next name. If the panelist withdraws, the same lists name the replacement. The desk also keeps each case's evidence and history, mails people when it's their turn, and warns the officer if a side may be missing the case.
 
-NOTES.md has the rules, and the questions that the spec left open.
+NOTES.md has the rules.
 
 ## Starting it
 
@@ -25,28 +25,31 @@ Open http://127.0.0.1:8081, sign in as that admin, who is also a case officer, a
 **Every change that the server can save** (src/rules.stet). These are also checked as it runs.
 - Nobody files a complaint while they have 50 waiting to be served.
 - A complaint isn't served while a side's account is disabled, or an invitation is holding their address.
-- The first offer comes after service, and after a response or the time for one. A new deadline is in the next 90 days, though it may be only a minute away.
+- The first offer comes after service, and after a response or the time for one. A new deadline is in the next 90 days.
+- Every service and every offer gives at least 24 hours, and the time to respond is never brought forward.
 - An offer is of people on the roster who are taking cases, starts with its lists open and empty, and never changes. A new one needs the lists to have nobody left, and repeats nobody.
 - Only a side itself changes its list, and not once both are in or the deadline has passed. That deadline only moves later, and only while the lists are open.
 - Only the person whom the closed lists name is appointed, and never someone who was struck or ruled out. Only the person who is named or appointed can be ruled out, and that's for good. A panelist stays until they withdraw.
 - Each change of officer, appointment, conflict and withdrawal adds its entry to the history, with the true time, and no such entry is added without it. An officer's entry has their address.
 - A complaint is filed under its author's own address, only the holder responds, and each side adds only its own evidence. None of those, and no entry in a history, is changed or removed. A response and a closing have the true time.
-- Only officers change the roster, and an officer has to have a case to change it. The holder isn't swapped after a response or an offer. A case isn't decided without a panelist, and once it's closed, neither it nor its lists, response or evidence change.
+- Only officers change the roster, and not while they're a party to an open case.
+- An officer has to have a case to change it. The holder isn't swapped after a response or an offer. A case isn't decided without a panelist, and once it's closed, neither it nor its lists, response or evidence change.
 
 **A party can't change the accounts of the others in an open case** (src/main.stet, src/access.stet). No route lets them disable, invite or uninvite the other side or the officer, or change their role. The holder counts from when the complaint is served. Telling that two spellings are one address is only tested.
 
-**What people are shown is what happens** (src/tally.stet, src/fairness.stet). These stop at the server's reply, and the page that draws it is only tested.
-- When it's time to choose, the officer gets a table of the saved lists, with each of the five once and the best first. It marks as named the person whom the choice names, and nobody else.
-- Confirming that person, or recording their conflict, is accepted and saves just that. A withdrawal is accepted too, and the table is then of the same lists, with that person ruled out.
+**What people are shown is what happens** (src/fairness.stet). These stop at the server's reply, and the page that draws it is only tested.
+- Once the lists close, the officer is shown exactly whom the saved lists name, or who is appointed, or that nobody is left. They're also shown each conflict and withdrawal among those five, with its reason.
+- Confirming that person, or recording their conflict, is accepted and saves just that. A withdrawal is accepted too, and the next name is then from the same lists, with that person ruled out.
 - While its case shows the lists as open, a side's list is accepted and saved as it was sent.
 - Both sides are shown every change of officer, appointment and withdrawal in the history.
 
 **What's private stays so** (src/privacy.stet, src/strangers.stet):
-- What's in a list makes no difference to the reply for a case or for a list of cases, unless it's for that list's author, or for the case's officer once the lists have closed.
-- A conflict makes no difference to the reply for its case, or to that case's row in a list, for anyone but the case's officer. Nobody else gets the table, or a reason in the history. The sides do see who is appointed, when, and whether a new five are offered, and can guess something from those.
-- Each side can open its case. Someone who is neither a side nor an officer gets the same refusal as if there were no such case, from each of the 14 calls that src/strangers.stet lists. Their own list has only their cases, and they can't get the docket.
+- For anyone but its author, what's in a list makes no difference to the reply for a case, for its warnings or for a list of cases. The one exception is that the case's officer is told who is named, or that nobody is left, once the lists have closed and while there's no panelist.
+- A conflict makes no difference to the reply for its case, to its warnings or to its row in a list, for anyone but the case's officer. Nobody else is told who is named, or given a reason in the history. The sides do see who is appointed, when, and whether a new five are offered, and can guess something from those.
+- A side gets no warnings.
+- Each side can open its case. Someone who is neither a side nor an officer gets the same refusal as if there were no such case, from each of the 15 calls that src/strangers.stet lists. Their own list has only their cases, and they can't get the docket.
 
-The proofs rely on Stet's store and sign-in, and on the server's clock. "Accepted" means that the desk's own code doesn't refuse, so a full disk still could. The proofs about replies name today's calls, and a new one has to be added to them. None covers a panic, or how long a reply takes.
+The proofs rely on Stet's store and sign-in, and on the server's clock. "Accepted" means that the desk's own code doesn't refuse, so a full disk still could. The proofs about replies name today's calls, and a new one has to be added to them. For the docket and the warnings they start just inside the export, whose fetching of the rows and the accounts is only tested. None covers a panic, or how long a reply takes.
 
 ## What's checked or only tested
 
@@ -54,12 +57,20 @@ Each save is checked for these: a list strikes at most two and ranks the rest on
 
 The rest is only tested:
 - That the other fair requests are accepted and save what was sent, including the order of an offer. So are races, lost replies, restarts and a failing disk.
-- That no other reply or refusal gives away a list or a conflict. src/privacy.tests plays scenes with two different lists, through withdrawals, a second five and a closed case.
+- That no other reply or refusal gives away a list or a conflict. src/privacy.tests plays scenes with two different lists, through withdrawals, a second five and a closed case, and compares what the officers are sent too.
 - That a stranger is refused the upload and the download of evidence. The download's check of who is asking is proved, but not the route that calls it.
 - That a holder gets their cases however their address is spelled, and that a closing from an old screen is refused.
-- The docket's order and counts, the history's other entries, the mail and who gets it, the reminders and all of the page.
+- That the officer has each warning just while it's true, and that a departed officer's cases are on the others' To do. It's proved only that each new service starts as unmailed.
+- The reading of a domain name, the docket's order and counts, the history's other entries, the mail and who gets it, the reminders and all of the page.
 
-Officers and admins are trusted, and the proofs are about accounts, not people. So an admin who is a party could make a second account of their own an officer, take over their case, and read the other side's closed list. An officer could record a conflict that isn't real, set a deadline that's too short to meet, or take over a case to read its closed lists. The history shows both sides each deadline and who has had the case. Questions 8 to 12 in NOTES.md have these and the rest. Whoever runs the server can read its files.
+## Limits
+
+- **The desk can't tell that two addresses are one person,** and the proofs are about accounts. So officers and admins are trusted not to run their own case from a second address, and not to invent conflicts. The history shows both sides each deadline and who has had the case, but not the conflicts.
+- **The names that come up hint at the lists.** Whoever is named wasn't struck, and if only one side sent a list, the names come in its order.
+- **A mail that bounces after the relay took it isn't noticed.** The officer's warning ends when the relay accepts it.
+- **The "www." rule is a guess.** It knows seven endings like co.uk, so www.me.uk is still filed as me.uk, and www.co.de keeps its "www." whether or not that's part of the name.
+- Someone who makes dozens of accounts could fill a small server with complaints, at up to 8 MB an account, and responses and lists would then be refused while deadlines run.
+- Whoever runs the server can read its files, including the lists.
 
 ## Finding your way
 
