@@ -38,7 +38,7 @@ Open http://127.0.0.1:8081, sign in as that admin, who is also a case officer, a
 **A party can't change the accounts of the others in an open case** (src/main.stet, src/access.stet). No route lets them disable, invite or uninvite the other side or the officer, or change their role. The holder counts from when the complaint is served. Telling that two spellings are one address is only tested.
 
 **What people are shown is what happens** (src/fairness.stet). These stop at the server's reply, and the page that draws it is only tested.
-- Once the lists close, the officer is shown exactly whom the saved lists name, or who is appointed, or that nobody is left. They're also shown each conflict and withdrawal among those five, with its reason.
+- Once an open case's lists close, its officer is shown exactly whom the saved lists name, or who is appointed, or that nobody is left. They're also shown each conflict and withdrawal among those five, with its reason.
 - Confirming that person, or recording their conflict, is accepted and saves just that. A withdrawal is accepted too, and the next name is then from the same lists, with that person ruled out.
 - While its case shows the lists as open, a side's list is accepted and saved as it was sent.
 - Both sides are shown every change of officer, appointment and withdrawal in the history.

@@ -145,7 +145,7 @@ pub fn closed_case_is_fixed(before: State, after: State) -> Bool {
     )
 }
 
-// The first decides whether a response is late, and the second whether the lists stay sealed.
+// The first decides whether a response is late, and the second whether the lists ever name anyone.
 pub fn dates_are_true(before: State, after: State, author: Author) -> Bool {
   after.responses.all_new_values(before.responses, it => it.sent_at, at => at == author.now)
     and after.cases.all_new_values(
@@ -253,6 +253,10 @@ pub fn sides_get_a_day(before: State, after: State, author: Author) -> Bool {
     (was?.service == case.service or is_a_day_away(case.service?.response_due, author.now))
       and (was?.round?.number == case.round?.number
         or is_a_day_away(case.round?.deadline, author.now))
+  }) and after.history.all_changes(before.history, (_, _, next) => {
+    // Serving again with the same details shows only in the history.
+    some(:served(due)) = next?.event else return true
+    is_a_day_away(due, author.now)
   })
 }
 

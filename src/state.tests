@@ -422,6 +422,7 @@ test "a service or an offer gives at least 24 hours" {
     }) == expected
   }
 
+  expect broken_by("olive", served(), 5, db => record(edit db, :served(due), on_day: 5)) == expected
   expect broken_by("olive", responded(), 5, db => {
     offer(edit db)
     change_round(edit db, round => round.deadline = due)
