@@ -49,7 +49,7 @@ Open http://127.0.0.1:8081, sign in as that admin, who is also a case officer, a
 - A side gets no warnings.
 - Each side can open its case. Someone who is neither a side nor an officer gets the same refusal as if there were no such case, from each of the 15 calls that src/strangers.stet lists. Their own list has only their cases, and they can't get the docket.
 
-The proofs rely on Stet's store and sign-in, and on the server's clock. "Accepted" means that the desk's own code doesn't refuse, so a full disk still could. The proofs about replies name today's calls, and a new one has to be added to them. For the docket and the warnings they start just inside the export, whose fetching of the rows and the accounts is only tested. None covers a panic, or how long a reply takes.
+The proofs rely on Stet's store and sign-in, and on the server's clock. "Accepted" means that the desk's own code doesn't refuse, so a full disk still could. The proofs about replies name today's calls, and a new one has to be added to them. The call that the page makes for the docket is proved to send just the answer that those proofs are about, for that user and the saved rows (src/docket.stet). For the warnings they start just inside the export, whose fetching of the rows and the accounts is only tested. None covers a panic, or how long a reply takes.
 
 ## What's checked or only tested
 

@@ -1,9 +1,11 @@
 // The lists of cases: a party's own, and the whole desk's for an officer.
+import calls { CallError }
 import fields
 import text_search
 import extra/data_table { Query, ServerPage }
 import server/backend { Now, Request, User }
 import server/members { Members }
+import server/saved_state { Database }
 import ../share/places { Place }
 import ../share/stages { Stage }
 import ./access { Involvement }
@@ -35,8 +37,31 @@ pub type Shelf = to_do | yours | open | closed
 pub data ShelfSize { key shelf: Shelf, size: Int }
 pub data Docket { sizes: List<ShelfSize>, page: ServerPage<Summary> }
 
-// A query that takes `db` can't read the accounts.
+// A query that takes `db` can't read the accounts, and a proof can't call one that doesn't. So the
+// proofs of the docket's privacy call `desk_of`, and these claims carry them over to this export.
 export query desk(user: User, request: Request, now: Now, shelf: Shelf, query: Query) -> Docket {
+  // `desk_of` is given this user's own request, and the rows and the accounts as they're saved.
+  claim before desk_of(asker, _, _, at, on, wanted) {
+    identical(asker, user) and at == now and on == shelf and identical(wanted, query)
+  }
+
+  claim before desk_of(_, rows, _, _, _, _) {
+    any Database<State>.state returned saved { identical(saved.value, rows) }
+  }
+
+  claim before desk_of(_, _, members, _, _, _) {
+    any Database<State>.members returned saved { identical(saved.value, members) }
+  }
+
+  // The page is sent just what that gives, whether it's a docket or a refusal.
+  claim if succeeds {
+    any desk_of returned answer { identical(answer, result) }
+  }
+
+  claim if fails CallError(refusal) {
+    any desk_of failed given { identical(given, refusal) }
+  }
+
   accounts = database.members()
   database.read(request, db => desk_of(user, db, accounts, now, shelf, query))
 }
