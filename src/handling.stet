@@ -1,7 +1,5 @@
 // What an officer does to a case, apart from finding it a panelist.
 import calls { Seen }
-import smtp
-import server/account as accounts
 import server/backend { Tx, User }
 import ../share/outcomes { Outcome }
 import ../share/ranking { Seat }
@@ -64,7 +62,7 @@ pub fn may_serve(db: State, id: Str, case: Case) -> Bool {
 }
 
 fn check_holder(case: Case, email: Str) {
-  if not accounts.is_email(email) or smtp.Address.parse_international(email) is none {
+  if not records.can_be_mailed(email) {
     fail calls.invalid("Enter an email address.", field: "email")
   }
 

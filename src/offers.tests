@@ -131,8 +131,9 @@ test "an edit to the roster doesn't change who was offered" {
   play(() => {
     case = offered()
     amara = copy case.olive.send(Server.roster.list())[0]
-    renamed = roster.Details { ..amara.details, name: "Someone else" }
-    _ = case.olive.send(Server.roster.update(amara.id, Edit.of(amara.details, renamed)))
+    listed = roster.Listing { details: amara.details }
+    renamed = roster.Listing { details: roster.Details { ..amara.details, name: "Someone else" } }
+    _ = case.olive.send(Server.roster.update(amara.id, Edit.of(listed, renamed)))
     expect case.seen_by(case.hal).offer?.candidates.map(it => it.name) == five
   })
 }

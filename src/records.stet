@@ -1,6 +1,8 @@
 // The rows that the desk saves. state.stet puts them in tables, and rules.stet says how they may
 // change.
+import smtp
 import unicode
+import server/account
 import server/backend_uploads { SavedFile }
 import server/private_rows { Private }
 import ../share/outcomes { Outcome }
@@ -45,18 +47,25 @@ pub fn address_key(email: Str) -> Text {
 
 fn folded(text: Str) -> Text { unicode.nfc(unicode.fold_simple(unicode.nfc(text))) }
 
-fn is_same_address(a: Str, b: Str) -> Bool {
+pub fn is_same_address(a: Str, b: Str) -> Bool {
   claim if a == b { result }
 
   address_key(a) == address_key(b)
 }
 
+pub fn can_be_mailed(email: Str) -> Bool {
+  account.is_email(email) and smtp.Address.parse_international(email) is not none
+}
+
+// Whoever has confirmed `email` is this panelist. They may have joined with another spelling of it,
+// so it's always compared by `address_key`.
 pub data Panelist {
   name: Name,
   based_in: Particular,
   languages: Particular,
   background: Background,
   is_available: Bool,
+  email: Text? = none,
 }
 
 // Names that differ only in case or in spacing are the same name.

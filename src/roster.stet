@@ -6,6 +6,7 @@ import ./access
 import ./records { Background, Name, Panelist, Particular }
 import ./state { State }
 
+// What the sides read about a panelist.
 pub data Details { name: Name, based_in: Particular, languages: Particular, background: Background }
 
 pub fn Details.new(panelist: Panelist) -> Details {
@@ -13,7 +14,16 @@ pub fn Details.new(panelist: Panelist) -> Details {
   Details { name, based_in, languages, background }
 }
 
-pub data Listed { key id: Text, details: Details, is_available: Bool, open_cases: Int }
+// What an officer writes about one.
+pub data Listing { details: Details, email: Text? = none }
+
+pub data Listed {
+  key id: Text,
+  details: Details,
+  email: Text?,
+  is_available: Bool,
+  open_cases: Int,
+}
 
 pub Details is fields.Fields
 pub Listed is fields.Fields
@@ -22,25 +32,31 @@ export query list(user: User, db: State) -> List<Listed> {
   access.roster(db, user).map(((id, panelist)) => Listed {
     id,
     details: Details(panelist),
+    email: panelist.email,
     is_available: panelist.is_available,
     open_cases: db.cases.count_by(it => it.panelist, id),
   })
 }
 
 // Returns the new panelist's id.
-export mutation add(user: User, edit db: State, edit tx: Tx, details: Details) -> Text {
+export mutation add(user: User, edit db: State, edit tx: Tx, listing: Listing) -> Text {
   access.check_may_change_roster(db, user)
   id = tx.new_id()
-  save(edit db, id, details, true)
+  _ = save(edit db, tx, id, listing, true)
   id
 }
 
-export mutation update(user: User, edit db: State, id: Text, change: Edit<Details>) -> Details {
+export mutation update(
+  user: User,
+  edit db: State,
+  edit tx: Tx,
+  id: Text,
+  change: Edit<Listing>,
+) -> Listing {
   access.check_may_change_roster(db, user)
   saved = access.panelist(db, user, id)
-  details = change.over(Details(saved))
-  save(edit db, id, details, saved.is_available)
-  details
+  listing = change.over(Listing { details: Details(saved), email: saved.email })
+  save(edit db, tx, id, listing, saved.is_available)
 }
 
 export mutation set_available(user: User, edit db: State, id: Text, is_available: Bool) {
@@ -49,12 +65,30 @@ export mutation set_available(user: User, edit db: State, id: Text, is_available
 }
 
 // Someone who was listed twice could be struck as one candidate and appointed as the other.
-fn save(edit db: State, id: Str, details: Details, is_available: Bool) {
-  Details { name, based_in, languages, background } = details
+// Returns the listing as it's saved.
+fn save(edit db: State, tx: Tx, id: Str, listing: Listing, is_available: Bool) -> Listing {
+  Details { name, based_in, languages, background } = listing.details
   if db.panelists.find(it => it.name, records.roster_key(name)) is some((other, _))
       and other != id {
-    fail calls.invalid("That name is on the roster already.", field: "name")
+    fail calls.invalid("That name is on the roster already.", field: "details.name")
   }
 
-  db.panelists.put(id, Panelist { name, based_in, languages, background, is_available })
+  email = address_for(db, tx, id, listing.email else "")
+  db.panelists.put(id, Panelist { name, based_in, languages, background, is_available, email })
+  Listing { ..listing, email }
+}
+
+fn address_for(db: State, tx: Tx, id: Str, typed: Str) -> Text? {
+  if typed.is_blank() { return none }
+  email = db.spelling_of(typed.trim(), tx.members).lower_ascii()
+  if not records.can_be_mailed(email) {
+    fail calls.invalid("Enter an email address.", field: "email")
+  }
+
+  if db.panelists.find(it => it.email, records.address_key(email)) is some((other, _))
+      and other != id {
+    fail calls.invalid("Another panelist has that address.", field: "email")
+  }
+
+  email
 }

@@ -8,12 +8,26 @@ import ./people { id_of }
 with scenarios
 
 // Returns their id.
-pub fn add_panelist(client: TestClient, name: Str) -> Text {
-  client.send(Server.roster.add(described(name)))
+pub fn add_panelist(client: TestClient, name: Str, email: Text? = none) -> Text {
+  client.send(Server.roster.add(described(name, email)))
 }
 
-fn described(name: Str) -> Details {
-  Details { name, based_in: "Geneva", languages: "English", background: "A trademark lawyer." }
+pub fn change_address(client: TestClient, name: Str, email: Text?) {
+  listed = client.send(Server.roster.list()).first_where(it => it.details.name == name)
+    else panic("not on the roster")
+  change = Edit.of(described(name, listed.email), described(name, email))
+  _ = client.send(Server.roster.update(listed.id, change))
+}
+
+fn described(name: Str, email: Text? = none) -> Listing {
+  details = Details {
+    name,
+    based_in: "Geneva",
+    languages: "English",
+    background: "A trademark lawyer.",
+  }
+
+  Listing { details, email }
 }
 
 test "an officer adds a panelist, edits them, and marks them as not taking cases" with test_tabs {
@@ -45,6 +59,57 @@ test "nobody is on the roster twice" {
     expect add_panelist(olive, " amara  OKAFOR") fails e and e.message == taken
     renaming = Edit.of(described("Ben Ito"), described("Amara Okafor"))
     expect olive.send(Server.roster.update(ben, renaming)) fails e and e.message == taken
+  })
+}
+
+fn addresses(client: TestClient) -> List<Text?> {
+  client.send(Server.roster.list()).map(it => it.email)
+}
+
+test "no two panelists have the same address, however it's spelled, and it can be mailed" {
+  play(() => {
+    olive = officer("olive")
+    _ = add_panelist(olive, "Chen", "chen@example.com")
+    _ = add_panelist(olive, "Eva", " éva@Example.com ")
+    _ = add_panelist(olive, "Ben", " ")
+    taken = "Another panelist has that address."
+    for email in ["CHEN@example.com", "Éva@example.com", "e\u{301}va@example.com"] {
+      expect add_panelist(olive, "Dara", email) fails e and e.message == taken
+      expect change_address(olive, "Ben", email) fails e and e.message == taken
+    }
+
+    for email in ["ben", "ben@-example.com"] {
+      expect change_address(olive, "Ben", email) fails e and e.field == "email"
+    }
+
+    expect addresses(olive) == [some("chen@example.com"), some("éva@example.com"), none]
+    change_address(olive, "Chen", none)
+    change_address(olive, "Ben", "CHEN@example.com")
+    expect addresses(olive) == [none, some("éva@example.com"), some("chen@example.com")]
+  })
+}
+
+test "an officer gives a panelist an address, and takes it away" with test_tabs {
+  play(() => {
+    olive = officer("olive")
+    _ = add_panelist(olive, "Chen", "chen@example.com")
+    tab = olive.open_tab("/panelists")
+    (name, email) = (test_tabs.role(:field, "Name"), test_tabs.role(:field, "Email"))
+    tab.click("Add a panelist")
+    tab.type(name, "chen")
+    tab.type(email, "CHEN@example.com")
+    tab.click("Save")
+    expect tab.is_visible("That name is on the roster already.") and tab.is_focused(name)
+    tab.type(name, "Ben")
+    tab.click("Save")
+    expect tab.is_visible("Another panelist has that address.") and tab.is_focused(email)
+    tab.type(email, "Ben@example.com")
+    tab.click("Save")
+
+    tab.click("Edit Chen")
+    tab.type(email, "")
+    tab.click("Save")
+    expect tab.texts(css("tbody td:nth-child(5)")) == ["ben@example.com", ""]
   })
 }
 

@@ -47,11 +47,12 @@ pub fn State.spelling_of(self, email: Str, accounts: members.Members, but_case: 
   served.first_where(((id, _)) => id != but_case)?.1.service?.holder.email else email
 }
 
-pub data PanelistIndexes { name: store.Index<Text> }
+pub data PanelistIndexes { name: store.Index<Text>, email: store.Index<Text> }
 
 pub PanelistIndexes is store.Indexes<Text, Panelist> {
   fn add_keys(edit self, _id: Text, panelist: Panelist) {
     @name.add_unique(records.roster_key(panelist.name))
+    if panelist.email is some(email) { @email.add_unique(records.address_key(email)) }
   }
 }
 

@@ -3,7 +3,7 @@ import editing { Draft }
 import icons { Icon }
 import extra/data_table
 import widgets/dialog
-import ../../src/roster { Details, Listed }
+import ../../src/roster { Listed, Listing }
 import ./layout { Field, Shell }
 
 const columns = [
@@ -13,6 +13,7 @@ const columns = [
   data_table.column("details.based_in", "Based in"),
   data_table.column("details.languages", "Languages"),
   data_table.column("open_cases", "Open cases"),
+  data_table.column("email", "Email"),
   data_table.column("is_available", "Taking cases"),
   data_table.actions_column("Edit"),
 ]
@@ -28,7 +29,7 @@ view RosterScreen() at "/panelists" in Shell {
     <header>
       <hgroup>
         <h1>"Panelists"</h1>
-        <p>"Each offer takes five of these. The sides read what's written here."</p>
+        <p>"Each offer takes five of these. An offer shows all but their email address."</p>
       </hgroup>
       <button class="primary" on.click={@is_adding = true}>"Add a panelist"</button>
     </header>
@@ -81,7 +82,7 @@ view Availability(panelist: Listed) {
 }
 
 view AddDialog(on.close) {
-  var draft = Draft<Details>.blank()
+  var draft = Draft<Listing>.blank()
 
   <dialog.Dialog aria-label="New panelist" on.close={on.close()}>
     <form
@@ -99,7 +100,7 @@ view AddDialog(on.close) {
 }
 
 view EditDialog(panelist: Listed, on.close) {
-  var draft = Draft.of(panelist.details)
+  var draft = Draft.of(Listing { details: panelist.details, email: panelist.email })
 
   <dialog.Dialog aria-label="Edit a panelist" on.close={on.close()}>
     <form
@@ -112,18 +113,19 @@ view EditDialog(panelist: Listed, on.close) {
     >
       <hgroup>
         <h2>"Edit a panelist"</h2>
-        <p>"Offers that have been made keep the old details."</p>
+        <p>"Offers that have been made keep the old details and address."</p>
       </hgroup>
       <PanelistFields draft={edit @draft} on.cancel={on.close()}/>
     </form>
   </dialog.Dialog>
 }
 
-view PanelistFields(edit draft: Draft<Details>, on.cancel) {
-  <Field label="Name" value={edit @draft.name} required autocomplete="off"/>
-  <Field label="Based in" value={edit @draft.based_in} placeholder="City, country"/>
-  <Field label="Languages" value={edit @draft.languages}/>
-  <div><label>"Background" <textarea value={edit @draft.background}></textarea></label></div>
+view PanelistFields(edit draft: Draft<Listing>, on.cancel) {
+  <Field label="Name" value={edit @draft.details.name} required autocomplete="off"/>
+  <Field label="Email" type="email" value={edit @draft.email} autocomplete="off" placeholder="Lets them sign in, accept and decide"/>
+  <Field label="Based in" value={edit @draft.details.based_in} placeholder="City, country"/>
+  <Field label="Languages" value={edit @draft.details.languages}/>
+  <div><label>"Background" <textarea value={edit @draft.details.background}></textarea></label></div>
   <footer>
     <button type="button" on.click={on.cancel()}>"Cancel"</button>
     <button class="primary">"Save"</button>
