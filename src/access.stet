@@ -141,7 +141,7 @@ fn open_case(db: State, user: User, id: Str) -> (Case, Place) {
   (found, place)
 }
 
-pub fn case_to_take(db: State, user: User, id: Str) -> Case {
+fn case_to_run(db: State, user: User, id: Str) -> Case {
   check_is_officer(user)
   (found, place) = open_case(db, user, id)
   if place.is_party() {
@@ -151,8 +151,17 @@ pub fn case_to_take(db: State, user: User, id: Str) -> Case {
   found
 }
 
+pub fn case_to_take(db: State, user: User, id: Str) -> Case {
+  found = case_to_run(db, user, id)
+  if found.has_offered_address(person(db, user).email) {
+    fail calls.forbidden("You were offered as a panelist in this case, so you can't run it.")
+  }
+
+  found
+}
+
 pub fn case_to_handle(db: State, user: User, id: Str) -> Case {
-  found = case_to_take(db, user, id)
+  found = case_to_run(db, user, id)
   if found.officer?.email != person(db, user).email {
     fail calls.forbidden("Only the officer who has this case can do that.")
   }

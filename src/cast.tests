@@ -42,15 +42,21 @@ pub const five: List<Text> = ["Amara", "Ben", "Chen", "Dara", "Elif"]
 pub const new_five: List<Text> = ["Farah", "Gus", "Hana", "Ivo", "Jun"]
 
 // The five are offered in that order, and the lists are due at noon on March 4.
-pub fn offered() -> Dispute {
+// With addresses, Chen's is chen@example.com, and so on. None of them has an account yet.
+pub fn offered(has_addresses: Bool = false) -> Dispute {
   case = responded()
-  case.olive.send(case.offering(five.map(name => add_panelist(case.olive, name))))
+  ids = five.map(name => {
+    email: Text? = if has_addresses { "{name}@example.com" } else { none }
+    add_panelist(case.olive, name, email)
+  })
+
+  case.olive.send(case.offering(ids))
   case
 }
 
 // Chen has 1 + 2, Ben has 3 + 1 and Elif has 4 + 3. Hal has struck Amara, and Cora has struck Dara.
-pub fn ranked() -> Dispute {
-  case = offered()
+pub fn ranked(has_addresses: Bool = false) -> Dispute {
+  case = offered(has_addresses)
   case.cora.send(case.listing(case.cora, [2, 0, 1, 4]))
   case.hal.send(case.listing(case.hal, [1, 2, 4, 3]))
   case

@@ -39,6 +39,7 @@ export mutation make(
     fail calls.invalid("{repeated.panelist.name} has already been offered in this case.")
   }
 
+  check_addresses(case, candidates)
   if case.round is some(spent) { case.earlier_rounds.push(spent) }
   case.round = Round { number: (case.round?.number else 0) + 1, candidates, deadline }
   db.cases.put(id, case)
@@ -53,6 +54,23 @@ fn check_ready(db: State, user: User, id: Str, case: Case, now: Moment) {
     :offering => {}
     :choosing if access.pick(db, user, id, now) == :nobody_left => {}
     else => fail calls.invalid("Five candidates have already been offered.")
+  }
+}
+
+// Otherwise someone could hear their own case, or come back to it under another name. The roster
+// already keeps the five's addresses apart from each other.
+fn check_addresses(case: Case, candidates: Slate) {
+  for Candidate { panelist, .. } in candidates {
+    email = panelist.email else continue
+    if case.has_offered_address(email) {
+      fail calls.invalid("{panelist.name}'s address has already been offered in this case.")
+    }
+
+    if case.involves(email) {
+      fail calls.invalid(
+        "{panelist.name}'s address is a side's or yours, so they can't be offered."
+      )
+    }
   }
 }
 

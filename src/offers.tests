@@ -4,8 +4,9 @@ import server/scenarios { wait }
 import ./cast { filed, five, new_five, noon_on_march, offered, officer, ranked, responded, served }
 import ./lists
 import ./main { play }
-import ./roster { add_panelist }
+import ./roster { add_panelist, change_address }
 import ./complaints
+import ./cases
 
 with scenarios
 
@@ -135,6 +136,59 @@ test "an edit to the roster doesn't change who was offered" {
     renamed = roster.Listing { details: roster.Details { ..amara.details, name: "Someone else" } }
     _ = case.olive.send(Server.roster.update(amara.id, Edit.of(listed, renamed)))
     expect case.seen_by(case.hal).offer?.candidates.map(it => it.name) == five
+  })
+}
+
+test "an offer doesn't show the sides a candidate's address" {
+  play(() => {
+    case = ranked(has_addresses: true)
+    for side in [copy case.cora, copy case.hal] {
+      reply = side.post_call(Server.cases.get(case.id))
+      for name in five {
+        expect reply.contains(name) and not reply.contains("{name.lower_ascii()}@")
+      }
+    }
+  })
+}
+
+test "nobody is offered at a side's address, the officer's, or one that was offered before" {
+  play(() => {
+    case = ranked(has_addresses: true)
+    for seat in [2, 1, 4] { case.olive.send(case.passing_over(seat)) }
+    offering = case.offering(new_five.map(name => add_panelist(case.olive, name)))
+    for email in ["Cora@example.com", "hal@example.com", "olive@example.com"] {
+      change_address(case.olive, "Jun", email)
+      expect case.olive.send(offering) fails e
+        and e.message == "Jun's address is a side's or yours, so they can't be offered."
+    }
+
+    change_address(case.olive, "Dara", none)
+    change_address(case.olive, "Jun", "dara@example.com")
+    expect case.olive.send(offering) fails e
+      and e.message == "Jun's address has already been offered in this case."
+    change_address(case.olive, "Jun", "jun@example.com")
+    case.olive.send(offering)
+  })
+}
+
+test "an officer who was offered in a case can't take it over, even after a new five" {
+  play(() => {
+    case = responded()
+    ids = (five + new_five).map(name => add_panelist(case.olive, name))
+
+    // He joins later, and spells it his own way.
+    change_address(case.olive, "Dara", "Ömar@example.com")
+    case.olive.send(case.offering(ids[..5]))
+    change_address(case.olive, "Dara", none)
+    omar = officer("ömar")
+    refusal = "You were offered as a panelist in this case, so you can't run it."
+    expect case.give_to(omar) fails e and e.message == refusal
+
+    for side in [copy case.cora, copy case.hal] { side.send(case.listing(side, [0, 1, 2])) }
+    for seat in [0, 1, 2] { case.olive.send(case.passing_over(seat)) }
+    case.olive.send(case.offering(ids[5..]))
+    expect case.give_to(omar) fails e and e.message == refusal
+    case.give_to(officer("otto"))
   })
 }
 

@@ -1,11 +1,12 @@
 import test_tabs { open_tab }
 import server/scenarios { TestClient, anonymous, checkpoint }
 import ./account { joined, mailed_code, signed_in }
-import ./cast { filed, served }
+import ./cast { filed, five, new_five, ranked, served }
 import ./main { play }
 import ./people
 import ./reset
 import ./roles { Role }
+import ./roster { add_panelist }
 
 // Returns someone whom the admin has invited, and their account's id.
 pub fn invited(name: Str, role: Role = :party) -> (TestClient, Text) {
@@ -119,5 +120,30 @@ test "a party who is an officer can't replace or withdraw the invitation of the 
 
     case.olive.send(withdrawing)
     expect case.seen_by(joined("nina")).place is :holder
+  })
+}
+
+test "a party who is an admin can't change the accounts of the current five" with scenarios {
+  play(() => {
+    (case, admin) = (ranked(has_addresses: true), signed_in("admin"))
+    admin.send(Server.people.set_role(id_of(admin, "cora"), :admin))
+    ids = five.map(name => invited(name.lower_ascii()).1)
+
+    // That Chen has been ruled out makes no difference, or she could tell.
+    case.olive.send(case.passing_over(2))
+    for id in ids {
+      for call in [Server.people.set_disabled(id, true), Server.people.set_role(id, :officer)] {
+        expect case.cora.send(call) fails e and e.message.starts_with("They're in a case")
+      }
+    }
+
+    for seat in [1, 4] { case.olive.send(case.passing_over(seat)) }
+    new_ids = new_five.map(name => add_panelist(case.olive, name, "{name}@example.com"))
+    case.olive.send(case.offering(new_ids))
+    case.cora.send(Server.people.set_disabled(ids[2], true))
+    inviting = Server.people.invite("Gus", "GUS@example.com", :party)
+    expect case.cora.send(inviting) fails e and e.message.starts_with("They're in a case")
+    case.olive.send(case.closing(:settled))
+    case.cora.send(inviting)
   })
 }

@@ -92,6 +92,10 @@ pub data Exhibit { file: SavedFile, side: Place, added_at: Moment }
 // A panelist as they were when they were offered, so that editing the roster can't change an offer.
 pub data Candidate { panelist_id: Text, panelist: Panelist }
 
+pub fn Candidate.has_address(self, email: Str) -> Bool {
+  @panelist.email is some(own) and is_same_address(own, email)
+}
+
 pub type Slate = List<Candidate>
   where it.size == slate_size and has_no_repeats(it.map(candidate => candidate.panelist_id))
 
@@ -143,15 +147,16 @@ fn are_different(complainant: Person, holder: Person?, officer: Person?) -> Bool
     and (holder is none or holder?.email != officer?.email)
 }
 
-// Whether this is the address of a side or of the officer.
+// Whether this is the address of a side, of the officer or of one of the current five.
 pub fn Case.involves(self, email: Str) -> Bool {
-  claim result == [some(@complaint.complainant), @service?.holder, @officer].any(
+  claim result == ([some(@complaint.complainant), @service?.holder, @officer].any(
     it => it is some(person) and is_same_address(person.email, email)
-  )
+  ) or (@round is some(round) and any seat: Seat { round.candidates[seat].panelist.email is some(offered) and is_same_address(offered, email) }))
 
   is_same_address(@complaint.complainant.email, email)
     or (@service is some(service) and is_same_address(service.holder.email, email))
     or (@officer is some(officer) and is_same_address(officer.email, email))
+    or @round?.offers_address(email) == true
 }
 
 // Anyone can join and file, and a complaint is kept in memory for good. So each account may have
@@ -171,6 +176,14 @@ pub fn Case.has_offered(self, panelist_id: Str) -> Bool {
 
 fn Round.offers(self, panelist_id: Str) -> Bool {
   @candidates.any(candidate => candidate.panelist_id == panelist_id)
+}
+
+pub fn Case.has_offered_address(self, email: Str) -> Bool {
+  @round?.offers_address(email) == true or @earlier_rounds.any(round => round.offers_address(email))
+}
+
+fn Round.offers_address(self, email: Str) -> Bool {
+  @candidates.any(candidate => candidate.has_address(email))
 }
 
 // Only the case's officer sees `reason`.

@@ -1,6 +1,6 @@
 // How the saved rows may change. Each rule compares the State before a change with the State after
 // it. They don't call the mutations' helpers, so that one slip can't change both. They do share
-// `choice.best` and `Round.ruled_out`, which have claims of their own.
+// `choice.best` and `Round.ruled_out`, which have claims of their own, and `is_same_address`.
 //
 // A closure is given a row as it `was` and as it will be `next`, and either may be none.
 import server/members { Member, Members }
@@ -9,7 +9,7 @@ import server/saved_state { Tx }
 import ../share/ranking { Ranking, Seat }
 import ./choice { Lists }
 import ./events { Event }
-import ./records { Case, max_unserved, Person, Round }
+import ./records { Candidate, Case, is_same_address, max_unserved, Person, Round }
 import ./roles { Role }
 import ./state { State }
 
@@ -229,6 +229,33 @@ pub fn nobody_is_offered_twice(before: State, after: State) -> Bool {
     case.earlier_rounds.all(earlier => {
       earlier.candidates.all(a => round.candidates.all(b => a.panelist_id != b.panelist_id))
     })
+  })
+}
+
+fn is_at(candidate: Candidate, email: Text?) -> Bool {
+  candidate.panelist.email is some(own) and email is some(other) and is_same_address(own, other)
+}
+
+pub fn candidates_are_outsiders(before: State, after: State) -> Bool {
+  after.cases.all_changes(before.cases, (_, was, next) => {
+    case = next else return true
+    round = case.round else return true
+    was?.round?.number == round.number or round.candidates.all(it => {
+      not is_at(it, case.complaint.complainant.email)
+        and not is_at(it, case.service?.holder.email)
+        and not is_at(it, case.officer?.email)
+        and case.earlier_rounds.all(earlier => earlier.candidates.all(other => not is_at(other, it.panelist.email)))
+    })
+  })
+}
+
+pub fn no_candidate_takes_over(before: State, after: State) -> Bool {
+  after.cases.all_changes(before.cases, (_, was, next) => {
+    case = next else return true
+    email = case.officer?.email
+    was?.officer == case.officer
+      or (case.round?.candidates.any(it => is_at(it, email)) != true
+        and case.earlier_rounds.all(round => round.candidates.all(it => not is_at(it, email))))
   })
 }
 

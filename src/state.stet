@@ -246,6 +246,18 @@ pub State is saved_state.Stored {
     )
     proved require all_are_new
 
+    all_are_outsiders = tx.keeps_rule(
+      "no candidate's address is a side's, the officer's or an earlier candidate's",
+      rules.candidates_are_outsiders(before, after),
+    )
+    proved require all_are_outsiders
+
+    by_no_candidate = tx.keeps_rule(
+      "nobody who was offered in a case takes it over",
+      rules.no_candidate_takes_over(before, after),
+    )
+    proved require by_no_candidate
+
     only_extended = tx.keeps_rule(
       "a deadline only moves later, while the lists are open",
       rules.deadline_only_moves_later(before, after, author),

@@ -398,6 +398,47 @@ test "nobody is offered twice in a case" {
     == "nobody is offered twice in a case"
 }
 
+fn give_address(edit db: State, name: Str, email: Str) {
+  db.panelists.put(name, Panelist { ..panelist(name), email: Text(email) })
+}
+
+// The lists name the third candidate, who has this address.
+fn ranked_with(email: Str) -> State {
+  after_edit(ranked(), db => change_round(edit db, it => it.candidates[2].panelist.email = email))
+}
+
+fn spent_with(email: Str) -> State {
+  after_edit(ranked_with(email), db => {
+    for seat in [2, 1] { rule_out(edit db, seat) }
+  })
+}
+
+test "no candidate's address is a side's, the officer's or an earlier candidate's" {
+  name = each("Cora", "hal", "olive", "chen", "omar")
+  email = "{name}@example.com"
+  before = after_edit(spent_with("chen@example.com"), db => give_address(edit db, "h", email))
+  expect broken_by("olive", before, db => {
+    offer_again(edit db, second_five)
+    change_round(edit db, round => round.candidates[2].panelist.email = email)
+  })
+    == if name == "omar" {
+      ""
+    } else {
+      "no candidate's address is a side's, the officer's or an earlier candidate's"
+    }
+}
+
+test "nobody who was offered in a case takes it over" {
+  (email, expected) = each(
+    ("Omar@example.com", "nobody who was offered in a case takes it over"),
+    ("chen@example.com", ""),
+  )
+  offered_earlier = after_edit(spent_with(email), db => offer_again(edit db, second_five))
+  for before in [ranked_with(email), offered_earlier] {
+    expect broken_by("omar", before, db => give_case(edit db, "omar")) == expected
+  }
+}
+
 test "a new deadline is in the next 90 days" {
   rule = "a new deadline is in the next 90 days"
   (due, expected) = each((4, rule), (5, rule), (6, ""), (95, ""), (96, rule))
