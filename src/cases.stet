@@ -33,6 +33,7 @@ pub data CaseFile {
   response_due: Moment?,
   response: Paper?,
   may_serve_again: Bool,
+  decisions_to_enter: List<Outcome>,
   offer: Offer?,
   selection: Selection?,
   ending: Ending?,
@@ -60,6 +61,7 @@ export query get(user: User, db: State, now: Now, id: Text) -> CaseFile {
     may_serve_again: place is :officer
       and case.service is not none
       and handling.may_serve(db, id, case),
+    decisions_to_enter: if place is :officer { handling.decisions_to_enter(case) } else { [] },
     offer: case.round.map(round => selection.offer_in(db, user, id, round)),
     selection: selection.selection_in(db, user, id, case, now),
     history: history.shown_to(place, db, id),

@@ -114,11 +114,26 @@ export mutation close(
     Juncture { stage, round: case.round?.number, appointed: case.round?.appointed },
     "The case has moved on since you looked.",
   )
-  if outcome.is_decision and case.round?.appointed is none {
-    fail calls.invalid("A case can't be decided while it has no panelist.")
+  if outcome.is_decision {
+    if case.round?.appointed is none {
+      fail calls.invalid("A case can't be decided while it has no panelist.")
+    }
+
+    check_fits_remedy(case, outcome)
   }
 
   case.closing = Closing { outcome, note, closed_at: tx.now }
   db.cases.put(id, case)
   history.record(edit db, edit tx, id, :closed(outcome))
+}
+
+pub fn check_fits_remedy(case: Case, outcome: Outcome) {
+  if not case.complaint.remedy.decisions().has(outcome) {
+    fail calls.invalid("A decision either denies the complaint or grants the remedy asked for.")
+  }
+}
+
+// The decisions that the case's officer may enter now.
+pub fn decisions_to_enter(case: Case) -> List<Outcome> {
+  if case.sitting_panelist() is none { [] } else { case.complaint.remedy.decisions() }
 }

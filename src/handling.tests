@@ -325,6 +325,26 @@ test "the officer records the decision, and the panelist is free again" with tes
   })
 }
 
+test "the officer can enter a transfer or a denial, but not a remedy that wasn't asked for"
+    with test_tabs {
+  play(() => {
+    case = ranked()
+    case.olive.send(case.confirming(2))
+    olive = case.olive.open_tab(case.path())
+    olive.click("Close the case")
+    expect olive.texts(css("fieldset label")) == [
+      "The name is to be transferred",
+      "The complaint is denied",
+      "The sides have settled",
+      "The complaint is withdrawn or dismissed",
+    ]
+
+    expect case.olive.send(case.closing(:cancelled)) fails e
+      and e.message == "A decision either denies the complaint or grants the remedy asked for."
+    case.olive.send(case.closing(each(:transferred, :denied)))
+  })
+}
+
 test "a decision from a screen that's out of date isn't credited to the next panelist" {
   play(() => {
     case = ranked()

@@ -73,6 +73,12 @@ pub fn roster_key(name: Str) -> Text { unicode.name_key(name.words().list().join
 
 pub type Remedy = transfer | cancellation
 
+// What can be decided of a complaint that asks for this.
+pub table Remedy.decisions(self) -> List<Outcome> {
+  :transfer     => [:transferred, :denied]
+  :cancellation => [:cancelled, :denied]
+}
+
 pub data Complaint {
   reference: Text,
   domain: Text,

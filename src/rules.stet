@@ -161,6 +161,14 @@ pub fn decision_needs_a_panelist(before: State, after: State) -> Bool {
   })
 }
 
+pub fn decision_fits_the_remedy(before: State, after: State) -> Bool {
+  after.cases.all_changes(before.cases, (_, _, next) => match next?.closing?.outcome {
+    some(:transferred) => next?.complaint.remedy == :transfer
+    some(:cancelled) => next?.complaint.remedy == :cancellation
+    else => true
+  })
+}
+
 // ## The lists
 
 fn has_closed(db: State, id: Str, round: Round, now: Moment) -> Bool {

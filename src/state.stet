@@ -213,6 +213,12 @@ pub State is saved_state.Stored {
     )
     proved require has_a_decider
 
+    fits_the_remedy = tx.keeps_rule(
+      "a decision denies the complaint or grants the remedy asked for",
+      rules.decision_fits_the_remedy(before, after),
+    )
+    proved require fits_the_remedy
+
     history_is_fixed = tx.keeps_rule(
       "nothing in a history is changed or removed",
       after.history.all_old_rows(before.history, _ => false),

@@ -6,7 +6,7 @@ import ../share/outcomes { Outcome }
 import ../share/places { Place }
 import ../share/ranking { Ranking, Seat }
 import ./events { Event }
-import ./records { Candidate, Cause, Closing, Complaint, Exclusion, Round, Service }
+import ./records { Candidate, Cause, Closing, Complaint, Exclusion, Remedy, Round, Service }
 
 const first_five: List<Text> = ["a", "b", "c", "d", "e"]
 const second_five: List<Text> = ["f", "g", "h", "i", "j"]
@@ -518,6 +518,24 @@ test "a case isn't decided without a panelist" {
   expect broken_by("olive", ranked(), db => close(edit db, :settled)) == ""
   expect broken_by("olive", ranked(), db => close(edit db, each(:transferred, :cancelled, :denied)))
     == "a case isn't decided without a panelist"
+}
+
+test "a decision denies the complaint or grants the remedy asked for" {
+  (remedy, granted, other) = each(
+    (Remedy.transfer, Outcome.transferred, Outcome.cancelled),
+    (:cancellation, :cancelled, :transferred),
+  )
+  sitting = after_edit(ranked(), db => {
+    change_case(edit db, case => case.complaint.remedy = remedy)
+    appoint(edit db, 2)
+  })
+
+  for fair in [granted, :denied] {
+    expect broken_by("olive", sitting, db => close(edit db, fair)) == ""
+  }
+
+  expect broken_by("olive", sitting, db => close(edit db, other))
+    == "a decision denies the complaint or grants the remedy asked for"
 }
 
 fn rewrite_history(edit db: State, entry: Int, event: Event) {
