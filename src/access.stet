@@ -1,15 +1,16 @@
 // Who may see and do what. Queries and mutations get their rows from these functions, and don't
 // test the user themselves.
-import calls
+import calls { CallError }
+import json { Json }
 import server/backend { User }
 import server/members { Members }
 import server/private_rows { Private }
 import ../share/places { Place }
-import ../share/ranking { Ranking }
+import ../share/ranking { Ranking, Seat }
 import ./choice { Lists }
 import ./open_history
 import ./progress { Pick }
-import ./records { Case, Entry, Exhibit, Panelist, Person }
+import ./records { Case, Entry, Exhibit, Panelist, Person, Round }
 import ./roles { Role }
 import ./state { State }
 
@@ -88,17 +89,28 @@ pub fn panelist(db: State, user: User, id: Str) -> Panelist {
 // ## Cases
 
 // A stranger can't tell a case that exists from one that doesn't.
+fn missing() -> CallError { calls.not_found("There's no such case, or you aren't part of it.") }
+
+// Being a panelist is no way in here, since whoever has a place can see the offer and the history.
 pub fn case(db: State, user: User, id: Str) -> (Case, Place) {
-  missing = calls.not_found("There's no such case, or you aren't part of it.")
-  found = db.cases.get(id) else fail missing
-  place = place_in(found, person(db, user).email, is_officer(user)) else fail missing
+  found = db.cases.get(id) else fail missing()
+  place = place_in(found, person(db, user).email, is_officer(user)) else fail missing()
   (found, place)
 }
 
-// A side is told of its case even if it has no account, or can't sign in.
-pub fn may_be_mailed(db: State, accounts: Members, id: Str, email: Str) -> Bool {
+// Whom a mail is fit for.
+pub type Readers = any_place | its_officer | its_panelist
+pub Readers is Json
+
+// A side or a panelist is told of their case even if they have no account, or can't sign in.
+pub fn may_be_mailed(db: State, accounts: Members, id: Str, email: Str, readers: Readers) -> Bool {
   found = db.cases.get(id) else panic("a case is never removed")
-  place_in(found, email, is_serving_officer(accounts, email)) is not none
+  place = place_in(found, email, is_serving_officer(accounts, email))
+  match readers {
+    :any_place => place is not none
+    :its_officer => place == :officer
+    :its_panelist => is_engaged(found, email)
+  }
 }
 
 fn is_serving_officer(accounts: Members, email: Str) -> Bool {
@@ -195,6 +207,33 @@ pub fn exhibit(db: State, user: User, case_id: Str, id: Str) -> Exhibit {
 pub fn history(db: State, case_id: Str, place: Place) -> List<Entry> {
   if place is :officer { return db.history.all().under(case_id).values() }
   open_history.rows_of(db, case_id).map(((_, entry)) => Entry { ..entry, reason: "" })
+}
+
+// ## Panelists
+
+fn is_engaged(case: Case, email: Str) -> Bool {
+  case.engaged_address() is some(offered) and records.is_same_address(offered, email)
+}
+
+// A case in which the user has been asked or appointed, with its offer and their seat in that.
+pub data Engagement { id: Text, case: Case, round: Round, seat: Seat }
+
+// Everyone else is refused as a stranger is, even a side, so that they can't tell who was asked.
+pub fn engagement(db: State, user: User, id: Str) -> Engagement {
+  found = db.cases.get(id) else fail missing()
+  engagement_in(id, found, person(db, user).email) else fail missing()
+}
+
+// Oldest first.
+pub fn engagements(db: State, user: User) -> List<Engagement> {
+  email = person(db, user).email
+  cases = db.cases.all_with_key(it => it.engaged, records.address_key(email)).to_list()
+  cases.filter_map(((id, found)) => engagement_in(id, found, email))
+}
+
+fn engagement_in(id: Str, case: Case, email: Str) -> Engagement? {
+  if not is_engaged(case, email) { return none }
+  Engagement { id, case, round: try case.round, seat: try case.engaged_seat() }
 }
 
 // ## Lists

@@ -4,7 +4,7 @@ import server/backend { Tx }
 import server/jobs
 import ../share/places { Place }
 import ./history
-import ./notices
+import ./notices { Recipient }
 import ./progress
 import ./records { Alarm, Case }
 import ./state { database, State }
@@ -53,10 +53,10 @@ fn remind(edit db: State, edit tx: Tx, id: Str, case: Case) {
   round = case.round else panic("lists are only due after an offer")
   db.alarms.put(id, Alarm { at: round.deadline, purpose: :lists_due })
   stage = progress.stage_of(db, id, case, tx.now)
-  for side in [Place.complainant, Place.holder] {
+  for (side, recipient) in [(Place.complainant, Recipient.complainant), (:holder, :holder)] {
     if progress.is_move_of(side, db, id, case, stage) {
       news = "You haven't sent your list. Without one, you'll be taken to have no preference."
-      notices.notify(edit tx, id, case, side, news, round.deadline)
+      notices.notify(edit tx, id, case, recipient, news, round.deadline)
     }
   }
 }

@@ -1,20 +1,45 @@
-// The officer confirms whoever the lists name, or rules them out and gets the next name.
+// The officer asks and confirms whoever the lists name, or rules them out and gets the next name.
 import calls { Seen }
 import server/backend { Tx, User }
 import ../share/ranking { Seat }
 import ./access
+import ./events { Event }
 import ./history
-import ./records { Case, Exclusion, Reason, Round }
+import ./records { Case, Exclusion, Reason, Request, Round }
 import ./state { State }
 
 // The candidate whom the officer was looking at. The officer never chooses a seat, and this is only
 // compared, so that a second press or an old screen can't land on the next person.
 pub data Nominee { round: Int, seat: Seat }
 
+const time_to_answer = 72h
+
+export mutation ask(user: User, edit db: State, edit tx: Tx, id: Text, seen: Seen<Nominee>) {
+  var (case, round) = case_and_round(db, user, id)
+  seat = check_is_named(db, user, tx.now, id, round, seen)
+  name = round.name_at(seat)
+  if round.candidates[seat].panelist.email is none {
+    fail calls.invalid("{name} was offered with no address, so they can't be asked here.")
+  }
+
+  if round.request is not none { fail calls.invalid("{name} has already been asked.") }
+  answer_due = tx.now + time_to_answer
+  round.request = Request { seat, answer_due }
+  case.round = round
+  db.cases.put(id, case)
+  history.record(edit db, edit tx, id, :asked(name, answer_due))
+}
+
 export mutation confirm(user: User, edit db: State, edit tx: Tx, id: Text, seen: Seen<Nominee>) {
   var (case, round) = case_and_round(db, user, id)
   seat = check_is_named(db, user, tx.now, id, round, seen)
+  has_accepted = round.request is some(request) and request.seat == seat and request.is_accepted
+  if round.candidates[seat].panelist.email is not none and not has_accepted {
+    fail calls.invalid("{round.name_at(seat)} has to be asked, and accept, first.")
+  }
+
   round.appointed = seat
+  round.request = none
   case.round = round
   db.cases.put(id, case)
   history.record(edit db, edit tx, id, :appointed(round.name_at(seat)))
@@ -28,12 +53,9 @@ export mutation record_conflict(
   seen: Seen<Nominee>,
   reason: Reason,
 ) {
-  var (case, round) = case_and_round(db, user, id)
+  (case, round) = case_and_round(db, user, id)
   seat = check_is_named(db, user, tx.now, id, round, seen)
-  round.exclusions.push(Exclusion { seat, cause: :conflict, reason })
-  case.round = round
-  db.cases.put(id, case)
-  history.record(edit db, edit tx, id, :conflict(round.name_at(seat)), reason: reason)
+  rule_out(edit db, edit tx, id, case, round, Exclusion { seat, cause: :conflict, reason })
 }
 
 export mutation record_withdrawal(
@@ -44,14 +66,34 @@ export mutation record_withdrawal(
   seen: Seen<Nominee>,
   reason: Reason,
 ) {
-  var (case, round) = case_and_round(db, user, id)
+  (case, round) = case_and_round(db, user, id)
   seat = round.appointed else fail calls.invalid("This case has no panelist at the moment.")
   seen.check_unchanged(Nominee { round: round.number, seat })
-  round.exclusions.push(Exclusion { seat, cause: :withdrawal, reason })
+  rule_out(edit db, edit tx, id, case, round, Exclusion { seat, cause: :withdrawal, reason })
+}
+
+// This ends their request or their appointment, and the lists then name whoever is next.
+pub fn rule_out(
+  edit db: State,
+  edit tx: Tx,
+  id: Str,
+  take case: Case,
+  take round: Round,
+  exclusion: Exclusion,
+) {
+  name = round.name_at(exclusion.seat)
+  event: Event = match exclusion.cause {
+    :conflict => :conflict(name)
+    :withdrawal => :withdrew(name)
+    :declined => :declined(name)
+  }
+
+  round.exclusions.push(exclusion)
   round.appointed = none
+  round.request = none
   case.round = round
   db.cases.put(id, case)
-  history.record(edit db, edit tx, id, :withdrew(round.name_at(seat)), reason: reason)
+  history.record(edit db, edit tx, id, event, reason: exclusion.reason)
 }
 
 fn case_and_round(db: State, user: User, id: Str) -> (Case, Round) {

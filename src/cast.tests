@@ -11,6 +11,7 @@ import ./complaints { complaint_about }
 import ./handling { Juncture }
 import ./lists { Ballot }
 import ./offers
+import ./panel
 import ./people { invited }
 import ./roster { add_panelist }
 
@@ -62,6 +63,13 @@ pub fn ranked(has_addresses: Bool = false) -> Dispute {
   case
 }
 
+// Olive has asked Chen, who is returned too.
+pub fn asked() -> (Dispute, TestClient) {
+  (case, chen) = (ranked(has_addresses: true), joined("chen"))
+  case.olive.send(case.asking(2))
+  (case, chen)
+}
+
 // A scene starts on March 1, just after 09:00 UTC.
 pub fn noon_on_march(day: Int) -> Moment {
   time.parse("2027-03-{day.zero_pad(2)}T12:00:00Z") else panic("there's no such day")
@@ -97,6 +105,16 @@ pub fn Dispute.list_of(self, side: TestClient) -> List<Int> {
 // Whom the officer is shown as named.
 pub fn Dispute.named(self) -> Seat? {
   if @seen_by(@olive).selection?.pick is some(:named(seat)) { seat } else { none }
+}
+
+pub fn Dispute.asking(self, seat: Seat, round: Int = 1) -> ExportCall<()> {
+  Server.appointments.ask(@id, Seen.of(Nominee { round, seat }))
+}
+
+pub fn Dispute.accepting(self) -> ExportCall<()> { Server.panel.accept(@id, true) }
+
+pub fn Dispute.declining(self) -> ExportCall<()> {
+  Server.panel.decline(@id, "I advised Larkspur last year.")
 }
 
 pub fn Dispute.confirming(self, seat: Seat, round: Int = 1) -> ExportCall<()> {

@@ -18,6 +18,9 @@ pub type Event =
   | appointed(panelist: Text)
   | withdrew(panelist: Text)
   | closed(Outcome)
+  | asked(candidate: Text, due: Moment)
+  | accepted(candidate: Text)
+  | declined(candidate: Text)
 
 pub fn Event.sentence(self) -> Text {
   match self {
@@ -37,13 +40,16 @@ pub fn Event.sentence(self) -> Text {
     :appointed(panelist) => "{panelist} was appointed to hear the case."
     :withdrew(panelist) => "{panelist} withdrew from the case."
     :closed(outcome) => "The case was closed. {outcome.title}."
+    :asked(candidate, _) => "{candidate} was asked to hear the case."
+    :accepted(candidate) => "{candidate} accepted, and declared that they're independent of both sides."
+    :declined(candidate) => "{candidate} declined to hear the case."
   }
 }
 
 // The deadline that this event set.
 pub fn Event.deadline(self) -> Moment? {
-  if self is :served(due) | :offered(due) | :extended(due) { due } else { none }
+  if self is :served(due) | :offered(due) | :extended(due) | :asked(_, due) { due } else { none }
 }
 
-// Who was passed over, and in what order, would tell each side how the other had ranked them.
-pub fn Event.is_confidential(self) -> Bool { self is :conflict(_) }
+// Who was asked or passed over, and in what order, would tell each side how the other had ranked them.
+pub fn Event.is_confidential(self) -> Bool { self is :conflict(_) | :asked(_, _) | :accepted(_) | :declined(_) }

@@ -7,15 +7,22 @@ import time
 import server/backend { Tx }
 import server/jobs
 import server/mail
-import ../share/places { Place }
-import ./access
+import ./access { Readers }
 import ./events { Event }
 import ./mail_settings
 import ./records { Case }
 import ./state { database, State }
 
 // Only the mail that serves a holder has a `service_id`, which is as in `State.unmailed`.
-data Notice { to: Text, case_id: Text, subject: Text, text: Text, service_id: Text? = none }
+data Notice {
+  to: Text,
+  case_id: Text,
+  subject: Text,
+  text: Text,
+  service_id: Text? = none,
+  readers: Readers = :any_place,
+}
+
 Notice is Json { is_saved = true }
 
 data Notices {}
@@ -25,13 +32,17 @@ Notices is jobs.Queue {
   Value = Notice
 }
 
-fn audience(event: Event) -> List<Place> {
-  claim if event.is_confidential() { result.is_empty() }
+// The panelist is whoever is appointed or has been asked, once the event has happened.
+pub type Recipient = complainant | holder | officer | panelist
+
+fn audience(event: Event) -> List<Recipient> {
+  claim if event.is_confidential() { result.all(it => it is :officer | :panelist) }
 
   match event {
     :filed => [:complainant]
     :responded => [:complainant, :officer]
-    :response_overdue | :both_lists_in => [:officer]
+    :response_overdue | :both_lists_in | :accepted(_) | :declined(_) => [:officer]
+    :asked(_, _) => [:panelist]
     :lists_overdue => [:complainant, :holder, :officer]
     :served(_) | :offered(_) | :extended(_) => [:complainant, :holder]
     :appointed(_) | :withdrew(_) | :closed(_) => [:complainant, :holder]
@@ -48,42 +59,52 @@ pub fn announce(
   entry_id: Str,
 ) {
   if event is :served(_) { db.unmailed.put(case_id, entry_id) }
-  for place in audience(event) {
-    service_id: Text? = if event is :served(_) and place is :holder { entry_id } else { none }
+  for recipient in audience(event) {
+    service_id: Text? = if event is :served(_) and recipient is :holder { entry_id } else { none }
+    news: Text = if event is :asked(_, _) { request } else { event.sentence() }
     notify(
       edit tx,
       case_id,
       case,
-      place,
-      event.sentence(),
+      recipient,
+      news,
       event.deadline(),
       service_id: service_id,
+      is_confidential: event.is_confidential(),
     )
   }
 }
+
+const request = "You're asked to hear this case as its panelist. Please accept or decline."
 
 // The mail is saved with the change, and sent once that has been.
 pub fn notify(
   edit tx: Tx,
   case_id: Str,
   case: Case,
-  place: Place,
+  recipient: Recipient,
   news: Str,
   deadline: Moment?,
   service_id: Text? = none,
+  is_confidential: Bool = false,
 ) {
-  to = address_of(case, place) else return
+  to = address_of(case, recipient) else return
+  readers: Readers = match recipient {
+    :panelist => :its_panelist
+    else => if is_confidential { :its_officer } else { :any_place }
+  }
+
   subject = "{case.complaint.domain} ({case.complaint.reference})"
   text = if deadline is some(due) { "{news}\nThe deadline is {in_utc(due)}." } else { news }
-  Notices {}.add(edit tx, case_id, Notice { to, case_id, subject, text, service_id })
+  Notices {}.add(edit tx, case_id, Notice { to, case_id, subject, text, service_id, readers })
 }
 
-fn address_of(case: Case, place: Place) -> Text? {
-  match place {
+fn address_of(case: Case, recipient: Recipient) -> Text? {
+  match recipient {
     :complainant => case.complaint.complainant.email
     :holder => case.service?.holder.email
     :officer => case.officer?.email
-    :colleague => none
+    :panelist => case.engaged_address()
   }
 }
 
@@ -111,12 +132,20 @@ const retries = jobs.Options { waits: [5s, 1m, 10m, 1h], give_up: :after_tries(2
 
 // Returns true once the relay has accepted the mail, or false if it's no longer wanted.
 fn send(mailer: mail_settings.Mailer, site_url: Href, job: jobs.Job<Notice>) -> Bool {
-  Notice { to, case_id, subject, text, .. } = job.value
+  Notice { to, case_id, subject, text, readers, .. } = job.value
 
   // They may have lost their place in the case, even since this was queued.
-  if not access.may_be_mailed(database.state(), database.members(), case_id, to) { return false }
+  if not access.may_be_mailed(database.state(), database.members(), case_id, to, readers) {
+    return false
+  }
+
   address = smtp.Address.parse_international(to) else fail jobs.give_up(error.other("bad address"))
-  link: Href = "{site_url}/cases/{case_id}"
+  link: Href = if readers is :its_panelist {
+    "{site_url}/panel/{case_id}"
+  } else {
+    "{site_url}/cases/{case_id}"
+  }
+
   message = smtp.Mail {
     sender: smtp.Mailbox { name: "Domain Disputes Desk", address: mailer.sender },
     to: [smtp.Mailbox { name: "", address }],

@@ -1,5 +1,5 @@
 // The part of a case's history that's open to everyone in it. The claim says exactly what that is,
-// which lets privacy.stet compare two histories that differ by a conflict.
+// which lets privacy.stet compare two histories that differ by a conflict or a request.
 import ./records { Entry }
 import ./state { State }
 
@@ -33,7 +33,7 @@ pub fn rows_of(db: State, case_id: Str) -> List<Row> {
 }
 
 spec fn is_open_in(case_id: Str, row: Row) -> Bool {
-  row.0.0 == case_id and row.1.event is not :conflict(_)
+  row.0.0 == case_id and row.1.event is not (:conflict(_) | :asked(_, _) | :accepted(_) | :declined(_))
 }
 
 spec fn is_in_order(rows: [Row]) -> Bool {

@@ -22,6 +22,7 @@ pub fn lists_are_open(db: State, id: Str, round: Round, now: Moment) -> Bool {
   now < round.deadline
     and not db.lists_for(id, round).are_both_in()
     and round.appointed is none
+    and round.request is none
     and round.exclusions.is_empty()
 }
 

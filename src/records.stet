@@ -105,10 +105,13 @@ pub fn Candidate.has_address(self, email: Str) -> Bool {
 pub type Slate = List<Candidate>
   where it.size == slate_size and has_no_repeats(it.map(candidate => candidate.panelist_id))
 
-pub type Cause = conflict | withdrawal
+pub type Cause = conflict | withdrawal | declined
 
 // Why a candidate can't hear the case after all. Only the case's officer sees this.
 pub data Exclusion { seat: Seat, cause: Cause, reason: Reason }
+
+// The officer has asked this candidate to hear the case. Only those two know of it.
+pub data Request { seat: Seat, answer_due: Moment, is_accepted: Bool = false }
 
 // One offer of five candidates, and what has come of it.
 pub data Round {
@@ -117,6 +120,7 @@ pub data Round {
   deadline: Moment,
   exclusions: List<Exclusion> = [],
   appointed: Seat? = none,
+  request: Request? = none,  // until whoever was asked is appointed or ruled out
 }
 
 pub fn Round.ruled_out(self) -> List<Seat> {
@@ -135,7 +139,8 @@ pub fn SealedLists.are_both_in(self) -> Bool { @complainant is not none and @hol
 
 pub data Closing { outcome: Outcome, note: Note, closed_at: Moment }
 
-// Once it's filed, only its officer changes a case. What the sides send is in other tables.
+// Once it's filed, only its officer and its panelist change a case. What the sides send is in other
+// tables.
 pub data Case {
   complaint: Complaint,
   officer: Person? = none,
@@ -174,6 +179,17 @@ pub fn Case.sitting_panelist(self) -> Text? {
   if @closing is not none { return none }
   round = try @round
   round.candidates[try round.appointed].panelist_id
+}
+
+// Whoever is appointed, or else has been asked. Closing a case ends a request, but not an
+// appointment.
+pub fn Case.engaged_seat(self) -> Seat? {
+  round = try @round
+  round.appointed else if @closing is none { round.request?.seat } else { none }
+}
+
+pub fn Case.engaged_address(self) -> Text? {
+  (try @round).candidates[try @engaged_seat()].panelist.email
 }
 
 pub fn Case.has_offered(self, panelist_id: Str) -> Bool {

@@ -14,6 +14,7 @@ import ./handling
 import ./lists
 import ./notices
 import ./offers
+import ./panel
 import ./people
 import ./reset
 import ./roster
@@ -38,6 +39,7 @@ pub fn add(edit router: backend.Router) {
   handling.add_routes(edit router)
   lists.add_routes(edit router)
   offers.add_routes(edit router)
+  panel.add_routes(edit router)
   people.add_routes(edit router)
   reset.add_routes(edit router)
   roster.add_routes(edit router)

@@ -9,7 +9,7 @@ import server/saved_state { Tx }
 import ../share/ranking { Ranking, Seat }
 import ./choice { Lists }
 import ./events { Event }
-import ./records { Candidate, Case, is_same_address, max_unserved, Person, Round }
+import ./records { Candidate, Case, Cause, is_same_address, max_unserved, Person, Request, Round }
 import ./roles { Role }
 import ./state { State }
 
@@ -75,9 +75,26 @@ pub fn complaint_is_fixed(before: State, after: State) -> Bool {
 pub fn changed_by_its_officer(before: State, after: State, author: Author) -> Bool {
   after.cases.all_changes(before.cases, (_, was, next) => {
     case = next else return true
-    if was is none { return case == Case { complaint: case.complaint } }
-    author.is_officer and case.officer is some(officer) and author.email == officer.email
+    earlier = was else return case == Case { complaint: case.complaint }
+    (author.is_officer and case.officer is some(officer) and author.email == officer.email)
+      or is_panelists_step(earlier, case, author)
   })
+}
+
+// Whoever has been asked may accept or decline, and change nothing else.
+fn is_panelists_step(was: Case, next: Case, author: Author) -> Bool {
+  (earlier, later) = (was.round else return false, next.round else return false)
+  request = earlier.request else return false
+  accepted = Round { ..earlier, request: Request { ..request, is_accepted: true } }
+  declined = Round { ..earlier, request: none, exclusions: later.exclusions }
+  is_at(earlier.candidates[request.seat], author.email)
+    and next == Case { ..was, round: later }
+    and (later == accepted or (later == declined and new_cause(earlier, later) == :declined))
+}
+
+// Why a change rules someone out, if it does.
+fn new_cause(earlier: Round, later: Round) -> Cause? {
+  if later.exclusions == earlier.exclusions { none } else { later.exclusions.last()?.cause }
 }
 
 pub fn holder_responds_once(before: State, after: State, author: Author) -> Bool {
@@ -176,6 +193,7 @@ fn has_closed(db: State, id: Str, round: Round, now: Moment) -> Bool {
   now >= round.deadline
     or (lists?.complainant is not none and lists?.holder is not none)
     or round.appointed is not none
+    or round.request is not none
     or not round.exclusions.is_empty()
 }
 
@@ -385,10 +403,15 @@ pub fn only_the_named_is_ruled_out(before: State, after: State, author: Author) 
     earlier = was?.round else return false
     if later.exclusions == earlier.exclusions { return true }
     newest = later.exclusions.last() else return false
+    seat = match newest.cause {
+      :conflict => earlier.appointed else named(before, id, earlier, author.now)
+      :withdrawal => earlier.appointed
+      :declined => earlier.request?.seat
+    }
+
     later.exclusions == earlier.exclusions + [newest]
       and later.appointed is none
-      and (earlier.appointed else named(before, id, earlier, author.now)) == newest.seat
-      and (newest.cause is :conflict or earlier.appointed is not none)
+      and seat == newest.seat
   })
 }
 
@@ -400,6 +423,46 @@ pub fn panelist_stays_until_they_withdraw(before: State, after: State) -> Bool {
       or (later.exclusions.last() is some(newest)
         and newest.seat == seat
         and newest.cause is :withdrawal)
+  })
+}
+
+// ## The panelist
+
+// A request lasts until, and only until, someone is appointed or ruled out.
+pub fn only_the_named_is_asked(before: State, after: State, author: Author) -> Bool {
+  after.cases.all_changes(before.cases, (id, was, next) => {
+    later = next?.round else return true
+    if was?.round?.number != later.number { return later.request is none }
+    earlier = was?.round else return false
+    if later.appointed != earlier.appointed or later.exclusions != earlier.exclusions {
+      return later.request is none
+    }
+
+    if later.request == earlier.request { return true }
+    request = later.request else return false
+    if earlier.request is some(made) { return request == Request { ..made, is_accepted: true } }
+    named(before, id, earlier, author.now) == request.seat
+      and later.candidates[request.seat].panelist.email is not none
+      and request == Request { seat: request.seat, answer_due: author.now + 72h }
+  })
+}
+
+pub fn appointed_only_after_accepting(before: State, after: State) -> Bool {
+  after.cases.all_changes(before.cases, (_, was, next) => {
+    later = next?.round else return true
+    seat = later.appointed else return true
+    was?.round?.appointed == seat
+      or later.candidates[seat].panelist.email is none
+      or (was?.round?.request is some(request) and request.seat == seat and request.is_accepted)
+  })
+}
+
+pub fn panelist_answers_in_person(before: State, after: State, author: Author) -> Bool {
+  after.cases.all_changes(before.cases, (_, was, next) => {
+    (earlier, later) = (was?.round else return true, next?.round else return true)
+    accepts = later.request?.is_accepted == true and later.request != earlier.request
+    if not accepts and new_cause(earlier, later) != :declined { return true }
+    earlier.request is some(request) and is_at(earlier.candidates[request.seat], author.email)
   })
 }
 
@@ -426,7 +489,7 @@ pub fn recorded_steps_happened(before: State, after: State, author: Author) -> B
     entry.at == author.now and match entry.event {
       :taken(_) => takeover(was, case) == entry.event
       :appointed(_) => appointment(was, case) == entry.event
-      :conflict(_) | :withdrew(_) => exclusion(was, case) == entry.event
+      :conflict(_) | :withdrew(_) | :declined(_) => exclusion(was, case) == entry.event
       else => true
     }
   })
@@ -454,7 +517,11 @@ fn exclusion(was: Case?, next: Case) -> Event? {
   newest = try round.exclusions.last()
   if was?.round?.exclusions == round.exclusions { return none }
   name = round.candidates[newest.seat].panelist.name
-  if newest.cause is :conflict { :conflict(name) } else { :withdrew(name) }
+  match newest.cause {
+    :conflict => :conflict(name)
+    :withdrawal => :withdrew(name)
+    :declined => :declined(name)
+  }
 }
 
 // ## What's true of all the rows

@@ -61,6 +61,7 @@ pub data CaseIndexes {
   holder: store.Index<Text>,    // by `address_key`
   unserved: store.Index<Text>,  // by complainant
   panelist: store.Index<Text>,
+  engaged: store.Index<Text>,  // by `address_key`
 }
 
 pub CaseIndexes is store.Indexes<Text, Case> {
@@ -74,6 +75,7 @@ pub CaseIndexes is store.Indexes<Text, Case> {
     }
 
     if case.sitting_panelist() is some(panelist_id) { @panelist.add(panelist_id) }
+    if case.engaged_address() is some(email) { @engaged.add(records.address_key(email)) }
   }
 }
 
@@ -164,7 +166,7 @@ pub State is saved_state.Stored {
     proved require complaint_is_fixed
 
     by_its_officer = tx.keeps_rule(
-      "only the officer who has a case can change it",
+      "only the officer who has a case can change it, apart from its panelist's own steps",
       rules.changed_by_its_officer(before, after, author),
     )
     proved require by_its_officer
@@ -312,8 +314,26 @@ pub State is saved_state.Stored {
     )
     proved require appointed_as_named
 
+    asked_as_named = tx.keeps_rule(
+      "only the person who is named is asked, once, and has 72 hours",
+      rules.only_the_named_is_asked(before, after, author),
+    )
+    proved require asked_as_named
+
+    has_accepted = tx.keeps_rule(
+      "a panelist with an address is appointed only after accepting",
+      rules.appointed_only_after_accepting(before, after),
+    )
+    proved require has_accepted
+
+    in_person = tx.keeps_rule(
+      "nobody else answers for a panelist",
+      rules.panelist_answers_in_person(before, after, author),
+    )
+    proved require in_person
+
     ruled_out_in_turn = tx.keeps_rule(
-      "only the person who is named or appointed is ruled out, and for good",
+      "only the person who is named, asked or appointed is ruled out, and for good",
       rules.only_the_named_is_ruled_out(before, after, author),
     )
     proved require ruled_out_in_turn

@@ -6,16 +6,21 @@ import ../share/outcomes { Outcome }
 import ../share/places { Place }
 import ../share/ranking { Ranking, Seat }
 import ./events { Event }
-import ./records { Candidate, Cause, Closing, Complaint, Exclusion, Remedy, Round, Service }
+import ./records {
+  Candidate, Cause, Closing, Complaint, Exclusion, Remedy, Request, Round, Service,
+}
 
 const first_five: List<Text> = ["a", "b", "c", "d", "e"]
 const second_five: List<Text> = ["f", "g", "h", "i", "j"]
 
-// Cora has complained about a domain name that Hal holds. Olive and Omar are case officers, and Sam
-// has nothing to do with it. Each person's account id is their name.
+// Cora has complained about a domain name that Hal holds. Olive and Omar are case officers, Chen
+// may be a panelist, and Sam has nothing to do with it. Each person's account id is their name.
 fn filed() -> State {
   var db = State {}
-  for name in ["cora", "hal", "olive", "omar", "sam"] { db.people.insert(name, person(name)) }
+  for name in ["cora", "hal", "olive", "omar", "chen", "sam"] {
+    db.people.insert(name, person(name))
+  }
+
   for name in first_five + second_five { db.panelists.insert(name, panelist(name)) }
   db.cases.insert("tea", complaint_by("cora"))
   db.grounds.insert("tea", "It's ours.")
@@ -135,8 +140,8 @@ fn record(edit db: State, event: Event, on_day: Int = 0) {
   db.history.insert(("tea", "{db.history.size()}"), Entry { event, at: day(on_day), reason: "" })
 }
 
-test "only the officer who has a case can change it" {
-  rule = "only the officer who has a case can change it"
+test "only the officer who has a case can change it, apart from its panelist's own steps" {
+  rule = "only the officer who has a case can change it, apart from its panelist's own steps"
   expect broken_by("olive", filed(), db => give_case(edit db, "olive")) == ""
   expect broken_by("omar", filed(), db => give_case(edit db, "olive")) == rule
   expect broken_by("sam", filed(), db => give_case(edit db, "sam")) == rule
@@ -312,7 +317,7 @@ test "lists don't change once both are in, or after the deadline" {
 }
 
 fn appoint(edit db: State, seat: Seat?, on_day: Int = 0) {
-  change_round(edit db, round => round.appointed = seat)
+  change_round(edit db, round => (round.appointed, round.request) = (seat, none))
   if seat is some(taken) {
     record(edit db, :appointed(first_five[taken]), on_day: on_day)
   }
@@ -322,10 +327,15 @@ fn rule_out(edit db: State, seat: Seat, cause: Cause = :conflict) {
   change_round(edit db, round => {
     round.exclusions.push(Exclusion { seat, cause, reason: "No." })
     round.appointed = none
+    round.request = none
   })
 
   name = first_five[seat]
-  record(edit db, if cause is :conflict { :conflict(name) } else { :withdrew(name) })
+  record(edit db, match cause {
+    :conflict => :conflict(name)
+    :withdrawal => :withdrew(name)
+    :declined => :declined(name)
+  })
 }
 
 fn after_edit(take db: State, make_edit: fn(edit State)) -> State {
@@ -348,8 +358,8 @@ test "only the person whom the closed lists name is appointed" {
   expect broken_by("olive", offered(), 5, db => appoint(edit db, 0, on_day: 5)) == ""
 }
 
-test "only the person who is named or appointed is ruled out, and for good" {
-  rule = "only the person who is named or appointed is ruled out, and for good"
+test "only the person who is named, asked or appointed is ruled out, and for good" {
+  rule = "only the person who is named, asked or appointed is ruled out, and for good"
   expect broken_by("olive", ranked(), db => rule_out(edit db, 2)) == ""
   expect broken_by("olive", ranked(), db => rule_out(edit db, 1)) == rule
   expect broken_by("olive", ranked(), db => rule_out(edit db, 2, cause: :withdrawal)) == rule
@@ -437,6 +447,78 @@ test "nobody who was offered in a case takes it over" {
   for before in [ranked_with(email), offered_earlier] {
     expect broken_by("omar", before, db => give_case(edit db, "omar")) == expected
   }
+}
+
+fn set_request(edit db: State, request: Request?) {
+  change_round(edit db, round => round.request = request)
+}
+
+fn to_chen(is_accepted: Bool = false) -> Request {
+  Request { seat: 2, answer_due: day(3), is_accepted }
+}
+
+fn asked(is_accepted: Bool = false) -> State {
+  after_edit(ranked_with("Chen@example.com"), db => set_request(edit db, to_chen(is_accepted)))
+}
+
+test "only the person who is named is asked, once, and has 72 hours" {
+  rule = "only the person who is named is asked, once, and has 72 hours"
+  named = after_edit(ranked_with("chen@example.com"), db => {
+    change_round(edit db, round => round.candidates[1].panelist.email = "ben@example.com")
+  })
+
+  expect broken_by("olive", named, db => set_request(edit db, to_chen())) == ""
+  for wrong in [
+    Request { ..to_chen(), seat: 1 },
+    Request { ..to_chen(), answer_due: day(2) },
+    to_chen(true),
+  ] {
+    expect broken_by("olive", named, db => set_request(edit db, wrong)) == rule
+  }
+
+  expect broken_by("olive", ranked(), db => set_request(edit db, to_chen())) == rule
+  for again in [none, some(Request { ..to_chen(), answer_due: day(4) })] {
+    expect broken_by("olive", asked(), 1, db => set_request(edit db, again)) == rule
+  }
+
+  expect broken_by("olive", asked(), db => {
+    rule_out(edit db, 2)
+    set_request(edit db, to_chen())
+  }) == rule
+}
+
+test "a panelist with an address is appointed only after accepting" {
+  expect broken_by("olive", asked(true), db => appoint(edit db, 2)) == ""
+  for too_soon in [ranked_with("chen@example.com"), asked()] {
+    expect broken_by("olive", too_soon, db => appoint(edit db, 2))
+      == "a panelist with an address is appointed only after accepting"
+  }
+}
+
+const not_theirs =
+  "only the officer who has a case can change it, apart from its panelist's own steps"
+
+test "nobody else answers for a panelist" {
+  (who, expected) = each(
+    ("chen", ""),
+    ("olive", "nobody else answers for a panelist"),
+    ("omar", not_theirs),
+    ("cora", not_theirs),
+  )
+  expect broken_by(who, asked(), db => set_request(edit db, to_chen(true))) == expected
+  expect broken_by(who, asked(each(false, true)), db => rule_out(edit db, 2, :declined)) == expected
+}
+
+test "whoever is asked can change nothing else" {
+  expect broken_by("chen", asked(true), db => appoint(edit db, 2)) == not_theirs
+  expect broken_by("chen", asked(), db => rule_out(edit db, 2)) == not_theirs
+  expect broken_by("chen", asked(), db => {
+    set_request(edit db, to_chen(true))
+    close(edit db, :dismissed)
+  }) == not_theirs
+
+  expect broken_by("chen", asked(), db => rule_out(edit db, 1, :declined))
+    == "only the person who is named, asked or appointed is ruled out, and for good"
 }
 
 test "a new deadline is in the next 90 days" {

@@ -1,6 +1,13 @@
 // What the case's officer sees of the closed lists: who sent one, and whom they've named so far.
+import /src/records { Cause }
 import /src/selection { Offer, Selection }
 import ./offer { Receipts }
+
+table label_of(cause: Cause) -> Str {
+  :conflict   => "Conflict"
+  :withdrawal => "Withdrew"
+  :declined   => "Declined"
+}
 
 pub view ClosedLists(offer: Offer, selection: Selection) {
   <article class="stack closed-lists">
@@ -12,9 +19,7 @@ pub view ClosedLists(offer: Offer, selection: Selection) {
     <ul class="list">
       for it in selection.ruled_out {
         <Name name={offer.candidates[it.seat].name} reason={it.reason}>
-          <span class="badge warning">
-            if it.cause is :conflict { "Conflict" } else { "Withdrew" }
-          </span>
+          <span class="badge warning">{label_of(it.cause)}</span>
         </Name>
       }
       match selection.pick {

@@ -1,0 +1,85 @@
+// A case as its panelist sees it, and what they do in it. These replies have types of their own,
+// with no room for anything about how the panelist was chosen.
+import calls
+import server/backend { Tx, User }
+import ./access { Engagement }
+import ./appointments
+import ./history
+import ./records { Case, Exclusion, Reason, Request, Round }
+import ./state { State }
+
+pub type Standing = asked | accepted | sitting | closed
+
+// All that someone who has been asked is told of a case.
+pub data Brief {
+  key id: Text,
+  reference: Text,
+  domain: Text,
+  trademark: Text,
+  complainant: Text,
+  holder: Text?,
+  standing: Standing,
+  due: Moment?,
+  is_your_move: Bool,
+}
+
+// The user's requests and appointments, newest case first.
+export query mine(user: User, db: State) -> List<Brief> {
+  access.engagements(db, user).reversed().map(brief_of)
+}
+
+pub data Hearing { brief: Brief }
+
+export query get(user: User, db: State, id: Text) -> Hearing {
+  Hearing { brief: brief_of(access.engagement(db, user, id)) }
+}
+
+fn brief_of(engagement: Engagement) -> Brief {
+  Engagement { id, case, round, .. } = engagement
+  standing: Standing = if round.appointed is not none {
+    if case.closing is none { :sitting } else { :closed }
+  } else {
+    if round.request?.is_accepted == true { :accepted } else { :asked }
+  }
+
+  Brief {
+    id,
+    reference: case.complaint.reference,
+    domain: case.complaint.domain,
+    trademark: case.complaint.trademark,
+    complainant: case.complaint.complainant.name,
+    holder: case.service?.holder.name,
+    standing,
+    due: if standing is :asked { round.request?.answer_due } else { none },
+    is_your_move: standing is :asked | :sitting,
+  }
+}
+
+// A late answer counts too, until the officer has passed them over.
+export mutation accept(user: User, edit db: State, edit tx: Tx, id: Text, is_independent: Bool) {
+  Engagement { case, round, seat, .. } = access.engagement(db, user, id)
+  request = request_in(round)
+  if not is_independent {
+    fail calls.invalid(
+      "To accept, declare that you're independent of both sides.",
+      field: "is_independent",
+    )
+  }
+
+  if request.is_accepted { return }
+  accepted = Round { ..round, request: Request { ..request, is_accepted: true } }
+  db.cases.put(id, Case { ..case, round: accepted })
+  history.record(edit db, edit tx, id, :accepted(round.name_at(seat)))
+}
+
+export mutation decline(user: User, edit db: State, edit tx: Tx, id: Text, reason: Reason) {
+  Engagement { case, round, seat, .. } = access.engagement(db, user, id)
+  _ = request_in(round)
+  exclusion = Exclusion { seat, cause: :declined, reason }
+  appointments.rule_out(edit db, edit tx, id, case, round, exclusion)
+}
+
+fn request_in(round: Round) -> Request {
+  if round.appointed is not none { fail calls.invalid("You've already been appointed.") }
+  round.request else panic("whoever is engaged and not appointed has been asked")
+}

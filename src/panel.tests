@@ -1,0 +1,157 @@
+import calls { ExportCall }
+import tasks
+import server/scenarios { TestClient, checkpoint, last_as_reply, set_peer, wait }
+import ./account { joined }
+import ./cases
+import ./cast { asked, five, new_five, officer, ranked, responded }
+import ./exhibits { adding_exhibit }
+import ./main { play }
+import ./notices { news_for }
+import ./roster { add_panelist, change_address }
+
+with scenarios
+
+fn standings(client: TestClient) -> List<Standing> {
+  client.send(Server.panel.mine()).map(it => it.standing)
+}
+
+fn is_shut_out<T: Owned>(client: TestClient, call: ExportCall<T>) -> Bool {
+  reply = client.post_call(call)
+  reply.status() == 404 and reply.contains("There's no such case, or you aren't part of it.")
+}
+
+test "a panelist with no account is mailed, joins, sees only the request, and accepts it" {
+  play(() => {
+    case = ranked(has_addresses: true)
+    case.cora.send(adding_exhibit(case, "A letter"))
+    exhibit_id = case.cora.send(Server.exhibits.list(case.id))[0].id
+    too_soon = "Chen has to be asked, and accept, first."
+    expect case.olive.send(case.confirming(2)) fails e and e.message == too_soon
+    since = checkpoint()
+    case.olive.send(case.asking(2))
+    expect case.olive.send(case.asking(2)) fails e and e.message == "Chen has already been asked."
+    expect case.olive.send(case.confirming(2)) fails e and e.message == too_soon
+    wait(10s)
+    expect last_as_reply(since.outgoing_calls("MAIL chen@example.com")).body.lines() == [
+      "You're asked to hear this case as its panelist. Please accept or decline.",
+      "The deadline is 2027-03-04 at 09:00 UTC.",
+      "",
+      "To open the case, sign in or create an account as chen@example.com:",
+      "https://app.example/panel/{case.id}",
+    ]
+
+    (chen, ben) = (joined("chen"), joined("ben"))
+    expect standings(chen) == [:asked] and standings(ben) == []
+    reply = chen.post_call(Server.panel.get(case.id))
+    for word in ["D2027-0001", "larkspur-tea.shop", "LARKSPUR", "Larkspur Tea Ltd", "Hal Marsh"] {
+      expect reply.contains(word)
+    }
+
+    for word in ["copies", "cat's", "transfer", "@", "olive"] { expect not reply.contains(word) }
+    for client in [copy chen, copy ben] {
+      expect is_shut_out(client, Server.cases.get(case.id))
+      expect is_shut_out(client, Server.exhibits.list(case.id))
+      expect client.get("/exhibits/{case.id}/{exhibit_id}").status() == 404
+    }
+
+    for other in [ben, copy case.cora, copy case.olive] {
+      expect is_shut_out(other, Server.panel.get(case.id))
+      expect is_shut_out(other, case.accepting()) and is_shut_out(other, case.declining())
+    }
+
+    expect chen.send(Server.panel.accept(case.id, false)) fails e and e.field == "is_independent"
+    answered = checkpoint()
+    for _ in 0..2 { chen.send(case.accepting()) }
+    expect news_for("olive", answered)
+      == ["Chen accepted, and declared that they're independent of both sides."]
+    expect standings(chen) == [:accepted] and is_shut_out(chen, Server.exhibits.list(case.id))
+    case.olive.send(case.confirming(2))
+    expect standings(chen) == [:sitting]
+    expect chen.send(case.declining()) fails e and e.message == "You've already been appointed."
+  })
+}
+
+test "each who declines is ruled out, even after accepting, until nobody is left" {
+  play(() => {
+    (case, chen) = asked()
+    (ben, elif, since) = (joined("ben"), joined("elif"), checkpoint())
+    chen.send(case.declining())
+    expect news_for("olive", since) == ["Chen declined to hear the case."]
+    expect case.seen_by(case.olive).selection?.ruled_out.map(it => (it.seat, it.cause, it.reason))
+      == [(2, :declined, "I advised Larkspur last year.")]
+    expect case.named() == 1 and standings(chen) == [] and is_shut_out(chen, case.accepting())
+
+    case.olive.send(case.asking(1))
+    for answer in [case.accepting(), case.declining()] { ben.send(answer) }
+    case.olive.send(case.asking(4))
+    elif.send(case.declining())
+    expect case.seen_by(case.olive).selection?.pick == :nobody_left
+    case.olive.send(case.offering(new_five.map(name => add_panelist(case.olive, name))))
+  })
+}
+
+test "a conflict or the case's closing ends a request, whether or not it was accepted" {
+  play(() => {
+    (case, chen) = asked()
+    if each(false, true) { chen.send(case.accepting()) }
+    wait(10s)
+    since = checkpoint()
+    case.olive.send(each(case.passing_over(2), case.closing(:settled)))
+    expect standings(chen) == [] and is_shut_out(chen, Server.panel.get(case.id))
+    expect is_shut_out(chen, case.accepting()) and is_shut_out(chen, case.declining())
+    expect news_for("chen", since) == []
+  })
+}
+
+test "a request goes to the address in the offer, however its owner spells it" {
+  play(() => {
+    case = responded()
+    ids = five.map(name => add_panelist(case.olive, name))
+    change_address(case.olive, "Amara", "Éva@example.com")
+    case.olive.send(case.offering(ids))
+    change_address(case.olive, "Amara", "sam@example.com")
+    change_address(case.olive, "Ben", "ben@example.com")
+    wait(75h)
+    (sam, since) = (joined("sam"), checkpoint())
+    case.olive.send(case.asking(0))
+    expect news_for("Éva", since).size == 1 and news_for("sam", since) == []
+    expect is_shut_out(sam, case.declining())
+    joined("e\u{301}va").send(case.declining())
+
+    // Ben had no address when he was offered.
+    expect case.olive.send(case.asking(1)) fails e
+      and e.message == "Ben was offered with no address, so they can't be asked here."
+    case.olive.send(case.confirming(1))
+    expect standings(joined("ben")) == []
+  })
+}
+
+test "waiting mail about a request goes to nobody who has since lost their part in it" {
+  play(() => {
+    (case, chen, omar) = (ranked(has_addresses: true), joined("chen"), officer("omar"))
+    wait(10s)
+    set_peer("smtp", :down)
+    case.olive.send(case.asking(2))
+    chen.send(case.declining())
+    case.give_to(omar)
+    wait(1m)
+    since = checkpoint()
+    set_peer("smtp", :ok)
+    wait(2h)
+    expect since.outgoing_calls("MAIL").is_empty()
+  })
+}
+
+test "if a panelist declines as the officer confirms them, just one is saved" {
+  play(() => {
+    (case, chen) = asked()
+    chen.send(case.accepting())
+    sending = [(copy case.olive, case.confirming(2)), (copy chen, case.declining())]
+    simulate(only: [], () => {
+      replies = tasks.map_index(2, i => sending[i].0.post_call(sending[i].1))
+      is_appointed = case.seen_by(case.cora).offer?.appointed == 2
+      expect replies.map(it => it.status() == 200) == [is_appointed, not is_appointed]
+      expect standings(chen).is_empty() != is_appointed
+    })
+  })
+}
