@@ -24,6 +24,10 @@ pub fn set_for_lists(edit db: State, case_id: Str, deadline: Moment, now: Moment
   }
 }
 
+pub fn set_for_answer(edit db: State, case_id: Str, deadline: Moment) {
+  db.alarms.put(case_id, Alarm { at: deadline, purpose: :answer_due })
+}
+
 // This goes on until the server stops.
 pub fn ring_when_due() {
   jobs.when_due(database, db => db.alarms.times(it => it.due), ring)
@@ -46,6 +50,11 @@ fn ring(edit db: State, edit tx: Tx, id: Str) {
         history.record(edit db, edit tx, id, :lists_overdue)
       }
     }
+    :answer_due => if case.round is some(round)
+        and round.request is some(request)
+        and not request.is_accepted {
+      history.record(edit db, edit tx, id, :answer_overdue(round.name_at(request.seat)))
+    }
   }
 }
 
@@ -54,7 +63,7 @@ fn remind(edit db: State, edit tx: Tx, id: Str, case: Case) {
   db.alarms.put(id, Alarm { at: round.deadline, purpose: :lists_due })
   stage = progress.stage_of(db, id, case, tx.now)
   for (side, recipient) in [(Place.complainant, Recipient.complainant), (:holder, :holder)] {
-    if progress.is_move_of(side, db, id, case, stage) {
+    if progress.is_move_of(side, db, id, case, stage, tx.now) {
       news = "You haven't sent your list. Without one, you'll be taken to have no preference."
       notices.notify(edit tx, id, case, recipient, news, round.deadline)
     }

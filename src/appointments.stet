@@ -3,9 +3,10 @@ import calls { Seen }
 import server/backend { Tx, User }
 import ../share/ranking { Seat }
 import ./access
+import ./alarms
 import ./events { Event }
 import ./history
-import ./records { Case, Exclusion, Reason, Request, Round }
+import ./records { Answer, Case, Exclusion, Reason, Request, Round }
 import ./state { State }
 
 // The candidate whom the officer was looking at. The officer never chooses a seat, and this is only
@@ -28,12 +29,13 @@ export mutation ask(user: User, edit db: State, edit tx: Tx, id: Text, seen: See
   case.round = round
   db.cases.put(id, case)
   history.record(edit db, edit tx, id, :asked(name, answer_due))
+  alarms.set_for_answer(edit db, id, answer_due)
 }
 
 export mutation confirm(user: User, edit db: State, edit tx: Tx, id: Text, seen: Seen<Nominee>) {
   var (case, round) = case_and_round(db, user, id)
   seat = check_is_named(db, user, tx.now, id, round, seen)
-  has_accepted = round.request is some(request) and request.seat == seat and request.is_accepted
+  has_accepted = answer_of(round, seat, tx.now) == :accepted
   if round.candidates[seat].panelist.email is not none and not has_accepted {
     fail calls.invalid("{round.name_at(seat)} has to be asked, and accept, first.")
   }
@@ -56,6 +58,21 @@ export mutation record_conflict(
   (case, round) = case_and_round(db, user, id)
   seat = check_is_named(db, user, tx.now, id, round, seen)
   rule_out(edit db, edit tx, id, case, round, Exclusion { seat, cause: :conflict, reason })
+}
+
+export mutation record_no_answer(user: User, edit db: State, edit tx: Tx, id: Text, seen: Seen<Nominee>) {
+  (case, round) = case_and_round(db, user, id)
+  seat = check_is_named(db, user, tx.now, id, round, seen)
+  name = round.name_at(seat)
+  match answer_of(round, seat, tx.now) {
+    none => fail calls.invalid("{name} hasn't been asked.")
+    some(:awaited) => fail calls.invalid("{name} still has time to answer.")
+    some(:accepted) => fail calls.invalid("{name} has accepted.")
+    some(:overdue) => {}
+  }
+
+  exclusion = Exclusion { seat, cause: :no_answer, reason: "No answer within 72 hours." }
+  rule_out(edit db, edit tx, id, case, round, exclusion)
 }
 
 export mutation record_withdrawal(
@@ -86,6 +103,7 @@ pub fn rule_out(
     :conflict => :conflict(name)
     :withdrawal => :withdrew(name)
     :declined => :declined(name)
+    :no_answer => :no_answer(name)
   }
 
   round.exclusions.push(exclusion)
@@ -94,6 +112,11 @@ pub fn rule_out(
   case.round = round
   db.cases.put(id, case)
   history.record(edit db, edit tx, id, event, reason: exclusion.reason)
+}
+
+// Returns none if they haven't been asked.
+fn answer_of(round: Round, seat: Seat, now: Moment) -> Answer? {
+  if round.request is some(request) and request.seat == seat { request.answer(now) } else { none }
 }
 
 fn case_and_round(db: State, user: User, id: Str) -> (Case, Round) {

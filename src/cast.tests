@@ -1,13 +1,15 @@
 // The people whom most scenes are about, and the steps that take their case forward.
 import calls { ExportCall, Seen }
 import time
-import server/scenarios { TestClient }
+import extra/data_table { Query }
+import server/scenarios { TestClient, wait }
 import ../share/outcomes { Outcome }
 import ../share/ranking { Ranking, Seat }
 import ./account { joined }
 import ./appointments { Nominee }
 import ./cases { CaseFile }
 import ./complaints { complaint_about }
+import ./docket
 import ./handling { Juncture }
 import ./lists { Ballot }
 import ./offers
@@ -75,6 +77,12 @@ pub fn noon_on_march(day: Int) -> Moment {
   time.parse("2027-03-{day.zero_pad(2)}T12:00:00Z") else panic("there's no such day")
 }
 
+// `clock` is as in "09:59".
+pub fn wait_until_march(day: Int, clock: Str) {
+  then = time.parse("2027-03-{day.zero_pad(2)}T{clock}:00Z") else panic("there's no such time")
+  wait(then - Clock.now())
+}
+
 pub fn Dispute.seen_by(self, client: TestClient) -> CaseFile { client.send(Server.cases.get(@id)) }
 
 pub fn Dispute.path(self) -> Text { "/cases/{@id}" }
@@ -123,6 +131,15 @@ pub fn Dispute.confirming(self, seat: Seat, round: Int = 1) -> ExportCall<()> {
 
 pub fn Dispute.passing_over(self, seat: Seat, round: Int = 1) -> ExportCall<()> {
   Server.appointments.record_conflict(@id, Seen.of(Nominee { round, seat }), "Acted for Larkspur.")
+}
+
+pub fn Dispute.giving_up_on(self, seat: Seat) -> ExportCall<()> {
+  Server.appointments.record_no_answer(@id, Seen.of(Nominee { round: 1, seat }))
+}
+
+// Whether the case is on Olive's To do.
+pub fn Dispute.is_to_do(self) -> Bool {
+  @olive.send(Server.docket.desk(:to_do, Query {})).page.rows.any(it => it.id == @id)
 }
 
 pub fn Dispute.withdrawing(self, seat: Seat, round: Int = 1) -> ExportCall<()> {

@@ -109,7 +109,7 @@ pub fn summary(db: State, found: Involvement, now: Moment) -> Summary {
     place,
     stage,
     due: progress.deadline_of(case, stage),
-    is_your_move: progress.is_move_of(place, db, id, case, stage),
+    is_your_move: progress.is_move_of(place, db, id, case, stage, now),
   }
 }
 

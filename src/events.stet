@@ -21,6 +21,8 @@ pub type Event =
   | asked(candidate: Text, due: Moment)
   | accepted(candidate: Text)
   | declined(candidate: Text)
+  | answer_overdue(candidate: Text)
+  | no_answer(candidate: Text)
 
 pub fn Event.sentence(self) -> Text {
   match self {
@@ -43,6 +45,8 @@ pub fn Event.sentence(self) -> Text {
     :asked(candidate, _) => "{candidate} was asked to hear the case."
     :accepted(candidate) => "{candidate} accepted, and declared that they're independent of both sides."
     :declined(candidate) => "{candidate} declined to hear the case."
+    :answer_overdue(candidate) => "{candidate} hasn't answered in time, and can be passed over."
+    :no_answer(candidate) => "{candidate} was passed over for not answering."
   }
 }
 
@@ -52,4 +56,4 @@ pub fn Event.deadline(self) -> Moment? {
 }
 
 // Who was asked or passed over, and in what order, would tell each side how the other had ranked them.
-pub fn Event.is_confidential(self) -> Bool { self is :conflict(_) | :asked(_, _) | :accepted(_) | :declined(_) }
+pub fn Event.is_confidential(self) -> Bool { self is :conflict(_) | :asked(_, _) | :accepted(_) | :declined(_) | :answer_overdue(_) | :no_answer(_) }

@@ -41,12 +41,14 @@ fn audience(event: Event) -> List<Recipient> {
   match event {
     :filed => [:complainant]
     :responded => [:complainant, :officer]
-    :response_overdue | :both_lists_in | :accepted(_) | :declined(_) => [:officer]
+    :response_overdue | :both_lists_in => [:officer]
+    :accepted(_) | :declined(_) | :answer_overdue(_) => [:officer]
     :asked(_, _) => [:panelist]
     :lists_overdue => [:complainant, :holder, :officer]
     :served(_) | :offered(_) | :extended(_) => [:complainant, :holder]
     :appointed(_) | :withdrew(_) | :closed(_) => [:complainant, :holder]
-    :taken(_) | :exhibit_added(_) | :complainant_sent_list | :holder_sent_list | :conflict(_) => []
+    :taken(_) | :exhibit_added(_) | :complainant_sent_list | :holder_sent_list => []
+    :conflict(_) | :no_answer(_) => []
   }
 }
 

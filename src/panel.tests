@@ -1,9 +1,9 @@
 import calls { ExportCall }
 import tasks
-import server/scenarios { TestClient, checkpoint, last_as_reply, set_peer, wait }
+import server/scenarios { TestClient, checkpoint, kill, last_as_reply, set_peer, start, wait }
 import ./account { joined }
 import ./cases
-import ./cast { asked, five, new_five, officer, ranked, responded }
+import ./cast { asked, five, new_five, officer, ranked, responded, wait_until_march }
 import ./exhibits { adding_exhibit }
 import ./main { play }
 import ./notices { news_for }
@@ -87,6 +87,56 @@ test "each who declines is ruled out, even after accepting, until nobody is left
     elif.send(case.declining())
     expect case.seen_by(case.olive).selection?.pick == :nobody_left
     case.olive.send(case.offering(new_five.map(name => add_panelist(case.olive, name))))
+  })
+}
+
+test "after 72 hours the officer may pass a panelist over, and until then a late answer counts" {
+  play(() => {
+    (case, chen) = (ranked(has_addresses: true), joined("chen"))
+    expect case.is_to_do()
+    expect case.olive.send(case.giving_up_on(2)) fails e and e.message == "Chen hasn't been asked."
+    wait_until_march(1, "10:00")
+    case.olive.send(case.asking(2))
+    kill()
+    start([])
+    wait_until_march(4, "09:59")
+    since = checkpoint()
+    expect not case.is_to_do() and news_for("olive", since) == []
+    expect case.olive.send(case.giving_up_on(2)) fails e
+      and e.message == "Chen still has time to answer."
+
+    wait_until_march(4, "10:00")
+    expect news_for("olive", since) == ["Chen hasn't answered in time, and can be passed over."]
+    expect case.is_to_do() and since.outgoing_calls("MAIL").size == 1
+    if each(false, true) {
+      wait_until_march(4, "10:30")
+      case.olive.send(case.giving_up_on(2))
+      expect is_shut_out(chen, case.accepting()) and case.named() == 1 and case.is_to_do()
+      expect case.seen_by(case.olive).selection?.ruled_out.map(it => it.cause) == [:no_answer]
+    } else {
+      wait_until_march(4, "11:00")
+      chen.send(case.accepting())
+      expect case.olive.send(case.giving_up_on(2)) fails e and e.message == "Chen has accepted."
+      case.olive.send(case.confirming(2))
+    }
+  })
+}
+
+test "an answer or a conflict puts the case back on To do, and nobody then hears of the 72 hours" {
+  play(() => {
+    (case, chen) = asked()
+    expect not case.is_to_do()
+    (client, step) = each(
+      (copy chen, case.accepting()),
+      (copy chen, case.declining()),
+      (copy case.olive, case.passing_over(2)),
+    )
+    client.send(step)
+    expect case.is_to_do()
+    wait(10s)
+    since = checkpoint()
+    wait(80h)
+    expect since.outgoing_calls("MAIL").is_empty()
   })
 }
 

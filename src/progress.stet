@@ -39,8 +39,9 @@ pub fn deadline_of(case: Case, stage: Stage) -> Moment? {
 }
 
 // A case that has no officer is waiting for any of them.
-pub fn is_move_of(place: Place, db: State, id: Str, case: Case, stage: Stage) -> Bool {
+pub fn is_move_of(place: Place, db: State, id: Str, case: Case, stage: Stage, now: Moment) -> Bool {
   match stage {
+    :choosing if place is :officer => case.round?.request?.answer(now) != :awaited
     :filed | :offering | :choosing =>
       place is :officer or (place is :colleague and case.officer is none)
     :responding => place is :holder

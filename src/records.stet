@@ -105,13 +105,19 @@ pub fn Candidate.has_address(self, email: Str) -> Bool {
 pub type Slate = List<Candidate>
   where it.size == slate_size and has_no_repeats(it.map(candidate => candidate.panelist_id))
 
-pub type Cause = conflict | withdrawal | declined
+pub type Cause = conflict | withdrawal | declined | no_answer
 
 // Why a candidate can't hear the case after all. Only the case's officer sees this.
 pub data Exclusion { seat: Seat, cause: Cause, reason: Reason }
 
 // The officer has asked this candidate to hear the case. Only those two know of it.
 pub data Request { seat: Seat, answer_due: Moment, is_accepted: Bool = false }
+
+pub type Answer = awaited | overdue | accepted
+
+pub fn Request.answer(self, now: Moment) -> Answer {
+  if @is_accepted { :accepted } else if now < @answer_due { :awaited } else { :overdue }
+}
 
 // One offer of five candidates, and what has come of it.
 pub data Round {
@@ -160,9 +166,13 @@ fn are_different(complainant: Person, holder: Person?, officer: Person?) -> Bool
 
 // Whether this is the address of a side, of the officer or of one of the current five.
 pub fn Case.involves(self, email: Str) -> Bool {
-  claim result == ([some(@complaint.complainant), @service?.holder, @officer].any(
-    it => it is some(person) and is_same_address(person.email, email)
-  ) or (@round is some(round) and any seat: Seat { round.candidates[seat].panelist.email is some(offered) and is_same_address(offered, email) }))
+  claim result
+    == ([some(@complaint.complainant), @service?.holder, @officer].any(
+      it => it is some(person) and is_same_address(person.email, email)
+    )
+      or (@round is some(round) and any seat: Seat {
+        round.candidates[seat].panelist.email is some(offered) and is_same_address(offered, email)
+      }))
 
   is_same_address(@complaint.complainant.email, email)
     or (@service is some(service) and is_same_address(service.holder.email, email))
@@ -211,5 +221,5 @@ fn Round.offers_address(self, email: Str) -> Bool {
 // Only the case's officer sees `reason`.
 pub data Entry { event: Event, at: Moment, reason: Text }
 
-pub type Purpose = response_due | reminder | lists_due
+pub type Purpose = response_due | reminder | lists_due | answer_due
 pub data Alarm { at: Moment, purpose: Purpose }

@@ -31,3 +31,9 @@ test "a case takes two addresses for one exactly when the accounts do" {
       == others.filter(it => are_one_account(first, it))
   }
 }
+
+test "an answer is overdue from the instant that it's due" {
+  due = Moment.epoch() + 72h
+  request = Request { seat: 0, answer_due: due }
+  expect request.answer(due - 1ms) == :awaited and request.answer(due) == :overdue
+}

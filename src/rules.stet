@@ -406,7 +406,7 @@ pub fn only_the_named_is_ruled_out(before: State, after: State, author: Author) 
     seat = match newest.cause {
       :conflict => earlier.appointed else named(before, id, earlier, author.now)
       :withdrawal => earlier.appointed
-      :declined => earlier.request?.seat
+      :declined | :no_answer => earlier.request?.seat
     }
 
     later.exclusions == earlier.exclusions + [newest]
@@ -457,6 +457,14 @@ pub fn appointed_only_after_accepting(before: State, after: State) -> Bool {
   })
 }
 
+pub fn panelist_gets_their_time(before: State, after: State, author: Author) -> Bool {
+  after.cases.all_changes(before.cases, (_, was, next) => {
+    (earlier, later) = (was?.round else return true, next?.round else return true)
+    new_cause(earlier, later) != :no_answer
+      or (earlier.request is some(request) and not request.is_accepted and author.now >= request.answer_due)
+  })
+}
+
 pub fn panelist_answers_in_person(before: State, after: State, author: Author) -> Bool {
   after.cases.all_changes(before.cases, (_, was, next) => {
     (earlier, later) = (was?.round else return true, next?.round else return true)
@@ -489,7 +497,7 @@ pub fn recorded_steps_happened(before: State, after: State, author: Author) -> B
     entry.at == author.now and match entry.event {
       :taken(_) => takeover(was, case) == entry.event
       :appointed(_) => appointment(was, case) == entry.event
-      :conflict(_) | :withdrew(_) | :declined(_) => exclusion(was, case) == entry.event
+      :conflict(_) | :withdrew(_) | :declined(_) | :no_answer(_) => exclusion(was, case) == entry.event
       else => true
     }
   })
@@ -521,6 +529,7 @@ fn exclusion(was: Case?, next: Case) -> Event? {
     :conflict => :conflict(name)
     :withdrawal => :withdrew(name)
     :declined => :declined(name)
+    :no_answer => :no_answer(name)
   }
 }
 

@@ -326,6 +326,12 @@ pub State is saved_state.Stored {
     )
     proved require has_accepted
 
+    had_their_time = tx.keeps_rule(
+      "nobody is passed over for not answering while they have time, or once they've accepted",
+      rules.panelist_gets_their_time(before, after, author),
+    )
+    proved require had_their_time
+
     in_person = tx.keeps_rule(
       "nobody else answers for a panelist",
       rules.panelist_answers_in_person(before, after, author),

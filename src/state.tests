@@ -323,7 +323,7 @@ fn appoint(edit db: State, seat: Seat?, on_day: Int = 0) {
   }
 }
 
-fn rule_out(edit db: State, seat: Seat, cause: Cause = :conflict) {
+fn rule_out(edit db: State, seat: Seat, cause: Cause = :conflict, on_day: Int = 0) {
   change_round(edit db, round => {
     round.exclusions.push(Exclusion { seat, cause, reason: "No." })
     round.appointed = none
@@ -331,11 +331,14 @@ fn rule_out(edit db: State, seat: Seat, cause: Cause = :conflict) {
   })
 
   name = first_five[seat]
-  record(edit db, match cause {
+  event: Event = match cause {
     :conflict => :conflict(name)
     :withdrawal => :withdrew(name)
     :declined => :declined(name)
-  })
+    :no_answer => :no_answer(name)
+  }
+
+  record(edit db, event, on_day: on_day)
 }
 
 fn after_edit(take db: State, make_edit: fn(edit State)) -> State {
@@ -493,6 +496,17 @@ test "a panelist with an address is appointed only after accepting" {
     expect broken_by("olive", too_soon, db => appoint(edit db, 2))
       == "a panelist with an address is appointed only after accepting"
   }
+}
+
+test "nobody is passed over for not answering while they have time, or once they've accepted" {
+  rule = "nobody is passed over for not answering while they have time, or once they've accepted"
+  (is_accepted, today, expected) = each((false, 2, rule), (false, 3, ""), (true, 3, rule))
+  expect broken_by(
+    "olive",
+    asked(is_accepted),
+    today,
+    db => rule_out(edit db, 2, :no_answer, today),
+  ) == expected
 }
 
 const not_theirs =

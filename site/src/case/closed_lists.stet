@@ -7,6 +7,7 @@ table label_of(cause: Cause) -> Str {
   :conflict   => "Conflict"
   :withdrawal => "Withdrew"
   :declined   => "Declined"
+  :no_answer  => "No answer"
 }
 
 pub view ClosedLists(offer: Offer, selection: Selection) {
