@@ -60,7 +60,13 @@ export mutation record_conflict(
   rule_out(edit db, edit tx, id, case, round, Exclusion { seat, cause: :conflict, reason })
 }
 
-export mutation record_no_answer(user: User, edit db: State, edit tx: Tx, id: Text, seen: Seen<Nominee>) {
+export mutation record_no_answer(
+  user: User,
+  edit db: State,
+  edit tx: Tx,
+  id: Text,
+  seen: Seen<Nominee>,
+) {
   (case, round) = case_and_round(db, user, id)
   seat = check_is_named(db, user, tx.now, id, round, seen)
   name = round.name_at(seat)

@@ -1,6 +1,9 @@
 import calls { ExportCall }
 import tasks
-import server/scenarios { TestClient, checkpoint, kill, last_as_reply, set_peer, start, wait }
+import test_tabs { BrowserTab, css }
+import server/scenarios {
+  TestClient, becomes_true, checkpoint, kill, last_as_reply, set_peer, start, wait,
+}
 import ./account { joined }
 import ./cases
 import ./cast { asked, five, new_five, officer, ranked, responded, wait_until_march }
@@ -68,6 +71,62 @@ test "a panelist with no account is mailed, joins, sees only the request, and ac
     case.olive.send(case.confirming(2))
     expect standings(chen) == [:sitting]
     expect chen.send(case.declining()) fails e and e.message == "You've already been appointed."
+  })
+}
+
+fn step_in(tab: BrowserTab) -> List<Text> { tab.texts(css(".step :is(h2, button)")) }
+
+test "the officer asks, and the panelist accepts and then declines, each on their own page"
+    with test_tabs {
+  play(() => {
+    (case, chen) = (ranked(has_addresses: true), joined("chen").open_tab("/"))
+    olive = case.olive.open_tab(case.path())
+    expect step_in(olive) == ["The lists name a panelist", "Ask them", "Record a conflict"]
+    olive.click("Ask them")
+    expect olive.screen().contains("They'll be mailed at chen@example.com")
+    olive.click("Ask")
+    expect step_in(olive) == ["Waiting for an answer", "Record a conflict"]
+    expect olive.has_text(css(".step"), "have until Mar 4, 2027, 9:00")
+
+    expect becomes_true(15s, () => chen.texts(css(".cases .yours .badge")) == ["Accept or decline"])
+    chen.click("larkspur-tea.shop")
+    expect chen.is_visible(
+      "Case D2027-0001: Larkspur Tea Ltd v. Hal Marsh, about the trademark LARKSPUR"
+    )
+    expect chen.has_text(css(".step"), "Please answer by Mar 4, 2027, 9:00")
+    chen.click("I declare that I'm independent of both sides")
+    chen.click("Accept")
+    expect step_in(chen) == ["You've accepted", "Decline"]
+    expect becomes_true(15s, () => {
+      step_in(olive)
+        == ["The panelist has accepted", "Confirm the appointment", "Record a conflict"]
+    })
+
+    chen.click("Cases")
+    expect chen.texts(css(".cases li:not(.yours) .badge")) == ["Waiting to be confirmed"]
+    chen.click("larkspur-tea.shop")
+    chen.click("Decline")
+    chen.type("Reason", "I advised Larkspur last year.")
+    chen.click("Decline the case")
+    expect chen.is_visible("You have no cases")
+    expect becomes_true(15s, () => {
+      olive.texts(css(".closed-lists li :is(strong, small, .badge)"))
+        == ["Chen", "I advised Larkspur last year.", "Declined", "Ben", "Named"]
+    })
+  })
+}
+
+test "the officer's open page offers to pass a panelist over once their time is up" with test_tabs {
+  play(() => {
+    (case, _) = asked()
+    wait(71h + 59m)
+    olive = case.olive.open_tab(case.path())
+    expect not olive.is_visible("Pass them over")
+    expect becomes_true(2m, () => olive.is_visible("The answer is overdue"))
+    olive.click("Pass them over")
+    olive.click("Pass over")
+    expect olive.texts(css(".closed-lists li :is(strong, .badge)"))
+      == ["Chen", "No answer", "Ben", "Named"]
   })
 }
 

@@ -3,7 +3,7 @@ import server/backend { User }
 import ../share/ranking { Ranking, Seat }
 import ./access
 import ./progress { Pick }
-import ./records { Case, Cause, Round }
+import ./records { Answer, Case, Cause, Round }
 import ./roster { Details }
 import ./state { State }
 
@@ -37,13 +37,18 @@ pub fn offer_in(db: State, user: User, id: Str, round: Round) -> Offer {
 
 pub data RuledOut { key seat: Seat, cause: Cause, reason: Text }
 
-// `ruled_out` is in the order in which that happened.
-pub data Selection { pick: Pick, ruled_out: List<RuledOut> }
+pub data Asked { answer: Answer, due: Moment }
+
+// `address` and `asked` are about whoever is named. `ruled_out` is in the order in which that
+// happened.
+pub data Selection { pick: Pick, address: Text?, asked: Asked?, ruled_out: List<RuledOut> }
 
 // Returns none for all but the case's officer, and for them too while the lists are open.
 pub fn selection_in(db: State, user: User, id: Str, case: Case, now: Moment) -> Selection? {
   (pick, round) = (try access.pick(db, user, id, now), try case.round)
   ruled_out =
     round.exclusions.map(it => RuledOut { seat: it.seat, cause: it.cause, reason: it.reason })
-  Selection { pick, ruled_out }
+  address = if pick is :named(seat) { round.candidates[seat].panelist.email } else { none }
+  asked = round.request.map(it => Asked { answer: it.answer(now), due: it.answer_due })
+  Selection { pick, address, asked, ruled_out }
 }

@@ -8,6 +8,7 @@ import ./case/screen
 import ./complaint_screen
 import ./home_screen
 import ./offer_screen
+import ./panel/screen as panel_screen
 import ./people_screen
 import ./reset_screens
 import ./roster_screen

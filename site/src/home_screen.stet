@@ -1,7 +1,8 @@
-// The first screen has the cases in which the user is a party, and for an officer, the docket.
+// The first screen has the cases in which the user is a party or a panelist, and for an officer, the docket.
 import icons { Icon }
 import ../../src/account
 import ../../src/docket { Summary }
+import ../../src/panel { Brief, Standing }
 import ./deadlines { Deadline }
 import ./docket_table { DocketTable, StageBadge }
 import ./layout { Shell }
@@ -9,6 +10,7 @@ import ./layout { Shell }
 view HomeScreen() at "/" in Shell {
   live me = await Server.account.me()
   live own_cases = await Server.docket.mine()
+  live briefs = await Server.panel.mine()
   live in_order = @own_cases.sorted_by(case => (not case.is_your_move, case.stage is :closed))
 
   <title>"Cases"</title>
@@ -21,14 +23,24 @@ view HomeScreen() at "/" in Shell {
     </header>
     if @me.is_officer {
       <DocketTable/>
-      if not @own_cases.is_empty() { <h2>"Cases in which you're a party"</h2> }
-    } else if @own_cases.is_empty() {
+    } else if @own_cases.is_empty() and @briefs.is_empty() {
       <div class="empty">
         <Icon name={icons.folder_open}/>
         <h2>"You have no cases"</h2>
         <p>"If a domain name misuses your trademark, file a complaint."</p>
         <p>"A complaint that's served on {@me.email} will appear here too."</p>
       </div>
+    }
+    if not @briefs.is_empty() {
+      <h2>"Your requests and appointments"</h2>
+      <ul class="cases">
+        for brief in @briefs.sorted_by(it => (not it.is_your_move, it.standing is :closed)) {
+          <BriefCard brief={brief}/>
+        }
+      </ul>
+    }
+    if not @own_cases.is_empty() and (@me.is_officer or not @briefs.is_empty()) {
+      <h2>"Cases in which you're a party"</h2>
     }
     <ul class="cases">
       for case in @in_order { <CaseCard case={case}/> }
@@ -43,5 +55,22 @@ view CaseCard(case: Summary) {
     <p>"{case.complainant} v. {case.holder else "the holder"}"</p>
     <p><StageBadge case={case}/></p>
     if case.due is some(due) { <p>"Due " <Deadline at={due}/></p> }
+  </li>
+}
+
+table label_of(standing: Standing) -> Str {
+  :asked    => "Accept or decline"
+  :accepted => "Waiting to be confirmed"
+  :sitting  => "Decide the case"
+  :closed   => "Closed"
+}
+
+view BriefCard(brief: Brief) {
+  <li class="card" class.yours={brief.is_your_move}>
+    <h2><a href="/panel/{brief.id}">{brief.domain}</a></h2>
+    <p class="muted">{brief.reference}</p>
+    <p>"{brief.complainant} v. {brief.holder else "the holder"}"</p>
+    <p><span class="badge" class.primary={brief.is_your_move}>{label_of(brief.standing)}</span></p>
+    if brief.due is some(due) { <p>"Due " <Deadline at={due}/></p> }
   </li>
 }

@@ -23,7 +23,7 @@ pub view Welcome() {
     <div class="stack">
       <SignInForm/>
       <p class="muted sign-in">
-        "Been served with a complaint? Create an account with the address that it came to."
+        "Been served with a complaint, or asked to hear one? Create an account with the address that it came to."
       </p>
     </div>
   </main>

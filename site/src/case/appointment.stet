@@ -5,9 +5,10 @@ import widgets/dialog
 import /share/ranking { Seat }
 import /src/appointments { Nominee }
 import /src/cases { CaseFile }
-import /src/records { Reason }
 import /src/selection { Offer }
+import ../deadlines { Deadline }
 import ../profile { FeaturedProfile }
+import ../reason_dialog { ReasonDialog }
 import ./step { Step }
 
 pub view Choosing(case: CaseFile, offer: Offer) {
@@ -26,7 +27,7 @@ pub view Choosing(case: CaseFile, offer: Offer) {
   } else {
     <Step title="The lists have nobody left" is_yours={true}>
       <p>
-        "Everyone has been struck out, has a conflict or has withdrawn. Offer five new people, and both sides will rank again."
+        "Everyone has been struck out, has been ruled out or has withdrawn. Offer five new people, and both sides will rank again."
       </p>
       <div class="row">
         <a class="button primary" href="/cases/{case.id}/offer">"Choose a new five"</a>
@@ -39,7 +40,22 @@ view Naming(case: CaseFile, offer: Offer, seat: Seat) {
   live named = offer.candidates[seat]
   live decision = calls.deciding_on(Nominee { round: offer.round, seat })
   live is_replacement = offer.last_to_withdraw is not none
+  live answer = case.selection?.asked?.answer
   var is_recording = false
+
+  fn ask(address: Str) {
+    detail = "They'll be mailed at {address}, and have 72 hours to answer. The sides aren't told."
+    if await dialog.confirm("Ask {@named.name} to hear the case?", detail, accept: "Ask") {
+      await Server.appointments.ask(case.id, @decision.seen)
+    }
+  }
+
+  fn give_up() {
+    detail = "They can't be named again in this case. The sides aren't told."
+    if await dialog.confirm("Pass over {@named.name}?", detail, accept: "Pass over") {
+      await Server.appointments.record_no_answer(case.id, @decision.seen)
+    }
+  }
 
   fn confirm() {
     detail = "Both sides will be told."
@@ -50,14 +66,34 @@ view Naming(case: CaseFile, offer: Offer, seat: Seat) {
 
   <Step
     title={
-      if @is_replacement { "The lists name a replacement" } else { "The lists name a panelist" }
+      match @answer {
+        some(:awaited) => "Waiting for an answer"
+        some(:overdue) => "The answer is overdue"
+        some(:accepted) => "The panelist has accepted"
+        none => if @is_replacement { "The lists name a replacement" } else { "The lists name a panelist" }
+      }
     }
-    is_yours={true}
+    is_yours={@answer != :awaited}
   >
     <FeaturedProfile details={@named}/>
-    <p>{why_named(offer)}</p>
+    <p>
+      if case.selection?.asked is some(asked) {
+        match asked.answer {
+          :awaited => { "They've been asked, and have until " <Deadline at={asked.due}/> "." }
+          :overdue => { "It was due by " <Deadline at={asked.due}/> ". A late answer counts until you pass them over." }
+          :accepted => "They've declared that they're independent of both sides."
+        }
+      } else {
+        {why_named(offer)}
+      }
+    </p>
     <div class="row">
-      <button class="primary" on.click={await confirm()}>"Confirm the appointment"</button>
+      match (case.selection?.address, @answer) {
+        (none, _) | (_, some(:accepted)) => <button class="primary" on.click={await confirm()}>"Confirm the appointment"</button>
+        (some(address), none) => <button class="primary" on.click={await ask(address)}>"Ask them"</button>
+        (_, some(:overdue)) => <button class="primary" on.click={await give_up()}>"Pass them over"</button>
+        (_, some(:awaited)) => {}
+      }
       <button on.click={@is_recording = true}>"Record a conflict"</button>
     </div>
     if @is_recording {
@@ -109,22 +145,4 @@ view WithdrawalButton(id: Str, name: Str, panelist: Nominee) {
       on.record={await Server.appointments.record_withdrawal(id, @decision.seen, value)}
     />
   }
-}
-
-view ReasonDialog(title: Str, detail: Str, on.close, on.record: Reason) {
-  fn record(reason: Reason) {
-    await on.record(reason)
-    on.close()
-  }
-
-  <dialog.Dialog aria-label={title} on.close={on.close()}>
-    <form key={title} on.submit={await record(form)}>
-      <hgroup><h2>{title}</h2><p>{detail}</p></hgroup>
-      <div><label>"Reason" <textarea name="reason" required autofocus></textarea></label></div>
-      <footer>
-        <button type="button" on.click={on.close()}>"Cancel"</button>
-        <button class="primary">"Record it"</button>
-      </footer>
-    </form>
-  </dialog.Dialog>
 }

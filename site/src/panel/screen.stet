@@ -1,0 +1,24 @@
+// A case as its panelist sees it.
+import /src/panel
+import ../layout { Shell }
+import ./request { Answering }
+
+view PanelScreen(id: Text) at "/panel/{id}" in Shell {
+  live hearing = await Server.panel.get(id)
+  live brief = @hearing.brief
+
+  <title>"{@brief.domain}, {@brief.reference}"</title>
+  <main class="flow">
+    <header>
+      <hgroup>
+        <h1>{@brief.domain}</h1>
+        <p>
+          "Case {@brief.reference}: {@brief.complainant} v. {@brief.holder else "the holder"}, about the trademark {@brief.trademark}"
+        </p>
+      </hgroup>
+    </header>
+    <div class="stack hearing">
+      if @brief.standing is :asked | :accepted { <Answering brief={@brief}/> }
+    </div>
+  </main>
+}
