@@ -146,10 +146,14 @@ fn involvements(cases: [(Text, Case)], email: Str, has_officers_role: Bool) -> L
   })
 }
 
-// Every change to a case starts here, so none reaches one that's closed.
+fn check_is_open(case: Case) {
+  if case.closing is not none { fail calls.invalid("This case has been closed.") }
+}
+
+// Every change by a side or an officer starts here, so none reaches a case that's closed.
 fn open_case(db: State, user: User, id: Str) -> (Case, Place) {
   (found, place) = case(db, user, id)
-  if found.closing is not none { fail calls.invalid("This case has been closed.") }
+  check_is_open(found)
   (found, place)
 }
 
@@ -194,13 +198,19 @@ pub fn case_as_party(db: State, user: User, id: Str) -> (Case, Place) {
   (found, place)
 }
 
+fn check_may_open_evidence(db: State, user: User, id: Str) {
+  found = db.cases.get(id) else fail missing()
+  if engagement_in(id, found, person(db, user).email)?.is_appointed() == true { return }
+  _ = case(db, user, id)
+}
+
 pub fn exhibits(db: State, user: User, case_id: Str) -> List<((Text, Text), Exhibit)> {
-  _ = case(db, user, case_id)
+  check_may_open_evidence(db, user, case_id)
   db.exhibits.all().under(case_id).to_list()
 }
 
 pub fn exhibit(db: State, user: User, case_id: Str, id: Str) -> Exhibit {
-  _ = case(db, user, case_id)
+  check_may_open_evidence(db, user, case_id)
   db.exhibits.get((case_id, id)) else fail calls.not_found()
 }
 
@@ -218,10 +228,20 @@ fn is_engaged(case: Case, email: Str) -> Bool {
 // A case in which the user has been asked or appointed, with its offer and their seat in that.
 pub data Engagement { id: Text, case: Case, round: Round, seat: Seat }
 
+// Only then may they read its papers.
+pub fn Engagement.is_appointed(self) -> Bool { @round.appointed == @seat }
+
 // Everyone else is refused as a stranger is, even a side, so that they can't tell who was asked.
 pub fn engagement(db: State, user: User, id: Str) -> Engagement {
   found = db.cases.get(id) else fail missing()
   engagement_in(id, found, person(db, user).email) else fail missing()
+}
+
+pub fn case_to_hear(db: State, user: User, id: Str) -> Engagement {
+  found = engagement(db, user, id)
+  if not found.is_appointed() { fail calls.forbidden("You haven't been appointed.") }
+  check_is_open(found.case)
+  found
 }
 
 // Oldest first.

@@ -43,7 +43,6 @@ pub data CaseFile {
 export query get(user: User, db: State, now: Now, id: Text) -> CaseFile {
   (case, place) = access.case(db, user, id)
   complaint = case.complaint
-  grounds = db.grounds.get(id) else panic("a complaint is saved with its grounds")
   CaseFile {
     id,
     place,
@@ -55,7 +54,7 @@ export query get(user: User, db: State, now: Now, id: Text) -> CaseFile {
     complainant: contact(complaint.complainant),
     holder: case.service.map(service => contact(service.holder)),
     officer: case.officer.map(contact),
-    complaint: Paper { text: grounds, sent_at: complaint.filed_at },
+    complaint: complaint_in(db, id, case),
     response_due: case.service?.response_due,
     response: response_to(db, id, case),
     may_serve_again: place is :officer
@@ -75,7 +74,12 @@ export query get(user: User, db: State, now: Now, id: Text) -> CaseFile {
 
 fn contact(person: Person) -> Contact { Contact { name: person.name, email: person.email } }
 
-fn response_to(db: State, id: Str, case: Case) -> Paper? {
+pub fn complaint_in(db: State, id: Str, case: Case) -> Paper {
+  grounds = db.grounds.get(id) else panic("a complaint is saved with its grounds")
+  Paper { text: grounds, sent_at: case.complaint.filed_at }
+}
+
+pub fn response_to(db: State, id: Str, case: Case) -> Paper? {
   (response, service) = (try db.responses.get(id), try case.service)
   is_late = response.sent_at >= service.response_due
   Paper { text: response.text, sent_at: response.sent_at, is_late }

@@ -72,6 +72,15 @@ pub fn asked() -> (Dispute, TestClient) {
   (case, chen)
 }
 
+// Chen has accepted, and Olive has confirmed him at 10:00 on March 2.
+pub fn appointed() -> (Dispute, TestClient) {
+  (case, chen) = asked()
+  chen.send(case.accepting())
+  wait_until_march(2, "10:00")
+  case.olive.send(case.confirming(2))
+  (case, chen)
+}
+
 // A scene starts on March 1, just after 09:00 UTC.
 pub fn noon_on_march(day: Int) -> Moment {
   time.parse("2027-03-{day.zero_pad(2)}T12:00:00Z") else panic("there's no such day")

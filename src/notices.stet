@@ -46,7 +46,8 @@ fn audience(event: Event) -> List<Recipient> {
     :asked(_, _) => [:panelist]
     :lists_overdue => [:complainant, :holder, :officer]
     :served(_) | :offered(_) | :extended(_) => [:complainant, :holder]
-    :appointed(_) | :withdrew(_) | :closed(_) => [:complainant, :holder]
+    :appointed(_) | :closed(_) => [:complainant, :holder, :panelist]
+    :withdrew(_) => [:complainant, :holder, :officer]
     :taken(_) | :exhibit_added(_) | :complainant_sent_list | :holder_sent_list => []
     :conflict(_) | :no_answer(_) => []
   }
@@ -61,7 +62,9 @@ pub fn announce(
   entry_id: Str,
 ) {
   if event is :served(_) { db.unmailed.put(case_id, entry_id) }
+  by_its_officer = db.people.get(tx.user_id)?.email == case.officer?.email
   for recipient in audience(event) {
+    if recipient is :officer and by_its_officer { continue }
     service_id: Text? = if event is :served(_) and recipient is :holder { entry_id } else { none }
     news: Text = if event is :asked(_, _) { request } else { event.sentence() }
     notify(

@@ -2,10 +2,12 @@
 // with no room for anything about how the panelist was chosen.
 import calls
 import server/backend { Tx, User }
+import ../share/outcomes { Outcome }
 import ./access { Engagement }
 import ./appointments
+import ./cases { Paper }
 import ./history
-import ./records { Case, Exclusion, Reason, Request, Round }
+import ./records { Case, Exclusion, Reason, Remedy, Request, Round }
 import ./state { State }
 
 pub type Standing = asked | accepted | sitting | closed
@@ -28,15 +30,32 @@ export query mine(user: User, db: State) -> List<Brief> {
   access.engagements(db, user).reversed().map(brief_of)
 }
 
-pub data Hearing { brief: Brief }
+pub data Papers { remedy: Remedy, complaint: Paper, response: Paper? }
+
+// The officer's note on closing is left out. It's written for the sides, and may name anyone.
+pub data Conclusion { outcome: Outcome, closed_at: Moment }
+
+pub data Hearing { brief: Brief, papers: Papers? = none, conclusion: Conclusion? = none }
 
 export query get(user: User, db: State, id: Text) -> Hearing {
-  Hearing { brief: brief_of(access.engagement(db, user, id)) }
+  engagement = access.engagement(db, user, id)
+  brief = brief_of(engagement)
+  if not engagement.is_appointed() { return Hearing { brief } }
+  case = engagement.case
+  Hearing {
+    brief,
+    papers: Papers {
+      remedy: case.complaint.remedy,
+      complaint: cases.complaint_in(db, id, case),
+      response: cases.response_to(db, id, case),
+    },
+    conclusion: case.closing.map(it => Conclusion { outcome: it.outcome, closed_at: it.closed_at }),
+  }
 }
 
 fn brief_of(engagement: Engagement) -> Brief {
   Engagement { id, case, round, .. } = engagement
-  standing: Standing = if round.appointed is not none {
+  standing: Standing = if engagement.is_appointed() {
     if case.closing is none { :sitting } else { :closed }
   } else {
     if round.request?.is_accepted == true { :accepted } else { :asked }
@@ -82,4 +101,10 @@ export mutation decline(user: User, edit db: State, edit tx: Tx, id: Text, reaso
 fn request_in(round: Round) -> Request {
   if round.appointed is not none { fail calls.invalid("You've already been appointed.") }
   round.request else panic("whoever is engaged and not appointed has been asked")
+}
+
+export mutation withdraw(user: User, edit db: State, edit tx: Tx, id: Text, reason: Reason) {
+  Engagement { case, round, seat, .. } = access.case_to_hear(db, user, id)
+  exclusion = Exclusion { seat, cause: :withdrawal, reason }
+  appointments.rule_out(edit db, edit tx, id, case, round, exclusion)
 }

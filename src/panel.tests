@@ -1,15 +1,17 @@
-import calls { ExportCall }
+import calls { ExportCall, Seen }
 import tasks
 import test_tabs { BrowserTab, css }
 import server/scenarios {
   TestClient, becomes_true, checkpoint, kill, last_as_reply, set_peer, start, wait,
 }
-import ./account { joined }
+import ./account { joined, signed_in }
 import ./cases
-import ./cast { asked, five, new_five, officer, ranked, responded, wait_until_march }
+import ./cast { appointed, asked, five, new_five, officer, ranked, responded, wait_until_march }
 import ./exhibits { adding_exhibit }
+import ./handling { Juncture }
 import ./main { play }
 import ./notices { news_for }
+import ./people { id_of }
 import ./roster { add_panelist, change_address }
 
 with scenarios
@@ -262,5 +264,114 @@ test "if a panelist declines as the officer confirms them, just one is saved" {
       expect replies.map(it => it.status() == 200) == [is_appointed, not is_appointed]
       expect standings(chen).is_empty() != is_appointed
     })
+  })
+}
+
+// ## Hearing
+
+test "an appointed panelist is mailed, reads the papers, and withdraws" with test_tabs {
+  play(() => {
+    (case, chen) = asked()
+    case.cora.send(adding_exhibit(case, "Registered in 2020"))
+    chen.send(case.accepting())
+    withdrawing = Server.panel.withdraw(case.id, "I'm unwell.")
+    expect chen.send(withdrawing) fails e and e.message == "You haven't been appointed."
+    wait(10s)
+    since = checkpoint()
+    case.olive.send(case.confirming(2))
+    expect news_for("chen", since) == ["Chen was appointed to hear the case."]
+
+    tab = chen.open_tab("/")
+    expect tab.texts(css(".cases .yours .badge")) == ["Decide the case"]
+    tab.click("larkspur-tea.shop")
+    expect tab.is_visible("The complainant asks for the transfer of the name.")
+    expect tab.texts(css(".written"))
+      == ["The site sells copies of our tea.", "Larkspur is my cat's name."]
+    link = tab.attribute("letter.txt", "href") else panic("it's a link")
+    expect chen.get(link).body == "Registered in 2020"
+    expect is_shut_out(chen, Server.cases.get(case.id))
+    expect is_shut_out(chen, adding_exhibit(case, "A letter"))
+
+    leaving = checkpoint()
+    tab.click("Withdraw")
+    tab.type("Reason", "I'm unwell.")
+    tab.click("Withdraw for good")
+    expect tab.is_visible("You have no cases") and chen.get(link).status() == 404
+    for name in ["cora", "hal", "olive"] {
+      expect news_for(name, leaving) == ["Chen withdrew from the case."]
+    }
+
+    expect leaving.outgoing_calls("MAIL").all(mail => not mail.contains("unwell"))
+    for client in [copy case.cora, copy case.hal, officer("omar"), copy case.olive] {
+      reply = client.post_call(Server.cases.get(case.id))
+      expect reply.contains("Chen withdrew")
+      expect reply.contains("unwell") == (reply.text_at("place") == "officer")
+    }
+  })
+}
+
+test "after any withdrawal the case is shut to a panelist, and the next hears nothing of them"
+    with test_tabs {
+  play(() => {
+    ((case, chen), ben) = (appointed(), joined("ben"))
+    (client, leaving) = each(
+      (copy chen, Server.panel.withdraw(case.id, "I'm unwell.")),
+      (copy case.olive, case.withdrawing(2)),
+    )
+    since = checkpoint()
+    client.send(leaving)
+    case.olive.send(case.asking(1))
+    tab = ben.open_tab("/panel/{case.id}")
+    ben.send(case.accepting())
+    case.olive.send(case.confirming(1))
+    expect becomes_true(15s, () => tab.is_visible("The complaint"))
+    juncture = Juncture { stage: :appointed, round: 1, appointed: 1 }
+    case.olive.send(Server.handling.close(case.id, Seen.of(juncture), :settled, "Since Chen left."))
+    expect becomes_true(15s, () => tab.is_visible("The sides have settled"))
+    tab.click("Cases")
+
+    expect standings(chen) == [] and is_shut_out(chen, Server.panel.get(case.id))
+    expect is_shut_out(chen, Server.exhibits.list(case.id))
+    expect news_for("ben", since).size == 3
+    told = tab.received_text() + since.outgoing_calls("MAIL ben@").map(it => it.body).join("")
+    for word in ["Amara", "Chen", "chen@", "Dara", "Elif", "unwell", "has_sent"] {
+      expect not told.contains(word)
+    }
+  })
+}
+
+test "a panelist is mailed when the officer closes their case, and can still read it" {
+  play(() => {
+    (case, chen) = appointed()
+    wait(10s)
+    since = checkpoint()
+    case.olive.send(case.closing(:settled))
+    expect news_for("chen", since) == ["The case was closed. The sides have settled."]
+    expect news_for("olive", since) == []
+    expect chen.send(Server.panel.mine()).map(it => (it.standing, it.is_your_move))
+      == [(:closed, false)]
+    expect chen.send(Server.panel.get(case.id)).papers?.complaint.text
+      == "The site sells copies of our tea."
+    expect chen.send(Server.exhibits.list(case.id)).is_empty()
+    expect chen.send(Server.panel.withdraw(case.id, "I'm unwell.")) fails e
+      and e.message == "This case has been closed."
+  })
+}
+
+test "a panelist who is also an officer keeps what any officer sees, and no more" {
+  play(() => {
+    ((case, chen), omar, admin) = (asked(), officer("omar"), signed_in("admin"))
+    admin.send(Server.people.set_role(id_of(admin, "chen"), :officer))
+    for (client, step) in [
+      (copy chen, case.accepting()),
+      (copy case.olive, case.confirming(2)),
+      (copy chen, Server.panel.withdraw(case.id, "I'm unwell.")),
+    ] {
+      expect case.seen_by(chen) == case.seen_by(omar) and standings(chen).size == 1
+      client.send(step)
+    }
+
+    expect case.seen_by(chen) == case.seen_by(omar) and standings(chen) == []
+    expect chen.send(Server.exhibits.list(case.id)).is_empty()
   })
 }

@@ -81,9 +81,17 @@ pub fn changed_by_its_officer(before: State, after: State, author: Author) -> Bo
   })
 }
 
-// Whoever has been asked may accept or decline, and change nothing else.
+// Whoever has been asked may accept or decline, and whoever is appointed may withdraw. They can
+// change nothing else.
 fn is_panelists_step(was: Case, next: Case, author: Author) -> Bool {
   (earlier, later) = (was.round else return false, next.round else return false)
+  if earlier.appointed is some(seat) {
+    left = Round { ..earlier, appointed: none, request: none, exclusions: later.exclusions }
+    return is_at(earlier.candidates[seat], author.email)
+      and next == Case { ..was, round: left }
+      and new_cause(earlier, later) == :withdrawal
+  }
+
   request = earlier.request else return false
   accepted = Round { ..earlier, request: Request { ..request, is_accepted: true } }
   declined = Round { ..earlier, request: none, exclusions: later.exclusions }

@@ -535,6 +535,18 @@ test "whoever is asked can change nothing else" {
     == "only the person who is named, asked or appointed is ruled out, and for good"
 }
 
+fn chen_sitting() -> State { after_edit(asked(true), db => appoint(edit db, 2)) }
+
+test "an appointed panelist can withdraw, and change nothing else" {
+  (who, expected) = each(("chen", ""), ("olive", ""), ("sam", not_theirs))
+  expect broken_by(who, chen_sitting(), db => rule_out(edit db, 2, :withdrawal)) == expected
+  expect broken_by("chen", chen_sitting(), db => close(edit db, :dismissed)) == not_theirs
+  expect broken_by("chen", chen_sitting(), db => {
+    rule_out(edit db, 2, :withdrawal)
+    appoint(edit db, 1)
+  }) == not_theirs
+}
+
 test "a new deadline is in the next 90 days" {
   rule = "a new deadline is in the next 90 days"
   (due, expected) = each((4, rule), (5, rule), (6, ""), (95, ""), (96, rule))

@@ -13,25 +13,8 @@ action attach(case_id: Text, file: File) {
 }
 
 pub view Evidence(case: CaseFile) {
-  live files = Server.exhibits.list(case.id)
-
   <div class="stack">
-    if @files is some(listed) {
-      if listed.is_empty() { <p class="muted">"Neither side has put in any evidence."</p> }
-      <ul class="list evidence">
-        for exhibit in listed {
-          <li>
-            <Icon name={icons.paperclip}/>
-            <div>
-              <a href="/exhibits/{case.id}/{exhibit.id}" target="_blank" rel="external">
-                {exhibit.name}
-              </a>
-              <small>"From the {exhibit.side.name}, {locale.moment_date(exhibit.added_at)}"</small>
-            </div>
-          </li>
-        }
-      </ul>
-    }
+    <ExhibitList case_id={case.id}/>
     if case.stage is :closed or not case.place.is_party() { return }
     if case.place is :holder and case.response is none {
       <p class="muted">"You can add evidence once you've sent your response."</p>
@@ -39,6 +22,26 @@ pub view Evidence(case: CaseFile) {
       <Attacher case_id={case.id}/>
     }
   </div>
+}
+
+pub view ExhibitList(case_id: Text) {
+  live files = Server.exhibits.list(case_id)
+
+  listed = @files else return
+  if listed.is_empty() { <p class="muted">"Neither side has put in any evidence."</p> }
+  <ul class="list evidence">
+    for exhibit in listed {
+      <li>
+        <Icon name={icons.paperclip}/>
+        <div>
+          <a href="/exhibits/{case_id}/{exhibit.id}" target="_blank" rel="external">
+            {exhibit.name}
+          </a>
+          <small>"From the {exhibit.side.name}, {locale.moment_date(exhibit.added_at)}"</small>
+        </div>
+      </li>
+    }
+  </ul>
 }
 
 view Attacher(case_id: Str) {

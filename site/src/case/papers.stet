@@ -14,7 +14,7 @@ pub view Papers(case: CaseFile) {
   }
 }
 
-view PaperText(title: Str, author: Str, paper: Paper) {
+pub view PaperText(title: Str, author: Str, paper: Paper) {
   <article class="stack">
     <hgroup>
       <h2>{title}</h2>

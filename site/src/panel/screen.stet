@@ -1,6 +1,7 @@
 // A case as its panelist sees it.
 import /src/panel
 import ../layout { Shell }
+import ./hearing { Concluded, Record, Sitting }
 import ./request { Answering }
 
 view PanelScreen(id: Text) at "/panel/{id}" in Shell {
@@ -18,7 +19,16 @@ view PanelScreen(id: Text) at "/panel/{id}" in Shell {
       </hgroup>
     </header>
     <div class="stack hearing">
-      if @brief.standing is :asked | :accepted { <Answering brief={@brief}/> }
+      if @hearing.papers is some(papers) {
+        if @hearing.conclusion is some(conclusion) {
+          <Concluded conclusion={conclusion}/>
+        } else {
+          <Sitting brief={@brief} papers={papers}/>
+        }
+        <Record brief={@brief} papers={papers}/>
+      } else {
+        <Answering brief={@brief}/>
+      }
     </div>
   </main>
 }
