@@ -6,6 +6,6 @@ pub table Stage | step: Str  | task: Str               | status: Str {
   offering      | "Offer"    | "Offer five candidates" | "Waiting for five names"
   ranking       | "Lists"    | "Rank the candidates"   | "Waiting for the lists"
   choosing      | "Choice"   | "Confirm the choice"    | "Waiting for an appointment"
-  appointed     | "Panelist" | ""                      | "With the panelist"
+  appointed     | "Panelist" | "Chase the decision"    | "With the panelist"
   closed        | "Closed"   | ""                      | "Closed"
 }

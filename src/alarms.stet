@@ -28,6 +28,14 @@ pub fn set_for_answer(edit db: State, case_id: Str, deadline: Moment) {
   db.alarms.put(case_id, Alarm { at: deadline, purpose: :answer_due })
 }
 
+pub fn set_for_decision(edit db: State, case_id: Str, deadline: Moment, now: Moment) {
+  if deadline - notice_period > now {
+    db.alarms.put(case_id, Alarm { at: deadline - notice_period, purpose: :decision_reminder })
+  } else {
+    db.alarms.put(case_id, Alarm { at: deadline, purpose: :decision_due })
+  }
+}
+
 // This goes on until the server stops.
 pub fn ring_when_due() {
   jobs.when_due(database, db => db.alarms.times(it => it.due), ring)
@@ -54,6 +62,13 @@ fn ring(edit db: State, edit tx: Tx, id: Str) {
         and round.request is some(request)
         and not request.is_accepted {
       history.record(edit db, edit tx, id, :answer_overdue(round.name_at(request.seat)))
+    }
+    :decision_reminder => if case.round?.decision_due is some(due) {
+      db.alarms.put(id, Alarm { at: due, purpose: :decision_due })
+      notices.notify(edit tx, id, case, :panelist, "You haven't sent your decision yet.", due)
+    }
+    :decision_due => if case.round?.decision_due is not none {
+      history.record(edit db, edit tx, id, :decision_overdue)
     }
   }
 }

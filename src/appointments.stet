@@ -6,6 +6,7 @@ import ./access
 import ./alarms
 import ./events { Event }
 import ./history
+import ./progress
 import ./records { Answer, Case, Exclusion, Reason, Request, Round }
 import ./state { State }
 
@@ -14,6 +15,7 @@ import ./state { State }
 pub data Nominee { round: Int, seat: Seat }
 
 const time_to_answer = 72h
+const time_to_decide = 24h * 14
 
 export mutation ask(user: User, edit db: State, edit tx: Tx, id: Text, seen: Seen<Nominee>) {
   var (case, round) = case_and_round(db, user, id)
@@ -40,11 +42,38 @@ export mutation confirm(user: User, edit db: State, edit tx: Tx, id: Text, seen:
     fail calls.invalid("{round.name_at(seat)} has to be asked, and accept, first.")
   }
 
+  due = tx.now + time_to_decide
   round.appointed = seat
   round.request = none
+  round.decision_due = due
   case.round = round
   db.cases.put(id, case)
   history.record(edit db, edit tx, id, :appointed(round.name_at(seat)))
+  alarms.set_for_decision(edit db, id, due, tx.now)
+}
+
+// Moves the decision's due date, which may have passed.
+export mutation postpone(
+  user: User,
+  edit db: State,
+  edit tx: Tx,
+  id: Text,
+  seen: Seen<Nominee>,
+  deadline: Moment,
+) {
+  var (case, round) = case_and_round(db, user, id)
+  _ = check_is_appointed(round, seen)
+  due = round.decision_due else fail calls.invalid("This appointment has no due date.")
+  progress.check_deadline(deadline, tx.now)
+  if deadline <= due {
+    fail calls.invalid("A deadline can only be moved later.", field: "deadline")
+  }
+
+  round.decision_due = deadline
+  case.round = round
+  db.cases.put(id, case)
+  history.record(edit db, edit tx, id, :postponed(deadline))
+  alarms.set_for_decision(edit db, id, deadline, tx.now)
 }
 
 export mutation record_conflict(
@@ -90,8 +119,7 @@ export mutation record_withdrawal(
   reason: Reason,
 ) {
   (case, round) = case_and_round(db, user, id)
-  seat = round.appointed else fail calls.invalid("This case has no panelist at the moment.")
-  seen.check_unchanged(Nominee { round: round.number, seat })
+  seat = check_is_appointed(round, seen)
   rule_out(edit db, edit tx, id, case, round, Exclusion { seat, cause: :withdrawal, reason })
 }
 
@@ -115,6 +143,7 @@ pub fn rule_out(
   round.exclusions.push(exclusion)
   round.appointed = none
   round.request = none
+  round.decision_due = none
   case.round = round
   db.cases.put(id, case)
   history.record(edit db, edit tx, id, event, reason: exclusion.reason)
@@ -129,6 +158,13 @@ fn case_and_round(db: State, user: User, id: Str) -> (Case, Round) {
   case = access.case_to_handle(db, user, id)
   round = case.round else fail calls.invalid("No candidates have been offered yet.")
   (case, round)
+}
+
+// Returns the panelist's seat, if that's the one that the officer saw.
+fn check_is_appointed(round: Round, seen: Seen<Nominee>) -> Seat {
+  seat = round.appointed else fail calls.invalid("This case has no panelist at the moment.")
+  seen.check_unchanged(Nominee { round: round.number, seat })
+  seat
 }
 
 // Returns the seat that the lists name, if that's the one that the officer saw.

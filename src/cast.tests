@@ -151,6 +151,10 @@ pub fn Dispute.is_to_do(self) -> Bool {
   @olive.send(Server.docket.desk(:to_do, Query {})).page.rows.any(it => it.id == @id)
 }
 
+pub fn Dispute.postponing(self, due: Moment, seat: Seat = 2) -> ExportCall<()> {
+  Server.appointments.postpone(@id, Seen.of(Nominee { round: 1, seat }), due)
+}
+
 pub fn Dispute.withdrawing(self, seat: Seat, round: Int = 1) -> ExportCall<()> {
   Server.appointments.record_withdrawal(@id, Seen.of(Nominee { round, seat }), "Is unwell.")
 }

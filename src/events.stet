@@ -23,6 +23,8 @@ pub type Event =
   | declined(candidate: Text)
   | answer_overdue(candidate: Text)
   | no_answer(candidate: Text)
+  | decision_overdue
+  | postponed(due: Moment)
 
 pub fn Event.sentence(self) -> Text {
   match self {
@@ -47,12 +49,14 @@ pub fn Event.sentence(self) -> Text {
     :declined(candidate) => "{candidate} declined to hear the case."
     :answer_overdue(candidate) => "{candidate} hasn't answered in time, and can be passed over."
     :no_answer(candidate) => "{candidate} was passed over for not answering."
+    :decision_overdue => "The decision's due date passed."
+    :postponed(_) => "The decision's due date was moved."
   }
 }
 
 // The deadline that this event set.
 pub fn Event.deadline(self) -> Moment? {
-  if self is :served(due) | :offered(due) | :extended(due) | :asked(_, due) { due } else { none }
+  if self is :served(due) | :offered(due) | :extended(due) | :asked(_, due) | :postponed(due) { due } else { none }
 }
 
 // Who was asked or passed over, and in what order, would tell each side how the other had ranked them.

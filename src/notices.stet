@@ -41,12 +41,12 @@ fn audience(event: Event) -> List<Recipient> {
   match event {
     :filed => [:complainant]
     :responded => [:complainant, :officer]
-    :response_overdue | :both_lists_in => [:officer]
+    :response_overdue | :both_lists_in | :decision_overdue => [:officer]
     :accepted(_) | :declined(_) | :answer_overdue(_) => [:officer]
     :asked(_, _) => [:panelist]
     :lists_overdue => [:complainant, :holder, :officer]
     :served(_) | :offered(_) | :extended(_) => [:complainant, :holder]
-    :appointed(_) | :closed(_) => [:complainant, :holder, :panelist]
+    :appointed(_) | :postponed(_) | :closed(_) => [:complainant, :holder, :panelist]
     :withdrew(_) => [:complainant, :holder, :officer]
     :taken(_) | :exhibit_added(_) | :complainant_sent_list | :holder_sent_list => []
     :conflict(_) | :no_answer(_) => []
@@ -62,6 +62,7 @@ pub fn announce(
   entry_id: Str,
 ) {
   if event is :served(_) { db.unmailed.put(case_id, entry_id) }
+  deadline = if event is :appointed(_) { case.round?.decision_due } else { event.deadline() }
   by_its_officer = db.people.get(tx.user_id)?.email == case.officer?.email
   for recipient in audience(event) {
     if recipient is :officer and by_its_officer { continue }
@@ -73,7 +74,7 @@ pub fn announce(
       case,
       recipient,
       news,
-      event.deadline(),
+      deadline,
       service_id: service_id,
       is_confidential: event.is_confidential(),
     )

@@ -69,7 +69,11 @@ fn brief_of(engagement: Engagement) -> Brief {
     complainant: case.complaint.complainant.name,
     holder: case.service?.holder.name,
     standing,
-    due: if standing is :asked { round.request?.answer_due } else { none },
+    due: match standing {
+      :asked => round.request?.answer_due
+      :sitting => round.decision_due
+      :accepted | :closed => none
+    },
     is_your_move: standing is :asked | :sitting,
   }
 }

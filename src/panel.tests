@@ -6,7 +6,9 @@ import server/scenarios {
 }
 import ./account { joined, signed_in }
 import ./cases
-import ./cast { appointed, asked, five, new_five, officer, ranked, responded, wait_until_march }
+import ./cast {
+  appointed, asked, five, new_five, noon_on_march, officer, ranked, responded, wait_until_march,
+}
 import ./exhibits { adding_exhibit }
 import ./handling { Juncture }
 import ./main { play }
@@ -373,5 +375,123 @@ test "a panelist who is also an officer keeps what any officer sees, and no more
 
     expect case.seen_by(chen) == case.seen_by(omar) and standings(chen) == []
     expect chen.send(Server.exhibits.list(case.id)).is_empty()
+  })
+}
+
+// ## The due date
+
+const reminder = "You haven't sent your decision yet."
+const overdue = "The decision's due date passed."
+
+test "everyone in a case, and the docket, shows when the decision is due" with test_tabs {
+  play(() => {
+    (case, chen) = appointed()
+    for client in [copy case.cora, copy case.hal, copy case.olive] {
+      expect client.open_tab(case.path())
+        .has_text(css(".step"), "The decision is due by Mar 16, 2027, 10:00")
+    }
+
+    expect chen.open_tab("/panel/{case.id}")
+      .has_text(css(".step"), "Your decision is due by Mar 16, 2027, 10:00")
+    for client in [copy case.hal, chen] {
+      expect client.open_tab("/").has_text(css(".cases"), "Due Mar 16, 2027, 10:00")
+    }
+
+    olive = case.olive.open_tab("/")
+    olive.click("Yours 1")
+    expect olive.texts(css("tbody td:nth-child(5)")) == ["Mar 16, 2027"]
+  })
+}
+
+test "the panelist is reminded, and then the officer chases the decision and moves its date"
+    with test_tabs {
+  play(() => {
+    (case, _) = appointed()
+    wait(1m)
+    since = checkpoint()
+    wait_until_march(15, "09:59")
+    expect news_for("chen", since) == []
+    wait_until_march(15, "10:00")
+    expect news_for("chen", since) == [reminder]
+    wait_until_march(16, "09:59")
+    expect not case.is_to_do() and news_for("olive", since) == []
+    wait_until_march(16, "10:00")
+    expect news_for("olive", since) == [overdue] and since.outgoing_calls("MAIL").size == 2
+
+    olive = case.olive.open_tab("/")
+    expect olive.texts(css("tbody .badge")) == ["Chase the decision"]
+    olive.click("larkspur-tea.shop")
+    olive.click("Move the due date")
+    olive.type("New due date", "2027-03-20T12:00")
+    moved = checkpoint()
+    olive.click("Move it")
+    expect olive.has_text(css(".step"), "due by Mar 20, 2027, 12:00") and not case.is_to_do()
+    olive.close()
+    for name in ["cora", "hal", "chen"] {
+      expect news_for(name, moved) == ["The decision's due date was moved."]
+    }
+
+    expect moved.outgoing_calls("MAIL").all(it => it.contains("2027-03-20 at 12:00 UTC"))
+    for day in [19, 20] {
+      expect case.olive.send(case.postponing(noon_on_march(day))) fails e
+        and e.message == "A deadline can only be moved later."
+    }
+
+    again = checkpoint()
+    wait_until_march(20, "12:00")
+    expect news_for("chen", again) == [reminder] and news_for("olive", again) == [overdue]
+  })
+}
+
+test "only the case's officer moves a due date, within 90 days, for the panelist whom they saw" {
+  play(() => {
+    (case, chen) = appointed()
+    for other in [chen, copy case.cora, officer("omar")] {
+      expect other.send(case.postponing(noon_on_march(20))) fails e and e.kind is :forbidden
+    }
+
+    expect case.olive.send(case.postponing(noon_on_march(2) + 24h * 90)) fails e
+      and e.message == "Choose a time in the next 90 days."
+    expect case.olive.send(case.postponing(noon_on_march(20), seat: 1)) fails e
+      and e.code == "changed_elsewhere"
+    case.olive.send(case.postponing(noon_on_march(1) + 24h * 90))
+  })
+}
+
+test "a replacement has 14 days of their own, and nobody hears of the old due date" {
+  play(() => {
+    ((case, chen), ben) = (appointed(), joined("ben"))
+    chen.send(Server.panel.withdraw(case.id, "I'm unwell."))
+    expect case.seen_by(case.cora).offer?.decision_due is none
+    is_replaced = each(false, true)
+    if is_replaced {
+      case.olive.send(case.asking(1))
+      ben.send(case.accepting())
+      wait_until_march(10, "10:00")
+      case.olive.send(case.confirming(1))
+      due = ben.send(Server.panel.get(case.id)).brief.due else panic("there's a due date")
+      expect "{due}".starts_with("2027-03-24T10:00:00")
+    }
+
+    wait(1m)
+    since = checkpoint()
+    wait_until_march(22, "10:00")
+    expect since.outgoing_calls("MAIL").is_empty() and case.is_to_do() != is_replaced
+  })
+}
+
+test "a candidate with no address is confirmed unasked, has 14 days, and is chased by the officer" {
+  play(() => {
+    case = ranked()
+    wait_until_march(2, "10:00")
+    confirming = checkpoint()
+    case.olive.send(case.confirming(2))
+    wait(1m)
+    expect last_as_reply(confirming.outgoing_calls("MAIL cora@")).body.lines()[1]
+      == "The deadline is 2027-03-16 at 10:00 UTC."
+    since = checkpoint()
+    wait_until_march(16, "10:00")
+    expect news_for("olive", since) == [overdue] and since.outgoing_calls("MAIL").size == 1
+    expect case.is_to_do()
   })
 }

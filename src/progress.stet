@@ -34,6 +34,7 @@ pub fn deadline_of(case: Case, stage: Stage) -> Moment? {
   match stage {
     :responding => case.service?.response_due
     :ranking => case.round?.deadline
+    :appointed => case.round?.decision_due
     else => none
   }
 }
@@ -46,7 +47,8 @@ pub fn is_move_of(place: Place, db: State, id: Str, case: Case, stage: Stage, no
       place is :officer or (place is :colleague and case.officer is none)
     :responding => place is :holder
     :ranking => case.round is some(round) and owes_a_list(place, db.lists_for(id, round))
-    :appointed | :closed => false
+    :appointed => place is :officer and case.round?.decision_due is some(due) and now >= due
+    :closed => false
   }
 }
 

@@ -86,7 +86,7 @@ pub fn changed_by_its_officer(before: State, after: State, author: Author) -> Bo
 fn is_panelists_step(was: Case, next: Case, author: Author) -> Bool {
   (earlier, later) = (was.round else return false, next.round else return false)
   if earlier.appointed is some(seat) {
-    left = Round { ..earlier, appointed: none, request: none, exclusions: later.exclusions }
+    left = Round { ..earlier, appointed: none, request: none, decision_due: none, exclusions: later.exclusions }
     return is_at(earlier.candidates[seat], author.email)
       and next == Case { ..was, round: left }
       and new_cause(earlier, later) == :withdrawal
@@ -94,7 +94,7 @@ fn is_panelists_step(was: Case, next: Case, author: Author) -> Bool {
 
   request = earlier.request else return false
   accepted = Round { ..earlier, request: Request { ..request, is_accepted: true } }
-  declined = Round { ..earlier, request: none, exclusions: later.exclusions }
+  declined = Round { ..earlier, request: none, decision_due: none, exclusions: later.exclusions }
   is_at(earlier.candidates[request.seat], author.email)
     and next == Case { ..was, round: later }
     and (later == accepted or (later == declined and new_cause(earlier, later) == :declined))
@@ -479,6 +479,17 @@ pub fn panelist_answers_in_person(before: State, after: State, author: Author) -
     accepts = later.request?.is_accepted == true and later.request != earlier.request
     if not accepts and new_cause(earlier, later) != :declined { return true }
     earlier.request is some(request) and is_at(earlier.candidates[request.seat], author.email)
+  })
+}
+
+pub fn decision_gets_its_time(before: State, after: State, author: Author) -> Bool {
+  after.cases.all_changes(before.cases, (_, was, next) => {
+    later = next?.round else return true
+    if later.appointed is none { return true }
+    if was?.round?.appointed != later.appointed { return later.decision_due == author.now + 24h * 14 }
+    if was?.round?.decision_due == later.decision_due { return true }
+    (from, to) = (was?.round?.decision_due else return false, later.decision_due else return false)
+    to > from and is_ahead(to, author.now)
   })
 }
 

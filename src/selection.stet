@@ -17,6 +17,7 @@ pub data Offer {
   holder_has_sent: Bool,
   own_list: Ranking?,
   appointed: Seat?,
+  decision_due: Moment?,
   last_to_withdraw: Text?,
 }
 
@@ -31,6 +32,7 @@ pub fn offer_in(db: State, user: User, id: Str, round: Round) -> Offer {
     holder_has_sent: lists.holder is not none,
     own_list: access.own_list(db, user, id),
     appointed: round.appointed,
+    decision_due: round.decision_due,
     last_to_withdraw: withdrawal.map(it => round.name_at(it.seat)),
   }
 }

@@ -338,6 +338,12 @@ pub State is saved_state.Stored {
     )
     proved require in_person
 
+    has_a_due_date = tx.keeps_rule(
+      "a decision is due in 14 days, and that only moves later, within 90 days",
+      rules.decision_gets_its_time(before, after, author),
+    )
+    proved require has_a_due_date
+
     ruled_out_in_turn = tx.keeps_rule(
       "only the person who is named, asked or appointed is ruled out, and for good",
       rules.only_the_named_is_ruled_out(before, after, author),

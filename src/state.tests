@@ -6,6 +6,7 @@ import ../share/outcomes { Outcome }
 import ../share/places { Place }
 import ../share/ranking { Ranking, Seat }
 import ./events { Event }
+import ./progress
 import ./records {
   Candidate, Cause, Closing, Complaint, Exclusion, Remedy, Request, Round, Service,
 }
@@ -317,7 +318,12 @@ test "lists don't change once both are in, or after the deadline" {
 }
 
 fn appoint(edit db: State, seat: Seat?, on_day: Int = 0) {
-  change_round(edit db, round => (round.appointed, round.request) = (seat, none))
+  change_round(edit db, round => {
+    round.appointed = seat
+    round.request = none
+    round.decision_due = day(on_day + 14)
+  })
+
   if seat is some(taken) {
     record(edit db, :appointed(first_five[taken]), on_day: on_day)
   }
@@ -328,6 +334,7 @@ fn rule_out(edit db: State, seat: Seat, cause: Cause = :conflict, on_day: Int = 
     round.exclusions.push(Exclusion { seat, cause, reason: "No." })
     round.appointed = none
     round.request = none
+    round.decision_due = none
   })
 
   name = first_five[seat]
@@ -547,6 +554,44 @@ test "an appointed panelist can withdraw, and change nothing else" {
   }) == not_theirs
 }
 
+fn set_due(edit db: State, due: Int?) {
+  change_round(edit db, round => round.decision_due = due.map(day))
+}
+
+test "a decision is due in 14 days, and that only moves later, within 90 days" {
+  rule = "a decision is due in 14 days, and that only moves later, within 90 days"
+  for wrong in [none, some(13), some(15)] {
+    expect broken_by("olive", ranked(), db => {
+      appoint(edit db, 2)
+      set_due(edit db, wrong)
+    }) == rule
+  }
+
+  for (today, due, expected) in [
+    (0, 13, rule),
+    (0, 15, ""),
+    (0, 90, ""),
+    (0, 91, rule),
+    (20, 19, rule),
+    (20, 21, ""),
+  ] {
+    expect broken_by("olive", chen_sitting(), today, db => set_due(edit db, due)) == expected
+  }
+
+  expect broken_by("olive", chen_sitting(), db => set_due(edit db, none)) == rule
+  expect broken_by("chen", chen_sitting(), db => set_due(edit db, 15)) == not_theirs
+}
+
+test "an appointment that was saved with no due date keeps none, and can be decided" {
+  saved = after_edit(ranked(), db => change_round(edit db, round => round.appointed = 2))
+  expect broken_by("olive", saved, db => close(edit db, :transferred)) == ""
+  expect broken_by("olive", saved, db => set_due(edit db, 14))
+    == "a decision is due in 14 days, and that only moves later, within 90 days"
+  case = saved.cases.get("tea") else panic("it was filed")
+  expect progress.deadline_of(case, :appointed) is none
+  expect not progress.is_move_of(:officer, saved, "tea", case, :appointed, day(1000))
+}
+
 test "a new deadline is in the next 90 days" {
   rule = "a new deadline is in the next 90 days"
   (due, expected) = each((4, rule), (5, rule), (6, ""), (95, ""), (96, rule))
@@ -702,5 +747,8 @@ test "a takeover, an appointment, a conflict or a withdrawal goes in the history
 test "the history has none of those that didn't happen, and no false time" {
   rule = "the history has none of those that didn't happen, and no false time"
   expect broken_by("olive", ranked(), db => record(edit db, each(false_events))) == rule
-  expect broken_by("olive", ranked(), db => appoint(edit db, 2, on_day: 1)) == rule
+  expect broken_by("olive", ranked(), db => {
+    appoint(edit db, 2, on_day: 1)
+    set_due(edit db, 14)
+  }) == rule
 }

@@ -6,7 +6,7 @@ import /share/ranking { Seat }
 import /src/appointments { Nominee }
 import /src/cases { CaseFile }
 import /src/selection { Offer }
-import ../deadlines { Deadline }
+import ../deadlines { Deadline, DeadlineField }
 import ../profile { FeaturedProfile }
 import ../reason_dialog { ReasonDialog }
 import ./step { Step }
@@ -120,23 +120,53 @@ pub view Appointed(case: CaseFile, offer: Offer) {
 
   <Step title="The panelist" icon={icons.gavel}>
     <FeaturedProfile details={offer.candidates[seat]}/>
+    if offer.decision_due is some(due) { <p>"The decision is due by " <Deadline at={due}/> "."</p> }
     if case.place is :officer {
-      <WithdrawalButton
-        id={case.id}
-        name={offer.candidates[seat].name}
-        panelist={Nominee { round: offer.round, seat }}
-      />
+      panelist = Nominee { round: offer.round, seat }
+      <div class="row">
+        if offer.decision_due is some(due) { <PostponeButton id={case.id} panelist={panelist} due={due}/> }
+        <WithdrawalButton id={case.id} name={offer.candidates[seat].name} panelist={panelist}/>
+      </div>
     } else {
       <p class="muted">"If they withdraw, a replacement comes from the same lists."</p>
     }
   </Step>
 }
 
+view PostponeButton(id: Str, panelist: Nominee, due: Moment) {
+  live decision = calls.deciding_on(panelist)
+  var opened_at: Moment? = none
+
+  <button on.click={@opened_at = Clock.now()}>"Move the due date"</button>
+  if @opened_at is some(now) {
+    <dialog.Dialog aria-label="Due date" on.close={@opened_at = none}>
+      // allow(unchecked-edit): the server only accepts a time that's later than the saved one.
+      <form
+        key={id}
+        on.submit={
+          await Server.appointments.postpone(id, @decision.seen, form)
+          @opened_at = none
+        }
+      >
+        <hgroup>
+          <h2>"Give the panelist more time"</h2>
+          <p>"Both sides will be told. The date can't be moved back afterward."</p>
+        </hgroup>
+        <DeadlineField label="New due date" days={7} from={max(due, now)}/>
+        <footer>
+          <button type="button" on.click={@opened_at = none}>"Cancel"</button>
+          <button class="primary">"Move it"</button>
+        </footer>
+      </form>
+    </dialog.Dialog>
+  }
+}
+
 view WithdrawalButton(id: Str, name: Str, panelist: Nominee) {
   live decision = calls.deciding_on(panelist)
   var is_recording = false
 
-  <div class="row"><button on.click={@is_recording = true}>"Record a withdrawal"</button></div>
+  <button on.click={@is_recording = true}>"Record a withdrawal"</button>
   if @is_recording {
     <ReasonDialog
       title="{name} has withdrawn"

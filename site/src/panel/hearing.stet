@@ -6,6 +6,7 @@ import /src/panel { Brief, Conclusion, Papers }
 import ../case/evidence { ExhibitList }
 import ../case/papers { PaperText }
 import ../case/step { Step }
+import ../deadlines { Deadline }
 import ../reason_dialog { ReasonDialog }
 
 pub view Sitting(brief: Brief, papers: Papers) {
@@ -13,6 +14,7 @@ pub view Sitting(brief: Brief, papers: Papers) {
 
   <Step title="You're hearing this case" is_yours={true}>
     <p>"The complainant asks for the {papers.remedy.name} of the name."</p>
+    if brief.due is some(due) { <p>"Your decision is due by " <Deadline at={due}/> "."</p> }
     <div class="row"><button on.click={@is_withdrawing = true}>"Withdraw"</button></div>
   </Step>
   if @is_withdrawing {
