@@ -16,7 +16,7 @@ pub data Contact { name: Text, email: Text }
 // A complaint or a response.
 pub data Paper { text: Text, sent_at: Moment, is_late: Bool = false }
 
-pub data Ending { outcome: Outcome, note: Text, closed_at: Moment }
+pub data Ending { outcome: Outcome, note: Text, reasons: Text?, closed_at: Moment }
 
 pub data CaseFile {
   id: Text,
@@ -67,6 +67,7 @@ export query get(user: User, db: State, now: Now, id: Text) -> CaseFile {
     ending: case.closing.map(it => Ending {
       outcome: it.outcome,
       note: it.note,
+      reasons: db.reasons.get(id),
       closed_at: it.closed_at,
     }),
   }

@@ -134,6 +134,10 @@ pub fn Dispute.declining(self) -> ExportCall<()> {
   Server.panel.decline(@id, "I advised Larkspur last year.")
 }
 
+pub fn Dispute.deciding(self, outcome: Outcome) -> ExportCall<()> {
+  Server.panel.decide(@id, outcome, "The name is a cat's.")
+}
+
 pub fn Dispute.confirming(self, seat: Seat, round: Int = 1) -> ExportCall<()> {
   Server.appointments.confirm(@id, Seen.of(Nominee { round, seat }))
 }

@@ -119,6 +119,10 @@ export mutation close(
       fail calls.invalid("A case can't be decided while it has no panelist.")
     }
 
+    if case.engaged_address() is not none {
+      fail calls.forbidden("This panelist gives their own decision.")
+    }
+
     check_fits_remedy(case, outcome)
   }
 
@@ -135,5 +139,9 @@ pub fn check_fits_remedy(case: Case, outcome: Outcome) {
 
 // The decisions that the case's officer may enter now.
 pub fn decisions_to_enter(case: Case) -> List<Outcome> {
-  if case.sitting_panelist() is none { [] } else { case.complaint.remedy.decisions() }
+  if case.sitting_panelist() is none or case.engaged_address() is not none {
+    []
+  } else {
+    case.complaint.remedy.decisions()
+  }
 }

@@ -46,7 +46,8 @@ fn audience(event: Event) -> List<Recipient> {
     :asked(_, _) => [:panelist]
     :lists_overdue => [:complainant, :holder, :officer]
     :served(_) | :offered(_) | :extended(_) => [:complainant, :holder]
-    :appointed(_) | :postponed(_) | :closed(_) => [:complainant, :holder, :panelist]
+    :appointed(_) | :postponed(_) => [:complainant, :holder, :panelist]
+    :closed(_) => [:complainant, :holder, :officer, :panelist]
     :withdrew(_) => [:complainant, :holder, :officer]
     :taken(_) | :exhibit_added(_) | :complainant_sent_list | :holder_sent_list => []
     :conflict(_) | :no_answer(_) => []

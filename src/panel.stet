@@ -6,8 +6,9 @@ import ../share/outcomes { Outcome }
 import ./access { Engagement }
 import ./appointments
 import ./cases { Paper }
+import ./handling
 import ./history
-import ./records { Case, Exclusion, Reason, Remedy, Request, Round }
+import ./records { Case, Closing, Exclusion, Reason, Reasons, Remedy, Request, Round }
 import ./state { State }
 
 pub type Standing = asked | accepted | sitting | closed
@@ -30,10 +31,10 @@ export query mine(user: User, db: State) -> List<Brief> {
   access.engagements(db, user).reversed().map(brief_of)
 }
 
-pub data Papers { remedy: Remedy, complaint: Paper, response: Paper? }
+pub data Papers { remedy: Remedy, decisions: List<Outcome>, complaint: Paper, response: Paper? }
 
 // The officer's note on closing is left out. It's written for the sides, and may name anyone.
-pub data Conclusion { outcome: Outcome, closed_at: Moment }
+pub data Conclusion { outcome: Outcome, reasons: Text?, closed_at: Moment }
 
 pub data Hearing { brief: Brief, papers: Papers? = none, conclusion: Conclusion? = none }
 
@@ -46,10 +47,15 @@ export query get(user: User, db: State, id: Text) -> Hearing {
     brief,
     papers: Papers {
       remedy: case.complaint.remedy,
+      decisions: case.complaint.remedy.decisions(),
       complaint: cases.complaint_in(db, id, case),
       response: cases.response_to(db, id, case),
     },
-    conclusion: case.closing.map(it => Conclusion { outcome: it.outcome, closed_at: it.closed_at }),
+    conclusion: case.closing.map(it => Conclusion {
+      outcome: it.outcome,
+      reasons: db.reasons.get(id),
+      closed_at: it.closed_at,
+    }),
   }
 }
 
@@ -111,4 +117,21 @@ export mutation withdraw(user: User, edit db: State, edit tx: Tx, id: Text, reas
   Engagement { case, round, seat, .. } = access.case_to_hear(db, user, id)
   exclusion = Exclusion { seat, cause: :withdrawal, reason }
   appointments.rule_out(edit db, edit tx, id, case, round, exclusion)
+}
+
+// A late decision is accepted too.
+export mutation decide(
+  user: User,
+  edit db: State,
+  edit tx: Tx,
+  id: Text,
+  outcome: Outcome,
+  reasons: Reasons,
+) {
+  var case = access.case_to_hear(db, user, id).case
+  handling.check_fits_remedy(case, outcome)
+  case.closing = Closing { outcome, note: "", closed_at: tx.now }
+  db.cases.put(id, case)
+  db.reasons.insert(id, reasons)
+  history.record(edit db, edit tx, id, :closed(outcome))
 }

@@ -355,8 +355,9 @@ test "a panelist is mailed when the officer closes their case, and can still rea
     expect chen.send(Server.panel.get(case.id)).papers?.complaint.text
       == "The site sells copies of our tea."
     expect chen.send(Server.exhibits.list(case.id)).is_empty()
-    expect chen.send(Server.panel.withdraw(case.id, "I'm unwell.")) fails e
-      and e.message == "This case has been closed."
+    for call in [Server.panel.withdraw(case.id, "I'm unwell."), case.deciding(:denied)] {
+      expect chen.send(call) fails e and e.message == "This case has been closed."
+    }
   })
 }
 
@@ -406,7 +407,7 @@ test "everyone in a case, and the docket, shows when the decision is due" with t
 test "the panelist is reminded, and then the officer chases the decision and moves its date"
     with test_tabs {
   play(() => {
-    (case, _) = appointed()
+    (case, chen) = appointed()
     wait(1m)
     since = checkpoint()
     wait_until_march(15, "09:59")
@@ -440,6 +441,9 @@ test "the panelist is reminded, and then the officer chases the decision and mov
     again = checkpoint()
     wait_until_march(20, "12:00")
     expect news_for("chen", again) == [reminder] and news_for("olive", again) == [overdue]
+    wait_until_march(21, "10:00")
+    chen.send(case.deciding(:denied))
+    expect not case.is_to_do()
   })
 }
 
@@ -493,5 +497,116 @@ test "a candidate with no address is confirmed unasked, has 14 days, and is chas
     wait_until_march(16, "10:00")
     expect news_for("olive", since) == [overdue] and since.outgoing_calls("MAIL").size == 1
     expect case.is_to_do()
+  })
+}
+
+// ## Deciding
+
+test "the panelist decides, and everyone in the case is mailed and reads the reasons"
+    with test_tabs {
+  play(() => {
+    (case, chen) = appointed()
+    olive = case.olive.open_tab(case.path())
+    olive.click("Close the case")
+    expect olive.texts(css("fieldset label"))
+      == ["The sides have settled", "The complaint is withdrawn or dismissed"]
+
+    tab = chen.open_tab("/panel/{case.id}")
+    expect tab.texts(css("fieldset label"))
+      == ["The name is to be transferred", "The complaint is denied"]
+    tab.click("The name is to be transferred")
+    tab.type("Your reasons", " ")
+    tab.click("Send the decision")
+    expect tab.is_visible("Give your reasons, in up to 40,000 characters.")
+    tab.type("Your reasons", "The site sells copies.")
+    tab.click("Send the decision")
+    wait(10s)
+    since = checkpoint()
+    tab.click("Send it")
+    expect not tab.is_visible("Send the decision") and not tab.is_visible("Withdraw")
+
+    others = [copy case.cora, copy case.hal, copy case.olive].map(it => it.open_tab(case.path()))
+    for reader in others + [tab] {
+      expect reader.texts(css(".step :is(h2, .written)"))
+        == ["The name is to be transferred", "The site sells copies."]
+    }
+
+    for name in ["cora", "hal", "olive", "chen"] {
+      expect news_for(name, since) == ["The case was closed. The name is to be transferred."]
+    }
+  })
+}
+
+test "only the panelist decides, once, within the remedy, and with up to 40,000 characters of reasons" {
+  play(() => {
+    (case, chen) = appointed()
+    for outcome in [Outcome.transferred, :denied] {
+      expect case.olive.send(case.closing(outcome)) fails e
+        and e.message == "This panelist gives their own decision."
+      for other in [copy case.olive, copy case.cora] {
+        expect is_shut_out(other, case.deciding(outcome))
+      }
+    }
+
+    for outcome in [Outcome.cancelled, :settled, :dismissed] {
+      expect chen.send(case.deciding(outcome)) fails e
+        and e.message == "A decision either denies the complaint or grants the remedy asked for."
+    }
+
+    longest = "é".repeat(40_000)
+    for (reasons, status) in [("", 400), (" ", 400), (longest + "é", 400), (longest, 200)] {
+      body = `{"id":"` + case.id + `","outcome":"transferred","reasons":"` + reasons + `"}`
+      expect chen.post("/_calls/panel/decide", body).status() == status
+    }
+
+    expect case.seen_by(case.hal).ending?.reasons == longest
+    expect chen.send(case.deciding(:denied)) fails e and e.message == "This case has been closed."
+  })
+}
+
+test "nobody decides before they're appointed, or from a screen that was open as they withdrew" {
+  play(() => {
+    (case, chen) = asked()
+    chen.send(case.accepting())
+    expect chen.send(case.deciding(:denied)) fails e and e.message == "You haven't been appointed."
+    case.olive.send(case.confirming(2))
+    chen.send(Server.panel.withdraw(case.id, "I'm unwell."))
+    expect is_shut_out(chen, case.deciding(:denied))
+
+    ben = joined("ben")
+    case.olive.send(case.asking(1))
+    ben.send(case.accepting())
+    case.olive.send(case.confirming(1))
+    expect is_shut_out(chen, case.deciding(:denied))
+    ben.send(case.deciding(:denied))
+  })
+}
+
+test "of a decision, a withdrawal and a settlement that are sent at once, one is saved" {
+  play(() => {
+    (case, chen) = appointed()
+    sending = [
+      (copy chen, case.deciding(:denied)),
+      (copy case.olive, case.withdrawing(2)),
+      (copy case.olive, case.closing(:settled)),
+    ]
+
+    simulate(only: [], () => {
+      replies = tasks.map_index(3, i => sending[i].0.post_call(sending[i].1))
+      ending = case.seen_by(case.hal).ending
+      expect replies.map(it => it.status() == 200)
+        == [ending?.reasons is not none, ending is none, ending?.outcome == :settled]
+      expect replies.count(it => it.status() == 200) == 1
+    })
+  })
+}
+
+test "a decision is saved with its reasons, even if the server crashes or its disk fails" {
+  play(() => {
+    (case, chen) = appointed()
+    same_call = chen.with_header("idempotency-key", "the-decision")
+    _ = simulate(() => same_call.post_call(case.deciding(:denied)))
+    same_call.send(case.deciding(:denied))
+    expect case.seen_by(case.hal).ending?.reasons == "The name is a cat's."
   })
 }

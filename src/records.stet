@@ -25,6 +25,10 @@ pub type Statement = Text
 pub type Reason = Text
   where not it.is_blank() and it.char_count() <= 600, "Give a reason, in up to 600 characters."
 
+pub type Reasons = Text
+  where not it.is_blank() and it.char_count() <= 40_000,
+    "Give your reasons, in up to 40,000 characters."
+
 pub type Note = Text where it.char_count() <= 2_000, "Keep this to 2,000 characters."
 pub type Particular = Text where it.char_count() <= 100, "Keep this to 100 characters."
 pub type Background = Text where it.char_count() <= 600, "Keep this to 600 characters."

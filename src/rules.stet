@@ -81,15 +81,15 @@ pub fn changed_by_its_officer(before: State, after: State, author: Author) -> Bo
   })
 }
 
-// Whoever has been asked may accept or decline, and whoever is appointed may withdraw. They can
-// change nothing else.
+// Whoever has been asked may accept or decline, and whoever is appointed may withdraw or decide.
+// They can change nothing else.
 fn is_panelists_step(was: Case, next: Case, author: Author) -> Bool {
   (earlier, later) = (was.round else return false, next.round else return false)
   if earlier.appointed is some(seat) {
     left = Round { ..earlier, appointed: none, request: none, decision_due: none, exclusions: later.exclusions }
-    return is_at(earlier.candidates[seat], author.email)
-      and next == Case { ..was, round: left }
-      and new_cause(earlier, later) == :withdrawal
+    withdraws = next == Case { ..was, round: left } and new_cause(earlier, later) == :withdrawal
+    decides = next == Case { ..was, closing: next.closing } and next.closing?.outcome.is_decision == true
+    return is_at(earlier.candidates[seat], author.email) and (withdraws or decides)
   }
 
   request = earlier.request else return false
@@ -184,6 +184,27 @@ pub fn decision_needs_a_panelist(before: State, after: State) -> Bool {
   after.cases.all_changes(before.cases, (_, _, next) => {
     next?.closing?.outcome.is_decision != true or next?.round?.appointed is not none
   })
+}
+
+// The panelist whom a case's decision is credited to, if they have an address.
+fn decider_of(case: Case?) -> Candidate? {
+  if case?.closing?.outcome.is_decision != true { return none }
+  round = try case?.round
+  panelist = round.candidates[try round.appointed]
+  if panelist.panelist.email is none { none } else { panelist }
+}
+
+pub fn panelist_decides_in_person(before: State, after: State, author: Author) -> Bool {
+  after.cases.all_changes(before.cases, (_, _, next) => {
+    is_at(decider_of(next) else return true, author.email)
+  })
+}
+
+pub fn reasons_go_with_a_decision(before: State, after: State) -> Bool {
+  after.cases.all_changes(before.cases, (id, _, next) => decider_of(next) is none or after.reasons.has(id))
+    and after.reasons.all_changes(before.reasons, (id, _, _) => {
+      before.cases.get(id)?.closing is none and decider_of(after.cases.get(id)) is not none
+    })
 }
 
 pub fn decision_fits_the_remedy(before: State, after: State) -> Bool {

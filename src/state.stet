@@ -5,7 +5,7 @@ import server/members
 import server/saved_state
 import server/store
 import ./records {
-  Alarm, Case, Entry, Exhibit, Panelist, Person, Response, Round, SealedLists, Statement,
+  Alarm, Case, Entry, Exhibit, Panelist, Person, Reasons, Response, Round, SealedLists, Statement,
 }
 import ./roles { Role }
 import ./rules
@@ -18,6 +18,7 @@ pub type State {
   // The long texts are kept apart, by case id, so that a list of cases doesn't copy them.
   pub grounds: store.Table<Text, Statement> = store.Table(),
   pub responses: store.Table<Text, Response> = store.Table(),
+  pub reasons: store.Table<Text, Reasons> = store.Table(),  // for a panelist's own decision
   pub exhibits: store.Table<(Text, Text), Exhibit> = store.Table(),
 
   pub lists: store.Table<(Text, Int), SealedLists> = store.Table(),  // by case id and round
@@ -116,6 +117,7 @@ pub State is saved_state.Stored {
       cases: _,
       grounds: _,
       responses: _,
+      reasons: _,
       exhibits: _,
       lists: _,
       history: _,
@@ -214,6 +216,18 @@ pub State is saved_state.Stored {
       rules.decision_needs_a_panelist(before, after),
     )
     proved require has_a_decider
+
+    decided_in_person = tx.keeps_rule(
+      "nobody else decides for a panelist with an address",
+      rules.panelist_decides_in_person(before, after, author),
+    )
+    proved require decided_in_person
+
+    has_reasons = tx.keeps_rule(
+      "reasons are saved with a panelist's own decision, and never change",
+      rules.reasons_go_with_a_decision(before, after),
+    )
+    proved require has_reasons
 
     fits_the_remedy = tx.keeps_rule(
       "a decision denies the complaint or grants the remedy asked for",

@@ -544,7 +544,7 @@ test "whoever is asked can change nothing else" {
 
 fn chen_sitting() -> State { after_edit(asked(true), db => appoint(edit db, 2)) }
 
-test "an appointed panelist can withdraw, and change nothing else" {
+test "an appointed panelist can withdraw, and change nothing else but by deciding" {
   (who, expected) = each(("chen", ""), ("olive", ""), ("sam", not_theirs))
   expect broken_by(who, chen_sitting(), db => rule_out(edit db, 2, :withdrawal)) == expected
   expect broken_by("chen", chen_sitting(), db => close(edit db, :dismissed)) == not_theirs
@@ -671,6 +671,33 @@ test "a case isn't decided without a panelist" {
   expect broken_by("olive", ranked(), db => close(edit db, :settled)) == ""
   expect broken_by("olive", ranked(), db => close(edit db, each(:transferred, :cancelled, :denied)))
     == "a case isn't decided without a panelist"
+}
+
+fn decide(edit db: State) {
+  close(edit db, :denied)
+  db.reasons.put("tea", "It's a cat's name.")
+}
+
+test "nobody else decides for a panelist with an address" {
+  (who, expected) = each(
+    ("chen", ""),
+    ("olive", "nobody else decides for a panelist with an address"),
+    ("hal", not_theirs),
+  )
+  expect broken_by(who, chen_sitting(), db => decide(edit db)) == expected
+  expect broken_by("olive", chen_sitting(), db => close(edit db, :settled)) == ""
+  expect broken_by("chen", asked(true), db => decide(edit db)) == not_theirs
+}
+
+test "reasons are saved with a panelist's own decision, and never change" {
+  rule = "reasons are saved with a panelist's own decision, and never change"
+  expect broken_by("chen", chen_sitting(), db => close(edit db, :denied)) == rule
+  decided = after_edit(chen_sitting(), db => decide(edit db))
+  for before in [chen_sitting(), copy decided] {
+    expect broken_by("chen", before, db => db.reasons.put("tea", "On reflection.")) == rule
+  }
+
+  expect broken_by("chen", decided, db => db.reasons.remove("tea")) == rule
 }
 
 test "a decision denies the complaint or grants the remedy asked for" {

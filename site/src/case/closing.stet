@@ -13,11 +13,19 @@ pub view Closed(case: CaseFile, ending: Ending) {
   <Step title={ending.outcome.title} icon={icons.archive}>
     <p class="muted">"This case was closed on {locale.moment_date(ending.closed_at)}."</p>
     if not ending.note.is_blank() { <p class="written">{ending.note}</p> }
+    <ReasonsGiven reasons={ending.reasons}/>
     if ending.outcome.is_decision and case.offer is some(offer) and offer.appointed is some(seat) {
       <h3>"Decided by"</h3>
       <FeaturedProfile details={offer.candidates[seat]}/>
     }
   </Step>
+}
+
+pub view ReasonsGiven(reasons: Text?) {
+  text = reasons else return
+
+  <h3>"Reasons"</h3>
+  <p class="written">{text}</p>
 }
 
 pub view CloseButton(case: CaseFile) {

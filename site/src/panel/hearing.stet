@@ -2,7 +2,11 @@
 import icons
 import locale
 import router
+import widgets/dialog
+import /share/outcomes { Outcome }
 import /src/panel { Brief, Conclusion, Papers }
+import /src/records { Reasons }
+import ../case/closing { ReasonsGiven }
 import ../case/evidence { ExhibitList }
 import ../case/papers { PaperText }
 import ../case/step { Step }
@@ -34,6 +38,7 @@ pub view Sitting(brief: Brief, papers: Papers) {
 pub view Concluded(conclusion: Conclusion) {
   <Step title={conclusion.outcome.title} icon={icons.archive}>
     <p class="muted">"This case was closed on {locale.moment_date(conclusion.closed_at)}."</p>
+    <ReasonsGiven reasons={conclusion.reasons}/>
   </Step>
 }
 
@@ -45,4 +50,24 @@ pub view Record(brief: Brief, papers: Papers) {
     <p class="muted">"The holder hasn't responded."</p>
   }
   <article class="stack"><h2>"The evidence"</h2><ExhibitList case_id={brief.id}/></article>
+}
+
+pub view DecisionForm(id: Str, decisions: List<Outcome>) {
+  fn decide(outcome: Outcome, reasons: Reasons) {
+    detail = "{outcome.title}. That closes the case, and can't be changed."
+    if await dialog.confirm("Send your decision?", detail, accept: "Send it") {
+      await Server.panel.decide(id, outcome, reasons)
+    }
+  }
+
+  <form class="card full" key={id} on.submit={await decide(form)}>
+    <hgroup><h2>"Your decision"</h2><p>"Everyone in the case will read your reasons."</p></hgroup>
+    <fieldset name="outcome" aria-label="Outcome">
+      for outcome in decisions {
+        <label><input type="radio" name="outcome" value={outcome.name} required/>{outcome.title}</label>
+      }
+    </fieldset>
+    <div><label>"Your reasons" <textarea name="reasons" class="long" required></textarea></label></div>
+    <footer><button class="primary">"Send the decision"</button></footer>
+  </form>
 }

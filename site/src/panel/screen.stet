@@ -1,7 +1,7 @@
 // A case as its panelist sees it.
 import /src/panel
 import ../layout { Shell }
-import ./hearing { Concluded, Record, Sitting }
+import ./hearing { Concluded, DecisionForm, Record, Sitting }
 import ./request { Answering }
 
 view PanelScreen(id: Text) at "/panel/{id}" in Shell {
@@ -26,6 +26,7 @@ view PanelScreen(id: Text) at "/panel/{id}" in Shell {
           <Sitting brief={@brief} papers={papers}/>
         }
         <Record brief={@brief} papers={papers}/>
+        if @hearing.conclusion is none { <DecisionForm id={id} decisions={papers.decisions}/> }
       } else {
         <Answering brief={@brief}/>
       }
