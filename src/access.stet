@@ -89,7 +89,9 @@ pub fn panelist(db: State, user: User, id: Str) -> Panelist {
 // ## Cases
 
 // A stranger can't tell a case that exists from one that doesn't.
-fn missing() -> CallError { calls.not_found("There's no such case, or you aren't part of it.") }
+fn missing() -> CallError {
+  calls.not_found("There's no such case, or you aren't part of it.")
+}
 
 // Being a panelist is no way in here, since whoever has a place can see the offer and the history.
 pub fn case(db: State, user: User, id: Str) -> (Case, Place) {

@@ -27,6 +27,8 @@ pub type Event =
   | postponed(due: Moment)
 
 pub fn Event.sentence(self) -> Text {
+  claim if self is :taken(who) | :appointed(who) | :withdrew(who) { result.starts_with(who) }
+
   match self {
     :filed => "The complaint was filed."
     :taken(officer) => "{officer} became the case officer."
@@ -45,7 +47,8 @@ pub fn Event.sentence(self) -> Text {
     :withdrew(panelist) => "{panelist} withdrew from the case."
     :closed(outcome) => "The case was closed. {outcome.title}."
     :asked(candidate, _) => "{candidate} was asked to hear the case."
-    :accepted(candidate) => "{candidate} accepted, and declared that they're independent of both sides."
+    :accepted(candidate) =>
+      "{candidate} accepted, and declared that they're independent of both sides."
     :declined(candidate) => "{candidate} declined to hear the case."
     :answer_overdue(candidate) => "{candidate} hasn't answered in time, and can be passed over."
     :no_answer(candidate) => "{candidate} was passed over for not answering."
@@ -56,8 +59,20 @@ pub fn Event.sentence(self) -> Text {
 
 // The deadline that this event set.
 pub fn Event.deadline(self) -> Moment? {
-  if self is :served(due) | :offered(due) | :extended(due) | :asked(_, due) | :postponed(due) { due } else { none }
+  if self is :served(due) | :offered(due) | :extended(due) | :asked(_, due) | :postponed(due) {
+    due
+  } else {
+    none
+  }
 }
 
-// Who was asked or passed over, and in what order, would tell each side how the other had ranked them.
-pub fn Event.is_confidential(self) -> Bool { self is :conflict(_) | :asked(_, _) | :accepted(_) | :declined(_) | :answer_overdue(_) | :no_answer(_) }
+// Who was asked or passed over, and in what order, would tell each side how the other had ranked
+// them.
+pub fn Event.is_confidential(self) -> Bool {
+  self is :conflict(_)
+    | :asked(_, _)
+    | :accepted(_)
+    | :declined(_)
+    | :answer_overdue(_)
+    | :no_answer(_)
+}

@@ -3,14 +3,17 @@
 import calls { Seen }
 import server/backend { Now, Tx, User }
 import server/private_rows { Private }
+import ../share/outcomes { Outcome }
 import ../share/ranking { Ranking }
 import ./appointments { Nominee }
 import ./cases
 import ./choice { Lists }
 import ./lists { Ballot }
+import ./panel
 import ./progress { Pick }
-import ./records { Exclusion, Reason, Round }
+import ./records { Exclusion, Reason, Reasons, Request, Round }
 import ./state { State }
+import ./strangers
 
 // choice.stet's claims are about any two lists. This says that they're the ones that were saved.
 pub fn officer_is_shown_whom_the_saved_lists_name(
@@ -65,9 +68,16 @@ pub fn officer_acts_on_whoever_is_shown(
     }
 
     expected.exclusions.push(Exclusion { seat, cause: :conflict, reason })
-  } else {
+    (expected.request, expected.decision_due) = (none, none)
+  } else if file.selection?.address is none or file.selection?.asked?.answer == :accepted {
+    // By the rules, a request is to whoever is named.
+    if expected.request is some(request) and request.seat != seat { return proof_only(true) }
     appointments.confirm(user, edit db, edit tx, id, seen) catch _ { return proof_only(false) }
     expected.appointed = seat
+    (expected.request, expected.decision_due) = (none, tx.now + 24h * 14)
+  } else if file.selection?.asked is none {
+    appointments.ask(user, edit db, edit tx, id, seen) catch _ { return proof_only(false) }
+    expected.request = Request { seat, answer_due: tx.now + 72h }
   }
 
   proof_only(db.cases.get(id)?.round == expected)
@@ -153,4 +163,60 @@ pub fn the_sides_are_shown_who_has_come_and_gone(
     not file.place.is_party()
       or file.history.any(it => it.text.starts_with(who) and it.at == entry.at)
   )
+}
+
+// There's no test of the time, so this covers a late answer too.
+pub fn an_answer_counts_as_it_was_sent(
+  edit db: State,
+  edit tx: Tx,
+  user: User,
+  id: Text,
+  declining: Reason?,
+) -> ProofOnly<Bool> fails nothing {
+  claim result
+
+  if not strangers.is_asked(db, user, id) { return proof_only(true) }
+  var expected = db.cases.get(id)?.round else return proof_only(false)
+  request = expected.request else return proof_only(false)
+  if declining is some(reason) {
+    panel.decline(user, edit db, edit tx, id, reason) catch _ { return proof_only(false) }
+    expected.exclusions.push(Exclusion { seat: request.seat, cause: :declined, reason })
+    (expected.request, expected.decision_due) = (none, none)
+  } else {
+    panel.accept(user, edit db, edit tx, id, true) catch _ { return proof_only(false) }
+    expected.request = Request { ..request, is_accepted: true }
+  }
+
+  proof_only(db.cases.get(id)?.round == expected)
+}
+
+// This covers a late decision too, and whoever can open the case is then shown it.
+pub fn a_decision_is_shown_as_it_was_sent(
+  edit db: State,
+  edit tx: Tx,
+  user: User,
+  now: Now,
+  id: Text,
+  outcome: Outcome,
+  reasons: Reasons,
+  reader: User,
+) -> ProofOnly<Bool> fails nothing {
+  claim result
+
+  case = db.cases.get(id) else return proof_only(true)
+  granted: Outcome = if case.complaint.remedy is :transfer { :transferred } else { :cancelled }
+  may_decide = strangers.is_appointed(db, user, id)
+    and case.closing is none
+    and (outcome is :denied or outcome == granted)
+  panel.decide(user, edit db, edit tx, id, outcome, reasons) catch _ {
+    return proof_only(not may_decide)
+  }
+
+  own = (panel.get(user, db, id) catch _ { return proof_only(false) }).conclusion
+  if not may_decide or own?.outcome != outcome or own?.reasons != Text(reasons) {
+    return proof_only(false)
+  }
+
+  file = cases.get(reader, db, now, id) catch _ { return proof_only(true) }
+  proof_only(file.ending?.outcome == outcome and file.ending?.reasons == Text(reasons))
 }

@@ -39,9 +39,16 @@ export mutation make(
     fail calls.invalid("{repeated.panelist.name} has already been offered in this case.")
   }
 
-  check_addresses(case, candidates)
   if case.round is some(spent) { case.earlier_rounds.push(spent) }
-  case.round = Round { number: (case.round?.number else 0) + 1, candidates, deadline }
+  check_addresses(case, candidates)
+  case.round = Round {
+    number: (case.round?.number else 0) + 1,
+    candidates,
+    deadline,
+    request: none,
+    decision_due: none,
+  }
+
   db.cases.put(id, case)
   history.record(edit db, edit tx, id, :offered(deadline))
   alarms.set_for_lists(edit db, id, deadline, tx.now)
@@ -60,6 +67,8 @@ fn check_ready(db: State, user: User, id: Str, case: Case, now: Moment) {
 // Otherwise someone could hear their own case, or come back to it under another name. The roster
 // already keeps the five's addresses apart from each other.
 fn check_addresses(case: Case, candidates: Slate) {
+  claim if succeeds { candidates.all(it => is_outsider(case, it)) }
+
   for Candidate { panelist, .. } in candidates {
     email = panelist.email else continue
     if case.has_offered_address(email) {
@@ -72,6 +81,14 @@ fn check_addresses(case: Case, candidates: Slate) {
       )
     }
   }
+}
+
+spec fn is_outsider(case: Case, candidate: Candidate) -> Bool {
+  email = candidate.panelist.email else return true
+  [some(case.complaint.complainant), case.service?.holder, case.officer].all(
+    it => not (it is some(person) and records.is_same_address(email, person.email))
+  )
+    and case.earlier_rounds.all(round => round.candidates.all(it => not it.has_address(email)))
 }
 
 fn slate_of(db: State, user: User, panelist_ids: [Text]) -> Slate {

@@ -33,7 +33,13 @@ pub fn rows_of(db: State, case_id: Str) -> List<Row> {
 }
 
 spec fn is_open_in(case_id: Str, row: Row) -> Bool {
-  row.0.0 == case_id and row.1.event is not (:conflict(_) | :asked(_, _) | :accepted(_) | :declined(_) | :answer_overdue(_) | :no_answer(_))
+  row.0.0 == case_id
+    and row.1.event is not (:conflict(_)
+      | :asked(_, _)
+      | :accepted(_)
+      | :declined(_)
+      | :answer_overdue(_)
+      | :no_answer(_))
 }
 
 spec fn is_in_order(rows: [Row]) -> Bool {

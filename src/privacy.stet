@@ -1,6 +1,6 @@
-// Proves that a list or a conflict makes no difference to what's shown to those who may not see it.
-// Nothing calls this code. Each proof asks a query, changes the secret, asks again and compares the
-// answers.
+// Proves that a list, a conflict or a request makes no difference to what's shown to those who may
+// not see it. Nothing calls this code. Each proof asks a query, changes the secret, asks again and
+// compares the answers.
 import extra/data_table { Query }
 import server/backend { Now, User }
 import server/members { Members }
@@ -10,8 +10,10 @@ import ./access { Involvement }
 import ./cases
 import ./choice
 import ./docket { Shelf, Summary }
+import ./events { Event }
 import ./fairness
-import ./records { Entry, Exclusion, Reason, Round }
+import ./panel
+import ./records { Cause, Entry, Exclusion, Note, Reason, Request, Round }
 import ./roles { Role }
 import ./state { State }
 import ./strangers
@@ -64,6 +66,7 @@ fn has_closed(db: State, id: Str, round: Round, now: Moment) -> Bool {
   now >= round.deadline
     or (lists?.complainant is not none and lists?.holder is not none)
     or round.appointed is not none
+    or round.request is not none
     or not round.exclusions.is_empty()
 }
 
@@ -129,14 +132,18 @@ pub fn warnings_show_no_hidden_list(
   proof_only(identical(before, after))
 }
 
-// ## Conflicts
+// ## Conflicts, requests and answers
 
-// A conflict that could have been recorded: where it would come among the round's exclusions, and
-// the id of its entry in the history.
-pub data Conflict {
+pub type Step = conflict | request | acceptance | silence | decline | no_answer
+
+// A step that could have been taken toward an appointment: where it would come among the round's
+// exclusions, and the id of its entry in the history.
+pub data Secret {
+  step: Step,
   case_id: Text,
   seat: Seat,
   reason: Reason,
+  answer_due: Moment,
   position: Size,
   entry_id: Text,
   at: Moment,
@@ -144,8 +151,8 @@ pub data Conflict {
 
 // Returns false, and changes nothing, if the lists haven't closed or the user is the case's
 // officer.
-fn add_hidden_conflict(edit db: State, user: User, now: Moment, conflict: Conflict) -> Bool {
-  Conflict { case_id, seat, reason, position, entry_id, at } = conflict
+fn add_secret(edit db: State, user: User, now: Moment, secret: Secret) -> Bool {
+  Secret { step, case_id, seat, reason, answer_due, position, entry_id, at } = secret
   var case = db.cases.get(case_id) else return false
   var round = case.round else return false
   if not has_closed(db, case_id, round, now)
@@ -155,44 +162,64 @@ fn add_hidden_conflict(edit db: State, user: User, now: Moment, conflict: Confli
 
   if position > round.exclusions.size or db.history.has((case_id, entry_id)) { return false }
 
-  db.history.insert((case_id, entry_id), Entry {
-    event: :conflict(round.name_at(seat)),
-    at,
-    reason,
-  })
+  event = event_of(step, round.name_at(seat), answer_due)
+  db.history.insert((case_id, entry_id), Entry { event, at, reason })
+  if cause_of(step) is some(cause) {
+    round.exclusions.insert(position, Exclusion { seat, cause, reason })
+    round.request = none
+  } else {
+    round.request = Request { seat, answer_due, is_accepted: step is :acceptance }
+  }
 
-  round.exclusions.insert(position, Exclusion { seat, cause: :conflict, reason })
   case.round = round
   db.cases.put(case_id, case)
   true
 }
 
-pub fn no_case_shows_a_conflict(
+fn event_of(step: Step, name: Text, answer_due: Moment) -> Event {
+  match step {
+    :conflict => :conflict(name)
+    :request => :asked(name, answer_due)
+    :acceptance => :accepted(name)
+    :silence => :answer_overdue(name)
+    :decline => :declined(name)
+    :no_answer => :no_answer(name)
+  }
+}
+
+table cause_of(step: Step) -> Cause? {
+  :conflict  => :conflict
+  :decline   => :declined
+  :no_answer => :no_answer
+  else       => none
+}
+
+pub fn no_case_shows_a_secret_step(
   edit db: State,
   user: User,
   now: Now,
-  conflict: Conflict,
+  secret: Secret,
 ) -> ProofOnly<Bool> fails nothing {
   claim result
 
-  before = answer(() => cases.get(user, db, now, conflict.case_id))
-  if not add_hidden_conflict(edit db, user, now, conflict) { return proof_only(true) }
-  after = answer(() => cases.get(user, db, now, conflict.case_id))
+  before = answer(() => cases.get(user, db, now, secret.case_id))
+  if not add_secret(edit db, user, now, secret) { return proof_only(true) }
+  after = answer(() => cases.get(user, db, now, secret.case_id))
   proof_only(identical(before, after))
 }
 
-pub fn no_warning_shows_a_conflict(
+pub fn no_warning_shows_a_secret_step(
   edit db: State,
   accounts: Members,
   user: User,
   now: Now,
-  conflict: Conflict,
+  secret: Secret,
 ) -> ProofOnly<Bool> fails nothing {
   claim result
 
-  before = answer(() => warnings.shown_to(user, db, accounts, conflict.case_id))
-  if not add_hidden_conflict(edit db, user, now, conflict) { return proof_only(true) }
-  after = answer(() => warnings.shown_to(user, db, accounts, conflict.case_id))
+  before = answer(() => warnings.shown_to(user, db, accounts, secret.case_id))
+  if not add_secret(edit db, user, now, secret) { return proof_only(true) }
+  after = answer(() => warnings.shown_to(user, db, accounts, secret.case_id))
   proof_only(identical(before, after))
 }
 
@@ -212,18 +239,18 @@ pub fn only_its_officer_is_shown_a_reason(
 
 // A proof can't tell that an index finds the same cases once one has changed. So this is about the
 // row that each list of cases shows, and privacy.tests covers the lists themselves.
-pub fn no_row_shows_a_conflict(
+pub fn no_row_shows_a_secret_step(
   edit db: State,
   accounts: Members,
   user: User,
   now: Now,
-  conflict: Conflict,
+  secret: Secret,
 ) -> ProofOnly<Bool> fails nothing {
   claim result
 
-  before = answer(() => rows_for(db, accounts, user, now, conflict.case_id))
-  if not add_hidden_conflict(edit db, user, now, conflict) { return proof_only(true) }
-  after = answer(() => rows_for(db, accounts, user, now, conflict.case_id))
+  before = answer(() => rows_for(db, accounts, user, now, secret.case_id))
+  if not add_secret(edit db, user, now, secret) { return proof_only(true) }
+  after = answer(() => rows_for(db, accounts, user, now, secret.case_id))
   proof_only(identical(before, after))
 }
 
@@ -231,6 +258,80 @@ fn rows_for(db: State, accounts: Members, user: User, now: Moment, id: Str) -> (
   (case, place) = access.case(db, user, id)
   found = Involvement { id, case, place }
   (docket.summary(db, found, now), docket.desk_row(db, accounts, found, now))
+}
+
+// ## The panelist
+
+// Another way in which a panelist could have come to a case: from any seat of any offer, after
+// any others, with any lists and any history, which are taken from `db`.
+pub data OtherChoice {
+  round: Round,
+  seat: Seat,
+  earlier_rounds: List<Round>,
+  note: Note,
+  db: State,
+}
+
+pub fn a_panelist_is_shown_nothing_of_the_choice(
+  edit db: State,
+  user: User,
+  id: Text,
+  other: OtherChoice,
+) -> ProofOnly<Bool> fails nothing {
+  claim result
+
+  before = panel.get(user, db, id) catch _ { return proof_only(true) }
+  var case = db.cases.get(id) else return proof_only(false)
+  round = case.round else return proof_only(false)
+  own = round.appointed else round.request?.seat else return proof_only(false)
+  if other.round.candidates[other.seat] != round.candidates[own] { return proof_only(true) }
+  case.round = Round {
+    ..other.round,
+    appointed: round.appointed.map(_ => other.seat),
+    request: round.request.map(it => Request { ..it, seat: other.seat }),
+    decision_due: round.decision_due,
+  }
+
+  case.earlier_rounds = other.earlier_rounds
+  if edit case.closing is some(closing) { closing.note = other.note }
+  db.cases.put(id, case)
+  (db.lists, db.history) = (copy other.db.lists, copy other.db.history)
+  after = panel.get(user, db, id) catch _ { return proof_only(false) }
+  proof_only(identical(before, after))
+}
+
+pub fn a_panelists_cases_show_no_hidden_list(
+  edit db: State,
+  user: User,
+  rewrite: Rewrite,
+) -> ProofOnly<Bool> fails nothing {
+  claim result
+
+  before = answer(() => panel.mine(user, db))
+  if not rewrite_hidden_list(edit db, user, rewrite) { return proof_only(true) }
+  after = answer(() => panel.mine(user, db))
+  proof_only(identical(before, after))
+}
+
+// ## Addresses
+
+pub fn no_case_shows_a_candidates_address(
+  edit db: State,
+  user: User,
+  now: Now,
+  id: Text,
+  seat: Seat,
+  instead: Text?,
+) -> ProofOnly<Bool> fails nothing {
+  claim result
+
+  before = answer(() => cases.get(user, db, now, id))
+  var case = db.cases.get(id) else return proof_only(true)
+  if case.officer?.email == db.people.get(user.id)?.email { return proof_only(true) }
+  if edit case.round is some(round) { round.candidates[seat].panelist.email = instead }
+  db.cases.put(id, case)
+  after = answer(() => cases.get(user, db, now, id))
+  proof_only(identical(before, after))
 }
 
 // ## Warnings

@@ -130,7 +130,7 @@ pub data Round {
   deadline: Moment,
   exclusions: List<Exclusion> = [],
   appointed: Seat? = none,
-  request: Request? = none,  // until whoever was asked is appointed or ruled out
+  request: Request? = none,      // until whoever was asked is appointed or ruled out
   decision_due: Moment? = none,  // An appointment that an older release saved has none.
 }
 
@@ -226,5 +226,12 @@ fn Round.offers_address(self, email: Str) -> Bool {
 // Only the case's officer sees `reason`.
 pub data Entry { event: Event, at: Moment, reason: Text }
 
-pub type Purpose = response_due | reminder | lists_due | answer_due | decision_reminder | decision_due
+pub type Purpose =
+  | response_due
+  | reminder
+  | lists_due
+  | answer_due
+  | decision_reminder
+  | decision_due
+
 pub data Alarm { at: Moment, purpose: Purpose }

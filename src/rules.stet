@@ -86,9 +86,17 @@ pub fn changed_by_its_officer(before: State, after: State, author: Author) -> Bo
 fn is_panelists_step(was: Case, next: Case, author: Author) -> Bool {
   (earlier, later) = (was.round else return false, next.round else return false)
   if earlier.appointed is some(seat) {
-    left = Round { ..earlier, appointed: none, request: none, decision_due: none, exclusions: later.exclusions }
+    left = Round {
+      ..earlier,
+      appointed: none,
+      request: none,
+      decision_due: none,
+      exclusions: later.exclusions,
+    }
+
     withdraws = next == Case { ..was, round: left } and new_cause(earlier, later) == :withdrawal
-    decides = next == Case { ..was, closing: next.closing } and next.closing?.outcome.is_decision == true
+    decides =
+      next == Case { ..was, closing: next.closing } and next.closing?.outcome.is_decision == true
     return is_at(earlier.candidates[seat], author.email) and (withdraws or decides)
   }
 
@@ -201,7 +209,10 @@ pub fn panelist_decides_in_person(before: State, after: State, author: Author) -
 }
 
 pub fn reasons_go_with_a_decision(before: State, after: State) -> Bool {
-  after.cases.all_changes(before.cases, (id, _, next) => decider_of(next) is none or after.reasons.has(id))
+  after.cases.all_changes(
+    before.cases,
+    (id, _, next) => decider_of(next) is none or after.reasons.has(id),
+  )
     and after.reasons.all_changes(before.reasons, (id, _, _) => {
       before.cases.get(id)?.closing is none and decider_of(after.cases.get(id)) is not none
     })
@@ -299,7 +310,9 @@ pub fn candidates_are_outsiders(before: State, after: State) -> Bool {
       not is_at(it, case.complaint.complainant.email)
         and not is_at(it, case.service?.holder.email)
         and not is_at(it, case.officer?.email)
-        and case.earlier_rounds.all(earlier => earlier.candidates.all(other => not is_at(other, it.panelist.email)))
+        and case.earlier_rounds.all(
+          earlier => earlier.candidates.all(other => not is_at(other, it.panelist.email))
+        )
     })
   })
 }
@@ -335,11 +348,12 @@ pub fn sides_get_a_day(before: State, after: State, author: Author) -> Bool {
     (was?.service == case.service or is_a_day_away(case.service?.response_due, author.now))
       and (was?.round?.number == case.round?.number
         or is_a_day_away(case.round?.deadline, author.now))
-  }) and after.history.all_changes(before.history, (_, _, next) => {
-    // Serving again with the same details shows only in the history.
-    some(:served(due)) = next?.event else return true
-    is_a_day_away(due, author.now)
   })
+    and after.history.all_changes(before.history, (_, _, next) => {
+      // Serving again with the same details shows only in the history.
+      some(:served(due)) = next?.event else return true
+      is_a_day_away(due, author.now)
+    })
 }
 
 fn is_a_day_away(deadline: Moment?, now: Moment) -> Bool {
@@ -490,7 +504,9 @@ pub fn panelist_gets_their_time(before: State, after: State, author: Author) -> 
   after.cases.all_changes(before.cases, (_, was, next) => {
     (earlier, later) = (was?.round else return true, next?.round else return true)
     new_cause(earlier, later) != :no_answer
-      or (earlier.request is some(request) and not request.is_accepted and author.now >= request.answer_due)
+      or (earlier.request is some(request)
+        and not request.is_accepted
+        and author.now >= request.answer_due)
   })
 }
 
@@ -507,7 +523,10 @@ pub fn decision_gets_its_time(before: State, after: State, author: Author) -> Bo
   after.cases.all_changes(before.cases, (_, was, next) => {
     later = next?.round else return true
     if later.appointed is none { return true }
-    if was?.round?.appointed != later.appointed { return later.decision_due == author.now + 24h * 14 }
+    if was?.round?.appointed != later.appointed {
+      return later.decision_due == author.now + 24h * 14
+    }
+
     if was?.round?.decision_due == later.decision_due { return true }
     (from, to) = (was?.round?.decision_due else return false, later.decision_due else return false)
     to > from and is_ahead(to, author.now)
@@ -537,7 +556,8 @@ pub fn recorded_steps_happened(before: State, after: State, author: Author) -> B
     entry.at == author.now and match entry.event {
       :taken(_) => takeover(was, case) == entry.event
       :appointed(_) => appointment(was, case) == entry.event
-      :conflict(_) | :withdrew(_) | :declined(_) | :no_answer(_) => exclusion(was, case) == entry.event
+      :conflict(_) | :withdrew(_) | :declined(_) | :no_answer(_) =>
+        exclusion(was, case) == entry.event
       else => true
     }
   })

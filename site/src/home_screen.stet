@@ -1,4 +1,5 @@
-// The first screen has the cases in which the user is a party or a panelist, and for an officer, the docket.
+// The first screen has the cases in which the user is a party or a panelist, and for an officer,
+// the docket.
 import icons { Icon }
 import ../../src/account
 import ../../src/docket { Summary }

@@ -2,7 +2,13 @@
 import widgets/dialog
 import /src/records { Reason }
 
-pub view ReasonDialog(title: Str, detail: Str, accept: Str = "Record it", on.close, on.record: Reason) {
+pub view ReasonDialog(
+  title: Str,
+  detail: Str,
+  accept: Str = "Record it",
+  on.close,
+  on.record: Reason,
+) {
   fn record(reason: Reason) {
     await on.record(reason)
     on.close()

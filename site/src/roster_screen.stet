@@ -122,10 +122,18 @@ view EditDialog(panelist: Listed, on.close) {
 
 view PanelistFields(edit draft: Draft<Listing>, on.cancel) {
   <Field label="Name" value={edit @draft.details.name} required autocomplete="off"/>
-  <Field label="Email" type="email" value={edit @draft.email} autocomplete="off" placeholder="Lets them sign in, accept and decide"/>
+  <Field
+    label="Email"
+    type="email"
+    value={edit @draft.email}
+    autocomplete="off"
+    placeholder="Lets them sign in, accept and decide"
+  />
   <Field label="Based in" value={edit @draft.details.based_in} placeholder="City, country"/>
   <Field label="Languages" value={edit @draft.details.languages}/>
-  <div><label>"Background" <textarea value={edit @draft.details.background}></textarea></label></div>
+  <div>
+    <label>"Background" <textarea value={edit @draft.details.background}></textarea></label>
+  </div>
   <footer>
     <button type="button" on.click={on.cancel()}>"Cancel"</button>
     <button class="primary">"Save"</button>

@@ -65,22 +65,30 @@ view Naming(case: CaseFile, offer: Offer, seat: Seat) {
   }
 
   <Step
-    title={
-      match @answer {
-        some(:awaited) => "Waiting for an answer"
-        some(:overdue) => "The answer is overdue"
-        some(:accepted) => "The panelist has accepted"
-        none => if @is_replacement { "The lists name a replacement" } else { "The lists name a panelist" }
+    title={match @answer {
+      some(:awaited) => "Waiting for an answer"
+      some(:overdue) => "The answer is overdue"
+      some(:accepted) => "The panelist has accepted"
+      none => if @is_replacement {
+        "The lists name a replacement"
+      } else {
+        "The lists name a panelist"
       }
-    }
+    }}
     is_yours={@answer != :awaited}
   >
     <FeaturedProfile details={@named}/>
     <p>
       if case.selection?.asked is some(asked) {
         match asked.answer {
-          :awaited => { "They've been asked, and have until " <Deadline at={asked.due}/> "." }
-          :overdue => { "It was due by " <Deadline at={asked.due}/> ". A late answer counts until you pass them over." }
+          :awaited => {
+            "They've been asked, and have until " <Deadline at={asked.due}/> "."
+          }
+          :overdue => {
+            "It was due by "
+            <Deadline at={asked.due}/>
+            ". A late answer counts until you pass them over."
+          }
           :accepted => "They've declared that they're independent of both sides."
         }
       } else {
@@ -89,9 +97,15 @@ view Naming(case: CaseFile, offer: Offer, seat: Seat) {
     </p>
     <div class="row">
       match (case.selection?.address, @answer) {
-        (none, _) | (_, some(:accepted)) => <button class="primary" on.click={await confirm()}>"Confirm the appointment"</button>
-        (some(address), none) => <button class="primary" on.click={await ask(address)}>"Ask them"</button>
-        (_, some(:overdue)) => <button class="primary" on.click={await give_up()}>"Pass them over"</button>
+        (none, _) | (_, some(:accepted)) => <button class="primary" on.click={await confirm()}>
+          "Confirm the appointment"
+        </button>
+        (some(address), none) => <button class="primary" on.click={await ask(address)}>
+          "Ask them"
+        </button>
+        (_, some(:overdue)) => <button class="primary" on.click={await give_up()}>
+          "Pass them over"
+        </button>
         (_, some(:awaited)) => {}
       }
       <button on.click={@is_recording = true}>"Record a conflict"</button>
@@ -124,7 +138,9 @@ pub view Appointed(case: CaseFile, offer: Offer) {
     if case.place is :officer {
       panelist = Nominee { round: offer.round, seat }
       <div class="row">
-        if offer.decision_due is some(due) { <PostponeButton id={case.id} panelist={panelist} due={due}/> }
+        if offer.decision_due is some(due) {
+          <PostponeButton id={case.id} panelist={panelist} due={due}/>
+        }
         <WithdrawalButton id={case.id} name={offer.candidates[seat].name} panelist={panelist}/>
       </div>
     } else {
@@ -135,26 +151,27 @@ pub view Appointed(case: CaseFile, offer: Offer) {
 
 view PostponeButton(id: Str, panelist: Nominee, due: Moment) {
   live decision = calls.deciding_on(panelist)
-  var opened_at: Moment? = none
+  var is_open = false
+  var opened_at = Clock.now()
 
-  <button on.click={@opened_at = Clock.now()}>"Move the due date"</button>
-  if @opened_at is some(now) {
-    <dialog.Dialog aria-label="Due date" on.close={@opened_at = none}>
+  <button on.click={(@is_open, @opened_at) = (true, Clock.now())}>"Move the due date"</button>
+  if @is_open {
+    <dialog.Dialog aria-label="Due date" on.close={@is_open = false}>
       // allow(unchecked-edit): the server only accepts a time that's later than the saved one.
       <form
         key={id}
         on.submit={
           await Server.appointments.postpone(id, @decision.seen, form)
-          @opened_at = none
+          @is_open = false
         }
       >
         <hgroup>
           <h2>"Give the panelist more time"</h2>
           <p>"Both sides will be told. The date can't be moved back afterward."</p>
         </hgroup>
-        <DeadlineField label="New due date" days={7} from={max(due, now)}/>
+        <DeadlineField label="New due date" days={7} from={max(due, @opened_at)}/>
         <footer>
-          <button type="button" on.click={@opened_at = none}>"Cancel"</button>
+          <button type="button" on.click={@is_open = false}>"Cancel"</button>
           <button class="primary">"Move it"</button>
         </footer>
       </form>

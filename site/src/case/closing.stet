@@ -46,7 +46,8 @@ pub view CloseButton(case: CaseFile) {
           <p>"Both sides will be told. A closed case can't be reopened."</p>
         </hgroup>
         <fieldset name="outcome" aria-label="Outcome">
-          for outcome in Outcome.all if case.decisions_to_enter.has(outcome) or not outcome.is_decision {
+          for outcome in Outcome.all
+              if case.decisions_to_enter.has(outcome) or not outcome.is_decision {
             <label>
               <input type="radio" name="outcome" value={outcome.name} required/>{outcome.title}
             </label>

@@ -28,6 +28,7 @@ pub view ExhibitList(case_id: Text) {
   live files = Server.exhibits.list(case_id)
 
   listed = @files else return
+
   if listed.is_empty() { <p class="muted">"Neither side has put in any evidence."</p> }
   <ul class="list evidence">
     for exhibit in listed {

@@ -64,10 +64,14 @@ pub view DecisionForm(id: Str, decisions: List<Outcome>) {
     <hgroup><h2>"Your decision"</h2><p>"Everyone in the case will read your reasons."</p></hgroup>
     <fieldset name="outcome" aria-label="Outcome">
       for outcome in decisions {
-        <label><input type="radio" name="outcome" value={outcome.name} required/>{outcome.title}</label>
+        <label>
+          <input type="radio" name="outcome" value={outcome.name} required/>{outcome.title}
+        </label>
       }
     </fieldset>
-    <div><label>"Your reasons" <textarea name="reasons" class="long" required></textarea></label></div>
+    <div>
+      <label>"Your reasons" <textarea name="reasons" class="long" required></textarea></label>
+    </div>
     <footer><button class="primary">"Send the decision"</button></footer>
   </form>
 }

@@ -10,7 +10,9 @@ pub view Answering(brief: Brief) {
 
   if brief.due is some(due) {
     <Step title="Will you hear this case?" is_yours={true}>
-      <p>"Please answer by " <Deadline at={due}/> ". You can read the papers once you're appointed."</p>
+      <p>
+        "Please answer by " <Deadline at={due}/> ". You can read the papers once you're appointed."
+      </p>
       <form class="full" key={brief.id} on.submit={await Server.panel.accept(brief.id, form)}>
         <div>
           <label>
@@ -26,7 +28,9 @@ pub view Answering(brief: Brief) {
     </Step>
   } else {
     <Step title="You've accepted">
-      <p>"You'll be mailed when the case officer confirms your appointment. Until then, you can still decline."</p>
+      <p>
+        "You'll be mailed when the case officer confirms your appointment. Until then, you can still decline."
+      </p>
       <div class="row"><button on.click={@is_declining = true}>"Decline"</button></div>
     </Step>
   }
