@@ -1,17 +1,19 @@
 import calls { Seen }
 import server/access_test { Customer }
 import server/request_search
-import server/scenarios { TestClient, anonymous }
+import server/scenarios { TestClient, anonymous, wait }
 import server/two_worlds
+import ../share/ranking { Seat }
 import ./account { joined, signed_in }
 import ./cast { Dispute, five, noon_on_march }
 import ./complaints { complaint_about }
 import ./exhibits { adding_exhibit }
 import ./main { play }
 import ./people { invited }
-import ./roster { add_panelist }
+import ./roster { add_panelist, change_address }
 import ./handling { Juncture }
 import ./offers
+import ./panel
 import ./lists
 import ./warnings
 
@@ -61,9 +63,10 @@ fn set_up_users(name: Str) -> Customer {
   ((clerk, _), (leaver, leaver_id)) =
     (invited("clerk-{name}", :officer), invited("left-{name}", :officer))
   holder = joined("holder-{name}")
-  take_through_a_case(name, user, holder, clerk)
+  panelists = five[2..].map(panelist => joined("{panelist.lower_ascii()}-{name}"))
+  take_through_a_case(name, user, holder, clerk, panelists)
   Customer {
-    people: [user, holder],
+    people: [user, holder] + panelists,
     staff: [copy admin, copy clerk],  // They may see every user's data.
     staff_only: [
       "/_calls/people/*", "/_calls/handling/*", "/_calls/offers/*", "/_calls/appointments/*",
@@ -74,24 +77,71 @@ fn set_up_users(name: Str) -> Customer {
   }
 }
 
-// Sends each route one request that works, for the test to copy.
-fn take_through_a_case(name: Str, owner: TestClient, holder: TestClient, clerk: TestClient) {
-  id = owner.send(Server.complaints.file(complaint_about("{name}.example")))
+// Both lists are in, and name the five in the order of the offer.
+fn ranked_case(
+  name: Str,
+  domain: Str,
+  owner: TestClient,
+  holder: TestClient,
+  clerk: TestClient,
+  panelist_ids: [Text],
+) -> Dispute {
+  id = owner.send(Server.complaints.file(complaint_about(domain)))
   clerk.send(Server.handling.take_case(id, Seen.of(none)))
   address = "holder-{name}@example.com"
-  clerk.send(Server.handling.serve(id, Seen.of(none), "holder-{name}", address, noon_on_march(3)))
+  clerk.send(Server.handling.serve(id, Seen.of(none), "holder-{name}", address, noon_on_march(13)))
   for client in [copy clerk, copy owner] { _ = client.send(Server.warnings.list(id)) }
   holder.send(Server.complaints.respond(id, "The name {name} is mine."))
-  panelist_ids = five.map(panelist => add_panelist(clerk, "{panelist} {name}"))
-  clerk.send(Server.offers.make(id, panelist_ids, noon_on_march(4)))
-  clerk.send(Server.offers.extend(id, noon_on_march(5)))
+  clerk.send(Server.offers.make(id, panelist_ids, noon_on_march(14)))
+  clerk.send(Server.offers.extend(id, noon_on_march(15)))
   for side in [copy owner, copy holder] {
-    side.send(Server.lists.send(id, Seen.of(lists.Ballot { round: 1, sent: none }), [0, 1, 2]))
+    side.send(Server.lists.send(id, Seen.of(lists.Ballot { round: 1, sent: none }), [
+      0, 1, 2, 3, 4,
+    ]))
   }
 
   case = Dispute { id, cora: owner, hal: holder, olive: clerk }
   owner.send(adding_exhibit(case, "A letter to {name}"))
   for call in [case.passing_over(0), case.confirming(1), case.withdrawing(1)] { clerk.send(call) }
+  case
+}
+
+fn appoint(case: Dispute, seat: Seat, panelist: TestClient) {
+  case.olive.send(case.asking(seat))
+  panelist.send(case.accepting())
+  case.olive.send(case.confirming(seat))
+  _ = panelist.send(Server.panel.get(case.id))
+}
+
+// Sends each route one request that works, for the test to copy. `panelists` are the last three of
+// the five, and the first two have no address.
+fn take_through_a_case(
+  name: Str,
+  owner: TestClient,
+  holder: TestClient,
+  clerk: TestClient,
+  panelists: [TestClient],
+) {
+  panelist_ids = five.map(panelist => {
+    email: Text? = if five[2..].has(panelist) { "{panelist}-{name}@example.com" } else { none }
+    add_panelist(clerk, "{panelist} {name}", email)
+  })
+
+  change_address(clerk, "Amara {name}", none)
+  case = ranked_case(name, "{name}.example", owner, holder, clerk, panelist_ids)
+  clerk.send(case.asking(2))
+  panelists[0].send(case.declining())
+  clerk.send(case.asking(3))
+  wait(72h)
+  clerk.send(case.giving_up_on(3))
+  appoint(case, 4, panelists[2])
+  clerk.send(case.postponing(noon_on_march(30), seat: 4))
+
+  decided = ranked_case(name, "{name}.shop", owner, holder, clerk, panelist_ids)
+  appoint(decided, 2, panelists[0])
+  panelists[0].send(Server.panel.withdraw(decided.id, "I know {name}."))
+  appoint(decided, 3, panelists[1])
+  panelists[1].send(Server.panel.decide(decided.id, :denied, "The name isn't {name}'s."))
 
   // The first case stays open, for the others to try to change.
   other_id = owner.send(Server.complaints.file(complaint_about("{name}.test")))

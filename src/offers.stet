@@ -87,8 +87,7 @@ spec fn is_outsider(case: Case, candidate: Candidate) -> Bool {
   email = candidate.panelist.email else return true
   [some(case.complaint.complainant), case.service?.holder, case.officer].all(
     it => not (it is some(person) and records.is_same_address(email, person.email))
-  )
-    and case.earlier_rounds.all(round => round.candidates.all(it => not it.has_address(email)))
+  ) and case.earlier_rounds.all(round => round.candidates.all(it => not it.has_address(email)))
 }
 
 fn slate_of(db: State, user: User, panelist_ids: [Text]) -> Slate {

@@ -4,7 +4,7 @@ import extra/data_table { Query }
 import server/scenarios { Reply, TestClient, anonymous, checkpoint, wait }
 import server/two_worlds
 import ../share/ranking { all_seats, Ranking, Seat }
-import ./account { signed_in }
+import ./account { joined, signed_in }
 import ./cast { Dispute, new_five, noon_on_march, offered, officer, ranked }
 import ./exhibits { adding_exhibit }
 import ./main { play }
@@ -12,7 +12,10 @@ import ./notices { news_for }
 import ./offers
 import ./people { id_of, invited }
 import ./roster { add_panelist }
-import ./docket
+import ./docket { Shelf }
+import ./cases
+import ./panel
+import ./warnings
 
 with scenarios
 
@@ -20,6 +23,8 @@ with scenarios
 fn try_to_decide(case: Dispute, outsider: TestClient, round: Int = 1) {
   for seat in all_seats {
     for call in [
+      case.asking(seat, round),
+      case.giving_up_on(seat),
       case.confirming(seat, round),
       case.passing_over(seat, round),
       case.withdrawing(seat, round),
@@ -28,7 +33,12 @@ fn try_to_decide(case: Dispute, outsider: TestClient, round: Int = 1) {
     }
   }
 
+  for call in [case.accepting(), case.declining(), case.deciding(:denied)] {
+    _ = outsider.post_call(call)
+  }
+
   _ = outsider.post_call(adding_exhibit(case, "A letter"))
+  _ = outsider.post_call(case.postponing(noon_on_march(30)))
   _ = outsider.post_call(case.closing(:denied))
   _ = outsider.post_call(Server.offers.extend(case.id, noon_on_march(9)))
 }
@@ -191,7 +201,10 @@ test "an officer is sent the same for any lists that name the same people" {
     ] {
       _ = case.seen_by(case.olive)
       _ = case.olive.send(Server.docket.desk(:to_do, Query {}))
-      _ = case.olive.post_call(case.confirming(0))
+      for call in [case.asking(0), case.giving_up_on(0), case.confirming(0)] {
+        _ = case.olive.post_call(call)
+      }
+
       _ = case.olive.post_call(case.offering([]))
       case.olive.send(step)
     }
@@ -222,7 +235,13 @@ test "an officer can't tell who comes next, or how many are left" {
     _ = case.seen_by(case.olive)
     case.olive.send(case.confirming(2))
     _ = case.seen_by(case.olive)
-    for call in [case.confirming(0), case.passing_over(0), case.offering([])] {
+    for call in [
+      case.asking(0),
+      case.giving_up_on(0),
+      case.confirming(0),
+      case.passing_over(0),
+      case.offering([]),
+    ] {
       _ = case.olive.post_call(call)
     }
 
@@ -243,6 +262,87 @@ test "the sides can't tell that someone has been passed over" {
       _ = side.post_call(case.listing(side, [0, 1, 2]))
       try_to_decide(case, side)
     }
+  })
+}
+
+test "nobody else can tell that a panelist has been asked, or has accepted" {
+  set_time_limit(20m)
+  two_worlds.run(play, worlds => {
+    (case, chen) = (ranked(has_addresses: true), joined("chen"))
+    outsiders = [copy case.cora, officer("omar"), joined("ben")]
+    _ = worlds.secretly(owner: case.olive, outsiders: outsiders, () => {
+      case.olive.send(case.asking(2))
+      chen.post_call(case.accepting())
+    })
+
+    for outsider in outsiders { try_to_decide(case, outsider) }
+  })
+}
+
+// Everything that these three are shown of the case, in any list or on the roster.
+fn all_shown(case: Dispute, omar: TestClient) -> List<Text> {
+  var replies = Shelf.all.map(shelf => omar.post_call(Server.docket.desk(shelf, Query {})))
+  replies.push(omar.post_call(Server.roster.list()))
+  for client in [copy case.cora, copy case.hal, copy omar] {
+    replies.push(client.post_call(Server.cases.get(case.id)))
+    replies.push(client.post_call(Server.warnings.list(case.id)))
+    replies.push(client.post_call(Server.docket.mine()))
+    replies.push(client.post_call(Server.panel.mine()))
+  }
+
+  expect replies.all(it => it.status() == 200)
+  replies.map(it => it.body)
+}
+
+test "from the first request until nobody is left, the sides and a colleague get no mail, and see no change" {
+  play(() => {
+    (case, omar) = (ranked(has_addresses: true), officer("omar"))
+    (chen, ben, elif) = (joined("chen"), joined("ben"), joined("elif"))
+    wait(10s)
+    (since, at_first) = (checkpoint(), all_shown(case, omar))
+    is_silent = each(false, true)
+    for (client, step) in [
+      (copy case.olive, case.asking(2)),
+      (chen, case.declining()),
+      (copy case.olive, case.asking(1)),
+      (copy ben, case.accepting()),
+      (ben, case.declining()),
+      (copy case.olive, case.asking(4)),
+    ] {
+      client.send(step)
+      expect all_shown(case, omar) == at_first
+    }
+
+    if is_silent {
+      wait(73h)
+      expect all_shown(case, omar) == at_first
+      case.olive.send(case.giving_up_on(4))
+    } else {
+      elif.send(case.declining())
+    }
+
+    expect case.seen_by(case.olive).selection?.pick == :nobody_left
+    expect all_shown(case, omar) == at_first
+    for name in ["cora", "hal", "omar"] { expect news_for(name, since) == [] }
+  })
+}
+
+// One pair of lists names Chen at once, and the other only after Amara.
+test "an appointed panelist can't tell what was in the lists, or who came before them" {
+  set_time_limit(20m)
+  two_worlds.run(play, worlds => {
+    (case, chen) = (offered(has_addresses: true), joined("chen"))
+    _ = worlds.secretly_either(
+      owner: case.cora,
+      outsiders: [copy chen],
+      () => send_both(case, [2, 0, 1, 4], [1, 2, 4, 3]),
+      () => send_both(case, [0, 2, 1], [0, 2, 1]),
+    )
+    pass_over_until(case, 2)
+    case.olive.send(case.asking(2))
+    chen.send(case.accepting())
+    case.olive.send(case.confirming(2))
+    _ = chen.send(Server.panel.get(case.id))
   })
 }
 
