@@ -212,7 +212,7 @@ test "a conflict or the case's closing ends a request, whether or not it was acc
     case.olive.send(each(case.passing_over(2), case.closing(:settled)))
     expect standings(chen) == [] and is_shut_out(chen, Server.panel.get(case.id))
     expect is_shut_out(chen, case.accepting()) and is_shut_out(chen, case.declining())
-    expect news_for("chen", since) == []
+    expect news_for("chen", since) == [] and case.seen_by(case.olive).selection?.asked is none
   })
 }
 

@@ -51,6 +51,7 @@ pub fn selection_in(db: State, user: User, id: Str, case: Case, now: Moment) -> 
   ruled_out =
     round.exclusions.map(it => RuledOut { seat: it.seat, cause: it.cause, reason: it.reason })
   address = if pick is :named(seat) { round.candidates[seat].panelist.email } else { none }
-  asked = round.request.map(it => Asked { answer: it.answer(now), due: it.answer_due })
+  request = if case.closing is none { round.request } else { none }
+  asked = request.map(it => Asked { answer: it.answer(now), due: it.answer_due })
   Selection { pick, address, asked, ruled_out }
 }

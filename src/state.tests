@@ -750,7 +750,9 @@ fn take_step(edit db: State, step: Step) {
   }
 }
 
-const false_events: List<Event> = [:taken("olive"), :appointed("b"), :conflict("b"), :withdrew("b")]
+const false_events: List<Event> = [
+  :taken("olive"), :appointed("b"), :conflict("b"), :withdrew("b"), :declined("b"), :no_answer("b"),
+]
 
 test "a takeover, an appointment, a conflict or a withdrawal goes in the history" {
   rule = "a takeover, an appointment, a conflict or a withdrawal goes in the history"

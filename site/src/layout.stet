@@ -46,7 +46,7 @@ pub view Shell(children: view()) in Layout {
     <header>
       <Brand/>
       <nav>
-        <a href="/" aria-current={if @section == "cases" { "page" }}>
+        <a href="/" aria-current={if @section is "cases" | "panel" { "page" }}>
           <Icon name={icons.folder_open}/>
           "Cases"
         </a>
