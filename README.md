@@ -2,7 +2,7 @@
 
 A complaints desk for domain names, where both sides have a say in who hears the case.
 
-A trademark owner files a complaint, a case officer serves it, and the domain's holder responds. The officer offers both sides the same five panelists, and each side strikes out up to two and ranks the rest in private. When both lists are in, or the deadline passes, the desk names the best candidate. Nobody but its author reads a list, not even the officer. The officer confirms them, or records a conflict of interest and gets the next name. If the panelist withdraws, the same lists name the replacement. The desk also keeps each case's evidence and history, mails people when it's their turn, and warns the officer if a side may be missing the case.
+A trademark owner files a complaint, a case officer serves it, and the domain's holder responds. The officer offers both sides the same five panelists, and each side strikes out up to two and ranks the rest in private. When both lists are in, or the deadline passes, the desk names the best candidate. Nobody but its author reads a list, not even the officer. The officer asks that person, and confirms them once they accept. If they decline, don't answer or have a conflict of interest, the officer gets the next name. The panelist signs in, reads the papers and has 14 days to decide. For one with no email address, the officer confirms them and enters the decision. If the panelist withdraws, the same lists name the replacement. The desk also keeps each case's evidence and history, mails people when it's their turn, and warns the officer if a side may be missing the case.
 
 NOTES.md has the rules.
 
@@ -10,7 +10,7 @@ NOTES.md has the rules.
 
     ADMIN_EMAIL=you@example.com ADMIN_PASSWORD=a-long-password stet run --watch
 
-Open http://127.0.0.1:8081, sign in as that admin, who is also a case officer, and add at least five panelists. To play the two sides, create two more accounts in other browsers. `stet run` prints each mail, including the code to join. It needs Node 22.15 or later.
+Open http://127.0.0.1:8081, sign in as that admin, who is also a case officer, and add at least five panelists. To play the two sides and a panelist, create three more accounts in other browsers, the last with an address that you put on the roster before the offer. `stet run` prints each mail, including the code to join. It needs Node 22.15 or later.
 
     stet prove              # proves the claims
     stet test --scripts     # runs the tests, some of them in Chromium
@@ -28,45 +28,55 @@ Open http://127.0.0.1:8081, sign in as that admin, who is also a case officer, a
 - The first offer comes after service, and after a response or the time for one. A new deadline is in the next 90 days.
 - Every service and every offer gives at least 24 hours, and the time to respond is never brought forward.
 - An offer is of people on the roster who are taking cases, starts with its lists open and empty, and never changes. A new one needs the lists to have nobody left, and repeats nobody.
+- No candidate's address is a side's, the officer's or one from an earlier offer. Nobody takes over a case in which their address was offered.
 - Only a side itself changes its list, and not once both are in or the deadline has passed. That deadline only moves later, and only while the lists are open.
-- Only the person whom the closed lists name is appointed, and never someone who was struck or ruled out. Only the person who is named or appointed can be ruled out, and that's for good. A panelist stays until they withdraw.
-- Each change of officer, appointment, conflict and withdrawal adds its entry to the history, with the true time, and no such entry is added without it. An officer's entry has their address.
+- Only the person whom the closed lists name is appointed, and never someone who was struck or ruled out. Only the person who is named, asked or appointed can be ruled out, and that's for good. A panelist stays until they withdraw.
+- Only the person who is named is asked, once, and they aren't passed over for not answering within 72 hours, or after accepting. A panelist with an address is appointed only after accepting, and nobody else accepts, declines or decides for them.
+- A new appointment's decision is due in 14 days. That date only moves later, and within the next 90 days.
+- A new decision denies the complaint or grants the remedy asked for. A panelist's own is saved with its reasons, which never change.
+- Each change of officer, appointment, ruling out and withdrawal adds its entry to the history, with the true time, and no such entry is added without it. An officer's entry has their address.
 - A complaint is filed under its author's own address, only the holder responds, and each side adds only its own evidence. None of those, and no entry in a history, is changed or removed. A response and a closing have the true time.
 - Only officers change the roster, and not while they're a party to an open case.
-- An officer has to have a case to change it. The holder isn't swapped after a response or an offer. A case isn't decided without a panelist, and once it's closed, neither it nor its lists, response or evidence change.
+- An officer has to have a case to change it, and its panelist can only answer, withdraw or decide. The holder isn't swapped after a response or an offer. A case isn't decided without a panelist, and once it's closed, neither it nor its lists, response or evidence change.
 
-**A party can't change the accounts of the others in an open case** (src/main.stet, src/access.stet). No route lets them disable, invite or uninvite the other side or the officer, or change their role. The holder counts from when the complaint is served. Telling that two spellings are one address is only tested.
+**A party can't change the accounts of the others in an open case** (src/main.stet, src/access.stet). No route lets them disable, invite or uninvite the other side, the officer or any of the current five, or change their role. The holder counts from when the complaint is served. Telling that two spellings are one address is only tested.
 
 **What people are shown is what happens** (src/fairness.stet). These stop at the server's reply, and the page that draws it is only tested.
-- Once an open case's lists close, its officer is shown exactly whom the saved lists name, or who is appointed, or that nobody is left. They're also shown each conflict and withdrawal among those five, with its reason.
-- Confirming that person, or recording their conflict, is accepted and saves just that. A withdrawal is accepted too, and the next name is then from the same lists, with that person ruled out.
+- Once an open case's lists close, its officer is shown exactly whom the saved lists name, or who is appointed, or that nobody is left. They're also shown who among those five was ruled out or withdrew, and why.
+- Recording that person's conflict is accepted and saves just that. So is asking them if they have an address, and confirming them once they've accepted or if they have none. A withdrawal that the officer records is accepted too, and the next name is then from the same lists, with that person ruled out.
+- Whoever has been asked can accept or decline, however late, and that's saved as it was sent.
+- A panelist's decision is accepted, however late, exactly when they're appointed, the case is open and it fits the remedy. They and everyone who can open the case are then sent its outcome and its reasons.
 - While its case shows the lists as open, a side's list is accepted and saved as it was sent.
 - Both sides are shown every change of officer, appointment and withdrawal in the history.
 
 **What's private stays so** (src/privacy.stet, src/strangers.stet):
 - For anyone but its author, what's in a list makes no difference to the reply for a case, for its warnings or for a list of cases. The one exception is that the case's officer is told who is named, or that nobody is left, once the lists have closed and while there's no panelist.
-- A conflict makes no difference to the reply for its case, to its warnings or to its row in a list, for anyone but the case's officer. Nobody else is told who is named, or given a reason in the history. The sides do see who is appointed, when, and whether a new five are offered, and can guess something from those.
+- A conflict, a request, its answer or the lack of one makes no difference to the reply for its case, to its warnings or to its row in the docket or a side's list, for anyone but the case's officer. Nor do the current five's addresses make any to the reply for the case. Nobody else is told who is named, or given a reason in the history. The sides do see who is appointed, when, and whether a new five are offered, and can guess something from those.
 - A side gets no warnings.
-- Each side can open its case. Someone who is neither a side nor an officer gets the same refusal as if there were no such case, from each of the 15 calls that src/strangers.stet lists. Their own list has only their cases, and they can't get the docket.
+- A panelist's own screen is a separate reply. Anyone who isn't asked or appointed in a case, even a side or an officer, is refused it and the panelist's four other calls as if there were no such case, and doesn't have it on their list as a panelist. That reply has the papers for whoever is appointed, and for nobody else. A withdrawal leaves nobody asked or appointed.
+- The other candidates, the lists, the history, who was ruled out and the officer's closing note make no difference to that reply.
+- Each side can open its case. Someone who is neither a side nor an officer gets the same refusal as if there were no such case, from each of the 18 other calls that src/strangers.stet lists. That goes for a panelist too, except that whoever is appointed gets the evidence. A side's list of cases has only their own, and only an officer gets the docket.
 
 The proofs rely on Stet's store and sign-in, and on the server's clock. "Accepted" means that the desk's own code doesn't refuse, so a full disk still could. The proofs about replies name today's calls, and a new one has to be added to them. The call that the page makes for the docket is proved to send just the answer that those proofs are about, for that user and the saved rows (src/docket.stet). For the warnings they start just inside the export, whose fetching of the rows and the accounts is only tested. None covers a panic, or how long a reply takes.
 
 ## What's checked or only tested
 
-Each save is checked for these: a list strikes at most two and ranks the rest once, an offer is five different people, nobody has two places in a case, no account changes its address, and only an admin makes an officer or an admin. A new release also checks, as it starts, that there's no list for an offer that hasn't been made.
+Each save is checked for these: a list strikes at most two and ranks the rest once, an offer is five different people, no two on the roster have the same address, nobody has two places in a case, no account changes its address, and only an admin makes an officer or an admin. A new release also checks, as it starts, that there's no list for an offer that hasn't been made.
 
 The rest is only tested:
 - That the other fair requests are accepted and save what was sent, including the order of an offer. So are races, lost replies, restarts and a failing disk.
-- That no other reply or refusal gives away a list or a conflict. src/privacy.tests plays scenes with two different lists, through withdrawals, a second five and a closed case, and compares what the officers are sent too.
-- That a stranger is refused the upload and the download of evidence. The download's check of who is asking is proved, but not the route that calls it.
-- That a holder gets their cases however their address is spelled, and that a closing from an old screen is refused.
+- That no other reply or refusal gives away a list, a conflict or a request. src/privacy.tests plays scenes with two different lists, through withdrawals, a second five and a closed case, and compares what the officers are sent too.
+- That a stranger, or a panelist who isn't appointed, is refused the upload and the download of evidence. The download's check of who is asking is proved, but not the route that calls it.
+- That a holder or a panelist gets their cases however their address is spelled, that a panelist's list leaves none out, and that a closing from an old screen is refused.
 - That the officer has each warning just while it's true, and that a departed officer's cases are on the others' To do. It's proved only that each new service starts as unmailed.
-- The reading of a domain name, the docket's order and counts, the history's other entries, the mail and who gets it, the reminders and all of the page.
+- The reading of a domain name, the docket's order and counts, when a case is on its officer's To do, where the due date is shown, the history's other entries, the mail and who gets it, the reminders and all of the page.
 
 ## Limits
 
 - **The desk can't tell that two addresses are one person,** and the proofs are about accounts. So officers and admins are trusted not to run their own case from a second address, and not to invent conflicts. The history shows both sides each deadline and who has had the case, but not the conflicts.
 - **The names that come up hint at the lists.** Whoever is named wasn't struck, and if only one side sent a list, the names come in its order.
+- **Officers are trusted with the roster's addresses.** The desk can't tell whether one is really that panelist's, and an officer decides for a panelist who was offered with none.
+- **An officer can read the roster and People, even as a party.** So they can see the candidates' addresses there, and may guess at a request when one of them joins.
 - **A mail that bounces after the relay took it isn't noticed.** The officer's warning ends when the relay accepts it.
 - **The "www." rule is a guess.** It knows seven endings like co.uk, so www.me.uk is still filed as me.uk, and www.co.de keeps its "www." whether or not that's part of the name.
 - Someone who makes dozens of accounts could fill a small server with complaints, at up to 8 MB an account, and responses and lists would then be refused while deadlines run.
@@ -76,7 +86,7 @@ The rest is only tested:
 
 - src/records.stet and src/state.stet are what's saved, and src/access.stet says who may see and do what. Most other files in src/ export one feature's queries and mutations, and src/cast.tests has the people whom the tests are about.
 - src/privacy.stet, src/strangers.stet and src/fairness.stet hold only proofs.
-- site/ is the page. Its main screen is site/src/case/screen.stet.
+- site/ is the page. Its main screen is site/src/case/screen.stet, and a panelist's is in site/src/panel/, with src/panel.stet behind it.
 - share/ is what both use, and package.stet limits what they can reach.
 
 The page uses Stet's look, data_table, sortable, uploads, icons, avatar, dialog, toasts, tabs, menus and relative_time. It leaves the combobox's MultiSelect, since an officer needs to read each panelist's background and workload while picking five, and tooltips, since hints are written out where a phone shows them too.
