@@ -43,7 +43,7 @@ Open http://127.0.0.1:8081, sign in as that admin, who is also a case officer, a
 
 **What people are shown is what happens** (src/fairness.stet). These stop at the server's reply, and the page that draws it is only tested.
 - Once an open case's lists close, its officer is shown exactly whom the saved lists name, or who is appointed, or that nobody is left. They're also shown who among those five was ruled out or withdrew, and why.
-- Recording that person's conflict is accepted and saves just that. So is asking them if they have an address, and confirming them once they've accepted or if they have none. A withdrawal that the officer records is accepted too, and the next name is then from the same lists, with that person ruled out.
+- Recording that person's conflict is accepted and saves just that. So is asking them if they have an address, and confirming them once they've accepted or if they have none. The proof of confirming takes it that any request is to that person, as the rules above arrange. A withdrawal that the officer records is accepted too, and the next name is then from the same lists, with that person ruled out.
 - Whoever has been asked can accept or decline, however late, and that's saved as it was sent.
 - A panelist's decision is accepted, however late, exactly when they're appointed, the case is open and it fits the remedy. They and everyone who can open the case are then sent its outcome and its reasons.
 - While its case shows the lists as open, a side's list is accepted and saved as it was sent.

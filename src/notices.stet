@@ -37,6 +37,7 @@ pub type Recipient = complainant | holder | officer | panelist
 
 fn audience(event: Event) -> List<Recipient> {
   claim if event.is_confidential() { result.all(it => it is :officer | :panelist) }
+  claim if event is :conflict(_) { result.is_empty() }
 
   match event {
     :filed => [:complainant]
