@@ -1,8 +1,8 @@
 # Notes
 
 ## Open questions about the spec
-- **Should an address that's added to the roster after an offer count in that case?** Today it doesn't, since an offer keeps each address as it was. So an officer who was offered with no address can still take that case over.
-- **Should a panelist be mailed when a request ends, or when the officer records their withdrawal?** Today they aren't, since they're no longer in the case.
+- **Should an officer who is picking five be told of conflicts, declines and missed answers in another officer's cases?** Today they aren't. The ticket counts every case, but the rules below let only a case's officer learn of those, and it doesn't lift them. So two officers may see different counts for one panelist.
+- **Should they be given the reason for a withdrawal from another officer's case?** Today it's counted and flagged, but with no reason, since a panelist who withdraws is told that only the case's officer will learn why.
 
 ## Rules that must always hold
 
@@ -67,6 +67,11 @@
 - Each new appointment has 14 days for its decision. Only the case's officer moves that date, and only later. A late decision is accepted. An appointment that was saved before there were due dates has none.
 - Every new decision either denies the complaint or grants the remedy asked for. A panelist's own has reasons, which aren't blank, have up to 40,000 characters, and never change. Everyone in the case can read them.
 
+### Who has fallen through before
+- A count or a flag shows only what really happened to that panelist, and counts it once.
+- Neither changes who can be offered, or whom the lists name.
+- Neither tells an officer of a conflict, a decline, a missed answer or a reason in a case that isn't theirs.
+
 ## Other rules that a user would notice
 - The officer, and not the complainant, says who the holder is, by serving the complaint on an email address. Whoever has confirmed that address is the holder, whether they join before or after. Serving again corrects the address, or sets a new time to respond. An address that can't be mailed is refused.
 - An address is the same whatever its capitals, and however an accent is typed. The desk shows the spelling that it first had from an account or a service. But ann@müller.de and ann@xn--mller-kva.de are two addresses, so a holder joins with the one that their mail names.
@@ -85,10 +90,15 @@
 - Nobody has two open complaints about the same domain name, however it's spelled, though two different people can each have one.
 - If a case is closed while its lists are open, they never name anyone.
 - An offer keeps each candidate's details as they were when it was made, and nobody is offered twice in a case.
+- An address that's added to the roster after an offer doesn't count in that case.
+- An officer who is picking five sees under each panelist how often they've had a conflict, declined, been passed over for not answering, and withdrawn, with no count of zero. Each counts from when they're ruled out, in any round of an open or closed case, and follows the roster entry through changes of name or address. Accepting and then declining is one decline, and a request that's unanswered, or ends with its case, counts for nothing.
+- There, a panelist is flagged for each other case that shares a side's address with this one, in either role, and in which they had a conflict, declined or withdrew. A flag gives the reference, what happened and the reason, highest reference first. Counts and flags stay with someone who is added to the five, or drawn at random.
+- Withdrawals are counted and flagged from every case. The rest, and every reason, come from the cases that the officer has now, or had when they closed, so they go with a case that's taken over.
+- A deadline that's 48 hours away or more has its time left in days, to the nearest, and half a day rounds up.
 - No two panelists on the roster have the same name.
 - Both sides are mailed when the complaint is served, candidates are offered, the deadline for the lists moves or passes, a panelist is appointed or withdraws, and the case is closed. The officer is mailed when it's their turn. A side that hasn't sent a list is reminded a day before it's due. A mail that can't be sent is tried again for about 90 days, so mails may arrive out of order.
 - Only the case's officer sees the reason for a conflict, for declining or for a withdrawal. The officer can record a withdrawal for any panelist, with an address or not.
-- A panelist is mailed when they're asked or appointed, a day before their decision is due, when that date moves, and when a case that they're hearing is closed. A date that's moved to less than a day away gets no reminder.
+- A panelist is mailed when they're asked or appointed, a day before their decision is due, when that date moves, and when a case that they're hearing is closed. A date that's moved to less than a day away gets no reminder. They aren't mailed when their request ends or the officer records their withdrawal, so the officer tells them.
 - The officer is mailed when a panelist accepts, declines, withdraws or decides, and when an answer or a decision is overdue. Mail about a request that's still waiting to go when the case changes hands is dropped.
 - While an answer is awaited, the case is off its officer's To do. It's back after 72 hours or an answer, and again while the decision is overdue.
 - The decision's due date is shown to everyone in the case and in the docket. Moving it mails both sides too. An appointment with no due date can't be given one.

@@ -76,6 +76,8 @@ The rest is only tested:
 - **The desk can't tell that two addresses are one person,** and the proofs are about accounts. So officers and admins are trusted not to run their own case from a second address, and not to invent conflicts. The history shows both sides each deadline and who has had the case, but not the conflicts.
 - **The names that come up hint at the lists.** Whoever is named wasn't struck, and if only one side sent a list, the names come in its order.
 - **Officers are trusted with the roster's addresses.** The desk can't tell whether one is really that panelist's, and an officer decides for a panelist who was offered with none.
+- **An address that's added to the roster after an offer doesn't count in that case.** So that panelist can't be asked there or sign in to it, and an officer who was offered with no address can still take the case over.
+- **A panelist isn't mailed when their request ends, or when the officer records their withdrawal.** The officer has to tell them.
 - **An officer can read the roster and People, even as a party.** So they can see the candidates' addresses there, and may guess at a request when one of them joins.
 - **A mail that bounces after the relay took it isn't noticed.** The officer's warning ends when the relay accepts it.
 - **The "www." rule is a guess.** It knows seven endings like co.uk, so www.me.uk is still filed as me.uk, and www.co.de keeps its "www." whether or not that's part of the name.
