@@ -404,6 +404,46 @@ test "everyone in a case, and the docket, shows when the decision is due" with t
   })
 }
 
+fn time_left(tab: BrowserTab) -> List<Text> { tab.texts(css("time")) }
+
+test "a minute after a request it has 3 days left, and a minute after an appointment 14"
+    with test_tabs {
+  play(() => {
+    (case, chen) = asked()
+    wait(1m)
+    expect time_left(chen.open_tab("/panel/{case.id}")) == ["in 3 days"]
+    expect time_left(case.olive.open_tab(case.path())) == ["in 3 days"]
+
+    chen.send(case.accepting())
+    case.olive.send(case.confirming(2))
+    wait(1m)
+    expect time_left(chen.open_tab("/panel/{case.id}")) == ["in 14 days"]
+    for side in [copy case.cora, copy case.hal] {
+      expect time_left(side.open_tab(case.path())) == ["in 14 days"]
+    }
+
+    for client in [chen, copy case.cora] {
+      expect time_left(client.open_tab("/")) == ["in 14 days"]
+    }
+  })
+}
+
+test "the time left is to the nearest day until 48 hours, and keeps up on an open page"
+    with test_tabs {
+  play(() => {
+    (case, chen) = asked()
+    wait(11h)
+    tab = chen.open_tab("/panel/{case.id}")
+    expect time_left(tab) == ["in 3 days"]
+    wait(2h)
+    expect time_left(tab) == ["in 2 days"]
+    wait(12h)
+    expect time_left(tab) == ["in 1 day"]
+    wait(25h - 30m)
+    expect time_left(tab) == ["in 22 hours"]
+  })
+}
+
 test "the panelist is reminded, and then the officer chases the decision and moves its date"
     with test_tabs {
   play(() => {
