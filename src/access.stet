@@ -10,7 +10,7 @@ import ../share/ranking { Ranking, Seat }
 import ./choice { Lists }
 import ./open_history
 import ./progress { Pick }
-import ./records { Case, Entry, Exhibit, Panelist, Person, Round }
+import ./records { Case, Cause, Entry, Exhibit, Panelist, Person, Round }
 import ./roles { Role }
 import ./state { State }
 
@@ -219,6 +219,25 @@ pub fn exhibit(db: State, user: User, case_id: Str, id: Str) -> Exhibit {
 pub fn history(db: State, case_id: Str, place: Place) -> List<Entry> {
   if place is :officer { return db.history.all().under(case_id).values() }
   open_history.rows_of(db, case_id).map(((_, entry)) => Entry { ..entry, reason: "" })
+}
+
+// One time that a panelist was ruled out of a case.
+pub data Setback { panelist_id: Text, cause: Cause }
+
+// All that an officer may know of, newest case first.
+pub fn setbacks(db: State, user: User) -> List<Setback> {
+  check_is_officer(user)
+  email = person(db, user).email
+  db.cases.all().values().reversed().flat_map(found => {
+    is_its_officer = place_in(found, email, true) == :officer
+    found.rounds().flat_map(round => setbacks_in(round, is_its_officer))
+  })
+}
+
+// As in the history, a withdrawal is all that's open to anyone but the case's officer.
+fn setbacks_in(round: Round, is_its_officer: Bool) -> List<Setback> {
+  known = round.exclusions.filter(it => is_its_officer or it.cause is :withdrawal)
+  known.map(it => Setback { panelist_id: round.candidates[it.seat].panelist_id, cause: it.cause })
 }
 
 // ## Panelists

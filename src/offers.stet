@@ -9,15 +9,18 @@ import ./progress
 import ./records { Candidate, Case, Round, Slate }
 import ./roster { Listed }
 import ./state { State }
+import ./track_records { TrackRecord }
 
-// Those who can be offered in one case.
-pub data Pool { domain: Text, panelists: List<Listed> }
+// Those who can be offered in one case, and the track record of each.
+pub data Pool { domain: Text, panelists: List<Listed>, track_records: List<TrackRecord> }
 
 export query pool(user: User, db: State, id: Text) -> Pool {
   case = access.case_to_handle(db, user, id)
+  panelists = roster.list(user, db).filter(it => it.is_available and not case.has_offered(it.id))
   Pool {
     domain: case.complaint.domain,
-    panelists: roster.list(user, db).filter(it => it.is_available and not case.has_offered(it.id)),
+    panelists,
+    track_records: track_records.of(db, user, panelists.map(it => it.id)),
   }
 }
 

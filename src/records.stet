@@ -207,6 +207,9 @@ pub fn Case.engaged_address(self) -> Text? {
   (try @round).candidates[try @engaged_seat()].panelist.email
 }
 
+// Oldest first.
+pub fn Case.rounds(self) -> List<Round> { @earlier_rounds + [@round else return @earlier_rounds] }
+
 pub fn Case.has_offered(self, panelist_id: Str) -> Bool {
   @round?.offers(panelist_id) == true or @earlier_rounds.any(round => round.offers(panelist_id))
 }

@@ -8,9 +8,11 @@ import widgets/dialog
 import ../../share/ranking { slate_size }
 import ../../src/offers
 import ../../src/roster { Listed }
+import ../../src/track_records { TrackRecord }
 import ./deadlines { DeadlineField }
 import ./layout { Shell }
 import ./profile { Profile }
+import ./track_record { TrackRecordNote }
 
 view OfferScreen(id: Text) at "/cases/{id}/offer" in Shell {
   live pool = await Server.offers.pool(id)
@@ -19,6 +21,7 @@ view OfferScreen(id: Text) at "/cases/{id}/offer" in Shell {
   // Someone who stops taking cases meanwhile drops out of the five.
   live picked = @picked_ids.filter_map(it => @pool.panelists.first_where(other => other.id == it))
   live rest = @pool.panelists.filter(panelist => not @picked_ids.has(panelist.id))
+  live records = Map.of(@pool.track_records, it => (it.panelist_id, it))
 
   fn draw_the_rest() {
     var hat = @rest.map(panelist => panelist.id)
@@ -46,6 +49,7 @@ view OfferScreen(id: Text) at "/cases/{id}/offer" in Shell {
     <div class="offer">
       <PoolTable
         panelists={@rest}
+        records={@records}
         is_full={@picked.size >= slate_size}
         on.pick={@picked_ids.push(value)}
       />
@@ -62,7 +66,10 @@ view OfferScreen(id: Text) at "/cases/{id}/offer" in Shell {
           on.move={value.apply(edit @picked_ids, it => it)}
         >
           view row(panelist) {
-            <span class="picked">{panelist.details.name}</span>
+            <div class="candidate">
+              <span class="picked">{panelist.details.name}</span>
+              <TrackRecordNote record={@records.get(panelist.id)}/>
+            </div>
             <button
               class="ghost icon small"
               aria-label="Remove {panelist.details.name}"
@@ -92,7 +99,12 @@ const columns = [
   data_table.actions_column("Add", width: 80),
 ]
 
-view PoolTable(panelists: List<Listed>, is_full: Bool, on.pick: Text) {
+view PoolTable(
+  panelists: List<Listed>,
+  records: Map<Text, TrackRecord>,
+  is_full: Bool,
+  on.pick: Text,
+) {
   live table = data_table.table(panelists, it => it.id, columns, default_sort: "details.name")
 
   <div class="stack">
@@ -100,7 +112,10 @@ view PoolTable(panelists: List<Listed>, is_full: Bool, on.pick: Text) {
     <data_table.Table table={@table} label="Panelists" empty="Nobody else can be offered.">
       view cell(panelist, field) {
         match field {
-          "details.name" => <Profile details={panelist.details}/>
+          "details.name" => <div>
+            <Profile details={panelist.details}/>
+            <TrackRecordNote record={records.get(panelist.id)}/>
+          </div>
           "open_cases" => "{panelist.open_cases}"
           else => {
             <button
@@ -116,6 +131,9 @@ view PoolTable(panelists: List<Listed>, is_full: Bool, on.pick: Text) {
       }
     </data_table.Table>
     <data_table.Footer table={@table}/>
+    <small class="muted">
+      "Withdrawals are from every case. Conflicts, declines and missed answers are only from yours."
+    </small>
   </div>
 }
 

@@ -1,0 +1,1 @@
+.counts { display: block; margin-top: .3rem; font-weight: 600 }

@@ -1,0 +1,161 @@
+import calls { Edit }
+import test_tabs { BrowserTab, css }
+import server/scenarios { TestClient, kill, start, wait }
+import ./account { joined }
+import ./cast { Dispute, five, new_five, officer, ranked }
+import ./complaints { complaint_about }
+import ./main { play }
+import ./offers
+import ./roster { add_panelist, Details, Listing }
+
+with scenarios
+
+// In D2027-0001 Chen has had a conflict, Ben has accepted and then declined, and Elif has been
+// passed over for not answering.
+fn fallen_through() -> Dispute {
+  (case, ben) = (ranked(has_addresses: true), joined("ben"))
+  case.olive.send(case.passing_over(2))
+  case.olive.send(case.asking(1))
+  ben.send(case.accepting())
+  ben.send(case.declining())
+  case.olive.send(case.asking(4))
+  wait(72h)
+  case.olive.send(case.giving_up_on(4))
+  case
+}
+
+// A further complaint, which Olive has taken and served.
+fn another(first: Dispute, complainant: TestClient, holder: Str) -> Dispute {
+  id = complainant.send(Server.complaints.file(complaint_about("tea{Random.below(1 << 40)}.shop")))
+  case = Dispute { ..first, id, cora: complainant }
+  case.give_to(case.olive)
+  case.olive.send(case.serving("{holder}@example.com", due: Clock.now() + 48h))
+  case
+}
+
+// The holder responds, Olive offers the first five on the roster, and both sides put `seat` first.
+fn name_first(case: Dispute, holder: TestClient, seat: Int) {
+  holder.send(Server.complaints.respond(case.id, "It's mine."))
+  offer(case, case.olive.send(Server.roster.list())[..5].map(it => it.id))
+  rank(case, holder, seat)
+}
+
+fn offer(case: Dispute, panelist_ids: [Text]) {
+  case.olive.send(Server.offers.make(case.id, panelist_ids, Clock.now() + 48h))
+}
+
+fn rank(case: Dispute, holder: TestClient, seat: Int) {
+  for side in [copy case.cora, copy holder] {
+    side.send(case.listing(side, [seat, (seat + 1) % 5, (seat + 2) % 5]))
+  }
+}
+
+fn picking(case: Dispute) -> BrowserTab { case.olive.open_tab("{case.path()}/offer") }
+
+// Each of these that the table shows, after the name of the panelist whom it's under.
+fn shown(case: Dispute, part: Str) -> List<Text> {
+  tab = picking(case)
+  var lines = List<Text>()
+  for index, name in tab.texts(css("tbody .person strong")) {
+    texts = tab.texts(css("tbody tr:nth-child({index + 1}) {part}"))
+    lines.extend(texts.map(text => "{name}: {text}"))
+  }
+
+  tab.close()
+  lines
+}
+
+fn counts(case: Dispute) -> List<Text> { shown(case, ".counts") }
+
+const first_counts: List<Text> = [
+  "Ben: 1 decline",
+  "Chen: 1 conflict",
+  "Elif: 1 time passed over for not answering",
+]
+
+test "an officer who is picking five sees how often each has fallen through" with test_tabs {
+  play(() => {
+    first = fallen_through()
+    case = another(first, first.cora, "nina")
+    expect counts(case) == first_counts
+    expect counts(another(first, joined("sam"), "nina")) == first_counts
+
+    tab = picking(case)
+    tab.click("Draw the rest at random")
+    expect tab.texts(css(".picked")).sorted() == five
+    expect tab.texts(css(".candidate .counts")).sorted()
+      == ["1 conflict", "1 decline", "1 time passed over for not answering"]
+    expect not case.olive.open_tab("/panelists").screen().contains("conflict")
+  })
+}
+
+test "a track record outlasts a new five, a closing, a new name and address, and a restart"
+    with test_tabs {
+  play(() => {
+    first = fallen_through()
+    offer(first, new_five.map(name => add_panelist(first.olive, name)))
+    first.olive.send(first.closing(:settled))
+    chen = copy first.olive.send(Server.roster.list())[2]
+    listed = Listing { details: chen.details, email: chen.email }
+    renamed = Listing {
+      details: Details { ..chen.details, name: "Chen Wei" },
+      email: "wei@example.com",
+    }
+
+    _ = first.olive.send(Server.roster.update(chen.id, Edit.of(listed, renamed)))
+
+    // A new entry with his old name and address is someone else.
+    _ = add_panelist(first.olive, "Chen", "chen@example.com")
+    kill()
+    start([])
+
+    case = another(first, first.cora, "nina")
+    expect counts(case) == first_counts.map(it => it.replace("Chen", "Chen Wei"))
+  })
+}
+
+test "each round counts against its own five, and counts add up across cases" with test_tabs {
+  play(() => {
+    (first, nina) = (fallen_through(), joined("nina"))
+    offer(first, new_five.map(name => add_panelist(first.olive, name)))
+    rank(first, first.hal, 2)
+    first.olive.send(first.confirming(2, round: 2))
+    first.olive.send(first.withdrawing(2, round: 2))
+    second = another(first, first.cora, "nina")
+    name_first(second, nina, 1)
+    for seat in [1, 2] { first.olive.send(second.passing_over(seat)) }
+
+    expect counts(another(first, first.cora, "sam")) == [
+      "Ben: 1 conflict · 1 decline",
+      "Chen: 2 conflicts",
+      "Elif: 1 time passed over for not answering",
+      "Hana: 1 withdrawal",
+    ]
+  })
+}
+
+test "a request that's unanswered, or ends with its case, counts for nothing" with test_tabs {
+  play(() => {
+    first = fallen_through()
+    second = another(first, first.cora, "nina")
+    name_first(second, joined("nina"), 0)
+    first.olive.send(second.asking(0))
+    wait(73h)
+    third = another(first, first.cora, "sam")
+    expect counts(third) == first_counts
+    first.olive.send(second.closing(:settled))
+    expect counts(third) == first_counts
+  })
+}
+
+test "a conflict, a decline and a missed answer are counted only for the officer who has that case"
+    with test_tabs {
+  play(() => {
+    (first, omar) = (fallen_through(), officer("omar"))
+    olives = another(first, first.cora, "nina")
+    omars = another(Dispute { ..first, olive: omar }, first.cora, "sam")
+    expect counts(olives) == first_counts and counts(omars) == []
+    first.give_to(omar)
+    expect counts(olives) == [] and counts(omars) == first_counts
+  })
+}
