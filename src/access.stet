@@ -221,23 +221,35 @@ pub fn history(db: State, case_id: Str, place: Place) -> List<Entry> {
   open_history.rows_of(db, case_id).map(((_, entry)) => Entry { ..entry, reason: "" })
 }
 
-// One time that a panelist was ruled out of a case.
-pub data Setback { panelist_id: Text, cause: Cause }
+// One time that a panelist was ruled out of a case, with that case's reference and its sides'
+// addresses.
+pub data Setback {
+  panelist_id: Text,
+  cause: Cause,
+  reason: Text?,
+  reference: Text,
+  sides: List<Text>,
+}
 
-// All that an officer may know of, newest case first.
+// All that an officer may know of. They're newest case first, which is highest reference first.
 pub fn setbacks(db: State, user: User) -> List<Setback> {
   check_is_officer(user)
   email = person(db, user).email
-  db.cases.all().values().reversed().flat_map(found => {
-    is_its_officer = place_in(found, email, true) == :officer
-    found.rounds().flat_map(round => setbacks_in(round, is_its_officer))
-  })
+  db.cases.all().values().reversed().flat_map(found => setbacks_in(found, email))
 }
 
-// As in the history, a withdrawal is all that's open to anyone but the case's officer.
-fn setbacks_in(round: Round, is_its_officer: Bool) -> List<Setback> {
-  known = round.exclusions.filter(it => is_its_officer or it.cause is :withdrawal)
-  known.map(it => Setback { panelist_id: round.candidates[it.seat].panelist_id, cause: it.cause })
+// As in the history, anyone but the case's officer learns only of a withdrawal, and not why.
+fn setbacks_in(case: Case, email: Str) -> List<Setback> {
+  is_its_officer = place_in(case, email, true) == :officer
+  case.rounds().flat_map(round => {
+    round.exclusions.filter(it => is_its_officer or it.cause is :withdrawal).map(it => Setback {
+      panelist_id: round.candidates[it.seat].panelist_id,
+      cause: it.cause,
+      reason: if is_its_officer { it.reason } else { none },
+      reference: case.complaint.reference,
+      sides: case.sides(),
+    })
+  })
 }
 
 // ## Panelists

@@ -20,7 +20,7 @@ export query pool(user: User, db: State, id: Text) -> Pool {
   Pool {
     domain: case.complaint.domain,
     panelists,
-    track_records: track_records.of(db, user, panelists.map(it => it.id)),
+    track_records: track_records.of(db, user, case, panelists.map(it => it.id)),
   }
 }
 

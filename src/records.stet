@@ -207,6 +207,12 @@ pub fn Case.engaged_address(self) -> Text? {
   (try @round).candidates[try @engaged_seat()].panelist.email
 }
 
+// The complainant's address, and the holder's once they've been served.
+pub fn Case.sides(self) -> List<Text> {
+  complainant = @complaint.complainant.email
+  if @service is some(service) { [complainant, service.holder.email] } else { [complainant] }
+}
+
 // Oldest first.
 pub fn Case.rounds(self) -> List<Round> { @earlier_rounds + [@round else return @earlier_rounds] }
 

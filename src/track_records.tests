@@ -1,12 +1,14 @@
 import calls { Edit }
 import test_tabs { BrowserTab, css }
 import server/scenarios { TestClient, kill, start, wait }
-import ./account { joined }
+import ./account { joined, signed_in }
 import ./cast { Dispute, five, new_five, officer, ranked }
 import ./complaints { complaint_about }
 import ./main { play }
 import ./offers
+import ./people { id_of }
 import ./roster { add_panelist, Details, Listing }
+import ./panel
 
 with scenarios
 
@@ -67,25 +69,70 @@ fn shown(case: Dispute, part: Str) -> List<Text> {
 
 fn counts(case: Dispute) -> List<Text> { shown(case, ".counts") }
 
+fn flags(case: Dispute) -> List<Text> { shown(case, ".flags p") }
+
+const first_flags: List<Text> = [
+  "Ben: D2027-0001: declined. I advised Larkspur last year.",
+  "Chen: D2027-0001: had a conflict. Acted for Larkspur.",
+]
+
 const first_counts: List<Text> = [
   "Ben: 1 decline",
   "Chen: 1 conflict",
   "Elif: 1 time passed over for not answering",
 ]
 
-test "an officer who is picking five sees how often each has fallen through" with test_tabs {
+test "an officer who is picking five sees how often each has fallen through, and who is flagged"
+    with test_tabs {
   play(() => {
     first = fallen_through()
     case = another(first, first.cora, "nina")
-    expect counts(case) == first_counts
-    expect counts(another(first, joined("sam"), "nina")) == first_counts
+    expect counts(case) == first_counts and flags(case) == first_flags
+    unrelated = another(first, joined("sam"), "nina")
+    expect counts(unrelated) == first_counts and flags(unrelated) == []
 
     tab = picking(case)
     tab.click("Draw the rest at random")
     expect tab.texts(css(".picked")).sorted() == five
     expect tab.texts(css(".candidate .counts")).sorted()
       == ["1 conflict", "1 decline", "1 time passed over for not answering"]
+    expect tab.texts(css(".candidate q")).sorted()
+      == ["Acted for Larkspur.", "I advised Larkspur last year."]
     expect not case.olive.open_tab("/panelists").screen().contains("conflict")
+  })
+}
+
+test "a side is matched by its address, in either role, however it's spelled" with test_tabs {
+  play(() => {
+    (first, sam) = (fallen_through(), joined("sam"))
+    for (complainant, holder) in [(copy first.hal, "nina"), (copy sam, "CORA"), (sam, "hal")] {
+      expect flags(another(first, complainant, holder)) == first_flags
+    }
+
+    // A complaint that hasn't been served has only its complainant to go by.
+    id = first.cora.send(Server.complaints.file(complaint_about("assam.example")))
+    unserved = Dispute { ..first, id }
+    unserved.give_to(first.olive)
+    expect flags(unserved) == first_flags
+  })
+}
+
+test "someone who is flagged can be offered and named, and their flags are highest reference first"
+    with test_tabs {
+  play(() => {
+    (first, nina, chen) = (fallen_through(), joined("nina"), joined("chen"))
+    second = another(first, first.cora, "nina")
+    name_first(second, nina, 2)
+    expect second.named() == 2
+    first.olive.send(second.asking(2))
+    chen.send(second.accepting())
+    first.olive.send(second.confirming(2))
+    chen.send(Server.panel.withdraw(second.id, "I'm unwell."))
+
+    third = another(first, first.cora, "sam")
+    expect counts(third) == [first_counts[0], "Chen: 1 conflict · 1 withdrawal", first_counts[2]]
+    expect flags(third)
+      == [first_flags[0], "Chen: D2027-0002: withdrew. I'm unwell.", first_flags[1]]
   })
 }
 
@@ -111,6 +158,7 @@ test "a track record outlasts a new five, a closing, a new name and address, and
 
     case = another(first, first.cora, "nina")
     expect counts(case) == first_counts.map(it => it.replace("Chen", "Chen Wei"))
+    expect flags(case) == first_flags.map(it => it.replace("Chen", "Chen Wei"))
   })
 }
 
@@ -142,20 +190,41 @@ test "a request that's unanswered, or ends with its case, counts for nothing" wi
     first.olive.send(second.asking(0))
     wait(73h)
     third = another(first, first.cora, "sam")
-    expect counts(third) == first_counts
+    expect counts(third) == first_counts and flags(third) == first_flags
     first.olive.send(second.closing(:settled))
-    expect counts(third) == first_counts
+    expect counts(third) == first_counts and flags(third) == first_flags
   })
 }
 
-test "a conflict, a decline and a missed answer are counted only for the officer who has that case"
+test "a conflict, a decline and a missed answer are shown only to the officer who has that case"
     with test_tabs {
   play(() => {
     (first, omar) = (fallen_through(), officer("omar"))
     olives = another(first, first.cora, "nina")
     omars = another(Dispute { ..first, olive: omar }, first.cora, "sam")
     expect counts(olives) == first_counts and counts(omars) == []
+    expect flags(olives) == first_flags and flags(omars) == []
     first.give_to(omar)
     expect counts(olives) == [] and counts(omars) == first_counts
+    expect flags(olives) == [] and flags(omars) == first_flags
+  })
+}
+
+test "a colleague, or an officer who was a side, is shown a withdrawal but not its reason"
+    with test_tabs {
+  play(() => {
+    (first, admin) = (ranked(), signed_in("admin"))
+    for step in [first.passing_over(2), first.confirming(1), first.withdrawing(1)] {
+      first.olive.send(step)
+    }
+
+    admin.send(Server.people.set_role(id_of(admin, "hal"), :officer))
+    for picker in [officer("omar"), copy first.hal] {
+      case = another(Dispute { ..first, olive: picker }, first.cora, "nina")
+      expect counts(case) == ["Ben: 1 withdrawal"]
+      expect flags(case) == ["Ben: D2027-0001: withdrew. Only that case's officer sees why."]
+      reply = picker.post_call(Server.offers.pool(case.id))
+      expect not reply.contains("unwell") and not reply.contains("Acted for")
+    }
   })
 }

@@ -1,9 +1,10 @@
 .offer { display: grid; grid-template-columns: minmax(0, 1fr) 23rem; gap: 2rem; align-items: start }
-.offer > section { position: sticky; top: 4.5rem }
+/* Flags can make the five taller than the window, so the card scrolls by itself. */
+.offer > section { position: sticky; top: 4.5rem; display: grid; grid: auto-flow max-content / minmax(0, 1fr); max-height: calc(100dvh - 5.5rem); overflow-y: auto }
 .candidate { flex: 1; min-width: 0; overflow-wrap: anywhere }
 .picked { font-weight: 600 }
 
 @media (width < 58rem) {
   .offer { grid-template-columns: minmax(0, 1fr) }
-  .offer > section { position: static; order: -1 }
+  .offer > section { position: static; order: -1; max-height: none }
 }

@@ -68,7 +68,7 @@ view OfferScreen(id: Text) at "/cases/{id}/offer" in Shell {
           view row(panelist) {
             <div class="candidate">
               <span class="picked">{panelist.details.name}</span>
-              <TrackRecordNote record={@records.get(panelist.id)}/>
+              if @records.get(panelist.id) is some(record) { <TrackRecordNote record={record}/> }
             </div>
             <button
               class="ghost icon small"
@@ -114,7 +114,7 @@ view PoolTable(
         match field {
           "details.name" => <div>
             <Profile details={panelist.details}/>
-            <TrackRecordNote record={records.get(panelist.id)}/>
+            if records.get(panelist.id) is some(record) { <TrackRecordNote record={record}/> }
           </div>
           "open_cases" => "{panelist.open_cases}"
           else => {

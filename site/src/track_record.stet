@@ -1,11 +1,34 @@
 // How a panelist has fallen through before, as an officer who is picking five reads it.
+import icons { Icon }
+import /src/records { Cause }
 import /src/track_records { Counts, TrackRecord }
 
-pub view TrackRecordNote(record: TrackRecord?) {
-  known = record else return
-  counts = phrases(known.counts)
+pub view TrackRecordNote(record: TrackRecord) {
+  counts = phrases(record.counts)
 
   if not counts.is_empty() { <small class="counts">{counts.join(" · ")}</small> }
+  if not record.flags.is_empty() {
+    <div class="flags">
+      <strong class="warning"><Icon name={icons.flag}/>"In a case that shares a side"</strong>
+      for flag in record.flags {
+        <p>
+          "{flag.reference}: {what_happened(flag.cause)}. "
+          if flag.reason is some(reason) {
+            <q>{reason}</q>
+          } else {
+            <span class="muted">"Only that case's officer sees why."</span>
+          }
+        </p>
+      }
+    </div>
+  }
+}
+
+table what_happened(cause: Cause) -> Str {
+  :conflict   => "had a conflict"
+  :declined   => "declined"
+  :no_answer  => "didn't answer"
+  :withdrawal => "withdrew"
 }
 
 fn phrases(counts: Counts) -> List<Text> {
