@@ -231,11 +231,11 @@ pub data Setback {
   sides: List<Text>,
 }
 
-// All that an officer may know of. They're newest case first, which is highest reference first.
+// All that an officer may know of. They're oldest case first, which is the order of the references.
 pub fn setbacks(db: State, user: User) -> List<Setback> {
   check_is_officer(user)
   email = person(db, user).email
-  db.cases.all().values().reversed().flat_map(found => setbacks_in(found, email))
+  db.cases.all().to_list().flat_map(((_, found)) => setbacks_in(found, email))
 }
 
 // As in the history, anyone but the case's officer learns only of a withdrawal, and not why.

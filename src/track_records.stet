@@ -36,5 +36,5 @@ fn flags_of(setbacks: [Setback], side_keys: [Text]) -> List<Flag> {
     it.cause is not :no_answer and it.sides.any(side => side_keys.has(records.address_key(side)))
   })
 
-  flagged.map(it => Flag { reference: it.reference, cause: it.cause, reason: it.reason })
+  flagged.map(it => Flag { reference: it.reference, cause: it.cause, reason: it.reason }).reversed()
 }
