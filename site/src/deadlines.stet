@@ -33,7 +33,7 @@ fn days_in(left: Duration) -> Int? {
   claim if result is some(days) { days * 24 - 12 <= left.ms() / 3_600_000 < days * 24 + 12 }
 
   if left < 48h { return none }
-  (left + 12h).ms() / 24h.ms()
+  (left.ms() + 12h.ms()) / 24h.ms()
 }
 
 expect [-72h, 48h - 1ms, 48h, 60h - 1ms, 60h, 24h * 90].map(days_in) == [none, none, 2, 2, 3, 90]
