@@ -6,6 +6,7 @@ import server/two_worlds
 import ../share/ranking { all_seats, Ranking, Seat }
 import ./account { joined, signed_in }
 import ./cast { Dispute, new_five, noon_on_march, offered, officer, ranked }
+import ./complaints { complaint_about }
 import ./exhibits { adding_exhibit }
 import ./main { play }
 import ./notices { news_for }
@@ -276,6 +277,31 @@ test "nobody else can tell that a panelist has been asked, or has accepted" {
     })
 
     for outsider in outsiders { try_to_decide(case, outsider) }
+  })
+}
+
+test "a colleague who is picking five for the same side can't tell who fell through, or why" {
+  set_time_limit(20m)
+  two_worlds.run(play, worlds => {
+    (case, omar, chen) = (ranked(has_addresses: true), officer("omar"), joined("chen"))
+    id = case.cora.send(Server.complaints.file(complaint_about("assam.example")))
+    Dispute { ..case, id }.give_to(omar)
+    _ = worlds.secretly_either(
+      owner: case.olive,
+      outsiders: [copy omar],
+      () => case.olive.post_call(case.passing_over(2)),
+      () => {
+        case.olive.send(case.asking(2))
+        chen.post_call(case.declining())
+      },
+    )
+    _ = omar.send(Server.offers.pool(id))
+    try_to_decide(case, omar)
+
+    pass_over_until(case, none)
+    case.olive.send(case.offering(new_five.map(name => add_panelist(case.olive, name))))
+    case.olive.send(case.closing(:settled))
+    expect omar.send(Server.offers.pool(id)).track_records.all(it => it.flags.is_empty())
   })
 }
 
