@@ -233,6 +233,10 @@ pub data Setback {
 
 // All that an officer may know of. They're oldest case first, which is the order of the references.
 pub fn setbacks(db: State, user: User) -> List<Setback> {
+  claim if succeeds {
+    db.people.row(user.id) is some(me) and result == known_to(db, me.email)
+  }
+
   check_is_officer(user)
   email = person(db, user).email
   db.cases.all().to_list().flat_map(((_, found)) => setbacks_in(found, email))
@@ -240,6 +244,8 @@ pub fn setbacks(db: State, user: User) -> List<Setback> {
 
 // As in the history, anyone but the case's officer learns only of a withdrawal, and not why.
 fn setbacks_in(case: Case, email: Str) -> List<Setback> {
+  claim result == known_of(case, email)
+
   is_its_officer = place_in(case, email, true) == :officer
   case.rounds().flat_map(round => {
     round.exclusions.filter(it => is_its_officer or it.cause is :withdrawal).map(it => Setback {
@@ -249,6 +255,27 @@ fn setbacks_in(case: Case, email: Str) -> List<Setback> {
       reference: case.complaint.reference,
       sides: case.sides(),
     })
+  })
+}
+
+// What the officer at this address may know of, for the proofs in fairness.stet and privacy.stet.
+pub spec fn known_to(db: State, email: Str) -> [Setback] {
+  db.cases.entries().flat_map(row => known_of(row.1, email))
+}
+
+pub spec fn known_of(case: Case, email: Str) -> [Setback] {
+  case.earlier_rounds.flat_map(round => known_of_round(case, round, email))
+    + if case.round is some(round) { known_of_round(case, round, email) } else { [] }
+}
+
+pub spec fn known_of_round(case: Case, round: Round, email: Str) -> [Setback] {
+  is_theirs = case.officer?.email == email
+  round.exclusions.filter(it => is_theirs or it.cause is :withdrawal).map(it => Setback {
+    panelist_id: round.candidates[it.seat].panelist_id,
+    cause: it.cause,
+    reason: if is_theirs { it.reason } else { none },
+    reference: case.complaint.reference,
+    sides: case.sides(),
   })
 }
 

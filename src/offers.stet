@@ -6,7 +6,7 @@ import ./access
 import ./alarms
 import ./history
 import ./progress
-import ./records { Candidate, Case, Round, Slate }
+import ./records { Candidate, Case, Panelist, Round, Slate }
 import ./roster { Listed }
 import ./state { State }
 import ./track_records { TrackRecord }
@@ -15,13 +15,55 @@ import ./track_records { TrackRecord }
 pub data Pool { domain: Text, panelists: List<Listed>, track_records: List<TrackRecord> }
 
 export query pool(user: User, db: State, id: Text) -> Pool {
+  claim succeeds
+    == (access.is_officer(user)
+      and db.cases.row(id) is some(saved)
+      and saved.closing is none
+      and saved.officer is some(officer)
+      and officer.email == db.people.row(user.id)?.email)
+
+  // A track record keeps nobody out of the pool, and lets nobody in.
+  claim if succeeds {
+    db.cases.row(id) is some(saved) and result.panelists.map(it => it.id) == free_for(db, saved)
+  }
+
+  claim if succeeds {
+    result.track_records.map(it => it.panelist_id) == result.panelists.map(it => it.id)
+  }
+
+  claim if succeeds and db.cases.row(id) is some(saved) and db.people.row(user.id) is some(me) {
+    every record in result.track_records {
+      track_records.is_true_to(record, access.known_to(db, me.email), saved)
+    }
+  }
+
   case = access.case_to_handle(db, user, id)
-  panelists = roster.list(user, db).filter(it => it.is_available and not case.has_offered(it.id))
+  all = roster.list(user, db)
+  panelists = all.filter(it => it.is_available and not case.has_offered(it.id))
+  proof same_are_free(all, db.panelists.entries(), case)
   Pool {
     domain: case.complaint.domain,
     panelists,
     track_records: track_records.of(db, user, case, panelists.map(it => it.id)),
   }
+}
+
+pub spec fn free_for(db: State, case: Case) -> [Text] {
+  db.panelists.entries()
+    .filter(row => row.1.is_available and not case.has_offered(row.0))
+    .map(row => row.0)
+}
+
+proof fn same_are_free(listed: [Listed], rows: [(Text, Panelist)], case: Case) {
+  require listed.size == rows.size
+  require every i in 0..rows.size {
+    listed[i].id == rows[i].0 and listed[i].is_available == rows[i].1.is_available
+  }
+
+  claim listed.filter(it => it.is_available and not case.has_offered(it.id)).map(it => it.id)
+    == rows.filter(row => row.1.is_available and not case.has_offered(row.0)).map(row => row.0)
+
+  if rows.size > 0 { same_are_free(listed[1..], rows[1..], case) }
 }
 
 // The order of `panelist_ids` is the one that breaks ties. A case gets another offer only when its

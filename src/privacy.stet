@@ -6,17 +6,19 @@ import server/backend { Now, User }
 import server/members { Members }
 import server/private_rows { Private }
 import ../share/ranking { Ranking, Seat }
-import ./access { Involvement }
+import ./access { Involvement, Setback }
 import ./cases
 import ./choice
 import ./docket { Shelf, Summary }
 import ./events { Event }
 import ./fairness
+import ./offers
 import ./panel
-import ./records { Cause, Entry, Exclusion, Note, Reason, Request, Round }
+import ./records { Case, Cause, Entry, Exclusion, Note, Reason, Request, Round }
 import ./roles { Role }
 import ./state { State }
 import ./strangers
+import ./track_records { TrackRecord }
 import ./warnings
 
 type Answer<T, E> = replied(T) | refused(E)
@@ -258,6 +260,84 @@ fn rows_for(db: State, accounts: Members, user: User, now: Moment, id: Str) -> (
   (case, place) = access.case(db, user, id)
   found = Involvement { id, case, place }
   (docket.summary(db, found, now), docket.desk_row(db, accounts, found, now))
+}
+
+// ## Counts and flags
+
+pub fn no_pool_shows_a_hidden_list(
+  edit db: State,
+  user: User,
+  id: Text,
+  rewrite: Rewrite,
+) -> ProofOnly<Bool> fails nothing {
+  claim result
+
+  before = answer(() => offers.pool(user, db, id))
+  if not rewrite_hidden_list(edit db, user, rewrite) { return proof_only(true) }
+  after = answer(() => offers.pool(user, db, id))
+  proof_only(identical(before, after))
+}
+
+// The rest of the pool has a count from an index, so as with the docket, privacy.tests covers that.
+pub fn no_track_record_shows_a_secret_step(
+  edit db: State,
+  user: User,
+  now: Now,
+  id: Text,
+  secret: Secret,
+) -> ProofOnly<Bool> fails nothing {
+  claim result
+
+  before = offers.pool(user, db, id) catch _ { return proof_only(true) }
+  email = db.people.get(user.id)?.email else return proof_only(false)
+  case = db.cases.get(id) else return proof_only(false)
+  if not add_unknown_secret(edit db, user, now, secret) { return proof_only(true) }
+  after = offers.pool(user, db, id) catch _ { return proof_only(false) }
+  proof same_track_records(
+    before.track_records,
+    after.track_records,
+    access.known_to(db, email),
+    case,
+  )
+  proof_only(before.track_records == after.track_records)
+}
+
+// This is `add_secret`, with claims that say what it leaves alone.
+fn add_unknown_secret(edit db: State, user: User, now: Moment, secret: Secret) -> Bool {
+  claim identical(db.people, old db.people) and identical(db.panelists, old db.panelists)
+  claim if db.people.row(user.id) is some(me) {
+    access.known_to(db, me.email) == access.known_to(old db, me.email)
+  }
+
+  claim every id: Text {
+    if (old db).cases.row(id) is some(case)
+        and case.officer?.email == db.people.row(user.id)?.email {
+      identical(db.cases.row(id), some(case))
+    }
+  }
+
+  email = db.people.get(user.id)?.email else return false
+  spec rows = db.cases.entries()
+  is_added = add_secret(edit db, user, now, secret)
+  spec later = db.cases.entries()
+  prove rows.size == later.size
+  prove every i in 0..rows.size { rows[i].0 == later[i].0 }
+  prove every i in 0..rows.size {
+    access.known_of(rows[i].1, email) == access.known_of(later[i].1, email)
+  }
+
+  is_added
+}
+
+proof fn same_track_records(a: [TrackRecord], b: [TrackRecord], known: [Setback], case: Case) {
+  require a.map(it => it.panelist_id) == b.map(it => it.panelist_id)
+  require every record in a { track_records.is_true_to(record, known, case) }
+  require every record in b { track_records.is_true_to(record, known, case) }
+  claim a == b
+
+  prove a.size == b.size
+  prove every i in 0..a.size { a[i].panelist_id == b[i].panelist_id }
+  prove every i in 0..a.size { a[i] == b[i] }
 }
 
 // ## The panelist

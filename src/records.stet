@@ -209,6 +209,10 @@ pub fn Case.engaged_address(self) -> Text? {
 
 // The complainant's address, and the holder's once they've been served.
 pub fn Case.sides(self) -> List<Text> {
+  claim every email: Text {
+    result.has(email) == (@complaint.complainant.email == email or @service?.holder.email == email)
+  }
+
   complainant = @complaint.complainant.email
   if @service is some(service) { [complainant, service.holder.email] } else { [complainant] }
 }
