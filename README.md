@@ -2,7 +2,7 @@
 
 A complaints desk for domain names, where both sides have a say in who hears the case.
 
-A trademark owner files a complaint, a case officer serves it, and the domain's holder responds. The officer offers both sides the same five panelists, and each side strikes out up to two and ranks the rest in private. When both lists are in, or the deadline passes, the desk names the best candidate. Nobody but its author reads a list, not even the officer. The officer asks that person, and confirms them once they accept. If they decline, don't answer or have a conflict of interest, the officer gets the next name. The panelist signs in, reads the papers and has 14 days to decide. For one with no email address, the officer confirms them and enters the decision. If the panelist withdraws, the same lists name the replacement. The desk also keeps each case's evidence and history, mails people when it's their turn, and warns the officer if a side may be missing the case.
+A trademark owner files a complaint, a case officer serves it, and the domain's holder responds. The officer offers both sides the same five panelists, and each side strikes out up to two and ranks the rest in private. When both lists are in, or the deadline passes, the desk names the best candidate. Nobody but its author reads a list, not even the officer. The officer asks that person, and confirms them once they accept. If they decline, don't answer or have a conflict of interest, the officer gets the next name. The panelist signs in, reads the papers and has 14 days to decide. For one with no email address, the officer confirms them and enters the decision. If the panelist withdraws, the same lists name the replacement. An officer who is picking five is shown who has fallen through before, and who did so in a case with one of the same sides. The desk also keeps each case's evidence and history, mails people when it's their turn, and warns the officer if a side may be missing the case.
 
 NOTES.md has the rules.
 
@@ -49,9 +49,17 @@ Open http://127.0.0.1:8081, sign in as that admin, who is also a case officer, a
 - While its case shows the lists as open, a side's list is accepted and saved as it was sent.
 - Both sides are shown every change of officer, appointment and withdrawal in the history.
 
+**Counts and flags are true** (src/offers.stet, src/fairness.stet). These stop at the server's reply too.
+- The officer who has an open case is sent everyone who is taking cases and hasn't been offered in it, whatever their counts and flags.
+- Each count is exactly how often that roster entry was ruled out for that cause, in any round of any case for a withdrawal, and of that officer's own cases for the rest.
+- A panelist has one flag for each of those conflicts, declines and withdrawals that was in a case with one of this case's sides, and no others. It has that other case's reference and the true cause, and the true reason if the case is that officer's. Flags come newest case first. That this is highest reference first is only tested, and so is telling that two spellings are one address.
+
+**The time left** (site/src/deadlines.stet) is rounded to the nearest day exactly when it's 48 hours or more. Its words, and its keeping up with the clock, are only tested.
+
 **What's private stays so** (src/privacy.stet, src/strangers.stet):
 - For anyone but its author, what's in a list makes no difference to the reply for a case, for its warnings or for a list of cases. The one exception is that the case's officer is told who is named, or that nobody is left, once the lists have closed and while there's no panelist.
 - A conflict, a request, its answer or the lack of one makes no difference to the reply for its case, to its warnings or to its row in the docket or a side's list, for anyone but the case's officer. Nor do the current five's addresses make any to the reply for the case. Nobody else is told who is named, or given a reason in the history. The sides do see who is appointed, when, and whether a new five are offered, and can guess something from those.
+- What's in someone else's list makes no difference to what an officer is sent for picking five. A conflict, a request, its answer or the lack of one, in the current round of a case that isn't theirs, makes none to their counts and flags. In any round of such a case, only a withdrawal is counted or flagged, and it has no reason.
 - A side gets no warnings.
 - A panelist's own screen is a separate reply. Anyone who isn't asked or appointed in a case, even a side or an officer, is refused it and the panelist's four other calls as if there were no such case, and doesn't have it on their list as a panelist. That reply has the papers for whoever is appointed, and for nobody else. A withdrawal leaves nobody asked or appointed.
 - The other candidates, the lists, the history, who was ruled out and the officer's closing note make no difference to that reply.
@@ -75,6 +83,7 @@ The rest is only tested:
 
 - **The desk can't tell that two addresses are one person,** and the proofs are about accounts. So officers and admins are trusted not to run their own case from a second address, and not to invent conflicts. The history shows both sides each deadline and who has had the case, but not the conflicts.
 - **The names that come up hint at the lists.** Whoever is named wasn't struck, and if only one side sent a list, the names come in its order.
+- **An officer's counts and flags leave out other officers' conflicts, declines and missed answers,** and the reasons for their withdrawals, since only a case's officer may know those. So a panelist who shows nothing may still have fallen through, and the screen says so.
 - **Officers are trusted with the roster's addresses.** The desk can't tell whether one is really that panelist's, and an officer decides for a panelist who was offered with none.
 - **An address that's added to the roster after an offer doesn't count in that case.** So that panelist can't be asked there or sign in to it, and an officer who was offered with no address can still take the case over.
 - **A panelist isn't mailed when their request ends, or when the officer records their withdrawal.** The officer has to tell them.
@@ -91,7 +100,7 @@ The rest is only tested:
 - site/ is the page. Its main screen is site/src/case/screen.stet, and a panelist's is in site/src/panel/, with src/panel.stet behind it.
 - share/ is what both use, and package.stet limits what they can reach.
 
-The page uses Stet's look, data_table, sortable, uploads, icons, avatar, dialog, toasts, tabs, menus and relative_time. It leaves the combobox's MultiSelect, since an officer needs to read each panelist's background and workload while picking five, and tooltips, since hints are written out where a phone shows them too.
+The page uses Stet's look, data_table, sortable, uploads, icons, avatar, dialog, toasts, tabs, menus and relative_time, though it words 48 hours or more itself, since relative_time rounds down to weeks or months. It leaves the combobox's MultiSelect, since an officer needs to read each panelist's background and workload while picking five, and tooltips, since hints are written out where a phone shows them too.
 
 ## Putting it online
 Stet's pages are experimental.
