@@ -18,6 +18,8 @@ Open http://127.0.0.1:8081, sign in as that admin, who is also a case officer, a
 
 ## What's proved
 
+The proofs are about what the server saves and sends. Apart from the time left, the page is only tested. The proofs know a person by their address or their roster entry. Telling that two spellings are one address is only tested, and nothing proves that two roster entries are different people.
+
 **The choice** (src/choice.stet), for every pair of lists:
 - Of those who aren't struck or ruled out, it names the one with the lowest combined rank, and a tie follows the order of the offer. A missing list adds nothing. It names nobody only if nobody is left.
 - Strikes alone can't leave nobody. Nobody is named while there's someone left whom both sides put higher. The two sides count equally, and if one is silent, the other's first choice is named first.
@@ -27,45 +29,49 @@ Open http://127.0.0.1:8081, sign in as that admin, who is also a case officer, a
 - A complaint isn't served while a side's account is disabled, or an invitation is holding their address.
 - The first offer comes after service, and after a response or the time for one. A new deadline is in the next 90 days.
 - Every service and every offer gives at least 24 hours, and the time to respond is never brought forward.
-- An offer is of people on the roster who are taking cases, starts with its lists open and empty, and never changes. A new one needs the lists to have nobody left, and repeats nobody.
+- An offer is of people on the roster who are taking cases, starts with its lists open and empty, and never changes. A new five are offered only when the lists have nobody left, and none of them was offered in that case before.
 - No candidate's address is a side's, the officer's or one from an earlier offer. Nobody takes over a case in which their address was offered.
 - Only a side itself changes its list, and not once both are in or the deadline has passed. That deadline only moves later, and only while the lists are open.
 - Only the person whom the closed lists name is appointed, and never someone who was struck or ruled out. Only the person who is named, asked or appointed can be ruled out, and that's for good. A panelist stays until they withdraw.
-- Only the person who is named is asked, once, and they aren't passed over for not answering within 72 hours, or after accepting. A panelist with an address is appointed only after accepting, and nobody else accepts, declines or decides for them.
+- Only the person who is named is asked, and only once. They can be passed over for not answering only after 72 hours, and only if they haven't accepted.
+- A panelist who had an address when they were offered is appointed only after accepting, and nobody else accepts, declines or decides for them.
 - A new appointment's decision is due in 14 days. That date only moves later, and within the next 90 days.
 - A new decision denies the complaint or grants the remedy asked for. A panelist's own is saved with its reasons, which never change.
 - Each change of officer, appointment, ruling out and withdrawal adds its entry to the history, with the true time, and no such entry is added without it. An officer's entry has their address.
 - A complaint is filed under its author's own address, only the holder responds, and each side adds only its own evidence. None of those, and no entry in a history, is changed or removed. A response and a closing have the true time.
 - Only officers change the roster, and not while they're a party to an open case.
-- An officer has to have a case to change it, and its panelist can only answer, withdraw or decide. The holder isn't swapped after a response or an offer. A case isn't decided without a panelist, and once it's closed, neither it nor its lists, response or evidence change.
+- An officer changes a case only if it's theirs, or by taking it over. Its panelist can only answer, withdraw or decide.
+- The holder isn't swapped after a response or an offer. A case isn't decided without a panelist, and once it's closed, neither it nor its lists, response or evidence change.
 
-**A party can't change the accounts of the others in an open case** (src/main.stet, src/access.stet). No route lets them disable, invite or uninvite the other side, the officer or any of the current five, or change their role. The holder counts from when the complaint is served. Telling that two spellings are one address is only tested.
+**A party can't change the accounts of the others in an open case** (src/main.stet, src/access.stet). Even as an admin, they can't disable, invite or uninvite the other side, the officer or any of the current five, or change their role. The holder counts from when the complaint is served.
 
-**What people are shown is what happens** (src/fairness.stet). These stop at the server's reply, and the page that draws it is only tested.
-- Once an open case's lists close, its officer is shown exactly whom the saved lists name, or who is appointed, or that nobody is left. They're also shown who among those five was ruled out or withdrew, and why.
-- Recording that person's conflict is accepted and saves just that. So is asking them if they have an address, and confirming them once they've accepted or if they have none. The proof of confirming takes it that any request is to that person, as the rules above arrange. A withdrawal that the officer records is accepted too, and the next name is then from the same lists, with that person ruled out.
-- Whoever has been asked can accept or decline, however late, and that's saved as it was sent.
+**What people are shown is what happens** (src/fairness.stet). It's only tested that an officer can open their case, that it shows the right stage, and that it shows when a panelist has accepted.
+- While an open case shows its lists as closed, its officer is shown exactly whom the saved lists name, or who is appointed, or that nobody is left. They're also shown who among those five was ruled out or withdrew, and why.
+- The officer can record a conflict for the person who is named, and ask them if they have an address. The officer can confirm them if they have none, or are shown as having accepted. Each of those is saved for that same person. (The proof of confirming assumes that nobody else has an open request, which the rules above ensure.)
+- The officer can record a withdrawal. The next name is then from the same lists, with that person ruled out.
+- Whoever has been asked can accept or decline for as long as the request stands, even after the 72 hours, and that's saved as it was sent.
 - A panelist's decision is accepted, however late, exactly when they're appointed, the case is open and it fits the remedy. They and everyone who can open the case are then sent its outcome and its reasons.
 - While its case shows the lists as open, a side's list is accepted and saved as it was sent.
-- Both sides are shown every change of officer, appointment and withdrawal in the history.
+- The history shows both sides the name and the time for every change of officer, appointment and withdrawal. The words that say which it was are only tested.
 
-**Counts and flags are true** (src/offers.stet, src/fairness.stet). These stop at the server's reply too.
-- The officer who has an open case is sent everyone who is taking cases and hasn't been offered in it, whatever their counts and flags.
-- Each count is exactly how often that roster entry was ruled out for that cause, in any round of any case for a withdrawal, and of that officer's own cases for the rest.
-- A panelist has one flag for each of those conflicts, declines and withdrawals that was in a case with one of this case's sides, and no others. It has that other case's reference and the true cause, and the true reason if the case is that officer's. Flags come newest case first. That this is highest reference first is only tested, and so is telling that two spellings are one address.
+**Counts and flags are true** (src/offers.stet, src/fairness.stet):
+- An officer who is picking five is shown everyone who is taking cases and hasn't been offered in this one, whatever their counts and flags. Finding who has been offered is only tested, and so is sending an offer with a flagged person in it.
+- Each count is exactly how often that happened to that panelist, in any round. Withdrawals are counted from every case. Conflicts, declines and missed answers are counted only from that officer's own cases.
+- Each counted conflict, decline or withdrawal has one flag if its case shares a side with this one, and nothing else is flagged. A flag has that case's reference and what happened, and the reason if the case is that officer's. Flags come newest case first. That this is also highest reference first is only tested.
 
 **The time left** (site/src/deadlines.stet) is rounded to the nearest day exactly when it's 48 hours or more. Its words, and its keeping up with the clock, are only tested.
 
-**What's private stays so** (src/privacy.stet, src/strangers.stet):
-- For anyone but its author, what's in a list makes no difference to the reply for a case, for its warnings or for a list of cases. The one exception is that the case's officer is told who is named, or that nobody is left, once the lists have closed and while there's no panelist.
-- A conflict, a request, its answer or the lack of one makes no difference to the reply for its case, to its warnings or to its row in the docket or a side's list, for anyone but the case's officer. Nor do the current five's addresses make any to the reply for the case. Nobody else is told who is named, or given a reason in the history. The sides do see who is appointed, when, and whether a new five are offered, and can guess something from those.
-- What's in someone else's list makes no difference to what an officer is sent for picking five. A conflict, a request, its answer or the lack of one, in the current round of a case that isn't theirs, makes none to their counts and flags. In any round of such a case, only a withdrawal is counted or flagged, and it has no reason.
-- A side gets no warnings.
-- A panelist's own screen is a separate reply. Anyone who isn't asked or appointed in a case, even a side or an officer, is refused it and the panelist's four other calls as if there were no such case, and doesn't have it on their list as a panelist. That reply has the papers for whoever is appointed, and for nobody else. A withdrawal leaves nobody asked or appointed.
-- The other candidates, the lists, the history, who was ruled out and the officer's closing note make no difference to that reply.
-- Each side can open its case. Someone who is neither a side nor an officer gets the same refusal as if there were no such case, from each of the 18 other calls that src/strangers.stet lists. That goes for a panelist too, except that whoever is appointed gets the evidence. A side's list of cases has only their own, and only an officer gets the docket.
+**What's private stays so** (src/privacy.stet, src/strangers.stet). The case's officer here is whoever has it now, so a colleague who takes it over sees all that they saw.
+- What's in a list makes no difference to what anyone but its author is sent for a case, its warnings, a list of cases or picking five. The one exception is that the case's officer is told who is named, or that nobody is left, once the lists have closed and while there's no panelist.
+- A conflict, a request, its answer or the lack of one makes no difference to what anyone but the case's officer is sent for that case, its warnings, its row in the docket or a side's list, or counts and flags. This is proved for the current five, and not for earlier ones once a new five are offered. The sides do see who is appointed, when, and whether a new five are offered, and can guess something from those.
+- In any round, only the case's officer is told who is named or given a reason in the history. Another officer's counts and flags have only its withdrawals, with no reason.
+- A case's screen gives the current five's addresses to nobody but its officer, and gives a side no warnings.
+- A panelist has a screen of their own. Anyone who isn't asked or appointed in a case, even a side or an officer, is told that there's no such case if they try to open that screen, accept, decline, withdraw or decide. Nor is the case on their list as a panelist. That includes a panelist who has withdrawn.
+- That screen has the papers only for whoever is appointed. The other candidates, the lists, the history, who was ruled out and the officer's closing note make no difference to it.
+- Each side can open its case. Someone who is neither a side nor an officer is refused as if there were no such case, by each of the 18 calls for sides and officers that src/strangers.stet lists. That goes for a panelist too, except that whoever is appointed gets the evidence.
+- A side's list of cases has only their own, and only an officer gets the docket.
 
-The proofs rely on Stet's store and sign-in, and on the server's clock. "Accepted" means that the desk's own code doesn't refuse, so a full disk still could. The proofs about replies name today's calls, and a new one has to be added to them. The call that the page makes for the docket is proved to send just the answer that those proofs are about, for that user and the saved rows (src/docket.stet). For the warnings they start just inside the export, whose fetching of the rows and the accounts is only tested. None covers a panic, or how long a reply takes.
+The proofs rely on Stet's store and sign-in, and on the server's clock. "Accepted" and "can" mean that the desk's own code doesn't refuse, so a full disk still could. The proofs about replies cover today's calls, and a new one has to be added to them. For the warnings, that the server fetches the right cases and accounts to work from is only tested. No proof covers a panic, or how long a reply takes.
 
 ## What's checked or only tested
 
