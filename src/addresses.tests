@@ -1,11 +1,18 @@
 // An address whose domain isn't in ASCII has a second spelling, which begins with xn--, and may
 // look like an address at another domain.
 import test_tabs { BrowserTab, css, open_tab, role }
-import server/scenarios { Checkpoint, TestClient, anonymous, as_user, checkpoint, wait }
+import server/scenarios {
+  Checkpoint, TestClient, anonymous, as_user, checkpoint, kill, start, wait,
+}
 import ./account { code_mailed_to }
-import ./cast { filed, officer }
+import ./cast { filed, five, officer, responded }
+import ./docket
 import ./main { play }
-import ./roster
+import ./panel
+import ./people
+import ./reset
+import ./roster { add_panelist, described }
+import ./warnings
 
 with scenarios
 
@@ -72,5 +79,161 @@ test "a panelist is saved with the address that was typed" with test_tabs {
     tab.type(role(:field, "Email"), "jo@straße.de")
     tab.click("Save")
     expect olive.send(Server.roster.list()).map(it => it.email) == [some("jo@straße.de")]
+  })
+}
+
+fn signed_in_at(typed: Str) -> TestClient {
+  as_user("again").with_login(anonymous().post_call(Server.account.sign_in(typed, "a-password")))
+}
+
+// Each is something that may be typed, and the mailbox that it means by IDNA 2008. Until the forms
+// sent what was typed, Chromium sent the xn-- spelling, so those rows also stand for older data.
+const spellings: List<(Text, Text)> = [
+  ("ann@straße.de", "ann@xn--strae-oqa.de"),
+  ("ann@STRAẞE.de", "ann@xn--strae-oqa.de"),
+  ("ann@xn--strae-oqa.de", "ann@xn--strae-oqa.de"),
+  ("ann@strasse.de", "ann@strasse.de"),
+  ("bo@müller.de", "bo@xn--mller-kva.de"),
+  (" bo@\u{ff4d}u\u{308}ller。de ", "bo@xn--mller-kva.de"),
+  ("bo@xn--mller-kva.de", "bo@xn--mller-kva.de"),
+  ("nikos@νίκος.gr", "nikos@xn--kxawhkp.gr"),
+  ("nikos@νίκοσ.gr", "nikos@xn--kxawhku.gr"),
+  ("sara@نامه\u{200c}ای.ir", "sara@xn--mgba3gch31f060k.ir"),
+  ("sara@نامهای.ir", "sara@xn--mgba3gch31f.ir"),
+  ("josé@müller.de", "josé@xn--mller-kva.de"),
+  ("josé@xn--mller-kva.de", "josé@xn--mller-kva.de"),
+]
+
+// Every two spellings that have the same name before the @.
+fn each_pair() -> ((Text, Text), (Text, Text)) {
+  first = each(spellings)
+  (first, each(spellings.filter(it => it.1.cut('@').0 == first.1.cut('@').0)))
+}
+
+test "a complaint reaches just the mailbox that was typed, however each person spells theirs" {
+  set_time_limit(3m)
+  play(() => {
+    ((served, served_box), (typed, own_box)) = each_pair()
+    (case, joins_first) = (filed(), each(true, false))
+    case.give_to(case.olive)
+    if joins_first { _ = joined_at(typed, own_box) }
+    wait(10s)
+    since = checkpoint()
+    case.olive.send(case.serving(served))
+    expect mailboxes(since) == [served_box, "cora@example.com"].sorted()
+    if not joins_first { _ = joined_at(typed, own_box) }
+    expect signed_in_at(typed).send(Server.docket.mine()).size == Int(own_box == served_box)
+    if own_box == served_box {
+      expect signed_in_at(served).send(Server.docket.mine()).size == 1
+      expect case.olive.send(Server.warnings.list(case.id)).is_empty()
+    } else {
+      expect anonymous().send(Server.account.sign_in(served, "a-password")) fails _
+      expect case.olive.send(Server.warnings.list(case.id)) == [:holder_not_joined]
+      expect case.seen_by(joined_at(served, served_box)).place is :holder
+    }
+  })
+}
+
+test "so does a request" {
+  set_time_limit(3m)
+  play(() => {
+    ((offered, offered_box), (typed, own_box)) = each_pair()
+    (case, joins_first) = (responded(), each(true, false))
+    if joins_first { _ = joined_at(typed, own_box) }
+    ids = five.map(
+      name => add_panelist(case.olive, name, if name == "Amara" { offered } else { "" })
+    )
+    case.olive.send(case.offering(ids))
+    for side in [copy case.cora, copy case.hal] { side.send(case.listing(side, [0, 1, 2])) }
+    wait(10s)
+    since = checkpoint()
+    case.olive.send(case.asking(0))
+    expect mailboxes(since) == [offered_box]
+    if not joins_first { _ = joined_at(typed, own_box) }
+    expect signed_in_at(typed).send(Server.panel.mine()).size == Int(own_box == offered_box)
+    listed_twice = case.olive.post_call(Server.roster.add(described("Jo", typed)))
+    expect listed_twice.contains("Another panelist has that address.") == (own_box == offered_box)
+  })
+}
+
+test "in Chromium, each form reaches the mailbox that was typed" with test_tabs {
+  set_time_limit(5m)
+  play(() => {
+    (typed, mailbox) = each(spellings.filter(it => it.0 is "nikos@νίκος.gr" | "josé@müller.de"))
+    case = filed()
+    case.give_to(case.olive)
+    olive = in_chromium(case.olive.open_tab("/panelists"))
+    olive.click("Add a panelist")
+    olive.type(role(:field, "Name"), "Jo")
+    olive.type(role(:field, "Email"), typed)
+    olive.click("Save")
+    expect olive.is_visible(typed)
+
+    inviting = checkpoint()
+    olive.click("People")
+    olive.click("Invite someone")
+    olive.type("Their name", "Jo")
+    olive.type("Their email", typed)
+    olive.click("Invite")
+    anonymous().send(Server.reset.set_password(code_mailed_to(mailbox, inviting), "a-password"))
+    expect olive.is_visible(typed)
+
+    wait(11m)
+    (jo, forgetting) = (open_tab("/forgot-password", browser: "jo"), checkpoint())
+    jo.type("Email", typed)
+    jo.click("Send a link")
+    expect mailboxes(forgetting) == [mailbox]
+
+    serving = checkpoint()
+    olive.visit(case.path())
+    olive.type("Holder's name", "Jo")
+    olive.type("Holder's email", typed)
+    olive.click("Serve the complaint")
+    expect mailboxes(serving) == ["cora@example.com", mailbox]
+
+    jo.visit("/")
+    jo.type("Email", typed)
+    jo.type("Password", "a-password")
+    jo.click("Sign in")
+    expect jo.is_visible("D2027-0001: you're the holder")
+  })
+}
+
+// Other browsers left the domain as it was typed, as ADMIN_EMAIL still does.
+test "an account that was saved with its domain as it was typed answers to both spellings" {
+  play(() => {
+    case = filed()
+    case.give_to(case.olive)
+    kill()
+    start(["ADMIN_EMAIL=bo@müller.de"])
+    typed = each("bo@müller.de", "bo@xn--mller-kva.de")
+    case.olive.send(case.serving(typed))
+    expect case.seen_by(signed_in_at(typed)).place is :holder
+    expect case.olive.send(Server.warnings.list(case.id)).all(it => it is :holder_not_mailed)
+
+    // A second account there would be a way round being disabled.
+    since = checkpoint()
+    anonymous().send(Server.account.join("Bo", typed, "a-password", none))
+    code = code_mailed_to("bo@xn--mller-kva.de", since)
+    expect anonymous().send(Server.account.join("Bo", typed, "a-password", code)) fails e
+      and e.message == "That email address already has an account."
+  })
+}
+
+test "whoever was served or joined while Chromium rewrote müller.de gets in by typing that"
+    with test_tabs {
+  set_time_limit(3m)
+  play(() => {
+    (case, had_joined) = (filed(), each(true, false))
+    case.give_to(case.olive)
+    rewritten = "bo@xn--mller-kva.de"
+    case.olive.send(case.serving(rewritten))
+    wait(10s)
+    _ = joined_at(if had_joined { rewritten } else { "bo@müller.de" }, rewritten)
+    bo = in_chromium(open_tab("/", browser: "bo"))
+    bo.type("Email", "bo@müller.de")
+    bo.type("Password", "a-password")
+    bo.click("Sign in")
+    expect bo.is_visible("D2027-0001: you're the holder")
   })
 }

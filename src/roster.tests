@@ -19,7 +19,7 @@ pub fn change_address(client: TestClient, name: Str, email: Text?) {
   _ = client.send(Server.roster.update(listed.id, change))
 }
 
-fn described(name: Str, email: Text? = none) -> Listing {
+pub fn described(name: Str, email: Text? = none) -> Listing {
   details = Details {
     name,
     based_in: "Geneva",
