@@ -1,8 +1,7 @@
 # Notes
 
 ## Open questions about the spec
-- **Should an officer who is picking five be told of conflicts, declines and missed answers in another officer's cases?** Today they aren't. The ticket counts every case, but the rules below let only a case's officer learn of those, and it doesn't lift them. So two officers may see different counts for one panelist.
-- **Should they be given the reason for a withdrawal from another officer's case?** Today it's counted and flagged, but with no reason, since a panelist who withdraws is told that only the case's officer will learn why.
+- **Should someone whose ß or ς Chromium once rewrote still sign in by typing it?** Today they don't. Whoever typed ann@straße.de to join got the code, and so the account, at ann@strasse.de, and has to type that. The desk can't tell them from someone who meant strasse.de, and it takes only the address that was typed.
 
 ## Rules that must always hold
 
@@ -15,6 +14,7 @@
 - **Panelists** are entries on the roster. An entry may have an address, which no other entry has, and whoever has confirmed it is that panelist, whether they join before or after. A panelist who is also an officer keeps what any officer sees.
 - **A panelist who is asked** sees only the reference, the domain name, the trademark, the sides' names and the time to answer.
 - **Being a panelist opens a case's papers only to whoever is appointed, and never after they withdraw.** Otherwise they can still read it once it's closed. They see no other candidate, no history, and not who sent a list.
+- **A complaint or a request** goes only to the address that was typed, and only whoever has confirmed that address gets the case.
 - **Mail about a case** goes only to those who are still in it. A side gets it even while its account is disabled.
 
 ### The case
@@ -74,7 +74,7 @@
 
 ## Other rules that a user would notice
 - The officer, and not the complainant, says who the holder is, by serving the complaint on an email address. Whoever has confirmed that address is the holder, whether they join before or after. Serving again corrects the address, or sets a new time to respond. An address that can't be mailed is refused.
-- An address is the same whatever its capitals, and however an accent is typed. The desk shows the spelling that it first had from an account or a service. But ann@müller.de and ann@xn--mller-kva.de are two addresses, so a holder joins with the one that their mail names.
+- An address is the same whatever its capitals, and however an accent is typed. So is a domain and its xn-- spelling, as in bo@müller.de and bo@xn--mller-kva.de, but straße.de isn't strasse.de. The desk shows the spelling that it first had from an account or a service. Where an earlier release saved an account or a roster entry under each spelling, both stay, and each account signs in by its own.
 - A complaint's domain name loses a leading "www.", unless all that follows is one label, or is co, com, net, org, gov, edu or ac and then a two-letter ending, as in www.co.uk. Saved complaints stand.
 - The 24 hours are counted from the instant of sending, so at 09:00:30 a deadline of 09:00 the next day is refused. Serving again can't keep a deadline that's less than 24 hours away. A new five's deadline may be earlier than the spent five's was.
 - A holder who has an invitation and hasn't accepted it hasn't joined. A service that was saved before the desk tracked its mail gets no warning about that mail.

@@ -107,7 +107,7 @@ pub Readers is Json
 // A side or a panelist is told of their case even if they have no account, or can't sign in.
 pub fn may_be_mailed(db: State, accounts: Members, id: Str, email: Str, readers: Readers) -> Bool {
   found = db.cases.get(id) else panic("a case is never removed")
-  place = place_in(found, email, is_serving_officer(accounts, email))
+  place = place_in(found, email, is_serving_officer(db, accounts, email))
   match readers {
     :any_place => place is not none
     :its_officer => place == :officer
@@ -115,16 +115,16 @@ pub fn may_be_mailed(db: State, accounts: Members, id: Str, email: Str, readers:
   }
 }
 
-fn is_serving_officer(accounts: Members, email: Str) -> Bool {
-  accounts.by_name(email) is some(account)
+fn is_serving_officer(db: State, accounts: Members, email: Str) -> Bool {
+  db.account_at(email, accounts) is some(account)
     and account.role >= Role.officer.rank()
     and not account.disabled
 }
 
-pub fn needs_new_officer(accounts: Members, case: Case) -> Bool {
+pub fn needs_new_officer(db: State, accounts: Members, case: Case) -> Bool {
   case.closing is none
     and case.officer is some(officer)
-    and not is_serving_officer(accounts, officer.email)
+    and not is_serving_officer(db, accounts, officer.email)
 }
 
 pub data Involvement { id: Text, case: Case, place: Place }

@@ -10,6 +10,11 @@ import ./state { database, State }
 
 pub fn name_of(db: State, user_id: Str) -> Text { db.people.get(user_id)?.name else "" }
 
+// The name under which whoever types this address joins, signs in or resets their password.
+pub fn login_for(typed_address: Str) -> Text {
+  database.state().account_name(typed_address, database.members())
+}
+
 pub data Me { name: Name, email: Text, is_officer: Bool, is_admin: Bool }
 
 export query me(user: User, db: State) -> Me {
@@ -40,16 +45,16 @@ export mutation join(
 
   if not anyone_may_join { fail calls.forbidden("You need an invitation to join.") }
   account_mail.check_can_send()
-  backend.sign_up_with_code(edit session, email, password, code, database, (draft, user) => {
-    address = draft.state.spelling_of(user.name, draft.tx.members)
-    draft.state.people.insert(user.id, Person(name, address))
+  login = login_for(email)
+  backend.sign_up_with_code(edit session, login, password, code, database, (draft, user) => {
+    draft.state.people.insert(user.id, Person(name, draft.state.spelling_of(email)))
   })
 }
 
 export mutation sign_in(edit session: Session, email: Text, password: Password) by anyone {
   safe to repeat
 
-  backend.sign_in(edit session, email, password, database)
+  backend.sign_in(edit session, login_for(email), password, database)
 }
 
 export mutation change_password(

@@ -216,7 +216,7 @@ test "an account that was saved with its domain as it was typed answers to both 
     anonymous().send(Server.account.join("Bo", typed, "a-password", none))
     code = code_mailed_to("bo@xn--mller-kva.de", since)
     expect anonymous().send(Server.account.join("Bo", typed, "a-password", code)) fails e
-      and e.message == "That email address already has an account."
+      and e.code == "taken"
   })
 }
 
@@ -235,5 +235,25 @@ test "whoever was served or joined while Chromium rewrote müller.de gets in by 
     bo.type("Password", "a-password")
     bo.click("Sign in")
     expect bo.is_visible("D2027-0001: you're the holder")
+  })
+}
+
+test "what isn't an address gets no code and no invitation" {
+  play(() => {
+    (typed, olive) = (each("ann", "ann@", "ann@a b.de", "ann@a\u{fe6b}b.de"), officer("olive"))
+    expect anonymous().send(Server.account.join("Ann", typed, "a-password", none)) fails e
+      and e.message == "That isn't a valid email address."
+    expect olive.send(Server.people.invite("Ann", typed, :party)) fails e and e.kind is :invalid
+  })
+}
+
+test "two accounts that were saved with two spellings of one address each answer to their own" {
+  play(() => {
+    _ = joined_at("bo@xn--mller-kva.de", "bo@xn--mller-kva.de")
+    kill()
+    start(["ADMIN_EMAIL=bo@müller.de"])
+    for typed in ["bo@müller.de", "bo@xn--mller-kva.de"] {
+      expect signed_in_at(typed).send(Server.account.me()).email == typed
+    }
   })
 }

@@ -89,7 +89,7 @@ pub fn desk_of(
 // A case whose officer has left is waiting for any other, whatever its stage.
 pub fn desk_row(db: State, accounts: Members, found: Involvement, now: Moment) -> Summary {
   var row = summary(db, found, now)
-  if found.place is :colleague and access.needs_new_officer(accounts, found.case) {
+  if found.place is :colleague and access.needs_new_officer(db, accounts, found.case) {
     row.is_your_move = true
   }
 

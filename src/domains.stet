@@ -38,9 +38,11 @@ fn is_label(label: Str) -> Bool {
 // A name in another script has several spellings, which all have one form in ASCII.
 pub fn are_same(a: Str, b: Str) -> Bool { in_ascii(a) == in_ascii(b) }
 
-// This borrows the conversion that mail uses.
-fn in_ascii(name: Str) -> Text {
-  plain = unicode.nfkc(name)
+// This borrows the conversion that mail uses, for which straße.de isn't strasse.de. A Chinese or
+// Japanese keyboard types its own full stop for a dot.
+pub fn in_ascii(name: Str) -> Text {
+  if name.is_ascii() { return name }
+  plain = unicode.nfkc(name).replace("。", ".")
   address = smtp.Address.parse_international("a@{plain}") else return plain
   address.with_ascii_domain().as_str().trim_prefix("a@")
 }

@@ -42,10 +42,10 @@ export mutation serve(
     fail calls.invalid("It's too late to change the holder, who already has a part in the case.")
   }
 
-  holder = Person(name, db.spelling_of(email.trim(), tx.members, but_case: id))
+  holder = Person(name, db.spelling_of(email, but_case: id))
   check_holder(case, holder.email)
-  check_can_get_in(tx, holder.email)
-  check_can_get_in(tx, case.complaint.complainant.email)
+  check_can_get_in(db, tx, holder.email)
+  check_can_get_in(db, tx, case.complaint.complainant.email)
   progress.check_gives_a_day(deadline, tx.now)
   if case.service is some(earlier) and deadline < earlier.response_due {
     fail calls.invalid("Serving again can't bring the time to respond forward.", field: "deadline")
@@ -80,8 +80,8 @@ fn check_holder(case: Case, email: Str) {
 
 // Until now the desk didn't know that these two were opponents, so one who is an officer may have
 // shut the other out.
-fn check_can_get_in(tx: Tx, email: Str) {
-  account = tx.members.by_name(email) else return
+fn check_can_get_in(db: State, tx: Tx, email: Str) {
+  account = db.account_at(email, tx.members) else return
   if account.disabled {
     fail calls.invalid(
       "{email} can't sign in. Have their account enabled, under People, and then serve."

@@ -1,9 +1,14 @@
 // Scenes run the real main on a simulated network, disk and clock.
+import server/rules
 import server/scenarios
+import server/store
 import ./account { joined }  // so that stet eval has it
+import ./records { Panelist }
 
 // Starts the server and runs a scene. Put any settings that the server needs here, as in "LIMIT=5".
-pub fn play(scene: fn()) {
+pub fn play(scene: fn()) { play_with(main, scene) }
+
+fn play_with(program: concurrent fn() -> u8, scene: fn()) {
   settings: [Str] = [
     "ADMIN_EMAIL=admin@example.com",
     "ADMIN_PASSWORD=a-password",
@@ -12,5 +17,28 @@ pub fn play(scene: fn()) {
     "SITE_URL=https://app.example",
   ]
 
-  scenarios.run(main, settings: settings, scene)
+  scenarios.run(program, settings: settings, scene)
+}
+
+// A store with no rules, which can save a roster as an earlier release might have.
+type OldState { panelists: store.Table<Text, Panelist> = store.Table() }
+
+OldState is store.Tables
+OldState is saved_state.Stored {
+  fn rules(_before: OldState, _after: OldState, edit _tx: saved_state.Tx) {}
+}
+
+// Runs a scene on a desk that had already saved these panelists, as "0", "1" and so on.
+pub fn play_with_roster(roster: [Panelist], scene: fn()) {
+  play_with(() => {
+    earlier = saved_state.Database<OldState>.new()
+    with saved_state.Store = earlier.open() {
+      earlier.change(rules.no_caller(), (db, _) => {
+        for i, panelist in roster { db.panelists.insert("{i}", panelist) }
+      })
+      earlier.close()
+    }
+
+    main()
+  }, scene)
 }

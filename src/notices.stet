@@ -147,7 +147,8 @@ fn send(mailer: mail_settings.Mailer, site_url: Href, job: jobs.Job<Notice>) -> 
     return false
   }
 
-  address = smtp.Address.parse_international(to) else fail jobs.give_up(error.other("bad address"))
+  address = smtp.Address.parse_international(records.mailbox(to))
+    else fail jobs.give_up(error.other("bad address"))
   link: Href = if readers is :its_panelist {
     "{site_url}/panel/{case_id}"
   } else {

@@ -25,7 +25,9 @@ pub fn add_first_admin() {
     database,
     Role.admin.rank(),
     (draft, admin) => {
-      address = draft.state.spelling_of(admin.name, draft.tx.members)
+      // An account under the domain's other spelling keeps that, or this one couldn't sign in.
+      has_twin = draft.state.account_at(admin.name, draft.tx.members) is not none
+      address = if has_twin { admin.name } else { draft.state.spelling_of(admin.name) }
       draft.state.people.insert(admin.id, Person("Admin", address))
     },
   )
@@ -47,13 +49,19 @@ export query list(staff: Staff) -> List<Account> {
   database.members().list().items.map(member => Account {
     id: member.id,
     name: account.name_of(database.state(), member.id),
-    email: member.name,
+    email: shown_address(database.state(), member),
     role: roles.with_rank(member.role),
     is_invited: member.invited,
     is_disabled: member.disabled,
     may_change: member.role < staff.role
       or (member.role == staff.role and staff.role >= Role.admin.rank() and member.id != staff.id),
   })
+}
+
+// An account's name has its domain in ASCII, in which few people would know it.
+fn shown_address(db: State, member: members.Member) -> Text {
+  saved = db.people.get(member.id)?.email else return member.name
+  if records.mailbox(saved) == saved { member.name } else { saved }
 }
 
 // Adds a member, and mails them a link. Until they've used it, inviting them again sends a new one.
@@ -69,10 +77,11 @@ data Invitation { name: Name, email: Text, role: Role }
 Invitation is backend.Change {
   fn save(self, staff: Staff, edit db: State, edit tx: Tx) {
     if @role is not :party { roles.check_at_least(staff.role, :admin) }
-    access.check_may_change_address(db, User.of_staff(staff), @email)
-    member = password_reset.invite(edit tx, @email, members.as_staff(staff), database)
+    address = db.account_name(@email, tx.members)
+    access.check_may_change_address(db, User.of_staff(staff), address)
+    member = password_reset.invite(edit tx, address, members.as_staff(staff), database)
     members.set_role(edit tx, member.id, @role.rank(), members.as_staff(staff), database)
-    db.people.put(member.id, Person(@name, db.spelling_of(member.name, tx.members)))
+    db.people.put(member.id, Person(@name, db.spelling_of(@email)))
   }
 }
 

@@ -8,6 +8,7 @@ import server/private_rows { Private }
 import ../share/outcomes { Outcome }
 import ../share/places { Place }
 import ../share/ranking { has_no_repeats, Ranking, Seat, slate_size }
+import ./domains
 import ./events { Event }
 
 // A form shows the message that follows each `where`.
@@ -41,9 +42,17 @@ pub fn Person.new(name: Name, email: Str) -> Person {
   Person { name, email: email.trim().lower_ascii() }
 }
 
-// Only one account can have an address, whatever its capitals, and whether an accented letter is
+// Where mail to this address goes: bo@xn--mller-kva.de for bo@müller.de.
+pub fn mailbox(email: Str) -> Text {
+  (name, some(domain)) = email.cut('@') else return email
+  "{name}@{domains.in_ascii(domain)}"
+}
+
+// Only one account can have a mailbox, whatever its capitals, and whether an accented letter is
 // typed as one character or two. This has to agree with server/members, as records.tests checks.
-pub fn address_key(email: Str) -> Text {
+pub fn address_key(typed: Str) -> Text {
+  email = mailbox(typed)
+
   // Folding would let a character such as the kelvin sign pass for a plain k.
   has_lookalike = email.char_list().any(c => c.utf8_size() > 1 and folded("{c}").size == 1)
   if has_lookalike { email.lower_ascii() } else { folded(email) }
@@ -58,7 +67,8 @@ pub fn is_same_address(a: Str, b: Str) -> Bool {
 }
 
 pub fn can_be_mailed(email: Str) -> Bool {
-  account.is_email(email) and smtp.Address.parse_international(email) is not none
+  address = mailbox(email)
+  account.is_email(address) and smtp.Address.parse_international(address) is not none
 }
 
 // Whoever has confirmed `email` is this panelist. They may have joined with another spelling of it,

@@ -42,21 +42,15 @@ export query list(user: User, db: State) -> List<Listed> {
 export mutation add(user: User, edit db: State, edit tx: Tx, listing: Listing) -> Text {
   access.check_may_change_roster(db, user)
   id = tx.new_id()
-  _ = save(edit db, tx, id, listing, true)
+  _ = save(edit db, id, listing, true)
   id
 }
 
-export mutation update(
-  user: User,
-  edit db: State,
-  edit tx: Tx,
-  id: Text,
-  change: Edit<Listing>,
-) -> Listing {
+export mutation update(user: User, edit db: State, id: Text, change: Edit<Listing>) -> Listing {
   access.check_may_change_roster(db, user)
   saved = access.panelist(db, user, id)
   listing = change.over(Listing { details: Details(saved), email: saved.email })
-  save(edit db, tx, id, listing, saved.is_available)
+  save(edit db, id, listing, saved.is_available)
 }
 
 export mutation set_available(user: User, edit db: State, id: Text, is_available: Bool) {
@@ -66,27 +60,28 @@ export mutation set_available(user: User, edit db: State, id: Text, is_available
 
 // Someone who was listed twice could be struck as one candidate and appointed as the other.
 // Returns the listing as it's saved.
-fn save(edit db: State, tx: Tx, id: Str, listing: Listing, is_available: Bool) -> Listing {
+fn save(edit db: State, id: Str, listing: Listing, is_available: Bool) -> Listing {
   Details { name, based_in, languages, background } = listing.details
   if db.panelists.find(it => it.name, records.roster_key(name)) is some((other, _))
       and other != id {
     fail calls.invalid("That name is on the roster already.", field: "details.name")
   }
 
-  email = address_for(db, tx, id, listing.email else "")
+  email = address_for(db, id, listing.email else "")
   db.panelists.put(id, Panelist { name, based_in, languages, background, is_available, email })
   Listing { ..listing, email }
 }
 
-fn address_for(db: State, tx: Tx, id: Str, typed: Str) -> Text? {
+fn address_for(db: State, id: Str, typed: Str) -> Text? {
   if typed.is_blank() { return none }
-  email = db.spelling_of(typed.trim(), tx.members).lower_ascii()
+  email = db.spelling_of(typed).lower_ascii()
   if not records.can_be_mailed(email) {
     fail calls.invalid("Enter an email address.", field: "email")
   }
 
-  if db.panelists.find(it => it.email, records.address_key(email)) is some((other, _))
-      and other != id {
+  key = records.address_key(email)
+  is_new = db.panelists.get(id)?.email.map(records.address_key) != key
+  if is_new and db.panelists.count_by(it => it.email, key) > 0 {
     fail calls.invalid("Another panelist has that address.", field: "email")
   }
 

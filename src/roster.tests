@@ -2,7 +2,7 @@ import test_tabs { css }
 import server/scenarios { TestClient }
 import ./account { joined, signed_in }
 import ./cast { filed, officer }
-import ./main { play }
+import ./main { play, play_with_roster }
 import ./people { id_of }
 
 with scenarios
@@ -86,6 +86,22 @@ test "no two panelists have the same address, however it's spelled, and it can b
     change_address(olive, "Chen", none)
     change_address(olive, "Ben", "CHEN@example.com")
     expect addresses(olive) == [none, some("éva@example.com"), some("chen@example.com")]
+  })
+}
+
+fn saved(name: Str, email: Text? = none) -> Panelist {
+  Details { based_in, languages, background, .. } = described(name).details
+  Panelist { name, based_in, languages, background, is_available: true, email }
+}
+
+test "two entries that were saved with two spellings of one address stay, and can be edited" {
+  play_with_roster([saved("Bo", "bo@müller.de"), saved("Bob", "bo@xn--mller-kva.de")], () => {
+    olive = officer("olive")
+    expect addresses(olive) == [some("bo@müller.de"), some("bo@xn--mller-kva.de")]
+    renaming = Edit.of(described("Bo", "bo@müller.de"), described("Bodil", "bo@müller.de"))
+    _ = olive.send(Server.roster.update("0", renaming))
+    change_address(olive, "Bob", none)
+    expect change_address(olive, "Bob", "bo@xn--mller-kva.de") fails e and e.field == "email"
   })
 }
 

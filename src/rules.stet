@@ -1,6 +1,7 @@
 // How the saved rows may change. Each rule compares the State before a change with the State after
 // it. They don't call the mutations' helpers, so that one slip can't change both. They do share
-// `choice.best` and `Round.ruled_out`, which have claims of their own, and `is_same_address`.
+// `choice.best` and `Round.ruled_out`, which have claims of their own, and the lookups and
+// comparisons of addresses.
 //
 // A closure is given a row as it `was` and as it will be `next`, and either may be none.
 import server/members { Member, Members }
@@ -45,6 +46,14 @@ pub fn parties_leave_the_roster_alone(before: State, after: State, author: Autho
     email = author.email else return true
     before.cases.all_with_key(it => it.party, email).values().all(case => case.closing is not none)
   })
+}
+
+pub fn nobody_is_listed_twice(before: State, after: State) -> Bool {
+  after.panelists.all_new_values(
+    before.panelists,
+    panelist => panelist.email.map(records.address_key),
+    key => after.panelists.count_by(it => it.email, key else return true) == 1,
+  )
 }
 
 // ## The case
@@ -146,8 +155,8 @@ pub fn served_sides_can_get_in(before: State, after: State, accounts: Members) -
     case = next else return true
     service = case.service else return true
     was?.service == service
-      or (can_get_in(accounts.by_name(service.holder.email))
-        and can_get_in(accounts.by_name(case.complaint.complainant.email)))
+      or (can_get_in(before.account_at(service.holder.email, accounts))
+        and can_get_in(before.account_at(case.complaint.complainant.email, accounts)))
   })
 }
 

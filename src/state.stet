@@ -1,5 +1,6 @@
 // What the server saves. Rows are held in memory, and each change is synced to a log on disk before
 // the reply is sent. Every change has to pass the rules below, which rules.stet spells out.
+import unicode
 import server/attachments
 import server/members
 import server/saved_state
@@ -11,7 +12,8 @@ import ./roles { Role }
 import ./rules
 
 pub type State {
-  pub people: store.Table<Text, Person> = store.Table(),  // by account id
+  // By account id.
+  pub people: store.Table<Text, Person, store.InMemory, PersonIndexes> = store.Table(),
   pub panelists: store.Table<Text, Panelist, store.InMemory, PanelistIndexes> = store.Table(),
   pub cases: store.Table<Text, Case, store.InMemory, CaseIndexes> = store.Table(),
 
@@ -36,24 +38,47 @@ pub fn State.lists_for(self, case_id: Str, round: Round) -> SealedLists {
   @lists.get((case_id, round.number)) else SealedLists {}
 }
 
+// Earlier releases let each spelling of a domain have an account, and each still finds its own.
+fn State.person_at(self, email: Str) -> (Text, Person)? {
+  found = @people.all_with_key(it => it.address, records.address_key(email)).to_list()
+  found.first_where(((_, person)) => unicode.equals_no_case(person.email, email)) else found.first()
+}
+
+pub fn State.account_at(self, email: Str, accounts: members.Members) -> members.Member? {
+  accounts.get((try @person_at(email)).0)
+}
+
+// What server/members calls the account at this address, or is to call a new one. That's its
+// mailbox, since members would take the domains νίκος.gr and νίκοσ.gr for one.
+pub fn State.account_name(self, typed: Str, accounts: members.Members) -> Text {
+  @account_at(typed.trim(), accounts)?.name else records.mailbox(typed.trim())
+}
+
 // Saved addresses are compared exactly, so each keeps the spelling that the desk first had for it,
 // whether that came with an account or with a service. Serving a case again may still correct one
 // that only that case has.
-pub fn State.spelling_of(self, email: Str, accounts: members.Members, but_case: Str = "") -> Text {
-  if accounts.by_name(email) is some(account) and @people.get(account.id) is some(person) {
-    return person.email
-  }
-
+pub fn State.spelling_of(self, typed: Str, but_case: Str = "") -> Text {
+  email = typed.trim()
+  if @person_at(email) is some((_, person)) { return person.email }
   served = @cases.all_with_key(it => it.holder, records.address_key(email)).limit(2).to_list()
   served.first_where(((id, _)) => id != but_case)?.1.service?.holder.email else email
 }
 
+pub data PersonIndexes { address: store.Index<Text> }
+
+pub PersonIndexes is store.Indexes<Text, Person> {
+  fn add_keys(edit self, _id: Text, person: Person) {
+    @address.add(records.address_key(person.email))
+  }
+}
+
+// Earlier releases told more spellings apart, so saved entries may share an address.
 pub data PanelistIndexes { name: store.Index<Text>, email: store.Index<Text> }
 
 pub PanelistIndexes is store.Indexes<Text, Panelist> {
   fn add_keys(edit self, _id: Text, panelist: Panelist) {
     @name.add_unique(records.roster_key(panelist.name))
-    if panelist.email is some(email) { @email.add_unique(records.address_key(email)) }
+    if panelist.email is some(email) { @email.add(records.address_key(email)) }
   }
 }
 
@@ -136,6 +161,8 @@ pub State is saved_state.Stored {
       "only an admin makes someone an officer or an admin",
       rules.admins_give_out_roles(tx),
     )
+
+    tx.guard_rule("nobody is put on the roster twice", rules.nobody_is_listed_twice(before, after))
 
     roster_is_kept = tx.keeps_rule(
       "only an officer changes the roster",

@@ -89,6 +89,15 @@ test "only an officer changes the roster" {
     == "only an officer changes the roster"
 }
 
+test "nobody is put on the roster twice" {
+  chen = Panelist { ..panelist("Chen"), email: "chen@müller.de" }
+  listed = after_edit(filed(), db => db.panelists.put("a", chen))
+  twin = Panelist { ..chen, name: "Wei", email: "chen@xn--mller-kva.de" }
+  expect broken_by("olive", filed(), db => db.panelists.put("b", twin)) == ""
+  expect broken_by("olive", listed, db => db.panelists.put(each("b", "new"), twin))
+    == "nobody is put on the roster twice"
+}
+
 test "a party to an open case doesn't change the roster" {
   as_holder = after_edit(served(), db => serve(edit db, "omar"))
   as_complainant = after_edit(filed(), db => db.cases.put("tea", complaint_by("omar")))
@@ -208,8 +217,10 @@ test "the holder isn't swapped once they have a say" {
 test "a complaint isn't served while a side is shut out" {
   name = each("cora", "hal", "sam")
   var tx = saved_state.fake_tx("olive", day(0), Role.officer.rank())
-  _ = members.add_account(edit tx, person(name).email, members.no_password(), database)
-  before = after_edit(filed(), db => give_case(edit db, "olive"))
+  account = members.add_account(edit tx, person(name).email, members.no_password(), database)
+  var before = after_edit(filed(), db => give_case(edit db, "olive"))
+  before.people.remove(name)
+  before.people.insert(account.id, person(name))
   after = after_edit(copy before, db => serve(edit db, "hal"))
   saved_state.run_rules(before, after, edit tx)
   expect tx.broken_rule.map(rule => "{rule.text()}")

@@ -4,7 +4,7 @@ import server/backend { User }
 import server/members { Members }
 import ../share/places { Place }
 import ./access
-import ./records { Case, Person }
+import ./records { Case }
 import ./state { database, State }
 
 pub type Warning =
@@ -34,18 +34,18 @@ fn audience(warning: Warning) -> Place {
 fn is_true(warning: Warning, db: State, accounts: Members, id: Str, case: Case) -> Bool {
   holder = case.service?.holder
   match warning {
-    :needs_new_officer => access.needs_new_officer(accounts, case)
+    :needs_new_officer => access.needs_new_officer(db, accounts, case)
     :holder_not_mailed => db.unmailed.has(id)
-    :holder_not_joined => holder is some(person) and not has_joined(accounts, person)
-    :complainant_disabled => is_disabled(accounts, case.complaint.complainant)
-    :holder_disabled => holder is some(person) and is_disabled(accounts, person)
+    :holder_not_joined => holder is some(person) and not has_joined(db, accounts, person.email)
+    :complainant_disabled => is_disabled(db, accounts, case.complaint.complainant.email)
+    :holder_disabled => holder is some(person) and is_disabled(db, accounts, person.email)
   }
 }
 
-fn has_joined(accounts: Members, person: Person) -> Bool {
-  accounts.by_name(person.email) is some(account) and not account.invited
+fn has_joined(db: State, accounts: Members, email: Str) -> Bool {
+  db.account_at(email, accounts) is some(account) and not account.invited
 }
 
-fn is_disabled(accounts: Members, person: Person) -> Bool {
-  accounts.by_name(person.email) is some(account) and account.disabled
+fn is_disabled(db: State, accounts: Members, email: Str) -> Bool {
+  db.account_at(email, accounts) is some(account) and account.disabled
 }

@@ -88,3 +88,17 @@ view AccountMenu(name: Str) {
 // An input and its label. If what's typed is refused, Stet puts the reason after the label, inside
 // the div.
 pub view Field(label: Str, ...input) {<div><label>{label} <input .../></label></div>}
+
+// This isn't `type="email"`, in which Chromium turns ann@straße.de into ann@strasse.de, and refuses
+// an accent before the @. The server trims the address and checks it.
+pub view EmailField(label: Str, ...input) {
+  <Field
+    label={label}
+    inputmode="email"
+    autocapitalize="none"
+    autocorrect="off"
+    spellcheck="false"
+    data-never-store=""
+    ...
+  />
+}

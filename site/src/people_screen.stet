@@ -8,7 +8,7 @@ import widgets/toasts
 import ../../src/account
 import ../../src/people { Account }
 import ../../src/roles { Role }
-import ./layout { Field, Shell }
+import ./layout { EmailField, Field, Shell }
 
 table title_of(role: Role) -> Str {
   :party   => "party"
@@ -92,7 +92,7 @@ view InviteDialog(is_admin: Bool, on.close) {
     >
       <h2>"Invite someone"</h2>
       <Field label="Their name" name="name" required autocomplete="off"/>
-      <Field label="Their email" name="email" type="email" required autocomplete="off"/>
+      <EmailField label="Their email" name="email" required autocomplete="off"/>
       <label>
         "Their role"
         <select name="role">

@@ -4,7 +4,7 @@ import icons { Icon }
 import extra/data_table
 import widgets/dialog
 import ../../src/roster { Listed, Listing }
-import ./layout { Field, Shell }
+import ./layout { EmailField, Field, Shell }
 
 const columns = [
   data_table.column("details.name", "Panelist", cell_class: "wrap", also_shows: [
@@ -122,9 +122,8 @@ view EditDialog(panelist: Listed, on.close) {
 
 view PanelistFields(edit draft: Draft<Listing>, on.cancel) {
   <Field label="Name" value={edit @draft.details.name} required autocomplete="off"/>
-  <Field
+  <EmailField
     label="Email"
-    type="email"
     value={edit @draft.email}
     autocomplete="off"
     placeholder="Lets them sign in, accept and decide"

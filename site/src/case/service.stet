@@ -4,7 +4,7 @@ import widgets/dialog
 import /src/cases { CaseFile }
 import /src/handling
 import ../deadlines { Deadline, DeadlineField }
-import ../layout { Field }
+import ../layout { EmailField, Field }
 import ./step { Step }
 
 pub view Serving(case: CaseFile) {
@@ -102,10 +102,9 @@ view ServiceForm(case: CaseFile, on.served, children: view()) {
         required
         autocomplete="off"
       />
-      <Field
+      <EmailField
         label="Holder's email"
         name="email"
-        type="email"
         value={case.holder?.email else ""}
         required
         autocomplete="off"
