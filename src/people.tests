@@ -1,7 +1,7 @@
 import test_tabs { open_tab }
 import server/scenarios { TestClient, anonymous, checkpoint }
 import ./account { joined, mailed_code, signed_in }
-import ./cast { filed, five, new_five, ranked, served }
+import ./cast { filed, five, new_five, officer, ranked, responded, served }
 import ./main { play }
 import ./people
 import ./reset
@@ -145,5 +145,32 @@ test "a party who is an admin can't change the accounts of the current five" wit
     expect case.cora.send(inviting) fails e and e.message.starts_with("They're in a case")
     case.olive.send(case.closing(:settled))
     case.cora.send(inviting)
+  })
+}
+
+const on_the_roster =
+  "They're on the roster, and you're a party to an open case, so you can't change their account."
+
+test "a party who is an admin can't shut out a panelist before the offer, until the case is closed"
+    with scenarios {
+  play(() => {
+    (case, admin, omar) = (responded(), signed_in("admin"), officer("omar"))
+    admin.send(Server.people.set_role(id_of(admin, "cora"), :admin))
+    for name in five { _ = add_panelist(case.olive, name, "{name}@example.com") }
+    _ = joined("chen")
+    chen = id_of(admin, "chen")
+    shutting_out = [
+      Server.people.set_disabled(chen, true),
+      Server.people.set_role(chen, :officer),
+      Server.people.invite("Ben", "ben@example.com", :party),
+    ]
+
+    for call in shutting_out {
+      expect case.cora.send(call) fails e and e.message == on_the_roster
+    }
+
+    for is_disabled in [true, false] { omar.send(Server.people.set_disabled(chen, is_disabled)) }
+    case.olive.send(case.closing(:settled))
+    for call in shutting_out { case.cora.send(call) }
   })
 }
