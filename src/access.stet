@@ -36,6 +36,7 @@ pub fn place_in(case: Case, email: Str, has_officers_role: Bool) -> Place? {
 pub fn check_may_change_account(db: State, user: User, account_id: Str) {
   claim if succeeds and db.people.row(account_id) is some(account) {
     not is_in_case_with(db, user, account.email)
+      and not could_hear_own_case(db, user, account.email)
   }
 
   check_may_change_address(db, user, db.people.get(account_id)?.email else return)
@@ -45,6 +46,7 @@ pub fn check_may_change_account(db: State, user: User, account_id: Str) {
 // An invitation does that too, since nobody can join at an address that has one.
 pub fn check_may_change_address(db: State, user: User, email: Str) {
   claim if succeeds { not is_in_case_with(db, user, email) }
+  claim if succeeds { not could_hear_own_case(db, user, email) }
 
   if email == person(db, user).email { return }
   if own_cases(db, user).any(found => found.case.closing is none and found.case.involves(email)) {
@@ -62,6 +64,21 @@ spec fn is_in_case_with(db: State, user: User, email: Str) -> Bool {
       and case.closing is none
       and (case.complaint.complainant.email == me or case.service?.holder.email == me)
       and case.involves(email)
+  }
+}
+
+// Whether this address is someone else's on the roster, while the user is a party to an open case.
+// Anyone there may yet be offered, even if they aren't taking cases today.
+spec fn could_hear_own_case(db: State, user: User, email: Str) -> Bool {
+  me = db.people.row(user.id)?.email else return false
+  is_a_party = any id: Text {
+    db.cases.row(id) is some(case)
+      and case.closing is none
+      and (case.complaint.complainant.email == me or case.service?.holder.email == me)
+  }
+
+  email != me and is_a_party and any id: Text {
+    db.panelists.row(id)?.email is some(listed) and records.is_same_address(listed, email)
   }
 }
 

@@ -37,6 +37,11 @@ claim before password_reset.invite(_, address, _, _) inside people.Invitation.sa
   access.check_may_change_address(email: address) returned _
 }
 
+// Those claims are about the functions that they name, so no other code may do these things.
+claim never uses members.disable except [people.set_disabled]
+claim never uses members.withdraw_invitation except [people.withdraw]
+claim never uses password_reset.invite except [people.Invitation.save]
+
 spec fn may_change(id: Str) -> Bool { access.check_may_change_account(account_id: id) returned _ }
 
 fn main() {

@@ -24,6 +24,7 @@ fn play_with(program: concurrent fn() -> u8, scene: fn()) {
 type OldState { panelists: store.Table<Text, Panelist> = store.Table() }
 
 OldState is store.Tables
+
 OldState is saved_state.Stored {
   fn rules(_before: OldState, _after: OldState, edit _tx: saved_state.Tx) {}
 }
@@ -36,6 +37,7 @@ pub fn play_with_roster(roster: [Panelist], scene: fn()) {
       earlier.change(rules.no_caller(), (db, _) => {
         for i, panelist in roster { db.panelists.insert("{i}", panelist) }
       })
+
       earlier.close()
     }
 
