@@ -10,7 +10,7 @@
 - **The complainant and the holder** see their case, its five candidates, their own list, whether the other side has sent one, and who has been appointed. Each can send and change its own list, and add evidence, and the holder can respond.
 - **A case officer** sees every case, keeps the roster of panelists, and can take a case. Only the officer who has a case can serve it, offer candidates, move a deadline, ask or appoint a panelist, pass one over, record a withdrawal, and close it as settled or dismissed.
 - **An admin** is a case officer who also gives out roles.
-- **An officer or an admin may be a party to a case,** and is only a party there. While it's open, they can't disable the other side, its officer or any of its current five, change their roles, or send or withdraw an invitation to their address. Nor can they change the roster. The holder is a party from when the complaint is served.
+- **An officer or an admin may be a party to a case,** and is only a party there. While it's open, they can't disable the other side, its officer, any of its current five or anyone whose address is on the roster, change their roles, or send or withdraw an invitation to their address. Nor can they change the roster. The holder is a party from when the complaint is served.
 - **Panelists** are entries on the roster. An entry may have an address, which no other entry has, and whoever has confirmed it is that panelist, whether they join before or after. A panelist who is also an officer keeps what any officer sees.
 - **A panelist who is asked** sees only the reference, the domain name, the trademark, the sides' names and the time to answer.
 - **Being a panelist opens a case's papers only to whoever is appointed, and never after they withdraw.** Otherwise they can still read it once it's closed. They see no other candidate, no history, and not who sent a list.

@@ -42,18 +42,47 @@ pub fn check_may_change_account(db: State, user: User, account_id: Str) {
   check_may_change_address(db, user, db.people.get(account_id)?.email else return)
 }
 
-// An officer who is a party could otherwise shut out the other side until its deadline had passed.
-// An invitation does that too, since nobody can join at an address that has one.
+// An officer who is a party could otherwise shut out the other side until its deadline had passed,
+// or a panelist until they'd been passed over. An invitation does that too, since nobody can join
+// at an address that has one.
 pub fn check_may_change_address(db: State, user: User, email: Str) {
   claim if succeeds { not is_in_case_with(db, user, email) }
   claim if succeeds { not could_hear_own_case(db, user, email) }
 
-  if email == person(db, user).email { return }
-  if own_cases(db, user).any(found => found.case.closing is none and found.case.involves(email)) {
+  me = person(db, user).email
+  if email == me { return }
+  own = open_cases_of(db, me)
+  if own.any(found => found.involves(email)) {
     fail calls.forbidden(
       "They're in a case in which you're a party, so you can't change their account."
     )
   }
+
+  if not own.is_empty() and is_on_roster(db, email) {
+    fail calls.forbidden(
+      "They're on the roster, and you're a party to an open case, so you can't change their account."
+    )
+  }
+}
+
+fn open_cases_of(db: State, party: Str) -> List<Case> {
+  claim every id: Text {
+    if db.cases.row(id) is some(case) and case.closing is none and case.sides().has(party) {
+      result.any(found => identical(found, case))
+    }
+  }
+
+  db.cases.all_with_key(it => it.party, party).values().filter(found => found.closing is none)
+}
+
+fn is_on_roster(db: State, email: Str) -> Bool {
+  claim every id: Text {
+    if db.panelists.row(id)?.email is some(listed) and records.is_same_address(listed, email) {
+      result
+    }
+  }
+
+  db.panelists.count_by(it => it.email, records.address_key(email)) > 0
 }
 
 // Whether this address is someone else's in an open case in which the user is a party.
@@ -92,8 +121,7 @@ pub fn roster(db: State, user: User) -> List<(Text, Panelist)> {
 // A party could otherwise shape the five that they'll be offered.
 pub fn check_may_change_roster(db: State, user: User) {
   check_is_officer(user)
-  own = db.cases.all_with_key(it => it.party, person(db, user).email).values()
-  if own.any(found => found.closing is none) {
+  if not open_cases_of(db, person(db, user).email).is_empty() {
     fail calls.forbidden("You're a party to an open case, so you can't change the roster.")
   }
 }

@@ -6,7 +6,7 @@ import ./main { play }
 import ./people
 import ./reset
 import ./roles { Role }
-import ./roster { add_panelist }
+import ./roster { add_panelist, change_address }
 
 // Returns someone whom the admin has invited, and their account's id.
 pub fn invited(name: Str, role: Role = :party) -> (TestClient, Text) {
@@ -140,6 +140,9 @@ test "a party who is an admin can't change the accounts of the current five" wit
     for seat in [1, 4] { case.olive.send(case.passing_over(seat)) }
     new_ids = new_five.map(name => add_panelist(case.olive, name, "{name}@example.com"))
     case.olive.send(case.offering(new_ids))
+    expect case.cora.send(Server.people.set_disabled(ids[2], true)) fails e
+      and e.message == on_the_roster
+    change_address(case.olive, "Chen", none)
     case.cora.send(Server.people.set_disabled(ids[2], true))
     inviting = Server.people.invite("Gus", "GUS@example.com", :party)
     expect case.cora.send(inviting) fails e and e.message.starts_with("They're in a case")
@@ -172,5 +175,31 @@ test "a party who is an admin can't shut out a panelist before the offer, until 
     for is_disabled in [true, false] { omar.send(Server.people.set_disabled(chen, is_disabled)) }
     case.olive.send(case.closing(:settled))
     for call in shutting_out { case.cora.send(call) }
+  })
+}
+
+test "nor can a holder touch an invitation on the roster, however it's spelled, while they're a party"
+    with scenarios {
+  play(() => {
+    (case, admin) = (served(), signed_in("admin"))
+    admin.send(Server.people.set_role(id_of(admin, "hal"), :officer))
+    ben = add_panelist(case.olive, "Ben", "ben@müller.de")
+    case.olive.send(Server.roster.set_available(ben, false))
+    inviting = Server.people.invite("Ben", each(" BEN@müller.de", "ben@xn--mller-kva.de"), :party)
+    expect case.hal.send(inviting) fails e and e.message == on_the_roster
+
+    case.olive.send(inviting)
+    invitee = admin.send(Server.people.list()).first_where(it => it.is_invited)?.id else ""
+    calls = [
+      copy inviting,
+      Server.people.set_disabled(invitee, true),
+      Server.people.withdraw(invitee),
+    ]
+    for call in calls {
+      expect case.hal.send(call) fails e and e.message == on_the_roster
+    }
+
+    case.olive.send(case.serving("nina@example.com"))
+    case.hal.send(calls[2])
   })
 }
