@@ -23,6 +23,7 @@
 - Nobody is on both sides of a case, or is the officer of their own. Nobody who was offered in a case takes it over.
 - A complaint isn't served while either side's account is disabled, or an invitation is holding the holder's address. The officer is told which, and has it put right first.
 - An open case warns its officer of each of these while it's true: the relay hasn't accepted the holder's mail for the latest service, the holder hasn't joined, or a side's account is disabled, saying which. The sides see none of them. Deadlines go on, and nothing is blocked.
+- An officer is told that a panelist's account is disabled: under their name when picking five, and in the case while they're named, asked or appointed. Only the case's officer gets that second warning. It blocks nothing, and no deadline moves.
 - While its officer is disabled or no longer an officer, an open case at any stage is on the To do of every officer who isn't a party to it, and tells them that it needs a new officer. Nobody is mailed.
 - Only the holder can respond, and a response is never changed.
 - A response and a closing are dated as they happen.

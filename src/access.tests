@@ -70,7 +70,7 @@ fn set_up_users(name: Str) -> Customer {
     staff: [copy admin, copy clerk],  // They may see every user's data.
     staff_only: [
       "/_calls/people/*", "/_calls/handling/*", "/_calls/offers/*", "/_calls/appointments/*",
-      "/_calls/roster/*", "/_calls/docket/desk",
+      "/_calls/roster/*", "/_calls/docket/desk", "/_calls/warnings/disabled_panelists",
     ],
     refused: [(signed_out, "/_calls/account/me"), (clerk, only_for_admins)],
     leavers: [(leaver, admin.new_call(Server.people.set_disabled(leaver_id, true)))],
@@ -128,6 +128,7 @@ fn take_through_a_case(
   })
 
   change_address(clerk, "Amara {name}", none)
+  _ = clerk.send(Server.warnings.disabled_panelists())
   case = ranked_case(name, "{name}.example", owner, holder, clerk, panelist_ids)
   clerk.send(case.asking(2))
   panelists[0].send(case.declining())

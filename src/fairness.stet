@@ -2,6 +2,7 @@
 // case and then makes the call that the page would, so it also shows that the call is accepted.
 import calls { Seen }
 import server/backend { Now, Tx, User }
+import server/members { Members }
 import server/private_rows { Private }
 import ../share/outcomes { Outcome }
 import ../share/ranking { Ranking }
@@ -17,6 +18,7 @@ import ./records { Case, Cause, Exclusion, Reason, Reasons, Request, Round }
 import ./state { State }
 import ./strangers
 import ./track_records { Flag }
+import ./warnings
 
 // choice.stet's claims are about any two lists. This says that they're the ones that were saved.
 pub fn officer_is_shown_whom_the_saved_lists_name(
@@ -46,6 +48,26 @@ fn is_true_of(pick: Pick, saved: Lists, round: Round) -> Bool {
     :appointed(seat) => round.appointed == seat
     :nobody_left => round.appointed is none and choice.best(saved, round.ruled_out()) is none
   }
+}
+
+pub fn officer_is_warned_just_while_whoever_is_shown_is_disabled(
+  db: State,
+  accounts: Members,
+  user: User,
+  now: Now,
+  id: Text,
+  name: Text,
+) -> ProofOnly<Bool> fails nothing {
+  claim result
+
+  file = cases.get(user, db, now, id) catch _ { return proof_only(true) }
+  shown = warnings.shown_to(user, db, accounts, now, id) catch _ { return proof_only(false) }
+  is_warned = shown.has(:panelist_disabled(name))
+  some(:named(seat) | :appointed(seat)) = file.selection?.pick else return proof_only(not is_warned)
+  round = db.cases.get(id)?.round else return proof_only(false)
+  panelist = round.candidates[seat].panelist
+  is_disabled = panelist.email is some(email) and db.account_at(email, accounts)?.disabled == true
+  proof_only(is_warned == (is_disabled and panelist.name == name and file.stage is not :closed))
 }
 
 // The page takes the seat from the selection, and the profile from the offer.

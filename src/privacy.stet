@@ -123,15 +123,17 @@ pub fn warnings_show_no_hidden_list(
   edit db: State,
   accounts: Members,
   user: User,
+  now: Now,
   id: Text,
   rewrite: Rewrite,
 ) -> ProofOnly<Bool> fails nothing {
   claim result
 
-  before = answer(() => warnings.shown_to(user, db, accounts, id))
+  before = answer(() => warnings.shown_to(user, db, accounts, now, id))
+  named = name_for(db, user, now, id)
   if not rewrite_hidden_list(edit db, user, rewrite) { return proof_only(true) }
-  after = answer(() => warnings.shown_to(user, db, accounts, id))
-  proof_only(identical(before, after))
+  after = answer(() => warnings.shown_to(user, db, accounts, now, id))
+  proof_only(identical(before, after) or name_for(db, user, now, id) != named)
 }
 
 // ## Conflicts, requests and answers
@@ -219,9 +221,9 @@ pub fn no_warning_shows_a_secret_step(
 ) -> ProofOnly<Bool> fails nothing {
   claim result
 
-  before = answer(() => warnings.shown_to(user, db, accounts, secret.case_id))
+  before = answer(() => warnings.shown_to(user, db, accounts, now, secret.case_id))
   if not add_secret(edit db, user, now, secret) { return proof_only(true) }
-  after = answer(() => warnings.shown_to(user, db, accounts, secret.case_id))
+  after = answer(() => warnings.shown_to(user, db, accounts, now, secret.case_id))
   proof_only(identical(before, after))
 }
 
@@ -420,10 +422,25 @@ pub fn a_side_is_shown_no_warning(
   db: State,
   accounts: Members,
   user: User,
+  now: Now,
   id: Text,
 ) -> ProofOnly<Bool> fails nothing {
   claim result
 
-  shown = warnings.shown_to(user, db, accounts, id) catch _ { return proof_only(true) }
+  shown = warnings.shown_to(user, db, accounts, now, id) catch _ { return proof_only(true) }
   proof_only(shown.is_empty() or not strangers.is_a_side(db, user, id))
+}
+
+pub fn only_its_officer_is_warned_of_a_panelist(
+  db: State,
+  accounts: Members,
+  user: User,
+  now: Now,
+  id: Text,
+) -> ProofOnly<Bool> fails nothing {
+  claim result
+
+  shown = warnings.shown_to(user, db, accounts, now, id) catch _ { return proof_only(true) }
+  if db.cases.get(id)?.officer?.email == db.people.get(user.id)?.email { return proof_only(true) }
+  proof_only(shown.all(it => it is :needs_new_officer))
 }

@@ -75,7 +75,7 @@ pub type OfficersCall =
 fn make(user: User, edit db: State, edit tx: Tx, now: Now, id: Text, call: Call) {
   match call {
     :open => _ = cases.get(user, db, now, id)
-    :list_warnings(accounts) => _ = warnings.shown_to(user, db, accounts, id)
+    :list_warnings(accounts) => _ = warnings.shown_to(user, db, accounts, now, id)
     :list_exhibits => _ = exhibits.list(user, db, id)
     :open_exhibit(exhibit_id) => _ = access.exhibit(db, user, id, exhibit_id)
     :respond(text) => complaints.respond(user, edit db, edit tx, id, text)

@@ -1,10 +1,9 @@
 // What an officer needs to know about an open case, and wouldn't otherwise notice. A warning blocks
 // nothing.
-import server/backend { User }
+import server/backend { Now, User }
 import server/members { Members }
-import ../share/places { Place }
 import ./access
-import ./records { Case }
+import ./records { Case, Panelist }
 import ./state { database, State }
 
 pub type Warning =
@@ -13,39 +12,57 @@ pub type Warning =
   | holder_not_joined
   | complainant_disabled
   | holder_disabled
+  | panelist_disabled(name: Text)
 
 // This isn't part of `cases.get`, since a query that takes `db` can't read the accounts.
-export query list(user: User, id: Text) -> List<Warning> {
-  shown_to(user, database.state(), database.members(), id)
+export query list(user: User, now: Now, id: Text) -> List<Warning> {
+  shown_to(user, database.state(), database.members(), now, id)
 }
 
-pub fn shown_to(user: User, db: State, accounts: Members, id: Str) -> List<Warning> {
+pub fn shown_to(user: User, db: State, accounts: Members, now: Moment, id: Str) -> List<Warning> {
   (case, place) = access.case(db, user, id)
-  if case.closing is not none { return [] }
-  Warning.all.filter(
-    warning => audience(warning) == place and is_true(warning, db, accounts, id, case)
-  )
-}
-
-fn audience(warning: Warning) -> Place {
-  if warning is :needs_new_officer { :colleague } else { :officer }
-}
-
-fn is_true(warning: Warning, db: State, accounts: Members, id: Str, case: Case) -> Bool {
-  holder = case.service?.holder
-  match warning {
-    :needs_new_officer => access.needs_new_officer(db, accounts, case)
-    :holder_not_mailed => db.unmailed.has(id)
-    :holder_not_joined => holder is some(person) and not has_joined(db, accounts, person.email)
-    :complainant_disabled => is_disabled(db, accounts, case.complaint.complainant.email)
-    :holder_disabled => holder is some(person) and is_disabled(db, accounts, person.email)
+  if place is :colleague and access.needs_new_officer(db, accounts, case) {
+    return [:needs_new_officer]
   }
+
+  if place is not :officer or case.closing is not none { return [] }
+  var shown = List<Warning>()
+  holder = case.service?.holder.email
+  if db.unmailed.has(id) { shown.push(:holder_not_mailed) }
+  if holder is some(email) and not has_joined(db, accounts, email) {
+    shown.push(:holder_not_joined)
+  }
+
+  if is_disabled(db, accounts, case.complaint.complainant.email) {
+    shown.push(:complainant_disabled)
+  }
+
+  if is_disabled(db, accounts, holder) { shown.push(:holder_disabled) }
+  if chosen(db, user, now, id, case) is some(panelist)
+      and is_disabled(db, accounts, panelist.email) {
+    shown.push(:panelist_disabled(panelist.name))
+  }
+
+  shown
+}
+
+// Whoever is named or appointed, as they were offered. Someone who has been asked is still named.
+fn chosen(db: State, user: User, now: Moment, id: Str, case: Case) -> Panelist? {
+  (:named(seat) | :appointed(seat)) = (try access.pick(db, user, id, now)) else return none
+  (try case.round).candidates[seat].panelist
+}
+
+// The ids of the panelists who can't sign in, for an officer who is picking five.
+export query disabled_panelists(user: User) -> List<Text> {
+  (db, accounts) = (database.state(), database.members())
+  roster = access.roster(db, user)
+  roster.filter(((_, panelist)) => is_disabled(db, accounts, panelist.email)).map(((id, _)) => id)
 }
 
 fn has_joined(db: State, accounts: Members, email: Str) -> Bool {
   db.account_at(email, accounts) is some(account) and not account.invited
 }
 
-fn is_disabled(db: State, accounts: Members, email: Str) -> Bool {
-  db.account_at(email, accounts) is some(account) and account.disabled
+fn is_disabled(db: State, accounts: Members, email: Text?) -> Bool {
+  db.account_at(email else return false, accounts)?.disabled == true
 }

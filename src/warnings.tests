@@ -4,11 +4,12 @@ import server/scenarios {
   Behavior, becomes_true, checkpoint, kill, set_peer, set_peer_behavior, start, wait,
 }
 import ./account { joined }
-import ./cast { Dispute, filed, noon_on_march, officer }
+import ./cast { Dispute, filed, five, noon_on_march, officer, ranked, responded }
 import ./handling
 import ./main { play }
 import ./notices { news_for }
 import ./people { id_of }
+import ./roster { add_panelist, change_address }
 
 with scenarios
 
@@ -88,6 +89,77 @@ test "only the case's officer is warned, and only while the case is open" {
     expect omar.send(asking) == [:holder_not_mailed]
     omar.send(case.closing(:settled))
     expect omar.send(asking).is_empty()
+  })
+}
+
+const chen_disabled = "Chen's account is disabled, so they can't sign in."
+
+test "the officer is told of a disabled panelist, when picking five and while he's named or asked"
+    with test_tabs {
+  set_time_limit(2m)
+  play(() => {
+    (case, omar, _) = (responded(), officer("omar"), joined("chen"))
+    for name in five { _ = add_panelist(case.olive, name, "{name}@example.com") }
+    omar.send(Server.people.set_disabled(id_of(omar, "chen"), true))
+    olive = case.olive.open_tab("{case.path()}/offer")
+    note = "Their account is disabled, so they can't sign in."
+    just_chen = [false, false, true, false, false]
+    expect olive.texts(css("tbody tr")).map(it => it.contains(note)) == just_chen
+    for name in five { olive.click("Add {name}") }
+    expect olive.texts(css(".candidate")).map(it => it.contains(note)) == just_chen
+    olive.click("Send the offer")
+    olive.click("Send it")
+    expect warnings_in(olive).is_empty()
+
+    case.cora.send(case.listing(case.cora, [4, 2, 1]))
+    case.hal.send(case.listing(case.hal, [2, 4, 1]))
+    expect becomes_true(15s, () => warnings_in(olive) == [chen_disabled])
+    olive.click("Ask them")
+    olive.click("Ask")
+    expect olive.is_visible("Waiting for an answer") and warnings_in(olive) == [chen_disabled]
+    for other in [copy case.cora, copy case.hal, copy omar] {
+      expect other.send(Server.warnings.list(case.id)).is_empty()
+    }
+
+    due = case.seen_by(case.olive).selection?.asked?.due
+    omar.send(Server.people.set_disabled(id_of(omar, "chen"), false))
+    expect becomes_true(15s, () => warnings_in(olive).is_empty())
+    expect case.seen_by(case.olive).selection?.asked?.due == due
+  })
+}
+
+test "the warning is about whoever is named or appointed now, at the address that was offered" {
+  play(() => {
+    (case, chen, _) = (ranked(has_addresses: true), joined("chen"), joined("ben"))
+    (olive, asking) = (copy case.olive, Server.warnings.list(case.id))
+    olive.send(Server.people.set_disabled(id_of(olive, "ben"), true))
+    olive.send(case.asking(2))
+    chen.send(case.accepting())
+    olive.send(case.confirming(2))
+    wait(10s)
+    expect olive.send(asking).is_empty()
+
+    olive.send(Server.people.set_disabled(id_of(olive, "chen"), true))
+    change_address(olive, "Chen", "wei@example.com")
+    expect olive.send(asking) == [:panelist_disabled("Chen")]
+    olive.send(case.withdrawing(2))
+    expect olive.send(asking) == [:panelist_disabled("Ben")]
+    olive.send(each(case.passing_over(1), case.closing(:settled)))
+    expect olive.send(asking).is_empty()
+  })
+}
+
+test "an invitation that was disabled is shown too, and only to officers" {
+  play(() => {
+    olive = officer("olive")
+    olive.send(Server.people.invite("Ben", "ben@xn--mller-kva.de", :party))
+    (ben, _) = (add_panelist(olive, "Ben", "ben@müller.de"), add_panelist(olive, "Amara"))
+    asking = Server.warnings.disabled_panelists()
+    expect olive.send(asking).is_empty()
+    invitee = olive.send(Server.people.list()).first_where(it => it.is_invited)?.id else ""
+    olive.send(Server.people.set_disabled(invitee, true))
+    expect olive.send(asking) == [ben]
+    expect joined("sam").send(asking) fails e and e.kind is :forbidden
   })
 }
 

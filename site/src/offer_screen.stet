@@ -9,6 +9,7 @@ import ../../share/ranking { slate_size }
 import ../../src/offers
 import ../../src/roster { Listed }
 import ../../src/track_records { TrackRecord }
+import ../../src/warnings
 import ./deadlines { DeadlineField }
 import ./layout { Shell }
 import ./profile { Profile }
@@ -16,6 +17,7 @@ import ./track_record { TrackRecordNote }
 
 view OfferScreen(id: Text) at "/cases/{id}/offer" in Shell {
   live pool = await Server.offers.pool(id)
+  live disabled_ids = await Server.warnings.disabled_panelists()
   var picked_ids = List<Text>()
 
   // Someone who stops taking cases meanwhile drops out of the five.
@@ -50,6 +52,7 @@ view OfferScreen(id: Text) at "/cases/{id}/offer" in Shell {
       <PoolTable
         panelists={@rest}
         records={@records}
+        disabled_ids={@disabled_ids}
         is_full={@picked.size >= slate_size}
         on.pick={@picked_ids.push(value)}
       />
@@ -68,6 +71,7 @@ view OfferScreen(id: Text) at "/cases/{id}/offer" in Shell {
           view row(panelist) {
             <div class="candidate">
               <span class="picked">{panelist.details.name}</span>
+              if @disabled_ids.has(panelist.id) { <DisabledNote/> }
               if @records.get(panelist.id) is some(record) { <TrackRecordNote record={record}/> }
             </div>
             <button
@@ -102,6 +106,7 @@ const columns = [
 view PoolTable(
   panelists: List<Listed>,
   records: Map<Text, TrackRecord>,
+  disabled_ids: List<Text>,
   is_full: Bool,
   on.pick: Text,
 ) {
@@ -114,6 +119,7 @@ view PoolTable(
         match field {
           "details.name" => <div>
             <Profile details={panelist.details}/>
+            if disabled_ids.has(panelist.id) { <DisabledNote/> }
             if records.get(panelist.id) is some(record) { <TrackRecordNote record={record}/> }
           </div>
           "open_cases" => "{panelist.open_cases}"
@@ -135,6 +141,10 @@ view PoolTable(
       "Withdrawals are from every case. Conflicts, declines and missed answers are only from yours."
     </small>
   </div>
+}
+
+view DisabledNote() {
+  <small class="warning shut-out">"Their account is disabled, so they can't sign in."</small>
 }
 
 view OfferForm(id: Str, picked: List<Listed>) {
