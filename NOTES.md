@@ -25,6 +25,7 @@
 - An open case warns its officer of each of these while it's true: the relay hasn't accepted the holder's mail for the latest service, the holder hasn't joined, or a side's account is disabled, saying which. The sides see none of them. Deadlines go on, and nothing is blocked.
 - An officer is told that a panelist's account is disabled: under their name when picking five, and in the case while they're named, asked or appointed. Only the case's officer gets that second warning. It blocks nothing, and no deadline moves.
 - While its officer is disabled or no longer an officer, an open case at any stage is on the To do of every officer who isn't a party to it, and tells them that it needs a new officer. Nobody is mailed.
+- Nobody but its author can read a complaint, a response or a decision that hasn't been sent, even on the same browser. Its form says beforehand how long it's kept and what erases it.
 - Only the holder can respond, and a response is never changed.
 - A response and a closing are dated as they happen.
 - The holder can't be swapped for someone else once they've responded or been offered candidates.

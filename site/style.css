@@ -20,6 +20,7 @@ textarea.long { min-height: 11rem }
 .numeral { display: grid; flex: none; place-items: center; width: 2rem; height: 2rem; border-radius: 50%; background: var(--secondary); font-weight: 700 }
 
 .written { max-width: 68ch; line-height: 1.65; white-space: pre-wrap; overflow-wrap: anywhere }
+.unsent:has(button) { width: min(48rem, 100% - 2rem); margin: 1.5rem auto 0; padding: 1rem; border: 1px solid var(--warning); border-radius: var(--radius) }
 
 .sign-in { width: 100%; max-width: 24rem; margin-inline: auto }
 .signed-out { visibility: hidden }

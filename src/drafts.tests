@@ -1,9 +1,10 @@
 // The long texts that people write, before they've sent them.
 import test_tabs { BrowserTab, css, TabStorageArea }
-import server/scenarios { TestClient, wait }
+import server/scenarios { TestClient, becomes_true, wait }
 import ./account { joined, sign_in_by_form }
 import ./cast { appointed, served }
 import ./main { play }
+import ./people { id_of }
 
 with scenarios, test_tabs
 
@@ -115,7 +116,7 @@ fn has_stored(tab: BrowserTab, text: Str) -> Bool {
   )
 }
 
-const how_long = "Until you send this, it's kept in this browser, for 30 days from when you signed in. It's erased sooner if you sign out, are signed out or someone else signs in here."
+const how_long = "Until you send this, it's kept in this browser, for 30 days from when you signed in. It's erased sooner if you sign out or are signed out, someone else signs in here, or the browser's data is cleared."
 
 test "the empty field says that signing out erases a paper, and the next person can't read it" {
   play(() => {
@@ -137,5 +138,92 @@ test "the empty field says that signing out erases a paper, and the next person 
     }
 
     expect tab.value("Grounds") == ""
+  })
+}
+
+test "a paper lasts as long as the field says, and a session that has ended leaves nothing" {
+  play(() => {
+    writer = writer_of(each(Paper.all))
+    var tab = writer.client.open_tab(writer.path)
+    tab.type(writer.field, writing)
+    tab.close()
+
+    // Chen signed in a day before he was appointed.
+    wait(24h * 28)
+    tab = writer.client.open_tab(writer.path)
+    expect tab.value(writer.field) == writing
+    tab.close()
+    wait(24h * 3)
+    tab = writer.client.open_tab(writer.path)
+    expect tab.is_visible("Sign in") and not has_stored(tab, writing)
+  })
+}
+
+test "a paper is kept until it has been sent, and no longer" {
+  play(() => {
+    paper = each(Paper.all)
+    writer = writer_of(paper)
+    tab = writer.client.open_tab(writer.path)
+    tab.type(writer.field, writing)
+    if paper is :grounds {
+      tab.type("Domain name", "tea.example")
+      tab.type("Trademark", "TEA")
+      tab.click("Cancel the name")
+      tab.reload()
+      tab.click("File the complaint")
+      expect tab.is_visible("Cancellation of the name")
+    } else {
+      if paper is :decision { tab.click("The complaint is denied") }
+      tab.click("Send the {paper.name}")
+      tab.click("Cancel")
+      tab.reload()
+      tab.click("Send the {paper.name}")
+      tab.click("Send it")
+    }
+
+    wait(5s)
+    expect tab.texts(css(".written")).has(writing) and not has_stored(tab, writing)
+  })
+}
+
+test "a paper can still be copied once its case has been closed" {
+  play(() => {
+    case = served()
+    hal = case.hal.open_tab(case.path())
+    hal.type("Your response", writing)
+    hal.close()
+    case.olive.send(case.closing(:settled))
+    tab = case.hal.open_tab(case.path())
+    expect not tab.is_visible("Send the response") and tab.screen().contains(writing)
+  })
+}
+
+test "Cancel erases a complaint, as its form says" {
+  play(() => {
+    tab = joined("cora").open_tab("/file")
+    expect tab.has_text(css("form"), "{how_long} Cancel erases it too.")
+    tab.type("Grounds", writing)
+    tab.click("Cancel")
+    tab.click("File a complaint")
+    expect tab.value("Grounds") == "" and tab.value("Trademark owner") == "cora"
+  })
+}
+
+test "the longest response is kept, and goes when someone else signs in over an ended session" {
+  set_time_limit(2m)
+  play(() => {
+    (case, _) = (served(), joined("sam"))
+    tab = case.hal.open_tab(case.path())
+    longest = "\u{20BB7}".repeat(40_000 - writing.size) + writing
+    tab.paste("Your response", longest)
+    tab.reload()
+    expect tab.value("Your response") == longest
+
+    case.olive.send(Server.people.set_disabled(id_of(case.olive, "hal"), true))
+    expect becomes_true(1m, () => tab.is_visible("Your session has ended."))
+    expect not tab.screen().contains(writing)
+    sign_in_by_form(tab, "sam", "a-password")
+    expect tab.is_visible("Account menu")
+    expect not tab.screen().contains(writing) and not has_stored(tab, writing)
   })
 }

@@ -14,7 +14,8 @@ import ./reset_screens
 import ./roster_screen
 import ./welcome { Welcome }
 
-const config = site.Config {}
+// Otherwise an unsent paper would stay in the browser, where the next person could dig it out.
+const config = site.Config { erase_unsent_at_sign_out: true }
 
 // This takes a screen's place if there's no such address, or if a query that the screen awaits is
 // refused.

@@ -1,5 +1,6 @@
 // What the screens share.
 import avatar { Avatar }
+import drafts
 import icons { Icon }
 import router
 import widgets/dialog
@@ -63,6 +64,8 @@ pub view Shell(children: view()) in Layout {
       </nav>
       <AccountMenu name={@me.name}/>
     </header>
+    // A paper whose form has gone, as when the case was closed, can still be copied.
+    <div class="unsent"><drafts.UnsavedDrafts/></div>
     children()
   </div>
 }

@@ -1,9 +1,12 @@
 // What the two sides have written, and the form in which the holder responds.
+import drafts
+import editing { Draft }
 import locale
 import widgets/dialog
 import /src/cases { CaseFile, Paper }
 import /src/complaints
 import /src/records { Statement }
+import ../unsent { HowLongKept }
 
 pub view Papers(case: CaseFile) {
   <PaperText title="The complaint" author={case.complainant.name} paper={case.complaint}/>
@@ -28,17 +31,27 @@ pub view PaperText(title: Str, author: Str, paper: Paper) {
 }
 
 view ResponseForm(case: CaseFile) {
-  fn respond(text: Statement) {
+  var draft = Draft<Statement>.blank()
+
+  // Returns whether it was sent.
+  fn respond(text: Statement) -> Bool {
     detail = "The complainant will read it, and it can't be changed."
-    if await dialog.confirm("Send your response?", detail, accept: "Send it") {
-      await Server.complaints.respond(case.id, text)
-    }
+    if not await dialog.confirm("Send your response?", detail, accept: "Send it") { return false }
+    await Server.complaints.respond(case.id, text)
+    true
   }
 
-  <form class="card full" key={case.id} on.submit={await respond(form)}>
+  <form
+    class="card full"
+    edits={edit @draft}
+    key={case.id}
+    on.submit={if await respond(form) { form.reset() }}
+  >
     <div>
-      <label>"Your response" <textarea name="text" class="long" required></textarea></label>
+      <label>"Your response" <textarea value={edit @draft} class="long" required></textarea></label>
+      <HowLongKept/>
     </div>
+    <drafts.Autosave name="response"/>
     <footer>
       if case.stage is not :responding {
         <small class="warning">

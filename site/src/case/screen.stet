@@ -56,7 +56,8 @@ view Record(case: CaseFile) {
     view label(tab) { {tab.title} }
   </tabs.Tabs>
   <tabs.Panel id="record">
-    // The papers stay drawn, so that a look at the history doesn't lose a half-written response.
+    // The papers stay drawn, so that a half-written response doesn't count as one whose form has
+    // gone.
     <div class="papers" hidden={@shown is not :papers}><Papers case={case}/></div>
     if @shown is :evidence { <Evidence case={case}/> }
     if @shown is :history { <Timeline happenings={case.history}/> }

@@ -1,4 +1,6 @@
 // What an appointed panelist reads and does.
+import drafts
+import editing { Draft }
 import icons
 import locale
 import router
@@ -12,6 +14,7 @@ import ../case/papers { PaperText }
 import ../case/step { Step }
 import ../deadlines { Deadline }
 import ../reason_dialog { ReasonDialog }
+import ../unsent { HowLongKept }
 
 pub view Sitting(brief: Brief, papers: Papers) {
   var is_withdrawing = false
@@ -52,26 +55,47 @@ pub view Record(brief: Brief, papers: Papers) {
   <article class="stack"><h2>"The evidence"</h2><ExhibitList case_id={brief.id}/></article>
 }
 
+data Decision { outcome: Outcome, reasons: Reasons }
+
 pub view DecisionForm(id: Str, decisions: List<Outcome>) {
-  fn decide(outcome: Outcome, reasons: Reasons) {
-    detail = "{outcome.title}. That closes the case, and can't be changed."
-    if await dialog.confirm("Send your decision?", detail, accept: "Send it") {
-      await Server.panel.decide(id, outcome, reasons)
-    }
+  var draft = Draft<Decision>.blank()
+
+  // Returns whether it was sent.
+  fn decide(decision: Decision) -> Bool {
+    detail = "{decision.outcome.title}. That closes the case, and can't be changed."
+    if not await dialog.confirm("Send your decision?", detail, accept: "Send it") { return false }
+    await Server.panel.decide(id, decision.outcome, decision.reasons)
+    true
   }
 
-  <form class="card full" key={id} on.submit={await decide(form)}>
+  <form
+    class="card full"
+    edits={edit @draft}
+    key={id}
+    on.submit={if await decide(form) { form.reset() }}
+  >
     <hgroup><h2>"Your decision"</h2><p>"Everyone in the case will read your reasons."</p></hgroup>
-    <fieldset name="outcome" aria-label="Outcome">
+    <fieldset aria-label="Outcome">
       for outcome in decisions {
         <label>
-          <input type="radio" name="outcome" value={outcome.name} required/>{outcome.title}
+          <input
+            type="radio"
+            name="outcome"
+            value={outcome.name}
+            checked={edit @draft.outcome}
+            required
+          />
+          {outcome.title}
         </label>
       }
     </fieldset>
     <div>
-      <label>"Your reasons" <textarea name="reasons" class="long" required></textarea></label>
+      <label>
+        "Your reasons" <textarea value={edit @draft.reasons} class="long" required></textarea>
+      </label>
+      <HowLongKept/>
     </div>
+    <drafts.Autosave name="decision"/>
     <footer><button class="primary">"Send the decision"</button></footer>
   </form>
 }
