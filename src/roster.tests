@@ -62,6 +62,21 @@ test "nobody is on the roster twice" {
   })
 }
 
+const name_is_taken = "That name is on the roster already."
+
+test "a name with another kind of space, or a character that doesn't show, is the same name" {
+  play(() => {
+    olive = officer("olive")
+    for name in ["Chen Wei", "山田 太郎"] { _ = add_panelist(olive, name) }
+    other = add_panelist(olive, "Chen Weil")
+    for name in ["Chen\u{a0}Wei", "Chen\u{200b} Wei", "山田\u{3000}太郎"] {
+      expect add_panelist(olive, name) fails e and e.message == name_is_taken
+      renaming = Server.roster.update(other, Edit.of(described("Chen Weil"), described(name)))
+      expect olive.send(renaming) fails e and e.message == name_is_taken
+    }
+  })
+}
+
 fn addresses(client: TestClient) -> List<Text?> {
   client.send(Server.roster.list()).map(it => it.email)
 }
