@@ -37,3 +37,37 @@ test "an answer is overdue from the instant that it's due" {
   request = Request { seat: 0, answer_due: due }
   expect request.answer(due - 1ms) == :awaited and request.answer(due) == :overdue
 }
+
+fn chars_in(ranges: List<Int>?) -> List<Char> {
+  bounds = ranges else panic("Unicode has that")
+  var chars = List<Char>()
+  for pair in bounds.chunks(2) {
+    for code in pair[0]..=pair[1] { chars.push(Char(u32(code))) }
+  }
+
+  chars
+}
+
+// The characters come from Unicode's own lists, and the braille blank is one that it leaves out.
+test "no kind of space, and no character that doesn't show, makes a name another" {
+  spaces = chars_in(unicode.property_ranges("White_Space")) + ['\u{2800}']
+  for space in spaces {
+    expect roster_key("{space}Zoë{space}{space}Wei{space}") == roster_key("Zoë Wei")
+    expect roster_key("Zoë{space}Wei") != roster_key("ZoëWei")
+  }
+
+  unseen = chars_in(unicode.property_ranges("Default_Ignorable_Code_Point"))
+    + chars_in(unicode.category_ranges("Cc")).filter(it => not spaces.has(it))
+  for c in unseen {
+    expect roster_key("{c}Z{c}oe{c}\u{308}{c} {c} Wei {c}") == roster_key("Zoë Wei")
+  }
+}
+
+test "every letter, digit and sign that shows does" {
+  set_time_limit(2m)
+  ignorable = Set.of(chars_in(unicode.property_ranges("Default_Ignorable_Code_Point")))
+  shown = chars_in(unicode.category_ranges(each("Lu", "Ll", "Nd", "Mn", "Pd", "Po")))
+  for c in shown.filter(it => not ignorable.has(it)) {
+    expect roster_key("Chen Wei{c}") != roster_key("Chen Wei")
+  }
+}

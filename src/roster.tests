@@ -120,6 +120,21 @@ test "two entries that were saved with two spellings of one address stay, and ca
   })
 }
 
+test "a name that was saved twice stays, and either entry can be edited or renamed" {
+  names: List<Text> = ["Chen Wei", "Chen\u{a0}Wei"]
+  play_with_roster(names.map(name => saved(name)), () => {
+    (olive, i) = (officer("olive"), each(0..2))
+    expect olive.send(Server.roster.list()).map(it => Text(it.details.name)) == names
+    olive.send(Server.roster.set_available("{i}", false))
+    change_address(olive, names[i], "chen@example.com")
+    listing = described(names[i], "chen@example.com")
+    swapping = Server.roster.update("{i}", Edit.of(listing, described(names[1 - i])))
+    expect olive.send(swapping) fails e and e.message == name_is_taken
+    expect add_panelist(olive, "CHEN WEI") fails e and e.message == name_is_taken
+    _ = olive.send(Server.roster.update("{i}", Edit.of(listing, described("Chen Wei Jr"))))
+  })
+}
+
 test "an officer gives a panelist an address, and takes it away" with test_tabs {
   play(() => {
     olive = officer("olive")
