@@ -97,7 +97,7 @@
 - There, a panelist is flagged for each other case that shares a side's address with this one, in either role, and in which they had a conflict, declined or withdrew. A flag gives the reference, what happened and the reason, highest reference first. Counts and flags stay with someone who is added to the five, or drawn at random.
 - Withdrawals are counted and flagged from every case. The rest, and every reason, come from the cases that the officer has now, or had when they closed, so they go with a case that's taken over.
 - A deadline that's 48 hours away or more has its time left in days, to the nearest, and half a day rounds up.
-- No two panelists on the roster have the same name.
+- Nobody is added to the roster, or renamed, with another entry's name. Capitals, the kind and number of spaces, and characters that don't show make no difference to a name. Two entries that were already saved with one name stay, and can be edited or renamed.
 - Both sides are mailed when the complaint is served, candidates are offered, the deadline for the lists moves or passes, a panelist is appointed or withdraws, and the case is closed. The officer is mailed when it's their turn. A side that hasn't sent a list is reminded a day before it's due. A mail that can't be sent is tried again for about 90 days, so mails may arrive out of order.
 - Only the case's officer sees the reason for a conflict, for declining or for a withdrawal. The officer can record a withdrawal for any panelist, with an address or not.
 - A panelist is mailed when they're asked or appointed, a day before their decision is due, when that date moves, and when a case that they're hearing is closed. A date that's moved to less than a day away gets no reminder. They aren't mailed when their request ends or the officer records their withdrawal, so the officer tells them.

@@ -82,8 +82,22 @@ pub data Panelist {
   email: Text? = none,
 }
 
-// Names that differ only in case or in spacing are the same name.
-pub fn roster_key(name: Str) -> Text { unicode.name_key(name.words().list().join(" ")) }
+// Names that differ only in case, in spacing or in characters that don't show are the same name.
+pub fn roster_key(name: Str) -> Text {
+  var shown = ""
+  for c in name.chars {
+    if c.is_space() or c == braille_blank {
+      shown.push(' ')
+    } else if not unicode.is_default_ignorable(c) and unicode.category(c) is not :control {
+      shown.push_char(c)
+    }
+  }
+
+  unicode.name_key(shown.words().list().join(" "))
+}
+
+// This is drawn as a space, though Unicode doesn't count it as one.
+const braille_blank: Char = '\u{2800}'
 
 pub type Remedy = transfer | cancellation
 

@@ -62,8 +62,8 @@ export mutation set_available(user: User, edit db: State, id: Text, is_available
 // Returns the listing as it's saved.
 fn save(edit db: State, id: Str, listing: Listing, is_available: Bool) -> Listing {
   Details { name, based_in, languages, background } = listing.details
-  if db.panelists.find(it => it.name, records.roster_key(name)) is some((other, _))
-      and other != id {
+  namesakes = db.panelists.all_with_key(it => it.name, records.roster_key(name)).keys()
+  if db.panelists.get(id)?.name != name and namesakes.any(other => other != id) {
     fail calls.invalid("That name is on the roster already.", field: "details.name")
   }
 

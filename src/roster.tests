@@ -51,18 +51,18 @@ test "an officer adds a panelist, edits them, and marks them as not taking cases
   })
 }
 
+const name_is_taken = "That name is on the roster already."
+
 test "nobody is on the roster twice" {
   play(() => {
     olive = officer("olive")
     (_, ben) = (add_panelist(olive, "Amara Okafor"), add_panelist(olive, "Ben Ito"))
-    taken = "That name is on the roster already."
-    expect add_panelist(olive, " amara  OKAFOR") fails e and e.message == taken
+    expect add_panelist(olive, " amara  OKAFOR") fails e and e.message == name_is_taken
     renaming = Edit.of(described("Ben Ito"), described("Amara Okafor"))
-    expect olive.send(Server.roster.update(ben, renaming)) fails e and e.message == taken
+    expect olive.send(Server.roster.update(ben, renaming)) fails e and e.message == name_is_taken
+    _ = olive.send(Server.roster.update(ben, Edit.of(described("Ben Ito"), described("Ben ITO"))))
   })
 }
-
-const name_is_taken = "That name is on the roster already."
 
 test "a name with another kind of space, or a character that doesn't show, is the same name" {
   play(() => {

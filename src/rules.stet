@@ -49,7 +49,13 @@ pub fn parties_leave_the_roster_alone(before: State, after: State, author: Autho
 }
 
 pub fn nobody_is_listed_twice(before: State, after: State) -> Bool {
-  after.panelists.all_new_values(
+  names_differ = after.panelists.all_new_values(
+    before.panelists,
+    panelist => panelist.name,
+    name => after.panelists.count_by(it => it.name, records.roster_key(name)) == 1,
+  )
+
+  names_differ and after.panelists.all_new_values(
     before.panelists,
     panelist => panelist.email.map(records.address_key),
     key => after.panelists.count_by(it => it.email, key else return true) == 1,

@@ -72,12 +72,13 @@ pub PersonIndexes is store.Indexes<Text, Person> {
   }
 }
 
-// Earlier releases told more spellings apart, so saved entries may share an address.
+// Earlier releases told more spellings apart, so saved entries may share a name or an
+// address. A rule keeps new ones apart.
 pub data PanelistIndexes { name: store.Index<Text>, email: store.Index<Text> }
 
 pub PanelistIndexes is store.Indexes<Text, Panelist> {
   fn add_keys(edit self, _id: Text, panelist: Panelist) {
-    @name.add_unique(records.roster_key(panelist.name))
+    @name.add(records.roster_key(panelist.name))
     if panelist.email is some(email) { @email.add(records.address_key(email)) }
   }
 }

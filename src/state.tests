@@ -92,7 +92,10 @@ test "only an officer changes the roster" {
 test "nobody is put on the roster twice" {
   chen = Panelist { ..panelist("Chen"), email: "chen@müller.de" }
   listed = after_edit(filed(), db => db.panelists.put("a", chen))
-  twin = Panelist { ..chen, name: "Wei", email: "chen@xn--mller-kva.de" }
+  twin = each(
+    Panelist { ..chen, name: "Wei", email: "chen@xn--mller-kva.de" },
+    Panelist { ..chen, name: "Chen\u{200b}", email: none },
+  )
   expect broken_by("olive", filed(), db => db.panelists.put("b", twin)) == ""
   expect broken_by("olive", listed, db => db.panelists.put(each("b", "new"), twin))
     == "nobody is put on the roster twice"
