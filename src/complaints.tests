@@ -127,6 +127,23 @@ test "a complaint is filed against the name that it's about, even if that name i
   })
 }
 
+test "a pasted web address is filed without its query, fragment or port" {
+  play(() => {
+    cora = joined("cora")
+    for pasted in [
+      "https://c.example?x=1", "https://d.example#x", "e.example:8080",
+      "https://www.f.example:8080/x",
+    ] {
+      _ = cora.send(Server.complaints.file(complaint_about(pasted)))
+    }
+
+    expect cora.send(Server.docket.mine()).reversed().map(it => it.domain)
+      == ["c.example", "d.example", "e.example", "f.example"]
+    expect cora.send(Server.complaints.file(complaint_about("a@b.example"))) fails e
+      and e.field == "domain"
+  })
+}
+
 test "an account has at most 50 complaints waiting to be served" {
   set_time_limit(2m)
   play(() => {
