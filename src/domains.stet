@@ -63,6 +63,19 @@ test "a registered name is read as itself, with or without a www in front" {
   }
 }
 
+// `rest` is anything at all, such as another address.
+test "a web address is read as its host, and never as anything else in it" (rest: Text) {
+  for start in ["", "http://", "HTTPS://www."] {
+    for port in ["", ":80", ".:65535"] {
+      for end in ["", "/{rest}", "?{rest}", "#{rest}", "?to=a@b.example:1/", "#a.example/"] {
+        expect parse("{start}tea.example{port}{end}") == "tea.example"
+        expect parse("{start}a.example{port}@tea.example{end}") is none
+        expect parse("{start}tea.example{port}:x{end}") is none
+      }
+    }
+  }
+}
+
 test "a name that only resembles such an ending loses its www" {
   name = each("co.com", "com.shop", "coo.uk", "me.uk", "co.u", "co.u2", "co.uk.com", "co.co.uk")
   expect parse("www.{name}") == name
