@@ -77,6 +77,7 @@
 ## Other rules that a user would notice
 - The officer, and not the complainant, says who the holder is, by serving the complaint on an email address. Whoever has confirmed that address is the holder, whether they join before or after. Serving again corrects the address, or sets a new time to respond. An address that can't be mailed is refused.
 - An address is the same whatever its capitals, and however an accent is typed. So is a domain and its xn-- spelling, as in bo@müller.de and bo@xn--mller-kva.de, but straße.de isn't strasse.de. The desk shows the spelling that it first had from an account or a service. Where an earlier release saved an account or a roster entry under each spelling, both stay, and each account signs in by its own.
+- A pasted web address is filed as its domain name, without any port, path, query or fragment. One with a user name is refused.
 - A complaint's domain name loses a leading "www.", unless all that follows is one label, or is co, com, net, org, gov, edu or ac and then a two-letter ending, as in www.co.uk. Saved complaints stand.
 - The 24 hours are counted from the instant of sending, so at 09:00:30 a deadline of 09:00 the next day is refused. Serving again can't keep a deadline that's less than 24 hours away. A new five's deadline may be earlier than the spent five's was.
 - A holder who has an invitation and hasn't accepted it hasn't joined. A service that was saved before the desk tracked its mail gets no warning about that mail.

@@ -5,7 +5,10 @@ import unicode
 // Returns the name in lower case, without the rest of a web address, or none if it isn't one.
 pub fn parse(typed: Str) -> Text? {
   address = unicode.lower(unicode.trim(typed))
-  host = address.trim_prefix("https://").trim_prefix("http://").cut('/').0.trim_suffix(".")
+  rest_of_url = address.trim_prefix("https://").trim_prefix("http://")
+  (written, port) = rest_of_url.cut('/').0.cut('?').0.cut('#').0.cut(':')
+  if port is some(digits) and digits.parse_digits(10) is none { return none }
+  host = written.trim_suffix(".")
   name = if host.strip_prefix("www.") is some(rest) and not is_ending(rest) { rest } else { host }
   labels = name.split('.').list()
   ending = try labels.last()
