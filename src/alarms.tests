@@ -1,5 +1,5 @@
 import test_tabs { css }
-import server/scenarios { becomes_true, checkpoint, kill, start, wait }
+import server/scenarios { becomes_true, checkpoint, kill, move_clock, start, wait }
 import ./cast { noon_on_march, offered, ranked, served }
 import ./main { play }
 import ./notices { news_for }
@@ -63,5 +63,22 @@ test "a screen that's open moves on when the deadline passes" with test_tabs {
     tab = case.hal.open_tab(case.path())
     expect tab.is_visible("Send my list")
     expect becomes_true(2m, () => tab.texts(css(".step h2")) == ["The lists have closed"])
+  })
+}
+
+test "the deadline is recorded and mailed once, though the officer asks at that very instant" {
+  play(() => {
+    case = offered(has_addresses: true)
+    wait(74h)
+    since = checkpoint()
+
+    // No time passes, so the alarm hasn't rung.
+    move_clock(noon_on_march(4) - Clock.now())
+    case.olive.send(case.asking(0))
+    wait(1h)
+    for (name, side) in [("cora", copy case.cora), ("hal", copy case.hal)] {
+      expect case.seen_by(side).history.count(it => it.text == lists_overdue) == 1
+      expect news_for(name, since) == [lists_overdue]
+    }
   })
 }
