@@ -1,9 +1,13 @@
+import calls { ExportCall }
+import tasks
 import test_tabs { css }
-import server/scenarios { becomes_true, checkpoint, kill, move_clock, start, wait }
-import ./cast { noon_on_march, offered, ranked, served }
+import server/scenarios { TestClient, becomes_true, checkpoint, kill, move_clock, start, wait }
+import ./cast { Dispute, appointed, asked, five, new_five, noon_on_march, offered, ranked, served }
 import ./main { play }
 import ./notices { news_for }
 import ./offers
+import ./complaints
+import ./roster { add_panelist }
 
 with scenarios
 
@@ -80,5 +84,124 @@ test "the deadline is recorded and mailed once, though the officer asks at that 
       expect case.seen_by(side).history.count(it => it.text == lists_overdue) == 1
       expect news_for(name, since) == [lists_overdue]
     }
+  })
+}
+
+type Missed = response | lists | answer | decision
+
+// A deadline that nobody is going to meet, what's said of it, and some ways to go on afterward.
+data Lapse {
+  case: Dispute,
+  due: Moment?,
+  news: Text,
+  sequels: List<(TestClient, List<ExportCall<()>>)>,
+}
+
+fn lapse(missed: Missed) -> Lapse {
+  match missed {
+    :response => {
+      case = served()
+      ids = five.map(name => add_panelist(case.olive, name))
+      Lapse {
+        case,
+        due: noon_on_march(3),
+        news: "The time to respond ran out.",
+        sequels: [
+          (case.olive, [Server.offers.make(case.id, ids, noon_on_march(9))]),
+          (case.olive, [case.serving("nina@example.com", due: noon_on_march(9))]),
+          (case.hal, [Server.complaints.respond(case.id, "I was away.")]),
+        ],
+      }
+    }
+    :lists => {
+      case = offered()
+      case.cora.send(case.listing(case.cora, [0, 1, 2]))
+      ids = new_five.map(name => add_panelist(case.olive, name))
+      starting_over = [0, 1, 2].map(seat => case.passing_over(seat))
+        + [Server.offers.make(case.id, ids, noon_on_march(9))]
+      Lapse {
+        case,
+        due: noon_on_march(4),
+        news: lists_overdue,
+        sequels: [(case.olive, [case.confirming(0)]), (case.olive, starting_over)],
+      }
+    }
+    :answer => {
+      (case, chen) = asked()
+      Lapse {
+        case,
+        due: case.seen_by(case.olive).selection?.asked?.due,
+        news: "Chen hasn't answered in time, and can be passed over.",
+        sequels: [
+          (case.olive, [case.giving_up_on(2)]),
+          (chen, [case.accepting()]),
+          (chen, [case.declining()]),
+        ],
+      }
+    }
+    :decision => {
+      (case, chen) = appointed()
+      Lapse {
+        case,
+        due: case.seen_by(case.olive).offer?.decision_due,
+        news: "The decision's due date passed.",
+        sequels: [
+          (case.olive, [case.postponing(noon_on_march(30))]),
+          (case.olive, [case.withdrawing(2)]),
+          (chen, [case.deciding(:denied)]),
+        ],
+      }
+    }
+  }
+}
+
+test "every missed deadline is recorded once, before whatever is done next, however soon that is" {
+  set_time_limit(3m)
+  play(() => {
+    Lapse { case, due, news, sequels } = lapse(each(Missed.all))
+    deadline = due else panic("there's a deadline")
+    wait(1m)
+    (earlier, since) = (case.seen_by(case.olive).history.size, checkpoint())
+
+    // The alarm has rung, or just the reminder has, or neither.
+    wait(max(0s, deadline - Clock.now() + each(1m, -1h, -25h)))
+    move_clock(max(0s, deadline - Clock.now()))
+    if sequels.get(each(0..=sequels.size)) is some((client, steps)) {
+      for step in steps { client.send(step) }
+    } else {
+      case.olive.send(case.closing(:settled))
+    }
+
+    wait(1h)
+    later = case.seen_by(case.olive).history[earlier..].map(it => it.text)
+    expect later.size > 1 and later[0] == news and not later[1..].has(news)
+    for side in ["cora", "hal"] {
+      expect news_for(side, since).count(it => it == news) == Int(news == lists_overdue)
+    }
+  })
+}
+
+test "no deadline is recorded if the case moves on just before it" {
+  play(() => {
+    Lapse { case, due, news, .. } = lapse(each(Missed.all))
+    move_clock((due else panic("there's a deadline")) - Clock.now() - 1s)
+    case.olive.send(case.closing(:settled))
+    wait(1h)
+    expect not case.seen_by(case.olive).history.any(it => it.text == news)
+  })
+}
+
+test "the deadline is recorded once when the alarm and two of the officer's tabs race" {
+  play(() => {
+    case = offered()
+    wait(74h)
+    calls = [case.confirming(0), case.passing_over(0)]
+    simulate(only: [], () => {
+      wait(noon_on_march(4) - Clock.now())
+      replies = tasks.map_index(2, i => case.olive.post_call(calls[i]))
+      expect replies.count(it => it.status() == 200) == 1
+      wait(1m)
+      expect case.seen_by(case.hal).history.count(it => it.text == lists_overdue) == 1
+    })
   })
 }

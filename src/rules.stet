@@ -564,6 +564,16 @@ fn has_new_entry(before: State, after: State, id: Str, event: Event) -> Bool {
   entries.any(((key, entry)) => entry.event == event and not before.history.has(key))
 }
 
+// While a case has its alarm for the lists, the history hasn't yet said that their deadline passed.
+pub fn missed_lists_are_recorded(before: State, after: State, author: Author) -> Bool {
+  after.cases.all_changes(before.cases, (id, was, _) => {
+    round = was?.round else return true
+    is_unsaid = before.alarms.get(id)?.purpose is some(:reminder | :lists_due)
+    is_missed = author.now >= round.deadline and not before.lists_for(id, round).are_both_in()
+    not (is_unsaid and is_missed) or has_new_entry(before, after, id, :lists_overdue)
+  })
+}
+
 pub fn recorded_steps_happened(before: State, after: State, author: Author) -> Bool {
   after.history.all_changes(before.history, (key, _, next) => {
     entry = next else return true

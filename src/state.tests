@@ -787,6 +787,23 @@ test "a takeover, an appointment, a conflict or a withdrawal goes in the history
   }
 }
 
+test "a case doesn't move on from a missed deadline for the lists without recording it" {
+  alarm = Alarm { at: day(0), purpose: each(:reminder, :lists_due) }
+  waiting = after_edit(offered(), db => db.alarms.put("tea", alarm))
+  expect broken_by("omar", waiting, db => give_case(edit db, "omar")) == ""
+  expect broken_by("omar", waiting, 30, db => give_case(edit db, "omar"))
+    == "a case doesn't move on from a missed deadline for the lists without recording it"
+  expect broken_by("olive", waiting, 30, db => {
+    change_case(edit db, case => case.closing = Closing {
+      outcome: :settled,
+      note: "",
+      closed_at: day(30),
+    })
+
+    record(edit db, :lists_overdue, on_day: 30)
+  }) == ""
+}
+
 test "the history has none of those that didn't happen, and no false time" {
   rule = "the history has none of those that didn't happen, and no false time"
   expect broken_by("olive", ranked(), db => record(edit db, each(false_events))) == rule
