@@ -32,6 +32,7 @@
 - Only a side adds its own evidence, which is never changed or removed.
 - A closed case never changes, and a decision that its officer enters is credited to the panelist whom they saw.
 - Nothing in a case's history is changed or removed.
+- A missed deadline, for a response, the lists, an answer or a decision, goes in the history once, before the case moves on, however soon anyone acts. Both sides are mailed once when it's the lists'.
 - Every change of officer, appointment, ruling out and withdrawal goes in the history as it happens, and none goes in that didn't happen.
 
 ### The lists

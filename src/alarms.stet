@@ -1,12 +1,13 @@
-// Tells people when a deadline is near or has passed. No rule depends on an alarm, since every
+// Tells people when a deadline is near or has passed. No stage depends on an alarm, since every
 // request looks at the clock itself.
 import server/backend { Tx }
 import server/jobs
 import ../share/places { Place }
+import ./events { Event }
 import ./history
 import ./notices { Recipient }
 import ./progress
-import ./records { Alarm, Case }
+import ./records { Alarm, Case, Purpose }
 import ./state { database, State }
 
 const notice_period = 24h
@@ -41,35 +42,53 @@ pub fn ring_when_due() {
   jobs.when_due(database, db => db.alarms.times(it => it.due), ring)
 }
 
-// An alarm isn't taken back when people answer in time, so this looks at whether it's still needed.
 fn ring(edit db: State, edit tx: Tx, id: Str) {
   alarm = db.alarms.get(id) else panic("an alarm that's due is there")
   case = db.cases.get(id) else panic("a case is never removed")
   db.alarms.remove(id)
   if case.closing is not none { return }
   match alarm.purpose {
-    :response_due => if not db.responses.has(id) {
-      history.record(edit db, edit tx, id, :response_overdue)
-    }
     :reminder => remind(edit db, edit tx, id, case)
-    :lists_due => {
-      round = case.round else panic("lists are only due after an offer")
-      if not db.lists_for(id, round).are_both_in() {
-        history.record(edit db, edit tx, id, :lists_overdue)
-      }
-    }
-    :answer_due => if case.round is some(round)
-        and round.request is some(request)
-        and not request.is_accepted {
-      history.record(edit db, edit tx, id, :answer_overdue(round.name_at(request.seat)))
-    }
     :decision_reminder => if case.round?.decision_due is some(due) {
       db.alarms.put(id, Alarm { at: due, purpose: :decision_due })
       notices.notify(edit tx, id, case, :panelist, "You haven't sent your decision yet.", due)
     }
-    :decision_due => if case.round?.decision_due is not none {
-      history.record(edit db, edit tx, id, :decision_overdue)
+    else => if unmet(db, id, case, alarm.purpose) is some((_, event)) {
+      history.record(edit db, edit tx, id, event)
     }
+  }
+}
+
+// Call this just before saving a change to a case. Its deadline may have passed a moment ago, and
+// once the case has moved on, the alarm would be replaced or find nothing to say.
+pub fn catch_up(edit db: State, edit tx: Tx, id: Str) {
+  alarm = db.alarms.get(id) else return
+  case = db.cases.get(id) else panic("a case is never removed")
+  if unmet(db, id, case, alarm.purpose) is some((deadline, event)) and tx.now >= deadline {
+    db.alarms.remove(id)
+    history.record(edit db, edit tx, id, event)
+  }
+}
+
+// The deadline that an alarm is about, and what's recorded when it passes. An alarm isn't taken
+// back when people answer in time, so this is none if they have.
+fn unmet(db: State, id: Str, case: Case, purpose: Purpose) -> (Moment, Event)? {
+  match purpose {
+    :response_due => {
+      if db.responses.has(id) { return none }
+      (try case.service?.response_due, :response_overdue)
+    }
+    :reminder | :lists_due => {
+      round = try case.round
+      if db.lists_for(id, round).are_both_in() { return none }
+      (round.deadline, :lists_overdue)
+    }
+    :answer_due => {
+      (round, request) = (try case.round, try case.round?.request)
+      if request.is_accepted { return none }
+      (request.answer_due, :answer_overdue(round.name_at(request.seat)))
+    }
+    :decision_reminder | :decision_due => (try case.round?.decision_due, :decision_overdue)
   }
 }
 

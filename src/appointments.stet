@@ -29,6 +29,7 @@ export mutation ask(user: User, edit db: State, edit tx: Tx, id: Text, seen: See
   answer_due = tx.now + time_to_answer
   round.request = Request { seat, answer_due }
   case.round = round
+  alarms.catch_up(edit db, edit tx, id)
   db.cases.put(id, case)
   history.record(edit db, edit tx, id, :asked(name, answer_due))
   alarms.set_for_answer(edit db, id, answer_due)
@@ -47,6 +48,7 @@ export mutation confirm(user: User, edit db: State, edit tx: Tx, id: Text, seen:
   round.request = none
   round.decision_due = due
   case.round = round
+  alarms.catch_up(edit db, edit tx, id)
   db.cases.put(id, case)
   history.record(edit db, edit tx, id, :appointed(round.name_at(seat)))
   alarms.set_for_decision(edit db, id, due, tx.now)
@@ -71,6 +73,7 @@ export mutation postpone(
 
   round.decision_due = deadline
   case.round = round
+  alarms.catch_up(edit db, edit tx, id)
   db.cases.put(id, case)
   history.record(edit db, edit tx, id, :postponed(deadline))
   alarms.set_for_decision(edit db, id, deadline, tx.now)
@@ -145,6 +148,7 @@ pub fn rule_out(
   round.request = none
   round.decision_due = none
   case.round = round
+  alarms.catch_up(edit db, edit tx, id)
   db.cases.put(id, case)
   history.record(edit db, edit tx, id, event, reason: exclusion.reason)
 }

@@ -3,6 +3,7 @@ import calls
 import time
 import server/backend { Tx, User }
 import ./access
+import ./alarms
 import ./domains
 import ./history
 import ./records {
@@ -73,6 +74,7 @@ export mutation respond(user: User, edit db: State, edit tx: Tx, id: Text, text:
     fail calls.invalid("You've already responded, and that can't be changed.")
   }
 
+  alarms.catch_up(edit db, edit tx, id)
   db.responses.insert(id, Response { text, sent_at: tx.now })
   history.record(edit db, edit tx, id, :responded)
 }

@@ -19,6 +19,7 @@ export mutation take_case(user: User, edit db: State, edit tx: Tx, id: Text, see
   officer = access.person(db, user)
   if case.officer?.email == officer.email { return }
   case.officer = officer
+  alarms.catch_up(edit db, edit tx, id)
   db.cases.put(id, case)
 
   // An officer can change their name to a colleague's, but not their address.
@@ -52,6 +53,7 @@ export mutation serve(
   }
 
   case.service = Service { holder, response_due: deadline }
+  alarms.catch_up(edit db, edit tx, id)
   db.cases.put(id, case)
   history.record(edit db, edit tx, id, :served(deadline))
   alarms.set_for_response(edit db, id, deadline)
@@ -127,6 +129,7 @@ export mutation close(
   }
 
   case.closing = Closing { outcome, note, closed_at: tx.now }
+  alarms.catch_up(edit db, edit tx, id)
   db.cases.put(id, case)
   history.record(edit db, edit tx, id, :closed(outcome))
 }

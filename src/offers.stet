@@ -94,6 +94,7 @@ export mutation make(
     decision_due: none,
   }
 
+  alarms.catch_up(edit db, edit tx, id)
   db.cases.put(id, case)
   history.record(edit db, edit tx, id, :offered(deadline))
   alarms.set_for_lists(edit db, id, deadline, tx.now)

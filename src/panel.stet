@@ -4,6 +4,7 @@ import calls
 import server/backend { Tx, User }
 import ../share/outcomes { Outcome }
 import ./access { Engagement }
+import ./alarms
 import ./appointments
 import ./cases { Paper }
 import ./handling
@@ -97,6 +98,7 @@ export mutation accept(user: User, edit db: State, edit tx: Tx, id: Text, is_ind
 
   if request.is_accepted { return }
   accepted = Round { ..round, request: Request { ..request, is_accepted: true } }
+  alarms.catch_up(edit db, edit tx, id)
   db.cases.put(id, Case { ..case, round: accepted })
   history.record(edit db, edit tx, id, :accepted(round.name_at(seat)))
 }
@@ -131,6 +133,7 @@ export mutation decide(
   var case = access.case_to_hear(db, user, id).case
   handling.check_fits_remedy(case, outcome)
   case.closing = Closing { outcome, note: "", closed_at: tx.now }
+  alarms.catch_up(edit db, edit tx, id)
   db.cases.put(id, case)
   db.reasons.insert(id, reasons)
   history.record(edit db, edit tx, id, :closed(outcome))
