@@ -8,6 +8,7 @@ import ./history
 import ./progress
 import ./records { Candidate, Case, Panelist, Round, Slate }
 import ./roster { Listed }
+import ./rules
 import ./state { State }
 import ./track_records { TrackRecord }
 
@@ -94,6 +95,7 @@ export mutation make(
     decision_due: none,
   }
 
+  prove case.round is some(round) and rules.are_outsiders(round.candidates, case)
   alarms.catch_up(edit db, edit tx, id)
   db.cases.put(id, case)
   history.record(edit db, edit tx, id, :offered(deadline))

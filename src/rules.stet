@@ -321,14 +321,18 @@ pub fn candidates_are_outsiders(before: State, after: State) -> Bool {
   after.cases.all_changes(before.cases, (_, was, next) => {
     case = next else return true
     round = case.round else return true
-    was?.round?.number == round.number or round.candidates.all(it => {
-      not is_at(it, case.complaint.complainant.email)
-        and not is_at(it, case.service?.holder.email)
-        and not is_at(it, case.officer?.email)
-        and case.earlier_rounds.all(
-          earlier => earlier.candidates.all(other => not is_at(other, it.panelist.email))
-        )
-    })
+    was?.round?.number == round.number or are_outsiders(round.candidates, case)
+  })
+}
+
+pub fn are_outsiders(candidates: [Candidate], case: Case) -> Bool {
+  candidates.all(it => {
+    not is_at(it, case.complaint.complainant.email)
+      and not is_at(it, case.service?.holder.email)
+      and not is_at(it, case.officer?.email)
+      and case.earlier_rounds.all(
+        earlier => earlier.candidates.all(other => not is_at(other, it.panelist.email))
+      )
   })
 }
 

@@ -404,11 +404,10 @@ pub State is saved_state.Stored {
     )
     proved require all_are_recorded
 
-    deadline_is_recorded = tx.keeps_rule(
+    tx.guard_rule(
       "a case doesn't move on from a missed deadline for the lists without recording it",
       rules.missed_lists_are_recorded(before, after, author),
     )
-    proved require deadline_is_recorded
 
     history_is_true = tx.keeps_rule(
       "the history has none of those that didn't happen, and no false time",
