@@ -240,7 +240,10 @@ test "whoever was served or joined while Chromium rewrote müller.de gets in by 
 
 test "what isn't an address gets no code and no invitation" {
   play(() => {
-    (typed, olive) = (each("ann", "ann@", "ann@a b.de", "ann@a\u{fe6b}b.de"), officer("olive"))
+    (typed, olive) = (
+      each("ann", "ann@", "ann@a b.de", "ann@a\u{fe6b}b.de", "a@{"ü".repeat(600)}.de"),
+      officer("olive"),
+    )
     expect anonymous().send(Server.account.join("Ann", typed, "a-password", none)) fails e
       and e.message == "That isn't a valid email address."
     expect olive.send(Server.people.invite("Ann", typed, :party)) fails e and e.kind is :invalid
