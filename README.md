@@ -2,7 +2,7 @@
 
 A complaints desk for domain names, where both sides have a say in who hears the case.
 
-A trademark owner files a complaint, a case officer serves it, and the domain's holder responds. The officer offers both sides the same five panelists, and each side strikes out up to two and ranks the rest in private. When both lists are in, or the deadline passes, the desk names the best candidate. Nobody but its author reads a list, not even the officer. The officer asks that person, and confirms them once they accept. If they decline, don't answer or have a conflict of interest, the officer gets the next name. The panelist signs in, reads the papers and has 14 days to decide. For one with no email address, the officer confirms them and enters the decision. If the panelist withdraws, the same lists name the replacement. An officer who is picking five is shown who has fallen through before, and who did so in a case with one of the same sides. The desk also keeps each case's evidence and history, mails people when it's their turn, and warns the officer if a side may be missing the case.
+A trademark owner files a complaint, a case officer serves it, and the domain's holder responds. The officer offers both sides the same five panelists, and each side strikes out up to two and ranks the rest in private. When both lists are in, or the deadline passes, the desk names the best candidate. Nobody but its author reads a list, not even the officer. The officer asks that person, and confirms them once they accept. If they decline, don't answer or have a conflict of interest, the officer gets the next name. The panelist signs in, reads the papers and has 14 days to decide. For one with no email address, the officer confirms them and enters the decision. If the panelist withdraws, the same lists name the replacement. An officer who is picking five is shown who has fallen through before, and who did so in a case with one of the same sides. The desk also keeps each case's evidence and history, mails people when it's their turn, and warns the officer if a side may be missing the case, or a panelist's account is disabled.
 
 NOTES.md has the rules.
 
@@ -18,7 +18,7 @@ Open http://127.0.0.1:8081, sign in as that admin, who is also a case officer, a
 
 ## What's proved
 
-The proofs are about what the server saves and sends. Apart from the time left, the page is only tested. The proofs know a person by their address or their roster entry. Telling that two spellings are one address is only tested, and nothing proves that two roster entries are different people.
+The proofs are about what the server saves and sends. Apart from the time left, the page is only tested. The proofs know a person by their address or their roster entry. Telling that two spellings are one address, and finding the account at an address, are only tested, and nothing proves that two roster entries are different people.
 
 **The choice** (src/choice.stet), for every pair of lists:
 - Of those who aren't struck or ruled out, it names the one with the lowest combined rank, and a tie follows the order of the offer. A missing list adds nothing. It names nobody only if nobody is left.
@@ -43,10 +43,11 @@ The proofs are about what the server saves and sends. Apart from the time left, 
 - An officer changes a case only if it's theirs, or by taking it over. Its panelist can only answer, withdraw or decide.
 - The holder isn't swapped after a response or an offer. A case isn't decided without a panelist, and once it's closed, neither it nor its lists, response or evidence change.
 
-**A party can't change the accounts of the others in an open case** (src/main.stet, src/access.stet). Even as an admin, they can't disable, invite or uninvite the other side, the officer or any of the current five, or change their role. The holder counts from when the complaint is served.
+**A party to an open case can't change the accounts of the others in it, or of a panelist** (src/main.stet, src/access.stet). Even as an admin, they can't disable, invite or uninvite the other side, the officer, any of the current five or anyone whose address is on the roster, or change their role. That other officers can is only tested. The holder counts from when the complaint is served.
 
 **What people are shown is what happens** (src/fairness.stet). It's only tested that an officer can open their case, that it shows the right stage, and that it shows when a panelist has accepted.
 - While an open case shows its lists as closed, its officer is shown exactly whom the saved lists name, or who is appointed, or that nobody is left. They're also shown who among those five was ruled out or withdrew, and why.
+- An open case warns its officer of a panelist exactly while the one who is shown as named or appointed has a disabled account at the address that was offered. The same note where they pick five is only tested.
 - The officer can record a conflict for the person who is named, and ask them if they have an address. The officer can confirm them if they have none, or are shown as having accepted. Each of those is saved for that same person. (The proof of confirming assumes that nobody else has an open request, which the rules above ensure.)
 - The officer can record a withdrawal. The next name is then from the same lists, with that person ruled out.
 - Whoever has been asked can accept or decline for as long as the request stands, even after the 72 hours, and that's saved as it was sent.
@@ -62,10 +63,10 @@ The proofs are about what the server saves and sends. Apart from the time left, 
 **The time left** (site/src/deadlines.stet) is rounded to the nearest day exactly when it's 48 hours or more. Its words, and its keeping up with the clock, are only tested.
 
 **What's private stays so** (src/privacy.stet, src/strangers.stet). The case's officer here is whoever has it now, so a colleague who takes it over sees all that they saw.
-- What's in a list makes no difference to what anyone but its author is sent for a case, its warnings, a list of cases or picking five. The one exception is that the case's officer is told who is named, or that nobody is left, once the lists have closed and while there's no panelist.
+- What's in a list makes no difference to what anyone but its author is sent for a case, its warnings, a list of cases or picking five. The one exception is that the case's officer is told who is named, and whether that person's account is disabled, or that nobody is left, once the lists have closed and while there's no panelist.
 - A conflict, a request, its answer or the lack of one makes no difference to what anyone but the case's officer is sent for that case, its warnings, its row in the docket or a side's list, or counts and flags. This is proved for the current five, and not for earlier ones once a new five are offered. The sides do see who is appointed, when, and whether a new five are offered, and can guess something from those.
 - In any round, only the case's officer is told who is named or given a reason in the history. Another officer's counts and flags have only its withdrawals, with no reason.
-- A case's screen gives the current five's addresses to nobody but its officer, and gives a side no warnings.
+- A case's screen gives the current five's addresses to nobody but its officer, and gives a side no warnings. Another officer is warned only that the case needs a new officer.
 - A panelist has a screen of their own. Anyone who isn't asked or appointed in a case, even a side or an officer, is told that there's no such case if they try to open that screen, accept, decline, withdraw or decide. Nor is the case on their list as a panelist. That includes a panelist who has withdrawn.
 - That screen has the papers only for whoever is appointed. The other candidates, the lists, the history, who was ruled out and the officer's closing note make no difference to it.
 - Each side can open its case. Someone who is neither a side nor an officer is refused as if there were no such case, by each of the 18 calls for sides and officers that src/strangers.stet lists. That goes for a panelist too, except that whoever is appointed gets the evidence.
@@ -75,14 +76,17 @@ The proofs rely on Stet's store and sign-in, and on the server's clock. "Accepte
 
 ## What's checked or only tested
 
-Each save is checked for these: a list strikes at most two and ranks the rest once, an offer is five different people, no two on the roster have the same address, nobody has two places in a case, no account changes its address, and only an admin makes an officer or an admin. A new release also checks, as it starts, that there's no list for an offer that hasn't been made.
+Each save is checked for these: a list strikes at most two and ranks the rest once, an offer is five different people, nobody is given the name or the address of another entry on the roster, a case doesn't move on from a missed deadline for the lists without recording it, nobody has two places in a case, no account changes its address, and only an admin makes an officer or an admin. A new release also checks, as it starts, that there's no list for an offer that hasn't been made.
 
 The rest is only tested:
 - That the other fair requests are accepted and save what was sent, including the order of an offer. So are races, lost replies, restarts and a failing disk.
 - That no other reply or refusal gives away a list, a conflict or a request. src/privacy.tests plays scenes with two different lists, through withdrawals, a second five and a closed case, and compares what the officers are sent too.
 - That a stranger, or a panelist who isn't appointed, is refused the upload and the download of evidence. The download's check of who is asking is proved, but not the route that calls it.
+- That each form takes the address that was typed, which is tested in Chromium, and that mail goes only there.
+- That an unsent complaint, response or decision is kept as its form says, and leaves nothing in the browser for the next person.
+- That each missed deadline is in the history just once, however soon someone acts, and which names count as the same.
 - That a holder or a panelist gets their cases however their address is spelled, that a panelist's list leaves none out, and that a closing from an old screen is refused.
-- That the officer has each warning just while it's true, and that a departed officer's cases are on the others' To do. It's proved only that each new service starts as unmailed.
+- That the officer has each of the other warnings just while it's true, and that a departed officer's cases are on the others' To do. It's proved only that each new service starts as unmailed.
 - The reading of a domain name, the docket's order and counts, when a case is on its officer's To do, where the due date is shown, the history's other entries, the mail and who gets it, the reminders and all of the page.
 
 ## Limits
@@ -94,6 +98,10 @@ The rest is only tested:
 - **An address that's added to the roster after an offer doesn't count in that case.** So that panelist can't be asked there or sign in to it, and an officer who was offered with no address can still take the case over.
 - **A panelist isn't mailed when their request ends, or when the officer records their withdrawal.** The officer has to tell them.
 - **An officer can read the roster and People, even as a party.** So they can see the candidates' addresses there, and may guess at a request when one of them joins.
+- **An unsent complaint, response or decision is kept only in the browser where it was typed,** and only while that sign-in lasts, which is at most 30 days. It's erased if its author signs out or is signed out, as by a new password or being disabled, if someone else signs in there, or if the browser's data is cleared. Cancel erases a complaint too. Each form says so under its field. Until then, whoever can use that browser is signed in as its author.
+- **Some addresses that earlier releases saved need a look.** Chromium saved ann@straße.de as ann@strasse.de, and did the like with ς and invisible joiners, and the desk can't tell what was meant. So correct such a service or roster entry, and whoever joined that way signs in as ann@strasse.de. A case that was served at bo@müller.de has to be served again if its holder had already joined as bo@xn--mller-kva.de, or the other way round. A domain with an emoji has to be typed in its xn-- spelling.
+- **Two roster entries that were already saved with one name or address stay,** and can be offered together until an officer corrects one. Letters that only look alike, such as a Latin and a Cyrillic a, still make two names.
+- **An invitation holds a panelist's address if it was sent before its sender became a party,** or before the address was on the roster. The panelist can accept it for a week, and the officer is warned only if it's disabled.
 - **A mail that bounces after the relay took it isn't noticed.** The officer's warning ends when the relay accepts it.
 - **The "www." rule is a guess.** It knows seven endings like co.uk, so www.me.uk is still filed as me.uk, and www.co.de keeps its "www." whether or not that's part of the name.
 - Someone who makes dozens of accounts could fill a small server with complaints, at up to 8 MB an account, and responses and lists would then be refused while deadlines run.
@@ -106,7 +114,7 @@ The rest is only tested:
 - site/ is the page. Its main screen is site/src/case/screen.stet, and a panelist's is in site/src/panel/, with src/panel.stet behind it.
 - share/ is what both use, and package.stet limits what they can reach.
 
-The page uses Stet's look, data_table, sortable, uploads, icons, avatar, dialog, toasts, tabs, menus and relative_time, though it words 48 hours or more itself, since relative_time rounds down to weeks or months. It leaves the combobox's MultiSelect, since an officer needs to read each panelist's background and workload while picking five, and tooltips, since hints are written out where a phone shows them too.
+The page uses Stet's look, data_table, sortable, uploads, drafts, icons, avatar, dialog, toasts, tabs, menus and relative_time, though it words 48 hours or more itself, since relative_time rounds down to weeks or months. It leaves the combobox's MultiSelect, since an officer needs to read each panelist's background and workload while picking five, and tooltips, since hints are written out where a phone shows them too.
 
 ## Putting it online
 Stet's pages are experimental.
