@@ -99,7 +99,7 @@ The rest is only tested:
 - **A panelist isn't mailed when their request ends, or when the officer records their withdrawal.** The officer has to tell them.
 - **An officer can read the roster and People, even as a party.** So they can see the candidates' addresses there, and may guess at a request when one of them joins.
 - **An unsent complaint, response or decision is kept only in the browser where it was typed,** and only while that sign-in lasts, which is at most 30 days. It's erased if its author signs out or is signed out, as by a new password or being disabled, if someone else signs in there, or if the browser's data is cleared. Cancel erases a complaint too. Each form says so under its field. Until then, whoever can use that browser is signed in as its author.
-- **Some addresses that earlier releases saved need a look.** Chromium saved ann@straße.de as ann@strasse.de, and did the like with ς and invisible joiners, and the desk can't tell what was meant. So correct such a service or roster entry, and whoever joined that way signs in as ann@strasse.de. A case that was served at bo@müller.de has to be served again if its holder had already joined as bo@xn--mller-kva.de, or the other way round. A domain with an emoji has to be typed in its xn-- spelling.
+- **Some addresses that earlier releases saved need a look.** Chromium saved ann@straße.de as ann@strasse.de, and did the like with ς and invisible joiners, and the desk can't tell what was meant. So correct such a service or roster entry, and whoever joined that way signs in as ann@strasse.de. Other browsers left bo@müller.de as it was. If that left one holder with an account or a service under each spelling, a case whose spelling isn't their account's warns that they haven't joined. Serving it again mends that, which can only be done before the offer. A domain with an emoji has to be typed in its xn-- spelling.
 - **Two roster entries that were already saved with one name or address stay,** and can be offered together until an officer corrects one. Letters that only look alike, such as a Latin and a Cyrillic a, still make two names.
 - **An invitation holds a panelist's address if it was sent before its sender became a party,** or before the address was on the roster. The panelist can accept it for a week, and the officer is warned only if it's disabled.
 - **A mail that bounces after the relay took it isn't noticed.** The officer's warning ends when the relay accepts it.

@@ -12,7 +12,8 @@ pub fn name_of(db: State, user_id: Str) -> Text { db.people.get(user_id)?.name e
 
 // The name under which whoever types this address joins, signs in or resets their password.
 pub fn login_for(typed_address: Str) -> Text {
-  // Any visitor can send this, and converting a megabyte is slow. server/members refuses it as it is.
+  // Any visitor can send this, and converting a megabyte is slow. server/members refuses it as it
+  // is.
   if typed_address.size > 1_000 { return typed_address }
   database.state().account_name(typed_address, database.members())
 }

@@ -5,11 +5,12 @@ import server/scenarios {
   Checkpoint, TestClient, anonymous, as_user, checkpoint, kill, start, wait,
 }
 import ./account { code_mailed_to }
-import ./cast { filed, five, officer, responded }
+import ./cast { Dispute, filed, five, noon_on_march, officer, responded }
 import ./docket
-import ./main { play }
+import ./main { play, play_on_old_data }
 import ./panel
 import ./people
+import ./records { Case, Complaint, Person, Service }
 import ./reset
 import ./roster { add_panelist, described }
 import ./warnings
@@ -258,5 +259,35 @@ test "two accounts that were saved with two spellings of one address each answer
     for typed in ["bo@müller.de", "bo@xn--mller-kva.de"] {
       expect signed_in_at(typed).send(Server.account.me()).email == typed
     }
+  })
+}
+
+fn served_on(email: Str) -> Case {
+  complaint = Complaint {
+    reference: "D2027-0001",
+    domain: "tea.example",
+    trademark: "TEA",
+    remedy: :transfer,
+    complainant: Person("Cora", "cora@example.com"),
+    filed_at: noon_on_march(1) - 24h,
+  }
+
+  Case {
+    complaint,
+    service: Service { holder: Person("Cy", email), response_due: noon_on_march(3) },
+  }
+}
+
+test "if a holder was served under both spellings, the officer is warned until they have each case" {
+  play_on_old_data([], [served_on("cy@müller.de"), served_on("cy@xn--mller-kva.de")], () => {
+    (cy, olive) = (joined_at("cy@müller.de", "cy@xn--mller-kva.de"), officer("olive"))
+    expect cy.send(Server.docket.mine()).map(it => it.id) == ["0"]
+    second = Dispute { id: "1", cora: olive, hal: cy, olive }
+    second.give_to(olive)
+    expect olive.send(Server.warnings.list("1")) == [:holder_not_joined]
+    olive.send(second.serving("cy@xn--mller-kva.de"))
+    wait(10s)
+    expect olive.send(Server.warnings.list("1")).is_empty()
+    expect cy.send(Server.docket.mine()).size == 2
   })
 }

@@ -2,7 +2,7 @@ import test_tabs { css }
 import server/scenarios { TestClient }
 import ./account { joined, signed_in }
 import ./cast { filed, officer }
-import ./main { play, play_with_roster }
+import ./main { play, play_on_old_data }
 import ./people { id_of }
 
 with scenarios
@@ -110,7 +110,7 @@ fn saved(name: Str, email: Text? = none) -> Panelist {
 }
 
 test "two entries that were saved with two spellings of one address stay, and can be edited" {
-  play_with_roster([saved("Bo", "bo@müller.de"), saved("Bob", "bo@xn--mller-kva.de")], () => {
+  play_on_old_data([saved("Bo", "bo@müller.de"), saved("Bob", "bo@xn--mller-kva.de")], [], () => {
     olive = officer("olive")
     expect addresses(olive) == [some("bo@müller.de"), some("bo@xn--mller-kva.de")]
     renaming = Edit.of(described("Bo", "bo@müller.de"), described("Bodil", "bo@müller.de"))
@@ -122,7 +122,7 @@ test "two entries that were saved with two spellings of one address stay, and ca
 
 test "a name that was saved twice stays, and either entry can be edited or renamed" {
   names: List<Text> = ["Chen Wei", "Chen\u{a0}Wei"]
-  play_with_roster(names.map(name => saved(name)), () => {
+  play_on_old_data(names.map(name => saved(name)), [], () => {
     (olive, i) = (officer("olive"), each(0..2))
     expect olive.send(Server.roster.list()).map(it => Text(it.details.name)) == names
     olive.send(Server.roster.set_available("{i}", false))

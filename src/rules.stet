@@ -55,11 +55,12 @@ pub fn nobody_is_listed_twice(before: State, after: State) -> Bool {
     name => after.panelists.count_by(it => it.name, records.roster_key(name)) == 1,
   )
 
-  names_differ and after.panelists.all_new_values(
-    before.panelists,
-    panelist => panelist.email.map(records.address_key),
-    key => after.panelists.count_by(it => it.email, key else return true) == 1,
-  )
+  names_differ
+    and after.panelists.all_new_values(
+      before.panelists,
+      panelist => panelist.email.map(records.address_key),
+      key => after.panelists.count_by(it => it.email, key else return true) == 1,
+    )
 }
 
 // ## The case

@@ -59,8 +59,12 @@ export query disabled_panelists(user: User) -> List<Text> {
   roster.filter(((_, panelist)) => is_disabled(db, accounts, panelist.email)).map(((id, _)) => id)
 }
 
+// An earlier release may have served a spelling of the domain that isn't their account's. They then
+// don't have the case until it's served again.
 fn has_joined(db: State, accounts: Members, email: Str) -> Bool {
-  db.account_at(email, accounts) is some(account) and not account.invited
+  db.account_at(email, accounts) is some(account)
+    and not account.invited
+    and db.people.get(account.id)?.email == email
 }
 
 fn is_disabled(db: State, accounts: Members, email: Text?) -> Bool {
