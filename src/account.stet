@@ -1,7 +1,6 @@
 // Joining, signing in, and a user's own account.
 import calls { Edit }
 import server/backend { Password, Session, User }
-import ../share/joining { anyone_may_join }
 import ./access
 import ./account_mail
 import ./records { Name, Person }
@@ -46,7 +45,6 @@ export mutation join(
 ) by anyone {
   safe to repeat
 
-  if not anyone_may_join { fail calls.forbidden("You need an invitation to join.") }
   account_mail.check_can_send()
   login = login_for(email)
   backend.sign_up_with_code(edit session, login, password, code, database, (draft, user) => {
