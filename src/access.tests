@@ -4,13 +4,13 @@ import server/request_search
 import server/scenarios { TestClient, anonymous, wait }
 import server/two_worlds
 import ../share/ranking { Seat }
-import ./account { joined, signed_in }
-import ./cast { Dispute, five, noon_on_march }
-import ./complaints { complaint_about }
-import ./exhibits { adding_exhibit }
+import ./cast {
+  Dispute, add_panelist, change_address, complaint_about, five, invited, joined, noon_on_march,
+  signed_in,
+}
+import ./complaints
 import ./main { play }
-import ./people { invited }
-import ./roster { add_panelist, change_address }
+import ./people
 import ./handling { Juncture }
 import ./offers
 import ./panel
@@ -101,7 +101,7 @@ fn ranked_case(
   }
 
   case = Dispute { id, cora: owner, hal: holder, olive: clerk }
-  owner.send(adding_exhibit(case, "A letter to {name}"))
+  owner.send(case.adding_exhibit("A letter to {name}"))
   for call in [case.passing_over(0), case.confirming(1), case.withdrawing(1)] { clerk.send(call) }
   case
 }

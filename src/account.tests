@@ -1,41 +1,9 @@
-// Scenes get their users from `joined`, `signed_in` and `join_by_form`, and from people.tests.
 import test_tabs { BrowserTab, open_tab }
-import server/scenarios {
-  Checkpoint, Reply, TestClient, anonymous, as_user, becomes_true, checkpoint, last_as_reply,
-}
+import server/scenarios { anonymous, checkpoint }
+import ./cast { joined, mailed_code, sign_in_by_form, signed_in }
 import ./main { play }
 
-// `Server.FILE.NAME(…)` makes the call that the page would. A client's `send` sends it and returns
-// the result, or fails as it would on the page. `post_call` returns the whole reply.
-pub fn joined(name: Str) -> TestClient {
-  since = checkpoint()
-  _ = post_join(name, none)
-  as_user(name).with_login(post_join(name, mailed_code(name, since)))
-}
-
-fn post_join(name: Str, code: Text?) -> Reply {
-  anonymous().post_call(Server.account.join(name, "{name}@example.com", "a-password", code))
-}
-
-pub fn mailed_code(name: Str, since: Checkpoint) -> Text {
-  code_mailed_to("{name.lower_ascii()}@example.com", since)
-}
-
-// Returns the code in the newest mail there, which starts with that or with a link that ends in it.
-pub fn code_mailed_to(address: Str, since: Checkpoint) -> Text {
-  to_them: Text = "MAIL {address}"
-  expect becomes_true(20s, () => not since.outgoing_calls(to_them).is_empty())
-  line = copy last_as_reply(since.outgoing_calls(to_them)).body.lines()[0]
-  Text(line.cut('#').1 else line)
-}
-
-// The settings in `play` add an admin, who is `signed_in("admin")`.
-pub fn signed_in(name: Str) -> TestClient {
-  signing_in = Server.account.sign_in("{name}@example.com", "a-password")
-  as_user(name).with_login(anonymous().post_call(signing_in))
-}
-
-pub fn join_by_form(tab: BrowserTab, name: Str) {
+fn join_by_form(tab: BrowserTab, name: Str) {
   tab.click("Create an account")
   tab.type("Email", "{name}@example.com")
   tab.type("Name", name)
@@ -44,12 +12,6 @@ pub fn join_by_form(tab: BrowserTab, name: Str) {
   tab.click("Join")
   tab.type("Code", mailed_code(name, since))
   tab.click("Join")
-}
-
-pub fn sign_in_by_form(tab: BrowserTab, name: Str, password: Str) {
-  tab.type("Email", "{name}@example.com")
-  tab.type("Password", password)
-  tab.click("Sign in")
 }
 
 test "signing in takes the right password, which its owner can change" with scenarios, test_tabs {
@@ -69,8 +31,9 @@ test "signing in takes the right password, which its owner can change" with scen
 test "nobody joins without the code that was mailed to their address" with scenarios {
   play(() => {
     since = checkpoint()
-    _ = post_join("ann", none)
-    expect post_join("bo", mailed_code("ann", since)).contains("That code is wrong")
+    anonymous().send(Server.account.join("ann", "ann@example.com", "a-password", none))
+    joining = Server.account.join("bo", "bo@example.com", "a-password", mailed_code("ann", since))
+    expect anonymous().post_call(joining).contains("That code is wrong")
     expect anonymous().send(Server.account.sign_in("bo@example.com", "a-password")) fails _
   })
 }

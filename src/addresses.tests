@@ -4,15 +4,18 @@ import test_tabs { BrowserTab, css, open_tab, role }
 import server/scenarios {
   Checkpoint, TestClient, anonymous, as_user, checkpoint, kill, start, wait,
 }
-import ./account { code_mailed_to }
-import ./cast { Dispute, filed, five, noon_on_march, officer, responded }
+import ./account
+import ./cast {
+  Dispute, add_panelist, code_mailed_to, described, filed, five, joined_at, noon_on_march, officer,
+  responded, signed_in_at,
+}
 import ./docket
 import ./main { play, play_on_old_data }
 import ./panel
 import ./people
 import ./records { Case, Complaint, Person, Service }
 import ./reset
-import ./roster { add_panelist, described }
+import ./roster
 import ./warnings
 
 with scenarios
@@ -21,14 +24,6 @@ with scenarios
 fn in_chromium(take tab: BrowserTab) -> BrowserTab {
   expect tab.bounding_box(css("body")).width > 0.0
   tab
-}
-
-// `mailbox` is where the code is expected.
-fn joined_at(typed: Str, mailbox: Str) -> TestClient {
-  since = checkpoint()
-  anonymous().send(Server.account.join("Ann", typed, "a-password", none))
-  joining = Server.account.join("Ann", typed, "a-password", code_mailed_to(mailbox, since))
-  as_user(mailbox).with_login(anonymous().post_call(joining))
 }
 
 // Where mail has gone, once the queue has had time to empty.
@@ -81,10 +76,6 @@ test "a panelist is saved with the address that was typed" with test_tabs {
     tab.click("Save")
     expect olive.send(Server.roster.list()).map(it => it.email) == [some("jo@straße.de")]
   })
-}
-
-fn signed_in_at(typed: Str) -> TestClient {
-  as_user("again").with_login(anonymous().post_call(Server.account.sign_in(typed, "a-password")))
 }
 
 // Each is something that may be typed, and the mailbox that it means by IDNA 2008. Until the forms

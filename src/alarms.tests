@@ -2,12 +2,13 @@ import calls { ExportCall }
 import tasks
 import test_tabs { css }
 import server/scenarios { TestClient, becomes_true, checkpoint, kill, move_clock, start, wait }
-import ./cast { Dispute, appointed, asked, five, new_five, noon_on_march, offered, ranked, served }
+import ./cast {
+  Dispute, add_panelist, appointed, asked, five, new_five, news_for, noon_on_march, offered, ranked,
+  served,
+}
 import ./main { play }
-import ./notices { news_for }
 import ./offers
 import ./complaints
-import ./roster { add_panelist }
 
 with scenarios
 

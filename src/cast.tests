@@ -1,26 +1,153 @@
-// The people whom most scenes are about, and the steps that take their case forward.
-import calls { ExportCall, Seen }
+// The helpers that scenes share: the people whom they're about, and the steps that take a case
+// forward.
+//
+// `Server.FILE.NAME(…)` makes the call that the page would. A client's `send` sends it and returns
+// the result, or fails as it would on the page. `post_call` returns the whole reply.
+import calls { Edit, ExportCall, Seen, Upload }
+import test_tabs { BrowserTab }
 import time
 import extra/data_table { Query }
-import server/scenarios { TestClient, wait }
+import server/scenarios {
+  Checkpoint, TestClient, anonymous, as_user, becomes_true, checkpoint, last_as_reply, wait,
+}
 import ../share/outcomes { Outcome }
 import ../share/ranking { Ranking, Seat }
-import ./account { joined }
+import ./account
 import ./appointments { Nominee }
 import ./cases { CaseFile }
-import ./complaints { complaint_about }
+import ./complaints { NewComplaint }
 import ./docket
+import ./exhibits
 import ./handling { Juncture }
 import ./lists { Ballot }
 import ./offers
 import ./panel
-import ./people { invited }
-import ./roster { add_panelist }
+import ./people
+import ./reset
+import ./roles { Role }
+import ./roster { Details, Listing }
+
+// ## Accounts
+// Ann's address is ann@example.com, and so on. Everyone's password is "a-password".
+
+pub fn joined(name: Str) -> TestClient {
+  joined_at("{name}@example.com", "{name.lower_ascii()}@example.com", name)
+}
+
+// `mailbox` is where the code is expected.
+pub fn joined_at(typed: Str, mailbox: Str, name: Str = "Ann") -> TestClient {
+  since = checkpoint()
+  anonymous().send(Server.account.join(name, typed, "a-password", none))
+  joining = Server.account.join(name, typed, "a-password", code_mailed_to(mailbox, since))
+  as_user(name).with_login(anonymous().post_call(joining))
+}
+
+// The settings in `play` add an admin, who is `signed_in("admin")`.
+pub fn signed_in(name: Str) -> TestClient { signed_in_at("{name}@example.com", name) }
+
+pub fn signed_in_at(typed: Str, name: Str = "Ann") -> TestClient {
+  as_user(name).with_login(anonymous().post_call(Server.account.sign_in(typed, "a-password")))
+}
+
+pub fn sign_in_by_form(tab: BrowserTab, name: Str, password: Str) {
+  tab.type("Email", "{name}@example.com")
+  tab.type("Password", password)
+  tab.click("Sign in")
+}
+
+// Returns someone whom the admin has invited, and their account's id.
+pub fn invited(name: Str, role: Role = :party) -> (TestClient, Text) {
+  (admin, since) = (signed_in("admin"), checkpoint())
+  admin.send(Server.people.invite(name, "{name}@example.com", role))
+  anonymous().send(Server.reset.set_password(mailed_code(name, since), "a-password"))
+  (signed_in(name), id_of(admin, name))
+}
+
+pub fn officer(name: Str) -> TestClient { invited(name, :officer).0 }
+
+pub fn id_of(staff: TestClient, name: Str) -> Text {
+  everyone = staff.send(Server.people.list())
+  copy (everyone.first_where(it => it.email == "{name}@example.com") else panic("not listed")).id
+}
+
+// The admin gives this role to someone who has an account.
+pub fn give_role(name: Str, role: Role) {
+  admin = signed_in("admin")
+  admin.send(Server.people.set_role(id_of(admin, name), role))
+}
+
+// ## Mail
+
+// The first line of each mail that someone has been sent, once the queue has had time to empty.
+pub fn news_for(name: Str, since: Checkpoint) -> List<Text> {
+  wait(10s)
+  since.outgoing_calls("MAIL {name}@example.com").map(call => Text(call.body.lines()[0]))
+}
+
+pub fn mailed_code(name: Str, since: Checkpoint) -> Text {
+  code_mailed_to("{name.lower_ascii()}@example.com", since)
+}
+
+// Returns the code in the newest mail there, which starts with that or with a link that ends in it.
+pub fn code_mailed_to(address: Str, since: Checkpoint) -> Text {
+  to_them: Text = "MAIL {address}"
+  expect becomes_true(20s, () => not since.outgoing_calls(to_them).is_empty())
+  line = copy last_as_reply(since.outgoing_calls(to_them)).body.lines()[0]
+  Text(line.cut('#').1 else line)
+}
+
+// ## The clock
+
+// A scene starts on March 1, just after 09:00 UTC.
+pub fn noon_on_march(day: Int) -> Moment {
+  time.parse("2027-03-{day.zero_pad(2)}T12:00:00Z") else panic("there's no such day")
+}
+
+// `clock` is as in "09:59".
+pub fn wait_until_march(day: Int, clock: Str) {
+  then = time.parse("2027-03-{day.zero_pad(2)}T{clock}:00Z") else panic("there's no such time")
+  wait(then - Clock.now())
+}
+
+// ## The roster
+
+pub fn described(name: Str, email: Text? = none) -> Listing {
+  details = Details {
+    name,
+    based_in: "Geneva",
+    languages: "English",
+    background: "A trademark lawyer.",
+  }
+
+  Listing { details, email }
+}
+
+// Returns their id.
+pub fn add_panelist(client: TestClient, name: Str, email: Text? = none) -> Text {
+  client.send(Server.roster.add(described(name, email)))
+}
+
+pub fn change_address(client: TestClient, name: Str, email: Text?) {
+  listed = client.send(Server.roster.list()).first_where(it => it.details.name == name)
+    else panic("not on the roster")
+  change = Edit.of(described(name, listed.email), described(name, email))
+  _ = client.send(Server.roster.update(listed.id, change))
+}
+
+// ## A case at each stage
+
+pub fn complaint_about(domain: Str) -> NewComplaint {
+  NewComplaint {
+    domain,
+    trademark: "LARKSPUR",
+    owner: "Larkspur Tea Ltd",
+    remedy: :transfer,
+    grounds: "The site sells copies of our tea.",
+  }
+}
 
 // Cora has complained about a domain name that Hal holds, and Olive is a case officer.
 pub data Dispute { id: Text, cora: TestClient, hal: TestClient, olive: TestClient }
-
-pub fn officer(name: Str) -> TestClient { invited(name, :officer).0 }
 
 pub fn filed() -> Dispute {
   cora = joined("cora")
@@ -81,16 +208,7 @@ pub fn appointed() -> (Dispute, TestClient) {
   (case, chen)
 }
 
-// A scene starts on March 1, just after 09:00 UTC.
-pub fn noon_on_march(day: Int) -> Moment {
-  time.parse("2027-03-{day.zero_pad(2)}T12:00:00Z") else panic("there's no such day")
-}
-
-// `clock` is as in "09:59".
-pub fn wait_until_march(day: Int, clock: Str) {
-  then = time.parse("2027-03-{day.zero_pad(2)}T{clock}:00Z") else panic("there's no such time")
-  wait(then - Clock.now())
-}
+// ## What people see and do in a case
 
 pub fn Dispute.seen_by(self, client: TestClient) -> CaseFile { client.send(Server.cases.get(@id)) }
 
@@ -103,6 +221,16 @@ pub fn Dispute.give_to(self, client: TestClient) {
 pub fn Dispute.serving(self, email: Str, due: Moment = noon_on_march(3)) -> ExportCall<()> {
   seen = Seen.of(@seen_by(@cora).holder?.email)
   Server.handling.serve(@id, seen, "Hal Marsh", email, due)
+}
+
+pub fn Dispute.adding_exhibit(self, text: Str) -> ExportCall<()> {
+  file: Upload<10_000_000> = Upload {
+    client_file_name: "letter.txt",
+    client_content_type: "text/plain",
+    bytes: text.bytes,
+  }
+
+  Server.exhibits.add(@id, file)
 }
 
 pub fn Dispute.offering(self, panelist_ids: [Text]) -> ExportCall<()> {

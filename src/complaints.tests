@@ -1,21 +1,10 @@
 import test_tabs { css }
 import server/scenarios { anonymous, kill, start, wait }
-import ./account { joined }
-import ./cast { Dispute, responded, served }
+import ./cast { Dispute, complaint_about, joined, responded, served }
 import ./main { play }
 import ./docket
 
 with scenarios
-
-pub fn complaint_about(domain: Str) -> NewComplaint {
-  NewComplaint {
-    domain,
-    trademark: "LARKSPUR",
-    owner: "Larkspur Tea Ltd",
-    remedy: :transfer,
-    grounds: "The site sells copies of our tea.",
-  }
-}
 
 test "a trademark owner files a complaint, and is told of a mistake in it" with test_tabs {
   play(() => {

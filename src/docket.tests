@@ -1,12 +1,14 @@
 import calls { Seen }
 import test_tabs { BrowserTab, css, role }
 import server/scenarios { TestClient, becomes_true }
-import ./cast { Dispute, filed, offered, officer, ranked, responded, served }
-import ./complaints { complaint_about }
+import ./cast {
+  Dispute, complaint_about, filed, give_role, id_of, joined, offered, officer, ranked, responded,
+  served, signed_in,
+}
+import ./complaints
 import ./main { play }
 import ./handling
-import ./account { joined, signed_in }
-import ./people { id_of }
+import ./people
 
 with scenarios
 
@@ -86,7 +88,7 @@ test "a departed officer's case is on a colleague's To do, until it has an offic
     with test_tabs {
   play(() => {
     (case, admin, omar) = (ranked(), signed_in("admin"), officer("omar"))
-    admin.send(Server.people.set_role(id_of(admin, "cora"), :officer))
+    give_role("cora", :officer)
     case.olive.send(case.confirming(2))
     olive = id_of(admin, "olive")
     tab = omar.open_tab("/")
@@ -139,9 +141,7 @@ test "at any stage, an open case whose officer has left in any way waits for eac
     stage = each(Stage.all)
     (case, admin, omar) = (case_at(stage), signed_in("admin"), officer("omar"))
     expect case.seen_by(omar).stage == stage
-    for side in ["cora", "hal"] {
-      admin.send(Server.people.set_role(id_of(admin, side), :officer))
-    }
+    for side in ["cora", "hal"] { give_role(side, :officer) }
 
     olive = id_of(admin, "olive")
     for (leaving, returning) in [

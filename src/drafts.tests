@@ -1,10 +1,9 @@
 // The long texts that people write, before they've sent them.
 import test_tabs { BrowserTab, css, TabStorageArea }
 import server/scenarios { TestClient, becomes_true, wait }
-import ./account { joined, sign_in_by_form }
-import ./cast { appointed, served }
+import ./cast { appointed, id_of, joined, served, sign_in_by_form }
 import ./main { play }
-import ./people { id_of }
+import ./people
 
 with scenarios, test_tabs
 

@@ -1,27 +1,16 @@
 import calls { ExportCall }
 import test_tabs { css }
 import server/scenarios { anonymous, becomes_true }
-import ./account { joined }
-import ./cast { Dispute, responded, served }
+import ./cast { Dispute, joined, responded, served }
 import ./main { play }
 
 with scenarios
-
-pub fn adding_exhibit(case: Dispute, text: Str) -> ExportCall<()> {
-  file: Upload<10_000_000> = Upload {
-    client_file_name: "letter.txt",
-    client_content_type: "text/plain",
-    bytes: text.bytes,
-  }
-
-  Server.exhibits.add(case.id, file)
-}
 
 test "a side adds evidence, which only those in the case can open" with test_tabs {
   set_time_limit(2m)
   play(() => {
     case = responded()
-    case.hal.send(adding_exhibit(case, "Our lease, 1998"))
+    case.hal.send(case.adding_exhibit("Our lease, 1998"))
     tab = case.cora.open_tab(case.path())
     tab.click("Evidence")
     tab.add_file("mark.txt", "text/plain", "Registered in 2020")
@@ -40,7 +29,7 @@ test "a side adds evidence, which only those in the case can open" with test_tab
 test "evidence isn't taken from an officer, from a holder who hasn't responded, or after closing" {
   play(() => {
     case = served()
-    adding = adding_exhibit(case, "A letter")
+    adding = case.adding_exhibit("A letter")
     expect case.olive.send(adding) fails e and e.kind is :forbidden
     expect case.hal.send(adding) fails e
       and e.message == "Send your response before you add evidence."
@@ -52,11 +41,11 @@ test "evidence isn't taken from an officer, from a holder who hasn't responded, 
 test "a stranger who adds or opens evidence can't tell the case from one that doesn't exist" {
   play(() => {
     (case, sam) = (responded(), joined("sam"))
-    case.cora.send(adding_exhibit(case, "A letter"))
+    case.cora.send(case.adding_exhibit("A letter"))
     exhibit_id = case.cora.send(Server.exhibits.list(case.id))[0].id
     ids = [copy case.id, "0123456789abcdef0123456789abcdef"]
     for id in ids {
-      expect sam.send(adding_exhibit(Dispute { ..case, id }, "A forgery")) fails e
+      expect sam.send(Dispute { ..case, id }.adding_exhibit("A forgery")) fails e
         and e.kind is :not_found
         and e.message == "There's no such case, or you aren't part of it."
     }

@@ -2,13 +2,14 @@ import calls { ExportCall }
 import tasks
 import test_tabs { css }
 import server/scenarios { becomes_true, wait }
-import ./account { joined, signed_in }
-import ./cast { Dispute, filed, new_five, noon_on_march, offered, officer, ranked, served }
-import ./complaints { complaint_about }
+import ./cast {
+  Dispute, add_panelist, complaint_about, filed, give_role, id_of, invited, joined, new_five,
+  noon_on_march, offered, officer, ranked, served, signed_in,
+}
+import ./complaints
 import ./main { play }
-import ./people { id_of, invited }
+import ./people
 import ./lists { Ballot }
-import ./roster { add_panelist }
 import ./cases
 import ./docket
 
@@ -183,7 +184,7 @@ test "a complaint isn't served on a holder who was disabled after it was filed" 
   play(() => {
     (case, admin) = (filed(), signed_in("admin"))
     hal = id_of(admin, "hal")
-    admin.send(Server.people.set_role(id_of(admin, "cora"), :officer))
+    give_role("cora", :officer)
     case.cora.send(Server.people.set_disabled(hal, true))
 
     olive = case.olive.open_tab(case.path())
@@ -205,7 +206,7 @@ test "a complaint isn't served on a holder who was disabled after it was filed" 
 test "nor is it served once a holder who is an officer has disabled the complainant" {
   play(() => {
     (case, admin) = (filed(), signed_in("admin"))
-    admin.send(Server.people.set_role(id_of(admin, "hal"), :officer))
+    give_role("hal", :officer)
     case.give_to(case.olive)
     serving = case.serving("hal@example.com")
     case.hal.send(Server.people.set_disabled(id_of(admin, "cora"), true))
@@ -217,7 +218,7 @@ test "nor is it served once a holder who is an officer has disabled the complain
 test "nor is it served on an address that an invitation is holding" {
   play(() => {
     (case, admin) = (filed(), signed_in("admin"))
-    admin.send(Server.people.set_role(id_of(admin, "cora"), :officer))
+    give_role("cora", :officer)
     case.cora.send(Server.people.invite("Nina", "nina@example.com", :party))
     case.give_to(case.olive)
     expect case.olive.send(case.serving("nina@example.com")) fails e
@@ -232,7 +233,7 @@ test "nor is it served on an address that an invitation is holding" {
 test "if service and an attempt to shut out the holder come at once, just one is saved" {
   play(() => {
     (case, admin) = (filed(), signed_in("admin"))
-    admin.send(Server.people.set_role(id_of(admin, "cora"), :officer))
+    give_role("cora", :officer)
     case.give_to(case.olive)
     (address, shutting_out) = each(
       ("hal@example.com", Server.people.set_disabled(id_of(admin, "hal"), true)),

@@ -2,7 +2,7 @@
 import server/rules
 import server/scenarios
 import server/store
-import ./account { joined }  // so that stet eval has it
+import ./cast { joined }  // so that stet eval has it
 import ./records { Case, Panelist, Statement }
 
 // Starts the server and runs a scene. Put any settings that the server needs here, as in "LIMIT=5".

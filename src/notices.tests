@@ -1,16 +1,9 @@
 import server/scenarios { Checkpoint, PeerResponse, checkpoint, last_as_reply, set_peer, wait }
-import ./account { signed_in }
-import ./cast { filed, noon_on_march, offered, ranked }
+import ./cast { filed, id_of, news_for, noon_on_march, offered, ranked, signed_in }
 import ./main { play }
-import ./people { id_of }
+import ./people
 
 with scenarios
-
-// The first line of each mail that someone has been sent, once the queue has had time to empty.
-pub fn news_for(name: Str, since: Checkpoint) -> List<Text> {
-  wait(10s)
-  since.outgoing_calls("MAIL {name}@example.com").map(call => Text(call.body.lines()[0]))
-}
 
 test "a holder with no account is told of the complaint, its deadline and how to get in" {
   play(() => {

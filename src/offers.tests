@@ -1,10 +1,13 @@
 import calls { Edit, Seen }
 import test_tabs { css }
 import server/scenarios { wait }
-import ./cast { filed, five, new_five, noon_on_march, offered, officer, ranked, responded, served }
+import ./cast {
+  add_panelist, change_address, complaint_about, filed, five, new_five, noon_on_march, offered,
+  officer, ranked, responded, served,
+}
 import ./lists
 import ./main { play }
-import ./roster { add_panelist, change_address }
+import ./roster
 import ./complaints
 import ./cases
 
@@ -249,7 +252,7 @@ test "an officer who is making an offer sees how busy each panelist is" with tes
   play(() => {
     case = ranked()
     case.olive.send(case.confirming(2))
-    id = case.cora.send(Server.complaints.file(complaints.complaint_about("assam.example")))
+    id = case.cora.send(Server.complaints.file(complaint_about("assam.example")))
     second = cast.Dispute { ..case, id }
     second.give_to(case.olive)
     tab = case.olive.open_tab("{second.path()}/offer")

@@ -4,17 +4,14 @@ import test_tabs { BrowserTab, css }
 import server/scenarios {
   TestClient, becomes_true, checkpoint, kill, last_as_reply, set_peer, start, wait,
 }
-import ./account { joined, signed_in }
 import ./cases
 import ./cast {
-  appointed, asked, five, new_five, noon_on_march, officer, ranked, responded, wait_until_march,
+  add_panelist, appointed, asked, change_address, five, give_role, joined, new_five, news_for,
+  noon_on_march, officer, ranked, responded, wait_until_march,
 }
-import ./exhibits { adding_exhibit }
+import ./exhibits
 import ./handling { Juncture }
 import ./main { play }
-import ./notices { news_for }
-import ./people { id_of }
-import ./roster { add_panelist, change_address }
 
 with scenarios
 
@@ -30,7 +27,7 @@ fn is_shut_out<T: Owned>(client: TestClient, call: ExportCall<T>) -> Bool {
 test "a panelist with no account is mailed, joins, sees only the request, and accepts it" {
   play(() => {
     case = ranked(has_addresses: true)
-    case.cora.send(adding_exhibit(case, "A letter"))
+    case.cora.send(case.adding_exhibit("A letter"))
     exhibit_id = case.cora.send(Server.exhibits.list(case.id))[0].id
     too_soon = "Chen has to be asked, and accept, first."
     expect case.olive.send(case.confirming(2)) fails e and e.message == too_soon
@@ -274,7 +271,7 @@ test "if a panelist declines as the officer confirms them, just one is saved" {
 test "an appointed panelist is mailed, reads the papers, and withdraws" with test_tabs {
   play(() => {
     (case, chen) = asked()
-    case.cora.send(adding_exhibit(case, "Registered in 2020"))
+    case.cora.send(case.adding_exhibit("Registered in 2020"))
     chen.send(case.accepting())
     withdrawing = Server.panel.withdraw(case.id, "I'm unwell.")
     expect chen.send(withdrawing) fails e and e.message == "You haven't been appointed."
@@ -292,7 +289,7 @@ test "an appointed panelist is mailed, reads the papers, and withdraws" with tes
     link = tab.attribute("letter.txt", "href") else panic("it's a link")
     expect chen.get(link).body == "Registered in 2020"
     expect is_shut_out(chen, Server.cases.get(case.id))
-    expect is_shut_out(chen, adding_exhibit(case, "A letter"))
+    expect is_shut_out(chen, case.adding_exhibit("A letter"))
 
     leaving = checkpoint()
     tab.click("Withdraw")
@@ -363,8 +360,8 @@ test "a panelist is mailed when the officer closes their case, and can still rea
 
 test "a panelist who is also an officer keeps what any officer sees, and no more" {
   play(() => {
-    ((case, chen), omar, admin) = (asked(), officer("omar"), signed_in("admin"))
-    admin.send(Server.people.set_role(id_of(admin, "chen"), :officer))
+    ((case, chen), omar) = (asked(), officer("omar"))
+    give_role("chen", :officer)
     for (client, step) in [
       (copy chen, case.accepting()),
       (copy case.olive, case.confirming(2)),

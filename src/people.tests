@@ -1,25 +1,14 @@
 import test_tabs { open_tab }
 import server/scenarios { TestClient, anonymous, checkpoint }
-import ./account { joined, mailed_code, signed_in }
-import ./cast { filed, five, new_five, officer, ranked, responded, served }
+import ./cast {
+  add_panelist, change_address, filed, five, give_role, id_of, invited, joined, mailed_code,
+  new_five, officer, ranked, responded, served, signed_in,
+}
 import ./main { play }
 import ./people
 import ./reset
 import ./roles { Role }
-import ./roster { add_panelist, change_address }
-
-// Returns someone whom the admin has invited, and their account's id.
-pub fn invited(name: Str, role: Role = :party) -> (TestClient, Text) {
-  (admin, since) = (signed_in("admin"), checkpoint())
-  admin.send(Server.people.invite(name, "{name}@example.com", role))
-  anonymous().send(Server.reset.set_password(mailed_code(name, since), "a-password"))
-  (signed_in(name), id_of(admin, name))
-}
-
-pub fn id_of(staff: TestClient, name: Str) -> Text {
-  everyone = staff.send(Server.people.list())
-  copy (everyone.first_where(it => it.email == "{name}@example.com") else panic("not listed")).id
-}
+import ./roster
 
 test "an admin invites someone as an officer, demotes them, and disables them"
     with scenarios, test_tabs {
@@ -69,7 +58,7 @@ test "a party who is an admin can't shut out the other side or the officer, unti
   play(() => {
     (case, admin) = (served(), signed_in("admin"))
     (hal, olive) = (id_of(admin, "hal"), id_of(admin, "olive"))
-    admin.send(Server.people.set_role(id_of(admin, "cora"), :admin))
+    give_role("cora", :admin)
     for call in [Server.people.set_disabled(hal, true), Server.people.set_role(olive, :party)] {
       expect case.cora.send(call) fails e and e.message.starts_with("They're in a case")
     }
@@ -83,8 +72,8 @@ test "a party who is an admin can't shut out the other side or the officer, unti
 test "a party who is an admin can't invite the holder's address, however it's spelled"
     with scenarios {
   play(() => {
-    (case, admin) = (filed(), signed_in("admin"))
-    admin.send(Server.people.set_role(id_of(admin, "cora"), :admin))
+    case = filed()
+    give_role("cora", :admin)
     case.give_to(case.olive)
     for (address, spellings) in [
       ("éva@example.com", ["éva@example.com", "Éva@example.com", "e\u{301}va@example.com"]),
@@ -108,7 +97,7 @@ test "a party who is an officer can't replace or withdraw the invitation of the 
     with scenarios {
   play(() => {
     (case, admin) = (filed(), signed_in("admin"))
-    admin.send(Server.people.set_role(id_of(admin, "cora"), :officer))
+    give_role("cora", :officer)
     case.give_to(case.olive)
     case.olive.send(case.serving("nina@example.com"))
     inviting = Server.people.invite("Nina", "nina@example.com", :party)
@@ -125,8 +114,8 @@ test "a party who is an officer can't replace or withdraw the invitation of the 
 
 test "a party who is an admin can't change the accounts of the current five" with scenarios {
   play(() => {
-    (case, admin) = (ranked(has_addresses: true), signed_in("admin"))
-    admin.send(Server.people.set_role(id_of(admin, "cora"), :admin))
+    case = ranked(has_addresses: true)
+    give_role("cora", :admin)
     ids = five.map(name => invited(name.lower_ascii()).1)
 
     // That Chen has been ruled out makes no difference, or she could tell.
@@ -158,7 +147,7 @@ test "a party who is an admin can't shut out a panelist before the offer, until 
     with scenarios {
   play(() => {
     (case, admin, omar) = (responded(), signed_in("admin"), officer("omar"))
-    admin.send(Server.people.set_role(id_of(admin, "cora"), :admin))
+    give_role("cora", :admin)
     for name in five { _ = add_panelist(case.olive, name, "{name}@example.com") }
     _ = joined("chen")
     chen = id_of(admin, "chen")
@@ -182,7 +171,7 @@ test "nor can a holder touch an invitation on the roster, however it's spelled, 
     with scenarios {
   play(() => {
     (case, admin) = (served(), signed_in("admin"))
-    admin.send(Server.people.set_role(id_of(admin, "hal"), :officer))
+    give_role("hal", :officer)
     ben = add_panelist(case.olive, "Ben", "ben@müller.de")
     case.olive.send(Server.roster.set_available(ben, false))
     inviting = Server.people.invite("Ben", each(" BEN@müller.de", "ben@xn--mller-kva.de"), :party)

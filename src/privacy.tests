@@ -4,15 +4,14 @@ import extra/data_table { Query }
 import server/scenarios { Reply, TestClient, anonymous, checkpoint, wait }
 import server/two_worlds
 import ../share/ranking { all_seats, Ranking, Seat }
-import ./account { joined, signed_in }
-import ./cast { Dispute, new_five, noon_on_march, offered, officer, ranked }
-import ./complaints { complaint_about }
-import ./exhibits { adding_exhibit }
+import ./cast {
+  Dispute, add_panelist, complaint_about, give_role, invited, joined, new_five, news_for,
+  noon_on_march, offered, officer, ranked,
+}
+import ./complaints
 import ./main { play }
-import ./notices { news_for }
 import ./offers
-import ./people { id_of, invited }
-import ./roster { add_panelist }
+import ./roster
 import ./docket { Shelf }
 import ./cases
 import ./panel
@@ -38,7 +37,7 @@ fn try_to_decide(case: Dispute, outsider: TestClient, round: Int = 1) {
     _ = outsider.post_call(call)
   }
 
-  _ = outsider.post_call(adding_exhibit(case, "A letter"))
+  _ = outsider.post_call(case.adding_exhibit("A letter"))
   _ = outsider.post_call(case.postponing(noon_on_march(30)))
   _ = outsider.post_call(case.closing(:denied))
   _ = outsider.post_call(Server.offers.extend(case.id, noon_on_march(9)))
@@ -374,8 +373,8 @@ test "an appointed panelist can't tell what was in the lists, or who came before
 
 test "a holder who is made an admin still can't read the complainant's list" {
   play(() => {
-    (case, admin) = (ranked(), signed_in("admin"))
-    admin.send(Server.people.set_role(id_of(admin, "hal"), :admin))
+    case = ranked()
+    give_role("hal", :admin)
     seen = case.seen_by(case.hal)
     expect seen.place is :holder and seen.selection is none and seen.offer?.own_list == [1, 2, 4, 3]
     expect case.give_to(case.hal) fails e and e.kind is :forbidden
@@ -385,18 +384,18 @@ test "a holder who is made an admin still can't read the complainant's list" {
 
 test "an officer loses sight of who is named with the case, or with the role" {
   play(() => {
-    (case, admin, omar) = (ranked(), signed_in("admin"), officer("omar"))
+    (case, omar) = (ranked(), officer("omar"))
     case.give_to(omar)
     expect case.seen_by(case.olive).selection is none and case.seen_by(omar).selection is not none
-    admin.send(Server.people.set_role(id_of(admin, "omar"), :party))
+    give_role("omar", :party)
     expect case.seen_by(omar) fails e and e.kind is :not_found
   })
 }
 
 test "a side that takes over its case from a second address is sent no rank or strike" {
   play(() => {
-    (case, admin) = (ranked(), signed_in("admin"))
-    admin.send(Server.people.set_role(id_of(admin, "cora"), :admin))
+    case = ranked()
+    give_role("cora", :admin)
     (second_address, _) = invited("cora.at.home", :officer)
     case.give_to(second_address)
     reply = second_address.post_call(Server.cases.get(case.id))

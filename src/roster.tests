@@ -1,34 +1,9 @@
 import test_tabs { css }
 import server/scenarios { TestClient }
-import ./account { joined, signed_in }
-import ./cast { filed, officer }
+import ./cast { add_panelist, change_address, described, filed, give_role, joined, officer }
 import ./main { play, play_on_old_data }
-import ./people { id_of }
 
 with scenarios
-
-// Returns their id.
-pub fn add_panelist(client: TestClient, name: Str, email: Text? = none) -> Text {
-  client.send(Server.roster.add(described(name, email)))
-}
-
-pub fn change_address(client: TestClient, name: Str, email: Text?) {
-  listed = client.send(Server.roster.list()).first_where(it => it.details.name == name)
-    else panic("not on the roster")
-  change = Edit.of(described(name, listed.email), described(name, email))
-  _ = client.send(Server.roster.update(listed.id, change))
-}
-
-pub fn described(name: Str, email: Text? = none) -> Listing {
-  details = Details {
-    name,
-    based_in: "Geneva",
-    languages: "English",
-    background: "A trademark lawyer.",
-  }
-
-  Listing { details, email }
-}
 
 test "an officer adds a panelist, edits them, and marks them as not taking cases" with test_tabs {
   play(() => {
@@ -184,8 +159,8 @@ fn changes_by(client: TestClient, ben: Str, new_name: Str) -> List<Bool> {
 
 test "an admin with an open complaint can read the roster, but not change it until that's closed" {
   play(() => {
-    (case, admin) = (filed(), signed_in("admin"))
-    admin.send(Server.people.set_role(id_of(admin, "cora"), :admin))
+    case = filed()
+    give_role("cora", :admin)
     ben = add_panelist(case.olive, "Ben")
     expect changes_by(case.cora, ben, "Amara") == [false, false, false]
     expect case.cora.send(Server.roster.list()).map(it => it.is_available) == [true]
@@ -200,8 +175,8 @@ test "an admin with an open complaint can read the roster, but not change it unt
 test "a holder can't change the roster from when they're served, and the page says why"
     with test_tabs {
   play(() => {
-    (case, admin) = (filed(), signed_in("admin"))
-    admin.send(Server.people.set_role(id_of(admin, "hal"), :officer))
+    case = filed()
+    give_role("hal", :officer)
     ben = add_panelist(case.hal, "Ben")
     case.give_to(case.olive)
     case.olive.send(case.serving("hal@example.com"))

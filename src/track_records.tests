@@ -1,13 +1,13 @@
 import calls { Edit }
 import test_tabs { BrowserTab, css }
 import server/scenarios { TestClient, kill, start, wait }
-import ./account { joined, signed_in }
-import ./cast { Dispute, five, new_five, officer, ranked }
-import ./complaints { complaint_about }
+import ./cast {
+  Dispute, add_panelist, complaint_about, five, give_role, joined, new_five, officer, ranked,
+}
+import ./complaints
 import ./main { play }
 import ./offers
-import ./people { id_of }
-import ./roster { add_panelist, Details, Listing }
+import ./roster { Details, Listing }
 import ./panel
 
 with scenarios
@@ -213,12 +213,12 @@ test "a conflict, a decline and a missed answer are shown only to the officer wh
 test "a colleague, or an officer who was a side, is shown a withdrawal but not its reason"
     with test_tabs {
   play(() => {
-    (first, admin) = (ranked(), signed_in("admin"))
+    first = ranked()
     for step in [first.passing_over(2), first.confirming(1), first.withdrawing(1)] {
       first.olive.send(step)
     }
 
-    admin.send(Server.people.set_role(id_of(admin, "hal"), :officer))
+    give_role("hal", :officer)
     for picker in [officer("omar"), copy first.hal] {
       case = another(Dispute { ..first, olive: picker }, first.cora, "nina")
       expect counts(case) == ["Ben: 1 withdrawal"]

@@ -3,13 +3,13 @@ import test_tabs { BrowserTab, css }
 import server/scenarios {
   Behavior, becomes_true, checkpoint, kill, set_peer, set_peer_behavior, start, wait,
 }
-import ./account { joined }
-import ./cast { Dispute, filed, five, noon_on_march, officer, ranked, responded }
+import ./cast {
+  Dispute, add_panelist, change_address, filed, five, id_of, joined, news_for, noon_on_march,
+  officer, ranked, responded,
+}
 import ./handling
 import ./main { play }
-import ./notices { news_for }
-import ./people { id_of }
-import ./roster { add_panelist, change_address }
+import ./people
 
 with scenarios
 
