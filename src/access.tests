@@ -102,7 +102,7 @@ fn ranked_case(
 
   case = Dispute { id, cora: owner, hal: holder, olive: clerk }
   owner.send(case.adding_exhibit("A letter to {name}"))
-  for call in [case.passing_over(0), case.confirming(1), case.withdrawing(1)] { clerk.send(call) }
+  for call in [case.recording_conflict(0), case.confirming(1), case.recording_withdrawal(1)] { clerk.send(call) }
   case
 }
 
@@ -134,7 +134,7 @@ fn take_through_a_case(
   panelists[0].send(case.declining())
   clerk.send(case.asking(3))
   wait(72h)
-  clerk.send(case.giving_up_on(3))
+  clerk.send(case.recording_no_answer(3))
   appoint(case, 4, panelists[2])
   clerk.send(case.postponing(noon_on_march(30), seat: 4))
 

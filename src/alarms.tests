@@ -118,7 +118,7 @@ fn lapse(missed: Missed) -> Lapse {
       case = offered()
       case.cora.send(case.listing(case.cora, [0, 1, 2]))
       ids = new_five.map(name => add_panelist(case.olive, name))
-      starting_over = [0, 1, 2].map(seat => case.passing_over(seat))
+      starting_over = [0, 1, 2].map(seat => case.recording_conflict(seat))
         + [Server.offers.make(case.id, ids, noon_on_march(9))]
       Lapse {
         case,
@@ -134,7 +134,7 @@ fn lapse(missed: Missed) -> Lapse {
         due: case.seen_by(case.olive).selection?.asked?.due,
         news: "Chen hasn't answered in time, and can be passed over.",
         sequels: [
-          (case.olive, [case.giving_up_on(2)]),
+          (case.olive, [case.recording_no_answer(2)]),
           (chen, [case.accepting()]),
           (chen, [case.declining()]),
         ],
@@ -148,7 +148,7 @@ fn lapse(missed: Missed) -> Lapse {
         news: "The decision's due date passed.",
         sequels: [
           (case.olive, [case.postponing(noon_on_march(30))]),
-          (case.olive, [case.withdrawing(2)]),
+          (case.olive, [case.recording_withdrawal(2)]),
           (chen, [case.deciding(:denied)]),
         ],
       }
@@ -196,7 +196,7 @@ test "the deadline is recorded once when the alarm and two of the officer's tabs
   play(() => {
     case = offered()
     wait(74h)
-    calls = [case.confirming(0), case.passing_over(0)]
+    calls = [case.confirming(0), case.recording_conflict(0)]
     simulate(only: [], () => {
       wait(noon_on_march(4) - Clock.now())
       replies = tasks.map_index(2, i => case.olive.post_call(calls[i]))

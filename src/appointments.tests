@@ -83,7 +83,7 @@ test "at the deadline, a missing list is no preference" with test_tabs {
     expect featured_in(tab) == ["Dara"]
     expect tab.texts(css(".closed-lists .status"))
       == ["The complainant hasn't sent a list", "The holder's list is in"]
-    case.olive.send(case.passing_over(3))
+    case.olive.send(case.recording_conflict(3))
     expect case.named() == 1
     expect case.cora.open_tab(case.path())
       .is_visible("You didn't send one, which counts as having no preference.")
@@ -105,21 +105,21 @@ test "only the case's officer decides, and only on the person who is named" {
     case = ranked()
     for other in [copy case.cora, copy case.hal, officer("omar")] {
       expect case.seen_by(other).selection is none
-      for call in [case.confirming(2), case.passing_over(2), case.withdrawing(2)] {
+      for call in [case.confirming(2), case.recording_conflict(2), case.recording_withdrawal(2)] {
         expect other.send(call) fails e and e.kind is :forbidden
       }
     }
 
     for seat in [0, 1, 3, 4] {
-      for call in [case.confirming(seat), case.passing_over(seat)] {
+      for call in [case.confirming(seat), case.recording_conflict(seat)] {
         expect case.olive.send(call) fails e and e.message == "The lists now name someone else."
       }
     }
 
-    expect case.olive.send(case.withdrawing(2)) fails e
+    expect case.olive.send(case.recording_withdrawal(2)) fails e
       and e.message == "This case has no panelist at the moment."
     case.olive.send(case.confirming(2))
-    expect case.olive.send(case.passing_over(2)) fails e
+    expect case.olive.send(case.recording_conflict(2)) fails e
       and e.message == "A panelist has already been appointed."
   })
 }
@@ -127,7 +127,7 @@ test "only the case's officer decides, and only on the person who is named" {
 test "of a conflict and a confirmation that are sent at once, one is saved" {
   play(() => {
     case = ranked()
-    sending = [case.confirming(2), case.passing_over(2), case.passing_over(2)]
+    sending = [case.confirming(2), case.recording_conflict(2), case.recording_conflict(2)]
     simulate(only: [], () => {
       replies = tasks.map_index(3, i => case.olive.post_call(sending[i]))
       expect replies.count(reply => reply.status() == 200) == 1
@@ -137,12 +137,12 @@ test "of a conflict and a confirmation that are sent at once, one is saved" {
   })
 }
 
-test "a conflict passes over one person, even if the server crashes or its disk fails" {
+test "a conflict rules out one person, even if the server crashes or its disk fails" {
   play(() => {
     case = ranked()
     same_call = case.olive.with_header("idempotency-key", "the-conflict")
-    _ = simulate(() => same_call.post_call(case.passing_over(2)))
-    same_call.send(case.passing_over(2))
+    _ = simulate(() => same_call.post_call(case.recording_conflict(2)))
+    same_call.send(case.recording_conflict(2))
     case.olive.send(case.confirming(1))
   })
 }
@@ -150,13 +150,13 @@ test "a conflict passes over one person, even if the server crashes or its disk 
 test "a withdrawal from an old screen doesn't remove the replacement" {
   play(() => {
     case = ranked()
-    for call in [case.confirming(2), case.withdrawing(2), case.confirming(1)] {
+    for call in [case.confirming(2), case.recording_withdrawal(2), case.confirming(1)] {
       case.olive.send(call)
     }
 
     kill()
     start([])
-    expect case.olive.send(case.withdrawing(2)) fails e and e.code == "changed_elsewhere"
+    expect case.olive.send(case.recording_withdrawal(2)) fails e and e.code == "changed_elsewhere"
     expect case.seen_by(case.cora).offer?.appointed == 1
   })
 }

@@ -270,11 +270,12 @@ pub fn Dispute.confirming(self, seat: Seat, round: Int = 1) -> ExportCall<()> {
   Server.appointments.confirm(@id, Seen.of(Nominee { round, seat }))
 }
 
-pub fn Dispute.passing_over(self, seat: Seat, round: Int = 1) -> ExportCall<()> {
+pub fn Dispute.recording_conflict(self, seat: Seat, round: Int = 1) -> ExportCall<()> {
   Server.appointments.record_conflict(@id, Seen.of(Nominee { round, seat }), "Acted for Larkspur.")
 }
 
-pub fn Dispute.giving_up_on(self, seat: Seat) -> ExportCall<()> {
+// This is the page's "Pass them over".
+pub fn Dispute.recording_no_answer(self, seat: Seat) -> ExportCall<()> {
   Server.appointments.record_no_answer(@id, Seen.of(Nominee { round: 1, seat }))
 }
 
@@ -287,7 +288,7 @@ pub fn Dispute.postponing(self, due: Moment, seat: Seat = 2) -> ExportCall<()> {
   Server.appointments.postpone(@id, Seen.of(Nominee { round: 1, seat }), due)
 }
 
-pub fn Dispute.withdrawing(self, seat: Seat, round: Int = 1) -> ExportCall<()> {
+pub fn Dispute.recording_withdrawal(self, seat: Seat, round: Int = 1) -> ExportCall<()> {
   Server.appointments.record_withdrawal(@id, Seen.of(Nominee { round, seat }), "Is unwell.")
 }
 

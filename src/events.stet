@@ -66,7 +66,7 @@ pub fn Event.deadline(self) -> Moment? {
   }
 }
 
-// Who was asked or passed over, and in what order, would tell each side how the other had ranked
+// Who was asked or ruled out, and in what order, would tell each side how the other had ranked
 // them.
 pub fn Event.is_confidential(self) -> Bool {
   self is :conflict(_)

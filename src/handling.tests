@@ -351,7 +351,7 @@ test "a decision from a screen that's out of date isn't credited to the next pan
     case = ranked()
     case.olive.send(case.confirming(2))
     from_old_screen = case.closing(:transferred)
-    for call in [case.withdrawing(2), case.confirming(1)] { case.olive.send(call) }
+    for call in [case.recording_withdrawal(2), case.confirming(1)] { case.olive.send(call) }
     expect case.olive.send(from_old_screen) fails e and e.code == "changed_elsewhere"
   })
 }
@@ -366,10 +366,10 @@ test "a closing is saved only if the case stands as the officer saw it" {
     ranking = Server.lists.send(case.id, Seen.of(Ballot { round: 2, sent: none }), [2, 0, 1])
     steps = [
       (copy case.olive, case.confirming(2)),
-      (copy case.olive, case.withdrawing(2)),
+      (copy case.olive, case.recording_withdrawal(2)),
       (copy case.olive, case.confirming(1)),
-      (copy case.olive, case.withdrawing(1)),
-      (copy case.olive, case.passing_over(4)),
+      (copy case.olive, case.recording_withdrawal(1)),
+      (copy case.olive, case.recording_conflict(4)),
       (copy case.olive, case.offering(second_five)),
       (copy case.cora, copy ranking),
       (copy case.hal, copy ranking),

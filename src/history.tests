@@ -18,7 +18,8 @@ test "the history has each step, but only the case's officer sees a conflict" wi
     case.cora.send(case.listing(case.cora, [2, 0, 1, 4]))
     case.hal.send(case.listing(case.hal, [1, 2, 4, 3]))
     for call in [
-      case.passing_over(2), case.confirming(1), case.withdrawing(1), case.confirming(4),
+      case.recording_conflict(2), case.confirming(1), case.recording_withdrawal(1),
+      case.confirming(4),
     ] {
       case.olive.send(call)
     }

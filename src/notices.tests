@@ -45,7 +45,7 @@ test "both sides are told of an appointment and a withdrawal, and not of a confl
     case = ranked()
     wait(10s)
     since = checkpoint()
-    for call in [case.passing_over(2), case.confirming(1), case.withdrawing(1)] {
+    for call in [case.recording_conflict(2), case.confirming(1), case.recording_withdrawal(1)] {
       case.olive.send(call)
     }
 
@@ -78,7 +78,7 @@ test "each side gets all of its mail once, however the relay has failed meanwhil
     case = ranked()
     wait(10s)
     set_peer("smtp", each<PeerResponse>(:down, :drop, :status(451), :status(550), :status(554)))
-    for call in [case.confirming(2), case.withdrawing(2)] { case.olive.send(call) }
+    for call in [case.confirming(2), case.recording_withdrawal(2)] { case.olive.send(call) }
     wait(each(1m, 24h * 20))
     since = checkpoint()
     set_peer("smtp", :ok)

@@ -157,7 +157,7 @@ test "an offer doesn't show the sides a candidate's address" {
 test "nobody is offered at a side's address, the officer's, or one that was offered before" {
   play(() => {
     case = ranked(has_addresses: true)
-    for seat in [2, 1, 4] { case.olive.send(case.passing_over(seat)) }
+    for seat in [2, 1, 4] { case.olive.send(case.recording_conflict(seat)) }
     offering = case.offering(new_five.map(name => add_panelist(case.olive, name)))
     for email in ["Cora@example.com", "hal@example.com", "olive@example.com"] {
       change_address(case.olive, "Jun", email)
@@ -188,7 +188,7 @@ test "an officer who was offered in a case can't take it over, even after a new 
     expect case.give_to(omar) fails e and e.message == refusal
 
     for side in [copy case.cora, copy case.hal] { side.send(case.listing(side, [0, 1, 2])) }
-    for seat in [0, 1, 2] { case.olive.send(case.passing_over(seat)) }
+    for seat in [0, 1, 2] { case.olive.send(case.recording_conflict(seat)) }
     case.olive.send(case.offering(ids[5..]))
     expect case.give_to(omar) fails e and e.message == refusal
     case.give_to(officer("otto"))
@@ -225,7 +225,7 @@ test "when the lists have nobody left, five new people are offered and ranked af
     for seat in [2, 1, 4] {
       expect case.olive.send(case.offering(new_ids)) fails e
         and e.message == "Five candidates have already been offered."
-      case.olive.send(case.passing_over(seat))
+      case.olive.send(case.recording_conflict(seat))
     }
 
     expect case.olive.send(case.confirming(0)) fails e

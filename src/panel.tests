@@ -154,7 +154,8 @@ test "after 72 hours the officer may pass a panelist over, and until then a late
   play(() => {
     (case, chen) = (ranked(has_addresses: true), joined("chen"))
     expect case.is_to_do()
-    expect case.olive.send(case.giving_up_on(2)) fails e and e.message == "Chen hasn't been asked."
+    expect case.olive.send(case.recording_no_answer(2)) fails e
+      and e.message == "Chen hasn't been asked."
     wait_until_march(1, "10:00")
     case.olive.send(case.asking(2))
     kill()
@@ -162,7 +163,7 @@ test "after 72 hours the officer may pass a panelist over, and until then a late
     wait_until_march(4, "09:59")
     since = checkpoint()
     expect not case.is_to_do() and news_for("olive", since) == []
-    expect case.olive.send(case.giving_up_on(2)) fails e
+    expect case.olive.send(case.recording_no_answer(2)) fails e
       and e.message == "Chen still has time to answer."
 
     wait_until_march(4, "10:00")
@@ -170,13 +171,14 @@ test "after 72 hours the officer may pass a panelist over, and until then a late
     expect case.is_to_do() and since.outgoing_calls("MAIL").size == 1
     if each(false, true) {
       wait_until_march(4, "10:30")
-      case.olive.send(case.giving_up_on(2))
+      case.olive.send(case.recording_no_answer(2))
       expect is_shut_out(chen, case.accepting()) and case.named() == 1 and case.is_to_do()
       expect case.seen_by(case.olive).selection?.ruled_out.map(it => it.cause) == [:no_answer]
     } else {
       wait_until_march(4, "11:00")
       chen.send(case.accepting())
-      expect case.olive.send(case.giving_up_on(2)) fails e and e.message == "Chen has accepted."
+      expect case.olive.send(case.recording_no_answer(2)) fails e
+        and e.message == "Chen has accepted."
       case.olive.send(case.confirming(2))
     }
   })
@@ -189,7 +191,7 @@ test "an answer or a conflict puts the case back on To do, and nobody then hears
     (client, step) = each(
       (copy chen, case.accepting()),
       (copy chen, case.declining()),
-      (copy case.olive, case.passing_over(2)),
+      (copy case.olive, case.recording_conflict(2)),
     )
     client.send(step)
     expect case.is_to_do()
@@ -206,7 +208,7 @@ test "a conflict or the case's closing ends a request, whether or not it was acc
     if each(false, true) { chen.send(case.accepting()) }
     wait(10s)
     since = checkpoint()
-    case.olive.send(each(case.passing_over(2), case.closing(:settled)))
+    case.olive.send(each(case.recording_conflict(2), case.closing(:settled)))
     expect standings(chen) == [] and is_shut_out(chen, Server.panel.get(case.id))
     expect is_shut_out(chen, case.accepting()) and is_shut_out(chen, case.declining())
     expect news_for("chen", since) == [] and case.seen_by(case.olive).selection?.asked is none
@@ -315,7 +317,7 @@ test "after any withdrawal the case is shut to a panelist, and the next hears no
     ((case, chen), ben) = (appointed(), joined("ben"))
     (client, leaving) = each(
       (copy chen, Server.panel.withdraw(case.id, "I'm unwell.")),
-      (copy case.olive, case.withdrawing(2)),
+      (copy case.olive, case.recording_withdrawal(2)),
     )
     since = checkpoint()
     client.send(leaving)
@@ -624,7 +626,7 @@ test "of a decision, a withdrawal and a settlement that are sent at once, one is
     (case, chen) = appointed()
     sending = [
       (copy chen, case.deciding(:denied)),
-      (copy case.olive, case.withdrawing(2)),
+      (copy case.olive, case.recording_withdrawal(2)),
       (copy case.olive, case.closing(:settled)),
     ]
 

@@ -119,14 +119,14 @@ test "a party who is an admin can't change the accounts of the current five" wit
     ids = five.map(name => invited(name.lower_ascii()).1)
 
     // That Chen has been ruled out makes no difference, or she could tell.
-    case.olive.send(case.passing_over(2))
+    case.olive.send(case.recording_conflict(2))
     for id in ids {
       for call in [Server.people.set_disabled(id, true), Server.people.set_role(id, :officer)] {
         expect case.cora.send(call) fails e and e.message.starts_with("They're in a case")
       }
     }
 
-    for seat in [1, 4] { case.olive.send(case.passing_over(seat)) }
+    for seat in [1, 4] { case.olive.send(case.recording_conflict(seat)) }
     new_ids = new_five.map(name => add_panelist(case.olive, name, "{name}@example.com"))
     case.olive.send(case.offering(new_ids))
     expect case.cora.send(Server.people.set_disabled(ids[2], true)) fails e

@@ -24,10 +24,10 @@ fn try_to_decide(case: Dispute, outsider: TestClient, round: Int = 1) {
   for seat in all_seats {
     for call in [
       case.asking(seat, round),
-      case.giving_up_on(seat),
+      case.recording_no_answer(seat),
       case.confirming(seat, round),
-      case.passing_over(seat, round),
-      case.withdrawing(seat, round),
+      case.recording_conflict(seat, round),
+      case.recording_withdrawal(seat, round),
     ] {
       _ = outsider.post_call(call)
     }
@@ -75,9 +75,9 @@ test "after an appointment, a side still can't tell how the other ranked the res
 }
 
 // The officer records conflicts until the lists name this seat, or nobody.
-fn pass_over_until(case: Dispute, wanted: Seat?, round: Int = 1) {
+fn record_conflicts_until(case: Dispute, wanted: Seat?, round: Int = 1) {
   while case.named() is some(seat) and seat != wanted {
-    case.olive.send(case.passing_over(seat, round))
+    case.olive.send(case.recording_conflict(seat, round))
   }
 }
 
@@ -92,7 +92,7 @@ fn pry(case: Dispute, outsiders: [TestClient], round: Int = 1) {
 }
 
 // After Chen, one list names Amara and Ben, and the other names Ben, Dara and Elif. So the officer
-// passes over different people, at different times, for the same two to be appointed.
+// rules out different people, at different times, for the same two to be appointed.
 test "withdrawals, a second five and the close of the case give away nothing about a list" {
   set_time_limit(20m)
   two_worlds.run(play, worlds => {
@@ -112,13 +112,13 @@ test "withdrawals, a second five and the close of the case give away nothing abo
     since = checkpoint()
 
     for seat in [2, 1] {
-      pass_over_until(case, seat)
+      record_conflicts_until(case, seat)
       case.olive.send(case.confirming(seat))
-      case.olive.send(case.withdrawing(seat))
+      case.olive.send(case.recording_withdrawal(seat))
       pry(case, outsiders)
     }
 
-    pass_over_until(case, none)
+    record_conflicts_until(case, none)
     pry(case, outsiders)
     case.olive.send(case.offering(new_ids))
     pry(case, outsiders, round: 2)
@@ -146,7 +146,7 @@ test "a list for a second five is as private as the first, even once the case is
   two_worlds.run(play, worlds => {
     case = ranked()
     outsiders = [copy case.cora, officer("omar")]
-    pass_over_until(case, none)
+    record_conflicts_until(case, none)
     case.olive.send(case.offering(new_five.map(name => add_panelist(case.olive, name))))
     (one, another) = (case.listing(case.hal, [0, 1, 3]), case.listing(case.hal, [3, 4, 2, 1]))
     _ = worlds.secretly_either(
@@ -159,7 +159,7 @@ test "a list for a second five is as private as the first, even once the case is
 
     // Cora sends no list, so Hal's alone decides.
     wait(75h)
-    pass_over_until(case, 3, round: 2)
+    record_conflicts_until(case, 3, round: 2)
     case.olive.send(case.confirming(3, round: 2))
     case.olive.send(case.closing(:transferred))
     pry(case, outsiders, round: 2)
@@ -197,11 +197,11 @@ test "an officer is sent the same for any lists that name the same people" {
       () => send_both(case, [2, 1, 4], [2, 1, 4]),
     )
     for step in [
-      case.passing_over(2), case.confirming(1), case.withdrawing(1), case.passing_over(4),
+      case.recording_conflict(2), case.confirming(1), case.recording_withdrawal(1), case.recording_conflict(4),
     ] {
       _ = case.seen_by(case.olive)
       _ = case.olive.send(Server.docket.desk(:to_do, Query {}))
-      for call in [case.asking(0), case.giving_up_on(0), case.confirming(0)] {
+      for call in [case.asking(0), case.recording_no_answer(0), case.confirming(0)] {
         _ = case.olive.post_call(call)
       }
 
@@ -237,9 +237,9 @@ test "an officer can't tell who comes next, or how many are left" {
     _ = case.seen_by(case.olive)
     for call in [
       case.asking(0),
-      case.giving_up_on(0),
+      case.recording_no_answer(0),
       case.confirming(0),
-      case.passing_over(0),
+      case.recording_conflict(0),
       case.offering([]),
     ] {
       _ = case.olive.post_call(call)
@@ -249,14 +249,14 @@ test "an officer can't tell who comes next, or how many are left" {
   })
 }
 
-test "the sides can't tell that someone has been passed over" {
+test "the sides can't tell that someone has had a conflict" {
   set_time_limit(5m)
   two_worlds.run(play, worlds => {
     case = ranked()
     _ = worlds.secretly(
       owner: case.olive,
       outsiders: [copy case.cora, copy case.hal],
-      () => case.olive.post_call(case.passing_over(2)),
+      () => case.olive.post_call(case.recording_conflict(2)),
     )
     for side in [copy case.cora, copy case.hal] {
       _ = side.post_call(case.listing(side, [0, 1, 2]))
@@ -288,7 +288,7 @@ test "a colleague who is picking five for the same side can't tell who fell thro
     _ = worlds.secretly_either(
       owner: case.olive,
       outsiders: [copy omar],
-      () => case.olive.post_call(case.passing_over(2)),
+      () => case.olive.post_call(case.recording_conflict(2)),
       () => {
         case.olive.send(case.asking(2))
         chen.post_call(case.declining())
@@ -297,7 +297,7 @@ test "a colleague who is picking five for the same side can't tell who fell thro
     _ = omar.send(Server.offers.pool(id))
     try_to_decide(case, omar)
 
-    pass_over_until(case, none)
+    record_conflicts_until(case, none)
     case.olive.send(case.offering(new_five.map(name => add_panelist(case.olive, name))))
     case.olive.send(case.closing(:settled))
     expect omar.send(Server.offers.pool(id)).track_records.all(it => it.flags.is_empty())
@@ -341,7 +341,7 @@ test "from the first request until nobody is left, the sides and a colleague get
     if is_silent {
       wait(73h)
       expect all_shown(case, omar) == at_first
-      case.olive.send(case.giving_up_on(4))
+      case.olive.send(case.recording_no_answer(4))
     } else {
       elif.send(case.declining())
     }
@@ -363,7 +363,7 @@ test "an appointed panelist can't tell what was in the lists, or who came before
       () => send_both(case, [2, 0, 1, 4], [1, 2, 4, 3]),
       () => send_both(case, [0, 2, 1], [0, 2, 1]),
     )
-    pass_over_until(case, 2)
+    record_conflicts_until(case, 2)
     case.olive.send(case.asking(2))
     chen.send(case.accepting())
     case.olive.send(case.confirming(2))

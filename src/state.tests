@@ -370,8 +370,8 @@ fn after_edit(take db: State, make_edit: fn(edit State)) -> State {
 test "nobody who was struck or ruled out is appointed" {
   rule = "nobody who was struck or ruled out is appointed"
   expect broken_by("olive", ranked(), db => appoint(edit db, each(0, 3, 4))) == rule
-  passed_over = after_edit(ranked(), db => rule_out(edit db, 2))
-  expect broken_by("olive", passed_over, db => appoint(edit db, 2)) == rule
+  after_conflict = after_edit(ranked(), db => rule_out(edit db, 2))
+  expect broken_by("olive", after_conflict, db => appoint(edit db, 2)) == rule
 }
 
 test "only the person whom the closed lists name is appointed" {
@@ -388,8 +388,8 @@ test "only the person who is named, asked or appointed is ruled out, and for goo
   expect broken_by("olive", ranked(), db => rule_out(edit db, 1)) == rule
   expect broken_by("olive", ranked(), db => rule_out(edit db, 2, cause: :withdrawal)) == rule
   expect broken_by("olive", offered(), db => rule_out(edit db, 0)) == rule
-  passed_over = after_edit(ranked(), db => rule_out(edit db, 2))
-  expect broken_by("olive", passed_over, db => change_round(edit db, it => it.exclusions.clear()))
+  after_conflict = after_edit(ranked(), db => rule_out(edit db, 2))
+  expect broken_by("olive", after_conflict, db => change_round(edit db, it => it.exclusions.clear()))
     == rule
 }
 

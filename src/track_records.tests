@@ -16,13 +16,13 @@ with scenarios
 // passed over for not answering.
 fn fallen_through() -> Dispute {
   (case, ben) = (ranked(has_addresses: true), joined("ben"))
-  case.olive.send(case.passing_over(2))
+  case.olive.send(case.recording_conflict(2))
   case.olive.send(case.asking(1))
   ben.send(case.accepting())
   ben.send(case.declining())
   case.olive.send(case.asking(4))
   wait(72h)
-  case.olive.send(case.giving_up_on(4))
+  case.olive.send(case.recording_no_answer(4))
   case
 }
 
@@ -168,10 +168,10 @@ test "each round counts against its own five, and counts add up across cases" wi
     offer(first, new_five.map(name => add_panelist(first.olive, name)))
     rank(first, first.hal, 2)
     first.olive.send(first.confirming(2, round: 2))
-    first.olive.send(first.withdrawing(2, round: 2))
+    first.olive.send(first.recording_withdrawal(2, round: 2))
     second = another(first, first.cora, "nina")
     name_first(second, nina, 1)
-    for seat in [1, 2] { first.olive.send(second.passing_over(seat)) }
+    for seat in [1, 2] { first.olive.send(second.recording_conflict(seat)) }
 
     expect counts(another(first, first.cora, "sam")) == [
       "Ben: 1 conflict · 1 decline",
@@ -214,7 +214,7 @@ test "a colleague, or an officer who was a side, is shown a withdrawal but not i
     with test_tabs {
   play(() => {
     first = ranked()
-    for step in [first.passing_over(2), first.confirming(1), first.withdrawing(1)] {
+    for step in [first.recording_conflict(2), first.confirming(1), first.recording_withdrawal(1)] {
       first.olive.send(step)
     }
 

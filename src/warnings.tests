@@ -142,9 +142,9 @@ test "the warning is about whoever is named or appointed now, at the address tha
     olive.send(Server.people.set_disabled(id_of(olive, "chen"), true))
     change_address(olive, "Chen", "wei@example.com")
     expect olive.send(asking) == [:panelist_disabled("Chen")]
-    olive.send(case.withdrawing(2))
+    olive.send(case.recording_withdrawal(2))
     expect olive.send(asking) == [:panelist_disabled("Ben")]
-    olive.send(each(case.passing_over(1), case.closing(:settled)))
+    olive.send(each(case.recording_conflict(1), case.closing(:settled)))
     expect olive.send(asking).is_empty()
   })
 }

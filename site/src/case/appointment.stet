@@ -50,7 +50,7 @@ view Naming(case: CaseFile, offer: Offer, seat: Seat) {
     }
   }
 
-  fn give_up() {
+  fn record_no_answer() {
     detail = "They can't be named again in this case. The sides aren't told."
     if await dialog.confirm("Pass over {@named.name}?", detail, accept: "Pass over") {
       await Server.appointments.record_no_answer(case.id, @decision.seen)
@@ -103,7 +103,7 @@ view Naming(case: CaseFile, offer: Offer, seat: Seat) {
         (some(address), none) => <button class="primary" on.click={await ask(address)}>
           "Ask them"
         </button>
-        (_, some(:overdue)) => <button class="primary" on.click={await give_up()}>
+        (_, some(:overdue)) => <button class="primary" on.click={await record_no_answer()}>
           "Pass them over"
         </button>
         (_, some(:awaited)) => {}
