@@ -102,7 +102,10 @@ fn ranked_case(
 
   case = Dispute { id, cora: owner, hal: holder, olive: clerk }
   owner.send(case.adding_exhibit("A letter to {name}"))
-  for call in [case.recording_conflict(0), case.confirming(1), case.recording_withdrawal(1)] { clerk.send(call) }
+  for call in [case.recording_conflict(0), case.confirming(1), case.recording_withdrawal(1)] {
+    clerk.send(call)
+  }
+
   case
 }
 

@@ -1,14 +1,15 @@
-// An address whose domain isn't in ASCII has a second spelling, which begins with xn--, and may
-// look like an address at another domain.
+// One address can be spelled with other capitals or accents. If its domain isn't in ASCII, it also
+// has a spelling that begins with xn--, and may look like an address at another domain.
 import test_tabs { BrowserTab, css, open_tab, role }
 import server/scenarios {
   Checkpoint, TestClient, anonymous, as_user, checkpoint, kill, start, wait,
 }
 import ./account
 import ./cast {
-  Dispute, add_panelist, code_mailed_to, described, filed, five, joined_at, noon_on_march, officer,
-  responded, signed_in_at,
+  Dispute, add_panelist, code_mailed_to, complaint_about, described, filed, five, invited, joined,
+  joined_at, noon_on_march, officer, responded, signed_in_at,
 }
+import ./complaints
 import ./docket
 import ./main { play, play_on_old_data }
 import ./panel
@@ -126,7 +127,7 @@ test "a complaint reaches just the mailbox that was typed, however each person s
   })
 }
 
-test "so does a request" {
+test "a request reaches just the mailbox on the roster, however the panelist spells theirs" {
   set_time_limit(3m)
   play(() => {
     ((offered, offered_box), (typed, own_box)) = each_pair()
@@ -227,6 +228,67 @@ test "whoever was served or joined while Chromium rewrote müller.de gets in by 
     bo.type("Password", "a-password")
     bo.click("Sign in")
     expect bo.is_visible("D2027-0001: you're the holder")
+  })
+}
+
+test "a complaint isn't served on an address that can't be mailed" {
+  play(() => {
+    case = filed()
+    case.give_to(case.olive)
+    for email in ["nina@-example.com", "nina%voss@example.com", "nina!@example.com"] {
+      expect case.olive.send(case.serving(email)) fails e and e.field == "email"
+    }
+  })
+}
+
+test "a holder gets the case, though their account has their address in other capitals" {
+  play(() => {
+    (case, eva) = (filed(), joined("éva"))
+    case.give_to(case.olive)
+    case.olive.send(case.serving("ÉVA@example.com"))
+    expect case.seen_by(eva).place is :holder
+  })
+}
+
+test "a holder gets the case, though they join afterward with their address in other capitals" {
+  play(() => {
+    case = filed()
+    case.give_to(case.olive)
+    case.olive.send(case.serving("Éva@example.com"))
+    expect case.seen_by(joined("éva")).place is :holder
+  })
+}
+
+const ways_to_write_eva: List<Text> = ["éva", "Éva", "e\u{301}va"]
+
+test "a holder has every case that's served on them, whenever and however they get an account" {
+  play(() => {
+    first = filed()
+    second_id = first.cora.send(Server.complaints.file(complaint_about("assam.example")))
+    disputes = [copy first, Dispute { ..first, id: second_id }]
+    for case in disputes { case.give_to(case.olive) }
+
+    // The two services and the account each spell the address in their own way.
+    (turn, served_before, is_invited) = (each(0..3), each(0..=2), each(false, true))
+    serve = [0, 1].map(i => disputes[i].serving("{ways_to_write_eva[(turn + i) % 3]}@Example.COM"))
+    name = ways_to_write_eva[(turn + 2) % 3]
+    for call in serve[..served_before] { first.olive.send(call) }
+    eva = if is_invited { invited(name).0 } else { joined(name) }
+    for call in serve[served_before..] { first.olive.send(call) }
+
+    expect eva.send(Server.docket.mine()).size == 2
+    for case in disputes { eva.send(Server.complaints.respond(case.id, "It's mine.")) }
+  })
+}
+
+test "serving again corrects how an address is spelled" {
+  play(() => {
+    case = filed()
+    case.give_to(case.olive)
+    for email in ["nikos@νίκοσ.gr", "nikos@νίκος.gr"] {
+      case.olive.send(case.serving(email))
+      expect case.seen_by(case.olive).holder?.email == email
+    }
   })
 }
 

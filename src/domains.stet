@@ -79,7 +79,7 @@ test "a web address is read as its host, and never as anything else in it" (rest
   }
 }
 
-test "a name that only resembles such an ending loses its www" {
+test "a name that only resembles an ending such as co.uk loses its www" {
   name = each("co.com", "com.shop", "coo.uk", "me.uk", "co.u", "co.u2", "co.uk.com", "co.co.uk")
   expect parse("www.{name}") == name
 }

@@ -3,8 +3,8 @@ import tasks
 import test_tabs { css }
 import server/scenarios { becomes_true, wait }
 import ./cast {
-  Dispute, add_panelist, complaint_about, filed, give_role, id_of, invited, joined, new_five,
-  noon_on_march, offered, officer, ranked, served, signed_in,
+  add_panelist, complaint_about, filed, give_role, id_of, joined, new_five, noon_on_march, offered,
+  officer, ranked, served, signed_in,
 }
 import ./complaints
 import ./main { play }
@@ -170,16 +170,6 @@ test "the form for serving again doesn't suggest a time that's too early" with t
   })
 }
 
-test "a complaint isn't served on an address that can't be mailed" {
-  play(() => {
-    case = filed()
-    case.give_to(case.olive)
-    for email in ["nina@-example.com", "nina%voss@example.com", "nina!@example.com"] {
-      expect case.olive.send(case.serving(email)) fails e and e.field == "email"
-    }
-  })
-}
-
 test "a complaint isn't served on a holder who was disabled after it was filed" with test_tabs {
   play(() => {
     (case, admin) = (filed(), signed_in("admin"))
@@ -203,7 +193,7 @@ test "a complaint isn't served on a holder who was disabled after it was filed" 
   })
 }
 
-test "nor is it served once a holder who is an officer has disabled the complainant" {
+test "a complaint isn't served once a holder who is an officer has disabled the complainant" {
   play(() => {
     (case, admin) = (filed(), signed_in("admin"))
     give_role("hal", :officer)
@@ -215,7 +205,7 @@ test "nor is it served once a holder who is an officer has disabled the complain
   })
 }
 
-test "nor is it served on an address that an invitation is holding" {
+test "a complaint isn't served on an address that an invitation is holding" {
   play(() => {
     (case, admin) = (filed(), signed_in("admin"))
     give_role("cora", :officer)
@@ -247,57 +237,6 @@ test "if service and an attempt to shut out the holder come at once, just one is
       expect admin.send(Server.people.list()).any(it => it.is_disabled or it.is_invited)
         != is_served
     })
-  })
-}
-
-test "a holder gets the case, though their account has their address in another case" {
-  play(() => {
-    (case, eva) = (filed(), joined("éva"))
-    case.give_to(case.olive)
-    case.olive.send(case.serving("ÉVA@example.com"))
-    expect case.seen_by(eva).place is :holder
-  })
-}
-
-test "a holder gets the case, though they join afterward with their address in another case" {
-  play(() => {
-    case = filed()
-    case.give_to(case.olive)
-    case.olive.send(case.serving("Éva@example.com"))
-    expect case.seen_by(joined("éva")).place is :holder
-  })
-}
-
-const spellings: List<Text> = ["éva", "Éva", "e\u{301}va"]
-
-test "a holder has every case that's served on them, whenever and however they get an account" {
-  play(() => {
-    first = filed()
-    second_id = first.cora.send(Server.complaints.file(complaint_about("assam.example")))
-    disputes = [copy first, Dispute { ..first, id: second_id }]
-    for case in disputes { case.give_to(case.olive) }
-
-    // The two services and the account each spell the address in their own way.
-    (turn, served_before, is_invited) = (each(0..3), each(0..=2), each(false, true))
-    serve = [0, 1].map(i => disputes[i].serving("{spellings[(turn + i) % 3]}@Example.COM"))
-    name = spellings[(turn + 2) % 3]
-    for call in serve[..served_before] { first.olive.send(call) }
-    eva = if is_invited { invited(name).0 } else { joined(name) }
-    for call in serve[served_before..] { first.olive.send(call) }
-
-    expect eva.send(Server.docket.mine()).size == 2
-    for case in disputes { eva.send(Server.complaints.respond(case.id, "It's mine.")) }
-  })
-}
-
-test "serving again corrects how an address is spelled" {
-  play(() => {
-    case = filed()
-    case.give_to(case.olive)
-    for email in ["nikos@νίκοσ.gr", "nikos@νίκος.gr"] {
-      case.olive.send(case.serving(email))
-      expect case.seen_by(case.olive).holder?.email == email
-    }
   })
 }
 

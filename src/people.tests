@@ -167,7 +167,7 @@ test "a party who is an admin can't shut out a panelist before the offer, until 
   })
 }
 
-test "nor can a holder touch an invitation on the roster, however it's spelled, while they're a party"
+test "a holder who is an officer can't touch an invitation on the roster, however it's spelled"
     with scenarios {
   play(() => {
     (case, admin) = (served(), signed_in("admin"))

@@ -197,7 +197,8 @@ test "an officer is sent the same for any lists that name the same people" {
       () => send_both(case, [2, 1, 4], [2, 1, 4]),
     )
     for step in [
-      case.recording_conflict(2), case.confirming(1), case.recording_withdrawal(1), case.recording_conflict(4),
+      case.recording_conflict(2), case.confirming(1), case.recording_withdrawal(1),
+      case.recording_conflict(4),
     ] {
       _ = case.seen_by(case.olive)
       _ = case.olive.send(Server.docket.desk(:to_do, Query {}))

@@ -63,7 +63,7 @@ test "no kind of space, and no character that doesn't show, makes a name another
   }
 }
 
-test "every letter, digit and sign that shows does" {
+test "every letter, digit and sign that shows makes a name another" {
   set_time_limit(2m)
   ignorable = Set.of(chars_in(unicode.property_ranges("Default_Ignorable_Code_Point")))
   shown = chars_in(unicode.category_ranges(each("Lu", "Ll", "Nd", "Mn", "Pd", "Po")))

@@ -389,8 +389,11 @@ test "only the person who is named, asked or appointed is ruled out, and for goo
   expect broken_by("olive", ranked(), db => rule_out(edit db, 2, cause: :withdrawal)) == rule
   expect broken_by("olive", offered(), db => rule_out(edit db, 0)) == rule
   after_conflict = after_edit(ranked(), db => rule_out(edit db, 2))
-  expect broken_by("olive", after_conflict, db => change_round(edit db, it => it.exclusions.clear()))
-    == rule
+  expect broken_by(
+    "olive",
+    after_conflict,
+    db => change_round(edit db, it => it.exclusions.clear()),
+  ) == rule
 }
 
 test "a panelist stays until they withdraw" {

@@ -62,7 +62,7 @@ test "an earlier service's mail doesn't count for a later one, even to the same 
   })
 }
 
-test "nor does the complainant's mail count for the holder's" {
+test "the complainant's mail doesn't end the warning that the holder's hasn't gone" {
   play(() => {
     case = filed()
     case.give_to(case.olive)
@@ -128,7 +128,7 @@ test "the officer is told of a disabled panelist, when picking five and while he
   })
 }
 
-test "the warning is about whoever is named or appointed now, at the address that was offered" {
+test "a disabled panelist's warning follows who is named or appointed, at the address in the offer" {
   play(() => {
     (case, chen, _) = (ranked(has_addresses: true), joined("chen"), joined("ben"))
     (olive, asking) = (copy case.olive, Server.warnings.list(case.id))
@@ -149,7 +149,7 @@ test "the warning is about whoever is named or appointed now, at the address tha
   })
 }
 
-test "an invitation that was disabled is shown too, and only to officers" {
+test "a panelist's invitation that was disabled is shown as a disabled account, and only to officers" {
   play(() => {
     olive = officer("olive")
     olive.send(Server.people.invite("Ben", "ben@xn--mller-kva.de", :party))
