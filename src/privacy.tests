@@ -5,8 +5,8 @@ import server/scenarios { Reply, TestClient, anonymous, checkpoint, wait }
 import server/two_worlds
 import ../share/ranking { all_seats, Ranking, Seat }
 import ./cast {
-  Dispute, add_panelist, complaint_about, give_role, invited, joined, new_five, news_for,
-  noon_on_march, offered, officer, ranked,
+  Dispute, add_panelist, complaint_about, give_role, joined, new_five, news_for, noon_on_march,
+  offered, officer, ranked,
 }
 import ./complaints
 import ./main { play }
@@ -393,14 +393,23 @@ test "an officer loses sight of who is named with the case, or with the role" {
   })
 }
 
-test "a side that takes over its case from a second address is sent no rank or strike" {
-  play(() => {
-    case = ranked()
+// Both of Hal's lists name Chen, from different ranks and strikes.
+test "a side that takes over its case from a second address learns only who is named" {
+  set_time_limit(20m)
+  two_worlds.run(play, worlds => {
+    (case, second_address) = (offered(), officer("cora.at.home"))
     give_role("cora", :admin)
-    (second_address, _) = invited("cora.at.home", :officer)
+    (one, another) = (case.listing(case.hal, [1, 2, 4, 3]), case.listing(case.hal, [2, 3, 0]))
+    _ = worlds.secretly_either(
+      owner: case.hal,
+      outsiders: [copy second_address],
+      () => case.hal.post_call(one),
+      () => case.hal.post_call(another),
+    )
+    case.cora.send(case.listing(case.cora, [2, 0, 1, 4]))
     case.give_to(second_address)
-    reply = second_address.post_call(Server.cases.get(case.id))
-    expect reply.text_at("place") == "officer"
-    for word in ["ranked", "struck", "combined", "reserve"] { expect not reply.contains(word) }
+    seen = case.seen_by(second_address)
+    expect seen.place is :officer and seen.selection?.pick == :named(2)
+    expect seen.offer?.own_list is none
   })
 }
