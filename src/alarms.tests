@@ -3,8 +3,8 @@ import tasks
 import test_tabs { css }
 import server/scenarios { TestClient, becomes_true, checkpoint, kill, move_clock, start, wait }
 import ./cast {
-  Dispute, add_panelist, appointed, asked, five, new_five, news_for, noon_on_march, offered, ranked,
-  served,
+  Dispute, add_panelist, appointed, asked, five, new_five, news_for, noon_on_march, offered,
+  officer, ranked, served, wait_until_march,
 }
 import ./main { play }
 import ./offers
@@ -85,6 +85,35 @@ test "the deadline is recorded and mailed once, though the officer asks at that 
       expect case.seen_by(side).history.count(it => it.text == lists_overdue) == 1
       expect news_for(name, since) == [lists_overdue]
     }
+  })
+}
+
+test "a takeover at the instant of the deadline comes after it, so the old officer gets its mail" {
+  play(() => {
+    (case, omar) = (offered(has_addresses: true), officer("omar"))
+    wait(74h)
+    (earlier, since) = (case.seen_by(case.cora).history.size, checkpoint())
+    move_clock(noon_on_march(4) - Clock.now())
+    case.give_to(omar)
+    wait(1h)
+    expect case.seen_by(case.cora).history[earlier..].map(it => it.text)
+      == [lists_overdue, "omar (omar@example.com) became the case officer."]
+    for name in ["cora", "hal", "olive"] { expect news_for(name, since) == [lists_overdue] }
+    expect news_for("omar", since) == []
+  })
+}
+
+test "a due date that's moved to less than a day away has no reminder, and can be missed again" {
+  play(() => {
+    (case, _) = appointed()
+    wait_until_march(17, "10:00")
+    since = checkpoint()
+    case.olive.send(case.postponing(noon_on_march(17) + 8h))
+    wait_until_march(18, "10:00")
+    overdue = "The decision's due date passed."
+    expect news_for("chen", since) == ["The decision's due date was moved."]
+    expect news_for("olive", since) == [overdue]
+    expect case.seen_by(case.olive).history.count(it => it.text == overdue) == 2
   })
 }
 

@@ -54,6 +54,7 @@ expect parse(" HTTPS://www.Larkspur-Tea.shop/sale?a=1 ") == "larkspur-tea.shop"
 expect parse("www.com") == "www.com"
 expect parse("shop.example.co.uk.") == "shop.example.co.uk"
 expect parse("MÜLLER.de") == "müller.de"
+expect parse("col·legi.cat") is none and parse("xn--collegi-xma.cat") == "xn--collegi-xma.cat"
 
 test "a registered name is read as itself, with or without a www in front" {
   kind = each("co", "com", "net", "org", "gov", "edu", "ac")

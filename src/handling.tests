@@ -3,8 +3,8 @@ import tasks
 import test_tabs { css }
 import server/scenarios { becomes_true, wait }
 import ./cast {
-  add_panelist, complaint_about, filed, give_role, id_of, joined, new_five, noon_on_march, offered,
-  officer, ranked, served, signed_in,
+  Dispute, add_panelist, complaint_about, filed, give_role, id_of, joined, new_five, noon_on_march,
+  offered, officer, ranked, served, signed_in,
 }
 import ./complaints
 import ./main { play }
@@ -108,6 +108,26 @@ test "a wrong address can be corrected, until the holder has responded" with tes
     expect becomes_true(15s, () => not olive.is_visible("Serve again"))
     expect case.olive.send(case.serving("hal@example.com")) fails e
       and e.message.starts_with("It's too late to change the holder")
+  })
+}
+
+test "a complaint that the wrong person has responded to is closed and filed again" {
+  play(() => {
+    (first, nina) = (filed(), joined("nina"))
+    first.give_to(first.olive)
+    first.olive.send(first.serving("nina@example.com"))
+    nina.send(Server.complaints.respond(first.id, "It isn't mine."))
+    expect first.olive.send(first.serving("hal@example.com")) fails e
+      and e.message.starts_with("It's too late to change the holder")
+    first.olive.send(first.closing(:dismissed))
+
+    id = first.cora.send(Server.complaints.file(complaint_about("larkspur-tea.shop")))
+    second = Dispute { ..first, id }
+    second.give_to(first.olive)
+    first.olive.send(second.serving("hal@example.com"))
+    expect first.seen_by(nina).place is :holder and second.seen_by(first.hal).place is :holder
+    expect second.seen_by(nina) fails e and e.kind is :not_found
+    expect first.seen_by(first.hal) fails e and e.kind is :not_found
   })
 }
 

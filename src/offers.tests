@@ -200,6 +200,7 @@ test "a deadline moves only later, and not once it has passed" with test_tabs {
     case = offered()
     tab = case.olive.open_tab(case.path())
     tab.click("Extend the deadline")
+    expect tab.value("New deadline") == "2027-03-06T17:00"
     tab.type("New deadline", "2027-03-03T12:00")
     tab.click("Extend")
     expect tab.is_visible("A deadline can only be moved later.")

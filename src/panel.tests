@@ -6,12 +6,14 @@ import server/scenarios {
 }
 import ./cases
 import ./cast {
-  add_panelist, appointed, asked, change_address, five, give_role, joined, new_five, news_for,
-  noon_on_march, officer, ranked, responded, wait_until_march,
+  Dispute, add_panelist, appointed, asked, change_address, complaint_about, five, give_role, joined,
+  new_five, news_for, noon_on_march, offered, officer, ranked, responded, wait_until_march,
 }
+import ./complaints { NewComplaint }
 import ./exhibits
 import ./handling { Juncture }
 import ./main { play }
+import ./roster
 
 with scenarios
 
@@ -486,6 +488,24 @@ test "the panelist is reminded, and then the officer chases the decision and mov
   })
 }
 
+test "the suggested due date is a week after the saved one, or after today if that has passed"
+    with test_tabs {
+  play(() => {
+    (case, _) = appointed()
+    olive = case.olive.open_tab(case.path())
+    olive.click("Move the due date")
+    expect olive.value("New due date") == "2027-03-23T17:00"
+    olive.close()
+
+    // The day that counts is the one on which the button is pressed.
+    wait_until_march(19, "23:59")
+    later = case.olive.open_tab(case.path())
+    wait_until_march(20, "00:01")
+    later.click("Move the due date")
+    expect later.value("New due date") == "2027-03-27T17:00"
+  })
+}
+
 test "only the case's officer moves a due date, within 90 days, for the panelist whom they saw" {
   play(() => {
     (case, chen) = appointed()
@@ -573,6 +593,49 @@ test "the panelist decides, and everyone in the case is mailed and reads the rea
     for name in ["cora", "hal", "olive", "chen"] {
       expect news_for(name, since) == ["The case was closed. The name is to be transferred."]
     }
+  })
+}
+
+// Chen is appointed in a second case, in which Cora has asked for the name to be cancelled.
+fn hearing_a_cancellation() -> (Dispute, TestClient) {
+  (first, chen) = (offered(has_addresses: true), joined("chen"))
+  complaint = NewComplaint { ..complaint_about("assam.example"), remedy: :cancellation }
+  case = Dispute { ..first, id: first.cora.send(Server.complaints.file(complaint)) }
+  case.give_to(case.olive)
+  case.olive.send(case.serving("hal@example.com"))
+  case.hal.send(Server.complaints.respond(case.id, "It's mine."))
+  case.olive.send(case.offering(case.olive.send(Server.roster.list()).map(it => it.id)))
+  for side in [copy case.cora, copy case.hal] { side.send(case.listing(side, [2, 0, 1])) }
+  case.olive.send(case.asking(2))
+  chen.send(case.accepting())
+  case.olive.send(case.confirming(2))
+  (case, chen)
+}
+
+test "a name is cancelled and not transferred if that was asked for, and a side sees who decided"
+    with test_tabs {
+  play(() => {
+    (case, chen) = hearing_a_cancellation()
+    tab = chen.open_tab("/panel/{case.id}")
+    expect tab.texts(css("fieldset label"))
+      == ["The name is to be cancelled", "The complaint is denied"]
+    expect chen.send(case.deciding(:transferred)) fails e
+      and e.message == "A decision either denies the complaint or grants the remedy asked for."
+    tab.click("The name is to be cancelled")
+    tab.type("Your reasons", "The site sells copies.")
+    tab.click("Send the decision")
+    tab.click("Send it")
+
+    shown = css(".step > :is(h2, h3, p), .step .featured strong")
+    ending: List<Text> = [
+      "The name is to be cancelled",
+      "This case was closed on Mar 1, 2027.",
+      "Reasons",
+      "The site sells copies.",
+    ]
+
+    expect tab.texts(shown) == ending
+    expect case.hal.open_tab(case.path()).texts(shown) == ending + ["Decided by", "Chen"]
   })
 }
 

@@ -1,8 +1,9 @@
 import calls { Edit }
 import test_tabs { BrowserTab, css }
-import server/scenarios { TestClient, kill, start, wait }
+import server/scenarios { TestClient, checkpoint, kill, set_peer, start, wait }
 import ./cast {
-  Dispute, add_panelist, complaint_about, five, give_role, joined, new_five, officer, ranked,
+  Dispute, add_panelist, complaint_about, five, give_role, joined, new_five, news_for, officer,
+  ranked,
 }
 import ./complaints
 import ./main { play }
@@ -193,6 +194,24 @@ test "a request that's unanswered, or ends with its case, counts for nothing" wi
     expect counts(third) == first_counts and flags(third) == first_flags
     first.olive.send(second.closing(:settled))
     expect counts(third) == first_counts and flags(third) == first_flags
+  })
+}
+
+test "a missed answer counts even if the request was never mailed" with test_tabs {
+  play(() => {
+    first = ranked(has_addresses: true)
+    wait(10s)
+    since = checkpoint()
+    set_peer("smtp", :down)
+    first.olive.send(first.asking(2))
+    wait(73h)
+    first.olive.send(first.recording_no_answer(2))
+    expect first.named() == 1
+    set_peer("smtp", :ok)
+    wait(2h)
+    expect news_for("chen", since) == []
+    expect counts(another(first, first.cora, "nina"))
+      == ["Chen: 1 time passed over for not answering"]
   })
 }
 
