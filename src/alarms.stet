@@ -12,28 +12,29 @@ import ./state { database, State }
 
 const notice_period = 24h
 
-// A case has one alarm, so each of these replaces the last.
-pub fn set_for_response(edit db: State, case_id: Str, deadline: Moment) {
-  db.alarms.put(case_id, Alarm { at: deadline, purpose: :response_due })
-}
-
-pub fn set_for_lists(edit db: State, case_id: Str, deadline: Moment, now: Moment) {
-  if deadline - notice_period > now {
-    db.alarms.put(case_id, Alarm { at: deadline - notice_period, purpose: :reminder })
-  } else {
-    db.alarms.put(case_id, Alarm { at: deadline, purpose: :lists_due })
+// Sets the alarm for the deadline that this event began or moved, if it did. A case has one alarm,
+// so that replaces the last.
+pub fn set_after(edit db: State, id: Str, case: Case, event: Event, now: Moment) {
+  alarm = match event {
+    :served(due) => Alarm { at: due, purpose: :response_due }
+    :offered(due) | :extended(due) => reminder_or_deadline(due, now, :reminder, :lists_due)
+    :asked(_, due) => Alarm { at: due, purpose: :answer_due }
+    :appointed(_) | :postponed(_) => {
+      due = case.round?.decision_due else panic("both of those give the decision a due date")
+      reminder_or_deadline(due, now, :decision_reminder, :decision_due)
+    }
+    else => return
   }
+
+  db.alarms.put(id, alarm)
 }
 
-pub fn set_for_answer(edit db: State, case_id: Str, deadline: Moment) {
-  db.alarms.put(case_id, Alarm { at: deadline, purpose: :answer_due })
-}
-
-pub fn set_for_decision(edit db: State, case_id: Str, deadline: Moment, now: Moment) {
-  if deadline - notice_period > now {
-    db.alarms.put(case_id, Alarm { at: deadline - notice_period, purpose: :decision_reminder })
+// The reminder comes first if there's time for one, and sets the deadline's alarm as it rings.
+fn reminder_or_deadline(due: Moment, now: Moment, reminder: Purpose, deadline: Purpose) -> Alarm {
+  if due - notice_period > now {
+    Alarm { at: due - notice_period, purpose: reminder }
   } else {
-    db.alarms.put(case_id, Alarm { at: deadline, purpose: :decision_due })
+    Alarm { at: due, purpose: deadline }
   }
 }
 
@@ -59,8 +60,8 @@ fn ring(edit db: State, edit tx: Tx, id: Str) {
   }
 }
 
-// Call this just before saving a change to a case. Its deadline may have passed a moment ago, and
-// once the case has moved on, the alarm would be replaced or find nothing to say.
+// Records a deadline that has passed before its alarm has rung. Once the case has moved on, the
+// alarm would be replaced or find nothing to say.
 pub fn catch_up(edit db: State, edit tx: Tx, id: Str) {
   alarm = db.alarms.get(id) else return
   case = db.cases.get(id) else panic("a case is never removed")

@@ -3,9 +3,8 @@ import calls { Seen }
 import server/backend { Tx, User }
 import ../share/ranking { Seat }
 import ./access
-import ./alarms
+import ./changes
 import ./events { Event }
-import ./history
 import ./progress
 import ./records { Answer, Case, Exclusion, Reason, Request, Round }
 import ./state { State }
@@ -29,10 +28,7 @@ export mutation ask(user: User, edit db: State, edit tx: Tx, id: Text, seen: See
   answer_due = tx.now + time_to_answer
   round.request = Request { seat, answer_due }
   case.round = round
-  alarms.catch_up(edit db, edit tx, id)
-  db.cases.put(id, case)
-  history.record(edit db, edit tx, id, :asked(name, answer_due))
-  alarms.set_for_answer(edit db, id, answer_due)
+  changes.save(edit db, edit tx, id, case, :asked(name, answer_due))
 }
 
 export mutation confirm(user: User, edit db: State, edit tx: Tx, id: Text, seen: Seen<Nominee>) {
@@ -48,10 +44,7 @@ export mutation confirm(user: User, edit db: State, edit tx: Tx, id: Text, seen:
   round.request = none
   round.decision_due = due
   case.round = round
-  alarms.catch_up(edit db, edit tx, id)
-  db.cases.put(id, case)
-  history.record(edit db, edit tx, id, :appointed(round.name_at(seat)))
-  alarms.set_for_decision(edit db, id, due, tx.now)
+  changes.save(edit db, edit tx, id, case, :appointed(round.name_at(seat)))
 }
 
 // Moves the decision's due date, which may have passed.
@@ -73,10 +66,7 @@ export mutation postpone(
 
   round.decision_due = deadline
   case.round = round
-  alarms.catch_up(edit db, edit tx, id)
-  db.cases.put(id, case)
-  history.record(edit db, edit tx, id, :postponed(deadline))
-  alarms.set_for_decision(edit db, id, deadline, tx.now)
+  changes.save(edit db, edit tx, id, case, :postponed(deadline))
 }
 
 export mutation record_conflict(
@@ -148,9 +138,7 @@ pub fn rule_out(
   round.request = none
   round.decision_due = none
   case.round = round
-  alarms.catch_up(edit db, edit tx, id)
-  db.cases.put(id, case)
-  history.record(edit db, edit tx, id, event, reason: exclusion.reason)
+  changes.save(edit db, edit tx, id, case, event, reason: exclusion.reason)
 }
 
 // Returns none if they haven't been asked.

@@ -3,7 +3,7 @@ import calls
 import time
 import server/backend { Tx, User }
 import ./access
-import ./alarms
+import ./changes
 import ./domains
 import ./history
 import ./records {
@@ -74,7 +74,5 @@ export mutation respond(user: User, edit db: State, edit tx: Tx, id: Text, text:
     fail calls.invalid("You've already responded, and that can't be changed.")
   }
 
-  alarms.catch_up(edit db, edit tx, id)
-  db.responses.insert(id, Response { text, sent_at: tx.now })
-  history.record(edit db, edit tx, id, :responded)
+  changes.save_response(edit db, edit tx, id, Response { text, sent_at: tx.now })
 }

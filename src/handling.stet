@@ -5,8 +5,7 @@ import ../share/outcomes { Outcome }
 import ../share/ranking { Seat }
 import ../share/stages { Stage }
 import ./access
-import ./alarms
-import ./history
+import ./changes
 import ./progress
 import ./records { Case, Closing, Name, Note, Person, Service }
 import ./state { State }
@@ -19,11 +18,9 @@ export mutation take_case(user: User, edit db: State, edit tx: Tx, id: Text, see
   officer = access.person(db, user)
   if case.officer?.email == officer.email { return }
   case.officer = officer
-  alarms.catch_up(edit db, edit tx, id)
-  db.cases.put(id, case)
 
   // An officer can change their name to a colleague's, but not their address.
-  history.record(edit db, edit tx, id, :taken("{officer.name} ({officer.email})"))
+  changes.save(edit db, edit tx, id, case, :taken("{officer.name} ({officer.email})"))
 }
 
 // Names the holder. Serving again corrects a wrong address, and `seen` is the one that it replaces.
@@ -53,10 +50,7 @@ export mutation serve(
   }
 
   case.service = Service { holder, response_due: deadline }
-  alarms.catch_up(edit db, edit tx, id)
-  db.cases.put(id, case)
-  history.record(edit db, edit tx, id, :served(deadline))
-  alarms.set_for_response(edit db, id, deadline)
+  changes.save(edit db, edit tx, id, case, :served(deadline))
 }
 
 pub fn may_serve(db: State, id: Str, case: Case) -> Bool {
@@ -129,9 +123,7 @@ export mutation close(
   }
 
   case.closing = Closing { outcome, note, closed_at: tx.now }
-  alarms.catch_up(edit db, edit tx, id)
-  db.cases.put(id, case)
-  history.record(edit db, edit tx, id, :closed(outcome))
+  changes.save(edit db, edit tx, id, case, :closed(outcome))
 }
 
 pub fn check_fits_remedy(case: Case, outcome: Outcome) {

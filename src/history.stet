@@ -7,7 +7,7 @@ import ./notices
 import ./records { Entry }
 import ./state { State }
 
-// Also mails whoever should know. Call this after saving the change that it describes.
+// Also mails whoever should know. For an event that changes the case, use `changes.save`.
 pub fn record(edit db: State, edit tx: Tx, case_id: Str, event: Event, reason: Str = "") {
   entry_id = tx.new_id()
   db.history.insert((case_id, entry_id), Entry { event, at: tx.now, reason })

@@ -3,8 +3,7 @@ import calls
 import server/backend { Tx, User }
 import ../share/ranking { slate_size }
 import ./access
-import ./alarms
-import ./history
+import ./changes
 import ./progress
 import ./records { Candidate, Case, Panelist, Round, Slate }
 import ./roster { Listed }
@@ -96,10 +95,7 @@ export mutation make(
   }
 
   prove case.round is some(round) and rules.are_outsiders(round.candidates, case)
-  alarms.catch_up(edit db, edit tx, id)
-  db.cases.put(id, case)
-  history.record(edit db, edit tx, id, :offered(deadline))
-  alarms.set_for_lists(edit db, id, deadline, tx.now)
+  changes.save(edit db, edit tx, id, case, :offered(deadline))
 }
 
 fn check_ready(db: State, user: User, id: Str, case: Case, now: Moment) {
@@ -168,7 +164,5 @@ export mutation extend(user: User, edit db: State, edit tx: Tx, id: Text, deadli
 
   round.deadline = deadline
   case.round = round
-  db.cases.put(id, case)
-  history.record(edit db, edit tx, id, :extended(deadline))
-  alarms.set_for_lists(edit db, id, deadline, tx.now)
+  changes.save(edit db, edit tx, id, case, :extended(deadline))
 }

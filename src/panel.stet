@@ -4,11 +4,11 @@ import calls
 import server/backend { Tx, User }
 import ../share/outcomes { Outcome }
 import ./access { Engagement }
-import ./alarms
 import ./appointments
 import ./cases { Paper }
+import ./changes
+import ./events { Event }
 import ./handling
-import ./history
 import ./records { Case, Closing, Exclusion, Reason, Reasons, Remedy, Request, Round }
 import ./state { State }
 
@@ -97,10 +97,9 @@ export mutation accept(user: User, edit db: State, edit tx: Tx, id: Text, is_ind
   }
 
   if request.is_accepted { return }
+  event = Event.accepted(round.name_at(seat))
   accepted = Round { ..round, request: Request { ..request, is_accepted: true } }
-  alarms.catch_up(edit db, edit tx, id)
-  db.cases.put(id, Case { ..case, round: accepted })
-  history.record(edit db, edit tx, id, :accepted(round.name_at(seat)))
+  changes.save(edit db, edit tx, id, Case { ..case, round: accepted }, event)
 }
 
 export mutation decline(user: User, edit db: State, edit tx: Tx, id: Text, reason: Reason) {
@@ -133,8 +132,6 @@ export mutation decide(
   var case = access.case_to_hear(db, user, id).case
   handling.check_fits_remedy(case, outcome)
   case.closing = Closing { outcome, note: "", closed_at: tx.now }
-  alarms.catch_up(edit db, edit tx, id)
-  db.cases.put(id, case)
   db.reasons.insert(id, reasons)
-  history.record(edit db, edit tx, id, :closed(outcome))
+  changes.save(edit db, edit tx, id, case, :closed(outcome))
 }
