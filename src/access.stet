@@ -7,6 +7,7 @@ import server/members { Members }
 import server/private_rows { Private }
 import ../share/places { Place }
 import ../share/ranking { Ranking, Seat }
+import ./addresses
 import ./choice { Lists }
 import ./open_history
 import ./progress { Pick }
@@ -77,12 +78,10 @@ fn open_cases_of(db: State, party: Str) -> List<Case> {
 
 fn is_on_roster(db: State, email: Str) -> Bool {
   claim every id: Text {
-    if db.panelists.row(id)?.email is some(listed) and records.is_same_address(listed, email) {
-      result
-    }
+    if db.panelists.row(id)?.email is some(listed) and addresses.are_same(listed, email) { result }
   }
 
-  db.panelists.count_by(it => it.email, records.address_key(email)) > 0
+  db.panelists.count_by(it => it.email, addresses.key_of(email)) > 0
 }
 
 // Whether this address is someone else's in an open case in which the user is a party.
@@ -107,7 +106,7 @@ spec fn could_hear_own_case(db: State, user: User, email: Str) -> Bool {
   }
 
   email != me and is_a_party and any id: Text {
-    db.panelists.row(id)?.email is some(listed) and records.is_same_address(listed, email)
+    db.panelists.row(id)?.email is some(listed) and addresses.are_same(listed, email)
   }
 }
 
@@ -161,7 +160,7 @@ pub fn may_be_mailed(db: State, accounts: Members, id: Str, email: Str, readers:
 }
 
 fn is_serving_officer(db: State, accounts: Members, email: Str) -> Bool {
-  db.account_at(email, accounts) is some(account)
+  addresses.account_at(db, accounts, email) is some(account)
     and account.role >= Role.officer.rank()
     and not account.disabled
 }
@@ -327,7 +326,7 @@ pub spec fn known_of_round(case: Case, round: Round, email: Str) -> [Setback] {
 // ## Panelists
 
 fn is_engaged(case: Case, email: Str) -> Bool {
-  case.engaged_address() is some(offered) and records.is_same_address(offered, email)
+  case.engaged_address() is some(offered) and addresses.are_same(offered, email)
 }
 
 // A case in which the user has been asked or appointed, with its offer and their seat in that.
@@ -352,7 +351,7 @@ pub fn case_to_hear(db: State, user: User, id: Str) -> Engagement {
 // Oldest first.
 pub fn engagements(db: State, user: User) -> List<Engagement> {
   email = person(db, user).email
-  cases = db.cases.all_with_key(it => it.engaged, records.address_key(email)).to_list()
+  cases = db.cases.all_with_key(it => it.engaged, addresses.key_of(email)).to_list()
   cases.filter_map(((id, found)) => engagement_in(id, found, email))
 }
 

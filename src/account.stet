@@ -3,19 +3,12 @@ import calls { Edit }
 import server/backend { Password, Session, User }
 import ./access
 import ./account_mail
+import ./addresses
 import ./records { Name, Person }
 import ./roles { Role }
 import ./state { database, State }
 
 pub fn name_of(db: State, user_id: Str) -> Text { db.people.get(user_id)?.name else "" }
-
-// The name under which whoever types this address joins, signs in or resets their password.
-pub fn login_for(typed_address: Str) -> Text {
-  // Any visitor can send this, and converting a megabyte is slow. server/members refuses it as it
-  // is.
-  if typed_address.size > 1_000 { return typed_address }
-  database.state().account_name(typed_address, database.members())
-}
 
 pub data Me { name: Name, email: Text, is_officer: Bool, is_admin: Bool }
 
@@ -46,16 +39,19 @@ export mutation join(
   safe to repeat
 
   account_mail.check_can_send()
-  login = login_for(email)
+  login = addresses.visitors_account_name(email)
   backend.sign_up_with_code(edit session, login, password, code, database, (draft, user) => {
-    draft.state.people.insert(user.id, Person(name, draft.state.spelling_of(email)))
+    draft.state.people.insert(user.id, Person {
+      name,
+      email: addresses.to_save(draft.state, email),
+    })
   })
 }
 
 export mutation sign_in(edit session: Session, email: Text, password: Password) by anyone {
   safe to repeat
 
-  backend.sign_in(edit session, login_for(email), password, database)
+  backend.sign_in(edit session, addresses.visitors_account_name(email), password, database)
 }
 
 export mutation change_password(

@@ -1,6 +1,7 @@
 // One address can be spelled with other capitals or accents. If its domain isn't in ASCII, it also
 // has a spelling that begins with xn--, and may look like an address at another domain.
 import test_tabs { BrowserTab, css, open_tab, role }
+import server/saved_state
 import server/scenarios {
   Checkpoint, TestClient, anonymous, as_user, checkpoint, kill, start, wait,
 }
@@ -14,7 +15,7 @@ import ./docket
 import ./main { play, play_on_old_data }
 import ./panel
 import ./people
-import ./records { Case, Complaint, Person, Service }
+import ./records { Case, Complaint, Service }
 import ./reset
 import ./roster
 import ./warnings
@@ -321,13 +322,13 @@ fn served_on(email: Str) -> Case {
     domain: "tea.example",
     trademark: "TEA",
     remedy: :transfer,
-    complainant: Person("Cora", "cora@example.com"),
+    complainant: Person { name: "Cora", email: "cora@example.com" },
     filed_at: noon_on_march(1) - 24h,
   }
 
   Case {
     complaint,
-    service: Service { holder: Person("Cy", email), response_due: noon_on_march(3) },
+    service: Service { holder: Person { name: "Cy", email }, response_due: noon_on_march(3) },
   }
 }
 
@@ -343,4 +344,33 @@ test "if a holder was served under both spellings, the officer is warned until t
     expect olive.send(Server.warnings.list("1")).is_empty()
     expect cy.send(Server.docket.mine()).size == 2
   })
+}
+
+// Whether an account at the first address keeps anyone from joining at the second.
+fn are_one_account(first: Str, second: Str) -> Bool {
+  var tx = saved_state.fake_tx("", Moment.epoch())
+  _ = members.add_account(edit tx, first, members.no_password(), database) catch _ { return false }
+  tx.members.any_by_name(second) is not none
+}
+
+fn ways_to_write(letters: Str) -> List<Text> {
+  cased: List<Text> = [Text(letters), unicode.upper(letters), unicode.lower(letters)]
+  cased + cased.map(unicode.nfc) + cased.map(unicode.nfd) + cased.map(unicode.nfkc)
+}
+
+// A case's claims are only as good as this comparison. If it told apart two spellings of one
+// account, a side could be shut out, and if it confused two accounts, a stranger could get in.
+test "a case takes two addresses for one exactly when the accounts do" {
+  set_time_limit(2m)
+
+  // Latin, Greek and Cyrillic, and then the signs and ligatures that look like their letters.
+  (from, to) = each((0x41, 0x530), (0x1e00, 0x2000), (0x2126, 0x212c), (0xfb00, 0xfb07))
+  for code in from..to {
+    letters = "{Char(u32(code))}é"
+    first = "{letters}@example.com"
+    if not server_account.is_email(first) { continue }
+    others = ways_to_write(letters).map(spelling => "{spelling}@example.com")
+    expect others.filter(it => are_same(first, it))
+      == others.filter(it => are_one_account(first, it))
+  }
 }

@@ -7,6 +7,7 @@ import server/private_rows { Private }
 import ../share/outcomes { Outcome }
 import ../share/ranking { Ranking }
 import ./access { Setback }
+import ./addresses
 import ./appointments { Nominee }
 import ./cases
 import ./choice { Lists }
@@ -66,7 +67,8 @@ pub fn officer_is_warned_just_while_whoever_is_shown_is_disabled(
   some(:named(seat) | :appointed(seat)) = file.selection?.pick else return proof_only(not is_warned)
   round = db.cases.get(id)?.round else return proof_only(false)
   panelist = round.candidates[seat].panelist
-  is_disabled = panelist.email is some(email) and db.account_at(email, accounts)?.disabled == true
+  is_disabled =
+    panelist.email is some(email) and addresses.account_at(db, accounts, email)?.disabled == true
   proof_only(is_warned == (is_disabled and panelist.name == name and file.stage is not :closed))
 }
 

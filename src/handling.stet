@@ -5,6 +5,7 @@ import ../share/outcomes { Outcome }
 import ../share/ranking { Seat }
 import ../share/stages { Stage }
 import ./access
+import ./addresses
 import ./changes
 import ./progress
 import ./records { Case, Closing, Name, Note, Person, Service }
@@ -40,7 +41,7 @@ export mutation serve(
     fail calls.invalid("It's too late to change the holder, who already has a part in the case.")
   }
 
-  holder = Person(name, db.spelling_of(email, but_case: id))
+  holder = Person { name, email: addresses.to_save(db, email, but_case: id) }
   check_holder(case, holder.email)
   check_can_get_in(db, tx, holder.email)
   check_can_get_in(db, tx, case.complaint.complainant.email)
@@ -58,7 +59,7 @@ pub fn may_serve(db: State, id: Str, case: Case) -> Bool {
 }
 
 fn check_holder(case: Case, email: Str) {
-  if not records.can_be_mailed(email) {
+  if not addresses.can_be_mailed(email) {
     fail calls.invalid("Enter an email address.", field: "email")
   }
 
@@ -77,7 +78,7 @@ fn check_holder(case: Case, email: Str) {
 // Until now the desk didn't know that these two were opponents, so one who is an officer may have
 // shut the other out.
 fn check_can_get_in(db: State, tx: Tx, email: Str) {
-  account = db.account_at(email, tx.members) else return
+  account = addresses.account_at(db, tx.members, email) else return
   if account.disabled {
     fail calls.invalid(
       "{email} can't sign in. Have their account enabled, under People, and then serve."

@@ -8,6 +8,7 @@ import server/backend { Tx }
 import server/jobs
 import server/mail
 import ./access { Readers }
+import ./addresses
 import ./events { Event }
 import ./mail_settings
 import ./records { Case }
@@ -147,8 +148,7 @@ fn send(mailer: mail_settings.Mailer, site_url: Href, job: jobs.Job<Notice>) -> 
     return false
   }
 
-  address = smtp.Address.parse_international(records.mailbox(to))
-    else fail jobs.give_up(error.other("bad address"))
+  address = addresses.for_mail(to) else fail jobs.give_up(error.other("bad address"))
   link: Href = if readers is :its_panelist {
     "{site_url}/panel/{case_id}"
   } else {

@@ -3,6 +3,7 @@ import calls
 import server/backend { Tx, User }
 import ../share/ranking { slate_size }
 import ./access
+import ./addresses
 import ./changes
 import ./progress
 import ./records { Candidate, Case, Panelist, Round, Slate }
@@ -130,7 +131,7 @@ fn check_addresses(case: Case, candidates: Slate) {
 spec fn is_outsider(case: Case, candidate: Candidate) -> Bool {
   email = candidate.panelist.email else return true
   [some(case.complaint.complainant), case.service?.holder, case.officer].all(
-    it => not (it is some(person) and records.is_same_address(email, person.email))
+    it => not (it is some(person) and addresses.are_same(email, person.email))
   ) and case.earlier_rounds.all(round => round.candidates.all(it => not it.has_address(email)))
 }
 

@@ -11,6 +11,7 @@ import server/password_reset
 import ./access
 import ./account
 import ./account_mail
+import ./addresses
 import ./records { Name, Person }
 import ./roles
 import ./roles { Role }
@@ -25,10 +26,8 @@ pub fn add_first_admin() {
     database,
     Role.admin.rank(),
     (draft, admin) => {
-      // An account under the domain's other spelling keeps that, or this one couldn't sign in.
-      has_twin = draft.state.account_at(admin.name, draft.tx.members) is not none
-      address = if has_twin { admin.name } else { draft.state.spelling_of(admin.name) }
-      draft.state.people.insert(admin.id, Person("Admin", address))
+      email = addresses.to_save_for_admin(draft.state, draft.tx.members, admin.name)
+      draft.state.people.insert(admin.id, Person { name: "Admin", email })
     },
   )
 }
@@ -49,19 +48,13 @@ export query list(staff: Staff) -> List<Account> {
   database.members().list().items.map(member => Account {
     id: member.id,
     name: account.name_of(database.state(), member.id),
-    email: shown_address(database.state(), member),
+    email: addresses.shown_for(database.state(), member),
     role: roles.with_rank(member.role),
     is_invited: member.invited,
     is_disabled: member.disabled,
     may_change: member.role < staff.role
       or (member.role == staff.role and staff.role >= Role.admin.rank() and member.id != staff.id),
   })
-}
-
-// An account's name has its domain in ASCII, in which few people would know it.
-fn shown_address(db: State, member: members.Member) -> Text {
-  saved = db.people.get(member.id)?.email else return member.name
-  if records.mailbox(saved) == saved { member.name } else { saved }
 }
 
 // Adds a member, and mails them a link. Until they've used it, inviting them again sends a new one.
@@ -77,11 +70,11 @@ data Invitation { name: Name, email: Text, role: Role }
 Invitation is backend.Change {
   fn save(self, staff: Staff, edit db: State, edit tx: Tx) {
     if @role is not :party { roles.check_at_least(staff.role, :admin) }
-    address = db.account_name(@email, tx.members)
-    access.check_may_change_address(db, User.of_staff(staff), address)
-    member = password_reset.invite(edit tx, address, members.as_staff(staff), database)
+    account_name = addresses.account_name(db, tx.members, @email)
+    access.check_may_change_address(db, User.of_staff(staff), account_name)
+    member = password_reset.invite(edit tx, account_name, members.as_staff(staff), database)
     members.set_role(edit tx, member.id, @role.rank(), members.as_staff(staff), database)
-    db.people.put(member.id, Person(@name, db.spelling_of(@email)))
+    db.people.put(member.id, Person { name: @name, email: addresses.to_save(db, @email) })
   }
 }
 

@@ -1,14 +1,11 @@
 // The rows that the desk saves. state.stet puts them in tables, and rules.stet says how they may
 // change.
-import smtp
-import unicode
-import server/account
 import server/backend_uploads { SavedFile }
 import server/private_rows { Private }
 import ../share/outcomes { Outcome }
 import ../share/places { Place }
 import ../share/ranking { has_no_repeats, Ranking, Seat, slate_size }
-import ./domains
+import ./addresses
 import ./events { Event }
 
 // A form shows the message that follows each `where`.
@@ -38,41 +35,8 @@ pub type Background = Text where it.char_count() <= 600, "Keep this to 600 chara
 // Every account has confirmed its address, and can't change it.
 pub data Person { name: Name, email: Text }
 
-pub fn Person.new(name: Name, email: Str) -> Person {
-  Person { name, email: email.trim().lower_ascii() }
-}
-
-// Where mail to this address goes: bo@xn--mller-kva.de for bo@müller.de.
-pub fn mailbox(email: Str) -> Text {
-  (name, some(domain)) = email.cut('@') else return email
-  "{name}@{domains.in_ascii(domain)}"
-}
-
-// Only one account can have a mailbox, whatever its capitals, and whether an accented letter is
-// typed as one character or two. This has to agree with server/members, as records.tests checks.
-pub fn address_key(typed: Str) -> Text {
-  email = mailbox(typed)
-
-  // Folding would let a character such as the kelvin sign pass for a plain k.
-  has_lookalike = email.char_list().any(c => c.utf8_size() > 1 and folded("{c}").size == 1)
-  if has_lookalike { email.lower_ascii() } else { folded(email) }
-}
-
-fn folded(text: Str) -> Text { unicode.nfc(unicode.fold_simple(unicode.nfc(text))) }
-
-pub fn is_same_address(a: Str, b: Str) -> Bool {
-  claim if a == b { result }
-
-  address_key(a) == address_key(b)
-}
-
-pub fn can_be_mailed(email: Str) -> Bool {
-  address = mailbox(email)
-  account.is_email(address) and smtp.Address.parse_international(address) is not none
-}
-
 // Whoever has confirmed `email` is this panelist. They may have joined with another spelling of it,
-// so it's always compared by `address_key`.
+// so it's always compared by `addresses.key_of`.
 pub data Panelist {
   name: Name,
   based_in: Particular,
@@ -81,23 +45,6 @@ pub data Panelist {
   is_available: Bool,
   email: Text? = none,
 }
-
-// Names that differ only in case, in spacing or in characters that don't show are the same name.
-pub fn roster_key(name: Str) -> Text {
-  var shown = ""
-  for c in name.chars {
-    if c.is_space() or c == braille_blank {
-      shown.push(' ')
-    } else if not unicode.is_default_ignorable(c) and unicode.category(c) is not :control {
-      shown.push_char(c)
-    }
-  }
-
-  unicode.name_key(shown.words().list().join(" "))
-}
-
-// This is drawn as a space, though Unicode doesn't count it as one.
-const braille_blank: Char = '\u{2800}'
 
 pub type Remedy = transfer | cancellation
 
@@ -127,7 +74,7 @@ pub data Exhibit { file: SavedFile, side: Place, added_at: Moment }
 pub data Candidate { panelist_id: Text, panelist: Panelist }
 
 pub fn Candidate.has_address(self, email: Str) -> Bool {
-  @panelist.email is some(own) and is_same_address(own, email)
+  @panelist.email is some(own) and addresses.are_same(own, email)
 }
 
 pub type Slate = List<Candidate>
@@ -197,15 +144,16 @@ fn are_different(complainant: Person, holder: Person?, officer: Person?) -> Bool
 pub fn Case.involves(self, email: Str) -> Bool {
   claim result
     == ([some(@complaint.complainant), @service?.holder, @officer].any(
-      it => it is some(person) and is_same_address(person.email, email)
+      it => it is some(person) and addresses.are_same(person.email, email)
     )
       or (@round is some(round) and any seat: Seat {
-        round.candidates[seat].panelist.email is some(offered) and is_same_address(offered, email)
+        round.candidates[seat].panelist.email is some(offered)
+          and addresses.are_same(offered, email)
       }))
 
-  is_same_address(@complaint.complainant.email, email)
-    or (@service is some(service) and is_same_address(service.holder.email, email))
-    or (@officer is some(officer) and is_same_address(officer.email, email))
+  addresses.are_same(@complaint.complainant.email, email)
+    or (@service is some(service) and addresses.are_same(service.holder.email, email))
+    or (@officer is some(officer) and addresses.are_same(officer.email, email))
     or @round?.offers_address(email) == true
 }
 

@@ -1,14 +1,14 @@
 // Choosing a password by a mailed link, for someone who has forgotten theirs or has been invited.
 import server/backend { Password, Session }
 import server/backend_password_reset
-import ./account
 import ./account_mail
+import ./addresses
 import ./state { database }
 
 // This succeeds whether or not the address has an account, so it can't be used to look for members.
 export mutation send_link(edit session: Session, email: Text) by anyone {
   account_mail.check_can_send()
-  backend_password_reset.request(session, account.login_for(email), database)
+  backend_password_reset.request(session, addresses.visitors_account_name(email), database)
 }
 
 // A link works once. This signs the member out everywhere, and doesn't sign them in.

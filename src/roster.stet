@@ -3,6 +3,8 @@ import calls { Edit }
 import fields
 import server/backend { Tx, User }
 import ./access
+import ./addresses
+import ./names
 import ./records { Background, Name, Panelist, Particular }
 import ./state { State }
 
@@ -62,7 +64,7 @@ export mutation set_available(user: User, edit db: State, id: Text, is_available
 // Returns the listing as it's saved.
 fn save(edit db: State, id: Str, listing: Listing, is_available: Bool) -> Listing {
   Details { name, based_in, languages, background } = listing.details
-  namesakes = db.panelists.all_with_key(it => it.name, records.roster_key(name)).keys()
+  namesakes = db.panelists.all_with_key(it => it.name, names.key_of(name)).keys()
   if db.panelists.get(id)?.name != name and namesakes.any(other => other != id) {
     fail calls.invalid("That name is on the roster already.", field: "details.name")
   }
@@ -74,13 +76,13 @@ fn save(edit db: State, id: Str, listing: Listing, is_available: Bool) -> Listin
 
 fn address_for(db: State, id: Str, typed: Str) -> Text? {
   if typed.is_blank() { return none }
-  email = db.spelling_of(typed).lower_ascii()
-  if not records.can_be_mailed(email) {
+  email = addresses.to_save(db, typed)
+  if not addresses.can_be_mailed(email) {
     fail calls.invalid("Enter an email address.", field: "email")
   }
 
-  key = records.address_key(email)
-  is_new = db.panelists.get(id)?.email.map(records.address_key) != key
+  key = addresses.key_of(email)
+  is_new = db.panelists.get(id)?.email.map(addresses.key_of) != key
   if is_new and db.panelists.count_by(it => it.email, key) > 0 {
     fail calls.invalid("Another panelist has that address.", field: "email")
   }

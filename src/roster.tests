@@ -52,7 +52,7 @@ test "a name with another kind of space, or a character that doesn't show, is th
   })
 }
 
-fn addresses(client: TestClient) -> List<Text?> {
+fn listed_addresses(client: TestClient) -> List<Text?> {
   client.send(Server.roster.list()).map(it => it.email)
 }
 
@@ -72,10 +72,10 @@ test "no two panelists have the same address, however it's spelled, and it can b
       expect change_address(olive, "Ben", email) fails e and e.field == "email"
     }
 
-    expect addresses(olive) == [some("chen@example.com"), some("éva@example.com"), none]
+    expect listed_addresses(olive) == [some("chen@example.com"), some("éva@example.com"), none]
     change_address(olive, "Chen", none)
     change_address(olive, "Ben", "CHEN@example.com")
-    expect addresses(olive) == [none, some("éva@example.com"), some("chen@example.com")]
+    expect listed_addresses(olive) == [none, some("éva@example.com"), some("chen@example.com")]
   })
 }
 
@@ -87,7 +87,7 @@ fn saved(name: Str, email: Text? = none) -> Panelist {
 test "two entries that were saved with two spellings of one address stay, and can be edited" {
   play_on_old_data([saved("Bo", "bo@müller.de"), saved("Bob", "bo@xn--mller-kva.de")], [], () => {
     olive = officer("olive")
-    expect addresses(olive) == [some("bo@müller.de"), some("bo@xn--mller-kva.de")]
+    expect listed_addresses(olive) == [some("bo@müller.de"), some("bo@xn--mller-kva.de")]
     renaming = Edit.of(described("Bo", "bo@müller.de"), described("Bodil", "bo@müller.de"))
     _ = olive.send(Server.roster.update("0", renaming))
     change_address(olive, "Bob", none)

@@ -8,9 +8,11 @@ import server/members { Member, Members }
 import server/private_rows { Private }
 import server/saved_state { Tx }
 import ../share/ranking { Ranking, Seat }
+import ./addresses
 import ./choice { Lists }
 import ./events { Event }
-import ./records { Candidate, Case, Cause, is_same_address, max_unserved, Person, Request, Round }
+import ./names
+import ./records { Candidate, Case, Cause, max_unserved, Person, Request, Round }
 import ./roles { Role }
 import ./state { State }
 
@@ -52,13 +54,13 @@ pub fn nobody_is_listed_twice(before: State, after: State) -> Bool {
   names_differ = after.panelists.all_new_values(
     before.panelists,
     panelist => panelist.name,
-    name => after.panelists.count_by(it => it.name, records.roster_key(name)) == 1,
+    name => after.panelists.count_by(it => it.name, names.key_of(name)) == 1,
   )
 
   names_differ
     and after.panelists.all_new_values(
       before.panelists,
-      panelist => panelist.email.map(records.address_key),
+      panelist => panelist.email.map(addresses.key_of),
       key => after.panelists.count_by(it => it.email, key else return true) == 1,
     )
 }
@@ -162,8 +164,8 @@ pub fn served_sides_can_get_in(before: State, after: State, accounts: Members) -
     case = next else return true
     service = case.service else return true
     was?.service == service
-      or (can_get_in(before.account_at(service.holder.email, accounts))
-        and can_get_in(before.account_at(case.complaint.complainant.email, accounts)))
+      or (can_get_in(addresses.account_at(before, accounts, service.holder.email))
+        and can_get_in(addresses.account_at(before, accounts, case.complaint.complainant.email)))
   })
 }
 
@@ -315,7 +317,7 @@ pub fn nobody_is_offered_twice(before: State, after: State) -> Bool {
 }
 
 fn is_at(candidate: Candidate, email: Text?) -> Bool {
-  candidate.panelist.email is some(own) and email is some(other) and is_same_address(own, other)
+  candidate.panelist.email is some(own) and email is some(other) and addresses.are_same(own, other)
 }
 
 pub fn candidates_are_outsiders(before: State, after: State) -> Bool {

@@ -1,10 +1,11 @@
 // What the server saves. Rows are held in memory, and each change is synced to a log on disk before
 // the reply is sent. Every change has to pass the rules below, which rules.stet spells out.
-import unicode
 import server/attachments
 import server/members
 import server/saved_state
 import server/store
+import ./addresses
+import ./names
 import ./records {
   Alarm, Case, Entry, Exhibit, Panelist, Person, Reasons, Response, Round, SealedLists, Statement,
 }
@@ -38,38 +39,10 @@ pub fn State.lists_for(self, case_id: Str, round: Round) -> SealedLists {
   @lists.get((case_id, round.number)) else SealedLists {}
 }
 
-// Earlier releases let each spelling of a domain have an account, and each still finds its own.
-fn State.person_at(self, email: Str) -> (Text, Person)? {
-  found = @people.all_with_key(it => it.address, records.address_key(email)).to_list()
-  found.first_where(((_, person)) => unicode.equals_no_case(person.email, email)) else found.first()
-}
-
-pub fn State.account_at(self, email: Str, accounts: members.Members) -> members.Member? {
-  accounts.get((try @person_at(email)).0)
-}
-
-// What server/members calls the account at this address, or is to call a new one. That's its
-// mailbox, since members would take the domains νίκος.gr and νίκοσ.gr for one.
-pub fn State.account_name(self, typed: Str, accounts: members.Members) -> Text {
-  @account_at(typed.trim(), accounts)?.name else records.mailbox(typed.trim())
-}
-
-// Saved addresses are compared exactly, so each keeps the spelling that the desk first had for it,
-// whether that came with an account or with a service. Serving a case again may still correct one
-// that only that case has.
-pub fn State.spelling_of(self, typed: Str, but_case: Str = "") -> Text {
-  email = typed.trim()
-  if @person_at(email) is some((_, person)) { return person.email }
-  served = @cases.all_with_key(it => it.holder, records.address_key(email)).limit(2).to_list()
-  served.first_where(((id, _)) => id != but_case)?.1.service?.holder.email else email
-}
-
 pub data PersonIndexes { address: store.Index<Text> }
 
 pub PersonIndexes is store.Indexes<Text, Person> {
-  fn add_keys(edit self, _id: Text, person: Person) {
-    @address.add(records.address_key(person.email))
-  }
+  fn add_keys(edit self, _id: Text, person: Person) { @address.add(addresses.key_of(person.email)) }
 }
 
 // Earlier releases told more spellings apart, so saved entries may share a name or an
@@ -78,17 +51,17 @@ pub data PanelistIndexes { name: store.Index<Text>, email: store.Index<Text> }
 
 pub PanelistIndexes is store.Indexes<Text, Panelist> {
   fn add_keys(edit self, _id: Text, panelist: Panelist) {
-    @name.add(records.roster_key(panelist.name))
-    if panelist.email is some(email) { @email.add(records.address_key(email)) }
+    @name.add(names.key_of(panelist.name))
+    if panelist.email is some(email) { @email.add(addresses.key_of(email)) }
   }
 }
 
 pub data CaseIndexes {
   party: store.Index<Text>,
-  holder: store.Index<Text>,    // by `address_key`
+  holder: store.Index<Text>,    // by `addresses.key_of`
   unserved: store.Index<Text>,  // by complainant
   panelist: store.Index<Text>,
-  engaged: store.Index<Text>,  // by `address_key`
+  engaged: store.Index<Text>,  // by `addresses.key_of`
 }
 
 pub CaseIndexes is store.Indexes<Text, Case> {
@@ -96,13 +69,13 @@ pub CaseIndexes is store.Indexes<Text, Case> {
     @party.add(case.complaint.complainant.email)
     if case.service is some(service) {
       @party.add(service.holder.email)
-      @holder.add(records.address_key(service.holder.email))
+      @holder.add(addresses.key_of(service.holder.email))
     } else if case.closing is none {
       @unserved.add(case.complaint.complainant.email)
     }
 
     if case.sitting_panelist() is some(panelist_id) { @panelist.add(panelist_id) }
-    if case.engaged_address() is some(email) { @engaged.add(records.address_key(email)) }
+    if case.engaged_address() is some(email) { @engaged.add(addresses.key_of(email)) }
   }
 }
 

@@ -28,7 +28,7 @@ fn filed() -> State {
   db
 }
 
-fn person(name: Str) -> Person { Person(name, "{name}@example.com") }
+fn person(name: Str) -> Person { Person { name, email: "{name}@example.com" } }
 
 fn complaint_by(name: Str) -> Case {
   Case {

@@ -8,6 +8,7 @@ import server/members { Members }
 import ../share/outcomes { Outcome }
 import ../share/ranking { Ranking, Seat }
 import ./access
+import ./addresses
 import ./appointments { Nominee }
 import ./cases
 import ./complaints
@@ -34,7 +35,7 @@ fn has_seat(db: State, user: User, id: Str, seat: Seat?) -> Bool {
   email = db.people.get(user.id)?.email else return false
   round = db.cases.get(id)?.round else return false
   offered = round.candidates[seat else return false].panelist.email else return false
-  records.is_same_address(offered, email)
+  addresses.are_same(offered, email)
 }
 
 pub fn is_appointed(db: State, user: User, id: Str) -> Bool {

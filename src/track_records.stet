@@ -2,6 +2,7 @@
 // from the cases each time, and decides nothing.
 import server/backend { User }
 import ./access { Setback }
+import ./addresses
 import ./records { Case, Cause }
 import ./state { State }
 
@@ -40,10 +41,10 @@ fn counts_of(setbacks: [Setback]) -> Counts {
 fn flags_of(setbacks: [Setback], case: Case) -> List<Flag> {
   claim result == flags_for(setbacks, case)
 
-  side_keys = case.sides().map(records.address_key)
+  side_keys = case.sides().map(addresses.key_of)
   flagged = setbacks.filter(it => calls_for_a_flag(it, side_keys))
   prove every side: Text {
-    side_keys.has(records.address_key(side)) == is_a_side(side, case)
+    side_keys.has(addresses.key_of(side)) == is_a_side(side, case)
   }
 
   prove every it in setbacks { calls_for_a_flag(it, side_keys) == is_flagged(it, case) }
@@ -53,7 +54,7 @@ fn flags_of(setbacks: [Setback], case: Case) -> List<Flag> {
 
 fn calls_for_a_flag(setback: Setback, side_keys: [Text]) -> Bool {
   setback.cause is not :no_answer
-    and setback.sides.any(side => side_keys.has(records.address_key(side)))
+    and setback.sides.any(side => side_keys.has(addresses.key_of(side)))
 }
 
 // The record has all that's known of this panelist, each thing once, and nothing else.
@@ -77,6 +78,6 @@ spec fn is_flagged(setback: Setback, case: Case) -> Bool {
 }
 
 spec fn is_a_side(email: Str, case: Case) -> Bool {
-  records.is_same_address(email, case.complaint.complainant.email)
-    or (case.service is some(service) and records.is_same_address(email, service.holder.email))
+  addresses.are_same(email, case.complaint.complainant.email)
+    or (case.service is some(service) and addresses.are_same(email, service.holder.email))
 }

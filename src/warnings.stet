@@ -3,6 +3,7 @@
 import server/backend { Now, User }
 import server/members { Members }
 import ./access
+import ./addresses
 import ./records { Case, Panelist }
 import ./state { database, State }
 
@@ -29,7 +30,7 @@ pub fn shown_to(user: User, db: State, accounts: Members, now: Moment, id: Str) 
   var shown = List<Warning>()
   holder = case.service?.holder.email
   if db.unmailed.has(id) { shown.push(:holder_not_mailed) }
-  if holder is some(email) and not has_joined(db, accounts, email) {
+  if holder is some(email) and not addresses.has_joined(db, accounts, email) {
     shown.push(:holder_not_joined)
   }
 
@@ -59,14 +60,6 @@ export query disabled_panelists(user: User) -> List<Text> {
   roster.filter(((_, panelist)) => is_disabled(db, accounts, panelist.email)).map(((id, _)) => id)
 }
 
-// An earlier release may have served a spelling of the domain that isn't their account's. They then
-// don't have the case until it's served again.
-fn has_joined(db: State, accounts: Members, email: Str) -> Bool {
-  db.account_at(email, accounts) is some(account)
-    and not account.invited
-    and db.people.get(account.id)?.email == email
-}
-
 fn is_disabled(db: State, accounts: Members, email: Text?) -> Bool {
-  db.account_at(email else return false, accounts)?.disabled == true
+  addresses.account_at(db, accounts, email else return false)?.disabled == true
 }
