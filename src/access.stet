@@ -7,7 +7,7 @@ import server/members { Members }
 import server/private_rows { Private }
 import ../share/places { Place }
 import ../share/ranking { Ranking, Seat }
-import ./addresses
+import ./addresses { Address }
 import ./choice { Lists }
 import ./open_history
 import ./progress { Pick }
@@ -27,7 +27,7 @@ pub fn check_is_officer(user: User) {
 
 // Returns none for a stranger. Being a party comes first, so that no role is of use in one's own
 // case.
-pub fn place_in(case: Case, email: Str, has_officers_role: Bool) -> Place? {
+pub fn place_in(case: Case, email: Address, has_officers_role: Bool) -> Place? {
   if case.complaint.complainant.email == email { return :complainant }
   if case.service?.holder.email == email { return :holder }
   if not has_officers_role { return none }
@@ -36,37 +36,37 @@ pub fn place_in(case: Case, email: Str, has_officers_role: Bool) -> Place? {
 
 pub fn check_may_change_account(db: State, user: User, account_id: Str) {
   claim if succeeds and db.people.row(account_id) is some(account) {
-    not is_in_case_with(db, user, account.email)
-      and not could_hear_own_case(db, user, account.email)
+    not is_in_case_with(db, user, Str(account.email))
+      and not could_hear_own_case(db, user, Str(account.email))
   }
 
-  check_may_change_address(db, user, db.people.get(account_id)?.email else return)
+  check_may_change_address(db, user, Str(db.people.get(account_id)?.email else return))
 }
 
 // An officer who is a party could otherwise shut out the other side until its deadline had passed,
 // or a panelist until they'd been passed over. An invitation does that too, since nobody can join
 // at an address that has one.
-pub fn check_may_change_address(db: State, user: User, email: Str) {
-  claim if succeeds { not is_in_case_with(db, user, email) }
-  claim if succeeds { not could_hear_own_case(db, user, email) }
+pub fn check_may_change_address(db: State, user: User, spelling: Str) {
+  claim if succeeds { not is_in_case_with(db, user, spelling) }
+  claim if succeeds { not could_hear_own_case(db, user, spelling) }
 
   me = person(db, user).email
-  if email == me { return }
+  if spelling == Str(me) { return }  // Another spelling of it is treated as someone else's.
   own = open_cases_of(db, me)
-  if own.any(found => found.involves(email)) {
+  if own.any(found => found.involves(spelling)) {
     fail calls.forbidden(
       "They're in a case in which you're a party, so you can't change their account."
     )
   }
 
-  if not own.is_empty() and is_on_roster(db, email) {
+  if not own.is_empty() and is_on_roster(db, spelling) {
     fail calls.forbidden(
       "They're on the roster, and you're a party to an open case, so you can't change their account."
     )
   }
 }
 
-fn open_cases_of(db: State, party: Str) -> List<Case> {
+fn open_cases_of(db: State, party: Address) -> List<Case> {
   claim every id: Text {
     if db.cases.row(id) is some(case) and case.closing is none and case.sides().has(party) {
       result.any(found => identical(found, case))
@@ -76,28 +76,30 @@ fn open_cases_of(db: State, party: Str) -> List<Case> {
   db.cases.all_with_key(it => it.party, party).values().filter(found => found.closing is none)
 }
 
-fn is_on_roster(db: State, email: Str) -> Bool {
+fn is_on_roster(db: State, spelling: Str) -> Bool {
   claim every id: Text {
-    if db.panelists.row(id)?.email is some(listed) and addresses.are_same(listed, email) { result }
+    if db.panelists.row(id)?.email is some(listed) and addresses.are_same(listed, spelling) {
+      result
+    }
   }
 
-  db.panelists.count_by(it => it.email, addresses.key_of(email)) > 0
+  db.panelists.count_by(it => it.email, addresses.key_of(spelling)) > 0
 }
 
 // Whether this address is someone else's in an open case in which the user is a party.
-spec fn is_in_case_with(db: State, user: User, email: Str) -> Bool {
+spec fn is_in_case_with(db: State, user: User, spelling: Str) -> Bool {
   me = db.people.row(user.id)?.email else return false
-  email != me and any id: Text {
+  spelling != Str(me) and any id: Text {
     db.cases.row(id) is some(case)
       and case.closing is none
       and (case.complaint.complainant.email == me or case.service?.holder.email == me)
-      and case.involves(email)
+      and case.involves(spelling)
   }
 }
 
 // Whether this address is someone else's on the roster, while the user is a party to an open case.
 // Anyone there may yet be offered, even if they aren't taking cases today.
-spec fn could_hear_own_case(db: State, user: User, email: Str) -> Bool {
+spec fn could_hear_own_case(db: State, user: User, spelling: Str) -> Bool {
   me = db.people.row(user.id)?.email else return false
   is_a_party = any id: Text {
     db.cases.row(id) is some(case)
@@ -105,8 +107,8 @@ spec fn could_hear_own_case(db: State, user: User, email: Str) -> Bool {
       and (case.complaint.complainant.email == me or case.service?.holder.email == me)
   }
 
-  email != me and is_a_party and any id: Text {
-    db.panelists.row(id)?.email is some(listed) and addresses.are_same(listed, email)
+  spelling != Str(me) and is_a_party and any id: Text {
+    db.panelists.row(id)?.email is some(listed) and addresses.are_same(listed, spelling)
   }
 }
 
@@ -149,18 +151,19 @@ pub type Readers = any_place | its_officer | its_panelist
 pub Readers is Json
 
 // A side or a panelist is told of their case even if they have no account, or can't sign in.
-pub fn may_be_mailed(db: State, accounts: Members, id: Str, email: Str, readers: Readers) -> Bool {
+pub fn may_be_mailed(db: State, accounts: Members, id: Str, to: Str, readers: Readers) -> Bool {
   found = db.cases.get(id) else panic("a case is never removed")
+  email = Address(to)  // A side's or an officer's mail has their saved spelling.
   place = place_in(found, email, is_serving_officer(db, accounts, email))
   match readers {
     :any_place => place is not none
     :its_officer => place == :officer
-    :its_panelist => is_engaged(found, email)
+    :its_panelist => is_engaged(found, to)
   }
 }
 
-fn is_serving_officer(db: State, accounts: Members, email: Str) -> Bool {
-  addresses.account_at(db, accounts, email) is some(account)
+fn is_serving_officer(db: State, accounts: Members, email: Address) -> Bool {
+  addresses.account_at(db, accounts, Str(email)) is some(account)
     and account.role >= Role.officer.rank()
     and not account.disabled
 }
@@ -186,7 +189,11 @@ pub fn desk_cases(db: State, user: User) -> List<Involvement> {
   everything.filter(found => not found.place.is_party())
 }
 
-fn involvements(cases: [(Text, Case)], email: Str, has_officers_role: Bool) -> List<Involvement> {
+fn involvements(
+  cases: [(Text, Case)],
+  email: Address,
+  has_officers_role: Bool,
+) -> List<Involvement> {
   cases.filter_map(((id, found)) => {
     Involvement { id, case: found, place: try place_in(found, email, has_officers_role) }
   })
@@ -215,7 +222,7 @@ fn case_to_run(db: State, user: User, id: Str) -> Case {
 
 pub fn case_to_take(db: State, user: User, id: Str) -> Case {
   found = case_to_run(db, user, id)
-  if found.has_offered_address(person(db, user).email) {
+  if found.has_offered_address(Str(person(db, user).email)) {
     fail calls.forbidden("You were offered as a panelist in this case, so you can't run it.")
   }
 
@@ -272,7 +279,7 @@ pub data Setback {
   cause: Cause,
   reason: Text?,
   reference: Text,
-  sides: List<Text>,
+  sides: List<Address>,
 }
 
 // All that an officer may know of. They're oldest case first, which is the order of the references.
@@ -287,7 +294,7 @@ pub fn setbacks(db: State, user: User) -> List<Setback> {
 }
 
 // As in the history, anyone but the case's officer learns only of a withdrawal, and not why.
-fn setbacks_in(case: Case, email: Str) -> List<Setback> {
+fn setbacks_in(case: Case, email: Address) -> List<Setback> {
   claim result == known_of(case, email)
 
   is_its_officer = place_in(case, email, true) == :officer
@@ -303,16 +310,16 @@ fn setbacks_in(case: Case, email: Str) -> List<Setback> {
 }
 
 // What the officer at this address may know of, for the proofs in fairness.stet and privacy.stet.
-pub spec fn known_to(db: State, email: Str) -> [Setback] {
+pub spec fn known_to(db: State, email: Address) -> [Setback] {
   db.cases.entries().flat_map(row => known_of(row.1, email))
 }
 
-pub spec fn known_of(case: Case, email: Str) -> [Setback] {
+pub spec fn known_of(case: Case, email: Address) -> [Setback] {
   case.earlier_rounds.flat_map(round => known_of_round(case, round, email))
     + if case.round is some(round) { known_of_round(case, round, email) } else { [] }
 }
 
-pub spec fn known_of_round(case: Case, round: Round, email: Str) -> [Setback] {
+pub spec fn known_of_round(case: Case, round: Round, email: Address) -> [Setback] {
   is_theirs = case.officer?.email == email
   round.exclusions.filter(it => is_theirs or it.cause is :withdrawal).map(it => Setback {
     panelist_id: round.candidates[it.seat].panelist_id,
@@ -325,8 +332,8 @@ pub spec fn known_of_round(case: Case, round: Round, email: Str) -> [Setback] {
 
 // ## Panelists
 
-fn is_engaged(case: Case, email: Str) -> Bool {
-  case.engaged_address() is some(offered) and addresses.are_same(offered, email)
+fn is_engaged(case: Case, spelling: Str) -> Bool {
+  case.engaged_address() is some(offered) and addresses.are_same(offered, spelling)
 }
 
 // A case in which the user has been asked or appointed, with its offer and their seat in that.
@@ -351,12 +358,12 @@ pub fn case_to_hear(db: State, user: User, id: Str) -> Engagement {
 // Oldest first.
 pub fn engagements(db: State, user: User) -> List<Engagement> {
   email = person(db, user).email
-  cases = db.cases.all_with_key(it => it.engaged, addresses.key_of(email)).to_list()
+  cases = db.cases.all_with_key(it => it.engaged, email.key()).to_list()
   cases.filter_map(((id, found)) => engagement_in(id, found, email))
 }
 
-fn engagement_in(id: Str, case: Case, email: Str) -> Engagement? {
-  if not is_engaged(case, email) { return none }
+fn engagement_in(id: Str, case: Case, email: Address) -> Engagement? {
+  if not is_engaged(case, Str(email)) { return none }
   Engagement { id, case, round: try case.round, seat: try case.engaged_seat() }
 }
 
@@ -367,7 +374,7 @@ fn engagement_in(id: Str, case: Case, email: Str) -> Engagement? {
 // be anyone else's.
 pub fn own_list(db: State, user: User, id: Str) -> Ranking? {
   lists = db.lists_for(id, try db.cases.get(id)?.round)
-  reader = private_rows.read_as(person(db, user).email)
+  reader = private_rows.read_as(Str(person(db, user).email))
   lists.complainant?.read(reader) else lists.holder?.read(reader)
 }
 

@@ -14,7 +14,12 @@ pub data Me { name: Name, email: Text, is_officer: Bool, is_admin: Bool }
 
 export query me(user: User, db: State) -> Me {
   Person { name, email } = access.person(db, user)
-  Me { name, email, is_officer: access.is_officer(user), is_admin: user.role >= Role.admin.rank() }
+  Me {
+    name,
+    email: Text(email),
+    is_officer: access.is_officer(user),
+    is_admin: user.role >= Role.admin.rank(),
+  }
 }
 
 // A case keeps the name that its officer had when they took it.

@@ -1,4 +1,11 @@
 // Email addresses: when two are the same, how one is saved and mailed, and whose account is there.
+//
+// One address has many spellings, so its type says how to compare it:
+// - Plain text may be any spelling, such as what was typed, a panelist's address, or the name that
+//   server/members has for an account. Compare it with `are_same`, and not with `==`.
+// - An `Address` is the one spelling that's saved for an account, a side or an officer.
+// - An `AddressKey` is what all of the spellings have in common.
+// `==` is right for the last two, and doesn't compile between one kind and another.
 import smtp
 import unicode
 import server/account as server_account
@@ -6,6 +13,12 @@ import server/members { Member, Members }
 import ./domains
 import ./records { Person }
 import ./state { database, State }
+
+// Get a new one from `to_save`. `Str(address)` gives its spelling.
+pub type Address = distinct Text
+
+// This is for indexes and comparing, and is never saved or shown.
+pub type AddressKey = distinct Text
 
 // ## Comparing
 
@@ -17,13 +30,15 @@ pub fn are_same(a: Str, b: Str) -> Bool {
 
 // Only one account can have a mailbox, whatever its capitals, and whether an accented letter is
 // typed as one character or two. This has to agree with server/members, as addresses.tests checks.
-pub fn key_of(spelling: Str) -> Text {
+pub fn key_of(spelling: Str) -> AddressKey {
   email = mailbox(spelling)
 
   // Folding would let a character such as the kelvin sign pass for a plain k.
   has_lookalike = email.char_list().any(c => c.utf8_size() > 1 and folded("{c}").size == 1)
-  if has_lookalike { email.lower_ascii() } else { folded(email) }
+  AddressKey(if has_lookalike { email.lower_ascii() } else { folded(email) })
 }
+
+pub fn Address.key(self) -> AddressKey { key_of(Str(self)) }
 
 fn folded(text: Str) -> Text { unicode.nfc(unicode.fold_simple(unicode.nfc(text))) }
 
@@ -45,15 +60,16 @@ pub fn can_be_mailed(spelling: Str) -> Bool {
 
 // ## Saving
 
-// Saved addresses are compared exactly, so each keeps the spelling that the desk first had for it,
-// whether that came with an account or with a service. Serving a case again may still correct one
-// that only that case has.
-pub fn to_save(db: State, typed: Str, but_case: Str = "") -> Text {
+// Gives the spelling that the desk first had for this address, whether that came with an account or
+// with a service. Serving a case again may still correct one that only that case has.
+pub fn to_save(db: State, typed: Str, but_case: Str = "") -> Address {
   email = typed.trim()
   if person_at(db, email) is some((_, person)) { return person.email }
   served = db.cases.all_with_key(it => it.holder, key_of(email)).limit(2).to_list()
-  served.first_where(((id, _)) => id != but_case)?.1.service?.holder.email else email.lower_ascii()
+  served.first_where(((id, _)) => id != but_case)?.1.service?.holder.email else first_spelled(email)
 }
+
+fn first_spelled(typed: Str) -> Address { Address(typed.trim().lower_ascii()) }
 
 // ## Accounts
 
@@ -77,7 +93,7 @@ pub fn visitors_account_name(typed: Str) -> Text {
 
 // An account's name has its domain in ASCII, in which few people would know it.
 pub fn shown_for(db: State, member: Member) -> Text {
-  saved = db.people.get(member.id)?.email else return member.name
+  saved = Text(db.people.get(member.id)?.email else return member.name)
   if mailbox(saved) == saved { member.name } else { saved }
 }
 
@@ -88,21 +104,21 @@ pub fn shown_for(db: State, member: Member) -> Text {
 // Each of two such accounts is found by its own spelling.
 fn person_at(db: State, spelling: Str) -> (Text, Person)? {
   found = db.people.all_with_key(it => it.address, key_of(spelling)).to_list()
-  found.first_where(((_, person)) => unicode.equals_no_case(person.email, spelling))
+  found.first_where(((_, person)) => unicode.equals_no_case(Str(person.email), spelling))
     else found.first()
 }
 
 // If there's an account under the other spelling, the admin keeps their own, or they couldn't sign
 // in.
-pub fn to_save_for_admin(db: State, accounts: Members, name: Str) -> Text {
+pub fn to_save_for_admin(db: State, accounts: Members, name: Str) -> Address {
   has_twin = account_at(db, accounts, name) is not none
-  if has_twin { name.trim().lower_ascii() } else { to_save(db, name) }
+  if has_twin { first_spelled(name) } else { to_save(db, name) }
 }
 
 // Whether someone can open a case that's served there. If their account has the other spelling,
 // they can't until it's served again.
-pub fn has_joined(db: State, accounts: Members, served: Str) -> Bool {
-  account_at(db, accounts, served) is some(member)
+pub fn has_joined(db: State, accounts: Members, served: Address) -> Bool {
+  account_at(db, accounts, Str(served)) is some(member)
     and not member.invited
     and db.people.get(member.id)?.email == served
 }

@@ -328,7 +328,10 @@ fn served_on(email: Str) -> Case {
 
   Case {
     complaint,
-    service: Service { holder: Person { name: "Cy", email }, response_due: noon_on_march(3) },
+    service: Service {
+      holder: Person { name: "Cy", email: Address(email) },
+      response_due: noon_on_march(3),
+    },
   }
 }
 

@@ -73,7 +73,7 @@ export query get(user: User, db: State, now: Now, id: Text) -> CaseFile {
   }
 }
 
-fn contact(person: Person) -> Contact { Contact { name: person.name, email: person.email } }
+fn contact(person: Person) -> Contact { Contact { name: person.name, email: Text(person.email) } }
 
 pub fn complaint_in(db: State, id: Str, case: Case) -> Paper {
   grounds = db.grounds.get(id) else panic("a complaint is saved with its grounds")

@@ -7,7 +7,7 @@ import server/private_rows { Private }
 import ../share/outcomes { Outcome }
 import ../share/ranking { Ranking }
 import ./access { Setback }
-import ./addresses
+import ./addresses { Address }
 import ./appointments { Nominee }
 import ./cases
 import ./choice { Lists }
@@ -281,7 +281,7 @@ spec fn tally(known: [Setback], panelist_id: Str, cause: Cause) -> Int {
   known.filter(it => it.panelist_id == panelist_id).count(it => it.cause == cause)
 }
 
-proof fn cases_add_up(rows: [(Text, Case)], email: Str, panelist_id: Str, cause: Cause) {
+proof fn cases_add_up(rows: [(Text, Case)], email: Address, panelist_id: Str, cause: Cause) {
   claim tally(rows.flat_map(row => access.known_of(row.1, email)), panelist_id, cause)
     == rows.sum(row => times_in_case(row.1, email, panelist_id, cause))
 
@@ -293,7 +293,13 @@ proof fn cases_add_up(rows: [(Text, Case)], email: Str, panelist_id: Str, cause:
   }
 }
 
-proof fn rounds_add_up(case: Case, rounds: [Round], email: Str, panelist_id: Str, cause: Cause) {
+proof fn rounds_add_up(
+  case: Case,
+  rounds: [Round],
+  email: Address,
+  panelist_id: Str,
+  cause: Cause,
+) {
   claim tally(
     rounds.flat_map(round => access.known_of_round(case, round, email)),
     panelist_id,
@@ -311,7 +317,7 @@ proof fn rounds_add_up(case: Case, rounds: [Round], email: Str, panelist_id: Str
   }
 }
 
-proof fn round_adds_up(case: Case, round: Round, email: Str, panelist_id: Str, cause: Cause) {
+proof fn round_adds_up(case: Case, round: Round, email: Address, panelist_id: Str, cause: Cause) {
   claim tally(access.known_of_round(case, round, email), panelist_id, cause)
     == if cause is :withdrawal or case.officer?.email == email {
       times_in(round, panelist_id, cause)
@@ -321,11 +327,11 @@ proof fn round_adds_up(case: Case, round: Round, email: Str, panelist_id: Str, c
 }
 
 // A withdrawal counts in any case, and the rest only in this officer's own.
-spec fn times(db: State, email: Str, panelist_id: Str, cause: Cause) -> Int {
+spec fn times(db: State, email: Address, panelist_id: Str, cause: Cause) -> Int {
   db.cases.entries().sum(row => times_in_case(row.1, email, panelist_id, cause))
 }
 
-spec fn times_in_case(case: Case, email: Str, panelist_id: Str, cause: Cause) -> Int {
+spec fn times_in_case(case: Case, email: Address, panelist_id: Str, cause: Cause) -> Int {
   if cause is not :withdrawal and case.officer?.email != email { return 0 }
   case.earlier_rounds.sum(round => times_in(round, panelist_id, cause))
     + if case.round is some(round) { times_in(round, panelist_id, cause) } else { 0 }
@@ -376,7 +382,7 @@ proof fn flag_has_a_setback(own: [Setback], case: Case, flag: Flag) {
   claim any it in own { is_about(flag, it) }
 }
 
-proof fn setback_has_a_case(rows: [(Text, Case)], email: Str, panelist_id: Str, flag: Flag) {
+proof fn setback_has_a_case(rows: [(Text, Case)], email: Address, panelist_id: Str, flag: Flag) {
   claim if rows
       .flat_map(row => access.known_of(row.1, email))
       .any(it => it.panelist_id == panelist_id and is_about(flag, it)) {
@@ -389,13 +395,13 @@ proof fn setback_has_a_case(rows: [(Text, Case)], email: Str, panelist_id: Str, 
   }
 }
 
-proof fn setbacks_happened(case: Case, email: Str, flag: Flag) {
+proof fn setbacks_happened(case: Case, email: Address, flag: Flag) {
   claim every it in access.known_of(case, email) {
     if is_about(flag, it) { happened_in(case, email, it.panelist_id, flag) }
   }
 }
 
-spec fn happened_in(case: Case, email: Str, panelist_id: Str, flag: Flag) -> Bool {
+spec fn happened_in(case: Case, email: Address, panelist_id: Str, flag: Flag) -> Bool {
   case.earlier_rounds.any(round => happened_in_round(case, round, email, panelist_id, flag))
     or (case.round is some(round) and happened_in_round(case, round, email, panelist_id, flag))
 }
@@ -403,7 +409,7 @@ spec fn happened_in(case: Case, email: Str, panelist_id: Str, flag: Flag) -> Boo
 spec fn happened_in_round(
   case: Case,
   round: Round,
-  email: Str,
+  email: Address,
   panelist_id: Str,
   flag: Flag,
 ) -> Bool {

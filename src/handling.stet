@@ -5,7 +5,7 @@ import ../share/outcomes { Outcome }
 import ../share/ranking { Seat }
 import ../share/stages { Stage }
 import ./access
-import ./addresses
+import ./addresses { Address }
 import ./changes
 import ./progress
 import ./records { Case, Closing, Name, Note, Person, Service }
@@ -15,7 +15,10 @@ import ./state { State }
 // case unawares.
 export mutation take_case(user: User, edit db: State, edit tx: Tx, id: Text, seen: Seen<Text?>) {
   var case = access.case_to_take(db, user, id)
-  seen.check_unchanged(case.officer?.email, "Another officer has just taken this case.")
+  seen.check_unchanged(
+    case.officer.map(it => Text(it.email)),
+    "Another officer has just taken this case.",
+  )
   officer = access.person(db, user)
   if case.officer?.email == officer.email { return }
   case.officer = officer
@@ -36,7 +39,7 @@ export mutation serve(
   deadline: Moment,
 ) {
   var case = access.case_to_handle(db, user, id)
-  seen.check_unchanged(case.service?.holder.email)
+  seen.check_unchanged(case.service.map(it => Text(it.holder.email)))
   if not may_serve(db, id, case) {
     fail calls.invalid("It's too late to change the holder, who already has a part in the case.")
   }
@@ -58,8 +61,8 @@ pub fn may_serve(db: State, id: Str, case: Case) -> Bool {
   case.closing is none and case.round is none and not db.responses.has(id)
 }
 
-fn check_holder(case: Case, email: Str) {
-  if not addresses.can_be_mailed(email) {
+fn check_holder(case: Case, email: Address) {
+  if not addresses.can_be_mailed(Str(email)) {
     fail calls.invalid("Enter an email address.", field: "email")
   }
 
@@ -77,8 +80,8 @@ fn check_holder(case: Case, email: Str) {
 
 // Until now the desk didn't know that these two were opponents, so one who is an officer may have
 // shut the other out.
-fn check_can_get_in(db: State, tx: Tx, email: Str) {
-  account = addresses.account_at(db, tx.members, email) else return
+fn check_can_get_in(db: State, tx: Tx, email: Address) {
+  account = addresses.account_at(db, tx.members, Str(email)) else return
   if account.disabled {
     fail calls.invalid(
       "{email} can't sign in. Have their account enabled, under People, and then serve."

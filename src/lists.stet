@@ -34,7 +34,7 @@ export mutation send(
 
   sent = access.own_list(db, user, id)
   seen.check_unchanged(Ballot { round: round.number, sent })
-  sealed = Private(access.person(db, user).email, ranking)
+  sealed = Private(Str(access.person(db, user).email), ranking)
   if side is :complainant { lists.complainant = sealed } else { lists.holder = sealed }
   db.lists.put((id, round.number), lists)
 

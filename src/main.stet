@@ -34,7 +34,7 @@ claim before members.set_role(_, id, _, _, _) inside people.set_role, people.Inv
 }
 
 claim before password_reset.invite(_, address, _, _) inside people.Invitation.save {
-  access.check_may_change_address(email: address) returned _
+  access.check_may_change_address(spelling: address) returned _
 }
 
 // Those claims are about the functions that they name, so no other code may do these things.

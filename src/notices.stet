@@ -110,9 +110,9 @@ pub fn notify(
 
 fn address_of(case: Case, recipient: Recipient) -> Text? {
   match recipient {
-    :complainant => case.complaint.complainant.email
-    :holder => case.service?.holder.email
-    :officer => case.officer?.email
+    :complainant => Text(case.complaint.complainant.email)
+    :holder => Text(try case.service?.holder.email)
+    :officer => Text(try case.officer?.email)
     :panelist => case.engaged_address()
   }
 }

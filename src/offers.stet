@@ -131,7 +131,7 @@ fn check_addresses(case: Case, candidates: Slate) {
 spec fn is_outsider(case: Case, candidate: Candidate) -> Bool {
   email = candidate.panelist.email else return true
   [some(case.complaint.complainant), case.service?.holder, case.officer].all(
-    it => not (it is some(person) and addresses.are_same(email, person.email))
+    it => not (it is some(person) and addresses.are_same(email, Str(person.email)))
   ) and case.earlier_rounds.all(round => round.candidates.all(it => not it.has_address(email)))
 }
 

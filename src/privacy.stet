@@ -39,7 +39,7 @@ fn rewrite_hidden_list(edit db: State, user: User, rewrite: Rewrite) -> Bool {
   author = (if rewrite.is_holders { lists.holder?.owner } else { lists.complainant?.owner })
     else return false
   email = db.people.get(user.id)?.email else return false
-  if email == author { return false }
+  if Str(email) == author { return false }
 
   other = Private(author, rewrite.instead)
   if rewrite.is_holders { lists.holder = other } else { lists.complainant = other }

@@ -5,7 +5,7 @@ import server/private_rows { Private }
 import ../share/outcomes { Outcome }
 import ../share/places { Place }
 import ../share/ranking { has_no_repeats, Ranking, Seat, slate_size }
-import ./addresses
+import ./addresses { Address }
 import ./events { Event }
 
 // A form shows the message that follows each `where`.
@@ -33,10 +33,10 @@ pub type Background = Text where it.char_count() <= 600, "Keep this to 600 chara
 
 // A case knows people by their email address, since a holder is served before they have an account.
 // Every account has confirmed its address, and can't change it.
-pub data Person { name: Name, email: Text }
+pub data Person { name: Name, email: Address }
 
 // Whoever has confirmed `email` is this panelist. They may have joined with another spelling of it,
-// so it's always compared by `addresses.key_of`.
+// so it's plain text, and not an `Address`.
 pub data Panelist {
   name: Name,
   based_in: Particular,
@@ -73,8 +73,8 @@ pub data Exhibit { file: SavedFile, side: Place, added_at: Moment }
 // A panelist as they were when they were offered, so that editing the roster can't change an offer.
 pub data Candidate { panelist_id: Text, panelist: Panelist }
 
-pub fn Candidate.has_address(self, email: Str) -> Bool {
-  @panelist.email is some(own) and addresses.are_same(own, email)
+pub fn Candidate.has_address(self, spelling: Str) -> Bool {
+  @panelist.email is some(own) and addresses.are_same(own, spelling)
 }
 
 pub type Slate = List<Candidate>
@@ -141,20 +141,20 @@ fn are_different(complainant: Person, holder: Person?, officer: Person?) -> Bool
 }
 
 // Whether this is the address of a side, of the officer or of one of the current five.
-pub fn Case.involves(self, email: Str) -> Bool {
+pub fn Case.involves(self, spelling: Str) -> Bool {
   claim result
     == ([some(@complaint.complainant), @service?.holder, @officer].any(
-      it => it is some(person) and addresses.are_same(person.email, email)
+      it => it is some(person) and addresses.are_same(Str(person.email), spelling)
     )
       or (@round is some(round) and any seat: Seat {
         round.candidates[seat].panelist.email is some(offered)
-          and addresses.are_same(offered, email)
+          and addresses.are_same(offered, spelling)
       }))
 
-  addresses.are_same(@complaint.complainant.email, email)
-    or (@service is some(service) and addresses.are_same(service.holder.email, email))
-    or (@officer is some(officer) and addresses.are_same(officer.email, email))
-    or @round?.offers_address(email) == true
+  addresses.are_same(Str(@complaint.complainant.email), spelling)
+    or (@service is some(service) and addresses.are_same(Str(service.holder.email), spelling))
+    or (@officer is some(officer) and addresses.are_same(Str(officer.email), spelling))
+    or @round?.offers_address(spelling) == true
 }
 
 // Anyone can join and file, and a complaint is kept in memory for good. So each account may have
@@ -180,8 +180,8 @@ pub fn Case.engaged_address(self) -> Text? {
 }
 
 // The complainant's address, and the holder's once they've been served.
-pub fn Case.sides(self) -> List<Text> {
-  claim every email: Text {
+pub fn Case.sides(self) -> List<Address> {
+  claim every email: Address {
     result.has(email) == (@complaint.complainant.email == email or @service?.holder.email == email)
   }
 
@@ -200,12 +200,13 @@ fn Round.offers(self, panelist_id: Str) -> Bool {
   @candidates.any(candidate => candidate.panelist_id == panelist_id)
 }
 
-pub fn Case.has_offered_address(self, email: Str) -> Bool {
-  @round?.offers_address(email) == true or @earlier_rounds.any(round => round.offers_address(email))
+pub fn Case.has_offered_address(self, spelling: Str) -> Bool {
+  @round?.offers_address(spelling) == true
+    or @earlier_rounds.any(round => round.offers_address(spelling))
 }
 
-fn Round.offers_address(self, email: Str) -> Bool {
-  @candidates.any(candidate => candidate.has_address(email))
+fn Round.offers_address(self, spelling: Str) -> Bool {
+  @candidates.any(candidate => candidate.has_address(spelling))
 }
 
 // Only the case's officer sees `reason`.

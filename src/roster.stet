@@ -76,7 +76,7 @@ fn save(edit db: State, id: Str, listing: Listing, is_available: Bool) -> Listin
 
 fn address_for(db: State, id: Str, typed: Str) -> Text? {
   if typed.is_blank() { return none }
-  email = addresses.to_save(db, typed)
+  email = Text(addresses.to_save(db, typed))
   if not addresses.can_be_mailed(email) {
     fail calls.invalid("Enter an email address.", field: "email")
   }

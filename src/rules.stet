@@ -8,7 +8,7 @@ import server/members { Member, Members }
 import server/private_rows { Private }
 import server/saved_state { Tx }
 import ../share/ranking { Ranking, Seat }
-import ./addresses
+import ./addresses { Address }
 import ./choice { Lists }
 import ./events { Event }
 import ./names
@@ -17,7 +17,7 @@ import ./roles { Role }
 import ./state { State }
 
 // Who is making a change, and when. A job and someone who is still joining have no address.
-pub data Author { id: Text, email: Text?, is_officer: Bool, now: Moment }
+pub data Author { id: Text, email: Address?, is_officer: Bool, now: Moment }
 
 pub fn author_of(before: State, tx: Tx) -> Author {
   Author {
@@ -164,8 +164,10 @@ pub fn served_sides_can_get_in(before: State, after: State, accounts: Members) -
     case = next else return true
     service = case.service else return true
     was?.service == service
-      or (can_get_in(addresses.account_at(before, accounts, service.holder.email))
-        and can_get_in(addresses.account_at(before, accounts, case.complaint.complainant.email)))
+      or (can_get_in(addresses.account_at(before, accounts, Str(service.holder.email)))
+        and can_get_in(
+          addresses.account_at(before, accounts, Str(case.complaint.complainant.email))
+        ))
   })
 }
 
@@ -316,8 +318,16 @@ pub fn nobody_is_offered_twice(before: State, after: State) -> Bool {
   })
 }
 
-fn is_at(candidate: Candidate, email: Text?) -> Bool {
-  candidate.panelist.email is some(own) and email is some(other) and addresses.are_same(own, other)
+fn is_at(candidate: Candidate, email: Address?) -> Bool {
+  candidate.panelist.email is some(own)
+    and email is some(other)
+    and addresses.are_same(own, Str(other))
+}
+
+fn share_an_address(a: Candidate, b: Candidate) -> Bool {
+  a.panelist.email is some(one)
+    and b.panelist.email is some(other)
+    and addresses.are_same(one, other)
 }
 
 pub fn candidates_are_outsiders(before: State, after: State) -> Bool {
@@ -334,7 +344,7 @@ pub fn are_outsiders(candidates: [Candidate], case: Case) -> Bool {
       and not is_at(it, case.service?.holder.email)
       and not is_at(it, case.officer?.email)
       and case.earlier_rounds.all(
-        earlier => earlier.candidates.all(other => not is_at(other, it.panelist.email))
+        earlier => earlier.candidates.all(other => not share_an_address(other, it))
       )
   })
 }
@@ -408,7 +418,7 @@ pub fn list_is_the_sides_own(before: State, after: State, author: Author) -> Boo
 }
 
 fn is_sent_by(list: Private<Ranking>?, side: Person?, author: Author) -> Bool {
-  side is some(person) and author.email == person.email and list?.owner == person.email
+  side is some(person) and author.email == person.email and list?.owner == Str(person.email)
 }
 
 pub fn closed_lists_are_final(before: State, after: State, author: Author) -> Bool {

@@ -4,7 +4,7 @@ import server/attachments
 import server/members
 import server/saved_state
 import server/store
-import ./addresses
+import ./addresses { Address, AddressKey }
 import ./names
 import ./records {
   Alarm, Case, Entry, Exhibit, Panelist, Person, Reasons, Response, Round, SealedLists, Statement,
@@ -39,15 +39,15 @@ pub fn State.lists_for(self, case_id: Str, round: Round) -> SealedLists {
   @lists.get((case_id, round.number)) else SealedLists {}
 }
 
-pub data PersonIndexes { address: store.Index<Text> }
+pub data PersonIndexes { address: store.Index<AddressKey> }
 
 pub PersonIndexes is store.Indexes<Text, Person> {
-  fn add_keys(edit self, _id: Text, person: Person) { @address.add(addresses.key_of(person.email)) }
+  fn add_keys(edit self, _id: Text, person: Person) { @address.add(person.email.key()) }
 }
 
 // Earlier releases told more spellings apart, so saved entries may share a name or an
 // address. A rule keeps new ones apart.
-pub data PanelistIndexes { name: store.Index<Text>, email: store.Index<Text> }
+pub data PanelistIndexes { name: store.Index<Text>, email: store.Index<AddressKey> }
 
 pub PanelistIndexes is store.Indexes<Text, Panelist> {
   fn add_keys(edit self, _id: Text, panelist: Panelist) {
@@ -57,11 +57,11 @@ pub PanelistIndexes is store.Indexes<Text, Panelist> {
 }
 
 pub data CaseIndexes {
-  party: store.Index<Text>,
-  holder: store.Index<Text>,    // by `addresses.key_of`
-  unserved: store.Index<Text>,  // by complainant
+  party: store.Index<Address>,
+  holder: store.Index<AddressKey>,
+  unserved: store.Index<Address>,  // by complainant
   panelist: store.Index<Text>,
-  engaged: store.Index<Text>,  // by `addresses.key_of`
+  engaged: store.Index<AddressKey>,
 }
 
 pub CaseIndexes is store.Indexes<Text, Case> {
@@ -69,7 +69,7 @@ pub CaseIndexes is store.Indexes<Text, Case> {
     @party.add(case.complaint.complainant.email)
     if case.service is some(service) {
       @party.add(service.holder.email)
-      @holder.add(addresses.key_of(service.holder.email))
+      @holder.add(service.holder.email.key())
     } else if case.closing is none {
       @unserved.add(case.complaint.complainant.email)
     }

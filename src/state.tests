@@ -28,7 +28,7 @@ fn filed() -> State {
   db
 }
 
-fn person(name: Str) -> Person { Person { name, email: "{name}@example.com" } }
+fn person(name: Str) -> Person { Person { name, email: Address("{name}@example.com") } }
 
 fn complaint_by(name: Str) -> Case {
   Case {
@@ -70,7 +70,7 @@ test "only an officer can add or remove someone else, and no address changes" {
 test "only an admin makes someone an officer or an admin" {
   (giver, given) = (each(Role.officer, :admin), each(Role.all))
   var tx = saved_state.fake_tx("olive", day(0), giver.rank())
-  sam = members.add_account(edit tx, person("sam").email, members.no_password(), database)
+  sam = members.add_account(edit tx, Str(person("sam").email), members.no_password(), database)
   members.set_role(edit tx, sam.id, given.rank(), members.allowed_by_app(), database)
   before = filed()
   saved_state.run_rules(before, before, edit tx)
@@ -220,7 +220,7 @@ test "the holder isn't swapped once they have a say" {
 test "a complaint isn't served while a side is shut out" {
   name = each("cora", "hal", "sam")
   var tx = saved_state.fake_tx("olive", day(0), Role.officer.rank())
-  account = members.add_account(edit tx, person(name).email, members.no_password(), database)
+  account = members.add_account(edit tx, Str(person(name).email), members.no_password(), database)
   var before = after_edit(filed(), db => give_case(edit db, "olive"))
   before.people.remove(name)
   before.people.insert(account.id, person(name))
@@ -305,7 +305,7 @@ test "a deadline only moves later, while the lists are open" {
 // Saves a list as Cora's or Hal's, whoever is making the change.
 fn send_list(edit db: State, side: Str, seats: Ranking, round: Int = 1) {
   var lists = db.lists.get(("tea", round)) else SealedLists {}
-  sealed = Private(person(side).email, seats)
+  sealed = Private(Str(person(side).email), seats)
   if side == "cora" { lists.complainant = sealed } else { lists.holder = sealed }
   db.lists.put(("tea", round), lists)
 }

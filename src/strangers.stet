@@ -35,7 +35,7 @@ fn has_seat(db: State, user: User, id: Str, seat: Seat?) -> Bool {
   email = db.people.get(user.id)?.email else return false
   round = db.cases.get(id)?.round else return false
   offered = round.candidates[seat else return false].panelist.email else return false
-  addresses.are_same(offered, email)
+  addresses.are_same(offered, Str(email))
 }
 
 pub fn is_appointed(db: State, user: User, id: Str) -> Bool {

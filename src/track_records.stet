@@ -2,7 +2,7 @@
 // from the cases each time, and decides nothing.
 import server/backend { User }
 import ./access { Setback }
-import ./addresses
+import ./addresses { Address, AddressKey }
 import ./records { Case, Cause }
 import ./state { State }
 
@@ -41,20 +41,17 @@ fn counts_of(setbacks: [Setback]) -> Counts {
 fn flags_of(setbacks: [Setback], case: Case) -> List<Flag> {
   claim result == flags_for(setbacks, case)
 
-  side_keys = case.sides().map(addresses.key_of)
+  side_keys = case.sides().map(side => side.key())
   flagged = setbacks.filter(it => calls_for_a_flag(it, side_keys))
-  prove every side: Text {
-    side_keys.has(addresses.key_of(side)) == is_a_side(side, case)
-  }
+  prove every side: Address { side_keys.has(side.key()) == is_a_side(side, case) }
 
   prove every it in setbacks { calls_for_a_flag(it, side_keys) == is_flagged(it, case) }
   proof filter_same(setbacks, it => calls_for_a_flag(it, side_keys), it => is_flagged(it, case))
   flagged.map(it => Flag { reference: it.reference, cause: it.cause, reason: it.reason }).reversed()
 }
 
-fn calls_for_a_flag(setback: Setback, side_keys: [Text]) -> Bool {
-  setback.cause is not :no_answer
-    and setback.sides.any(side => side_keys.has(addresses.key_of(side)))
+fn calls_for_a_flag(setback: Setback, side_keys: [AddressKey]) -> Bool {
+  setback.cause is not :no_answer and setback.sides.any(side => side_keys.has(side.key()))
 }
 
 // The record has all that's known of this panelist, each thing once, and nothing else.
@@ -77,7 +74,7 @@ spec fn is_flagged(setback: Setback, case: Case) -> Bool {
     and setback.sides.any(side => is_a_side(side, case))
 }
 
-spec fn is_a_side(email: Str, case: Case) -> Bool {
-  addresses.are_same(email, case.complaint.complainant.email)
-    or (case.service is some(service) and addresses.are_same(email, service.holder.email))
+spec fn is_a_side(email: Address, case: Case) -> Bool {
+  addresses.are_same(Str(email), Str(case.complaint.complainant.email))
+    or (case.service is some(service) and addresses.are_same(Str(email), Str(service.holder.email)))
 }

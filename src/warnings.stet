@@ -34,13 +34,16 @@ pub fn shown_to(user: User, db: State, accounts: Members, now: Moment, id: Str) 
     shown.push(:holder_not_joined)
   }
 
-  if is_disabled(db, accounts, case.complaint.complainant.email) {
+  if is_disabled(db, accounts, Str(case.complaint.complainant.email)) {
     shown.push(:complainant_disabled)
   }
 
-  if is_disabled(db, accounts, holder) { shown.push(:holder_disabled) }
+  if holder is some(email) and is_disabled(db, accounts, Str(email)) {
+    shown.push(:holder_disabled)
+  }
+
   if chosen(db, user, now, id, case) is some(panelist)
-      and is_disabled(db, accounts, panelist.email) {
+      and has_disabled_account(db, accounts, panelist) {
     shown.push(:panelist_disabled(panelist.name))
   }
 
@@ -57,9 +60,15 @@ fn chosen(db: State, user: User, now: Moment, id: Str, case: Case) -> Panelist? 
 export query disabled_panelists(user: User) -> List<Text> {
   (db, accounts) = (database.state(), database.members())
   roster = access.roster(db, user)
-  roster.filter(((_, panelist)) => is_disabled(db, accounts, panelist.email)).map(((id, _)) => id)
+  roster
+    .filter(((_, panelist)) => has_disabled_account(db, accounts, panelist))
+    .map(((id, _)) => id)
 }
 
-fn is_disabled(db: State, accounts: Members, email: Text?) -> Bool {
-  addresses.account_at(db, accounts, email else return false)?.disabled == true
+fn has_disabled_account(db: State, accounts: Members, panelist: Panelist) -> Bool {
+  panelist.email is some(spelling) and is_disabled(db, accounts, spelling)
+}
+
+fn is_disabled(db: State, accounts: Members, spelling: Str) -> Bool {
+  addresses.account_at(db, accounts, spelling)?.disabled == true
 }
