@@ -272,62 +272,21 @@ pub fn history(db: State, case_id: Str, place: Place) -> List<Entry> {
   open_history.rows_of(db, case_id).map(((_, entry)) => Entry { ..entry, reason: "" })
 }
 
-// One time that a panelist was ruled out of a case, with that case's reference and its sides'
-// addresses.
-pub data Setback {
-  panelist_id: Text,
-  cause: Cause,
-  reason: Text?,
-  reference: Text,
-  sides: List<Address>,
-}
+// ## Track records
+// As in the history, anyone but a case's officer learns only of a withdrawal, and not why.
 
-// All that an officer may know of. They're oldest case first, which is the order of the references.
-pub fn setbacks(db: State, user: User) -> List<Setback> {
-  claim if succeeds {
-    db.people.row(user.id) is some(me) and result == known_to(db, me.email)
-  }
-
+// Every case, oldest first. Show only what the next two allow.
+pub fn cases_for_track_records(db: State, user: User) -> List<(Text, Case)> {
   check_is_officer(user)
-  email = person(db, user).email
-  db.cases.all().to_list().flat_map(((_, found)) => setbacks_in(found, email))
+  db.cases.all().to_list()
 }
 
-// As in the history, anyone but the case's officer learns only of a withdrawal, and not why.
-fn setbacks_in(case: Case, email: Address) -> List<Setback> {
-  claim result == known_of(case, email)
-
-  is_its_officer = place_in(case, email, true) == :officer
-  case.rounds().flat_map(round => {
-    round.exclusions.filter(it => is_its_officer or it.cause is :withdrawal).map(it => Setback {
-      panelist_id: round.candidates[it.seat].panelist_id,
-      cause: it.cause,
-      reason: if is_its_officer { it.reason } else { none },
-      reference: case.complaint.reference,
-      sides: case.sides(),
-    })
-  })
+pub fn may_know_of(case: Case, officer: Address, cause: Cause) -> Bool {
+  cause is :withdrawal or may_know_why(case, officer)
 }
 
-// What the officer at this address may know of, for the proofs in fairness.stet and privacy.stet.
-pub spec fn known_to(db: State, email: Address) -> [Setback] {
-  db.cases.entries().flat_map(row => known_of(row.1, email))
-}
-
-pub spec fn known_of(case: Case, email: Address) -> [Setback] {
-  case.earlier_rounds.flat_map(round => known_of_round(case, round, email))
-    + if case.round is some(round) { known_of_round(case, round, email) } else { [] }
-}
-
-pub spec fn known_of_round(case: Case, round: Round, email: Address) -> [Setback] {
-  is_theirs = case.officer?.email == email
-  round.exclusions.filter(it => is_theirs or it.cause is :withdrawal).map(it => Setback {
-    panelist_id: round.candidates[it.seat].panelist_id,
-    cause: it.cause,
-    reason: if is_theirs { it.reason } else { none },
-    reference: case.complaint.reference,
-    sides: case.sides(),
-  })
+pub fn may_know_why(case: Case, officer: Address) -> Bool {
+  place_in(case, officer, true) == :officer
 }
 
 // ## Panelists

@@ -6,19 +6,16 @@ import server/members { Members }
 import server/private_rows { Private }
 import ../share/outcomes { Outcome }
 import ../share/ranking { Ranking }
-import ./access { Setback }
-import ./addresses { Address }
+import ./addresses
 import ./appointments { Nominee }
 import ./cases
 import ./choice { Lists }
 import ./lists { Ballot }
-import ./offers
 import ./panel
 import ./progress { Pick }
-import ./records { Case, Cause, Exclusion, Reason, Reasons, Request, Round }
+import ./records { Exclusion, Reason, Reasons, Request, Round }
 import ./state { State }
 import ./strangers
-import ./track_records { Flag }
 import ./warnings
 
 // choice.stet's claims are about any two lists. This says that they're the ones that were saved.
@@ -246,180 +243,4 @@ pub fn a_decision_is_shown_as_it_was_sent(
 
   file = cases.get(reader, db, now, id) catch _ { return proof_only(true) }
   proof_only(file.ending?.outcome == outcome and file.ending?.reasons == Text(reasons))
-}
-
-// ## Counts and flags
-// `offers.pool` claims that they follow from `access.known_to`. These go on to the saved cases, so
-// that a mistake in that would show.
-
-pub fn each_count_is_how_often_that_happened(
-  db: State,
-  user: User,
-  id: Text,
-  position: Size,
-) -> ProofOnly<Bool> fails nothing {
-  claim result
-
-  pool = offers.pool(user, db, id) catch _ { return proof_only(true) }
-  email = db.people.get(user.id)?.email else return proof_only(false)
-  listed = pool.panelists.get(position) else return proof_only(true)
-  record = pool.track_records.get(position) else return proof_only(false)
-  prove record.panelist_id == listed.id
-  proof cases_add_up(db.cases.entries(), email, listed.id, :conflict)
-  proof cases_add_up(db.cases.entries(), email, listed.id, :declined)
-  proof cases_add_up(db.cases.entries(), email, listed.id, :no_answer)
-  proof cases_add_up(db.cases.entries(), email, listed.id, :withdrawal)
-  proof_only(
-    record.counts.conflicts == times(db, email, listed.id, :conflict)
-      and record.counts.declines == times(db, email, listed.id, :declined)
-      and record.counts.no_answers == times(db, email, listed.id, :no_answer)
-      and record.counts.withdrawals == times(db, email, listed.id, :withdrawal)
-  )
-}
-
-spec fn tally(known: [Setback], panelist_id: Str, cause: Cause) -> Int {
-  known.filter(it => it.panelist_id == panelist_id).count(it => it.cause == cause)
-}
-
-proof fn cases_add_up(rows: [(Text, Case)], email: Address, panelist_id: Str, cause: Cause) {
-  claim tally(rows.flat_map(row => access.known_of(row.1, email)), panelist_id, cause)
-    == rows.sum(row => times_in_case(row.1, email, panelist_id, cause))
-
-  if rows.size > 0 {
-    case = rows[0].1
-    cases_add_up(rows[1..], email, panelist_id, cause)
-    rounds_add_up(case, case.earlier_rounds, email, panelist_id, cause)
-    if case.round is some(round) { round_adds_up(case, round, email, panelist_id, cause) }
-  }
-}
-
-proof fn rounds_add_up(
-  case: Case,
-  rounds: [Round],
-  email: Address,
-  panelist_id: Str,
-  cause: Cause,
-) {
-  claim tally(
-    rounds.flat_map(round => access.known_of_round(case, round, email)),
-    panelist_id,
-    cause,
-  )
-    == if cause is :withdrawal or case.officer?.email == email {
-      rounds.sum(round => times_in(round, panelist_id, cause))
-    } else {
-      0
-    }
-
-  if rounds.size > 0 {
-    round_adds_up(case, rounds[0], email, panelist_id, cause)
-    rounds_add_up(case, rounds[1..], email, panelist_id, cause)
-  }
-}
-
-proof fn round_adds_up(case: Case, round: Round, email: Address, panelist_id: Str, cause: Cause) {
-  claim tally(access.known_of_round(case, round, email), panelist_id, cause)
-    == if cause is :withdrawal or case.officer?.email == email {
-      times_in(round, panelist_id, cause)
-    } else {
-      0
-    }
-}
-
-// A withdrawal counts in any case, and the rest only in this officer's own.
-spec fn times(db: State, email: Address, panelist_id: Str, cause: Cause) -> Int {
-  db.cases.entries().sum(row => times_in_case(row.1, email, panelist_id, cause))
-}
-
-spec fn times_in_case(case: Case, email: Address, panelist_id: Str, cause: Cause) -> Int {
-  if cause is not :withdrawal and case.officer?.email != email { return 0 }
-  case.earlier_rounds.sum(round => times_in(round, panelist_id, cause))
-    + if case.round is some(round) { times_in(round, panelist_id, cause) } else { 0 }
-}
-
-spec fn times_in(round: Round, panelist_id: Str, cause: Cause) -> Int {
-  round.exclusions.count(
-    it => it.cause == cause and round.candidates[it.seat].panelist_id == panelist_id
-  )
-}
-
-pub fn a_flag_is_of_something_that_happened_in_another_case(
-  db: State,
-  user: User,
-  id: Text,
-  position: Size,
-  flag: Flag,
-) -> ProofOnly<Bool> fails nothing {
-  claim result
-
-  pool = offers.pool(user, db, id) catch _ { return proof_only(true) }
-  email = db.people.get(user.id)?.email else return proof_only(false)
-  case = db.cases.get(id) else return proof_only(false)
-  record = pool.track_records.get(position) else return proof_only(true)
-  if not record.flags.has(flag) { return proof_only(true) }
-  prove not case.has_offered(record.panelist_id)
-  spec known = access.known_to(db, email)
-  proof flag_has_a_setback(known.filter(it => it.panelist_id == record.panelist_id), case, flag)
-  prove any it in known { it.panelist_id == record.panelist_id and is_about(flag, it) }
-  proof setback_has_a_case(db.cases.entries(), email, record.panelist_id, flag)
-  prove any row in db.cases.entries() { happened_in(row.1, email, record.panelist_id, flag) }
-  prove not happened_in(case, email, record.panelist_id, flag)
-  proof_only(
-    any row in db.cases.entries() {
-      row.0 != id and happened_in(row.1, email, record.panelist_id, flag)
-    }
-  )
-}
-
-spec fn is_about(flag: Flag, setback: Setback) -> Bool {
-  flag.reference == setback.reference
-    and flag.cause == setback.cause
-    and flag.reason == setback.reason
-}
-
-proof fn flag_has_a_setback(own: [Setback], case: Case, flag: Flag) {
-  require track_records.flags_for(own, case).has(flag)
-  claim any it in own { is_about(flag, it) }
-}
-
-proof fn setback_has_a_case(rows: [(Text, Case)], email: Address, panelist_id: Str, flag: Flag) {
-  claim if rows
-      .flat_map(row => access.known_of(row.1, email))
-      .any(it => it.panelist_id == panelist_id and is_about(flag, it)) {
-    any row in rows { happened_in(row.1, email, panelist_id, flag) }
-  }
-
-  if rows.size > 0 {
-    setbacks_happened(rows[0].1, email, flag)
-    setback_has_a_case(rows[1..], email, panelist_id, flag)
-  }
-}
-
-proof fn setbacks_happened(case: Case, email: Address, flag: Flag) {
-  claim every it in access.known_of(case, email) {
-    if is_about(flag, it) { happened_in(case, email, it.panelist_id, flag) }
-  }
-}
-
-spec fn happened_in(case: Case, email: Address, panelist_id: Str, flag: Flag) -> Bool {
-  case.earlier_rounds.any(round => happened_in_round(case, round, email, panelist_id, flag))
-    or (case.round is some(round) and happened_in_round(case, round, email, panelist_id, flag))
-}
-
-spec fn happened_in_round(
-  case: Case,
-  round: Round,
-  email: Address,
-  panelist_id: Str,
-  flag: Flag,
-) -> Bool {
-  flag.reference == case.complaint.reference and round.exclusions.any(it => {
-    round.candidates[it.seat].panelist_id == panelist_id
-      and it.cause == flag.cause
-      and if case.officer?.email == email {
-        flag.reason == it.reason
-      } else {
-        flag.reason is none and flag.cause is :withdrawal
-      }
-  })
 }

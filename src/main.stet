@@ -21,6 +21,7 @@ import ./privacy
 import ./routes
 import ./state { database }
 import ./strangers
+import ./track_record_proofs
 
 // Only these can look inside a saved list.
 claim never uses private_rows.read_as except [access.own_list, access.pick, state.State.rules]

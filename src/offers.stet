@@ -6,37 +6,19 @@ import ./access
 import ./addresses
 import ./changes
 import ./progress
-import ./records { Candidate, Case, Panelist, Round, Slate }
+import ./records { Candidate, Case, Round, Slate }
 import ./roster { Listed }
 import ./rules
 import ./state { State }
+import ./track_record_proofs { is_true_pool, may_pick_five, same_are_free }
 import ./track_records { TrackRecord }
 
 // Those who can be offered in one case, and the track record of each.
 pub data Pool { domain: Text, panelists: List<Listed>, track_records: List<TrackRecord> }
 
 export query pool(user: User, db: State, id: Text) -> Pool {
-  claim succeeds
-    == (access.is_officer(user)
-      and db.cases.row(id) is some(saved)
-      and saved.closing is none
-      and saved.officer is some(officer)
-      and officer.email == db.people.row(user.id)?.email)
-
-  // A track record keeps nobody out of the pool, and lets nobody in.
-  claim if succeeds {
-    db.cases.row(id) is some(saved) and result.panelists.map(it => it.id) == free_for(db, saved)
-  }
-
-  claim if succeeds {
-    result.track_records.map(it => it.panelist_id) == result.panelists.map(it => it.id)
-  }
-
-  claim if succeeds and db.cases.row(id) is some(saved) and db.people.row(user.id) is some(me) {
-    every record in result.track_records {
-      track_records.is_true_to(record, access.known_to(db, me.email), saved)
-    }
-  }
+  claim succeeds == may_pick_five(db, user, id)
+  claim if succeeds { is_true_pool(result, db, user, id) }
 
   case = access.case_to_handle(db, user, id)
   all = roster.list(user, db)
@@ -47,24 +29,6 @@ export query pool(user: User, db: State, id: Text) -> Pool {
     panelists,
     track_records: track_records.of(db, user, case, panelists.map(it => it.id)),
   }
-}
-
-pub spec fn free_for(db: State, case: Case) -> [Text] {
-  db.panelists.entries()
-    .filter(row => row.1.is_available and not case.has_offered(row.0))
-    .map(row => row.0)
-}
-
-proof fn same_are_free(listed: [Listed], rows: [(Text, Panelist)], case: Case) {
-  require listed.size == rows.size
-  require every i in 0..rows.size {
-    listed[i].id == rows[i].0 and listed[i].is_available == rows[i].1.is_available
-  }
-
-  claim listed.filter(it => it.is_available and not case.has_offered(it.id)).map(it => it.id)
-    == rows.filter(row => row.1.is_available and not case.has_offered(row.0)).map(row => row.0)
-
-  if rows.size > 0 { same_are_free(listed[1..], rows[1..], case) }
 }
 
 // The order of `panelist_ids` is the one that breaks ties. A case gets another offer only when its

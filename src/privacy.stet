@@ -6,7 +6,7 @@ import server/backend { Now, User }
 import server/members { Members }
 import server/private_rows { Private }
 import ../share/ranking { Ranking, Seat }
-import ./access { Involvement, Setback }
+import ./access { Involvement }
 import ./cases
 import ./choice
 import ./docket { Shelf, Summary }
@@ -18,7 +18,8 @@ import ./records { Case, Cause, Entry, Exclusion, Note, Reason, Request, Round }
 import ./roles { Role }
 import ./state { State }
 import ./strangers
-import ./track_records { TrackRecord }
+import ./track_record_proofs { is_true_to, known_of, known_to }
+import ./track_records { Setback, TrackRecord }
 import ./warnings
 
 type Answer<T, E> = replied(T) | refused(E)
@@ -295,12 +296,7 @@ pub fn no_track_record_shows_a_secret_step(
   case = db.cases.get(id) else return proof_only(false)
   if not add_unknown_secret(edit db, user, now, secret) { return proof_only(true) }
   after = offers.pool(user, db, id) catch _ { return proof_only(false) }
-  proof same_track_records(
-    before.track_records,
-    after.track_records,
-    access.known_to(db, email),
-    case,
-  )
+  proof same_track_records(before.track_records, after.track_records, known_to(db, email), case)
   proof_only(before.track_records == after.track_records)
 }
 
@@ -308,7 +304,7 @@ pub fn no_track_record_shows_a_secret_step(
 fn add_unknown_secret(edit db: State, user: User, now: Moment, secret: Secret) -> Bool {
   claim identical(db.people, old db.people) and identical(db.panelists, old db.panelists)
   claim if db.people.row(user.id) is some(me) {
-    access.known_to(db, me.email) == access.known_to(old db, me.email)
+    known_to(db, me.email) == known_to(old db, me.email)
   }
 
   claim every id: Text {
@@ -324,17 +320,15 @@ fn add_unknown_secret(edit db: State, user: User, now: Moment, secret: Secret) -
   spec later = db.cases.entries()
   prove rows.size == later.size
   prove every i in 0..rows.size { rows[i].0 == later[i].0 }
-  prove every i in 0..rows.size {
-    access.known_of(rows[i].1, email) == access.known_of(later[i].1, email)
-  }
+  prove every i in 0..rows.size { known_of(rows[i].1, email) == known_of(later[i].1, email) }
 
   is_added
 }
 
 proof fn same_track_records(a: [TrackRecord], b: [TrackRecord], known: [Setback], case: Case) {
   require a.map(it => it.panelist_id) == b.map(it => it.panelist_id)
-  require every record in a { track_records.is_true_to(record, known, case) }
-  require every record in b { track_records.is_true_to(record, known, case) }
+  require every record in a { is_true_to(record, known, case) }
+  require every record in b { is_true_to(record, known, case) }
   claim a == b
 
   prove a.size == b.size

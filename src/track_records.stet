@@ -1,10 +1,12 @@
 // How each panelist has fallen through before, for an officer who is picking five. It's worked out
-// from the cases each time, and decides nothing.
+// from the cases each time, and decides nothing. track_record_proofs.stet defines what the claims
+// here use.
 import server/backend { User }
-import ./access { Setback }
+import ./access
 import ./addresses { Address, AddressKey }
 import ./records { Case, Cause }
 import ./state { State }
+import ./track_record_proofs { flags_for, is_a_side, is_flagged, is_true_to, known_of, known_to }
 
 pub data Counts { conflicts: Int, declines: Int, no_answers: Int, withdrawals: Int }
 
@@ -17,15 +19,50 @@ pub data TrackRecord { key panelist_id: Text, counts: Counts, flags: List<Flag> 
 pub fn of(db: State, user: User, case: Case, panelist_ids: [Text]) -> List<TrackRecord> {
   claim if succeeds { result.map(it => it.panelist_id) == panelist_ids }
   claim if succeeds and db.people.row(user.id) is some(me) {
-    every record in result { is_true_to(record, access.known_to(db, me.email), case) }
+    every record in result { is_true_to(record, known_to(db, me.email), case) }
   }
 
-  known = access.setbacks(db, user)
+  known = setbacks_known_to(db, user)
   by_panelist = known.group_by(it => it.panelist_id)
   panelist_ids.map(panelist_id => {
     own = by_panelist.get(panelist_id) else []
     prove own == known.filter(it => it.panelist_id == panelist_id)
     TrackRecord { panelist_id, counts: counts_of(own), flags: flags_of(own, case) }
+  })
+}
+
+// One time that a panelist was ruled out of a case, with that case's reference and its sides'
+// addresses.
+pub data Setback {
+  panelist_id: Text,
+  cause: Cause,
+  reason: Text?,
+  reference: Text,
+  sides: List<Address>,
+}
+
+// All that an officer may know of. They're oldest case first, which is the order of the references.
+fn setbacks_known_to(db: State, user: User) -> List<Setback> {
+  claim if succeeds {
+    db.people.row(user.id) is some(me) and result == known_to(db, me.email)
+  }
+
+  cases = access.cases_for_track_records(db, user)
+  officer = access.person(db, user).email
+  cases.flat_map(((_, case)) => setbacks_in(case, officer))
+}
+
+fn setbacks_in(case: Case, officer: Address) -> List<Setback> {
+  claim result == known_of(case, officer)
+
+  case.rounds().flat_map(round => {
+    round.exclusions.filter(it => access.may_know_of(case, officer, it.cause)).map(it => Setback {
+      panelist_id: round.candidates[it.seat].panelist_id,
+      cause: it.cause,
+      reason: if access.may_know_why(case, officer) { it.reason } else { none },
+      reference: case.complaint.reference,
+      sides: case.sides(),
+    })
   })
 }
 
@@ -52,29 +89,4 @@ fn flags_of(setbacks: [Setback], case: Case) -> List<Flag> {
 
 fn calls_for_a_flag(setback: Setback, side_keys: [AddressKey]) -> Bool {
   setback.cause is not :no_answer and setback.sides.any(side => side_keys.has(side.key()))
-}
-
-// The record has all that's known of this panelist, each thing once, and nothing else.
-pub spec fn is_true_to(record: TrackRecord, known: [Setback], case: Case) -> Bool {
-  own = known.filter(it => it.panelist_id == record.panelist_id)
-  record.counts.conflicts == own.count(it => it.cause is :conflict)
-    and record.counts.declines == own.count(it => it.cause is :declined)
-    and record.counts.no_answers == own.count(it => it.cause is :no_answer)
-    and record.counts.withdrawals == own.count(it => it.cause is :withdrawal)
-    and record.flags == flags_for(own, case)
-}
-
-pub spec fn flags_for(own: [Setback], case: Case) -> [Flag] {
-  flagged = own.filter(it => is_flagged(it, case))
-  flagged.map(it => Flag { reference: it.reference, cause: it.cause, reason: it.reason }).reversed()
-}
-
-spec fn is_flagged(setback: Setback, case: Case) -> Bool {
-  setback.cause is :conflict | :declined | :withdrawal
-    and setback.sides.any(side => is_a_side(side, case))
-}
-
-spec fn is_a_side(email: Address, case: Case) -> Bool {
-  addresses.are_same(Str(email), Str(case.complaint.complainant.email))
-    or (case.service is some(service) and addresses.are_same(Str(email), Str(service.holder.email)))
 }
