@@ -59,8 +59,12 @@ export mutation make(
     decision_due: none,
   }
 
+  // The two `prove` lines are steps toward `rules.candidates_are_outsiders`.
   prove case.round is some(round) and rules.are_outsiders(round.candidates, case)
   changes.save(edit db, edit tx, id, case, :offered(deadline))
+  prove db.cases.row(id) is some(saved)
+    and saved.round is some(round)
+    and rules.are_outsiders(round.candidates, saved)
 }
 
 fn check_ready(db: State, user: User, id: Str, case: Case, now: Moment) {

@@ -28,6 +28,8 @@ pub fn author_of(before: State, tx: Tx) -> Author {
   }
 }
 
+// ## People and the roster
+
 pub fn people_are_genuine(before: State, after: State, author: Author) -> Bool {
   after.people.all_changes(before.people, (id, was, next) => {
     keeps_address = was is none or next is none or was?.email == next?.email
@@ -186,6 +188,8 @@ pub fn service_starts_unmailed(before: State, after: State) -> Bool {
   })
 }
 
+// ## Closing a case
+
 pub fn closed_case_is_fixed(before: State, after: State) -> Bool {
   after.cases.all_old_rows(before.cases, case => case.closing is none)
     and after.responses.all_changes(
@@ -246,16 +250,7 @@ pub fn decision_fits_the_remedy(before: State, after: State) -> Bool {
   })
 }
 
-// ## The lists
-
-fn has_closed(db: State, id: Str, round: Round, now: Moment) -> Bool {
-  lists = db.lists.get((id, round.number))
-  now >= round.deadline
-    or (lists?.complainant is not none and lists?.holder is not none)
-    or round.appointed is not none
-    or round.request is not none
-    or not round.exclusions.is_empty()
-}
+// ## The offer
 
 pub fn offer_is_fixed(before: State, after: State) -> Bool {
   after.cases.all_changes(before.cases, (_, was, next) => {
@@ -285,15 +280,6 @@ pub fn offer_comes_from_the_roster(before: State, after: State) -> Bool {
     was?.round?.number == round.number or round.candidates.all(it => {
       before.panelists.get(it.panelist_id) == it.panelist and it.panelist.is_available
     })
-  })
-}
-
-// Whatever else is allowed, neither side finds the lists closed before it could send one.
-pub fn new_offer_is_open_to_both(before: State, after: State, author: Author) -> Bool {
-  after.cases.all_changes(before.cases, (id, was, next) => {
-    round = next?.round else return true
-    was?.round?.number == round.number
-      or (not after.lists.has((id, round.number)) and not has_closed(after, id, round, author.now))
   })
 }
 
@@ -359,6 +345,17 @@ pub fn no_candidate_takes_over(before: State, after: State) -> Bool {
   })
 }
 
+// ## Deadlines
+
+pub fn deadline_only_moves_later(before: State, after: State, author: Author) -> Bool {
+  after.cases.all_changes(before.cases, (id, was, next) => {
+    (earlier, later) = (was?.round else return true, next?.round else return true)
+    later.number != earlier.number
+      or later.deadline == earlier.deadline
+      or (later.deadline > earlier.deadline and not has_closed(before, id, earlier, author.now))
+  })
+}
+
 pub fn new_deadline_is_ahead(before: State, after: State, author: Author) -> Bool {
   after.cases.all_changes(before.cases, (_, was, next) => {
     case = next else return true
@@ -399,12 +396,23 @@ pub fn time_to_respond_is_never_cut(before: State, after: State) -> Bool {
   })
 }
 
-pub fn deadline_only_moves_later(before: State, after: State, author: Author) -> Bool {
+// ## The lists
+
+fn has_closed(db: State, id: Str, round: Round, now: Moment) -> Bool {
+  lists = db.lists.get((id, round.number))
+  now >= round.deadline
+    or (lists?.complainant is not none and lists?.holder is not none)
+    or round.appointed is not none
+    or round.request is not none
+    or not round.exclusions.is_empty()
+}
+
+// Whatever else is allowed, neither side finds the lists closed before it could send one.
+pub fn new_offer_is_open_to_both(before: State, after: State, author: Author) -> Bool {
   after.cases.all_changes(before.cases, (id, was, next) => {
-    (earlier, later) = (was?.round else return true, next?.round else return true)
-    later.number != earlier.number
-      or later.deadline == earlier.deadline
-      or (later.deadline > earlier.deadline and not has_closed(before, id, earlier, author.now))
+    round = next?.round else return true
+    was?.round?.number == round.number
+      or (not after.lists.has((id, round.number)) and not has_closed(after, id, round, author.now))
   })
 }
 
@@ -446,18 +454,7 @@ fn named(before: State, id: Str, round: Round, now: Moment) -> Seat? {
   choice.best(lists_in(before, id, round), round.ruled_out())
 }
 
-pub fn only_the_named_is_appointed(before: State, after: State, author: Author) -> Bool {
-  after.cases.all_changes(before.cases, (id, was, next) => {
-    later = next?.round else return true
-    if later.appointed is none { return true }
-    earlier = was?.round else return false
-    earlier.number == later.number
-      and (later.appointed == earlier.appointed
-        or later.appointed == named(before, id, earlier, author.now))
-  })
-}
-
-// This follows from the rule above, but doesn't rest on `choice.best` being right.
+// This follows from the next rule, but doesn't rest on `choice.best` being right.
 pub fn nobody_struck_is_appointed(before: State, after: State) -> Bool {
   after.cases.all_changes(before.cases, (id, was, next) => {
     round = next?.round else return true
@@ -467,6 +464,17 @@ pub fn nobody_struck_is_appointed(before: State, after: State) -> Bool {
       or (complainant?.has(seat) != false
         and holder?.has(seat) != false
         and round.exclusions.all(it => it.seat != seat))
+  })
+}
+
+pub fn only_the_named_is_appointed(before: State, after: State, author: Author) -> Bool {
+  after.cases.all_changes(before.cases, (id, was, next) => {
+    later = next?.round else return true
+    if later.appointed is none { return true }
+    earlier = was?.round else return false
+    earlier.number == later.number
+      and (later.appointed == earlier.appointed
+        or later.appointed == named(before, id, earlier, author.now))
   })
 }
 
@@ -567,6 +575,11 @@ pub fn decision_gets_its_time(before: State, after: State, author: Author) -> Bo
 
 // ## The history
 
+pub fn history_is_fixed(before: State, after: State) -> Bool {
+  after.history.all_old_rows(before.history, _ => false)
+}
+
+// A ruling out is a conflict, a decline, a missed answer or a withdrawal.
 pub fn steps_are_recorded(before: State, after: State) -> Bool {
   after.cases.all_changes(before.cases, (id, was, next) => {
     case = next else return true

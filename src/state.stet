@@ -107,9 +107,12 @@ pub State is saved_state.Stored {
 
   // This runs after every change, whichever mutation, job or sign-up made it. If a rule is broken,
   // nothing is saved. Each `proved require` also has `stet prove` show that no change can break it.
+  // The headings and the order are those of rules.stet. A change that breaks several rules is
+  // logged under the first, which state.tests relies on.
   fn rules(before: State, after: State, edit tx: saved_state.Tx) {
     // A new table won't compile until it's listed here, so that it doesn't go without a rule. Only
-    // the alarms have none, since they decide nothing.
+    // the alarms have none, since no stage depends on them. `missed_lists_are_recorded` does read
+    // them, to tell whether a deadline has been recorded yet.
     State {
       people: _,
       panelists: _,
@@ -126,17 +129,21 @@ pub State is saved_state.Stored {
 
     author = rules.author_of(before, tx)
 
+    // ## People and the roster
+
+    // This is only checked. Inviting someone again rewrites their row, and that its address stays
+    // rests on addresses.stet agreeing with server/members, which is only tested.
     tx.guard_rule(
       "only an officer can add or remove someone else, and no address changes",
       rules.people_are_genuine(before, after, author),
     )
 
+    // This is only checked, since server/members keeps the roles, and the prover can't tell which
+    // ones a change has given.
     tx.guard_rule(
       "only an admin makes someone an officer or an admin",
       rules.admins_give_out_roles(tx),
     )
-
-    tx.guard_rule("nobody is put on the roster twice", rules.nobody_is_listed_twice(before, after))
 
     roster_is_kept = tx.keeps_rule(
       "only an officer changes the roster",
@@ -149,6 +156,12 @@ pub State is saved_state.Stored {
       rules.parties_leave_the_roster_alone(before, after, author),
     )
     proved require by_no_party
+
+    // This is only checked. The prover finds no proof that `roster.save` leaves one entry under
+    // each key of the indexes.
+    tx.guard_rule("nobody is put on the roster twice", rules.nobody_is_listed_twice(before, after))
+
+    // ## The case
 
     in_own_name = tx.keeps_rule(
       "nobody files a complaint in someone else's name",
@@ -202,6 +215,8 @@ pub State is saved_state.Stored {
       tx.keeps_rule("a service starts as unmailed", rules.service_starts_unmailed(before, after))
     proved require starts_unmailed
 
+    // ## Closing a case
+
     stays_closed =
       tx.keeps_rule("a closed case never changes", rules.closed_case_is_fixed(before, after))
     proved require stays_closed
@@ -236,11 +251,7 @@ pub State is saved_state.Stored {
     )
     proved require fits_the_remedy
 
-    history_is_fixed = tx.keeps_rule(
-      "nothing in a history is changed or removed",
-      after.history.all_old_rows(before.history, _ => false),
-    )
-    proved require history_is_fixed
+    // ## The offer
 
     offer_is_fixed = tx.keeps_rule("an offer never changes", rules.offer_is_fixed(before, after))
     proved require offer_is_fixed
@@ -281,6 +292,8 @@ pub State is saved_state.Stored {
     )
     proved require by_no_candidate
 
+    // ## Deadlines
+
     only_extended = tx.keeps_rule(
       "a deadline only moves later, while the lists are open",
       rules.deadline_only_moves_later(before, after, author),
@@ -305,6 +318,17 @@ pub State is saved_state.Stored {
     )
     proved require never_cut
 
+    // ## The lists
+
+    // This is proved only given what `invariants` proves, so it can't use `keeps_rule`. Like that,
+    // it leaves out a change that `skips_proof`, as the tests that break a rule on purpose do.
+    // package.stet forbids the server to make such a change.
+    starts_open = rules.new_offer_is_open_to_both(before, after, author)
+    tx.guard_rule("a new offer is open to both sides", starts_open)
+    if not tx.skips_proof {
+      proved require if rules.no_list_is_early(before) { starts_open }
+    }
+
     by_its_side = tx.keeps_rule(
       "only a side itself sends its list",
       rules.list_is_the_sides_own(before, after, author),
@@ -317,6 +341,8 @@ pub State is saved_state.Stored {
     )
     proved require lists_are_final
 
+    // ## The choice
+
     nobody_struck = tx.keeps_rule(
       "nobody who was struck or ruled out is appointed",
       rules.nobody_struck_is_appointed(before, after),
@@ -328,6 +354,20 @@ pub State is saved_state.Stored {
       rules.only_the_named_is_appointed(before, after, author),
     )
     proved require appointed_as_named
+
+    ruled_out_in_turn = tx.keeps_rule(
+      "only the person who is named, asked or appointed is ruled out, and for good",
+      rules.only_the_named_is_ruled_out(before, after, author),
+    )
+    proved require ruled_out_in_turn
+
+    panelist_stays = tx.keeps_rule(
+      "a panelist stays until they withdraw",
+      rules.panelist_stays_until_they_withdraw(before, after),
+    )
+    proved require panelist_stays
+
+    // ## The panelist
 
     asked_as_named = tx.keeps_rule(
       "only the person who is named is asked, once, and has 72 hours",
@@ -359,40 +399,32 @@ pub State is saved_state.Stored {
     )
     proved require has_a_due_date
 
-    ruled_out_in_turn = tx.keeps_rule(
-      "only the person who is named, asked or appointed is ruled out, and for good",
-      rules.only_the_named_is_ruled_out(before, after, author),
-    )
-    proved require ruled_out_in_turn
+    // ## The history
 
-    panelist_stays = tx.keeps_rule(
-      "a panelist stays until they withdraw",
-      rules.panelist_stays_until_they_withdraw(before, after),
+    history_is_fixed = tx.keeps_rule(
+      "nothing in a history is changed or removed",
+      rules.history_is_fixed(before, after),
     )
-    proved require panelist_stays
+    proved require history_is_fixed
 
     all_are_recorded = tx.keeps_rule(
-      "a takeover, an appointment, a conflict or a withdrawal goes in the history",
+      "every takeover, appointment and ruling out goes in the history",
       rules.steps_are_recorded(before, after),
     )
     proved require all_are_recorded
 
+    // This is only checked. The prover finds no proof for some of the calls that add two entries to
+    // the history.
     tx.guard_rule(
       "a case doesn't move on from a missed deadline for the lists without recording it",
       rules.missed_lists_are_recorded(before, after, author),
     )
 
     history_is_true = tx.keeps_rule(
-      "the history has none of those that didn't happen, and no false time",
+      "the history has no false takeover, appointment, ruling out or time",
       rules.recorded_steps_happened(before, after, author),
     )
     proved require history_is_true
-
-    starts_open = rules.new_offer_is_open_to_both(before, after, author)
-    tx.guard_rule("a new offer is open to both sides", starts_open)
-    if not tx.skips_proof {
-      proved require if rules.no_list_is_early(before) { starts_open }
-    }
   }
 
   // A start, whose `before` is empty, tests every list. From then on it's proved of each change.

@@ -747,15 +747,18 @@ test "nothing in a history is changed or removed" {
   expect broken_by("olive", begun, db => db.history.remove(("tea", "0"))) == rule
 }
 
-type Step = takeover | appointment | conflict | withdrawal
+type Step = takeover | appointment | conflict | withdrawal | decline | no_answer
 
 // Olive has had the case before, so the entry that she needs is in the history already.
 fn ready_for(step: Step) -> State {
-  after_edit(ranked(), db => match step {
-    :takeover => give_case(edit db, "omar")
-    :withdrawal => appoint(edit db, 2)
-    :appointment | :conflict => {}
-  })
+  match step {
+    :takeover => after_edit(ranked(), db => give_case(edit db, "omar"))
+    :withdrawal => after_edit(ranked(), db => appoint(edit db, 2))
+    :appointment | :conflict => ranked()
+    :decline => asked()
+    :no_answer =>
+      after_edit(asked(), db => set_request(edit db, Request { seat: 2, answer_due: day(0) }))
+  }
 }
 
 fn take_step(edit db: State, step: Step) {
@@ -764,6 +767,8 @@ fn take_step(edit db: State, step: Step) {
     :appointment => appoint(edit db, 2)
     :conflict => rule_out(edit db, 2)
     :withdrawal => rule_out(edit db, 2, cause: :withdrawal)
+    :decline => rule_out(edit db, 2, cause: :declined)
+    :no_answer => rule_out(edit db, 2, cause: :no_answer)
   }
 }
 
@@ -771,19 +776,19 @@ const false_events: List<Event> = [
   :taken("olive"), :appointed("b"), :conflict("b"), :withdrew("b"), :declined("b"), :no_answer("b"),
 ]
 
-test "a takeover, an appointment, a conflict or a withdrawal goes in the history" {
-  rule = "a takeover, an appointment, a conflict or a withdrawal goes in the history"
+test "every takeover, appointment and ruling out goes in the history" {
+  rule = "every takeover, appointment and ruling out goes in the history"
   step = each(Step.all)
-  before = ready_for(step)
+  (who, before) = (if step is :decline { "chen" } else { "olive" }, ready_for(step))
   newest = before.history.size()
-  expect broken_by("olive", before, db => take_step(edit db, step)) == ""
-  expect broken_by("olive", before, db => {
+  expect broken_by(who, before, db => take_step(edit db, step)) == ""
+  expect broken_by(who, before, db => {
     take_step(edit db, step)
     db.history.remove(("tea", "{newest}"))
   }) == rule
 
   for event in false_events {
-    expect broken_by("olive", before, db => {
+    expect broken_by(who, before, db => {
       take_step(edit db, step)
       rewrite_history(edit db, newest, event)
     }) == rule
@@ -807,8 +812,8 @@ test "a case doesn't move on from a missed deadline for the lists without record
   }) == ""
 }
 
-test "the history has none of those that didn't happen, and no false time" {
-  rule = "the history has none of those that didn't happen, and no false time"
+test "the history has no false takeover, appointment, ruling out or time" {
+  rule = "the history has no false takeover, appointment, ruling out or time"
   expect broken_by("olive", ranked(), db => record(edit db, each(false_events))) == rule
   expect broken_by("olive", ranked(), db => {
     appoint(edit db, 2, on_day: 1)
