@@ -1,8 +1,8 @@
 // A user's own account.
 import editing { Draft }
 import widgets/toasts
-import ../../src/account
-import ../../src/records { Name }
+import /src/account
+import /src/records { Name }
 import ./layout { Field, Shell }
 
 view AccountScreen() at "/account" in Shell {

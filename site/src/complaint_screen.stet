@@ -2,8 +2,8 @@
 import drafts
 import editing { Draft }
 import router
-import ../../src/account
-import ../../src/complaints { NewComplaint }
+import /src/account
+import /src/complaints { NewComplaint }
 import ./layout { Field, Shell }
 import ./unsent { HowLongKept }
 

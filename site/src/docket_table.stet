@@ -3,7 +3,8 @@ import calls
 import locale
 import extra/data_table { Query }
 import widgets/tabs
-import ../../src/docket { Shelf, Summary }
+import /src/docket { Shelf, Summary }
+import ./sides { versus }
 
 table title_of(shelf: Shelf) -> Str {
   :to_do  => "To do"
@@ -70,7 +71,7 @@ view CaseCell(case: Summary, field: Str) {
   match field {
     "domain" => <a class="row-link" href="/cases/{case.id}"><strong>{case.domain}</strong></a>
     "reference" => <span class="muted">{case.reference}</span>
-    "complainant" => "{case.complainant} v. {case.holder else "the holder"}"
+    "complainant" => "{versus(case.complainant, case.holder)}"
     "stage" => <StageBadge case={case}/>
     "due" => if case.due is some(due) { {locale.moment_date(due)} }
     else => if case.officer is some(name) {

@@ -1,12 +1,13 @@
 // The first screen has the cases in which the user is a party or a panelist, and for an officer,
 // the docket.
 import icons { Icon }
-import ../../src/account
-import ../../src/docket { Summary }
-import ../../src/panel { Brief, Standing }
+import /src/account
+import /src/docket
+import /src/panel { Standing }
 import ./deadlines { Deadline }
 import ./docket_table { DocketTable, StageBadge }
 import ./layout { Shell }
+import ./sides { versus }
 
 view HomeScreen() at "/" in Shell {
   live me = await Server.account.me()
@@ -36,7 +37,16 @@ view HomeScreen() at "/" in Shell {
       <h2>"Your requests and appointments"</h2>
       <ul class="cases">
         for brief in @briefs.sorted_by(it => (not it.is_your_move, it.standing is :closed)) {
-          <BriefCard brief={brief}/>
+          <CaseCard
+            href="/panel/{brief.id}"
+            domain={brief.domain}
+            caption={brief.reference}
+            sides={versus(brief.complainant, brief.holder)}
+            due={brief.due}
+            is_yours={brief.is_your_move}
+          >
+            <span class="badge" class.primary={brief.is_your_move}>{label_of(brief.standing)}</span>
+          </CaseCard>
         }
       </ul>
     }
@@ -44,19 +54,20 @@ view HomeScreen() at "/" in Shell {
       <h2>"Cases in which you're a party"</h2>
     }
     <ul class="cases">
-      for case in @in_order { <CaseCard case={case}/> }
+      for case in @in_order {
+        <CaseCard
+          href="/cases/{case.id}"
+          domain={case.domain}
+          caption="{case.reference}: you're the {case.place.name}"
+          sides={versus(case.complainant, case.holder)}
+          due={case.due}
+          is_yours={case.is_your_move}
+        >
+          <StageBadge case={case}/>
+        </CaseCard>
+      }
     </ul>
   </main>
-}
-
-view CaseCard(case: Summary) {
-  <li class="card" class.yours={case.is_your_move}>
-    <h2><a href="/cases/{case.id}">{case.domain}</a></h2>
-    <p class="muted">"{case.reference}: you're the {case.place.name}"</p>
-    <p>"{case.complainant} v. {case.holder else "the holder"}"</p>
-    <p><StageBadge case={case}/></p>
-    if case.due is some(due) { <p>"Due " <Deadline at={due}/></p> }
-  </li>
 }
 
 table label_of(standing: Standing) -> Str {
@@ -66,12 +77,21 @@ table label_of(standing: Standing) -> Str {
   :closed   => "Closed"
 }
 
-view BriefCard(brief: Brief) {
-  <li class="card" class.yours={brief.is_your_move}>
-    <h2><a href="/panel/{brief.id}">{brief.domain}</a></h2>
-    <p class="muted">{brief.reference}</p>
-    <p>"{brief.complainant} v. {brief.holder else "the holder"}"</p>
-    <p><span class="badge" class.primary={brief.is_your_move}>{label_of(brief.standing)}</span></p>
-    if brief.due is some(due) { <p>"Due " <Deadline at={due}/></p> }
+// `children` is the badge that says where the case stands.
+view CaseCard(
+  href: Href,
+  domain: Str,
+  caption: Str,
+  sides: Str,
+  due: Moment?,
+  is_yours: Bool,
+  children: view(),
+) {
+  <li class="card" class.yours={is_yours}>
+    <h2><a href={href}>{domain}</a></h2>
+    <p class="muted">{caption}</p>
+    <p>{sides}</p>
+    <p>children()</p>
+    if due is some(at) { <p>"Due " <Deadline at={at}/></p> }
   </li>
 }

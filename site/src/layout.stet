@@ -6,7 +6,7 @@ import router
 import widgets/dialog
 import widgets/menus
 import widgets/toasts
-import ../../src/account
+import /src/account
 import ./sign_in { SignInAgain }
 
 pub const desk_name = "Domain Disputes Desk"

@@ -5,11 +5,11 @@ import router
 import extra/data_table
 import extra/sortable { Sortable }
 import widgets/dialog
-import ../../share/ranking { slate_size }
-import ../../src/offers
-import ../../src/roster { Listed }
-import ../../src/track_records { TrackRecord }
-import ../../src/warnings
+import /share/ranking { slate_size }
+import /src/offers
+import /src/roster { Listed }
+import /src/track_records { TrackRecord }
+import /src/warnings
 import ./deadlines { DeadlineField }
 import ./layout { Shell }
 import ./profile { Profile }

@@ -5,9 +5,9 @@ import extra/data_table { DataTable }
 import widgets/dialog
 import widgets/menus
 import widgets/toasts
-import ../../src/account
-import ../../src/people { Account }
-import ../../src/roles { Role }
+import /src/account
+import /src/people { Account }
+import /src/roles { Role }
 import ./layout { EmailField, Field, Shell }
 
 table title_of(role: Role) -> Str {

@@ -1,6 +1,6 @@
 // A panelist, as the sides and the officer read about them.
 import avatar { Avatar }
-import ../../src/roster { Details }
+import /src/roster { Details }
 
 pub view Profile(details: Details) {
   facts = [details.based_in, details.languages].filter(fact => not fact.is_blank())

@@ -3,7 +3,7 @@ import editing { Draft }
 import icons { Icon }
 import extra/data_table
 import widgets/dialog
-import ../../src/roster { Listed, Listing }
+import /src/roster { Listed, Listing }
 import ./layout { EmailField, Field, Shell }
 
 const columns = [

@@ -1,7 +1,7 @@
 // Signing in and joining. Either one loads the page afresh, at the same address.
 import calls
-import ../../src/account
-import ../../src/records { Name }
+import /src/account
+import /src/records { Name }
 import ./layout { EmailField, Field }
 
 pub view SignInForm() {

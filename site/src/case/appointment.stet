@@ -7,6 +7,7 @@ import /src/appointments { Nominee }
 import /src/cases { CaseFile }
 import /src/selection { Offer }
 import ../deadlines { Deadline, DeadlineField }
+import ../more_time { MoreTimeButton }
 import ../profile { FeaturedProfile }
 import ../reason_dialog { ReasonDialog }
 import ./step { Step }
@@ -151,32 +152,19 @@ pub view Appointed(case: CaseFile, offer: Offer) {
 
 view PostponeButton(id: Str, panelist: Nominee, due: Moment) {
   live decision = calls.deciding_on(panelist)
-  var is_open = false
-  var opened_at = Clock.now()
 
-  <button on.click={(@is_open, @opened_at) = (true, Clock.now())}>"Move the due date"</button>
-  if @is_open {
-    <dialog.Dialog aria-label="Due date" on.close={@is_open = false}>
-      // allow(unchecked-edit): the server only accepts a time that's later than the saved one.
-      <form
-        key={id}
-        on.submit={
-          await Server.appointments.postpone(id, @decision.seen, form)
-          @is_open = false
-        }
-      >
-        <hgroup>
-          <h2>"Give the panelist more time"</h2>
-          <p>"Both sides will be told. The date can't be moved back afterward."</p>
-        </hgroup>
-        <DeadlineField label="New due date" days={7} from={max(due, @opened_at)}/>
-        <footer>
-          <button type="button" on.click={@is_open = false}>"Cancel"</button>
-          <button class="primary">"Move it"</button>
-        </footer>
-      </form>
-    </dialog.Dialog>
-  }
+  <MoreTimeButton
+    label="Move the due date"
+    dialog_label="Due date"
+    title="Give the panelist more time"
+    detail="Both sides will be told. The date can't be moved back afterward."
+    accept="Move it"
+    on.move={await Server.appointments.postpone(id, @decision.seen, value)}
+  >
+    view field(opened_at) {
+      <DeadlineField label="New due date" days={7} from={max(due, opened_at)}/>
+    }
+  </MoreTimeButton>
 }
 
 view WithdrawalButton(id: Str, name: Str, panelist: Nominee) {

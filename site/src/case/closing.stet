@@ -4,28 +4,30 @@ import icons
 import locale
 import widgets/dialog
 import /share/outcomes { Outcome }
-import /src/cases { CaseFile, Ending }
+import /src/cases { CaseFile }
 import /src/handling { Juncture }
+import /src/selection { Offer }
 import ../profile { FeaturedProfile }
 import ./step { Step }
 
-pub view Closed(case: CaseFile, ending: Ending) {
-  <Step title={ending.outcome.title} icon={icons.archive}>
-    <p class="muted">"This case was closed on {locale.moment_date(ending.closed_at)}."</p>
-    if not ending.note.is_blank() { <p class="written">{ending.note}</p> }
-    <ReasonsGiven reasons={ending.reasons}/>
-    if ending.outcome.is_decision and case.offer is some(offer) and offer.appointed is some(seat) {
-      <h3>"Decided by"</h3>
-      <FeaturedProfile details={offer.candidates[seat]}/>
+// How a case ended, for its panelist too, who isn't sent the officer's `note`.
+pub view Closed(outcome: Outcome, at: Moment, note: Str = "", reasons: Text?, children: view()) {
+  <Step title={outcome.title} icon={icons.archive}>
+    <p class="muted">"This case was closed on {locale.moment_date(at)}."</p>
+    if not note.is_blank() { <p class="written">{note}</p> }
+    if reasons is some(text) {
+      <h3>"Reasons"</h3>
+      <p class="written">{text}</p>
     }
+    children()
   </Step>
 }
 
-pub view ReasonsGiven(reasons: Text?) {
-  text = reasons else return
-
-  <h3>"Reasons"</h3>
-  <p class="written">{text}</p>
+pub view DecidedBy(offer: Offer?) {
+  if offer is some(five) and five.appointed is some(seat) {
+    <h3>"Decided by"</h3>
+    <FeaturedProfile details={five.candidates[seat]}/>
+  }
 }
 
 pub view CloseButton(case: CaseFile) {

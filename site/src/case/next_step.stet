@@ -3,13 +3,22 @@ import /src/cases { CaseFile }
 import ./appointment { Appointed, Choosing }
 import ./ballot { ListEditor, OwnList }
 import ./closed_lists { ClosedLists }
-import ./closing { Closed }
+import ./closing { Closed, DecidedBy }
 import ./offer { Offering, WaitingForLists }
 import ./service { Responding, Serving }
 
 pub view NextStep(case: CaseFile) {
   match (case.stage, case.offer) {
-    (:closed, _) => if case.ending is some(ending) { <Closed case={case} ending={ending}/> }
+    (:closed, _) => if case.ending is some(ending) {
+      <Closed
+        outcome={ending.outcome}
+        at={ending.closed_at}
+        note={ending.note}
+        reasons={ending.reasons}
+      >
+        if ending.outcome.is_decision { <DecidedBy offer={case.offer}/> }
+      </Closed>
+    }
     (:filed, _) => <Serving case={case}/>
     (:responding, _) => <Responding case={case}/>
     (:offering, _) | (_, none) => <Offering case={case}/>

@@ -1,9 +1,9 @@
 // Before an offer is made, and what the officers see while it's open.
-import widgets/dialog
 import /src/cases { CaseFile }
 import /src/offers
 import /src/selection { Offer }
 import ../deadlines { Deadline, DeadlineField }
+import ../more_time { MoreTimeButton }
 import ../profile { Profile }
 import ./step { Step }
 
@@ -38,7 +38,22 @@ pub view WaitingForLists(case: CaseFile, offer: Offer) {
         <li><span class="numeral">"{seat + 1}"</span><Profile details={details}/></li>
       }
     </ol>
-    if case.place is :officer { <ExtendButton id={case.id} deadline={offer.deadline}/> }
+    if case.place is :officer {
+      <div class="row">
+        <MoreTimeButton
+          label="Extend the deadline"
+          dialog_label="Extension"
+          title="Give both sides more time"
+          detail="A deadline can't be moved back afterward."
+          accept="Extend"
+          on.move={await Server.offers.extend(case.id, value)}
+        >
+          view field(_) {
+            <DeadlineField label="New deadline" days={2} from={offer.deadline}/>
+          }
+        </MoreTimeButton>
+      </div>
+    }
   </Step>
 }
 
@@ -54,33 +69,5 @@ view Receipt(side: Str, has_sent: Bool) {
     <span class="status success">"The {side}'s list is in"</span>
   } else {
     <span class="status warning">"The {side} hasn't sent a list"</span>
-  }
-}
-
-view ExtendButton(id: Str, deadline: Moment) {
-  var is_open = false
-
-  <div class="row"><button on.click={@is_open = true}>"Extend the deadline"</button></div>
-  if @is_open {
-    <dialog.Dialog aria-label="Extension" on.close={@is_open = false}>
-      // allow(unchecked-edit): the server only accepts a time that's later than the saved one.
-      <form
-        key={id}
-        on.submit={
-          await Server.offers.extend(id, form)
-          @is_open = false
-        }
-      >
-        <hgroup>
-          <h2>"Give both sides more time"</h2>
-          <p>"A deadline can't be moved back afterward."</p>
-        </hgroup>
-        <DeadlineField label="New deadline" days={2} from={deadline}/>
-        <footer>
-          <button type="button" on.click={@is_open = false}>"Cancel"</button>
-          <button class="primary">"Extend"</button>
-        </footer>
-      </form>
-    </dialog.Dialog>
   }
 }

@@ -3,6 +3,7 @@ import widgets/tabs
 import /src/cases { CaseFile }
 import /src/warnings
 import ../layout { Shell }
+import ../sides { versus }
 import ./alerts { Warnings }
 import ./evidence { Evidence }
 import ./next_step { NextStep }
@@ -20,9 +21,7 @@ view CaseScreen(id: Text) at "/cases/{id}" in Shell {
     <header>
       <hgroup>
         <h1>{@case.domain}</h1>
-        <p>
-          "Case {@case.reference}: {@case.complainant.name} v. {@case.holder?.name else "the holder"}"
-        </p>
+        <p>"Case {@case.reference}: {versus(@case.complainant.name, @case.holder?.name)}"</p>
       </hgroup>
     </header>
     if @case.stage is not :closed { <Stepper stage={@case.stage}/> }

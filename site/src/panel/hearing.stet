@@ -1,14 +1,11 @@
 // What an appointed panelist reads and does.
 import drafts
 import editing { Draft }
-import icons
-import locale
 import router
 import widgets/dialog
 import /share/outcomes { Outcome }
-import /src/panel { Brief, Conclusion, Papers }
+import /src/panel { Brief, Papers }
 import /src/records { Reasons }
-import ../case/closing { ReasonsGiven }
 import ../case/evidence { ExhibitList }
 import ../case/papers { PaperText }
 import ../case/step { Step }
@@ -36,13 +33,6 @@ pub view Sitting(brief: Brief, papers: Papers) {
       }
     />
   }
-}
-
-pub view Concluded(conclusion: Conclusion) {
-  <Step title={conclusion.outcome.title} icon={icons.archive}>
-    <p class="muted">"This case was closed on {locale.moment_date(conclusion.closed_at)}."</p>
-    <ReasonsGiven reasons={conclusion.reasons}/>
-  </Step>
 }
 
 pub view Record(brief: Brief, papers: Papers) {

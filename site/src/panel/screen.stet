@@ -1,7 +1,9 @@
 // A case as its panelist sees it.
 import /src/panel
+import ../case/closing { Closed }
 import ../layout { Shell }
-import ./hearing { Concluded, DecisionForm, Record, Sitting }
+import ../sides { versus }
+import ./hearing { DecisionForm, Record, Sitting }
 import ./request { Answering }
 
 view PanelScreen(id: Text) at "/panel/{id}" in Shell {
@@ -14,14 +16,18 @@ view PanelScreen(id: Text) at "/panel/{id}" in Shell {
       <hgroup>
         <h1>{@brief.domain}</h1>
         <p>
-          "Case {@brief.reference}: {@brief.complainant} v. {@brief.holder else "the holder"}, about the trademark {@brief.trademark}"
+          "Case {@brief.reference}: {versus(@brief.complainant, @brief.holder)}, about the trademark {@brief.trademark}"
         </p>
       </hgroup>
     </header>
     <div class="stack hearing">
       if @hearing.papers is some(papers) {
         if @hearing.conclusion is some(conclusion) {
-          <Concluded conclusion={conclusion}/>
+          <Closed
+            outcome={conclusion.outcome}
+            at={conclusion.closed_at}
+            reasons={conclusion.reasons}
+          />
         } else {
           <Sitting brief={@brief} papers={papers}/>
         }
