@@ -10,6 +10,12 @@ form.full { max-width: none }
 form > footer > small { margin-inline-end: auto; align-self: center }
 textarea.long { min-height: 11rem }
 
+/* There's no room for a note beside the buttons, so it goes above them. */
+@media (width < 48rem) {
+  form > footer:has(> small) { flex-wrap: wrap }
+  form > footer > small { flex-basis: 100% }
+}
+
 /* A name, with a few lines about them beneath it. */
 .person { display: grid; flex: 1; gap: .1rem; min-width: 0; max-width: 38rem; overflow-wrap: anywhere }
 .person small { color: var(--muted-foreground) }

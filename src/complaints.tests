@@ -24,6 +24,23 @@ test "a trademark owner files a complaint, and is told of a mistake in it" with 
   })
 }
 
+test "on a phone, the form's last note has its whole width, and its buttons aren't stretched"
+    with test_tabs {
+  set_time_limit(2m)
+  play(() => {
+    tab = joined("cora").open_tab("/")
+    tab.resize(390, 800)
+    other_button = tab.bounding_box("File a complaint")
+    tab.click("File a complaint")
+    note = tab.bounding_box(css("form > footer > small"))
+    expect note.width == tab.bounding_box("Grounds").width
+    for label in ["Cancel", "File the complaint"] {
+      button = tab.bounding_box(label)
+      expect button.height == other_button.height and button.y >= note.y + note.height
+    }
+  })
+}
+
 test "a complaint is filed once, even if it's sent again after the server is killed" {
   play(() => {
     cora = joined("cora")
