@@ -1,18 +1,7 @@
-import test_tabs { BrowserTab, open_tab }
+import test_tabs { open_tab }
 import server/scenarios { anonymous, checkpoint }
-import ./cast { joined, mailed_code, sign_in_by_form, signed_in }
+import ./cast { join_by_form, joined, mailed_code, sign_in_by_form, signed_in }
 import ./main { play }
-
-fn join_by_form(tab: BrowserTab, name: Str) {
-  tab.click("Create an account")
-  tab.type("Email", "{name}@example.com")
-  tab.type("Name", name)
-  tab.type("Password", "a-password")
-  since = checkpoint()
-  tab.click("Join")
-  tab.type("Code", mailed_code(name, since))
-  tab.click("Join")
-}
 
 test "signing in takes the right password, which its owner can change" with scenarios, test_tabs {
   play(() => {

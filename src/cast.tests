@@ -49,6 +49,17 @@ pub fn signed_in_at(typed: Str, name: Str = "Ann") -> TestClient {
   as_user(name).with_login(anonymous().post_call(Server.account.sign_in(typed, "a-password")))
 }
 
+pub fn join_by_form(tab: BrowserTab, name: Str) {
+  tab.click("Create an account")
+  tab.type("Email", "{name.lower_ascii()}@example.com")
+  tab.type("Name", name)
+  tab.type("Password", "a-password")
+  since = checkpoint()
+  tab.click("Join")
+  tab.type("Code", mailed_code(name, since))
+  tab.click("Join")
+}
+
 pub fn sign_in_by_form(tab: BrowserTab, name: Str, password: Str) {
   tab.type("Email", "{name}@example.com")
   tab.type("Password", password)
