@@ -1,8 +1,8 @@
 // Proves that the counts and flags in `offers.pool` are true. None of this runs. Its spec functions
 // look like the code in track_records.stet, but stay apart so that one mistake can't change both.
 //
-// It goes in three steps. The saved cases give the setbacks that an officer may know of, and those
-// give the track records. The last section then checks the track records against the saved cases
+// It has three sections. The saved cases give the setbacks that an officer may know of, and those
+// give the track records. The last one then checks the track records against the saved cases
 // directly, so that a mistake in either step would show.
 import server/backend { User }
 import ./access
